@@ -1,0 +1,74 @@
+// One group's share of the morning's bundles.
+import json { Json }
+import ./group { Group }
+import ./plants { Bundles, Plant }
+
+pub type Pile {
+  pub readonly group: Group,
+  pub readonly missed: u32,      // How many bundles the group went without in the past week.
+  pub readonly pinned: Bundles,  // These were placed by hand.
+  pub readonly loose: Bundles,   // These may be moved by a reshare.
+}
+  // No group ever has a plant that's missing from its approved list, even by hand.
+  claim every plant in Plant.all {
+    @group.approved.has(plant) or @pinned.count(plant) + @loose.count(plant) == 0
+  }
+
+pub Pile is Json
+
+// A pile of nothing but pins. Any pin of a plant that the group can't eat is left out.
+pub fn Pile.new(group: Group, missed: u32 = 0, pinned: Bundles = Bundles {}) -> Pile {
+  claim every plant: Plant {
+    result.pinned.count(plant) == if group.eats(plant) { pinned.count(plant) } else { 0 }
+  }
+
+  var kept = Bundles {}
+  for plant in Plant.all {
+    if group.eats(plant) { kept.set(plant, pinned.count(plant)) }
+  }
+
+  Pile { group, missed, pinned: kept, loose: Bundles {} }
+}
+
+pub fn Pile.add_loose(edit self, plant: Plant) {
+  proved require @group.eats(plant)
+
+  @loose.add(plant)
+}
+
+pub fn Pile.remove_loose(edit self, plant: Plant) {
+  proved require @loose.count(plant) > 0
+
+  @loose.remove(plant)
+}
+
+pub fn Pile.count(self, plant: Plant) -> Int { @pinned.count(plant) + @loose.count(plant) }
+
+pub fn Pile.total(self) -> Int { @pinned.total() + @loose.total() }
+
+pub fn Pile.is_short(self) -> Bool { @total() < @group.wants }
+
+pub fn Pile.shortfall(self) -> Int { max(0, @group.wants - @total()) }
+
+// How well a group is served is the size of its pile over its need. A bundle that it missed in
+// the past week adds half as much to that need as one that it wants today.
+pub fn Pile.need(self) -> Int { 2 * @group.wants + @missed }
+
+pub fn Pile.is_worse_served_than(self, other: Pile) -> Bool {
+  @total() * other.need() < other.total() * @need()
+}
+
+// Whether this group's turn comes before the other's. The worse-served one goes first.
+pub fn Pile.goes_before(self, other: Pile) -> Bool {
+  if @is_worse_served_than(other) { return true }
+  if other.is_worse_served_than(self) { return false }
+  @wins_tie_with(other)
+}
+
+// A tie goes to the group that missed more for its size, then to the one with fewer approved
+// plants, and then to the one that wants less, since a bundle does more for it.
+fn Pile.wins_tie_with(self, other: Pile) -> Bool {
+  (ours, theirs) = (Int(@missed) * other.group.wants, Int(other.missed) * @group.wants)
+  if ours != theirs { return ours > theirs }
+  (@group.approved.size, @group.wants) < (other.group.approved.size, other.group.wants)
+}
