@@ -30,6 +30,12 @@ pub fn Pile.new(group: Group, missed: u32 = 0, pinned: Bundles = Bundles {}) -> 
   Pile { group, missed, pinned: kept, loose: Bundles {} }
 }
 
+pub fn Pile.pins_only(self) -> Pile { Pile { ..self, loose: Bundles {} } }
+
+pub fn Pile.can_swap(self, plant: Plant, other: Plant) -> Bool {
+  @loose.count(plant) > 0 and @group.eats(other)
+}
+
 pub fn Pile.add_loose(edit self, plant: Plant) {
   proved require @group.eats(plant)
 

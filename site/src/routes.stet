@@ -1,0 +1,39 @@
+// Finds a bundle for a group, even when the van has run out of everything that it eats.
+//
+// This is what saves scarce plants. If the pandas need bamboo and the last of it went to the
+// gorillas, the gorillas hand it back and take willow instead, and so lose nothing.
+import ./group { Group }
+import ./pile { Pile }
+import ./plants { Bundles, Plant }
+
+// A way to get a bundle of `plant`. One group swaps it for `via`, which another swaps for `spare`,
+// which is on the van. Where two of those are the same plant, that swap isn't needed. There are
+// three plants, so no chain of swaps needs to be longer.
+pub data Route { plant: Plant, via: Plant, spare: Plant }
+
+fn Route.swap_count(self) -> Int { Int(@plant != @via) + Int(@via != @spare) }
+
+pub fn Route.is_open(self, piles: [Pile], left: Bundles) -> Bool {
+  left.count(@spare) > 0 and can_replace(@via, @spare, piles) and can_replace(@plant, @via, piles)
+}
+
+fn can_replace(plant: Plant, other: Plant, piles: [Pile]) -> Bool {
+  plant == other or piles.any(pile => pile.can_swap(plant, other))
+}
+
+// Picks the route with the fewest swaps, and then the one that uses the most plentiful plant.
+pub fn best_for(group: Group, piles: [Pile], left: Bundles) -> Route? {
+  all_routes
+    .filter(route => group.eats(route.plant) and route.is_open(piles, left))
+    .min_by(route => (route.swap_count(), -plenty(route.spare, piles, left)))
+}
+
+const all_routes: List<Route> = Plant.all.flat_map(
+  plant => Plant.all.flat_map(via => Plant.all.map(spare => Route { plant, via, spare }))
+)
+
+// How much of a plant would be left after filling the groups that can eat nothing else.
+fn plenty(plant: Plant, piles: [Pile], left: Bundles) -> Int {
+  left.count(plant)
+    - piles.sum(pile => if pile.group.eats_only(plant) { pile.shortfall() } else { 0 })
+}

@@ -1,0 +1,89 @@
+// Where each of the morning's bundles is, and how the next one is dealt.
+import json { Json }
+import ./pile { Pile }
+import ./plants { Bundles, Plant }
+import ./routes { Route }
+
+pub type Yard {
+  pub readonly delivery: Bundles,
+  pub readonly piles: List<Pile>,
+  pub readonly left: Bundles,  // These are still on the van.
+}
+  // Bundles given out plus bundles left over always equal the delivery.
+  claim @piles.sum(pile => pile.count(:willow)) + @left.willow == @delivery.willow
+  claim @piles.sum(pile => pile.count(:hazel)) + @left.hazel == @delivery.hazel
+  claim @piles.sum(pile => pile.count(:bamboo)) + @left.bamboo == @delivery.bamboo
+
+pub Yard is Json
+
+// More bundles of a plant are pinned than were delivered.
+pub data TooManyPins { plant: Plant, pins: Int }
+
+// The pile at this position gave up a loose bundle, and took one of another plant instead.
+pub data Swap { position: Size, gave: Plant, took: Plant }
+
+// The pile at this position got one more bundle, after any swaps that were needed to free it.
+pub data Turn { position: Size, plant: Plant, swaps: List<Swap> }
+
+// A yard that's ready for a deal. The piles keep their pins, and all the rest is on the van.
+pub fn Yard.new(delivery: Bundles, piles: [Pile]) -> Yard {
+  cleared = piles.map(pile => pile.pins_only())
+  left = Bundles {
+    willow: unpinned(:willow, delivery, cleared),
+    hazel: unpinned(:hazel, delivery, cleared),
+    bamboo: unpinned(:bamboo, delivery, cleared),
+  }
+
+  Yard { delivery, piles: cleared, left }
+}
+
+fn unpinned(plant: Plant, delivery: Bundles, cleared: [Pile]) -> Size {
+  pins = cleared.sum(pile => pile.count(plant))
+  if pins > delivery.count(plant) { fail TooManyPins { plant, pins } }
+  delivery.count(plant) - pins
+}
+
+// Gives one bundle to the worst-served group that can get one. Returns none if no group can.
+pub fn Yard.take_turn(edit self) -> Turn? {
+  position = try @next_in_line()
+  route = routes.best_for(@piles[position].group, @piles, @left) else panic("it can be fed")
+  swaps = @free_up(route)
+  @left.remove(route.plant)
+  @piles[position].add_loose(route.plant)
+  Turn { position, plant: route.plant, swaps }
+}
+
+// If two groups tie in every way, the one that's listed first is next.
+fn Yard.next_in_line(self) -> Size? {
+  var next: Size? = none
+  for position, pile in @piles {
+    if not @is_waiting(pile) { continue }
+    if next is some(leader) and not pile.goes_before(@piles[leader]) { continue }
+    next = position
+  }
+
+  next
+}
+
+fn Yard.is_waiting(self, pile: Pile) -> Bool {
+  pile.is_short() and routes.best_for(pile.group, @piles, @left) is not none
+}
+
+// Makes the route's swaps, which leave a bundle of its plant on the van.
+fn Yard.free_up(edit self, route: Route) -> List<Swap> {
+  var swaps = List<Swap>()
+  if route.via != route.spare { swaps.push(@swap(route.via, route.spare)) }
+  if route.plant != route.via { swaps.push(@swap(route.plant, route.via)) }
+  swaps
+}
+
+fn Yard.swap(edit self, gave: Plant, took: Plant) -> Swap {
+  require @left.count(took) > 0
+
+  position = @piles.find_where(pile => pile.can_swap(gave, took)) else panic("the route is open")
+  @piles[position].remove_loose(gave)
+  @piles[position].add_loose(took)
+  @left.remove(took)
+  @left.add(gave)
+  Swap { position, gave, took }
+}
