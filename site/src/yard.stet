@@ -27,6 +27,18 @@ pub data Turn { position: Size, plant: Plant, swaps: List<Swap> }
 
 // A yard that's ready for a deal. The piles keep their pins, and all the rest is on the van.
 pub fn Yard.new(delivery: Bundles, piles: [Pile]) -> Yard {
+  claim succeeds == every plant: Plant {
+    piles.sum(pile => pile.pinned.count(plant)) <= delivery.count(plant)
+  }
+
+  claim if succeeds {
+    result.delivery == delivery and keeps_pins(piles, result.piles)
+  }
+
+  claim if succeeds {
+    every pile in result.piles { pile.loose.total() == 0 }
+  }
+
   cleared = piles.map(pile => pile.pins_only())
   left = Bundles {
     willow: unpinned(:willow, delivery, cleared),
@@ -43,8 +55,46 @@ fn unpinned(plant: Plant, delivery: Bundles, cleared: [Pile]) -> Size {
   delivery.count(plant) - pins
 }
 
+// No bundle is left while a group that can eat it is short.
+pub fn Yard.wastes_nothing(self) -> Bool {
+  @piles.all(
+    pile => pile.total() >= pile.group.wants
+      or pile.group.approved.all(plant => @left.count(plant) == 0)
+  )
+}
+
+pub spec fn keeps_pins(before: [Pile], after: [Pile]) -> Bool {
+  after.size == before.size and every i in 0..before.size {
+    after[i].group == before[i].group
+      and after[i].missed == before[i].missed
+      and after[i].pinned == before[i].pinned
+  }
+}
+
+// Takes turns until no short group can get another bundle.
+pub fn Yard.deal(edit self) {
+  claim terminates
+  claim @wastes_nothing()
+  claim @delivery == old @delivery and keeps_pins(old @piles, @piles)
+
+  loop {
+    invariant @delivery == old @delivery and keeps_pins(old @piles, @piles)
+    decreases @left.total()
+
+    if @take_turn() is none { return }
+  }
+}
+
 // Gives one bundle to the worst-served group that can get one. Returns none if no group can.
 pub fn Yard.take_turn(edit self) -> Turn? {
+  claim if result is none {
+    identical(self, old self) and @wastes_nothing()
+  } else {
+    @left.total() == old @left.total() - 1
+  }
+
+  claim @delivery == old @delivery and keeps_pins(old @piles, @piles)
+
   position = try @next_in_line()
   route = routes.best_for(@piles[position].group, @piles, @left) else panic("it can be fed")
   swaps = @free_up(route)

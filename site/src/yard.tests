@@ -24,3 +24,15 @@ test "a group hands back a bundle that another needs, and takes a different plan
   expect yard.take_turn() == Turn { position: 1, plant: :willow, swaps: [swap] }
   expect yard.take_turn() is none
 }
+
+test "two swaps in a row can free a bundle" {
+  piles = [wanting(2, [:willow, :hazel]), wanting(1, [:hazel, :bamboo]), wanting(2, [:willow])]
+  var yard = Yard(Bundles { willow: 2, hazel: 1, bamboo: 1 }, piles)
+  for _ in 0..3 { expect yard.take_turn() is not none }
+
+  swaps: List<Swap> = [
+    Swap { position: 1, gave: :hazel, took: :bamboo },
+    Swap { position: 0, gave: :willow, took: :hazel },
+  ]
+  expect yard.take_turn() == Turn { position: 2, plant: :willow, swaps }
+}

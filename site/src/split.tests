@@ -1,0 +1,115 @@
+import ./fixtures { wanting }
+
+fn totals(delivery: Bundles, piles: [Pile]) -> List<Int> {
+  Split(delivery, piles).yard.piles.map(pile => pile.total())
+}
+
+test "a shortage is shared in proportion to what each group wants" {
+  expect totals(Bundles { willow: 8 }, [wanting(12, [:willow]), wanting(4, [:willow])]) == [6, 2]
+}
+
+test "nobody is dealt more than they want, or a plant that they can't eat" {
+  shared = Split(Bundles { willow: 9, bamboo: 2 }, [wanting(4, [:willow]), wanting(3, [:hazel])])
+  expect shared.yard.piles.map(pile => pile.loose) == [Bundles { willow: 4 }, Bundles {}]
+  expect shared.yard.left == Bundles { willow: 5, bamboo: 2 }
+}
+
+test "a scarce plant is saved for the group that can eat nothing else" {
+  piles = [wanting(6, [:willow, :bamboo]), wanting(6, [:bamboo])]
+  shared = Split(Bundles { willow: 4, bamboo: 4 }, piles)
+  expect shared.yard.piles.map(pile => pile.loose) == [Bundles { willow: 4 }, Bundles { bamboo: 4 }]
+}
+
+test "saving a plant doesn't starve a group whose other plants didn't come" {
+  piles = [wanting(6, [:willow, :bamboo]), wanting(6, [:bamboo])]
+  expect totals(Bundles { bamboo: 5 }, piles) == [2, 3]
+}
+
+test "a group that went short earlier gets more" {
+  piles = [wanting(6, [:willow]), wanting(6, [:willow], missed: 6)]
+  expect totals(Bundles { willow: 8 }, piles) == [3, 5]
+}
+
+test "pins count toward a group's share" {
+  piles = [wanting(6, [:willow], pinned: Bundles { willow: 5 }), wanting(6, [:willow])]
+  expect totals(Bundles { willow: 8 }, piles) == [5, 3]
+}
+
+test "a full tie goes to the group that's listed first" {
+  expect totals(Bundles { willow: 3 }, [wanting(4, [:willow]), wanting(4, [:willow])]) == [2, 1]
+}
+
+test "an empty van, an empty zoo and an empty list are all fine" {
+  expect totals(Bundles {}, [wanting(4, [:willow])]) == [0]
+  expect Split(Bundles { hazel: 3 }, []).yard.left == Bundles { hazel: 3 }
+  expect totals(Bundles { hazel: 3 }, [wanting(4, [])]) == [0]
+}
+
+type Few = Int where 0 <= it <= 4
+type Several = Int where 0 <= it <= 9
+type Diet = Int where 1 <= it <= 7
+data Sketch { extra_wants: Few, diet: Diet, missed: Several, pin: Plant? }
+
+fn plants_in(bits: Int) -> List<Plant> {
+  Plant.all.filter(plant => ((bits >> Int(plant)) & 1) == 1)
+}
+
+fn Sketch.pile(self) -> Pile {
+  var pinned = Bundles {}
+  if @pin is some(plant) { pinned.add(plant) }
+  wanting(@extra_wants + 1, plants_in(@diet), missed: u32(@missed), pinned: pinned)
+}
+
+// By Hall's theorem, the groups can have these totals unless some set of plants is too small for
+// the groups that eat nothing outside it.
+fn is_possible(sizes: [Int], piles: [Pile], unpinned: Bundles) -> Bool {
+  for bits in 1..=7 {
+    some_plants = plants_in(bits)
+    var demand = 0
+    for i, pile in piles {
+      if pile.group.approved.all(plant => some_plants.has(plant)) {
+        demand += sizes[i] - pile.pinned.total()
+      }
+    }
+
+    if demand > some_plants.sum(plant => unpinned.count(plant)) { return false }
+  }
+
+  true
+}
+
+// A model that knows nothing of swaps. It raises the worst-served total for as long as any
+// arrangement of the bundles could provide it.
+fn fairest_totals(piles: [Pile], unpinned: Bundles) -> List<Int> {
+  var sizes = piles.map(pile => pile.pinned.total())
+  loop {
+    var line = List<(Int, Int, Int, Int, Int)>()
+    for i, pile in piles {
+      (wants, missed) = (Int(pile.group.wants), Int(pile.missed))
+      raised = List.filled_by(sizes.size, j => sizes[j] + Int(i == j))
+      if sizes[i] >= wants or not is_possible(raised, piles, unpinned) { continue }
+      served = sizes[i] * 1_000_000 / (2 * wants + missed)
+      line.push((served, -missed * 1_000_000 / wants, pile.group.approved.size, wants, i))
+    }
+
+    next = line.min() else return sizes
+    sizes[next.4] += 1
+  }
+}
+
+test "the piles are as large as the model's" (
+  sketches: List<Sketch>,
+  willow: Several,
+  hazel: Several,
+  bamboo: Several,
+) {
+  piles = sketches[..min(sketches.size, 8)].map(sketch => sketch.pile())
+  unpinned = Bundles { willow, hazel, bamboo }
+  var delivery = Bundles {}
+  for plant in Plant.all {
+    delivery.set(plant, unpinned.count(plant) + piles.sum(pile => pile.count(plant)))
+  }
+
+  expect totals(delivery, piles) == fairest_totals(piles, unpinned)
+  expect Split(delivery, piles).reshared() == Split(delivery, piles)
+}
