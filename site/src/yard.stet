@@ -1,5 +1,6 @@
 // Where each of the morning's bundles is, and how the next one is dealt.
 import json { Json }
+import ./fairness { is_fair_so_far, is_in_line, keeps_pins, leaves_alone, overfeeds_nobody }
 import ./pile { Pile }
 import ./plants { Bundles, Plant }
 import ./routes { Route }
@@ -63,22 +64,18 @@ pub fn Yard.wastes_nothing(self) -> Bool {
   )
 }
 
-pub spec fn keeps_pins(before: [Pile], after: [Pile]) -> Bool {
-  after.size == before.size and every i in 0..before.size {
-    after[i].group == before[i].group
-      and after[i].missed == before[i].missed
-      and after[i].pinned == before[i].pinned
-  }
-}
-
 // Takes turns until no short group can get another bundle.
 pub fn Yard.deal(edit self) {
   claim terminates
-  claim @wastes_nothing()
+  claim @wastes_nothing() and fairness.saves_scarce_plants(@piles, @left)
+  claim if old is_fair_so_far(@piles, @left) { is_fair_so_far(@piles, @left) }
+  claim if old overfeeds_nobody(@piles) { overfeeds_nobody(@piles) }
   claim @delivery == old @delivery and keeps_pins(old @piles, @piles)
 
   loop {
     invariant @delivery == old @delivery and keeps_pins(old @piles, @piles)
+    invariant if old is_fair_so_far(@piles, @left) { is_fair_so_far(@piles, @left) }
+    invariant if old overfeeds_nobody(@piles) { overfeeds_nobody(@piles) }
     decreases @left.total()
 
     if @take_turn() is none { return }
@@ -94,19 +91,27 @@ pub fn Yard.take_turn(edit self) -> Turn? {
   }
 
   claim @delivery == old @delivery and keeps_pins(old @piles, @piles)
+  claim if result is none { fairness.saves_scarce_plants(@piles, @left) }
+  claim if old is_fair_so_far(@piles, @left) { is_fair_so_far(@piles, @left) }
+  claim if old overfeeds_nobody(@piles) { overfeeds_nobody(@piles) }
 
   position = try @next_in_line()
   route = routes.best_for(@piles[position].group, @piles, @left) else panic("it can be fed")
   swaps = @free_up(route)
   @left.remove(route.plant)
   @piles[position].add_loose(route.plant)
+  proof fairness.turn_is_fair(position, old @piles, old @left, @piles, @left)
   Turn { position, plant: route.plant, swaps }
 }
 
 // If two groups tie in every way, the one that's listed first is next.
 fn Yard.next_in_line(self) -> Size? {
+  claim @leads(result, @piles.size)
+
   var next: Size? = none
   for position, pile in @piles {
+    invariant @leads(next, position)
+
     if not @is_waiting(pile) { continue }
     if next is some(leader) and not pile.goes_before(@piles[leader]) { continue }
     next = position
@@ -115,12 +120,35 @@ fn Yard.next_in_line(self) -> Size? {
   next
 }
 
+// Of the first `count` piles, the leader is a worst-served one that's in line, if any is.
+spec fn Yard.leads(self, leader: Size?, count: Int) -> Bool {
+  match leader {
+    none => every i in 0..count { not is_in_line(@piles[i], @piles, @left) }
+    some(at) => at < count and is_in_line(@piles[at], @piles, @left) and every i in 0..count {
+      not (is_in_line(@piles[i], @piles, @left) and @piles[i].is_worse_served_than(@piles[at]))
+    }
+  }
+}
+
 fn Yard.is_waiting(self, pile: Pile) -> Bool {
+  claim result == is_in_line(pile, @piles, @left)
+
   pile.is_short() and routes.best_for(pile.group, @piles, @left) is not none
 }
 
 // Makes the route's swaps, which leave a bundle of its plant on the van.
 fn Yard.free_up(edit self, route: Route) -> List<Swap> {
+  proved require route.is_open(@piles, @left)
+  claim @left.count(route.plant) > 0 and @left.total() == old @left.total()
+  claim @delivery == old @delivery and keeps_pins(old @piles, @piles)
+  claim every i in 0..@piles.size { @piles[i].total() == (old @piles)[i].total() }
+  claim every plant: Plant {
+    plant == route.plant
+      or plant == route.via
+      or plant == route.spare
+      or (@left.count(plant) == old @left.count(plant) and leaves_alone(plant, old @piles, @piles))
+  }
+
   var swaps = List<Swap>()
   if route.via != route.spare { swaps.push(@swap(route.via, route.spare)) }
   if route.plant != route.via { swaps.push(@swap(route.plant, route.via)) }
