@@ -48,6 +48,18 @@ pub fn Pile.remove_loose(edit self, plant: Plant) {
   @loose.remove(plant)
 }
 
+pub fn Pile.add_pinned(edit self, plant: Plant) {
+  proved require @group.eats(plant)
+
+  @pinned.add(plant)
+}
+
+pub fn Pile.remove_pinned(edit self, plant: Plant) {
+  proved require @pinned.count(plant) > 0
+
+  @pinned.remove(plant)
+}
+
 pub fn Pile.count(self, plant: Plant) -> Int { @pinned.count(plant) + @loose.count(plant) }
 
 pub fn Pile.total(self) -> Int { @pinned.total() + @loose.total() }

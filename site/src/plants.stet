@@ -23,6 +23,11 @@ pub fn Bundles.count(self, plant: Plant) -> Size {
 
 pub fn Bundles.total(self) -> Int { @willow + @hazel + @bamboo }
 
+// The plant of each bundle in turn.
+pub fn Bundles.list(self) -> List<Plant> {
+  Plant.all.flat_map(plant => List.filled(@count(plant), plant))
+}
+
 pub fn Bundles.set(edit self, plant: Plant, count: Size) {
   claim @count(plant) == count
   claim every other: Plant { other == plant or @count(other) == old @count(other) }

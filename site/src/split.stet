@@ -4,12 +4,14 @@ import json { Json }
 import ./fairness { keeps_pins }
 import ./pile { Pile }
 import ./plants { Bundles, Plant }
-import ./yard { Yard }
+import ./yard { Place, Yard }
 
 pub type Split { pub readonly yard: Yard }
   claim @yard.wastes_nothing()
 
 pub Split is Json
+
+pub type PinRefusal = not_approved | not_there
 
 spec fn Split.is_evenhanded(self) -> Bool {
   fairness.is_fair(@yard.piles)
@@ -44,3 +46,48 @@ pub fn Split.reshared(self) -> Split {
 
   Split(@yard.delivery, @yard.piles) catch _ { panic("the pins are part of the delivery") }
 }
+
+// Moves a bundle by hand to the pile at `to`, which may be the one that it's in, and pins it there.
+// The rest isn't reshared, but the group that lost it is topped up from any leftovers.
+pub fn Split.pin(edit self, plant: Plant, from: Place, to: Size) {
+  spec before = old @yard.piles
+  claim succeeds
+    == (old @yard.has_bundle(plant, from) and to < before.size and before[to].group.eats(plant))
+  claim if fails { identical(self, old self) }
+  claim @yard.delivery == old @yard.delivery and @yard.piles.size == before.size
+
+  // It adds just that pin, and takes away no other than the one that was picked up.
+  claim if succeeds {
+    every i in 0..before.size {
+      every kind: Plant {
+        change = if kind == plant { Int(i == to) - Int(from == :pinned(i)) } else { 0 }
+        @yard.piles[i].pinned.count(kind) == before[i].pinned.count(kind) + change
+      }
+    }
+  }
+
+  if not @yard.has_bundle(plant, from) or to >= @yard.piles.size { fail PinRefusal.not_there }
+  if not @yard.piles[to].group.eats(plant) { fail PinRefusal.not_approved }
+  @yard.pin(plant, from, to)
+  @yard.deal()
+}
+
+// The bundle stays in its pile until the next reshare.
+pub fn Split.unpin(edit self, plant: Plant, position: Size) {
+  claim @yard.left == old @yard.left
+
+  if @yard.has_bundle(plant, :pinned(position)) { @yard.unpin(plant, position) }
+}
+
+pub fn Split.unpin_all(edit self) {
+  for position, pile in copy @yard.piles {
+    for plant in pile.pinned.list() { @unpin(plant, position) }
+  }
+}
+
+pub fn Split.pin_pile(edit self, position: Size) {
+  pile = @yard.piles.get(position) else fail PinRefusal.not_there
+  for plant in pile.loose.list() { @pin(plant, :loose(position), position) }
+}
+
+pub fn Split.pin_count(self) -> Int { @yard.piles.sum(pile => pile.pinned.total()) }

@@ -1,8 +1,6 @@
 import ./fixtures { wanting }
 
-fn totals(delivery: Bundles, piles: [Pile]) -> List<Int> {
-  Split(delivery, piles).yard.piles.map(pile => pile.total())
-}
+fn totals(delivery: Bundles, piles: [Pile]) -> List<Int> { Split(delivery, piles).totals() }
 
 test "a shortage is shared in proportion to what each group wants" {
   expect totals(Bundles { willow: 8 }, [wanting(12, [:willow]), wanting(4, [:willow])]) == [6, 2]
@@ -43,6 +41,36 @@ test "an empty van, an empty zoo and an empty list are all fine" {
   expect totals(Bundles {}, [wanting(4, [:willow])]) == [0]
   expect Split(Bundles { hazel: 3 }, []).yard.left == Bundles { hazel: 3 }
   expect totals(Bundles { hazel: 3 }, [wanting(4, [])]) == [0]
+}
+
+fn Split.totals(self) -> List<Int> { @yard.piles.map(pile => pile.total()) }
+
+test "a bundle that's moved by hand stays put, and a reshare evens out the rest" {
+  var shared = Split(Bundles { willow: 4 }, [wanting(4, [:willow]), wanting(4, [:willow])])
+  shared.pin(:willow, :loose(0), 1)
+  expect shared.totals() == [1, 3]
+  expect shared.reshared().totals() == [2, 2]
+
+  shared.pin_pile(1)
+  expect shared.pin_count() == 3 and shared.reshared().totals() == [1, 3]
+
+  shared.unpin_all()
+  expect shared.pin_count() == 0 and shared.totals() == [1, 3]
+  expect shared.reshared().totals() == [2, 2]
+}
+
+test "a group that loses a bundle by hand is topped up from the leftovers" {
+  piles = [wanting(1, [:willow]), wanting(1, [:willow])]
+  var shared = Split(Bundles { willow: 3 }, piles)
+  shared.pin(:willow, :loose(0), 1)
+  expect shared.totals() == [1, 2] and shared.yard.left == Bundles {}
+}
+
+test "a pin is refused for a plant that isn't approved, or a bundle that isn't there" {
+  var shared = Split(Bundles { willow: 1, bamboo: 1 }, [wanting(4, [:willow])])
+  expect shared.pin(:bamboo, :van, 0) fails PinRefusal.not_approved
+  expect shared.pin(:willow, :van, 0) fails PinRefusal.not_there
+  expect shared.pin(:willow, :loose(0), 1) fails PinRefusal.not_there
 }
 
 type Few = Int where 0 <= it <= 4

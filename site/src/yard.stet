@@ -20,6 +20,9 @@ pub Yard is Json
 // More bundles of a plant are pinned than were delivered.
 pub data TooManyPins { plant: Plant, pins: Int }
 
+// Where a bundle is. A pile is known by its position in the yard.
+pub type Place = van | loose(Size) | pinned(Size)
+
 // The pile at this position gave up a loose bundle, and took one of another plant instead.
 pub data Swap { position: Size, gave: Plant, took: Plant }
 
@@ -54,6 +57,33 @@ fn unpinned(plant: Plant, delivery: Bundles, cleared: [Pile]) -> Size {
   pins = cleared.sum(pile => pile.count(plant))
   if pins > delivery.count(plant) { fail TooManyPins { plant, pins } }
   delivery.count(plant) - pins
+}
+
+pub fn Yard.has_bundle(self, plant: Plant, place: Place) -> Bool {
+  match place {
+    :van => @left.count(plant) > 0
+    :loose(position) => position < @piles.size and @piles[position].loose.count(plant) > 0
+    :pinned(position) => position < @piles.size and @piles[position].pinned.count(plant) > 0
+  }
+}
+
+pub fn Yard.pin(edit self, plant: Plant, from: Place, to: Size) {
+  proved require @has_bundle(plant, from) and to < @piles.size and @piles[to].group.eats(plant)
+
+  match from {
+    :van => @left.remove(plant)
+    :loose(position) => @piles[position].remove_loose(plant)
+    :pinned(position) => @piles[position].remove_pinned(plant)
+  }
+
+  @piles[to].add_pinned(plant)
+}
+
+pub fn Yard.unpin(edit self, plant: Plant, position: Size) {
+  proved require @has_bundle(plant, :pinned(position))
+
+  @piles[position].remove_pinned(plant)
+  @piles[position].add_loose(plant)
 }
 
 // No bundle is left while a group that can eat it is short.
