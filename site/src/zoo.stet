@@ -1,0 +1,62 @@
+// All that the page saves: the morning that's being shared, and the week before it.
+import json { Json }
+import time { Date }
+import ./fairness { keeps_pins }
+import ./group { Group }
+import ./pile { Pile }
+import ./plants { Bundles, Plant }
+import ./split { Split }
+import ./week { Day, Serving }
+
+pub type Delivered = Int where 0 <= it <= 999, "Enter a whole number from 0 to 999."
+
+pub data Zoo {
+  date: Date,
+  split: Split,
+  log: List<Day>,
+  next_group_id: Int,
+  is_delivery_made_up: Bool = false,
+}
+
+pub Zoo is Json
+
+pub fn Zoo.groups(self) -> List<Group> { @split.yard.piles.map(pile => pile.group) }
+
+// Shares the new delivery afresh. It fails if that's too small to cover the pins.
+pub fn Zoo.set_delivery(edit self, plant: Plant, count: Delivered) {
+  claim keeps_pins(old @split.yard.piles, @split.yard.piles)
+  claim if succeeds {
+    @split.yard.delivery.count(plant) == count
+  } else {
+    identical(self, old self)
+  }
+
+  var delivery = copy @split.yard.delivery
+  delivery.set(plant, count)
+  @split = Split(delivery, @split.yard.piles)
+  @is_delivery_made_up = false
+}
+
+// Writes this morning into the log, as it was handed out, and begins the next.
+pub fn Zoo.finish_morning(edit self, today: Date) {
+  servings = @split.yard.piles.map(pile => Serving {
+    group_id: pile.group.id,
+    wanted: u16(pile.group.wants),
+    got: u16(pile.total()),
+  })
+
+  @log.push(Day { date: @date, servings, is_made_up: @is_delivery_made_up })
+  @begin_morning(if today > @date { today } else { week.days_after(@date, 1) })
+}
+
+// A morning begins with an empty van and no pins, and forgets what's more than a week old.
+pub fn Zoo.begin_morning(edit self, date: Date) {
+  @date = date
+  @log.retain(day => day.is_in_week_before(date))
+  @is_delivery_made_up = false
+  @share(Bundles {}, @groups().map(member => Pile(member, week.missed_by(member.id, @log))))
+}
+
+fn Zoo.share(edit self, take delivery: Bundles, take piles: List<Pile>) {
+  @split = Split(delivery, piles) catch _ { panic("no pins were added") }
+}

@@ -1,0 +1,59 @@
+import ./made_up
+import ./yard { TooManyPins }
+
+const friday = Date { year: 2027, month: 1, day: 8 }
+
+fn Zoo.missed(self) -> List<Int> { @split.yard.piles.map(pile => Int(pile.missed)) }
+
+test "the made-up morning favors those whom the giraffes left short" {
+  invented = made_up.zoo_on(friday)
+  expect invented.missed() == [0, 8, 3, 1, 2, 1]
+  expect invented.split.yard.piles.map(pile => pile.total()) == [8, 6, 4, 5, 6, 3]
+}
+
+test "a delivery can't be lowered below its pins" {
+  var invented = made_up.zoo_on(friday)
+  invented.split.pin_pile(2)
+  expect invented.set_delivery(:bamboo, 3) fails TooManyPins { plant: :bamboo, pins: 4 }
+}
+
+test "finishing a morning adds its shortfalls, and forgets the oldest day's" {
+  var invented = made_up.zoo_on(friday)
+  invented.split.pin_pile(0)
+  invented.finish_morning(friday)
+  expect invented.date == Date { ..friday, day: 9 } and invented.log.size == 7
+  expect invented.missed() == [4, 8, 4, 2, 4, 2]
+  expect invented.split.yard.delivery == Bundles {} and invented.split.pin_count() == 0
+
+  // Nothing came on Saturday.
+  invented.finish_morning(friday)
+  expect invented.missed() == [16, 12, 9, 8, 11, 6]
+  expect invented.log[5..].map(day => day.is_made_up) == [true, false]
+}
+
+test "a morning that's finished late only counts if it's within the week" {
+  var invented = made_up.zoo_on(friday)
+  days = each(7, 8, 4000)
+  today = week.days_after(friday, days)
+  invented.finish_morning(today)
+  expect invented.date == today
+  expect invented.missed()[0] == if days == 7 { 4 } else { 0 }
+}
+
+test "extra bundles on one day don't cancel a shortfall on another" {
+  days = [2, 9].map(got => Day {
+    date: friday,
+    servings: [Serving { group_id: 1, wanted: 5, got: u16(got) }],
+  })
+
+  expect week.missed_by(1, days) == 3 and week.missed_by(2, days) == 0
+}
+
+test "a saved zoo reads back, unless it's been changed to break a rule" {
+  saved = json.encode(made_up.zoo_on(friday))
+  expect json.try_decode<Zoo>(saved) == made_up.zoo_on(friday)
+
+  (right, wrong) =
+    each((`"approved":["bamboo"]`, `"approved":["hazel"]`), (`"willow":17`, `"willow":16`))
+  expect json.try_decode<Zoo>(saved.replace(right, wrong)) is none
+}
