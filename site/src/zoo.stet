@@ -57,6 +57,6 @@ pub fn Zoo.begin_morning(edit self, date: Date) {
   @share(Bundles {}, @groups().map(member => Pile(member, week.missed_by(member.id, @log))))
 }
 
-fn Zoo.share(edit self, take delivery: Bundles, take piles: List<Pile>) {
+fn Zoo.share(edit self, delivery: Bundles, take piles: List<Pile>) {
   @split = Split(delivery, piles) catch _ { panic("no pins were added") }
 }

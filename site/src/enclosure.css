@@ -1,0 +1,39 @@
+.pen {
+  display: flex;
+  flex-direction: column;
+  border-radius: 20px;
+  background: var(--note);
+  box-shadow: var(--lift);
+}
+
+.scene {
+  --haze: color-mix(in srgb, var(--pen), white 40%);
+  position: relative;
+  aspect-ratio: 15 / 8;
+  border-radius: 20px 20px 0 0;
+  color: var(--ink);
+
+  /* From front to back: the sand, a fence's rail and posts, a hill and the sky. */
+  background:
+    linear-gradient(#e8cf9a 3px, #f7e6bd 0) bottom / 100% 14% no-repeat,
+    linear-gradient(#fff7 0 0) 0 72% / 100% 5px no-repeat,
+    linear-gradient(90deg, #0000 12px, #fff7 0 19px, #0000 0) bottom / 30px 36% repeat-x,
+    radial-gradient(60% 72% at 68% 100%, var(--haze) 99.5%, #0000),
+    var(--pen);
+}
+
+header { display: flex; align-items: center; justify-content: space-between; gap: 8px; padding: 12px 16px }
+h2 { margin: 0; overflow: hidden; font-size: 1.3rem; text-overflow: ellipsis; white-space: nowrap }
+
+.score { flex: none; padding: 1px 12px; border-radius: 99px; background: #fffd }
+.score b { font-size: 1.2rem }
+.score.full { background: #17603c; color: white }
+
+.animal { position: absolute; bottom: 0; left: 2%; width: 35%; border-radius: 0 }
+
+.heap { position: absolute; right: 2%; bottom: 4%; width: 61%; aspect-ratio: 1 }
+.spot { position: absolute; aspect-ratio: 1 }
+.spot img { display: block; width: 100% }
+
+footer { display: flex; align-items: center; justify-content: space-between; gap: 8px; margin-top: auto; padding: 6px 8px 8px 16px }
+.diet { color: var(--muted-foreground); font-size: 0.82rem }

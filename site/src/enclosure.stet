@@ -1,0 +1,50 @@
+// A group's enclosure, with its pile of leaves.
+import ./heap { Spot }
+import ./pile { Pile }
+
+pub view Enclosure(pile: Pile, position: Size) {
+  group = pile.group
+
+  <article id="pen-{position}" class="pen animal-{group.animal.name}" aria-label={group.name}>
+    <div class="scene">
+      <header>
+        <h2>{group.name}</h2>
+        <p class="score" class.full={not pile.is_short()}>
+          <b>{pile.total()}</b>" of {group.wants}"
+        </p>
+      </header>
+      <img class="animal" src="/animals/{group.animal.name}.svg" alt=""/>
+      <Leaves pile={pile} position={position}/>
+    </div>
+    <footer>
+      <p class="diet">
+        if group.is_made_up { "Made-up diet: " } else { "Approved: " }
+        <b>{group.approved.map(plant => plant.name).join(", ")}</b>
+      </p>
+    </footer>
+  </article>
+}
+
+view Leaves(pile: Pile, position: Size) {
+  live stack = heap.stack(pile)
+
+  <div class="heap" id="heap-{position}">
+    for i, gap in @stack.gaps key i {
+      <At spot={gap}><img class="gap" src="/plants/missing.svg" alt=""/></At>
+    }
+    for stacked in @stack.bundles key (stacked.plant, stacked.number) {
+      <At spot={stacked.spot}><img src="/plants/{stacked.plant.name}.svg" alt=""/></At>
+    }
+  </div>
+}
+
+view At(spot: Spot, children: view()) {
+  <div
+    class="spot"
+    style.left="{spot.left}%"
+    style.bottom="{spot.bottom}%"
+    style.width="{spot.width}%"
+  >
+    children()
+  </div>
+}

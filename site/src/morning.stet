@@ -1,0 +1,31 @@
+// The zoo that the page has saved, and the changes that the keeper can make to it.
+import locale
+import storage
+import time { Date }
+import widgets/toasts
+import ./made_up
+import ./plants { Plant }
+import ./zoo { Delivered, Zoo }
+
+pub var today = local_today()
+
+live saved = storage.slot("zoo", made_up.zoo_on(@today))
+
+pub live current: Zoo = @saved.value
+
+fn local_today() -> Date { locale.local_date(Clock.now()) else time.date(Clock.now()) }
+
+fn save(changed: Zoo) { @saved.set(changed) }
+
+pub fn set_delivery(plant: Plant, count: Delivered) {
+  var changed = copy @current
+  changed.set_delivery(plant, count) catch refusal {
+    toasts.show(
+      "You have pinned {refusal.pins} {plant.name}. Unpin some before you enter fewer.",
+      kind: :warning,
+    )
+    return
+  }
+
+  save(changed)
+}

@@ -1,0 +1,83 @@
+// The van, where the delivery is entered and any leftovers stay.
+import icons { Icon }
+import ./morning
+import ./plants { Plant }
+import ./yard { Yard }
+import ./zoo { Delivered }
+
+// A crate has room to show this many leftovers. Its label has the full count.
+const leftovers_shown = 5
+
+pub view Van(yard: Yard) {
+  <section class="van" aria-label="The van">
+    <div class="bed">
+      for plant in Plant.all {
+        <Crate plant={plant} delivered={yard.delivery.count(plant)} left={yard.left.count(plant)}/>
+      }
+    </div>
+    <img class="cab" src="/cab.svg" alt=""/>
+  </section>
+}
+
+view Crate(plant: Plant, delivered: Int, left: Int) {
+  fn enter(count: Int) {
+    if Delivered.of(count) is some(valid) { morning.set_delivery(plant, valid) }
+  }
+
+  <div class="load" id="crate-{plant.name}">
+    <div class="leftovers">
+      for number in 0..min(left, leftovers_shown) {
+        <img src="/plants/{plant.name}.svg" alt=""/>
+      }
+    </div>
+    <div class="crate light">
+      <h2><img src="/plants/{plant.name}.svg" alt=""/>{plant.title}</h2>
+      <div class="stepper">
+        <button
+          class="icon"
+          aria-label="One less {plant.name}"
+          disabled={delivered == 0}
+          on.click={enter(delivered - 1)}
+        >
+          <Icon name={icons.minus}/>
+        </button>
+        <input
+          inputmode="numeric"
+          aria-label="{plant.title} delivered"
+          value={Delivered.of(delivered)}
+          on.change={enter(value else 0)}
+        />
+        <button
+          class="icon"
+          aria-label="One more {plant.name}"
+          disabled={Delivered.of(delivered + 1) is none}
+          on.click={enter(delivered + 1)}
+        >
+          <Icon name={icons.plus}/>
+        </button>
+      </div>
+      <p class="left">"{left} left over"</p>
+    </div>
+  </div>
+}
+
+// The sum that always has to come out. Each figure is counted separately.
+pub view Tally(yard: Yard) {
+  wanted = yard.piles.sum(pile => pile.group.wants)
+  shortfall = yard.piles.sum(pile => pile.shortfall())
+
+  <section class="tally" aria-label="Tally">
+    <dl>
+      <div><dt>"delivered"</dt><dd>{yard.delivery.total()}</dd></div>
+      <div><dt>"given out"</dt><dd>{yard.piles.sum(pile => pile.total())}</dd></div>
+      <div><dt>"left over"</dt><dd>{yard.left.total()}</dd></div>
+    </dl>
+    <p class="demand">
+      "The animals want {wanted.with_noun("bundle", "bundles")}, and "
+      if shortfall == 0 { "nobody is short." } else { "are {shortfall} short." }
+    </p>
+    if morning.current.is_delivery_made_up {
+      <p class="muted">"This delivery is made up. Enter yours on the van."</p>
+    }
+  </section>
+}
