@@ -1,3 +1,4 @@
+import icons { Icon }
 import locale
 import widgets/toasts
 import ./enclosure { Enclosure }
@@ -15,7 +16,7 @@ view Page() {
     </div>
     <section class="pens" aria-label="Enclosures">
       for position, pile in @shown.piles key pile.group.id {
-        <Enclosure pile={pile} position={position}/>
+        <Enclosure pile={pile} position={position} note={morning.explanations[position]}/>
       }
     </section>
     <toasts.ToastList/>
@@ -28,5 +29,10 @@ view Masthead() {
       <h1>"Sharing the Morning’s Branches"</h1>
       <p id="date">{locale.date(morning.current.date, style: :full)}</p>
     </hgroup>
+    <div class="row tools">
+      <button class="ghost" on.click={morning.copy_notes()}>
+        <Icon name={icons.clipboard_copy}/>"Copy the notes"
+      </button>
+    </div>
   </header>
 }

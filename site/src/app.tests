@@ -40,3 +40,16 @@ test "a blank count means that none came" {
   deliver(tab, "Willow", "")
   expect tally(tab) == ["15", "15", "0"] and tab.is_disabled("One less willow")
 }
+
+test "each enclosure has its own note, which names the bundles that are drawn" {
+  tab = open_tab("/")
+  giraffes = "You get 8 of your 12 bundles (2 willow and 6 hazel), because the willow and hazel "
+    + "ran out. You gave up 1 for groups that had a leaner week."
+  expect tab.texts(css("#pen-0 .note")) == [giraffes] and drawn(tab, "#heap-0") == [2, 6, 0, 4]
+  expect tab.has_text(css("#pen-1 .note"), "You went 8 short in the past week, which won you 1")
+  expect tab.has_text(css("#pen-3 .note"), "All the bamboo was saved for Red pandas")
+
+  tab.click("Copy the notes")
+  lines = (tab.copied() else "").lines().filter(line => not line.is_empty())
+  expect lines.size == 8 and lines[1].contains("made up") and lines[2] == "Giraffes: {giraffes}"
+}

@@ -35,5 +35,7 @@ h2 { margin: 0; overflow: hidden; font-size: 1.3rem; text-overflow: ellipsis; wh
 .spot { position: absolute; aspect-ratio: 1 }
 .spot img { display: block; width: 100% }
 
+.note { min-height: calc(4lh + 12px); margin: 0; padding: 12px 16px 0; line-height: 1.4; overflow-wrap: anywhere }
+
 footer { display: flex; align-items: center; justify-content: space-between; gap: 8px; margin-top: auto; padding: 6px 8px 8px 16px }
 .diet { color: var(--muted-foreground); font-size: 0.82rem }

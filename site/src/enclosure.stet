@@ -2,7 +2,7 @@
 import ./heap { Spot }
 import ./pile { Pile }
 
-pub view Enclosure(pile: Pile, position: Size) {
+pub view Enclosure(pile: Pile, position: Size, note: Str) {
   group = pile.group
 
   <article id="pen-{position}" class="pen animal-{group.animal.name}" aria-label={group.name}>
@@ -16,6 +16,7 @@ pub view Enclosure(pile: Pile, position: Size) {
       <img class="animal" src="/animals/{group.animal.name}.svg" alt=""/>
       <Leaves pile={pile} position={position}/>
     </div>
+    <p class="note">{note}</p>
     <footer>
       <p class="diet">
         if group.is_made_up { "Made-up diet: " } else { "Approved: " }

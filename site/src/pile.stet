@@ -62,6 +62,10 @@ pub fn Pile.remove_pinned(edit self, plant: Plant) {
 
 pub fn Pile.count(self, plant: Plant) -> Int { @pinned.count(plant) + @loose.count(plant) }
 
+pub fn Pile.bundles(self) -> Bundles {
+  Bundles { willow: @count(:willow), hazel: @count(:hazel), bamboo: @count(:bamboo) }
+}
+
 pub fn Pile.total(self) -> Int { @pinned.total() + @loose.total() }
 
 pub fn Pile.is_short(self) -> Bool { @total() < @group.wants }

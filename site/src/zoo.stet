@@ -22,6 +22,12 @@ pub Zoo is Json
 
 pub fn Zoo.groups(self) -> List<Group> { @split.yard.piles.map(pile => pile.group) }
 
+pub fn Zoo.has_made_up_parts(self) -> Bool {
+  @is_delivery_made_up
+    or @log.any(day => day.is_made_up)
+    or @groups().any(member => member.is_made_up)
+}
+
 // Shares the new delivery afresh. It fails if that's too small to cover the pins.
 pub fn Zoo.set_delivery(edit self, plant: Plant, count: Delivered) {
   claim keeps_pins(old @split.yard.piles, @split.yard.piles)

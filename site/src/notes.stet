@@ -1,0 +1,121 @@
+// Explains each pile to its keeper. A note only blames the pins or the past week for what they
+// really changed, which is found by sharing the morning again without them.
+import ./pile { Pile }
+import ./plants { Plant }
+import ./split { Split }
+import ./wording { and_list, bundles, contents, plant_list }
+import ./yard { Yard }
+
+// Returns a note for each pile, in order.
+pub fn explain(shared: Split) -> List<Text> {
+  reshared = shared.reshared()
+  without_pins = totals_if(shared, pile => Pile(pile.group, pile.missed))
+  without_past = totals_if(shared, pile => Pile(pile.group, pinned: pile.pinned))
+
+  var notes = List<Text>()
+  for i, pile in shared.yard.piles {
+    pending = reshared.yard.piles[i].total() - pile.total()
+    var reasons: List<Text?> = [own_pins(pile), saved_plants(pile, shared.yard)]
+    if pending != 0 {
+      reasons.push(pending_reshare(pending))
+    } else {
+      reasons.push(cost_of_pins(without_pins[i] - pile.total()))
+      reasons.push(past_week(pile, pile.total() - without_past[i]))
+    }
+
+    var sentences = reasons.filter_map(reason => reason)
+    if sentences.is_empty() and shared == reshared and shares_a_shortage(pile, shared.yard) {
+      sentences.push("What there was went to the worst-served groups first.")
+    }
+
+    sentences.insert(0, amount(pile, shared.yard))
+    notes.push(sentences.join(" "))
+  }
+
+  notes
+}
+
+fn totals_if(shared: Split, alter: fn(Pile) -> Pile) -> List<Int> {
+  other = Split(shared.yard.delivery, shared.yard.piles.map(alter)) catch _ {
+    panic("no pins were added")
+  }
+
+  other.yard.piles.map(pile => pile.total())
+}
+
+fn amount(pile: Pile, dealt: Yard) -> Text {
+  (got, wants, parts) = (pile.total(), pile.group.wants, contents(pile.bundles()))
+  if got > wants {
+    return "You get {bundles(got)} ({parts}), {got - wants} more than you want."
+  }
+
+  if got == wants { return "You get the {bundles(got)} you want ({parts})." }
+  if got == 0 { return "You get nothing, because {shortage(pile, dealt)}." }
+  "You get {got} of your {wants} bundles ({parts}), because {shortage(pile, dealt)}."
+}
+
+// A split wastes nothing, so each plant on a short group's list either ran out or never came.
+fn shortage(pile: Pile, dealt: Yard) -> Text {
+  came = pile.group.approved.filter(plant => dealt.delivery.count(plant) > 0)
+  if came.is_empty() {
+    "the van has nothing on your list"
+  } else {
+    "the {plant_list(came)} ran out"
+  }
+}
+
+fn shares_a_shortage(pile: Pile, dealt: Yard) -> Bool {
+  pile.is_short()
+    and pile.group.approved.any(
+      plant => dealt.piles.sum(other => other.loose.count(plant)) > pile.loose.count(plant)
+    )
+}
+
+fn own_pins(pile: Pile) -> Text? {
+  if pile.pinned.total() == 0 { return none }
+  "{contents(pile.pinned)} {if pile.pinned.total() == 1 { "is" } else { "are" }} pinned by hand."
+}
+
+// A plant was saved if some group that could have eaten it got none, and all of it was dealt to
+// groups that can eat nothing else.
+fn was_saved(plant: Plant, dealt: Yard) -> Bool {
+  dependents = dealt.piles.filter(pile => pile.group.eats_only(plant))
+  dealt.piles.count(pile => pile.group.eats(plant)) > dependents.size
+    and dealt.delivery.count(plant) > 0
+    and dependents.sum(pile => pile.loose.count(plant)) == dealt.delivery.count(plant)
+}
+
+fn saved_plants(pile: Pile, dealt: Yard) -> Text? {
+  saved = pile.group.approved.filter(plant => was_saved(plant, dealt))
+  if pile.group.eats_only(try saved.first()) {
+    return "It was all saved for animals who can eat nothing else, like yours."
+  }
+
+  takers = dealt.piles.filter(other => saved.any(plant => other.count(plant) > 0))
+  names = and_list(takers.map(other => other.group.name))
+  "All the {plant_list(saved)} was saved for {names}, who can eat nothing else."
+}
+
+fn pending_reshare(change: Int) -> Text {
+  if change > 0 {
+    "A reshare would give you {change} more."
+  } else {
+    "A reshare would take {-change} back."
+  }
+}
+
+fn cost_of_pins(lost: Int) -> Text? {
+  if lost > 0 { "Without this morning’s pins, you’d get {lost} more." } else { none }
+}
+
+fn past_week(pile: Pile, gained: Int) -> Text? {
+  if gained > 0 {
+    return "You went {pile.missed} short in the past week, which won you {gained} of these."
+  }
+
+  if gained < 0 {
+    return "You gave up {-gained} for groups that had a leaner week."
+  }
+
+  none
+}
