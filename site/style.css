@@ -6,16 +6,23 @@
   --radius: 12px;
   --font-size: 15px;
   --font-heading: "Iowan Old Style", "Palatino Linotype", Georgia, "DejaVu Serif", serif;
-  --paper: light-dark(#fbf6e9, #191c17);
-  --note: light-dark(#fff, #272b24);
+  --paper: #fbf6e9;
+  --note: #fff;
+  --road: #dccfae;
   --lift: 0 1px 2px #2b211822, 0 8px 20px -10px #2b211855;
 
   /* The enclosures and crates are bright in dark mode too, so what's written on them stays dark. */
   --ink: #2b2118;
 }
 
+@media screen and (prefers-color-scheme: dark) {
+  :root { --paper: #191c17; --note: #272b24; --road: #4a4a3c }
+}
+
 html, body { background: var(--paper) }
 h2 { font-family: var(--font-heading) }
+
+.swatch { display: inline-block; flex: none; width: 1em; height: 1em; border-radius: 50%; background: var(--pen) }
 
 .animal-giraffe { --pen: #ffd84d }
 .animal-okapi { --pen: #ff9fbe }

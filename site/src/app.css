@@ -10,6 +10,8 @@ main {
 header { display: flex; flex-wrap: wrap; align-items: start; justify-content: space-between; gap: 8px }
 h1 { color: var(--primary-text); font-size: clamp(1.4rem, 4vw, 2rem) }
 
+.tools { --gap: 4px; position: relative }
+
 .road {
   display: flex;
   flex-wrap: wrap;
@@ -17,7 +19,7 @@ h1 { color: var(--primary-text); font-size: clamp(1.4rem, 4vw, 2rem) }
   justify-content: center;
   column-gap: 24px;
   margin-top: -16px;
-  border-bottom: 4px solid light-dark(#dccfae, #4a4a3c);
+  border-bottom: 4px solid var(--road);
 }
 
 .pens { display: grid; grid-template-columns: repeat(auto-fill, minmax(min(300px, 100%), 1fr)); gap: 20px }

@@ -1,8 +1,10 @@
 import icons { Icon }
 import locale
 import widgets/toasts
+import widgets/tooltips
 import ./enclosure { Enclosure }
 import ./morning
+import ./toolbar { Toolbar }
 import ./van { Tally, Van }
 
 view Page() {
@@ -14,12 +16,14 @@ view Page() {
       <Van yard={@shown}/>
       <Tally yard={@shown}/>
     </div>
+    <Toolbar/>
     <section class="pens" aria-label="Enclosures">
       for position, pile in @shown.piles key pile.group.id {
         <Enclosure pile={pile} position={position} note={morning.explanations[position]}/>
       }
     </section>
     <toasts.ToastList/>
+    <tooltips.Tooltips/>
   </main>
 }
 
@@ -30,6 +34,24 @@ view Masthead() {
       <p id="date">{locale.date(morning.current.date, style: :full)}</p>
     </hgroup>
     <div class="row tools">
+      <button
+        class="ghost icon"
+        aria-label="Undo"
+        data-tip="Undo"
+        disabled={not morning.history.can_undo()}
+        on.click={morning.go_back()}
+      >
+        <Icon name={icons.undo_2}/>
+      </button>
+      <button
+        class="ghost icon"
+        aria-label="Redo"
+        data-tip="Redo"
+        disabled={not morning.history.can_redo()}
+        on.click={morning.go_forward()}
+      >
+        <Icon name={icons.redo_2}/>
+      </button>
       <button class="ghost" on.click={morning.copy_notes()}>
         <Icon name={icons.clipboard_copy}/>"Copy the notes"
       </button>

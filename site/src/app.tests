@@ -1,5 +1,5 @@
 import test_tabs { css, open_tab }
-import ./reading { deliver, drawn, opening_scores, scores, tally }
+import ./reading { deliver, drawn, opening_scores, pick, scores, tally }
 
 with test_tabs
 
@@ -52,4 +52,59 @@ test "each enclosure has its own note, which names the bundles that are drawn" {
   tab.click("Copy the notes")
   lines = (tab.copied() else "").lines().filter(line => not line.is_empty())
   expect lines.size == 8 and lines[1].contains("made up") and lines[2] == "Giraffes: {giraffes}"
+}
+
+test "a pinned bundle stays through a reshare, a new delivery and a reload" {
+  tab = open_tab("/")
+  expect tab.is_disabled("Reshare the rest")
+  pick(tab, "Bamboo 1 for Red pandas", "Pin to Gorillas")
+  expect scores(tab) == ["8 of 12", "6 of 6", "3 of 5", "6 of 6", "6 of 8", "3 of 4"]
+  expect tab.is_visible("1 bundle pinned. A reshare would move some of the rest.")
+
+  tab.click("Reshare the rest")
+  expect scores(tab) == ["8 of 12", "6 of 6", "3 of 5", "5 of 6", "6 of 8", "4 of 4"]
+  expect tab.is_visible("1 bundle pinned. The rest are shared fairly.")
+
+  tab.click("One less bamboo")
+  tab.reload()
+  expect tab.count(css(".pin")) == 1 and scores(tab)[2] == "2 of 5"
+
+  pick(tab, "Bamboo 1 for Gorillas, pinned", "Unpin this bamboo")
+  tab.click("Reshare the rest")
+  expect tab.count(css(".pin")) == 0 and scores(tab)[2] == "3 of 5"
+}
+
+test "a leftover can be pinned as an extra, but only where it's approved" {
+  tab = open_tab("/")
+  deliver(tab, "Bamboo", "12")
+  tab.click("Leftover bamboo 1")
+  expect tab.is_disabled("Not approved for Giraffes")
+  tab.click("Pin to Red pandas")
+  expect scores(tab)[2] == "6 of 5" and tally(tab) == ["40", "40", "0"]
+  expect tab.is_visible("The animals want 41 bundles, and are 2 short.")
+}
+
+test "a delivery that's too small for its pins is refused until they're taken out" {
+  tab = open_tab("/")
+  pick(tab, "Willow 1 for Beavers", "Pin the whole pile")
+  deliver(tab, "Willow", "2")
+  expect tab.is_visible("You have pinned 3 willow. Unpin some before you enter fewer.")
+  expect tab.value("Willow delivered") == "17" and scores(tab) == opening_scores
+
+  tab.click("Unpin all")
+  deliver(tab, "Willow", "2")
+  expect tally(tab) == ["17", "17", "0"]
+}
+
+test "Undo and Redo go a step at a time, but never over another tab's work" {
+  tab = open_tab("/")
+  pick(tab, "Hazel 1 for Okapis", "Pin this hazel here")
+  tab.click("One more willow")
+  tab.click("Undo")
+  expect tally(tab)[0] == "32" and tab.count(css("#pen-1 .pin")) == 1
+  tab.click("Redo")
+  expect tally(tab)[0] == "33"
+
+  open_tab("/").click("One more hazel")
+  expect tally(tab)[0] == "34" and tab.is_disabled("Undo")
 }

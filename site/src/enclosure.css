@@ -31,7 +31,7 @@ h2 { margin: 0; overflow: hidden; font-size: 1.3rem; text-overflow: ellipsis; wh
 
 .animal { position: absolute; bottom: 0; left: 2%; width: 35%; border-radius: 0 }
 
-.heap { position: absolute; right: 2%; bottom: 4%; width: 61%; aspect-ratio: 1 }
+.heap { outline: none; position: absolute; right: 2%; bottom: 4%; width: 61%; aspect-ratio: 1 }
 .spot { position: absolute; aspect-ratio: 1 }
 .spot img { display: block; width: 100% }
 

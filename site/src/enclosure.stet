@@ -1,6 +1,8 @@
 // A group's enclosure, with its pile of leaves.
+import ./bundle { Bundle }
 import ./heap { Spot }
 import ./pile { Pile }
+import ./yard { Place }
 
 pub view Enclosure(pile: Pile, position: Size, note: Str) {
   group = pile.group
@@ -29,12 +31,20 @@ pub view Enclosure(pile: Pile, position: Size, note: Str) {
 view Leaves(pile: Pile, position: Size) {
   live stack = heap.stack(pile)
 
-  <div class="heap" id="heap-{position}">
+  <div class="heap" id="heap-{position}" tabindex="-1">
     for i, gap in @stack.gaps key i {
       <At spot={gap}><img class="gap" src="/plants/missing.svg" alt=""/></At>
     }
     for stacked in @stack.bundles key (stacked.plant, stacked.number) {
-      <At spot={stacked.spot}><img src="/plants/{stacked.plant.name}.svg" alt=""/></At>
+      (plant, number) = (stacked.plant, stacked.number)
+      <At spot={stacked.spot}>
+        <Bundle
+          plant={plant}
+          place={if stacked.is_pinned { Place.pinned(position) } else { Place.loose(position) }}
+          name="{plant.title} {number} for {pile.group.name}{if stacked.is_pinned { ", pinned" } else { "" }}"
+          is_first={number == 1 or number == pile.pinned.count(plant) + 1}
+        />
+      </At>
     }
   </div>
 }

@@ -2,35 +2,72 @@
 import locale
 import storage
 import time { Date }
+import extra/undo
 import widgets/toasts
 import ./made_up
 import ./notes
 import ./plants { Plant }
+import ./yard { Place }
 import ./zoo { Delivered, Zoo }
 
 pub var today = local_today()
+pub var history = undo.History<Zoo>.new()
 
-live saved = storage.slot("zoo", made_up.zoo_on(@today))
+live saved = storage.slot("zoo", made_up.zoo_on(@today), on.outside_change: @history.clear())
 
 pub live current: Zoo = @saved.value
+pub live can_reshare = @current.split.reshared() != @current.split
 pub live explanations = notes.explain(@current.split)
 
 fn local_today() -> Date { locale.local_date(Clock.now()) else time.date(Clock.now()) }
 
-fn save(changed: Zoo) { @saved.set(changed) }
-
-pub fn set_delivery(plant: Plant, count: Delivered) {
+// Makes a change that Undo can take back. If it fails, nothing is saved.
+fn change<E>(make_change: fn(edit Zoo) fails E) fails E {
   var changed = copy @current
-  changed.set_delivery(plant, count) catch refusal {
-    toasts.show(
-      "You have pinned {refusal.pins} {plant.name}. Unpin some before you enter fewer.",
-      kind: :warning,
-    )
-    return
-  }
-
+  make_change(edit changed)
+  if changed == @current { return }
+  @history.record(@current)
   save(changed)
 }
+
+fn save(changed: Zoo) { @saved.set(changed) }
+
+pub fn go_back() {
+  var earlier = copy @current
+  if @history.undo(edit earlier) { save(earlier) }
+}
+
+pub fn go_forward() {
+  var later = copy @current
+  if @history.redo(edit later) { save(later) }
+}
+
+pub fn set_delivery(plant: Plant, count: Delivered) {
+  change(it => it.set_delivery(plant, count)) catch refusal {
+    refuse("You have pinned {refusal.pins} {plant.name}. Unpin some before you enter fewer.")
+  }
+}
+
+pub fn pin(plant: Plant, from: Place, to: Size) {
+  change(it => it.split.pin(plant, from, to)) catch refusal {
+    match refusal {
+      :not_approved => refuse("{plant.title} isn’t approved for {@current.groups()[to].name}.")
+      :not_there => refuse("That bundle has moved.")
+    }
+  }
+}
+
+pub fn pin_pile(position: Size) {
+  change(it => it.split.pin_pile(position)) catch _ { refuse("That pile has gone.") }
+}
+
+pub fn unpin(plant: Plant, position: Size) { change(it => it.split.unpin(plant, position)) }
+
+pub fn unpin_all() { change(it => it.split.unpin_all()) }
+
+pub fn reshare() { change(it => it.split = it.split.reshared()) }
+
+fn refuse(reason: Str) { toasts.show(reason, kind: :warning) }
 
 pub action copy_notes() {
   skip if running

@@ -17,3 +17,8 @@ pub fn deliver(tab: BrowserTab, plant: Str, count: Str) {
   tab.type("{plant} delivered", count)
   tab.press("enter")
 }
+
+pub fn pick(tab: BrowserTab, bundle: Str, choice: Str) {
+  tab.click(bundle)
+  tab.click(choice)
+}

@@ -54,6 +54,7 @@ h2 img { width: 28px }
 .left { font-size: 0.8rem }
 
 .stepper { display: flex; gap: 3px }
+.stepper > * { background: #fffaf0; color: var(--ink) }
 .stepper button { flex: none }
 .stepper input { width: 100%; min-width: 0; padding: 0; font-size: 1.25rem; font-weight: 700; text-align: center }
 

@@ -1,5 +1,6 @@
 // The van, where the delivery is entered and any leftovers stay.
 import icons { Icon }
+import ./bundle { Bundle }
 import ./morning
 import ./plants { Plant }
 import ./yard { Yard }
@@ -26,11 +27,16 @@ view Crate(plant: Plant, delivered: Int, left: Int) {
 
   <div class="load" id="crate-{plant.name}">
     <div class="leftovers">
-      for number in 0..min(left, leftovers_shown) {
-        <img src="/plants/{plant.name}.svg" alt=""/>
+      for number in 1..=min(left, leftovers_shown) {
+        <Bundle
+          plant={plant}
+          place={:van}
+          name="Leftover {plant.name} {number}"
+          is_first={number == 1}
+        />
       }
     </div>
-    <div class="crate light">
+    <div class="crate">
       <h2><img src="/plants/{plant.name}.svg" alt=""/>{plant.title}</h2>
       <div class="stepper">
         <button

@@ -1,0 +1,45 @@
+// One bundle, with its menu of places to pin it.
+import icons { Icon }
+import widgets/menus { Menu, MenuItem }
+import ./morning
+import ./plants { Plant }
+import ./yard { Place }
+
+// Bundles of one plant in one place are all alike, so the Tab key only stops at the first.
+pub view Bundle(plant: Plant, place: Place, name: Str, is_first: Bool) {
+  <span class="bundle">
+    <Menu class="plain" aria-label={name} tabindex={if is_first { 0 } else { -1 }}>
+      view label() {
+        <img class="leaves" src="/plants/{plant.name}.svg" alt="" draggable="false"/>
+        if place is :pinned(_) { <span class="pin"><Icon name={icons.pin}/></span> }
+      }
+      match place {
+        :van => {}
+        :loose(position) => {
+          <MenuItem on.click={morning.pin(plant, place, position)}>
+            <Icon name={icons.pin}/>"Pin this {plant.name} here"
+          </MenuItem>
+          <MenuItem on.click={morning.pin_pile(position)}>
+            <Icon name={icons.layers}/>"Pin the whole pile"
+          </MenuItem>
+        }
+        :pinned(position) => {
+          <MenuItem on.click={morning.unpin(plant, position)}>
+            <Icon name={icons.pin_off}/>"Unpin this {plant.name}"
+          </MenuItem>
+        }
+      }
+      <Destinations plant={plant} place={place}/>
+    </Menu>
+  </span>
+}
+
+view Destinations(plant: Plant, place: Place) {
+  for position, group in morning.current.groups() {
+    if place == :loose(position) or place == :pinned(position) { continue }
+    <MenuItem disabled={not group.eats(plant)} on.click={morning.pin(plant, place, position)}>
+      <span class="swatch animal-{group.animal.name}"></span>
+      if group.eats(plant) { "Pin to {group.name}" } else { "Not approved for {group.name}" }
+    </MenuItem>
+  }
+}
