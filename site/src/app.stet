@@ -1,16 +1,38 @@
 import icons { Icon }
 import locale
+import widgets/shortcuts { Command }
 import widgets/toasts
 import widgets/tooltips
 import ./enclosure { Enclosure }
+import ./hand
 import ./morning
 import ./toolbar { Toolbar }
 import ./van { Tally, Van }
 
+type Shortcut = undo | redo | let_go
+
+const commands = [
+  Command { id: Shortcut.undo, label: "Undo", keys: "mod+z" },
+  Command { id: Shortcut.redo, label: "Redo", keys: "mod+shift+z" },
+  Command { id: Shortcut.let_go, label: "Put the bundle back", keys: "escape" },
+]
+
+fn run(shortcut: Shortcut) {
+  match shortcut {
+    :undo => morning.go_back()
+    :redo => morning.go_forward()
+    :let_go => hand.let_go()
+  }
+}
+
 view Page() {
+  var listener = shortcuts.Listener()
   live shown = morning.current.split.yard
 
-  <main>
+  <main
+    on.keydown={if @listener.press(event, commands) is some(shortcut) { run(shortcut) }}
+    on.touchmove={if hand.held is not none { event.prevent_default() }}
+  >
     <Masthead/>
     <div class="road">
       <Van yard={@shown}/>
@@ -22,6 +44,7 @@ view Page() {
         <Enclosure pile={pile} position={position} note={morning.explanations[position]}/>
       }
     </section>
+    <hand.HeldBundle/>
     <toasts.ToastList/>
     <tooltips.Tooltips/>
   </main>

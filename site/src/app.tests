@@ -104,7 +104,44 @@ test "Undo and Redo go a step at a time, but never over another tab's work" {
   expect tally(tab)[0] == "32" and tab.count(css("#pen-1 .pin")) == 1
   tab.click("Redo")
   expect tally(tab)[0] == "33"
+  tab.press("ctrl+z")
+  expect tally(tab)[0] == "32"
+  tab.press("ctrl+shift+z")
+  expect tally(tab)[0] == "33"
 
   open_tab("/").click("One more hazel")
   expect tally(tab)[0] == "34" and tab.is_disabled("Undo")
+}
+
+test "a bundle that's dragged to an enclosure is pinned there, if it's approved" {
+  set_time_limit(2m)
+  tab = open_tab("/")
+  tab.resize(1280, 1200)
+  tab.drag("Hazel 6 for Giraffes", css("#pen-5 .note"))
+  expect tab.is_visible("Hazel isn’t approved for Beavers.") and scores(tab) == opening_scores
+
+  tab.drag("Hazel 6 for Giraffes", css("#pen-4 .note"))
+  expect tab.is_visible("Hazel 1 for Black rhinos, pinned")
+  expect scores(tab) == ["7 of 12", "6 of 6", "4 of 5", "5 of 6", "7 of 8", "3 of 4"]
+}
+
+test "a drag changes nothing if it's canceled, ends nowhere or is overtaken by another tab" {
+  set_time_limit(2m)
+  tab = open_tab("/")
+  tab.resize(1280, 1200)
+  for ending in ["escape", "nowhere", "other tab"] {
+    tab.hover("Hazel 6 for Giraffes")
+    tab.pointer_down()
+    tab.point_at(css("#pen-4"), 40.0, 40.0)
+    expect tab.count(css(".held")) == 1
+      and tab.texts(css(".refuses h2")) == ["Red pandas", "Beavers"]
+    match ending {
+      "escape" => tab.press("escape")
+      "nowhere" => tab.point_at(css("h1"), 5.0, 5.0)
+      else => open_tab("/").click("One more bamboo")
+    }
+
+    tab.pointer_up()
+    expect tab.count(css(".held, .pin, .refuses")) == 0
+  }
 }

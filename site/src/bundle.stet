@@ -1,6 +1,7 @@
 // One bundle, with its menu of places to pin it.
 import icons { Icon }
 import widgets/menus { Menu, MenuItem }
+import ./hand { Held }
 import ./morning
 import ./plants { Plant }
 import ./yard { Place }
@@ -8,7 +9,12 @@ import ./yard { Place }
 // Bundles of one plant in one place are all alike, so the Tab key only stops at the first.
 pub view Bundle(plant: Plant, place: Place, name: Str, is_first: Bool) {
   <span class="bundle">
-    <Menu class="plain" aria-label={name} tabindex={if is_first { 0 } else { -1 }}>
+    <Menu
+      on.pointerdown={hand.press(Held { plant, from: place }, event.handle)}
+      class="plain"
+      aria-label={name}
+      tabindex={if is_first { 0 } else { -1 }}
+    >
       view label() {
         <img class="leaves" src="/plants/{plant.name}.svg" alt="" draggable="false"/>
         if place is :pinned(_) { <span class="pin"><Icon name={icons.pin}/></span> }

@@ -6,6 +6,22 @@
   box-shadow: var(--lift);
 }
 
+.target:not(.refuses) { outline: 4px solid var(--primary-text); outline-offset: 3px }
+.refuses .scene { filter: grayscale(1) }
+
+.refusal {
+  position: absolute;
+  top: 45%;
+  left: 50%;
+  margin: 0;
+  padding: 6px 14px;
+  translate: -50%;
+  border-radius: 99px;
+  background: var(--ink);
+  color: white;
+  white-space: nowrap;
+}
+
 .scene {
   --haze: color-mix(in srgb, var(--pen), white 40%);
   position: relative;

@@ -1,5 +1,6 @@
 // A group's enclosure, with its pile of leaves.
 import ./bundle { Bundle }
+import ./hand
 import ./heap { Spot }
 import ./pile { Pile }
 import ./yard { Place }
@@ -7,7 +8,13 @@ import ./yard { Place }
 pub view Enclosure(pile: Pile, position: Size, note: Str) {
   group = pile.group
 
-  <article id="pen-{position}" class="pen animal-{group.animal.name}" aria-label={group.name}>
+  <article
+    id="pen-{position}"
+    class="pen animal-{group.animal.name}"
+    class.refuses={hand.held is some(held) and not group.eats(held.plant)}
+    class.target={hand.target == position}
+    aria-label={group.name}
+  >
     <div class="scene">
       <header>
         <h2>{group.name}</h2>
@@ -17,6 +24,9 @@ pub view Enclosure(pile: Pile, position: Size, note: Str) {
       </header>
       <img class="animal" src="/animals/{group.animal.name}.svg" alt=""/>
       <Leaves pile={pile} position={position}/>
+      if hand.held is some(held) and not group.eats(held.plant) {
+        <p class="refusal">"{held.plant.title} isn’t approved"</p>
+      }
     </div>
     <p class="note">{note}</p>
     <footer>

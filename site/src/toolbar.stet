@@ -31,5 +31,5 @@ fn advice(pins: Int, can_reshare: Bool) -> Text {
   }
 
   if pins > 0 { return "{bundles(pins)} pinned. The rest are shared fairly." }
-  "Every bundle is shared fairly. Pick any one to pin it by hand."
+  "Every bundle is shared fairly. Press or drag any one to pin it by hand."
 }

@@ -1,0 +1,82 @@
+// The bundle that's being dragged to an enclosure.
+import browser
+import page
+import extra/sortable/dragging
+import ./morning
+import ./plants { Plant }
+import ./yard { Place }
+
+pub data Held { plant: Plant, from: Place }
+
+pub var held: Held? = none
+
+// The position of the enclosure that the bundle is over.
+pub var target: Size? = none
+
+live drag = dragging.drag<Held>(
+  on.lift: lift(value),
+  on.follow: aim(),
+  on.drop: put_down(),
+  on.cancel: let_go(),
+)
+
+pub fn press(pressed: Held, handle: EventHandle) { @drag.begin(pressed, handle) }
+
+fn lift(lifted: Held) {
+  @held = lifted
+  aim()
+
+  // Otherwise letting go over the same bundle would be a click, and open its menu.
+  @drag.capture_in(document.body)
+}
+
+fn aim() {
+  @target = none
+  (x, y) = (@drag.pointer.x, @drag.pointer.y)
+  for position in 0..morning.current.split.yard.piles.size {
+    pen = page.rect("#pen-{position}") else continue
+    if pen.x <= x <= pen.x + pen.width and pen.y <= y <= pen.y + pen.height { @target = position }
+  }
+}
+
+fn put_down() {
+  if @held is some(held) and @target is some(target) { morning.pin(held.plant, held.from, target) }
+  let_go()
+}
+
+pub fn let_go() {
+  @drag.stop()
+  @held = none
+  @target = none
+}
+
+// If another tab changes the piles, the place that the bundle came from may mean something else.
+task let_go_at_a_change {
+  restart on morning.current
+
+  if @held is not none { let_go() }
+}
+
+task scroll_while_held {
+  run while @held is not none
+
+  var last_frame = await Window.next_frame()
+  loop {
+    now = await Window.next_frame()
+    @drag.scroll_near_edges(document.body, now - last_frame)
+    aim()
+    last_frame = now
+  }
+}
+
+pub view HeldBundle() {
+  if @held is some(held) {
+    <img
+      class="held"
+      src="/plants/{held.plant.name}.svg"
+      alt=""
+      style.left="{@drag.pointer.x}px"
+      style.top="{@drag.pointer.y}px"
+    />
+  }
+}
