@@ -3,7 +3,7 @@ import locale
 import widgets/shortcuts { Command }
 import widgets/toasts
 import widgets/tooltips
-import ./enclosure { Enclosure }
+import ./enclosure { EmptyPlot, Enclosure }
 import ./hand
 import ./morning
 import ./toolbar { Toolbar }
@@ -43,6 +43,7 @@ view Page() {
       for position, pile in @shown.piles key pile.group.id {
         <Enclosure pile={pile} position={position} note={morning.explanations[position]}/>
       }
+      <EmptyPlot/>
     </section>
     <hand.HeldBundle/>
     <toasts.ToastList/>

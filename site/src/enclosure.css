@@ -25,7 +25,7 @@
 .scene {
   --haze: color-mix(in srgb, var(--pen), white 40%);
   position: relative;
-  aspect-ratio: 15 / 8;
+  aspect-ratio: 16 / 9;
   border-radius: 20px 20px 0 0;
   color: var(--ink);
 
@@ -45,7 +45,7 @@ h2 { margin: 0; overflow: hidden; font-size: 1.3rem; text-overflow: ellipsis; wh
 .score b { font-size: 1.2rem }
 .score.full { background: #17603c; color: white }
 
-.animal { position: absolute; bottom: 0; left: 2%; width: 35%; border-radius: 0 }
+.animal { position: absolute; bottom: 0; left: 2%; width: 33%; border-radius: 0 }
 
 .heap { outline: none; position: absolute; right: 2%; bottom: 4%; width: 61%; aspect-ratio: 1 }
 .spot { position: absolute; aspect-ratio: 1 }
@@ -55,3 +55,5 @@ h2 { margin: 0; overflow: hidden; font-size: 1.3rem; text-overflow: ellipsis; wh
 
 footer { display: flex; align-items: center; justify-content: space-between; gap: 8px; margin-top: auto; padding: 6px 8px 8px 16px }
 .diet { color: var(--muted-foreground); font-size: 0.82rem }
+
+.plot { height: auto; min-height: 48px; border: 2px dashed var(--road); border-radius: 20px }

@@ -1,11 +1,15 @@
 // A group's enclosure, with its pile of leaves.
+import icons { Icon }
 import ./bundle { Bundle }
+import ./group_form { GroupForm }
 import ./hand
 import ./heap { Spot }
 import ./pile { Pile }
 import ./yard { Place }
 
 pub view Enclosure(pile: Pile, position: Size, note: Str) {
+  var is_editing = false
+
   group = pile.group
 
   <article
@@ -34,8 +38,25 @@ pub view Enclosure(pile: Pile, position: Size, note: Str) {
         if group.is_made_up { "Made-up diet: " } else { "Approved: " }
         <b>{group.approved.map(plant => plant.name).join(", ")}</b>
       </p>
+      <button class="ghost small" aria-label="Edit {group.name}" on.click={@is_editing = true}>
+        <Icon name={icons.pencil}/>"Edit"
+      </button>
     </footer>
   </article>
+  if @is_editing {
+    <GroupForm key={group} original={group} on.close={@is_editing = false}/>
+  }
+}
+
+pub view EmptyPlot() {
+  var is_adding = false
+
+  <button class="ghost plot" on.click={@is_adding = true}>
+    <Icon name={icons.plus}/>"Add a group"
+  </button>
+  if @is_adding {
+    <GroupForm key="new" original={none} on.close={@is_adding = false}/>
+  }
 }
 
 view Leaves(pile: Pile, position: Size) {

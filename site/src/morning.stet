@@ -4,6 +4,7 @@ import storage
 import time { Date }
 import extra/undo
 import widgets/toasts
+import ./group { Group }
 import ./made_up
 import ./notes
 import ./plants { Plant }
@@ -66,6 +67,13 @@ pub fn unpin(plant: Plant, position: Size) { change(it => it.split.unpin(plant, 
 pub fn unpin_all() { change(it => it.split.unpin_all()) }
 
 pub fn reshare() { change(it => it.split = it.split.reshared()) }
+
+pub fn save_group(group: Group) { change(it => it.save_group(group)) }
+
+pub fn remove_group(id: Int) {
+  change(it => it.remove_group(id))
+  toasts.show("The group is removed. Undo brings it back.")
+}
 
 fn refuse(reason: Str) { toasts.show(reason, kind: :warning) }
 

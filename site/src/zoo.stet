@@ -43,6 +43,25 @@ pub fn Zoo.set_delivery(edit self, plant: Plant, count: Delivered) {
   @is_delivery_made_up = false
 }
 
+// Replaces the group that has this one's id, or else adds it, and reshares. Its pins stay, except
+// those of a plant that's no longer approved.
+pub fn Zoo.save_group(edit self, saved: Group) {
+  var piles = copy @split.yard.piles
+  if piles.find_where(pile => pile.group.id == saved.id) is some(position) {
+    piles[position] = Pile(saved, piles[position].missed, piles[position].pinned)
+  } else {
+    piles.push(Pile(saved, week.missed_by(saved.id, @log)))
+  }
+
+  // An id is never used again, or a new group would inherit a removed one's past week.
+  @next_group_id = max(@next_group_id, saved.id + 1)
+  @share(@split.yard.delivery, piles)
+}
+
+pub fn Zoo.remove_group(edit self, id: Int) {
+  @share(@split.yard.delivery, @split.yard.piles.filter(pile => pile.group.id != id))
+}
+
 // Writes this morning into the log, as it was handed out, and begins the next.
 pub fn Zoo.finish_morning(edit self, today: Date) {
   servings = @split.yard.piles.map(pile => Serving {
