@@ -1,10 +1,12 @@
 import icons { Icon }
 import locale
+import widgets/dialog
 import widgets/shortcuts { Command }
 import widgets/toasts
 import widgets/tooltips
 import ./enclosure { EmptyPlot, Enclosure }
 import ./hand
+import ./logbook { Logbook, OverdueNotice }
 import ./morning
 import ./toolbar { Toolbar }
 import ./van { Tally, Van }
@@ -34,6 +36,7 @@ view Page() {
     on.touchmove={if hand.held is not none { event.prevent_default() }}
   >
     <Masthead/>
+    <OverdueNotice/>
     <div class="road">
       <Van yard={@shown}/>
       <Tally yard={@shown}/>
@@ -45,7 +48,9 @@ view Page() {
       }
       <EmptyPlot/>
     </section>
+    <Logbook/>
     <hand.HeldBundle/>
+    <dialog.ConfirmDialog/>
     <toasts.ToastList/>
     <tooltips.Tooltips/>
   </main>
@@ -78,6 +83,9 @@ view Masthead() {
       </button>
       <button class="ghost" on.click={morning.copy_notes()}>
         <Icon name={icons.clipboard_copy}/>"Copy the notes"
+      </button>
+      <button class="ghost" on.click={morning.start_over()}>
+        <Icon name={icons.rotate_ccw}/>"Start over"
       </button>
     </div>
   </header>

@@ -3,6 +3,7 @@ import locale
 import storage
 import time { Date }
 import extra/undo
+import widgets/dialog
 import widgets/toasts
 import ./group { Group }
 import ./made_up
@@ -21,6 +22,14 @@ pub live can_reshare = @current.split.reshared() != @current.split
 pub live explanations = notes.explain(@current.split)
 
 fn local_today() -> Date { locale.local_date(Clock.now()) else time.date(Clock.now()) }
+
+// The page may be left open overnight.
+task follow_the_date {
+  loop {
+    await sleep(1m)
+    @today = local_today()
+  }
+}
 
 // Makes a change that Undo can take back. If it fails, nothing is saved.
 fn change<E>(make_change: fn(edit Zoo) fails E) fails E {
@@ -73,6 +82,56 @@ pub fn save_group(group: Group) { change(it => it.save_group(group)) }
 pub fn remove_group(id: Int) {
   change(it => it.remove_group(id))
   toasts.show("The group is removed. Undo brings it back.")
+}
+
+pub action finish() {
+  skip if running
+
+  // Without this question, a double click would log a day on which everyone went hungry.
+  date = @current.date
+  if @current.split.yard.delivery.total() == 0 {
+    detail = "Every group will be logged as having gone without."
+    if not await dialog.confirm("Did nothing come?", detail: detail, accept: "Nothing came") {
+      return
+    }
+  }
+
+  if @current.date != date { return }
+  change(it => it.finish_morning(@today))
+  toasts.show(
+    "{locale.date(date, style: :weekday)} is logged. The van is ready for the next delivery.",
+    kind: :success,
+  )
+}
+
+pub fn skip_to_today() { change(it => it.begin_morning(@today)) }
+
+pub action erase_log() {
+  skip if running
+
+  detail = "This morning is dated today, and reshared as if nobody had gone short."
+  if await dialog.confirm(
+    "Erase the past week?",
+    detail: detail,
+    accept: "Erase",
+    is_destructive: true,
+  ) {
+    change(it => it.erase_log(@today))
+  }
+}
+
+pub action start_over() {
+  skip if running
+
+  detail = "Your groups, delivery and log are replaced by the made-up ones."
+  if await dialog.confirm(
+    "Start over?",
+    detail: detail,
+    accept: "Replace them",
+    is_destructive: true,
+  ) {
+    change(it => it = made_up.zoo_on(@today))
+  }
 }
 
 fn refuse(reason: Str) { toasts.show(reason, kind: :warning) }

@@ -21,6 +21,9 @@ pub view Toolbar() {
       >
         <Icon name={icons.shuffle}/>"Reshare the rest"
       </button>
+      <button class.primary={not morning.can_reshare} on.click={morning.finish()}>
+        <Icon name={icons.check}/>"Finish the morning"
+      </button>
     </div>
   </div>
 }

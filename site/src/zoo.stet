@@ -82,6 +82,13 @@ pub fn Zoo.begin_morning(edit self, date: Date) {
   @share(Bundles {}, @groups().map(member => Pile(member, week.missed_by(member.id, @log))))
 }
 
+// Forgets the past week, and makes this morning today's. The delivery and the pins stay.
+pub fn Zoo.erase_log(edit self, today: Date) {
+  @date = today
+  @log.clear()
+  @share(@split.yard.delivery, @split.yard.piles.map(pile => Pile(pile.group, pinned: pile.pinned)))
+}
+
 fn Zoo.share(edit self, delivery: Bundles, take piles: List<Pile>) {
   @split = Split(delivery, piles) catch _ { panic("no pins were added") }
 }
