@@ -22,4 +22,4 @@ h1 { color: var(--primary-text); font-size: clamp(1.4rem, 4vw, 2rem) }
   border-bottom: 4px solid var(--road);
 }
 
-.pens { display: grid; grid-template-columns: repeat(auto-fill, minmax(min(300px, 100%), 1fr)); gap: 20px }
+.pens { outline: none; display: grid; grid-template-columns: repeat(auto-fill, minmax(min(300px, 100%), 1fr)); gap: 20px }

@@ -8,6 +8,7 @@ import ./enclosure { EmptyPlot, Enclosure }
 import ./hand
 import ./logbook { Logbook, OverdueNotice }
 import ./morning
+import ./replay
 import ./toolbar { Toolbar }
 import ./van { Tally, Van }
 
@@ -29,7 +30,6 @@ fn run(shortcut: Shortcut) {
 
 view Page() {
   var listener = shortcuts.Listener()
-  live shown = morning.current.split.yard
 
   <main
     on.keydown={if @listener.press(event, commands) is some(shortcut) { run(shortcut) }}
@@ -38,12 +38,12 @@ view Page() {
     <Masthead/>
     <OverdueNotice/>
     <div class="road">
-      <Van yard={@shown}/>
-      <Tally yard={@shown}/>
+      <Van yard={replay.shown}/>
+      <Tally yard={replay.shown}/>
     </div>
     <Toolbar/>
-    <section class="pens" aria-label="Enclosures">
-      for position, pile in @shown.piles key pile.group.id {
+    <section class="pens" aria-label="Enclosures" tabindex="-1">
+      for position, pile in replay.shown.piles key pile.group.id {
         <Enclosure pile={pile} position={position} note={morning.explanations[position]}/>
       }
       <EmptyPlot/>

@@ -246,3 +246,29 @@ test "erasing the log ends its favors, and starting over brings them back" {
   tab.click("Replace them")
   expect scores(tab) == opening_scores
 }
+
+test "a replay deals a bundle at a time, and can be paused, wound on and left" {
+  tab = open_tab("/")
+  tab.click("Watch the deal")
+  expect tally(tab) == ["32", "0", "32"]
+  wait(2300ms)
+  tab.click("Pause")
+  wait(3s)
+  expect scores(tab) == ["0 of 12", "1 of 6", "1 of 5", "0 of 6", "0 of 8", "0 of 4"]
+  expect tab.is_visible("One bamboo to Red pandas, who had 0 of 5 and went 3 short this week.")
+  expect tab.texts(css(".target h2")) == ["Red pandas"]
+
+  tab.type("Bundles dealt", "32")
+  expect scores(tab) == opening_scores
+  tab.click("Play")
+  expect tally(tab) == ["32", "0", "32"]
+  tab.click("Stop watching")
+  expect scores(tab) == opening_scores and tab.is_disabled("Undo")
+}
+
+test "a change ends a replay" {
+  tab = open_tab("/")
+  tab.click("Watch the deal")
+  tab.click("One more willow")
+  expect tally(tab) == ["33", "33", "0"] and tab.is_enabled("Watch the deal")
+}

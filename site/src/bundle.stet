@@ -4,11 +4,12 @@ import widgets/menus { Menu, MenuItem }
 import ./hand { Held }
 import ./morning
 import ./plants { Plant }
+import ./replay
 import ./yard { Place }
 
 // Bundles of one plant in one place are all alike, so the Tab key only stops at the first.
 pub view Bundle(plant: Plant, place: Place, name: Str, is_first: Bool) {
-  <span class="bundle">
+  <span class="bundle" inert={replay.is_open}>
     <Menu
       on.pointerdown={hand.press(Held { plant, from: place }, event.handle)}
       class="plain"

@@ -5,6 +5,7 @@ import ./group_form { GroupForm }
 import ./hand
 import ./heap { Spot }
 import ./pile { Pile }
+import ./replay
 import ./yard { Place }
 
 pub view Enclosure(pile: Pile, position: Size, note: Str) {
@@ -16,7 +17,7 @@ pub view Enclosure(pile: Pile, position: Size, note: Str) {
     id="pen-{position}"
     class="pen animal-{group.animal.name}"
     class.refuses={hand.held is some(held) and not group.eats(held.plant)}
-    class.target={hand.target == position}
+    class.target={hand.target == position or replay.scene?.served == position}
     aria-label={group.name}
   >
     <div class="scene">
@@ -32,7 +33,7 @@ pub view Enclosure(pile: Pile, position: Size, note: Str) {
         <p class="refusal">"{held.plant.title} isn’t approved"</p>
       }
     </div>
-    <p class="note">{note}</p>
+    if not replay.is_open { <p class="note">{note}</p> }
     <footer>
       <p class="diet">
         if group.is_made_up { "Made-up diet: " } else { "Approved: " }

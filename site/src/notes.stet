@@ -40,7 +40,7 @@ fn totals_if(shared: Split, alter: fn(Pile) -> Pile) -> List<Int> {
     panic("no pins were added")
   }
 
-  other.yard.piles.map(pile => pile.total())
+  other.totals()
 }
 
 fn amount(pile: Pile, dealt: Yard) -> Text {

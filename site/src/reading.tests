@@ -18,7 +18,7 @@ pub fn deliver(tab: BrowserTab, plant: Str, count: Str) {
   tab.press("enter")
 }
 
-// The menu is opened by a key, since a press may begin a drag, which needs a real browser.
+// Chooses from a bundle's menu, which it opens by the keyboard.
 pub fn pick(tab: BrowserTab, bundle: Str, choice: Str) {
   tab.press_in(bundle, "enter")
   tab.click(choice)

@@ -91,3 +91,5 @@ pub fn Split.pin_pile(edit self, position: Size) {
 }
 
 pub fn Split.pin_count(self) -> Int { @yard.piles.sum(pile => pile.pinned.total()) }
+
+pub fn Split.totals(self) -> List<Int> { @yard.piles.map(pile => pile.total()) }

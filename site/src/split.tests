@@ -43,8 +43,6 @@ test "an empty van, an empty zoo and an empty list are all fine" {
   expect totals(Bundles { hazel: 3 }, [wanting(4, [])]) == [0]
 }
 
-fn Split.totals(self) -> List<Int> { @yard.piles.map(pile => pile.total()) }
-
 test "a bundle that's moved by hand stays put, and a reshare evens out the rest" {
   var shared = Split(Bundles { willow: 4 }, [wanting(4, [:willow]), wanting(4, [:willow])])
   shared.pin(:willow, :loose(0), 1)

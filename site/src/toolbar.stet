@@ -1,38 +1,79 @@
 // What can be done to the whole split. It stays in view while the enclosures scroll.
 import icons { Icon }
 import ./morning
+import ./replay
+import ./split { Split }
 import ./wording { bundles }
 
 pub view Toolbar() {
-  live pins = morning.current.split.pin_count()
-
   <div class="toolbar" tabindex="-1">
-    <p role="status" id="advice">{advice(@pins, morning.can_reshare)}</p>
+    <p role="status" id="advice">{replay.scene?.caption else advice(morning.current.split)}</p>
     <div class="row">
-      if @pins > 0 {
-        <button class="ghost" on.click={morning.unpin_all()}>
-          <Icon name={icons.pin_off}/>"Unpin all"
-        </button>
+      if replay.is_open {
+        <ReplayControls/>
+      } else {
+        <SplitControls shared={morning.current.split}/>
       }
-      <button
-        class.primary={morning.can_reshare}
-        disabled={not morning.can_reshare}
-        on.click={morning.reshare()}
-      >
-        <Icon name={icons.shuffle}/>"Reshare the rest"
-      </button>
-      <button class.primary={not morning.can_reshare} on.click={morning.finish()}>
-        <Icon name={icons.check}/>"Finish the morning"
-      </button>
     </div>
   </div>
 }
 
-fn advice(pins: Int, can_reshare: Bool) -> Text {
-  if can_reshare {
-    return "{bundles(pins)} pinned. A reshare would move some of the rest."
+// Whether a reshare would change the size of any pile, and not just its mix of plants.
+fn is_uneven(shared: Split) -> Bool { shared.reshared().totals() != shared.totals() }
+
+fn advice(shared: Split) -> Text {
+  if shared.yard.piles.is_empty() { return "There’s nobody to feed. Add a group to begin." }
+  if shared.yard.delivery.total() == 0 { return "The van is empty. Enter the bundles that came." }
+
+  pins = "{bundles(shared.pin_count())} pinned."
+  if is_uneven(shared) { return "{pins} A reshare would move some of the rest." }
+  if shared.reshared() != shared {
+    return "{pins} A reshare would only change the mix of plants."
   }
 
-  if pins > 0 { return "{bundles(pins)} pinned. The rest are shared fairly." }
-  "Every bundle is shared fairly. Press or drag any one to pin it by hand."
+  if shared.pin_count() > 0 { return "{pins} The rest are shared fairly." }
+  "The worst-served were fed first. Press or drag any bundle to pin it."
+}
+
+view SplitControls(shared: Split) {
+  live can_reshare = shared.reshared() != shared
+  live should_reshare = is_uneven(shared)
+  live was_any_dealt = shared.yard.piles.any(pile => pile.loose.total() > 0)
+
+  if shared.pin_count() > 0 {
+    <button class="ghost" on.click={morning.unpin_all()}>
+      <Icon name={icons.pin_off}/>"Unpin all"
+    </button>
+  }
+
+  // A replay ends at a fresh deal, so it's only offered when that's what is on the page.
+  <button disabled={@can_reshare or not @was_any_dealt} on.click={replay.open()}>
+    <Icon name={icons.play}/>"Watch the deal"
+  </button>
+  <button class.primary={@should_reshare} disabled={not @can_reshare} on.click={morning.reshare()}>
+    <Icon name={icons.shuffle}/>"Reshare the rest"
+  </button>
+  <button class.primary={not @should_reshare} on.click={morning.finish()}>
+    <Icon name={icons.check}/>"Finish the morning"
+  </button>
+}
+
+view ReplayControls() {
+  <button
+    class="icon"
+    autofocus
+    aria-label={if replay.is_playing { "Pause" } else { "Play" }}
+    on.click={replay.play_or_pause()}
+  >
+    <Icon name={if replay.is_playing { icons.pause } else { icons.play }}/>
+  </button>
+  <input
+    type="range"
+    aria-label="Bundles dealt"
+    min="0"
+    max={replay.scenes.size - 1}
+    value={replay.turn}
+    on.input={replay.go_to(value)}
+  />
+  <button on.click={replay.close()}>"Stop watching"</button>
 }
