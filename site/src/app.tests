@@ -272,3 +272,15 @@ test "a change ends a replay" {
   tab.click("One more willow")
   expect tally(tab) == ["33", "33", "0"] and tab.is_enabled("Watch the deal")
 }
+
+test "bundles land in their own enclosures, even if their flights are interrupted" {
+  tab = open_tab("/")
+  deliver(tab, "Willow", "40")
+  deliver(tab, "Hazel", "0")
+  wait(3s)
+  for position, count in [12, 6, 4, 6, 8, 4] {
+    scene = tab.bounding_box(css("#pen-{position} .scene"))
+    leaves = tab.bounding_boxes(css("#pen-{position} .leaves"))
+    expect leaves.count(box => box.width > 20.0 and box.overlaps(scene)) == count
+  }
+}

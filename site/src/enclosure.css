@@ -48,7 +48,7 @@ h2 { margin: 0; overflow: hidden; font-size: 1.3rem; text-overflow: ellipsis; wh
 .animal { position: absolute; bottom: 0; left: 2%; width: 33%; border-radius: 0 }
 
 .heap { outline: none; position: absolute; right: 2%; bottom: 4%; width: 61%; aspect-ratio: 1 }
-.spot { position: absolute; aspect-ratio: 1 }
+.spot { position: absolute; z-index: 3; aspect-ratio: 1; transition: left 0.3s, bottom 0.3s }
 .spot img { display: block; width: 100% }
 
 .note { min-height: calc(4lh + 12px); margin: 0; padding: 12px 16px 0; line-height: 1.4; overflow-wrap: anywhere }

@@ -69,7 +69,7 @@ view Leaves(pile: Pile, position: Size) {
     }
     for stacked in @stack.bundles key (stacked.plant, stacked.number) {
       (plant, number) = (stacked.plant, stacked.number)
-      <At spot={stacked.spot}>
+      <At spot={stacked.spot} id="bundle-{plant.name}-{position}-{number}">
         <Bundle
           plant={plant}
           place={if stacked.is_pinned { Place.pinned(position) } else { Place.loose(position) }}
@@ -81,12 +81,13 @@ view Leaves(pile: Pile, position: Size) {
   </div>
 }
 
-view At(spot: Spot, children: view()) {
+view At(spot: Spot, children: view(), ...div) {
   <div
     class="spot"
     style.left="{spot.left}%"
     style.bottom="{spot.bottom}%"
     style.width="{spot.width}%"
+    ...
   >
     children()
   </div>

@@ -2,6 +2,7 @@
 import browser
 import page
 import extra/sortable/dragging
+import ./flights
 import ./morning
 import ./plants { Plant }
 import ./yard { Place }
@@ -41,6 +42,7 @@ fn aim() {
 
 fn put_down() {
   if @held is some(held) and @target is some(target) { morning.pin(held.plant, held.from, target) }
+  flights.skip()
   let_go()
 }
 
