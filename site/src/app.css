@@ -18,7 +18,7 @@ h1 { color: var(--primary-text); font-size: clamp(1.4rem, 4vw, 2rem) }
   align-items: end;
   justify-content: center;
   column-gap: 24px;
-  margin-top: -16px;
+  margin-top: -8px;
   border-bottom: 4px solid var(--road);
 }
 

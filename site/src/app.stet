@@ -4,6 +4,7 @@ import widgets/dialog
 import widgets/shortcuts { Command }
 import widgets/toasts
 import widgets/tooltips
+import ./about { About }
 import ./enclosure { EmptyPlot, Enclosure }
 import ./hand
 import ./logbook { Logbook, OverdueNotice }
@@ -49,6 +50,7 @@ view Page() {
       <EmptyPlot/>
     </section>
     <Logbook/>
+    <About/>
     <hand.HeldBundle/>
     <dialog.ConfirmDialog/>
     <toasts.ToastList/>

@@ -284,3 +284,17 @@ test "bundles land in their own enclosures, even if their flights are interrupte
     expect leaves.count(box => box.width > 20.0 and box.overlaps(scene)) == count
   }
 }
+
+test "the page fits a phone, with a long name and the largest pile" {
+  tab = open_tab("/")
+  tab.resize(360, 740)
+  tab.click("Edit Giraffes")
+  tab.type("Name", "Giraffes".repeat(9))
+  tab.type("Bundles wanted each day", "99")
+  tab.click("Save and reshare")
+  deliver(tab, "Willow", "999")
+  pick(tab, "Willow 1 for Beavers", "Pin this willow here")
+  wait(3s)
+  expect scores(tab)[0] == "99 of 99" and tab.is_disabled("One more willow")
+  expect not tab.overflows_horizontally(css("html"))
+}

@@ -54,6 +54,6 @@ h2 { margin: 0; overflow: hidden; font-size: 1.3rem; text-overflow: ellipsis; wh
 .note { min-height: calc(4lh + 12px); margin: 0; padding: 12px 16px 0; line-height: 1.4; overflow-wrap: anywhere }
 
 footer { display: flex; align-items: center; justify-content: space-between; gap: 8px; margin-top: auto; padding: 6px 8px 8px 16px }
-.diet { color: var(--muted-foreground); font-size: 0.82rem }
+.diet { margin: 0; color: var(--muted-foreground); font-size: 0.82rem }
 
-.plot { height: auto; min-height: 48px; border: 2px dashed var(--road); border-radius: 20px }
+.plot { grid-column: 1 / -1; height: auto; min-height: 48px; border: 2px dashed var(--road); border-radius: 20px }

@@ -42,7 +42,7 @@ view WeekTable(days: [Day]) {
     missed: pile.missed,
   })
 
-  live columns = [data_table.column("name", "Group")]
+  live columns = [data_table.column("name", "Group", width: 150)]
     + days.map(day_column)
     + [data_table.column("missed", "Went short")]
   live table = data_table.table(@rows, row => "{row.id}", @columns, is_paged: false)
@@ -52,7 +52,7 @@ view WeekTable(days: [Day]) {
     label="Bundles that each group got, of those it wanted"
     empty="There are no groups."
     cards={false}
-    class="pin-first week"
+    class="pin-first"
   >
     view cell(row, field) {
       match field {

@@ -17,7 +17,7 @@ p { flex: 1 1 300px; max-width: none; margin: 0 }
 input { flex: 1; width: 14rem; min-width: 0 }
 
 @media (width < 640px) {
-  .row { flex: 1; flex-wrap: nowrap; min-width: 0 }
+  .row { flex: 1 1 100%; flex-wrap: nowrap; min-width: 0 }
   button:not(.icon) { flex: 1; height: auto; padding: 4px 6px; font-size: 0.82rem; line-height: 1.15; white-space: normal }
   button:not(.icon) :global(svg) { display: none }
 }

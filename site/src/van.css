@@ -59,6 +59,7 @@ h2 img { width: 28px }
 .stepper input { width: 100%; min-width: 0; padding: 0; font-size: 1.25rem; font-weight: 700; text-align: center }
 
 .tally { display: grid; gap: 4px; flex: 1 1 300px; padding-block: 12px 24px; text-align: center }
+.tally p { max-width: none; margin: 0 }
 dl { display: grid; grid-template-columns: repeat(3, minmax(0, 7.5rem)); justify-content: center; margin: 0 0 8px }
 dl div { position: relative; display: flex; flex-direction: column-reverse }
 dd { margin: 0; font: 700 2.6rem/1.1 var(--font-heading); font-variant-numeric: lining-nums }

@@ -3,11 +3,16 @@ import icons { Icon }
 import ./bundle { Bundle }
 import ./morning
 import ./plants { Plant }
+import ./replay
+import ./wording { bundles }
 import ./yard { Yard }
 import ./zoo { Delivered }
 
 // A crate has room to show this many leftovers. Its label has the full count.
 const leftovers_shown = 5
+
+// In the middle of a replay, what's on the van may yet be dealt.
+live remainder: Text = if replay.is_open { "on the van" } else { "left over" }
 
 pub view Van(yard: Yard) {
   <section class="van" aria-label="The van">
@@ -62,7 +67,7 @@ view Crate(plant: Plant, delivered: Int, left: Int) {
           <Icon name={icons.plus}/>
         </button>
       </div>
-      <p class="left">"{left} left over"</p>
+      <p class="left">"{left} {@remainder}"</p>
     </div>
   </div>
 }
@@ -76,10 +81,10 @@ pub view Tally(yard: Yard) {
     <dl>
       <div><dt>"delivered"</dt><dd>{yard.delivery.total()}</dd></div>
       <div><dt>"given out"</dt><dd>{yard.piles.sum(pile => pile.total())}</dd></div>
-      <div><dt>"left over"</dt><dd>{yard.left.total()}</dd></div>
+      <div><dt>{@remainder}</dt><dd>{yard.left.total()}</dd></div>
     </dl>
     <p class="demand">
-      "The animals want {wanted.with_noun("bundle", "bundles")}, and "
+      "The animals want {bundles(wanted)}, and "
       if shortfall == 0 { "nobody is short." } else { "are {shortfall} short." }
     </p>
     if morning.current.is_delivery_made_up {
