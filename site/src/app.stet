@@ -37,6 +37,9 @@ view Page() {
     on.touchmove={if hand.held is not none { event.prevent_default() }}
   >
     <Masthead/>
+    if morning.is_save_unreadable {
+      <p class="alert danger">"Your saved zoo couldn’t be read, so this is the made-up one."</p>
+    }
     <OverdueNotice/>
     <div class="road">
       <Van yard={replay.shown}/>

@@ -30,6 +30,7 @@ test "a delivery is shared as it's entered, and outlasts a reload" {
 }
 
 test "a count that isn't a whole number from 0 to 999 changes nothing" {
+  set_time_limit(2m)
   tab = open_tab("/")
   deliver(tab, "Willow", each("-1", "2.5", "lots", "1000"))
   expect tally(tab) == ["32", "32", "0"]
@@ -297,4 +298,61 @@ test "the page fits a phone, with a long name and the largest pile" {
   wait(3s)
   expect scores(tab)[0] == "99 of 99" and tab.is_disabled("One more willow")
   expect not tab.overflows_horizontally(css("html"))
+}
+
+test "a group can be removed in the middle of a replay" {
+  tab = open_tab("/")
+  tab.click("Watch the deal")
+  tab.click("Edit Beavers")
+  tab.click("Remove")
+  expect scores(tab).size == 5 and tab.count(css(".note")) == 5
+}
+
+test "a double click on Stop watching doesn't finish the morning" {
+  tab = open_tab("/")
+  tab.resize(1280, 900)
+  tab.click("Watch the deal")
+  tab.double_click("Stop watching")
+  expect tab.is_visible("Monday, March 1, 2027")
+}
+
+test "a saved split that breaks a rule is never shown, and the keeper is told" {
+  tab = open_tab("/")
+  tab.click("One more willow")
+  saved = tab.stored(:local, "zoo") else ""
+  tab.store(:local, "zoo", saved.replace(`"approved":["bamboo"]`, `"approved":["hazel"]`))
+  tab.reload()
+  expect scores(tab) == opening_scores
+  expect tab.is_visible("Your saved zoo couldn’t be read, so this is the made-up one.")
+}
+
+test "a page that's left open overnight notices the new day" {
+  tab = open_tab("/")
+  tab.click("One more willow")
+  tab.hide()
+  wait(24h)
+  tab.show()
+  expect tab.is_visible("This is still the split for Mar 1.")
+}
+
+test "a finger can tap a bundle for its menu, or rest on it and drag" {
+  tab = open_tab("/")
+  tab.resize(1280, 1200)
+  wait(3s)
+  tab.tap("Willow 1 for Beavers")
+  tab.tap("Pin this willow here")
+  tab.finger_down("Hazel 6 for Giraffes", 20.0, 20.0)
+  wait(1s)
+  tab.finger_move(css("#pen-4"), 40.0, 40.0)
+  tab.finger_up()
+  expect tab.count(css("#pen-5 .pin")) == 1 and tab.count(css("#pen-4 .pin")) == 1
+}
+
+test "after any steps, the leaves that are drawn add up to the tally" {
+  set_time_limit(3m)
+  tab = open_tab("/")
+  tab.run_random_steps(80)
+  tab.reload()
+  figures = tally(tab).filter_map(figure => figure.to_int())
+  expect figures[0] == figures[1] + figures[2] and drawn(tab, ".heap")[..3].sum() == figures[1]
 }

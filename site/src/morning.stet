@@ -18,6 +18,7 @@ pub var history = undo.History<Zoo>.new()
 live saved = storage.slot("zoo", made_up.zoo_on(@today), on.outside_change: @history.clear())
 
 pub live current: Zoo = @saved.value
+pub live is_save_unreadable = @saved.is_unreadable
 pub live explanations = notes.explain(@current.split)
 
 fn local_today() -> Date { locale.local_date(Clock.now()) else time.date(Clock.now()) }
