@@ -45,7 +45,7 @@ pub view Enclosure(pile: Pile, position: Size, note: Str) {
     </footer>
   </article>
   if @is_editing {
-    <GroupForm key={group} original={group} on.close={@is_editing = false}/>
+    <GroupForm key={group} original={copy group} on.close={@is_editing = false}/>
   }
 }
 

@@ -18,6 +18,7 @@ pub Pile is Json
 
 // A pile of nothing but pins. Any pin of a plant that the group can't eat is left out.
 pub fn Pile.new(group: Group, missed: u32 = 0, pinned: Bundles = Bundles {}) -> Pile {
+  claim result.group == group and result.missed == missed
   claim every plant: Plant {
     result.pinned.count(plant) == if group.eats(plant) { pinned.count(plant) } else { 0 }
   }
@@ -66,7 +67,11 @@ pub fn Pile.bundles(self) -> Bundles {
   Bundles { willow: @count(:willow), hazel: @count(:hazel), bamboo: @count(:bamboo) }
 }
 
-pub fn Pile.total(self) -> Int { @pinned.total() + @loose.total() }
+pub fn Pile.total(self) -> Int {
+  claim result == @count(:willow) + @count(:hazel) + @count(:bamboo)
+
+  @pinned.total() + @loose.total()
+}
 
 pub fn Pile.is_short(self) -> Bool { @total() < @group.wants }
 

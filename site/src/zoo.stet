@@ -46,6 +46,15 @@ pub fn Zoo.set_delivery(edit self, plant: Plant, count: Delivered) {
 // Replaces the group that has this one's id, or else adds it, and reshares. Its pins stay, except
 // those of a plant that's no longer approved.
 pub fn Zoo.save_group(edit self, saved: Group) {
+  spec before = old @split.yard.piles
+  claim @split.yard.delivery == old @split.yard.delivery and @split.yard.piles.size >= before.size
+  claim every i in 0..before.size {
+    every plant: Plant {
+      was_withdrawn = before[i].group.id == saved.id and not saved.eats(plant)
+      was_withdrawn or @split.yard.piles[i].pinned.count(plant) == before[i].pinned.count(plant)
+    }
+  }
+
   var piles = copy @split.yard.piles
   if piles.find_where(pile => pile.group.id == saved.id) is some(position) {
     piles[position] = Pile(saved, piles[position].missed, piles[position].pinned)
@@ -59,6 +68,8 @@ pub fn Zoo.save_group(edit self, saved: Group) {
 }
 
 pub fn Zoo.remove_group(edit self, id: Int) {
+  claim keeps_pins((old @split.yard.piles).filter(pile => pile.group.id != id), @split.yard.piles)
+
   @share(@split.yard.delivery, @split.yard.piles.filter(pile => pile.group.id != id))
 }
 
@@ -84,11 +95,20 @@ pub fn Zoo.begin_morning(edit self, date: Date) {
 
 // Forgets the past week, and makes this morning today's. The delivery and the pins stay.
 pub fn Zoo.erase_log(edit self, today: Date) {
+  spec before = old @split.yard.piles
+  claim @split.yard.piles.size == before.size
+  claim every i in 0..before.size {
+    @split.yard.piles[i].group == before[i].group
+      and @split.yard.piles[i].pinned == before[i].pinned
+  }
+
   @date = today
   @log.clear()
   @share(@split.yard.delivery, @split.yard.piles.map(pile => Pile(pile.group, pinned: pile.pinned)))
 }
 
 fn Zoo.share(edit self, delivery: Bundles, take piles: List<Pile>) {
+  claim @split.yard.delivery == delivery and keeps_pins(piles, @split.yard.piles)
+
   @split = Split(delivery, piles) catch _ { panic("no pins were added") }
 }

@@ -57,3 +57,17 @@ test "a saved zoo reads back, unless it's been changed to break a rule" {
     each((`"approved":["bamboo"]`, `"approved":["hazel"]`), (`"willow":17`, `"willow":16`))
   expect json.try_decode<Zoo>(saved.replace(right, wrong)) is none
 }
+
+test "an edited group keeps its past week, and a new one doesn't inherit another's" {
+  var invented = made_up.zoo_on(friday)
+  okapis = copy invented.groups()[1]
+  invented.save_group(Group { ..okapis, wants: 7 })
+  expect invented.missed()[1] == 8
+
+  invented.save_group(Group { ..okapis, id: invented.next_group_id })
+  invented.finish_morning(friday)
+  expect invented.missed()[6] > 0
+  invented.remove_group(6)
+  invented.save_group(Group { ..okapis, id: invented.next_group_id })
+  expect invented.missed()[6] == 0
+}
