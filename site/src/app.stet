@@ -48,7 +48,7 @@ view Page() {
     <Toolbar/>
     <section class="pens" aria-label="Enclosures" tabindex="-1">
       for position, pile in replay.shown.piles key pile.group.id {
-        <Enclosure pile={pile} position={position} note={morning.explanations[position]}/>
+        <Enclosure pile={pile} position={position}/>
       }
       <EmptyPlot/>
     </section>
@@ -65,7 +65,7 @@ view Masthead() {
   <header>
     <hgroup>
       <h1>"Sharing the Morning’s Branches"</h1>
-      <p id="date">{locale.date(morning.current.date, style: :full)}</p>
+      <p>{locale.date(morning.current.date, style: :full)}</p>
     </hgroup>
     <div class="row tools">
       <button

@@ -4,11 +4,12 @@ import ./bundle { Bundle }
 import ./group_form { GroupForm }
 import ./hand
 import ./heap { Spot }
+import ./morning
 import ./pile { Pile }
 import ./replay
 import ./yard { Place }
 
-pub view Enclosure(pile: Pile, position: Size, note: Str) {
+pub view Enclosure(pile: Pile, position: Size) {
   var is_editing = false
 
   group = pile.group
@@ -33,7 +34,9 @@ pub view Enclosure(pile: Pile, position: Size, note: Str) {
         <p class="refusal">"{held.plant.title} isn’t approved"</p>
       }
     </div>
-    if not replay.is_open { <p class="note">{note}</p> }
+    if not replay.is_open and morning.note_for(group.id) is some(note) {
+      <p class="note">{note}</p>
+    }
     <footer>
       <p class="diet">
         if group.is_made_up { "Made-up diet: " } else { "Approved: " }

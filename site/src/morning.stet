@@ -19,7 +19,11 @@ live saved = storage.slot("zoo", made_up.zoo_on(@today), on.outside_change: @his
 
 pub live current: Zoo = @saved.value
 pub live is_save_unreadable = @saved.is_unreadable
-pub live explanations = notes.explain(@current.split)
+live explanations = notes.explain(@current.split)
+
+pub fn note_for(group_id: Int) -> Text? {
+  @explanations[try @current.split.yard.piles.find_where(pile => pile.group.id == group_id)]
+}
 
 fn local_today() -> Date { locale.local_date(Clock.now()) else time.date(Clock.now()) }
 

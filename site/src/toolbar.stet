@@ -7,7 +7,7 @@ import ./wording { bundles }
 
 pub view Toolbar() {
   <div class="toolbar" tabindex="-1">
-    <p role="status" id="advice">{replay.scene?.caption else advice(morning.current.split)}</p>
+    <p role="status">{replay.scene?.caption else advice(morning.current.split)}</p>
     <div class="row">
       if replay.is_open {
         <ReplayControls/>
