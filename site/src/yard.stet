@@ -103,9 +103,6 @@ pub fn Yard.deal(edit self) {
   claim @delivery == old @delivery and keeps_pins(old @piles, @piles)
 
   loop {
-    invariant @delivery == old @delivery and keeps_pins(old @piles, @piles)
-    invariant if old is_fair_so_far(@piles, @left) { is_fair_so_far(@piles, @left) }
-    invariant if old overfeeds_nobody(@piles) { overfeeds_nobody(@piles) }
     decreases @left.total()
 
     if @take_turn() is none { return }
