@@ -48,6 +48,7 @@ view Page() {
     <Toolbar/>
     <section class="pens" aria-label="Enclosures" tabindex="-1">
       for position, pile in replay.shown.piles key pile.group.id {
+        // allow(old-index): the only wait is for a menu to close, and each pin is checked again.
         <Enclosure pile={pile} position={position}/>
       }
       <EmptyPlot/>

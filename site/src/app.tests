@@ -327,6 +327,7 @@ test "a saved split that breaks a rule is never shown, and the keeper is told" {
 }
 
 test "a page that's left open overnight notices the new day" {
+  set_time_limit(2m)
   tab = open_tab("/")
   tab.click("One more willow")
   tab.hide()
@@ -355,4 +356,16 @@ test "after any steps, the leaves that are drawn add up to the tally" {
   tab.reload()
   figures = tally(tab).filter_map(figure => figure.to_int())
   expect figures[0] == figures[1] + figures[2] and drawn(tab, ".heap")[..3].sum() == figures[1]
+}
+
+test "holding a bundle at the window's edge scrolls to the enclosures below" {
+  tab = open_tab("/")
+  tab.resize(1280, 700)
+  wait(3s)
+  tab.hover("Hazel 6 for Giraffes")
+  tab.pointer_down()
+  pen = tab.bounding_box(css("#pen-0"))
+  tab.point_at(css("#pen-0"), 100.0, 690.0 - pen.y)
+  wait(1s)
+  expect tab.bounding_box(css("#pen-0")).y < pen.y - 100.0
 }

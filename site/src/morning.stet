@@ -30,7 +30,15 @@ fn local_today() -> Date { locale.local_date(Clock.now()) else time.date(Clock.n
 // The page may be left open overnight.
 task follow_the_date {
   loop {
-    await sleep(1m)
+    await sleep(15m)
+    @today = local_today()
+  }
+}
+
+// A sleeping device runs no timers, so the date is also read when the keeper comes back.
+task read_the_date_on_return {
+  loop {
+    await Window.wait_for(["focus", "visibilitychange"])
     @today = local_today()
   }
 }
