@@ -52,7 +52,7 @@ The proofs are about calls that return. That nothing panics is only tested.
 
 - That the piles are as large and as even as longer chains of swaps allow, by comparing them with a model that uses Hall's theorem in place of swaps.
 - The tie-breaks, adding up the past week, and its weight in a group's need.
-- The keepers' notes, the replay, and all that the page draws, saves and does when it's pressed.
+- The keepers' notes, the replay, and all that the page draws, saves and does when it's pressed. The tests see where bundles land, but not their flights.
 
 ## The code
 

@@ -274,7 +274,7 @@ test "a change ends a replay" {
   expect tally(tab) == ["33", "33", "0"] and tab.is_enabled("Watch the deal")
 }
 
-test "bundles land in their own enclosures, even if their flights are interrupted" {
+test "bundles land in their own enclosures after two changes in a row" {
   tab = open_tab("/")
   deliver(tab, "Willow", "40")
   deliver(tab, "Hazel", "0")
@@ -368,4 +368,14 @@ test "holding a bundle at the window's edge scrolls to the enclosures below" {
   tab.point_at(css("#pen-0"), 100.0, 690.0 - pen.y)
   wait(1s)
   expect tab.bounding_box(css("#pen-0")).y < pen.y - 100.0
+}
+
+test "the toolbar says when a reshare would leave each pile the same size" {
+  tab = open_tab("/")
+  deliver(tab, "Bamboo", "34")
+  pick(tab, "Willow 1 for Giraffes", "Pin the whole pile")
+  expect tab.is_visible("10 bundles pinned. A reshare would only change the mix of plants.")
+  before = scores(tab)
+  tab.click("Reshare the rest")
+  expect scores(tab) == before
 }
