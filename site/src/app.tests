@@ -379,3 +379,13 @@ test "the toolbar says when a reshare would leave each pile the same size" {
   tab.click("Reshare the rest")
   expect scores(tab) == before
 }
+
+test "a pile that was unpinned can be pinned again, though a reshare would swap its bundles" {
+  tab = open_tab("/")
+  deliver(tab, "Willow", "40")
+  for _ in 0..2 { pick(tab, "Bamboo 1 for Red pandas", "Pin to Gorillas") }
+  tab.click("Unpin all")
+  before = drawn(tab, "#heap-3")
+  pick(tab, "Bamboo 1 for Gorillas", "Pin the whole pile")
+  expect tab.count(css("#pen-3 .pin")) == 8 and drawn(tab, "#heap-3") == before
+}

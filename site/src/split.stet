@@ -69,7 +69,11 @@ pub fn Split.pin(edit self, plant: Plant, from: Place, to: Size) {
   if not @yard.has_bundle(plant, from) or to >= @yard.piles.size { fail PinRefusal.not_there }
   if not @yard.piles[to].group.eats(plant) { fail PinRefusal.not_approved }
   @yard.pin(plant, from, to)
-  @yard.deal()
+
+  // A deal could swap away a bundle that was unpinned, so there's none unless this move needs one.
+  if from is :loose(giver) | :pinned(giver) and giver != to and @yard.piles[giver].is_short() {
+    @yard.deal()
+  }
 }
 
 // The bundle stays in its pile until the next reshare.

@@ -71,6 +71,32 @@ test "a pin is refused for a plant that isn't approved, or a bundle that isn't t
   expect shared.pin(:willow, :loose(0), 1) fails PinRefusal.not_there
 }
 
+// The first group holds bamboo that has just been unpinned. A deal would have it swap that for the
+// leftover willow, to feed the second.
+fn awaiting_a_swap() -> Split {
+  var shared = Split(Bundles { willow: 2, hazel: 2, bamboo: 2 }, [
+    wanting(2, [:willow, :bamboo], pinned: Bundles { bamboo: 2 }),
+    wanting(2, [:bamboo]),
+    wanting(1, [:hazel]),
+  ])
+  shared.unpin_all()
+  shared
+}
+
+test "pinning a whole pile moves nothing, even if a reshare would" {
+  var shared = awaiting_a_swap()
+  (position, held) = each((0, Bundles { bamboo: 2 }), (2, Bundles { hazel: 1 }))
+  expect shared.pin_pile(position) succeeds
+  expect shared.yard.piles[position].pinned == held and shared.totals() == [2, 0, 1]
+}
+
+test "a pin that leaves nobody short moves no other bundle, even if a reshare would" {
+  var shared = awaiting_a_swap()
+  shared.pin(:hazel, each(Place.loose(2), Place.van), 2)
+  expect shared.yard.piles[..2] == awaiting_a_swap().yard.piles[..2]
+  expect shared.reshared().totals()[1] == 2
+}
+
 type Few = Int where 0 <= it <= 4
 type Several = Int where 0 <= it <= 9
 type Diet = Int where 1 <= it <= 7
