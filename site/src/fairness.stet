@@ -75,6 +75,13 @@ spec fn compete(holder: Pile, other: Pile, piles: [Pile], left: Bundles) -> Bool
     or (holder.loose.total() > 0 and is_in_line(other, piles, left))
 }
 
+// The piles are for the same groups, with the same past weeks.
+pub spec fn keeps_groups(before: [Pile], after: [Pile]) -> Bool {
+  after.size == before.size and every i in 0..before.size {
+    after[i].group == before[i].group and after[i].missed == before[i].missed
+  }
+}
+
 pub spec fn keeps_pins(before: [Pile], after: [Pile]) -> Bool {
   after.size == before.size and every i in 0..before.size {
     after[i].group == before[i].group

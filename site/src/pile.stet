@@ -33,6 +33,10 @@ pub fn Pile.new(group: Group, missed: u32 = 0, pinned: Bundles = Bundles {}) -> 
 
 pub fn Pile.pins_only(self) -> Pile { Pile { ..self, loose: Bundles {} } }
 
+pub fn Pile.all_pinned(self) -> Pile { Pile { ..self, pinned: @bundles(), loose: Bundles {} } }
+
+pub fn Pile.all_loose(self) -> Pile { Pile { ..self, pinned: Bundles {}, loose: @bundles() } }
+
 pub fn Pile.can_swap(self, plant: Plant, other: Plant) -> Bool {
   @loose.count(plant) > 0 and @group.eats(other)
 }

@@ -23,6 +23,10 @@ pub data TooManyPins { plant: Plant, pins: Int }
 // Where a bundle is. A pile is known by its position in the yard.
 pub type Place = van | loose(Size) | pinned(Size)
 
+pub spec fn Place.is_in_pile(self, position: Size) -> Bool {
+  self == :loose(position) or self == :pinned(position)
+}
+
 // The pile at this position gave up a loose bundle, and took one of another plant instead.
 pub data Swap { position: Size, gave: Plant, took: Plant }
 
@@ -86,6 +90,14 @@ pub fn Yard.unpin(edit self, plant: Plant, position: Size) {
   @piles[position].add_loose(plant)
 }
 
+pub fn Yard.pin_pile(edit self, position: Size) {
+  proved require position < @piles.size
+
+  @piles[position] = @piles[position].all_pinned()
+}
+
+pub fn Yard.unpin_all(edit self) { @piles = @piles.map(pile => pile.all_loose()) }
+
 // No bundle is left while a group that can eat it is short.
 pub fn Yard.wastes_nothing(self) -> Bool {
   @piles.all(
@@ -101,6 +113,7 @@ pub fn Yard.deal(edit self) {
   claim if old is_fair_so_far(@piles, @left) { is_fair_so_far(@piles, @left) }
   claim if old overfeeds_nobody(@piles) { overfeeds_nobody(@piles) }
   claim @delivery == old @delivery and keeps_pins(old @piles, @piles)
+  claim every i in 0..@piles.size { @piles[i].total() >= (old @piles)[i].total() }
 
   loop {
     decreases @left.total()
@@ -118,6 +131,10 @@ pub fn Yard.take_turn(edit self) -> Turn? {
   }
 
   claim @delivery == old @delivery and keeps_pins(old @piles, @piles)
+  claim every i in 0..@piles.size {
+    @piles[i].total() == (old @piles)[i].total() + Int(result?.position == i)
+  }
+
   claim if result is none { fairness.saves_scarce_plants(@piles, @left) }
   claim if old is_fair_so_far(@piles, @left) { is_fair_so_far(@piles, @left) }
   claim if old overfeeds_nobody(@piles) { overfeeds_nobody(@piles) }
