@@ -1,9 +1,7 @@
 // An invented zoo to start from. None of its diets, amounts or past days are real.
 import time { Date }
 import ./group { Animal, Group, Wanted }
-import ./pile { Pile }
 import ./plants { Bundles, Plant }
-import ./split { Split }
 import ./week { Day, Serving }
 import ./zoo { Zoo }
 
@@ -49,7 +47,5 @@ pub fn zoo_on(today: Date) -> Zoo {
     })
   }
 
-  piles = groups.map(member => Pile(member, week.missed_by(member.id, log)))
-  shared = Split(delivery, piles) catch _ { panic("nothing is pinned") }
-  Zoo { date: today, split: shared, log, next_group_id: groups.size, is_delivery_made_up: true }
+  Zoo.invented(today, groups, log, delivery)
 }

@@ -71,7 +71,7 @@ pub fn set_delivery(plant: Plant, count: Delivered) {
 }
 
 pub fn pin(plant: Plant, from: Place, to: Size) {
-  change(it => it.split.pin(plant, from, to)) catch refusal {
+  change(it => it.pin(plant, from, to)) catch refusal {
     match refusal {
       :not_approved => refuse("{plant.title} isn’t approved for {@current.groups()[to].name}.")
       :not_there => refuse("That bundle has moved.")
@@ -80,14 +80,14 @@ pub fn pin(plant: Plant, from: Place, to: Size) {
 }
 
 pub fn pin_pile(position: Size) {
-  change(it => it.split.pin_pile(position)) catch _ { refuse("That pile has gone.") }
+  change(it => it.pin_pile(position)) catch _ { refuse("That pile has gone.") }
 }
 
-pub fn unpin(plant: Plant, position: Size) { change(it => it.split.unpin(plant, position)) }
+pub fn unpin(plant: Plant, position: Size) { change(it => it.unpin(plant, position)) }
 
-pub fn unpin_all() { change(it => it.split.unpin_all()) }
+pub fn unpin_all() { change(it => it.unpin_all()) }
 
-pub fn reshare() { change(it => it.split = it.split.reshared()) }
+pub fn reshare() { change(it => it.reshare()) }
 
 pub fn save_group(group: Group) { change(it => it.save_group(group)) }
 

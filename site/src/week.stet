@@ -19,7 +19,29 @@ pub fn Day.is_in_week_before(self, morning: Date) -> Bool {
   1 <= Int(morning.day_number()) - @date.day_number() <= 7
 }
 
+pub fn is_in_order(days: [Day]) -> Bool {
+  every later in 0..days.size {
+    every earlier in 0..later {
+      days[earlier].date.day_number() < days[later].date.day_number()
+    }
+  }
+}
+
+pub fn has_only_ids_below(limit: Int, days: [Day]) -> Bool {
+  days.all(day => day.servings.all(serving => serving.group_id < limit))
+}
+
+// What a group went without, over the days on which it was short.
+pub spec fn shortfall_of(group_id: Int, days: [Day]) -> Int {
+  days.sum(day => match day.serving(group_id) {
+    some(serving) if serving.got < serving.wanted => Int(serving.wanted - serving.got)
+    else => 0
+  })
+}
+
 pub fn missed_by(group_id: Int, days: [Day]) -> u32 {
+  claim result == shortfall_of(group_id, days)
+
   u32(days.sum(day => day.serving(group_id)?.missed() else 0))
 }
 

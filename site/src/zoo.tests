@@ -13,13 +13,13 @@ test "the made-up morning favors those whom the giraffes left short" {
 
 test "a delivery can't be lowered below its pins" {
   var invented = made_up.zoo_on(friday)
-  invented.split.pin_pile(2)
+  invented.pin_pile(2)
   expect invented.set_delivery(:bamboo, 3) fails TooManyPins { plant: :bamboo, pins: 4 }
 }
 
 test "finishing a morning adds its shortfalls, and forgets the oldest day's" {
   var invented = made_up.zoo_on(friday)
-  invented.split.pin_pile(0)
+  invented.pin_pile(0)
   invented.finish_morning(friday)
   expect invented.date == Date { ..friday, day: 9 } and invented.log.size == 7
   expect invented.missed() == [4, 8, 4, 2, 4, 2]
@@ -56,6 +56,31 @@ test "a saved zoo reads back, unless it's been changed to break a rule" {
   (right, wrong) =
     each((`"approved":["bamboo"]`, `"approved":["hazel"]`), (`"willow":17`, `"willow":16`))
   expect json.try_decode<Zoo>(saved.replace(right, wrong)) is none
+}
+
+test "a saved zoo isn't read if its log, its piles and its ids disagree" {
+  var invented = made_up.zoo_on(friday)
+  invented.remove_group(5)
+  saved = json.encode(invented)
+  expect json.try_decode<Zoo>(saved) == invented
+
+  (right, wrong) = each(
+    (`"missed":8`, `"missed":9`),
+    (`"wanted":6,"got":3`, `"wanted":6,"got":4`),
+    (`"2027-01-01"`, `"2026-12-31"`),            // This is eight days ago.
+    (`"2027-01-07"`, `"2027-01-08"`),            // This morning isn't finished.
+    (`"2027-01-03"`, `"2027-01-02"`),            // A morning is logged twice.
+    (`"next_group_id":6`, `"next_group_id":5`),  // A new group would get the beavers' week.
+  )
+  expect json.try_decode<Zoo>(saved.replace(right, wrong)) is none
+}
+
+test "a saved zoo isn't read if two groups have one id, or would have" {
+  var invented = made_up.zoo_on(friday)
+  invented.erase_log(friday)
+  (id, is_readable) = each((4, false), (6, false), (-1, true))
+  saved = json.encode(invented).replace(`"id":5`, `"id":` + "{id}")
+  expect (json.try_decode<Zoo>(saved) is not none) == is_readable
 }
 
 test "an edited group keeps its past week, and a new one doesn't inherit another's" {
