@@ -13,7 +13,7 @@ pub Split is Json
 
 pub type PinRefusal = not_approved | not_there
 
-spec fn Split.is_evenhanded(self) -> Bool {
+pub spec fn Split.is_evenhanded(self) -> Bool {
   fairness.is_fair(@yard.piles)
     and fairness.starves_nobody(@yard.piles)
     and fairness.overfeeds_nobody(@yard.piles)

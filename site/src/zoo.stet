@@ -30,6 +30,20 @@ pub type Zoo {
   claim has_distinct_ids(@split.yard.piles)
   claim every pile in @split.yard.piles { pile.group.id < @next_group_id }
   claim week.has_only_ids_below(@next_group_id, @log)
+  claim every pub method { @next_group_id >= old @next_group_id }
+  // Each change leaves a fair split, unless it's a pin or an unpin.
+  claim every pub method except [pin, pin_pile, unpin, unpin_all] {
+    if succeeds { @split.is_evenhanded() }
+  }
+  // The delivery, the groups and the log each stay as they are, unless a change is about them.
+  claim every pub method except [set_delivery, finish_morning, begin_morning] {
+    @split.yard.delivery == old @split.yard.delivery
+      and @is_delivery_made_up == old @is_delivery_made_up
+  }
+  claim every pub method except [save_group, remove_group] { @groups() == old @groups() }
+  claim every pub method except [finish_morning, begin_morning, erase_log] {
+    @date == old @date and @log == old @log
+  }
 
 pub Zoo is Json
 
@@ -73,13 +87,21 @@ pub fn Zoo.unpin(edit self, plant: Plant, position: Size) { @split.unpin(plant, 
 
 pub fn Zoo.unpin_all(edit self) { @split.unpin_all() }
 
-pub fn Zoo.reshare(edit self) { @split = @split.reshared() }
+pub fn Zoo.reshare(edit self) {
+  claim keeps_pins(old @split.yard.piles, @split.yard.piles)
+
+  @split = @split.reshared()
+}
 
 // Shares the new delivery afresh. It fails if that's too small to cover the pins.
 pub fn Zoo.set_delivery(edit self, plant: Plant, count: Delivered) {
   claim keeps_pins(old @split.yard.piles, @split.yard.piles)
+  claim succeeds == ((old @split.yard.piles).sum(pile => pile.pinned.count(plant)) <= count)
   claim if succeeds {
-    @split.yard.delivery.count(plant) == count
+    every kind: Plant {
+      @split.yard.delivery.count(kind)
+        == if kind == plant { count } else { old @split.yard.delivery.count(kind) }
+    }
   } else {
     identical(self, old self)
   }
@@ -94,13 +116,34 @@ pub fn Zoo.set_delivery(edit self, plant: Plant, count: Delivered) {
 // those of a plant that's no longer approved.
 pub fn Zoo.save_group(edit self, saved: Group) {
   spec before = old @split.yard.piles
-  claim @split.yard.delivery == old @split.yard.delivery and @split.yard.piles.size >= before.size
+  spec is_new = every pile in before { pile.group.id != saved.id }
+  claim @split.yard.piles.size == before.size + Int(is_new)
+  claim if is_new {
+    @split.yard.piles[before.size].group == saved
+      and @split.yard.piles[before.size].pinned.total() == 0
+  }
+
+  claim every i in 0..before.size {
+    @split.yard.piles[i].group
+      == if before[i].group.id == saved.id { saved } else { before[i].group }
+  }
+
   claim every i in 0..before.size {
     every plant: Plant {
       was_withdrawn = before[i].group.id == saved.id and not saved.eats(plant)
       was_withdrawn or @split.yard.piles[i].pinned.count(plant) == before[i].pinned.count(plant)
     }
   }
+
+  // The group is never left holding a plant that the keeper has just taken off its list.
+  claim every pile in @split.yard.piles {
+    every plant: Plant {
+      if pile.group.id == saved.id and pile.count(plant) > 0 { saved.approved.has(plant) }
+    }
+  }
+
+  // A group with a fresh id has no past week.
+  claim if saved.id >= old @next_group_id { is_new and @split.yard.piles[before.size].missed == 0 }
 
   var piles = copy @split.yard.piles
   if piles.find_where(pile => pile.group.id == saved.id) is some(position) {
@@ -121,21 +164,45 @@ pub fn Zoo.remove_group(edit self, id: Int) {
 
 // Writes this morning into the log, as it was handed out, and begins the next.
 pub fn Zoo.finish_morning(edit self, today: Date) {
+  claim @is_waiting_for_the_van()
+  claim Int(@date.day_number()) == max(Int(today.day_number()), Int(old @date.day_number()) + 1)
+  claim @log == (old @log + [old @as_logged()]).filter(day => day.is_in_week_before(@date))
+
+  @begin_after(@log + [@as_logged()], if today > @date { today } else { week.days_after(@date, 1) })
+}
+
+fn Zoo.as_logged(self) -> Day {
+  claim result.date == @date and result.servings.size == @split.yard.piles.size
+  claim every pile in @split.yard.piles {
+    result.serving(pile.group.id) is some(serving)
+      and serving.wanted == pile.group.wants
+      and serving.got == pile.total()
+  }
+
   servings = @split.yard.piles.map(pile => Serving {
     group_id: pile.group.id,
     wanted: u16(pile.group.wants),
     got: u16(pile.total()),
   })
 
-  finished = Day { date: @date, servings, is_made_up: @is_delivery_made_up }
-  @begin_after(@log + [finished], if today > @date { today } else { week.days_after(@date, 1) })
+  Day { date: @date, servings, is_made_up: @is_delivery_made_up }
 }
 
 // A morning begins with an empty van and no pins, and forgets what's more than a week old.
-pub fn Zoo.begin_morning(edit self, date: Date) { @begin_after(@log, date) }
+pub fn Zoo.begin_morning(edit self, date: Date) {
+  claim @date == date and @is_waiting_for_the_van()
+  claim @log == (old @log).filter(day => day.is_in_week_before(date))
+
+  @begin_after(@log, date)
+}
+
+spec fn Zoo.is_waiting_for_the_van(self) -> Bool {
+  @split.yard.delivery.total() == 0 and every pile in @split.yard.piles { pile.total() == 0 }
+}
 
 fn Zoo.begin_after(edit self, take days: List<Day>, date: Date) {
   proved require week.is_in_order(days) and week.has_only_ids_below(@next_group_id, days)
+  claim @date == date and @log == (old days).filter(day => day.is_in_week_before(date))
 
   days.retain(day => day.is_in_week_before(date))
   @split = share(Bundles {}, empty_piles(@groups(), days))
@@ -147,7 +214,7 @@ fn Zoo.begin_after(edit self, take days: List<Day>, date: Date) {
 // Forgets the past week, and makes this morning today's. The delivery and the pins stay.
 pub fn Zoo.erase_log(edit self, today: Date) {
   spec before = old @split.yard.piles
-  claim @split.yard.piles.size == before.size
+  claim @date == today and @log.is_empty() and @split.yard.piles.size == before.size
   claim every i in 0..before.size {
     @split.yard.piles[i].group == before[i].group
       and @split.yard.piles[i].pinned == before[i].pinned
@@ -161,6 +228,7 @@ pub fn Zoo.erase_log(edit self, today: Date) {
 
 fn share(delivery: Bundles, piles: [Pile]) -> Split {
   claim result.yard.delivery == delivery and keeps_pins(piles, result.yard.piles)
+  claim result.is_evenhanded()
 
   Split(delivery, piles) catch _ { panic("no pins were added") }
 }
