@@ -326,6 +326,16 @@ test "a saved split that breaks a rule is never shown, and the keeper is told" {
   expect tab.is_visible("Your saved zoo couldn’t be read, so this is the made-up one.")
 }
 
+test "a saved split with a leftover that a short group can eat is never shown" {
+  tab = open_tab("/")
+  deliver(tab, "Bamboo", "15")
+  saved = tab.stored(:local, "zoo") else ""
+  tab.store(:local, "zoo", saved.replace(`"wants":5`, `"wants":6`))
+  tab.reload()
+  expect scores(tab) == opening_scores
+  expect tab.is_visible("Your saved zoo couldn’t be read, so this is the made-up one.")
+}
+
 test "a page that's left open overnight notices the new day" {
   set_time_limit(2m)
   tab = open_tab("/")

@@ -1,4 +1,5 @@
 import ./fixtures { wanting }
+import ./group { Group }
 
 fn totals(delivery: Bundles, piles: [Pile]) -> List<Int> { Split(delivery, piles).totals() }
 
@@ -95,6 +96,49 @@ test "a pin that leaves nobody short moves no other bundle, even if a reshare wo
   shared.pin(:hazel, each(Place.loose(2), Place.van), 2)
   expect shared.yard.piles[..2] == awaiting_a_swap().yard.piles[..2]
   expect shared.reshared().totals()[1] == 2
+}
+
+// These are saved as a Split and its parts are, but have no rules, so they can hold any mistake.
+data RawPile {
+  group: Group,
+  missed: Int = 0,
+  pinned: Bundles = Bundles {},
+  loose: Bundles = Bundles {},
+}
+
+data RawYard { delivery: Bundles, piles: List<RawPile>, left: Bundles }
+data RawSplit { yard: RawYard }
+RawPile is Json
+RawYard is Json
+RawSplit is Json
+
+fn just(count: Size, plant: Plant) -> Bundles {
+  var bundles = Bundles {}
+  bundles.set(plant, count)
+  bundles
+}
+
+test "a saved split is read only if it keeps the list, adds up and wastes nothing" {
+  plant = each(Plant.all)
+  others = Plant.all.filter(other => other != plant)
+  is_approved = each(true, false)
+  (pins, loose, left, miscount) = (each(0..=2), each(0..=2), each(0..=1), each(-1..=1))
+  delivered = max(0, pins + loose + left + miscount)
+
+  // The other group is always short, but can't eat this plant.
+  var piles: List<RawPile> = [RawPile { group: wanting(1, others).group }]
+  piles.insert(each(0..=1), RawPile {
+    group: wanting(2, if is_approved { Plant.all } else { others }).group,
+    pinned: just(pins, plant),
+    loose: just(loose, plant),
+  })
+
+  yard = RawYard { delivery: just(delivered, plant), piles, left: just(left, plant) }
+  keeps_the_list = is_approved or pins + loose == 0
+  adds_up = pins + loose + left == delivered
+  wastes = is_approved and left > 0 and pins + loose < 2
+  expect (json.try_decode<Split>(json.encode(RawSplit { yard })) is not none)
+    == (keeps_the_list and adds_up and not wastes)
 }
 
 type Few = Int where 0 <= it <= 4

@@ -58,6 +58,16 @@ test "a saved zoo reads back, unless it's been changed to break a rule" {
   expect json.try_decode<Zoo>(saved.replace(right, wrong)) is none
 }
 
+test "a saved zoo isn't read if it has a leftover that a short group can eat, or an overfull van" {
+  var invented = made_up.zoo_on(friday)
+  invented.set_delivery(:bamboo, 999)
+  saved = json.encode(invented)
+  expect invented.split.yard.left.bamboo == 988 and json.try_decode<Zoo>(saved) == invented
+  expect json.try_decode<Zoo>(saved.replace(`"wants":5`, `"wants":4`)) is not none
+  expect json.try_decode<Zoo>(saved.replace(`"wants":5`, `"wants":6`)) is none
+  expect json.try_decode<Zoo>(saved.replace("999", "1000").replace("988", "989")) is none
+}
+
 test "a saved zoo isn't read if its log, its piles and its ids disagree" {
   var invented = made_up.zoo_on(friday)
   invented.remove_group(5)
