@@ -25,7 +25,7 @@ pub fn explain(shared: Split) -> List<Text> {
 
     var sentences = reasons.filter_map(reason => reason)
     if sentences.is_empty() and shared == reshared and shares_a_shortage(pile, shared.yard) {
-      sentences.push("What there was went to the worst-served groups first.")
+      sentences.push(order_of_the_deal(pile, shared.yard))
     }
 
     sentences.insert(0, amount(pile, shared.yard))
@@ -69,6 +69,15 @@ fn shares_a_shortage(pile: Pile, dealt: Yard) -> Bool {
     and pile.group.approved.any(
       plant => dealt.piles.sum(other => other.loose.count(plant)) > pile.loose.count(plant)
     )
+}
+
+// A pinned bundle didn't go by need, even if this group would have got no more without the pins.
+fn order_of_the_deal(pile: Pile, dealt: Yard) -> Text {
+  if pile.group.approved.any(plant => dealt.piles.any(other => other.pinned.count(plant) > 0)) {
+    "What wasn’t pinned went to the worst-served groups first."
+  } else {
+    "What there was went to the worst-served groups first."
+  }
 }
 
 fn own_pins(pile: Pile) -> Text? {

@@ -1,5 +1,8 @@
 import ./fixtures { wanting }
+import ./group { Group }
+import ./model { Few, Several, Sketch, fairest_totals }
 import ./plants { Bundles }
+import ./yard { Place }
 
 test "a full pile, an overfull one and an empty one" {
   piles = [
@@ -44,4 +47,181 @@ test "a move by hand is told apart from the cost of a pin" {
 
   shared.pin_pile(1)
   expect explain(shared)[0].ends_with("ran out. Without this morning’s pins, you’d get 1 more.")
+}
+
+test "a pinned bundle isn't said to have gone to the worst-served" {
+  piles = [
+    wanting(2, [:hazel], missed: 1),
+    wanting(2, [:willow, :hazel], pinned: Bundles { hazel: 1 }),
+    wanting(2, [:hazel], missed: 1),
+  ]
+  expect explain(Split(Bundles { willow: 1, hazel: 3 }, piles))[2]
+    == "You get 1 of your 2 bundles (1 hazel), because the hazel ran out. "
+      + "What wasn’t pinned went to the worst-served groups first."
+}
+
+type Move = give(Plant, from: Few?, to: Few) | pin_pile(Few) | unpin(Plant, Few)
+type Sketches = List<Sketch> where it.size <= 5
+type Moves = List<Move> where it.size <= 4
+data Morning { sketches: Sketches, willow: Several, hazel: Several, bamboo: Several, moves: Moves }
+
+fn Morning.split(self) -> Split {
+  var delivery = Bundles { willow: @willow, hazel: @hazel, bamboo: @bamboo }
+  var piles = List<Pile>()
+  for i, sketch in @sketches {
+    pile = sketch.pile()
+    piles.push(Pile(Group { ..pile.group, id: i, name: "Pen {i}" }, pile.missed, pile.pinned))
+    if sketch.pin is some(plant) { delivery.add(plant) }
+  }
+
+  var shared = Split(delivery, piles)
+  for move in @moves {
+    match move {
+      :give(plant, from, to) => {
+        place = if from is some(at) { Place.loose(at) } else { Place.van }
+        if shared.yard.has_bundle(plant, place)
+            and to < piles.size
+            and piles[to].group.eats(plant) {
+          shared.pin(plant, place, to)
+        }
+      }
+      :pin_pile(at) => if at < piles.size { shared.pin_pile(at) }
+      :unpin(plant, at) => shared.unpin(plant, at)
+    }
+  }
+
+  shared
+}
+
+// The sizes of the piles in a fresh deal, by the model and not by the code that the notes use.
+fn modeled(dealt: Yard, has_pins: Bool = true, has_past: Bool = true) -> List<Int> {
+  piles = dealt.piles.map(
+    pile => Pile(
+      pile.group,
+      if has_past { pile.missed } else { 0 },
+      if has_pins { pile.pinned } else { Bundles {} },
+    )
+  )
+
+  var unpinned = copy dealt.delivery
+  for plant in piles.flat_map(pile => pile.pinned.list()) { unpinned.remove(plant) }
+  fairest_totals(piles, unpinned)
+}
+
+fn listed(items: [Text]) -> Text {
+  var text = ""
+  for i, item in items {
+    if i > 0 {
+      text.add(if i == items.size - 1 { " and " } else { ", " })
+    }
+
+    text.add(item)
+  }
+
+  text
+}
+
+fn counted(count_of: fn(Plant) -> Int) -> Text {
+  listed(Plant.all.filter(it => count_of(it) > 0).map(it => "{count_of(it)} {it.name}"))
+}
+
+fn expected_opening(pile: Pile, dealt: Yard) -> Text {
+  (got, wants) = (Plant.all.sum(plant => pile.count(plant)), pile.group.wants)
+  parts = counted(plant => pile.count(plant))
+  if got > wants {
+    return "You get {got} bundles ({parts}), {got - wants} more than you want."
+  }
+
+  if got == 1 and wants == 1 { return "You get the 1 bundle you want ({parts})." }
+  if got == wants { return "You get the {got} bundles you want ({parts})." }
+
+  // Either reason would be false if the van still had something that the group can eat.
+  expect pile.group.approved.all(plant => dealt.left.count(plant) == 0)
+  gone = pile.group.approved.filter(plant => dealt.piles.any(other => other.count(plant) > 0))
+  names = listed(gone.map(plant => "{plant.name}"))
+  reason = if gone.is_empty() { "the van has nothing on your list" } else { "the {names} ran out" }
+  if got == 0 { return "You get nothing, because {reason}." }
+  "You get {got} of your {wants} bundles ({parts}), because {reason}."
+}
+
+fn expected_saving(pile: Pile, dealt: Yard) -> Text? {
+  saved = pile.group.approved.filter(plant => {
+    holders = dealt.piles.filter(other => other.count(plant) > 0)
+    not holders.is_empty()
+      and dealt.left.count(plant) == 0
+      and holders.all(holder => holder.group.approved.size == 1 and holder.pinned.total() == 0)
+      and dealt.piles.any(other => other.group.approved.size > 1 and other.group.eats(plant))
+  })
+
+  if saved.is_empty() { return none }
+  if pile.group.approved.size == 1 {
+    return "It was all saved for animals who can eat nothing else, like yours."
+  }
+
+  takers = dealt.piles.filter(other => other.loose.list().any(plant => saved.has(plant)))
+  "All the {listed(saved.map(plant => "{plant.name}"))} was saved for "
+    + "{listed(takers.map(taker => taker.group.name))}, who can eat nothing else."
+}
+
+fn expect_true_notes(shared: Split) {
+  dealt = shared.yard
+  (fresh, pinless) = (modeled(dealt), modeled(dealt, has_pins: false))
+  forgetful = modeled(dealt, has_past: false)
+  written = explain(shared)
+  expect written.size == dealt.piles.size
+
+  for i, pile in dealt.piles {
+    got = pile.total()
+    var due: List<Text> = [expected_opening(pile, dealt)]
+    pins = counted(plant => pile.pinned.count(plant))
+    if pile.pinned.total() == 1 { due.push("{pins} is pinned by hand.") }
+    if pile.pinned.total() > 1 { due.push("{pins} are pinned by hand.") }
+    if expected_saving(pile, dealt) is some(saving) { due.push(saving) }
+    if fresh[i] > got { due.push("A reshare would give you {fresh[i] - got} more.") }
+    if fresh[i] < got { due.push("A reshare would take {got - fresh[i]} back.") }
+
+    if fresh[i] == got and pinless[i] > got {
+      due.push("Without this morning’s pins, you’d get {pinless[i] - got} more.")
+      expect shared.pin_count() > 0
+    }
+
+    won = if fresh[i] == got { got - forgetful[i] } else { 0 }
+    if won > 0 {
+      due.push("You went {pile.missed} short in the past week, which won you {won} of these.")
+      expect pile.missed > 0 and won <= pile.loose.total()
+    }
+
+    if won < 0 {
+      due.push("You gave up {-won} for groups that had a leaner week.")
+      leaner = dealt.piles.filter(
+        other => Int(other.missed) * pile.group.wants > Int(pile.missed) * other.group.wants
+      )
+      expect leaner.sum(it => max(0, fresh[it.group.id] - forgetful[it.group.id])) >= -won
+    }
+
+    rivals = dealt.piles.filter(
+      other => other.group.id != i and pile.group.approved.any(plant => other.count(plant) > 0)
+    )
+    dealt_to = rivals.filter(rival => rival.loose.list().any(plant => pile.group.eats(plant)))
+    if due.size == 1
+        and pile.is_short()
+        and not dealt_to.is_empty()
+        and shared == shared.reshared() {
+      was_any_pinned = rivals.any(rival => rival.pinned.list().any(plant => pile.group.eats(plant)))
+      (what, takers) = if was_any_pinned {
+        ("wasn’t pinned", dealt_to)
+      } else {
+        ("there was", rivals)
+      }
+
+      due.push("What {what} went to the worst-served groups first.")
+      expect takers.all(rival => (rival.total() - 1) * pile.need() <= got * rival.need())
+    }
+
+    expect written[i] == due.join(" ")
+  }
+}
+
+test "each note has the model's figures, and gives only true reasons" (mornings: List<Morning>) {
+  for morning in mornings { expect_true_notes(morning.split()) }
 }
