@@ -39,8 +39,22 @@ pub spec fn starves_nobody(piles: [Pile]) -> Bool {
   }
 }
 
+// Of two groups that want the same, the one that missed more doesn't get less, once the other has
+// had a second bundle. This doesn't go by `need`, so it would notice one that ignored the past
+// week.
+pub spec fn favors_the_leaner_week(piles: [Pile]) -> Bool {
+  every holder in piles {
+    every other in piles {
+      is_leaner = other.group.wants == holder.group.wants and other.missed > holder.missed
+      if is_leaner and holds_food_for(holder, other) { holder.total() <= max(1, other.total()) }
+    }
+  }
+}
+
 spec fn holds_food_for(holder: Pile, other: Pile) -> Bool {
-  any plant: Plant { holder.loose.count(plant) > 0 and other.group.eats(plant) }
+  any plant: Plant {
+    holder.loose.count(plant) > 0 and other.group.approved.has(plant)
+  }
 }
 
 // Without its last bundle, the holder would be no better served than the other group is.

@@ -16,6 +16,7 @@ pub type PinRefusal = not_approved | not_there
 pub spec fn Split.is_evenhanded(self) -> Bool {
   fairness.is_fair(@yard.piles)
     and fairness.starves_nobody(@yard.piles)
+    and fairness.favors_the_leaner_week(@yard.piles)
     and fairness.overfeeds_nobody(@yard.piles)
     and fairness.saves_scarce_plants(@yard.piles, @yard.left)
 }
