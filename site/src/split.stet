@@ -23,6 +23,7 @@ pub spec fn Split.is_evenhanded(self) -> Bool {
 
 // Shares a delivery out around the piles' pins. It fails if it's too small to cover them.
 pub fn Split.new(delivery: Bundles, piles: [Pile]) -> Split {
+  claim never panics
   claim succeeds == every plant: Plant {
     piles.sum(pile => pile.pinned.count(plant)) <= delivery.count(plant)
   }
@@ -40,6 +41,8 @@ pub fn Split.new(delivery: Bundles, piles: [Pile]) -> Split {
 
 // Takes back every bundle that isn't pinned, and deals again.
 pub fn Split.reshared(self) -> Split {
+  claim never panics
+
   // Resharing never moves a pinned bundle.
   claim keeps_pins(@yard.piles, result.yard.piles)
   claim result.yard.delivery == @yard.delivery
@@ -52,6 +55,7 @@ pub fn Split.reshared(self) -> Split {
 // The rest isn't reshared, but the group that lost it is topped up from any leftovers.
 pub fn Split.pin(edit self, plant: Plant, from: Place, to: Size) {
   spec before = old @yard.piles
+  claim never panics
   claim succeeds
     == (old @yard.has_bundle(plant, from) and to < before.size and before[to].group.eats(plant))
   claim if fails { identical(self, old self) }

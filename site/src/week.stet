@@ -27,6 +27,15 @@ pub fn is_in_order(days: [Day]) -> Bool {
   }
 }
 
+// This is why a week's shortfalls can't overflow.
+pub proof fn has_seven_days_at_most(days: [Day], morning: Date) {
+  require is_in_order(days) and every day in days { day.is_in_week_before(morning) }
+  claim days.size <= 7
+
+  end = Int(morning.day_number())
+  pigeonhole_in_range(days, day => Int(day.date.day_number()), end - 7, end)
+}
+
 pub fn has_only_ids_below(limit: Int, days: [Day]) -> Bool {
   days.all(day => day.servings.all(serving => serving.group_id < limit))
 }
@@ -40,6 +49,8 @@ pub spec fn shortfall_of(group_id: Int, days: [Day]) -> Int {
 }
 
 pub fn missed_by(group_id: Int, days: [Day]) -> u32 {
+  require days.size <= 7
+  claim never panics
   claim result == shortfall_of(group_id, days)
 
   u32(days.sum(day => day.serving(group_id)?.missed() else 0))

@@ -18,7 +18,7 @@ pub type Yard {
 pub Yard is Json
 
 // More bundles of a plant are pinned than were delivered.
-pub data TooManyPins { plant: Plant, pins: Int }
+pub data TooManyPins { plant: Plant, pins: i128 }
 
 // Where a bundle is. A pile is known by its position in the yard.
 pub type Place = van | loose(Size) | pinned(Size)
@@ -35,6 +35,7 @@ pub data Turn { position: Size, plant: Plant, swaps: List<Swap> }
 
 // A yard that's ready for a deal. The piles keep their pins, and all the rest is on the van.
 pub fn Yard.new(delivery: Bundles, piles: [Pile]) -> Yard {
+  claim never panics
   claim succeeds == every plant: Plant {
     piles.sum(pile => pile.pinned.count(plant)) <= delivery.count(plant)
   }
@@ -58,9 +59,9 @@ pub fn Yard.new(delivery: Bundles, piles: [Pile]) -> Yard {
 }
 
 fn unpinned(plant: Plant, delivery: Bundles, cleared: [Pile]) -> Size {
-  pins = cleared.sum(pile => pile.count(plant))
+  pins = cleared.sum(pile => i128(pile.count(plant)))  // No list of piles can overflow this.
   if pins > delivery.count(plant) { fail TooManyPins { plant, pins } }
-  delivery.count(plant) - pins
+  delivery.count(plant) - Int(pins)
 }
 
 pub fn Yard.has_bundle(self, plant: Plant, place: Place) -> Bool {
@@ -73,6 +74,7 @@ pub fn Yard.has_bundle(self, plant: Plant, place: Place) -> Bool {
 
 pub fn Yard.pin(edit self, plant: Plant, from: Place, to: Size) {
   proved require @has_bundle(plant, from) and to < @piles.size and @piles[to].group.eats(plant)
+  claim never panics
 
   match from {
     :van => @left.remove(plant)
@@ -109,6 +111,7 @@ pub fn Yard.wastes_nothing(self) -> Bool {
 // Takes turns until no short group can get another bundle.
 pub fn Yard.deal(edit self) {
   claim terminates
+  claim never panics
   claim @wastes_nothing() and fairness.saves_scarce_plants(@piles, @left)
   claim if old is_fair_so_far(@piles, @left) { is_fair_so_far(@piles, @left) }
   claim if old overfeeds_nobody(@piles) { overfeeds_nobody(@piles) }
@@ -124,6 +127,7 @@ pub fn Yard.deal(edit self) {
 
 // Gives one bundle to the worst-served group that can get one. Returns none if no group can.
 pub fn Yard.take_turn(edit self) -> Turn? {
+  claim never panics
   claim if result is none {
     identical(self, old self) and @wastes_nothing()
   } else {
@@ -183,6 +187,7 @@ fn Yard.is_waiting(self, pile: Pile) -> Bool {
 // Makes the route's swaps, which leave a bundle of its plant on the van.
 fn Yard.free_up(edit self, route: Route) -> List<Swap> {
   proved require route.is_open(@piles, @left)
+  claim never panics
   claim @left.count(route.plant) > 0 and @left.total() == old @left.total()
   claim @delivery == old @delivery and keeps_pins(old @piles, @piles)
   claim every i in 0..@piles.size { @piles[i].total() == (old @piles)[i].total() }

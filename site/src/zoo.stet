@@ -79,15 +79,32 @@ pub fn Zoo.has_made_up_parts(self) -> Bool {
     or @groups().any(member => member.is_made_up)
 }
 
-pub fn Zoo.pin(edit self, plant: Plant, from: Place, to: Size) { @split.pin(plant, from, to) }
+pub fn Zoo.pin(edit self, plant: Plant, from: Place, to: Size) {
+  claim never panics
 
-pub fn Zoo.pin_pile(edit self, position: Size) { @split.pin_pile(position) }
+  @split.pin(plant, from, to)
+}
 
-pub fn Zoo.unpin(edit self, plant: Plant, position: Size) { @split.unpin(plant, position) }
+pub fn Zoo.pin_pile(edit self, position: Size) {
+  claim never panics
 
-pub fn Zoo.unpin_all(edit self) { @split.unpin_all() }
+  @split.pin_pile(position)
+}
+
+pub fn Zoo.unpin(edit self, plant: Plant, position: Size) {
+  claim never panics
+
+  @split.unpin(plant, position)
+}
+
+pub fn Zoo.unpin_all(edit self) {
+  claim never panics
+
+  @split.unpin_all()
+}
 
 pub fn Zoo.reshare(edit self) {
+  claim never panics
   claim keeps_pins(old @split.yard.piles, @split.yard.piles)
 
   @split = @split.reshared()
@@ -95,6 +112,7 @@ pub fn Zoo.reshare(edit self) {
 
 // Shares the new delivery afresh. It fails if that's too small to cover the pins.
 pub fn Zoo.set_delivery(edit self, plant: Plant, count: Delivered) {
+  claim never panics
   claim keeps_pins(old @split.yard.piles, @split.yard.piles)
   claim succeeds == ((old @split.yard.piles).sum(pile => pile.pinned.count(plant)) <= count)
   claim if succeeds {
@@ -115,6 +133,8 @@ pub fn Zoo.set_delivery(edit self, plant: Plant, count: Delivered) {
 // Replaces the group that has this one's id, or else adds it, and reshares. Its pins stay, except
 // those of a plant that's no longer approved.
 pub fn Zoo.save_group(edit self, saved: Group) {
+  require saved.id < Int.max_value()
+  claim never panics
   spec before = old @split.yard.piles
   spec is_new = every pile in before { pile.group.id != saved.id }
   claim @split.yard.piles.size == before.size + Int(is_new)
@@ -145,6 +165,7 @@ pub fn Zoo.save_group(edit self, saved: Group) {
   // A group with a fresh id has no past week.
   claim if saved.id >= old @next_group_id { is_new and @split.yard.piles[before.size].missed == 0 }
 
+  proof week.has_seven_days_at_most(@log, @date)
   var piles = copy @split.yard.piles
   if piles.find_where(pile => pile.group.id == saved.id) is some(position) {
     piles[position] = Pile(saved, piles[position].missed, piles[position].pinned)
@@ -157,6 +178,7 @@ pub fn Zoo.save_group(edit self, saved: Group) {
 }
 
 pub fn Zoo.remove_group(edit self, id: Int) {
+  claim never panics
   claim keeps_pins((old @split.yard.piles).filter(pile => pile.group.id != id), @split.yard.piles)
 
   @split = share(@split.yard.delivery, @split.yard.piles.filter(pile => pile.group.id != id))
@@ -164,6 +186,7 @@ pub fn Zoo.remove_group(edit self, id: Int) {
 
 // Writes this morning into the log, as it was handed out, and begins the next.
 pub fn Zoo.finish_morning(edit self, today: Date) {
+  claim never panics except [week.days_after]  // The calendar ends in the year 9999.
   claim @is_waiting_for_the_van()
   claim Int(@date.day_number()) == max(Int(today.day_number()), Int(old @date.day_number()) + 1)
   claim @log == (old @log + [old @as_logged()]).filter(day => day.is_in_week_before(@date))
@@ -190,6 +213,7 @@ fn Zoo.as_logged(self) -> Day {
 
 // A morning begins with an empty van and no pins, and forgets what's more than a week old.
 pub fn Zoo.begin_morning(edit self, date: Date) {
+  claim never panics
   claim @date == date and @is_waiting_for_the_van()
   claim @log == (old @log).filter(day => day.is_in_week_before(date))
 
@@ -205,6 +229,7 @@ fn Zoo.begin_after(edit self, take days: List<Day>, date: Date) {
   claim @date == date and @log == (old days).filter(day => day.is_in_week_before(date))
 
   days.retain(day => day.is_in_week_before(date))
+  proof week.has_seven_days_at_most(days, date)
   @split = share(Bundles {}, empty_piles(@groups(), days))
   @date = date
   @log = days
@@ -213,6 +238,7 @@ fn Zoo.begin_after(edit self, take days: List<Day>, date: Date) {
 
 // Forgets the past week, and makes this morning today's. The delivery and the pins stay.
 pub fn Zoo.erase_log(edit self, today: Date) {
+  claim never panics
   spec before = old @split.yard.piles
   claim @date == today and @log.is_empty() and @split.yard.piles.size == before.size
   claim every i in 0..before.size {
