@@ -66,6 +66,16 @@ test "a group that loses a bundle by hand is topped up from the leftovers" {
   expect shared.totals() == [1, 2] and shared.yard.left == Bundles {}
 }
 
+test "a pinned bundle can be moved on by hand, and its group is topped up" {
+  piles = [wanting(1, [:willow, :hazel], pinned: Bundles { willow: 1 }), wanting(1, [:willow])]
+  var shared = Split(Bundles { willow: 1, hazel: 1 }, piles)
+  expect shared.pin(:willow, :loose(0), 1) fails PinRefusal.not_there
+  shared.pin(:willow, :pinned(0), 1)
+  expect shared.yard.piles.map(pile => (pile.pinned, pile.loose))
+    == [(Bundles {}, Bundles { hazel: 1 }), (Bundles { willow: 1 }, Bundles {})]
+  expect shared.pin(:hazel, :pinned(0), 0) fails PinRefusal.not_there
+}
+
 test "a pin is refused for a plant that isn't approved, or a bundle that isn't there" {
   var shared = Split(Bundles { willow: 1, bamboo: 1 }, [wanting(4, [:willow])])
   expect shared.pin(:bamboo, :van, 0) fails PinRefusal.not_approved

@@ -1,4 +1,5 @@
 import ./fixtures { wanting }
+import ./model { Several, Sketch }
 import ./plants { Bundles }
 
 test "the story tells of each turn and swap, and ends at the split" {
@@ -13,4 +14,30 @@ test "the story tells of each turn and swap, and ends at the split" {
     "One willow to Okapis, who had 0 of 3. Gorillas swap willow for bamboo to free it.",
   ]
   expect scenes.last()?.yard == shared.yard
+}
+
+test "any story deals one bundle in each scene, as its caption says, and ends at the split" (
+  sketches: List<Sketch>,
+  willow: Several,
+  hazel: Several,
+  bamboo: Several,
+) {
+  piles = sketches.map(sketch => sketch.pile())
+  var delivery = Bundles { willow, hazel, bamboo }
+  for plant in sketches.filter_map(sketch => sketch.pin) { delivery.add(plant) }
+
+  shared = Split(delivery, piles)
+  scenes = scenes_of(shared)
+  expect scenes.size == 1 + shared.totals().sum() - shared.pin_count()
+  expect scenes.last()?.yard == shared.yard
+  for i in 1..scenes.size {
+    served = scenes[i].served else panic("somebody is served")
+    (before, after) = (scenes[i - 1].yard.piles[served], scenes[i].yard.piles[served])
+    expect after.total() == before.total() + 1
+    expect scenes[i].caption.contains("who had {before.total()} of {before.group.wants}")
+    expect before.group.approved.any(
+      plant => after.count(plant) > before.count(plant)
+        and scenes[i].caption.starts_with("One {plant.name}")
+    )
+  }
 }
