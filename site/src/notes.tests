@@ -65,15 +65,19 @@ type Sketches = List<Sketch> where it.size <= 5
 type Moves = List<Move> where it.size <= 4
 data Morning { sketches: Sketches, willow: Several, hazel: Several, bamboo: Several, moves: Moves }
 
+// Gives each group its position as its id, and a name of its own.
+fn numbered(piles: [Pile]) -> List<Pile> {
+  List.filled_by(piles.size, i => {
+    pile = piles[i]
+    Pile(Group { ..pile.group, id: i, name: "Pen {i}" }, pile.missed, pile.pinned)
+  })
+}
+
 fn Morning.split(self) -> Split {
   var delivery = Bundles { willow: @willow, hazel: @hazel, bamboo: @bamboo }
-  var piles = List<Pile>()
-  for i, sketch in @sketches {
-    pile = sketch.pile()
-    piles.push(Pile(Group { ..pile.group, id: i, name: "Pen {i}" }, pile.missed, pile.pinned))
-    if sketch.pin is some(plant) { delivery.add(plant) }
-  }
+  for plant in @sketches.filter_map(sketch => sketch.pin) { delivery.add(plant) }
 
+  piles = numbered(@sketches.map(sketch => sketch.pile()))
   var shared = Split(delivery, piles)
   for move in @moves {
     match move {
@@ -224,4 +228,13 @@ fn expect_true_notes(shared: Split) {
 
 test "each note has the model's figures, and gives only true reasons" (mornings: List<Morning>) {
   for morning in mornings { expect_true_notes(morning.split()) }
+}
+
+test "the notes are true of larger piles, where a lean week or a pin moves several bundles" {
+  piles = [
+    wanting(12, [:willow], pinned: Bundles { willow: each(0, 14) }),
+    wanting(12, [:willow], missed: u32(each(12, 84))),
+    wanting(20, [:willow, :hazel], missed: 5),
+  ]
+  expect_true_notes(Split(Bundles { willow: each(14, 25, 39), hazel: 3 }, numbered(piles)))
 }

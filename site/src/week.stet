@@ -12,6 +12,11 @@ pub Day is Json
 pub fn Serving.missed(self) -> Int { max(0, Int(@wanted) - @got) }
 
 pub fn Day.serving(self, group_id: Int) -> Serving? {
+  claim match result {
+    some(found) => found.group_id == group_id and @servings.has(found)
+    none => every serving in @servings { serving.group_id != group_id }
+  }
+
   @servings.first_where(serving => serving.group_id == group_id)
 }
 
