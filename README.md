@@ -24,35 +24,58 @@ The brief left these open:
 
 - Raising the worst-served comes before saving a scarce plant. If only bamboo comes, the gorillas get some, though the red pandas can eat nothing else.
 - A pin may take a group past what it wants, but a deal never does. Extra bundles don't cancel another day's shortfall.
-- A move by hand isn't followed by a reshare, but leftovers top up whoever it left short. A change to the delivery or to a group reshares by itself.
+- A move by hand isn't followed by a reshare, but leftovers top up whoever it left short. Topping up may swap unpinned bundles, and also feeds any other short group that a swap can reach. A pin that takes from nobody, or leaves the giver with all it wants, moves nothing else.
+- A change to the delivery or to a group reshares by itself.
 - A delivery can't be lowered below its pins. Taking a plant off a group's list takes back its pins of that plant, after a warning.
 - A morning is only logged when the keeper says so, and a day that isn't logged counts as nobody going short.
 - A group wants 1 to 99 bundles, and the van holds up to 999 of each plant.
 
 ## What's proved
 
-These hold for every split, whether it was dealt or changed by hand. A saved one is checked as it's read.
+These always hold, whether the bundles were dealt or moved by hand.
 
 - No group has a plant that's missing from its approved list (`pile.stet`).
 - For each plant, the bundles given out plus those left over equal the delivery (`yard.stet`).
 - No bundle is left while a group that can eat it is short (`split.stet`). The middle of a replay isn't a split, and is never saved.
+- What a group is said to have missed is the sum of its shortfalls in the log. No morning is in the log twice, and no two groups share an id (`zoo.stet`).
 
-These hold for every deal and reshare (`split.stet`, `fairness.stet`).
+These hold after a reshare, and after every change to the delivery, the groups or the log (`fairness.stet`, `zoo.stet`). A pin or an unpin may break them until the next reshare.
 
-- It never moves a pinned bundle. Nor does changing the delivery, editing a group or erasing the log, except for the pins of a group or a plant that's taken away (`zoo.stet`).
 - If a group holds an unpinned bundle that a short group can eat, then without that bundle it would be no better served than the short group is now.
 - Such a group also has no leftover that it could take instead.
 - Whatever the past week was like, no group gets nothing while another has two or more bundles, one of which is unpinned and could feed it.
+- Nor does it get less than such a group, if that one wants the same and missed less.
 - Only pins take a group past what it wants.
-- The deal comes to an end.
 
-The proofs are about calls that return. That nothing panics is only tested.
+Each change does just this (`split.stet`, `zoo.stet`).
+
+- **A reshare** never moves a pinned bundle. Nor does changing the delivery, editing or removing a group, or erasing the log, except for the pins of a group or a plant that's taken away.
+- **Entering a count** changes that plant's delivery and no other's. It's refused exactly when it's below the pins, and then nothing changes.
+- **Saving a group** puts that group, with its new list, in place of the old one, and alters no other. A group with a fresh id has no pins and no past week.
+- **Pinning a bundle** adds just that pin, and no pile shrinks except by the bundle that was picked up. Unless that leaves its group short, no other bundle moves.
+- **Pinning a pile, unpinning a bundle and unpinning all** leave every bundle where it is, and change no other pins.
+- **Finishing a morning** records what each group wanted and got, and begins a later one with an empty van.
+- The delivery, the groups and the log each stay as they are, unless the change is about them.
+
+Every deal ends. None of these changes panics, except in working out the next date (the calendar ends in 9999), or for a group with the largest possible id.
+
+### Where the proofs stop
+
+- They share three definitions with the code, so those are only tested: how well served a group is for its need, which days are in the past week, and whether a bundle is where it was picked up from.
+- What a pin or an unpin does is proved of the split. That the zoo hands on the right bundle, and that each control makes the right change and saves it, is only tested.
+
+## What's checked as it runs
+
+A save is checked as it's read, against the four rules that always hold, the log's seven days and the van's limit. One that fails is set aside, and the keeper is told. It isn't checked for fairness, since a move by hand may be unfair. The made-up zoo's ids and dates are checked as it's made.
 
 ## What's only tested
 
-- That the piles are as large and as even as longer chains of swaps allow, by comparing them with a model that uses Hall's theorem in place of swaps.
-- The tie-breaks, adding up the past week, and its weight in a group's need.
-- The keepers' notes, the replay, and all that the page draws, saves and does when it's pressed. The tests see where bundles land, but not their flights.
+- That the piles are as large and as even as longer chains of swaps allow, and the tie-breaks, by comparing them with a model that uses Hall's theorem in place of swaps (`model.tests`).
+- Which days count, against a diary, over drawn runs of finished, skipped and erased mornings with changes to the groups (`diary.tests`).
+- Every figure and reason in the keepers' notes, against that model, on drawn mornings with moves by hand (`notes.tests`).
+- The replay, on drawn deals, and that a broken save is refused.
+- All that the page draws, saves and does when it's pressed. The tests see where bundles land, but not their flights.
+- That the notes, the replay and the page don't panic.
 
 ## The code
 
