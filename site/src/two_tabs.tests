@@ -1,8 +1,8 @@
 // One tab never saves over what another has done, even if it was frozen and didn't hear of it.
 import json
-import test_tabs { BrowserTab, css, open_tab }
+import test_tabs { BrowserTab, css, open_tab, wait }
 import ./group { Group }
-import ./reading { drawn }
+import ./reading { deliver, drawn, pick, tally }
 import ./zoo { Zoo }
 
 with test_tabs
@@ -24,4 +24,74 @@ test "a tab that was frozen doesn't bring back a plant that was taken off a list
   tab.reload()
   expect tab.texts(css("#pen-0 .diet")) == ["Made-up diet: willow"]
   expect drawn(tab, "#heap-0")[1] == 0
+}
+
+// Each way to change the zoo, as the controls that are pressed in turn.
+const changes: List<List<Text>> = [
+  ["One more hazel"],
+  ["Willow 1 for Beavers", "Pin to Okapis"],
+  ["Willow 1 for Beavers", "Pin the whole pile"],
+  ["Bamboo 1 for Gorillas, pinned", "Unpin this bamboo"],
+  ["Unpin all"],
+  ["Reshare the rest"],
+  ["Edit Okapis", "Bamboo", "Save and reshare"],
+  ["Edit Okapis", "Remove"],
+  ["Finish the morning"],
+  ["Erase the log", "Erase"],
+  ["Start over", "Replace them"],
+  ["Undo"],
+  ["Redo"],
+]
+
+test "any change to a zoo that's out of date is refused, and the tab catches up" {
+  set_time_limit(5m)
+  tab = open_tab("/")
+  tab.set_reduced_motion(true)
+  pick(tab, "Bamboo 1 for Red pandas", "Pin to Gorillas")
+  tab.click("One more willow")
+  tab.click("Undo")
+  wait(3s)
+
+  presses = each(changes)
+  for control in presses[..presses.size - 1] { tab.click(control) }
+  theirs = withdraw_hazel_unheard(tab)
+  tab.click(presses[presses.size - 1])
+  expect tab.stored(:local, "zoo") == theirs
+  expect drawn(tab, "#heap-0")[1] == 0 and tab.count(css(".tools button:disabled")) == 2
+  expect tab.is_visible("Another tab had changed the zoo, so that wasn’t done. This is the latest.")
+  expect not tab.screen().contains("is logged") and not tab.screen().contains("is removed")
+}
+
+test "a tab catches up as soon as the keeper returns to it" {
+  tab = open_tab("/")
+  tab.click("One more willow")
+  tab.hide()
+  _ = withdraw_hazel_unheard(tab)
+  tab.show()
+  expect drawn(tab, "#heap-0")[1] == 0
+}
+
+test "saying that nothing came doesn't finish a delivery that another tab has since entered" {
+  tab = open_tab("/")
+  tab.click("Finish the morning")
+  expect tab.screen().contains("is logged")
+  tab.click("Finish the morning")
+  deliver(open_tab("/"), "Willow", "20")
+  tab.click("Nothing came")
+  expect tab.is_visible("Tuesday, March 2, 2027") and tally(tab) == ["20", "20", "0"]
+}
+
+test "changes that couldn't be stored aren't taken for another tab's" {
+  tab = open_tab("/")
+  tab.click("One more willow")
+  tab.set_storage_full(true)
+  tab.click("One more willow")
+  tab.hide()
+  tab.show()
+  tab.click("One more willow")
+  expect tab.screen().contains("couldn't be saved")
+  tab.set_storage_full(false)
+  tab.click("One more willow")
+  tab.reload()
+  expect tally(tab)[0] == "36"
 }
