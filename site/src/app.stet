@@ -13,6 +13,9 @@ import ./replay
 import ./toolbar { Toolbar }
 import ./van { Tally, Van }
 
+// No handler, not even one that's added later, saves without looking for another tab's work.
+claim never uses Storage.set except [morning.save]
+
 type Shortcut = undo | redo | let_go
 
 const commands = [

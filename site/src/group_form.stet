@@ -22,7 +22,7 @@ pub view GroupForm(original: Group?, on.close) {
   fn submit() {
     @was_submitted = true
     if @problem is not none { return }
-    morning.save_group(Group {
+    is_saved = morning.save_group(Group {
       id: original?.id else morning.current.next_group_id,
       name: unicode.trim(@name),
       animal: @animal,
@@ -31,7 +31,7 @@ pub view GroupForm(original: Group?, on.close) {
       is_made_up: @is_made_up,
     })
 
-    on.close()
+    if is_saved { on.close() }
   }
 
   fn remove(id: Int) {

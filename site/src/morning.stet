@@ -35,34 +35,41 @@ task follow_the_date {
   }
 }
 
-// A sleeping device runs no timers, so the date is also read when the keeper comes back.
-task read_the_date_on_return {
+// A sleeping device runs no timers, and a frozen tab doesn't hear the others.
+task catch_up_on_return {
   loop {
     await Window.wait_for(["focus", "visibilitychange"])
     @today = local_today()
+    @saved.read_again()
   }
 }
 
-// Makes a change that Undo can take back. If it fails, nothing is saved.
-fn change<E>(make_change: fn(edit Zoo) fails E) fails E {
+// Whether the zoo that the keeper has seen is still the one that's saved. If it isn't, she's shown
+// the newer one, since what she asked for may mean something else there.
+fn is_latest(take seen: Zoo) -> Bool {
+  @saved.read_again()
+  if @current == seen { return true }
+  refuse("Another tab had changed the zoo, so that wasn’t done. This is the latest.")
+  false
+}
+
+// If the change fails, nothing is saved. Returns false if another tab got there first.
+fn save<E>(make_change: fn(edit Zoo) fails E) -> ignorable Bool fails E {
+  if not is_latest(@current) { return false }
   var changed = copy @current
   make_change(edit changed)
-  if changed == @current { return }
-  @history.record(@current)
-  save(changed)
+  if changed != @current { @saved.set(changed) }
+  true
 }
 
-fn save(changed: Zoo) { @saved.set(changed) }
-
-pub fn go_back() {
-  var earlier = copy @current
-  if @history.undo(edit earlier) { save(earlier) }
+// Saves a change that Undo can take back.
+fn change<E>(make_change: fn(edit Zoo) fails E) -> ignorable Bool fails E {
+  save(it => @history.change(edit it, make_change))
 }
 
-pub fn go_forward() {
-  var later = copy @current
-  if @history.redo(edit later) { save(later) }
-}
+pub fn go_back() { save(it => @history.undo(edit it)) }
+
+pub fn go_forward() { save(it => @history.redo(edit it)) }
 
 pub fn set_delivery(plant: Plant, count: Delivered) {
   change(it => it.set_delivery(plant, count)) catch refusal {
@@ -89,10 +96,11 @@ pub fn unpin_all() { change(it => it.unpin_all()) }
 
 pub fn reshare() { change(it => it.reshare()) }
 
-pub fn save_group(group: Group) { change(it => it.save_group(group)) }
+// Returns false if another tab got there first.
+pub fn save_group(group: Group) -> Bool { change(it => it.save_group(group)) }
 
 pub fn remove_group(id: Int) {
-  change(it => it.remove_group(id))
+  if not change(it => it.remove_group(id)) { return }
   toasts.show("The group is removed. Undo brings it back.")
 }
 
@@ -100,18 +108,17 @@ pub action finish() {
   skip if running
 
   // Without this question, a double click would log a day on which everyone went hungry.
-  date = @current.date
-  if @current.split.yard.delivery.total() == 0 {
+  seen = copy @current
+  if seen.split.yard.delivery.total() == 0 {
     detail = "Every group will be logged as having gone without."
     if not await dialog.confirm("Did nothing come?", detail: detail, accept: "Nothing came") {
       return
     }
   }
 
-  if @current.date != date { return }
-  change(it => it.finish_morning(@today))
+  if not is_latest(seen) or not change(it => it.finish_morning(@today)) { return }
   toasts.show(
-    "{locale.date(date, style: :weekday)} is logged. The van is ready for the next delivery.",
+    "{locale.date(seen.date, style: :weekday)} is logged. The van is ready for the next delivery.",
     kind: :success,
   )
 }

@@ -1,6 +1,6 @@
 // One tab never saves over what another has done, even if it was frozen and didn't hear of it.
 import json
-import test_tabs { BrowserTab, css, open_tab, wait }
+import test_tabs { BrowserTab, css, open_blank_tab, open_tab }
 import ./group { Group }
 import ./reading { deliver, drawn, pick, tally }
 import ./zoo { Zoo }
@@ -39,27 +39,31 @@ const changes: List<List<Text>> = [
   ["Finish the morning"],
   ["Erase the log", "Erase"],
   ["Start over", "Replace them"],
-  ["Undo"],
-  ["Redo"],
+  ["One more willow", "Undo"],
+  ["One more willow", "Undo", "Redo"],
 ]
 
 test "any change to a zoo that's out of date is refused, and the tab catches up" {
   set_time_limit(5m)
-  tab = open_tab("/")
+  tab = open_blank_tab()
   tab.set_reduced_motion(true)
+  tab.visit("/")
   pick(tab, "Bamboo 1 for Red pandas", "Pin to Gorillas")
-  tab.click("One more willow")
-  tab.click("Undo")
-  wait(3s)
+  with_a_pin = tab.stored(:local, "zoo")
 
-  presses = each(changes)
-  for control in presses[..presses.size - 1] { tab.click(control) }
-  theirs = withdraw_hazel_unheard(tab)
-  tab.click(presses[presses.size - 1])
-  expect tab.stored(:local, "zoo") == theirs
-  expect drawn(tab, "#heap-0")[1] == 0 and tab.count(css(".tools button:disabled")) == 2
-  expect tab.is_visible("Another tab had changed the zoo, so that wasn’t done. This is the latest.")
-  expect not tab.screen().contains("is logged") and not tab.screen().contains("is removed")
+  for presses in changes {
+    tab.store(:local, "zoo", with_a_pin)
+    tab.reload()
+    for control in presses[..presses.size - 1] { tab.click(control) }
+    theirs = withdraw_hazel_unheard(tab)
+    tab.click(presses[presses.size - 1])
+
+    expect tab.stored(:local, "zoo") == theirs
+    expect drawn(tab, "#heap-0")[1] == 0 and tab.count(css(".tools button:disabled")) == 2
+    shown = tab.screen()
+    expect shown.contains("Another tab had changed the zoo, so that wasn’t done.")
+    expect not shown.contains("is logged") and not shown.contains("is removed")
+  }
 }
 
 test "a tab catches up as soon as the keeper returns to it" {
