@@ -1,4 +1,6 @@
-import test_tabs { css, open_tab }
+import json
+import test_tabs { BrowserTab, css, open_tab }
+import ./zoo { Zoo }
 
 with test_tabs
 
@@ -28,4 +30,57 @@ test "a click beside a half-filled form doesn't throw it away" {
 
   tab.press("escape")
   expect not tab.is_visible("Save and reshare")
+}
+
+type Field = called | wants | hazel | bamboo | label | picture
+
+fn alter(field: Field, tab: BrowserTab) {
+  match field {
+    :called => tab.type("Name", "Elephants")
+    :wants => tab.type("Bundles wanted each day", "3")
+    :hazel => tab.click("Hazel")
+    :bamboo => tab.click("Bamboo")
+    :label => tab.click("Label this diet as made up")
+    :picture => tab.click("Elephant")
+  }
+}
+
+test "whichever field she changes, it's saved along with another tab's changes to the rest" {
+  set_time_limit(5m)
+  (tab, other) = (open_tab("/"), open_tab("/"))
+  for hers in Field.all {
+    tab.click("Edit Giraffes")
+    alter(hers, tab)
+    other.click("Edit Giraffes")
+    for field in Field.all.filter(it => it != hers) { alter(field, other) }
+    other.click("Save and reshare")
+    tab.click("Save and reshare")
+
+    saved = json.decode<Zoo>(tab.stored(:local, "zoo") else panic("the tab has saved"))
+    expect saved.groups()[0] == Group {
+      id: 0,
+      name: "Elephants",
+      animal: :elephant,
+      wants: 3,
+      approved: [:willow, :bamboo],
+    }
+
+    tab.click("Start over")
+    tab.click("Replace them")
+  }
+}
+
+test "a form whose save is refused stays open, and her entry stands where both tabs made one" {
+  (tab, other) = (open_tab("/"), open_tab("/", browser: "unheard"))
+  other.click("Edit Giraffes")
+  for field in [Field.wants, :hazel] { alter(field, other) }
+  other.click("Save and reshare")
+
+  tab.click("Edit Giraffes")
+  tab.type("Bundles wanted each day", "1")
+  tab.store(:local, "zoo", other.stored(:local, "zoo"), is_heard: false)
+  tab.click("Save and reshare")
+  expect tab.value("Bundles wanted each day") == "1" and not tab.is_checked("Hazel")
+  tab.click("Save and reshare")
+  expect tab.texts(css("#pen-0 .score, #pen-0 .diet")) == ["1 of 1", "Made-up diet: willow"]
 }
