@@ -48,7 +48,7 @@ pub view Enclosure(pile: Pile, position: Size) {
     </footer>
   </article>
   if @is_editing {
-    <GroupForm key={group} original={copy group} on.close={@is_editing = false}/>
+    <GroupForm key={group.id} original={copy group} on.close={@is_editing = false}/>
   }
 }
 

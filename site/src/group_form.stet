@@ -1,6 +1,6 @@
 // The dialog for adding a group, or changing its diet.
 import unicode
-import widgets/dialog { Dialog }
+import widgets/dialog { AlertDialog }
 import ./group { Animal, Group, Wanted }
 import ./morning
 import ./plants { Plant }
@@ -14,10 +14,28 @@ pub view GroupForm(original: Group?, on.close) {
   var approved: List<Plant> = original?.approved else []
   var is_made_up = original?.is_made_up else false
   var was_submitted = false
+  var last_seen: Group? = original
 
   live title = if original is some(known) { "Edit {known.name}" } else { "Add a group" }
   live others = morning.current.groups().filter(other => other.id != original?.id)
   live problem = find_problem(@name, @wants, @approved, @others)
+
+  // If another tab changes the group, each field that she has left alone follows it.
+  task follow_the_group {
+    restart on original
+
+    (some(before), some(now)) = (@last_seen, original) else return
+    if @name == before.name { @name = now.name }
+    if @animal == before.animal { @animal = now.animal }
+    if @wants == before.wants { @wants = now.wants }
+    if @is_made_up == before.is_made_up { @is_made_up = now.is_made_up }
+    @approved = Plant.all.filter(plant => {
+      is_ticked = @approved.has(plant)
+      if is_ticked == before.eats(plant) { now.eats(plant) } else { is_ticked }
+    })
+
+    @last_seen = original
+  }
 
   fn submit() {
     @was_submitted = true
@@ -39,7 +57,8 @@ pub view GroupForm(original: Group?, on.close) {
     morning.remove_group(id)
   }
 
-  <Dialog aria-labelledby="group-title" on.close={on.close()}>
+  // A plain Dialog would throw her entries away at a click beside it.
+  <AlertDialog aria-labelledby="group-title" on.close={on.close()}>
     <form on.submit={submit()}>
       <h2 id="group-title">{@title}</h2>
       <label>"Name" <input autocomplete="off" value={edit @name}/></label>
@@ -67,7 +86,7 @@ pub view GroupForm(original: Group?, on.close) {
         <button class="primary">"Save and reshare"</button>
       </footer>
     </form>
-  </Dialog>
+  </AlertDialog>
 }
 
 fn find_problem(name: Str, wants: Wanted?, approved: [Plant], others: [Group]) -> Text? {
