@@ -399,3 +399,14 @@ test "a pile that was unpinned can be pinned again, though a reshare would swap 
   pick(tab, "Bamboo 1 for Gorillas", "Pin the whole pile")
   expect tab.count(css("#pen-3 .pin")) == 8 and drawn(tab, "#heap-3") == before
 }
+
+test "a delivery that's still partly made up is labeled so, on the van and in the log" {
+  tab = open_tab("/")
+  tab.click("One more bamboo")
+  expect tab.is_visible("The willow and hazel counts are still made up.")
+  deliver(tab, "Willow", "9")
+  tab.reload()
+  expect tab.is_visible("The hazel count is still made up.")
+  tab.click("Finish the morning")
+  expect tab.is_visible("Mon 1*") and not tab.has_text(css(".tally"), "made up")
+}
