@@ -38,7 +38,7 @@ pub type Zoo {
   // The delivery, the groups and the log each stay as they are, unless a change is about them.
   claim every pub method except [set_delivery, finish_morning, begin_morning] {
     @split.yard.delivery == old @split.yard.delivery
-      and @is_delivery_made_up == old @is_delivery_made_up
+      and every plant: Plant { @is_count_made_up(plant) == old @is_count_made_up(plant) }
   }
   claim every pub method except [save_group, remove_group] { @groups() == old @groups() }
   claim every pub method except [finish_morning, begin_morning, erase_log] {
@@ -62,6 +62,7 @@ pub fn Zoo.invented(date: Date, groups: [Group], take log: List<Day>, delivery: 
   require fits_the_van(delivery) and every i in 0..groups.size { groups[i].id == i }
   require every day in log { day.is_in_week_before(date) }
   require week.is_in_order(log) and week.has_only_ids_below(groups.size, log)
+  claim every plant: Plant { result.is_count_made_up(plant) }
 
   shared = share(delivery, empty_piles(groups, log))
   Zoo { date, split: shared, log, next_group_id: groups.size, is_delivery_made_up: true }
@@ -72,6 +73,8 @@ fn empty_piles(groups: [Group], log: [Day]) -> List<Pile> {
 }
 
 pub fn Zoo.groups(self) -> List<Group> { @split.yard.piles.map(pile => pile.group) }
+
+pub fn Zoo.is_count_made_up(self, plant: Plant) -> Bool { @is_delivery_made_up }
 
 pub fn Zoo.has_made_up_parts(self) -> Bool {
   @is_delivery_made_up
@@ -122,6 +125,13 @@ pub fn Zoo.set_delivery(edit self, plant: Plant, count: Delivered) {
     }
   } else {
     identical(self, old self)
+  }
+
+  // A count is labeled as made up until that very count is entered.
+  claim if succeeds {
+    every kind: Plant {
+      @is_count_made_up(kind) == (kind != plant and old @is_count_made_up(kind))
+    }
   }
 
   var delivery = copy @split.yard.delivery
@@ -196,6 +206,7 @@ pub fn Zoo.finish_morning(edit self, today: Date) {
 
 fn Zoo.as_logged(self) -> Day {
   claim result.date == @date and result.servings.size == @split.yard.piles.size
+  claim result.is_made_up == any plant: Plant { @is_count_made_up(plant) }
   claim every pile in @split.yard.piles {
     result.serving(pile.group.id) is some(serving)
       and serving.wanted == pile.group.wants
