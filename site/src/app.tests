@@ -26,6 +26,7 @@ test "a delivery is shared as it's entered, and outlasts a reload" {
   expect tab.is_visible("The animals want 41 bundles, and are 3 short.")
   expect tab.texts(css(".left")) == ["0 left over", "0 left over", "4 left over"]
   expect drawn(tab, ".leftovers") == [0, 0, 4, 0]
+  tab.click("One more willow")
   expect not tab.has_text(css(".tally"), "made up")
 }
 
@@ -201,6 +202,10 @@ test "the past week is labeled as made up, and a finished morning joins it" {
   expect tab.texts(okapis) == [6, 4, 5, 6, 3, 6, 4].map(got => "{got} of 6")
   expect tab.texts(css(".missed")) == ["0", "8", "3", "1", "2", "1"]
   expect tab.count(css(".served.short")) == 10
+
+  for plant in ["willow", "hazel"] {
+    for step in ["more", "less"] { tab.click("One {step} {plant}") }
+  }
 
   deliver(tab, "Bamboo", "1")
   pick(tab, "Willow 1 for Okapis", "Pin to Giraffes")

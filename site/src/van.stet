@@ -4,9 +4,9 @@ import ./bundle { Bundle }
 import ./morning
 import ./plants { Plant }
 import ./replay
-import ./wording { bundles }
+import ./wording { bundles, plant_list }
 import ./yard { Yard }
-import ./zoo { Delivered }
+import ./zoo { Delivered, Zoo }
 
 // A crate has room to show this many leftovers. Its label has the full count.
 const leftovers_shown = 5
@@ -87,8 +87,13 @@ pub view Tally(yard: Yard) {
       "The animals want {bundles(wanted)}, and "
       if shortfall == 0 { "nobody is short." } else { "are {shortfall} short." }
     </p>
-    if morning.current.is_delivery_made_up {
-      <p class="muted">"This delivery is made up. Enter yours on the van."</p>
-    }
+    if made_up_label(morning.current) is some(label) { <p class="muted">{label}</p> }
   </section>
+}
+
+fn made_up_label(current: Zoo) -> Text? {
+  invented = Plant.all.filter(plant => current.is_count_made_up(plant))
+  if invented.is_empty() { return none }
+  if invented == Plant.all { return "This delivery is made up. Enter yours on the van." }
+  "The {plant_list(invented)} {if invented.size == 1 { "count is" } else { "counts are" }} still made up."
 }

@@ -16,7 +16,8 @@ pub type Zoo {
   pub readonly split: Split,
   pub readonly log: List<Day>,
   pub readonly next_group_id: Int,
-  pub readonly is_delivery_made_up: Bool = false,
+  is_delivery_made_up: Bool = false,  // Whether this morning began with made-up counts.
+  corrected: List<Plant> = [],        // The made-up counts that she has replaced with her own.
 }
   claim fits_the_van(@split.yard.delivery)
   // The log only has mornings from the past seven days, and none of them twice.
@@ -74,10 +75,14 @@ fn empty_piles(groups: [Group], log: [Day]) -> List<Pile> {
 
 pub fn Zoo.groups(self) -> List<Group> { @split.yard.piles.map(pile => pile.group) }
 
-pub fn Zoo.is_count_made_up(self, plant: Plant) -> Bool { @is_delivery_made_up }
+pub fn Zoo.is_count_made_up(self, plant: Plant) -> Bool {
+  @is_delivery_made_up and not @corrected.has(plant)
+}
+
+fn Zoo.has_made_up_count(self) -> Bool { Plant.all.any(plant => @is_count_made_up(plant)) }
 
 pub fn Zoo.has_made_up_parts(self) -> Bool {
-  @is_delivery_made_up
+  @has_made_up_count()
     or @log.any(day => day.is_made_up)
     or @groups().any(member => member.is_made_up)
 }
@@ -137,7 +142,7 @@ pub fn Zoo.set_delivery(edit self, plant: Plant, count: Delivered) {
   var delivery = copy @split.yard.delivery
   delivery.set(plant, count)
   @split = Split(delivery, @split.yard.piles)
-  @is_delivery_made_up = false
+  if @is_count_made_up(plant) { @corrected.push(plant) }
 }
 
 // Replaces the group that has this one's id, or else adds it, and reshares. Its pins stay, except
@@ -219,7 +224,7 @@ fn Zoo.as_logged(self) -> Day {
     got: u16(pile.total()),
   })
 
-  Day { date: @date, servings, is_made_up: @is_delivery_made_up }
+  Day { date: @date, servings, is_made_up: @has_made_up_count() }
 }
 
 // A morning begins with an empty van and no pins, and forgets what's more than a week old.
@@ -245,6 +250,7 @@ fn Zoo.begin_after(edit self, take days: List<Day>, date: Date) {
   @date = date
   @log = days
   @is_delivery_made_up = false
+  @corrected.clear()
 }
 
 // Forgets the past week, and makes this morning today's. The delivery and the pins stay.
