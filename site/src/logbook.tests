@@ -3,6 +3,7 @@ import test_tabs { BrowserTab, css, open_blank_tab }
 import time { Date }
 import ./made_up
 import ./reading { deliver, pick, tally }
+import ./zoo { Zoo }
 
 with test_tabs
 
@@ -36,4 +37,27 @@ test "a morning that's too old for the log isn't said to be logged" {
   tab.click("Finish the morning")
   expect tab.is_visible("Nothing is logged yet. Finish a morning, and it will show here.")
   expect not tab.screen().contains("Friday is logged")
+}
+
+fn saved_in(tab: BrowserTab) -> Zoo {
+  json.decode<Zoo>(tab.stored(:local, "zoo") else panic("the tab has saved"))
+}
+
+test "however late a morning is, it's said to be logged just when it is, and can be made today's" {
+  set_time_limit(3m)
+  days = each(1, 7, 8, 400)
+  tab = return_after(days)
+  entered = saved_in(tab)
+
+  tab.click("Finish the morning")
+  is_logged = saved_in(tab).log.any(day => day.date == entered.date)
+  expect tab.screen().contains("day is logged") == is_logged
+  expect tab.screen().contains("too long ago to log") == not is_logged
+  tab.click("Undo")
+  expect tab.is_visible("Log it and start today") == is_logged
+
+  tab.click("This is today’s delivery")
+  moved = saved_in(tab)
+  expect moved.date == monday and moved.split.yard.delivery == entered.split.yard.delivery
+  expect moved.split.pin_count() == 1 and moved.log.size == max(0, 7 - days)
 }
