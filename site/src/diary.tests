@@ -19,6 +19,7 @@ type Step =
   | finish(after: Gap)
   | finish_daily(mornings: Pick)
   | skip(after: Gap)
+  | redate(after: Gap)
   | erase
   | deliver(Plant, Count)
   | add(Wants, Plant)
@@ -81,6 +82,12 @@ fn Diary.follow(edit self, edit real: Zoo, step: Step) {
       if @today <= @morning { return }  // The page only offers to skip an overdue morning.
       @morning = @today
       real.begin_morning(date_of(@today))
+    }
+    :redate(gap) => {
+      @today += gap
+      if @today <= @morning { return }
+      @morning = @today
+      real.redate(date_of(@today))
     }
     :erase => {
       @morning = @today

@@ -87,7 +87,12 @@ pub view OverdueNotice() {
       <p>
         "This is still the split for {locale.date(morning.current.date, style: :month_and_day)}."
       </p>
-      <button on.click={morning.finish()}>"Log it and start today"</button>
+      if morning.current.date >= week.days_after(morning.today, -7) {
+        <button on.click={morning.finish()}>"Log it and start today"</button>
+      }
+      if morning.current.split.yard.delivery.total() > 0 {
+        <button on.click={morning.redate_to_today()}>"This is today’s delivery"</button>
+      }
       <button on.click={morning.skip_to_today()}>"Skip to today"</button>
     </div>
   }

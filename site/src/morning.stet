@@ -117,13 +117,18 @@ pub action finish() {
   }
 
   if not is_latest(seen) or not change(it => it.finish_morning(@today)) { return }
-  toasts.show(
-    "{locale.date(seen.date, style: :weekday)} is logged. The van is ready for the next delivery.",
-    kind: :success,
-  )
+  if @current.log.any(day => day.date == seen.date) {
+    weekday = locale.date(seen.date, style: :weekday)
+    toasts.show("{weekday} is logged. The van is ready for the next delivery.", kind: :success)
+  } else {
+    date = locale.date(seen.date, style: :month_and_day)
+    refuse("{date} was too long ago to log. Undo brings its delivery back.")
+  }
 }
 
 pub fn skip_to_today() { change(it => it.begin_morning(@today)) }
+
+pub fn redate_to_today() { change(it => it.redate(@today)) }
 
 pub action erase_log() {
   skip if running

@@ -42,7 +42,7 @@ pub type Zoo {
       and every plant: Plant { @is_count_made_up(plant) == old @is_count_made_up(plant) }
   }
   claim every pub method except [save_group, remove_group] { @groups() == old @groups() }
-  claim every pub method except [finish_morning, begin_morning, erase_log] {
+  claim every pub method except [finish_morning, begin_morning, redate, erase_log] {
     @date == old @date and @log == old @log
   }
 
@@ -253,15 +253,36 @@ fn Zoo.begin_after(edit self, take days: List<Day>, date: Date) {
   @corrected.clear()
 }
 
+// Moves this morning to another date, and reshares it by the week before that. The delivery and
+// the pins stay.
+pub fn Zoo.redate(edit self, date: Date) {
+  claim never panics
+  claim @date == date and @log == (old @log).filter(day => day.is_in_week_before(date))
+  claim has_same_pins(old @split.yard.piles, @split.yard.piles)
+
+  days = @log.filter(day => day.is_in_week_before(date))
+  proof week.has_seven_days_at_most(days, date)
+  piles = @split.yard.piles.map(
+    pile => Pile(pile.group, week.missed_by(pile.group.id, days), pile.pinned)
+  )
+
+  @split = share(@split.yard.delivery, piles)
+  @date = date
+  @log = days
+}
+
+// The same groups have the same pins, though their past weeks may differ.
+spec fn has_same_pins(before: [Pile], after: [Pile]) -> Bool {
+  after.size == before.size and every i in 0..before.size {
+    after[i].group == before[i].group and after[i].pinned == before[i].pinned
+  }
+}
+
 // Forgets the past week, and makes this morning today's. The delivery and the pins stay.
 pub fn Zoo.erase_log(edit self, today: Date) {
   claim never panics
-  spec before = old @split.yard.piles
-  claim @date == today and @log.is_empty() and @split.yard.piles.size == before.size
-  claim every i in 0..before.size {
-    @split.yard.piles[i].group == before[i].group
-      and @split.yard.piles[i].pinned == before[i].pinned
-  }
+  claim @date == today and @log.is_empty()
+  claim has_same_pins(old @split.yard.piles, @split.yard.piles)
 
   piles = @split.yard.piles.map(pile => Pile(pile.group, pinned: pile.pinned))
   @split = share(@split.yard.delivery, piles)
