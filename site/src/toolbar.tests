@@ -1,0 +1,36 @@
+// The toolbar stays at the top of the window, where it covers whatever has scrolled under it.
+import test_tabs { BrowserTab, css, open_blank_tab, wait }
+
+with test_tabs
+
+fn open_scrolled(width: Int, distance: F64) -> BrowserTab {
+  tab = open_blank_tab()
+  tab.set_reduced_motion(true)
+  tab.resize(width, 700)
+  tab.visit("/")
+  tab.scroll_by(css("h1"), 0.0, distance)
+  wait(1s)
+  tab
+}
+
+fn is_under_the_toolbar(target: Str, tab: BrowserTab) -> Bool {
+  tab.bounding_box(target).overlaps(tab.bounding_box(css(".toolbar")))
+}
+
+test "a bundle that's let go on the toolbar isn't pinned to the enclosure behind it" {
+  tab = open_scrolled(1280, 600.0)
+  tab.hover("Willow 1 for Beavers")
+  tab.pointer_down()
+  tab.point_at(css(".toolbar"), 100.0, 45.0)
+  expect tab.count(css(".held")) == 1 and is_under_the_toolbar(css("#pen-0"), tab)
+  tab.pointer_up()
+  expect tab.count(css(".held, .pin")) == 0
+}
+
+test "Shift+Tab brings a button out from behind the toolbar" {
+  tab = open_scrolled(1280, 640.0)
+  tab.focus("Willow 1 for Gorillas")
+  expect is_under_the_toolbar("Edit Red pandas", tab)
+  tab.press("shift+tab")
+  expect tab.is_focused("Edit Red pandas") and not is_under_the_toolbar("Edit Red pandas", tab)
+}
