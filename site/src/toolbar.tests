@@ -34,3 +34,18 @@ test "Shift+Tab brings a button out from behind the toolbar" {
   tab.press("shift+tab")
   expect tab.is_focused("Edit Red pandas") and not is_under_the_toolbar("Edit Red pandas", tab)
 }
+
+test "at any width, each stop of the keyboard is in sight, and the toolbar's own don't scroll" {
+  set_time_limit(3m)
+  tab = open_scrolled(each(360, 700, 1280), 9000.0)
+  tab.focus("Went short")
+  while not tab.is_focused("Willow 1 for Giraffes") {
+    tab.press("shift+tab")
+    expect not is_under_the_toolbar(css(":focus"), tab)
+  }
+
+  tab.focus("Add a group")
+  before = tab.bounding_box("Add a group")
+  tab.press_in("Watch the deal", "tab")
+  expect tab.is_focused("Finish the morning") and tab.bounding_box("Add a group") == before
+}
