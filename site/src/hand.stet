@@ -1,6 +1,5 @@
 // The bundle that's being dragged to an enclosure.
 import browser
-import page
 import extra/sortable/dragging
 import ./flights
 import ./morning
@@ -33,10 +32,9 @@ fn lift(lifted: Held) {
 
 fn aim() {
   @target = none
-  (x, y) = (@drag.pointer.x, @drag.pointer.y)
+  pen = document.element_from_point(@drag.pointer.x, @drag.pointer.y)?.closest(".pen") else return
   for position in 0..morning.current.split.yard.piles.size {
-    pen = page.rect("#pen-{position}") else continue
-    if pen.x <= x <= pen.x + pen.width and pen.y <= y <= pen.y + pen.height { @target = position }
+    if pen.id == "pen-{position}" { @target = position }
   }
 }
 
