@@ -238,3 +238,12 @@ test "the notes are true of larger piles, where a lean week or a pin moves sever
   ]
   expect_true_notes(Split(Bundles { willow: each(14, 25, 39), hazel: 3 }, numbered(piles)))
 }
+
+// These have far more groups than a zoo would, so that they run out of time if each turn's
+// work grows with the square of the groups.
+test "a full van is shared and explained in good time" {
+  piles =
+    List.filled_by(222, i => wanting(99, if i % 2 == 0 { [:willow] } else { [:willow, :hazel] }))
+  shared = Split(Bundles { willow: 999, hazel: 999, bamboo: 999 }, piles)
+  expect explain(shared).count(note => note.starts_with("You get 9 of your 99 bundles")) == 222
+}
