@@ -247,3 +247,15 @@ test "a full van is shared and explained in good time" {
   shared = Split(Bundles { willow: 999, hazel: 999, bamboo: 999 }, piles)
   expect explain(shared).count(note => note.starts_with("You get 9 of your 99 bundles")) == 222
 }
+
+test "a large zoo is shared in good time, whichever plants run out and whoever can swap" {
+  (scarce, shared_plant) = (each(Plant.all), each(Plant.all))
+  if scarce == shared_plant { return }
+  both = Plant.all.filter(plant => plant == scarce or plant == shared_plant)
+  var piles = List.filled_by(333, i => wanting(99, if i % 2 == 0 { both } else { [scarce] }))
+
+  // A search for a swap has to pass every other pile to reach this one.
+  if each(true, false) { piles.push(wanting(99, Plant.all)) }
+  totals = Split(Bundles { willow: 999, hazel: 999, bamboo: 999 }, piles).totals()
+  expect totals[..333].all(total => total == 6) and totals[333..].all(total => total == 99)
+}
