@@ -2,6 +2,7 @@
 //
 // This is what saves scarce plants. If the pandas need bamboo and the last of it went to the
 // gorillas, the gorillas hand it back and take willow instead, and so lose nothing.
+import ./fairness { is_obtainable }
 import ./group { Group }
 import ./pile { Pile }
 import ./plants { Bundles, Plant }
@@ -19,6 +20,15 @@ pub fn Route.is_open(self, piles: [Pile], left: Bundles) -> Bool {
 
 fn can_replace(plant: Plant, other: Plant, piles: [Pile]) -> Bool {
   plant == other or piles.any(pile => pile.can_swap(plant, other))
+}
+
+// The plants that are on the van, or that swaps could free.
+pub fn obtainable(piles: [Pile], left: Bundles) -> List<Plant> {
+  claim every plant: Plant { result.has(plant) == is_obtainable(plant, piles, left) }
+
+  Plant.all.filter(
+    plant => all_routes.any(route => route.plant == plant and route.is_open(piles, left))
+  )
 }
 
 // Picks the route with the fewest swaps, and then the one that uses the most plentiful plant.

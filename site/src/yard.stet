@@ -156,11 +156,13 @@ pub fn Yard.take_turn(edit self) -> Turn? {
 fn Yard.next_in_line(self) -> Size? {
   claim @leads(result, @piles.size)
 
+  // This is worked out once for all the groups, since it searches every pile for swaps.
+  obtainable = routes.obtainable(@piles, @left)
   var next: Size? = none
   for position, pile in @piles {
     invariant @leads(next, position)
 
-    if not @is_waiting(pile) { continue }
+    if not pile.is_short() or not obtainable.any(plant => pile.group.eats(plant)) { continue }
     if next is some(leader) and not pile.goes_before(@piles[leader]) { continue }
     next = position
   }
@@ -176,12 +178,6 @@ spec fn Yard.leads(self, leader: Size?, count: Int) -> Bool {
       not (is_in_line(@piles[i], @piles, @left) and @piles[i].is_worse_served_than(@piles[at]))
     }
   }
-}
-
-fn Yard.is_waiting(self, pile: Pile) -> Bool {
-  claim result == is_in_line(pile, @piles, @left)
-
-  pile.is_short() and routes.best_for(pile.group, @piles, @left) is not none
 }
 
 // Makes the route's swaps, which leave a bundle of its plant on the van.
