@@ -415,3 +415,14 @@ test "a delivery that's still partly made up is labeled so, on the van and in th
   tab.click("Finish the morning")
   expect tab.is_visible("Mon 1*") and not tab.has_text(css(".tally"), "made up")
 }
+
+test "moving or unpinning one pin leaves the others where they are" {
+  tab = open_tab("/")
+  pick(tab, "Willow 1 for Giraffes", "Pin the whole pile")
+  pick(tab, "Hazel 1 for Okapis", "Pin this hazel here")
+  pick(tab, "Hazel 1 for Giraffes, pinned", "Pin to Gorillas")
+  pick(tab, "Hazel 1 for Giraffes, pinned", "Unpin this hazel")
+  tab.click("Reshare the rest")
+  expect List.filled_by(6, i => tab.count(css("#pen-{i} .pin"))) == [6, 1, 0, 1, 0, 0]
+  expect tab.is_visible("Willow 2 for Giraffes, pinned")
+}

@@ -1,6 +1,7 @@
 // A finished split of the morning's delivery. The page keeps one of these, so no handler can break
 // the rules that are claimed on it, on its Yard or on its Piles.
 import json { Json }
+import ./by_hand
 import ./fairness { keeps_groups, keeps_pins }
 import ./pile { Pile }
 import ./plants { Bundles, Plant }
@@ -60,37 +61,9 @@ pub fn Split.pin(edit self, plant: Plant, from: Place, to: Size) {
     == (old @yard.has_bundle(plant, from) and to < before.size and before[to].group.eats(plant))
   claim if fails { identical(self, old self) }
   claim @yard.delivery == old @yard.delivery and keeps_groups(before, @yard.piles)
-
-  // It adds just that pin, and takes away no other than the one that was picked up.
-  claim if succeeds {
-    every i in 0..before.size {
-      every kind: Plant {
-        change = if kind == plant { Int(i == to) - Int(from == :pinned(i)) } else { 0 }
-        @yard.piles[i].pinned.count(kind) == before[i].pinned.count(kind) + change
-      }
-    }
-  }
-
-  // No pile shrinks, except by the bundle that was picked up.
-  claim if succeeds {
-    every i in 0..before.size {
-      @yard.piles[i].total() >= before[i].total() + Int(i == to) - Int(from.is_in_pile(i))
-    }
-  }
-
-  // No other bundle moves at all, unless the group that gave this one up is left short.
-  spec leaves_one_short = any i in 0..before.size {
-    from.is_in_pile(i) and i != to and before[i].total() <= before[i].group.wants
-  }
-
-  claim if succeeds and not leaves_one_short {
-    every i in 0..before.size {
-      every kind: Plant {
-        change = if kind == plant { Int(i == to) - Int(from.is_in_pile(i)) } else { 0 }
-        @yard.piles[i].count(kind) == before[i].count(kind) + change
-      }
-    }
-  }
+  claim if succeeds { by_hand.pins_one(plant, from, to, before, @yard.piles) }
+  claim if succeeds { by_hand.moves_one(plant, from, to, before, @yard.piles) }
+  claim if succeeds { by_hand.only_tops_up(from, to, before, @yard.piles) }
 
   if not @yard.has_bundle(plant, from) or to >= @yard.piles.size { fail PinRefusal.not_there }
   if not @yard.piles[to].group.eats(plant) { fail PinRefusal.not_approved }
@@ -104,44 +77,23 @@ pub fn Split.pin(edit self, plant: Plant, from: Place, to: Size) {
 
 // The bundle stays in its pile, as do all the others. If there's no such pin, nothing changes.
 pub fn Split.unpin(edit self, plant: Plant, position: Size) {
-  claim moves_nothing(old @yard, @yard)
-  claim every i in 0..@yard.piles.size {
-    every kind: Plant {
-      pins = (old @yard.piles)[i].pinned.count(kind)
-      @yard.piles[i].pinned.count(kind) == max(0, pins - Int(i == position and kind == plant))
-    }
-  }
+  claim by_hand.unpins_one(plant, position, old @yard, @yard)
 
   if @yard.has_bundle(plant, :pinned(position)) { @yard.unpin(plant, position) }
 }
 
 pub fn Split.unpin_all(edit self) {
-  claim moves_nothing(old @yard, @yard)
-  claim every pile in @yard.piles { pile.pinned.total() == 0 }
+  claim by_hand.unpins_all(old @yard, @yard)
 
   @yard.unpin_all()
 }
 
 pub fn Split.pin_pile(edit self, position: Size) {
   claim succeeds == (position < old @yard.piles.size)
-  claim moves_nothing(old @yard, @yard)
-  claim every i in 0..@yard.piles.size {
-    pile = @yard.piles[i]
-    if i == position { pile.loose.total() == 0 } else { pile == (old @yard.piles)[i] }
-  }
+  claim by_hand.pins_a_pile(position, old @yard, @yard)
 
   if position >= @yard.piles.size { fail PinRefusal.not_there }
   @yard.pin_pile(position)
-}
-
-// Every bundle is in the same pile as before, or still on the van, whether or not it's pinned.
-spec fn moves_nothing(before: Yard, after: Yard) -> Bool {
-  after.delivery == before.delivery
-    and after.left == before.left
-    and keeps_groups(before.piles, after.piles)
-    and every i in 0..before.piles.size {
-      every plant: Plant { after.piles[i].count(plant) == before.piles[i].count(plant) }
-    }
 }
 
 pub fn Split.pin_count(self) -> Int { @yard.piles.sum(pile => pile.pinned.total()) }

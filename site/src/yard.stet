@@ -116,7 +116,10 @@ pub fn Yard.deal(edit self) {
   claim if old is_fair_so_far(@piles, @left) { is_fair_so_far(@piles, @left) }
   claim if old overfeeds_nobody(@piles) { overfeeds_nobody(@piles) }
   claim @delivery == old @delivery and keeps_pins(old @piles, @piles)
-  claim every i in 0..@piles.size { @piles[i].total() >= (old @piles)[i].total() }
+  claim every i in 0..@piles.size {
+    had = (old @piles)[i].total()
+    had <= @piles[i].total() <= max(had, @piles[i].group.wants)
+  }
 
   loop {
     decreases @left.total()
@@ -137,6 +140,10 @@ pub fn Yard.take_turn(edit self) -> Turn? {
   claim @delivery == old @delivery and keeps_pins(old @piles, @piles)
   claim every i in 0..@piles.size {
     @piles[i].total() == (old @piles)[i].total() + Int(result?.position == i)
+  }
+
+  claim if result is some(turn) {
+    turn.position < @piles.size and (old @piles)[turn.position].is_short()
   }
 
   claim if result is none { fairness.saves_scarce_plants(@piles, @left) }

@@ -1,6 +1,7 @@
 // All that the page saves: the morning that's being shared, and the week before it.
 import json { Json }
 import time { Date }
+import ./by_hand
 import ./fairness { keeps_pins }
 import ./group { Group }
 import ./pile { Pile }
@@ -89,24 +90,40 @@ pub fn Zoo.has_made_up_parts(self) -> Bool {
 
 pub fn Zoo.pin(edit self, plant: Plant, from: Place, to: Size) {
   claim never panics
+  spec before = old @split.yard.piles
+  claim succeeds
+    == (old @split.yard.has_bundle(plant, from)
+      and to < before.size
+      and before[to].group.eats(plant))
+  claim if fails { identical(self, old self) }
+  claim if succeeds { by_hand.pins_one(plant, from, to, before, @split.yard.piles) }
+  claim if succeeds {
+    by_hand.moves_one(plant, from, to, before, @split.yard.piles)
+  }
+
+  claim if succeeds { by_hand.only_tops_up(from, to, before, @split.yard.piles) }
 
   @split.pin(plant, from, to)
 }
 
 pub fn Zoo.pin_pile(edit self, position: Size) {
   claim never panics
+  claim succeeds == (position < old @split.yard.piles.size)
+  claim by_hand.pins_a_pile(position, old @split.yard, @split.yard)
 
   @split.pin_pile(position)
 }
 
 pub fn Zoo.unpin(edit self, plant: Plant, position: Size) {
   claim never panics
+  claim by_hand.unpins_one(plant, position, old @split.yard, @split.yard)
 
   @split.unpin(plant, position)
 }
 
 pub fn Zoo.unpin_all(edit self) {
   claim never panics
+  claim by_hand.unpins_all(old @split.yard, @split.yard)
 
   @split.unpin_all()
 }
