@@ -90,9 +90,12 @@ pub view OverdueNotice() {
       if morning.current.date >= week.days_after(morning.today, -7) {
         <button on.click={morning.finish()}>"Log it and start today"</button>
       }
-      if morning.current.split.yard.delivery.total() > 0 {
-        <button on.click={morning.redate_to_today()}>"This is today’s delivery"</button>
-      }
+      <button
+        disabled={morning.current.split.yard.delivery.total() == 0}
+        on.click={morning.redate_to_today()}
+      >
+        "This is today’s delivery"
+      </button>
       <button on.click={morning.skip_to_today()}>"Skip to today"</button>
     </div>
   }

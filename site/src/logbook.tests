@@ -61,3 +61,11 @@ test "however late a morning is, it's said to be logged just when it is, and can
   expect moved.date == monday and moved.split.yard.delivery == entered.split.yard.delivery
   expect moved.split.pin_count() == 1 and moved.log.size == max(0, 7 - days)
 }
+
+test "filling a late morning's van doesn't move it from under her finger" {
+  tab = return_after(2)
+  tab.resize(360, 740)
+  filled = tab.bounding_box(css(".overdue")).height
+  for _ in 0..2 { tab.click("Undo") }
+  expect tally(tab)[0] == "0" and tab.bounding_box(css(".overdue")).height == filled
+}
