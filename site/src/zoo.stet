@@ -254,12 +254,15 @@ pub fn Zoo.begin_morning(edit self, date: Date) {
 }
 
 spec fn Zoo.is_waiting_for_the_van(self) -> Bool {
-  @split.yard.delivery.total() == 0 and every pile in @split.yard.piles { pile.total() == 0 }
+  @split.yard.delivery.total() == 0
+    and not @has_made_up_count()
+    and every pile in @split.yard.piles { pile.total() == 0 }
 }
 
 fn Zoo.begin_after(edit self, take days: List<Day>, date: Date) {
   proved require week.is_in_order(days) and week.has_only_ids_below(@next_group_id, days)
   claim @date == date and @log == (old days).filter(day => day.is_in_week_before(date))
+  claim @is_waiting_for_the_van()
 
   days.retain(day => day.is_in_week_before(date))
   proof week.has_seven_days_at_most(days, date)
