@@ -4,13 +4,21 @@ A page that divides a zoo's daily delivery of willow, hazel and bamboo fairly am
 
 **The animals, diets, past week and first delivery are made up,** and the page labels them so. They aren't feeding advice.
 
+## Questions for the owner
+
+1. **Should a scarce plant be kept for those who can eat nothing else, even from a worse-served group?** It isn't now. With 8 willow, 4 hazel and 4 bamboo, the gorillas get 2 bamboo, and the red pandas only 2 of their 5. Keeping it would leave the gorillas nothing when only a little bamboo comes.
+2. **May a morning be finished before its day?** It may now, which suits trying the page out. But finishing twice in a day logs tomorrow, pushes a day out of the week, and leaves the page a day ahead. Only Undo, a day off, erasing the log or starting over brings the date back. The same goes after a clock that was set too far on.
+3. **After a move by hand, should the giver have first call on the leftovers?** They now go to the worst-served first. So just after an unpin, a swap can spend the last one on another group, and the giver stays short.
+4. **Is the past week weighted rightly?** Of two groups that want 12 and share 12, one that had nothing all week gets 10. And only a week is remembered, so if nine groups share one bundle a day, one of them may never get it.
+5. **Does a zoo need a backup?** It's only in this browser. A browser that's killed can lose its last minute of saves, and a save that can't be read can't be recovered from the page.
+
 ## Using it
 
 1. Enter the bundles on the van. They're dealt at once, with a note for each pile's keeper. **Watch the deal** replays that a bundle at a time.
 2. To pin a bundle, drag it to an enclosure, or press it for a menu. Then **Reshare the rest**. A pin counts toward its group's share, so to keep a pile larger than its share, pin all of it.
-3. **Finish the morning** logs who went short, and begins the next day.
+3. **Finish the morning** logs who went short, and begins the next day. After days away, she can log the waiting morning if it's within the week, skip it, or keep its bundles and pins with **This is today’s delivery**.
 
-For a real zoo, **Edit** or add groups, and **Erase the log**. Undo takes back any change, until the page is reloaded or another tab changes it.
+For a real zoo, **Edit** or add groups, and **Erase the log**. Undo takes back any change, until the page is reloaded or another tab changes it. A tab that has missed another's change refuses its own, and shows the latest. In an open form, her entries stand, and the other fields follow the other tab.
 
     stet run --watch                  # serves the page, and needs Node 22.15 or later
     stet prove --thorough
@@ -24,10 +32,11 @@ The brief left these open:
 
 - Raising the worst-served comes before saving a scarce plant. If only bamboo comes, the gorillas get some, though the red pandas can eat nothing else.
 - A pin may take a group past what it wants, but a deal never does. Extra bundles don't cancel another day's shortfall.
-- A move by hand isn't followed by a reshare, but leftovers top up whoever it left short. Topping up may swap unpinned bundles, and also feeds any other short group that a swap can reach. A pin that takes from nobody, or leaves the giver with all it wants, moves nothing else.
+- A move by hand isn't followed by a reshare, but if it leaves the giver short, the leftovers are dealt. That may swap unpinned bundles, and feeds any short group that a swap can reach, worst-served first. A pin that takes from nobody, or leaves the giver with all it wants, moves nothing else.
 - A change to the delivery or to a group reshares by itself.
 - A delivery can't be lowered below its pins. Taking a plant off a group's list takes back its pins of that plant, after a warning.
 - A morning is only logged when the keeper says so, and a day that isn't logged counts as nobody going short.
+- A made-up count is labeled so until she changes that count, and a morning that's finished with one is logged as made up.
 - A group wants 1 to 99 bundles, and the van holds up to 999 of each plant.
 
 ## What's proved
@@ -47,22 +56,23 @@ These hold after a reshare, and after every change to the delivery, the groups o
 - Nor does it get less than such a group, if that one wants the same and missed less.
 - Only pins take a group past what it wants.
 
-Each change does just this (`split.stet`, `zoo.stet`).
+Each change does just this (`by_hand.stet`, `zoo.stet`).
 
-- **A reshare** never moves a pinned bundle. Nor does changing the delivery, editing or removing a group, or erasing the log, except for the pins of a group or a plant that's taken away.
-- **Entering a count** changes that plant's delivery and no other's. It's refused exactly when it's below the pins, and then nothing changes.
+- **A reshare** never moves a pinned bundle. Nor does changing the delivery, editing or removing a group, making a late morning today's, or erasing the log, except for the pins of a group or a plant that's taken away.
+- **Entering a count** changes that plant's delivery and clears its made-up label, and no other's. It's refused exactly when it's below the pins, and then nothing changes.
 - **Saving a group** puts that group, with its new list, in place of the old one, and alters no other. A group with a fresh id has no pins and no past week.
-- **Pinning a bundle** adds just that pin, and no pile shrinks except by the bundle that was picked up. Unless that leaves its group short, no other bundle moves.
+- **Pinning a bundle** adds just that pin, and no pile shrinks except by the bundle that was picked up. Unless that leaves its group short, no other bundle moves. Topping up takes no group past what it wants.
 - **Pinning a pile, unpinning a bundle and unpinning all** leave every bundle where it is, and change no other pins.
-- **Finishing a morning** records what each group wanted and got, and begins a later one with an empty van.
+- **Finishing a morning** begins a later one with an empty van. If that's within a week, the log records what each group wanted and got, and whether any count was made up.
 - The delivery, the groups and the log each stay as they are, unless the change is about them.
 
-Every deal ends. None of these changes panics, except in working out the next date (the calendar ends in 9999), or for a group with the largest possible id.
+Every deal ends. None of these changes panics, except in working out the next date (the calendar ends in 9999), or for a group with the largest possible id. Only one function writes to the browser's storage (`app.stet`).
 
 ### Where the proofs stop
 
-- They share three definitions with the code, so those are only tested: how well served a group is for its need, which days are in the past week, and whether a bundle is where it was picked up from.
-- What a pin or an unpin does is proved of the split. That the zoo hands on the right bundle, and that each control makes the right change and saves it, is only tested.
+- Besides counting bundles, they share four definitions with the code, so those are only tested: how well served a group is for its need, which days are in the past week, whether a bundle is where it was picked up from, and which counts are made up.
+- They let any group have the first bundle. When there aren't enough for one each, that the leaner week wins is only tested.
+- Each change is proved of the zoo. That each control makes the right change and saves it is only tested.
 
 ## What's checked as it runs
 
@@ -74,6 +84,8 @@ A save is checked as it's read, against the four rules that always hold, the log
 - Which days count, against a diary, over drawn runs of finished, skipped and erased mornings with changes to the groups (`diary.tests`).
 - Every figure and reason in the keepers' notes, against that model, on drawn mornings with moves by hand (`notes.tests`).
 - The replay, on drawn deals, and that a broken save is refused.
+- That no control saves over another tab's work. A browser has no lock for that, so two saves within a few milliseconds could still lose one.
+- That a zoo of hundreds of groups is shared within a test's limit on work.
 - All that the page draws, saves and does when it's pressed. The tests see where bundles land, but not their flights.
 - That the notes, the replay and the page don't panic.
 

@@ -107,8 +107,9 @@ pub fn remove_group(id: Int) {
 pub action finish() {
   skip if running
 
-  // Without this question, a double click would log a day on which everyone went hungry.
   seen = copy @current
+
+  // Without this question, a double click would log a day on which everyone went hungry.
   if seen.split.yard.delivery.total() == 0 {
     detail = "Every group will be logged as having gone without."
     if not await dialog.confirm("Did nothing come?", detail: detail, accept: "Nothing came") {
