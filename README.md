@@ -16,9 +16,9 @@ A page that divides a zoo's daily delivery of willow, hazel and bamboo fairly am
 
 1. Enter the bundles on the van. They're dealt at once, with a note for each pile's keeper. **Watch the deal** replays that a bundle at a time.
 2. To pin a bundle, drag it to an enclosure, or press it for a menu. Then **Reshare the rest**. A pin counts toward its group's share, so to keep a pile larger than its share, pin all of it.
-3. **Finish the morning** logs who went short, and begins the next day. After days away, she can log the waiting morning if it's within the week, skip it, or keep its bundles and pins with **This is today’s delivery**.
+3. **Finish the morning** logs who went short, and begins the next day. After days away, log the waiting morning if it's within the week, skip it, or keep its bundles and pins with **This is today’s delivery**.
 
-For a real zoo, **Edit** or add groups, and **Erase the log**. Undo takes back any change, until the page is reloaded or another tab changes it. A tab that has missed another's change refuses its own, and shows the latest. In an open form, her entries stand, and the other fields follow the other tab.
+For a real zoo, **Edit** or add groups, and **Erase the log**. Undo takes back any change, until the page is reloaded or another tab changes it. A tab that has missed another's change refuses its own, and shows the latest. In an open form, the keeper's entries stand, and the other fields follow the other tab.
 
     stet run --watch                  # serves the page, and needs Node 22.15 or later
     stet prove --thorough
@@ -36,7 +36,7 @@ The brief left these open:
 - A change to the delivery or to a group reshares by itself.
 - A delivery can't be lowered below its pins. Taking a plant off a group's list takes back its pins of that plant, after a warning.
 - A morning is only logged when the keeper says so, and a day that isn't logged counts as nobody going short.
-- A made-up count is labeled so until she changes that count, and a morning that's finished with one is logged as made up.
+- A made-up count is labeled so until the keeper changes that count, and a morning that's finished with one is logged as made up.
 - A group wants 1 to 99 bundles, and the van holds up to 999 of each plant.
 
 ## What's proved
