@@ -4,14 +4,6 @@ A page that divides a zoo's daily delivery of willow, hazel and bamboo fairly am
 
 **The animals, diets, past week and first delivery are made up,** and the page labels them so. They aren't feeding advice.
 
-## Questions for the owner
-
-1. **Should a scarce plant be kept for those who can eat nothing else, even from a worse-served group?** It isn't now. With 8 willow, 4 hazel and 4 bamboo, the gorillas get 2 bamboo, and the red pandas only 2 of their 5. Keeping it would leave the gorillas nothing when only a little bamboo comes.
-2. **May a morning be finished before its day?** It may now, which suits trying the page out. But finishing twice in a day logs tomorrow, pushes a day out of the week, and leaves the page a day ahead. Only Undo, a day off, erasing the log or starting over brings the date back. The same goes after a clock that was set too far on.
-3. **After a move by hand, should the giver have first call on the leftovers?** They now go to the worst-served first. So just after an unpin, a swap can spend the last one on another group, and the giver stays short.
-4. **Is the past week weighted rightly?** Of two groups that want 12 and share 12, one that had nothing all week gets 10. And only a week is remembered, so if nine groups share one bundle a day, one of them may never get it.
-5. **Does a zoo need a backup?** It's only in this browser. A browser that's killed can lose its last minute of saves, and a save that can't be read can't be recovered from the page.
-
 ## Using it
 
 1. Enter the bundles on the van. They're dealt at once, with a note for each pile's keeper. **Watch the deal** replays that a bundle at a time.
@@ -30,14 +22,19 @@ Each bundle goes to the worst-served group that's short and can get one. That's 
 
 The brief left these open:
 
-- Raising the worst-served comes before saving a scarce plant. If only bamboo comes, the gorillas get some, though the red pandas can eat nothing else.
+- Raising the worst-served comes before saving a scarce plant. With 8 willow, 4 hazel and 4 bamboo, the gorillas get 2 bamboo, though the red pandas are short and can eat nothing else.
 - A pin may take a group past what it wants, but a deal never does. Extra bundles don't cancel another day's shortfall.
-- A move by hand isn't followed by a reshare, but if it leaves the giver short, the leftovers are dealt. That may swap unpinned bundles, and feeds any short group that a swap can reach, worst-served first. A pin that takes from nobody, or leaves the giver with all it wants, moves nothing else.
+- A move by hand isn't followed by a reshare, but if it leaves the giver short, the leftovers are dealt. That may swap unpinned bundles, and feeds any short group that a swap can reach, worst-served first, so the giver may stay short. A pin that takes from nobody, or leaves the giver with all it wants, moves nothing else.
 - A change to the delivery or to a group reshares by itself.
 - A delivery can't be lowered below its pins. Taking a plant off a group's list takes back its pins of that plant, after a warning.
 - A morning is only logged when the keeper says so, and a day that isn't logged counts as nobody going short.
 - A made-up count is labeled so until the keeper changes that count, and a morning that's finished with one is logged as made up.
+
+## Limits
+
 - A group wants 1 to 99 bundles, and the van holds up to 999 of each plant.
+- A missed bundle counts half, for seven days, and is then forgotten. Of two groups that want 12 and share 12, one that had nothing all week gets 10. If nine groups share one bundle a day, one of them may never get it.
+- There's no backup, so a zoo is only in this browser. A browser that's killed can lose its last minute of saves, and a save that can't be read can't be recovered from the page.
 
 ## What's proved
 
