@@ -1,14 +1,9 @@
 import json
 import test_tabs { BrowserTab, css, open_blank_tab }
-import time { Date }
 import ./made_up
-import ./reading { deliver, pick, tally }
-import ./zoo { Zoo }
+import ./reading { deliver, monday, pick, saved_in, tally }
 
 with test_tabs
-
-// The page's clock starts on this day.
-const monday = Date { year: 2027, month: 3, day: 1 }
 
 // The keeper comes back to an empty van that has waited for some days, and fills it in.
 fn return_after(days: Int) -> BrowserTab {
@@ -37,10 +32,6 @@ test "a morning that's too old for the log isn't said to be logged" {
   tab.click("Finish the morning")
   expect tab.is_visible("Nothing is logged yet. Finish a morning, and it will show here.")
   expect not tab.screen().contains("Friday is logged")
-}
-
-fn saved_in(tab: BrowserTab) -> Zoo {
-  json.decode<Zoo>(tab.stored(:local, "zoo") else panic("the tab has saved"))
 }
 
 test "however late a morning is, it's said to be logged just when it is, and can be made today's" {

@@ -1,5 +1,11 @@
 // Reads back what the page shows, for the page tests.
+import json
 import test_tabs { BrowserTab, css }
+import time { Date }
+import ./zoo { Zoo }
+
+// The page's clock starts on this day.
+pub const monday = Date { year: 2027, month: 3, day: 1 }
 
 pub const opening_scores: List<Text> = ["8 of 12", "6 of 6", "4 of 5", "5 of 6", "6 of 8", "3 of 4"]
 
@@ -22,4 +28,14 @@ pub fn deliver(tab: BrowserTab, plant: Str, count: Str) {
 pub fn pick(tab: BrowserTab, bundle: Str, choice: Str) {
   tab.press_in(bundle, "enter")
   tab.click(choice)
+}
+
+pub fn saved_in(tab: BrowserTab) -> Zoo {
+  json.decode<Zoo>(tab.stored(:local, "zoo") else panic("the tab has saved"))
+}
+
+// What each group got on a day, or none if that day isn't in the saved log.
+pub fn logged_on(date: Date, tab: BrowserTab) -> List<Int>? {
+  day = try saved_in(tab).log.first_where(it => it.date == date)
+  day.servings.map(serving => Int(serving.got))
 }
