@@ -85,6 +85,15 @@ test "saying that nothing came doesn't finish a delivery that another tab has si
   expect tab.is_visible("Tuesday, March 2, 2027") and tally(tab) == ["20", "20", "0"]
 }
 
+test "the press that gets a count refused for being out of date logs nothing" {
+  tab = open_tab("/")
+  tab.click("One more willow")
+  tab.type("Willow delivered", "20")
+  theirs = withdraw_hazel_unheard(tab)
+  tab.click("Finish the morning")
+  expect tab.stored(:local, "zoo") == theirs
+}
+
 test "changes that couldn't be stored aren't taken for another tab's" {
   tab = open_tab("/")
   tab.click("One more willow")

@@ -1,4 +1,7 @@
-import test_tabs { open_tab }
+import json
+import test_tabs { open_blank_tab, open_tab, wait }
+import ./made_up
+import ./week
 import ./reading { deliver, logged_on, monday, pick, saved_in }
 
 with test_tabs
@@ -30,4 +33,48 @@ test "the press that gets a count refused for its pins logs nothing" {
   tab.click("Finish the morning")
   expect tab.is_visible("You have pinned 1 bamboo. Unpin some before you enter fewer.")
   expect saved_in(tab) == before and tab.is_visible("Monday, March 1, 2027")
+}
+
+// What she does between typing a count and finishing. Some browsers leave the focus in a field when
+// a button is pressed.
+type Leaving = at_once | by_enter | by_tab | for_another_count | never_leaving
+
+test "however a count is typed and left, a morning is logged with that count or not at all" {
+  set_time_limit(5m)
+  (plant, text, meant, days_late) = each<(Plant, Str, Delivered?, Int)>(
+    (Plant.willow, "20", 20, 0),
+    (Plant.hazel, "2o", none, 0),
+    (Plant.willow, "-1", none, 1),
+    (Plant.bamboo, "", none, 1),  // The bamboo is pinned.
+  )
+  var before = made_up.zoo_on(week.days_after(monday, -days_late))
+  before.pin_pile(2)
+  button = if days_late == 0 { "Finish the morning" } else { "Log it and start today" }
+  other = if plant == :willow { Plant.hazel } else { Plant.willow }
+
+  tab = open_blank_tab()
+  tab.set_reduced_motion(true)
+  for leaving in Leaving.all {
+    tab.store(:local, "zoo", json.encode(before))
+    tab.visit("/")
+    var expected = copy before
+    tab.type("{plant.title} delivered", text)
+    match leaving {
+      :at_once | :never_leaving => {}
+      :by_enter => tab.press("enter")
+      :by_tab => tab.press("tab")
+      :for_another_count => {
+        deliver(tab, other.title, "3")
+        expected.set_delivery(other, 3)
+      }
+    }
+
+    // If she has been shown the old count again, that's the one that she's finishing with.
+    is_put_back =
+      tab.value("{plant.title} delivered") == "{before.split.yard.delivery.count(plant)}"
+    if leaving == :never_leaving { tab.fire_event(button, "click") } else { tab.click(button) }
+    if meant is some(count) { expected.set_delivery(plant, count) }
+    if meant is not none or is_put_back { expected.finish_morning(monday) }
+    expect saved_in(tab) == expected
+  }
 }
