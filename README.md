@@ -27,6 +27,7 @@ The brief left these open:
 - A move by hand isn't followed by a reshare, but if it leaves the giver short, the leftovers are dealt. That may swap unpinned bundles, and feeds any short group that a swap can reach, worst-served first, so the giver may stay short. A pin that takes from nobody, or leaves the giver with all it wants, moves nothing else.
 - A change to the delivery or to a group reshares by itself.
 - A delivery can't be lowered below its pins. Taking a plant off a group's list takes back its pins of that plant, after a warning.
+- A morning is only logged with the counts that the keeper sees on the van. A refused count stays in its crate, with a line that says what's allowed, and nothing is logged until she corrects it. Escape, Undo and Redo put the saved count back, and so does Enter on a count that's below its pins. A blank count is 0.
 - A morning is only logged when the keeper says so, and a day that isn't logged counts as nobody going short.
 - A made-up count is labeled so until the keeper changes that count, and a morning that's finished with one is logged as made up.
 

@@ -5,6 +5,7 @@ import widgets/shortcuts { Command }
 import widgets/toasts
 import widgets/tooltips
 import ./about { About }
+import ./crates
 import ./enclosure { EmptyPlot, Enclosure }
 import ./hand
 import ./logbook { Logbook, OverdueNotice }
@@ -12,13 +13,17 @@ import ./morning
 import ./replay
 import ./toolbar { Toolbar }
 import ./van { Tally, Van }
+import ./zoo { Zoo }
 
 // No handler, not even one that's added later, saves without looking for another tab's work.
 claim never uses Storage.set except [morning.save]
 
+// Nor does one log a morning without checking that each crate shows the count that's saved.
+claim before Zoo.finish_morning { crates.settle returned none }
+
 type Shortcut = undo | redo | let_go
 
-const commands = [
+live commands = [
   Command { id: Shortcut.undo, label: "Undo", keys: "mod+z" },
   Command { id: Shortcut.redo, label: "Redo", keys: "mod+shift+z" },
   Command { id: Shortcut.let_go, label: "Put the bundle back", keys: "escape" },
@@ -36,7 +41,7 @@ view Page() {
   var listener = shortcuts.Listener()
 
   <main
-    on.keydown={if @listener.press(event, commands) is some(shortcut) { run(shortcut) }}
+    on.keydown={if @listener.press(event, @commands) is some(shortcut) { run(shortcut) }}
     on.touchmove={if hand.held is not none { event.prevent_default() }}
   >
     <Masthead/>

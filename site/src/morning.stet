@@ -5,6 +5,7 @@ import time { Date }
 import extra/undo
 import widgets/dialog
 import widgets/toasts
+import ./crates
 import ./group { Group }
 import ./made_up
 import ./notes
@@ -67,13 +68,21 @@ fn change<E>(make_change: fn(edit Zoo) fails E) -> ignorable Bool fails E {
   save(it => @history.change(edit it, make_change))
 }
 
-pub fn go_back() { save(it => @history.undo(edit it)) }
+pub fn go_back() {
+  crates.put_all_back()
+  save(it => @history.undo(edit it))
+}
 
-pub fn go_forward() { save(it => @history.redo(edit it)) }
+pub fn go_forward() {
+  crates.put_all_back()
+  save(it => @history.redo(edit it))
+}
 
-pub fn set_delivery(plant: Plant, count: Delivered) {
+// Returns false if the count is refused.
+pub fn set_delivery(plant: Plant, count: Delivered) -> ignorable Bool {
   change(it => it.set_delivery(plant, count)) catch refusal {
     refuse("You have pinned {refusal.pins} {plant.name}. Unpin some before you enter fewer.")
+    false
   }
 }
 
@@ -107,6 +116,12 @@ pub fn remove_group(id: Int) {
 pub action finish() {
   skip if running
 
+  if crates.settle() is some(plant) {
+    refuse("Nothing was logged, because the {plant.name} count was refused.")
+    Window.focus("count-{plant.name}")
+    return
+  }
+
   seen = copy @current
 
   // Without this question, a double click would log a day on which everyone went hungry.
@@ -127,7 +142,10 @@ pub action finish() {
   }
 }
 
-pub fn skip_to_today() { change(it => it.begin_morning(@today)) }
+pub fn skip_to_today() {
+  crates.put_all_back()
+  change(it => it.begin_morning(@today))
+}
 
 pub fn redate_to_today() { change(it => it.redate(@today)) }
 
@@ -155,6 +173,7 @@ pub action start_over() {
     accept: "Replace them",
     is_destructive: true,
   ) {
+    crates.put_all_back()
     change(it => it = made_up.zoo_on(@today))
   }
 }

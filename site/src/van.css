@@ -57,6 +57,20 @@ h2 img { width: 28px }
 .stepper > * { background: #fffaf0; color: var(--ink) }
 .stepper button { flex: none }
 .stepper input { width: 100%; min-width: 0; padding: 0; font-size: 1.25rem; font-weight: 700; text-align: center }
+.stepper input[aria-invalid="true"] { border-color: #b3261e; box-shadow: 0 0 0 1px #b3261e; color: #b3261e }
+
+/* This lies over the wheels, so that nothing moves when it appears. */
+.remedy {
+  position: absolute;
+  z-index: 3;
+  inset: auto 0 0;
+  display: block;
+  max-width: none;
+  margin: 0;
+  padding: 6px 4px;
+  font-size: 0.85rem;
+  text-align: center;
+}
 
 .tally { display: grid; gap: 4px; flex: 1 1 300px; padding-block: 12px 24px; text-align: center }
 .tally p { max-width: none; margin: 0 }

@@ -1,6 +1,7 @@
 // The van, where the delivery is entered and any leftovers stay.
 import icons { Icon }
 import ./bundle { Bundle }
+import ./crates
 import ./morning
 import ./plants { Plant }
 import ./replay
@@ -22,11 +23,15 @@ pub view Van(yard: Yard) {
       }
     </div>
     <img class="cab" src="/cab.svg" alt=""/>
+    if Plant.all.first_where(plant => crates.is_refused(plant)) is some(refused) {
+      <p class="alert danger remedy" role="alert">{crates.remedy(refused)}</p>
+    }
   </section>
 }
 
 view Crate(plant: Plant, delivered: Int, left: Int) {
   fn enter(count: Int) {
+    crates.put_back(plant)
     if Delivered.of(count) is some(valid) { morning.set_delivery(plant, valid) }
   }
 
@@ -53,10 +58,15 @@ view Crate(plant: Plant, delivered: Int, left: Int) {
           <Icon name={icons.minus}/>
         </button>
         <input
+          id="count-{plant.name}"
           inputmode="numeric"
           aria-label="{plant.title} delivered"
-          value={Delivered.of(delivered)}
-          on.change={enter(value else 0)}
+          aria-invalid={crates.is_refused(plant)}
+          value={crates.shown(plant)}
+          on.input={crates.write(plant, value)}
+          on.blur={crates.leave(plant)}
+          on.keydown.enter={crates.enter(plant)}
+          on.keydown.escape={crates.put_back(plant)}
         />
         <button
           class="icon"

@@ -1,8 +1,8 @@
 import json
-import test_tabs { open_blank_tab, open_tab, wait }
+import test_tabs { css, open_blank_tab, open_tab, wait }
 import ./made_up
 import ./week
-import ./reading { deliver, logged_on, monday, pick, saved_in }
+import ./reading { deliver, logged_on, monday, pick, saved_in, tally }
 
 with test_tabs
 
@@ -76,5 +76,44 @@ test "however a count is typed and left, a morning is logged with that count or 
     if meant is some(count) { expected.set_delivery(plant, count) }
     if meant is not none or is_put_back { expected.finish_morning(monday) }
     expect saved_in(tab) == expected
+  }
+}
+
+test "a refused count stays in its crate, and stops every press of Finish" {
+  tab = open_tab("/")
+  deliver(tab, "Hazel", "lots")
+  expect tab.is_visible("Enter a whole number from 0 to 999 for hazel.")
+  for _ in 0..2 { tab.click("Finish the morning") }
+  expect tab.screen().contains("Nothing was logged, because the hazel count was refused.")
+  expect tab.is_visible("Monday, March 1, 2027") and tab.is_focused("Hazel delivered")
+  expect tab.value(css("[aria-invalid=true]")) == "lots"
+}
+
+test "a count that was refused for its pins can be entered once they're taken out" {
+  tab = open_tab("/")
+  pick(tab, "Willow 1 for Beavers", "Pin the whole pile")
+  tab.type("Willow delivered", "2")
+  tab.press("tab")
+  expect tab.texts(css(".remedy")) == ["Enter a whole number from 3 to 999 for willow."]
+  tab.click("Unpin all")
+  expect tab.texts(css(".remedy")) == ["Enter the willow count again."]
+  tab.press_in("Willow delivered", "enter")
+  expect tally(tab) == ["17", "17", "0"] and tab.count(css(".remedy")) == 0
+}
+
+test "Escape, a step, Undo, Redo and starting over each take a refused count away" {
+  set_time_limit(2m)
+  tab = open_tab("/")
+  deliver(tab, "Willow", "2o")
+  tab.press("escape")
+  expect tab.value("Willow delivered") == "17"
+
+  for (control, count) in [
+    ("One more willow", 18), ("Undo", 17), ("Redo", 18), ("Start over", 17),
+  ] {
+    deliver(tab, "Willow", "2o")
+    tab.click(control)
+    if control == "Start over" { tab.click("Replace them") }
+    expect tab.value("Willow delivered") == "{count}" and tab.count(css(".remedy")) == 0
   }
 }
