@@ -1,5 +1,6 @@
 // Mornings that are dated after today.
-import test_tabs { css, open_tab }
+import json
+import test_tabs { BrowserTab, css, open_blank_tab, open_tab }
 import ./reading { deliver, logged_on, monday, saved_in }
 import ./week
 
@@ -22,4 +23,39 @@ test "finishing twice in a day asks before it logs tomorrow" {
   tab.click("Finish it early")
   expect logged_on(week.days_after(monday, 1), tab) == [2, 1, 0, 1, 1, 1]
   expect tab.is_visible("Wednesday, March 3, 2027")
+}
+
+fn open_on(saved: Zoo) -> BrowserTab {
+  tab = open_blank_tab()
+  tab.set_reduced_motion(true)
+  tab.store(:local, "zoo", json.encode(saved))
+  tab.visit("/")
+  tab
+}
+
+test "whatever the date and the van, no morning is logged before its day unless she agrees" {
+  set_time_limit(3m)
+  is_empty = each(false, true)
+  (days_ahead, name) = each(
+    (-1, "Sunday, February 28, 2027"),
+    (0, "Monday, March 1, 2027"),
+    (1, "Tuesday, March 2, 2027"),
+    (366, "Wednesday, March 1, 2028"),
+  )
+  var before = made_up.zoo_on(week.days_after(monday, days_ahead))
+  if is_empty { before.begin_morning(copy before.date) }
+  tab = open_on(before)
+
+  tab.click("Finish the morning")
+  question = tab.texts(css("dialog")).join("")
+  names_both = question.contains(name) and question.contains("Monday, March 1, 2027")
+  expect names_both == (days_ahead > 0) and question.contains("Did nothing come?") == is_empty
+  if days_ahead > 0 or is_empty {
+    tab.press("escape")
+    expect saved_in(tab) == before and tab.is_disabled("Undo")
+    tab.click("Finish the morning")
+    tab.click(if is_empty { "Nothing came" } else { "Finish it early" })
+  }
+
+  expect logged_on(before.date, tab) == before.split.totals()
 }
