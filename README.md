@@ -29,6 +29,7 @@ The brief left these open:
 - A delivery can't be lowered below its pins. Taking a plant off a group's list takes back its pins of that plant, after a warning.
 - A morning is only logged with the counts that the keeper sees on the van. A refused count stays in its crate, with a line that says what's allowed, and nothing is logged until she corrects it. Escape, Undo and Redo put the saved count back, and so does Enter on a count that's below its pins. A blank count is 0.
 - A morning is only logged when the keeper says so, and a day that isn't logged counts as nobody going short.
+- A morning may be finished before its day, for trying the page out, but only after a question that names its date and today's. If the van is empty too, there's just one question: "Did nothing come?", with both dates.
 - A made-up count is labeled so until the keeper changes that count, and a morning that's finished with one is logged as made up.
 
 ## Limits

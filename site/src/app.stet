@@ -21,6 +21,9 @@ claim never uses Storage.set except [morning.save]
 // Nor does one log a morning without checking that each crate shows the count that's saved.
 claim before Zoo.finish_morning { crates.settle returned none }
 
+// Nor without the keeper's answer, if it's early or the van is empty.
+claim before Zoo.finish_morning { morning.may_finish returned true }
+
 type Shortcut = undo | redo | let_go
 
 live commands = [

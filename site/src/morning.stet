@@ -122,16 +122,9 @@ pub action finish() {
     return
   }
 
+  @today = local_today()
   seen = copy @current
-
-  // Without this question, a double click would log a day on which everyone went hungry.
-  if seen.split.yard.delivery.total() == 0 {
-    detail = "Every group will be logged as having gone without."
-    if not await dialog.confirm("Did nothing come?", detail: detail, accept: "Nothing came") {
-      return
-    }
-  }
-
+  if not await may_finish(seen, copy @today) { return }
   if not is_latest(seen) or not change(it => it.finish_morning(@today)) { return }
   if @current.log.any(day => day.date == seen.date) {
     weekday = locale.date(seen.date, style: :weekday)
@@ -140,6 +133,27 @@ pub action finish() {
     date = locale.date(seen.date, style: :month_and_day)
     refuse("{date} was too long ago to log. Undo brings its delivery back.")
   }
+}
+
+// Asks one question if the morning is early, its van is empty, or both.
+fn may_finish(seen: Zoo, date_today: Date) -> Bool {
+  claim if result and (seen.date > date_today or seen.split.yard.delivery.total() == 0) {
+    dialog.confirm returned true
+  }
+
+  is_early = seen.date > date_today
+  dates = "This morning is dated {locale.date(seen.date, style: :full)}, "
+    + "but today is {locale.date(date_today, style: :full)}."
+
+  // Without this question, a double click would log a day on which everyone went hungry.
+  if seen.split.yard.delivery.total() == 0 {
+    hunger = "Every group will be logged as having gone without."
+    detail = if is_early { "{dates} {hunger}" } else { hunger }
+    return await dialog.confirm("Did nothing come?", detail: detail, accept: "Nothing came")
+  }
+
+  if not is_early { return true }
+  await dialog.confirm("Finish this morning early?", detail: dates, accept: "Finish it early")
 }
 
 pub fn skip_to_today() {

@@ -1,6 +1,6 @@
 // Mornings that are dated after today.
 import json
-import test_tabs { BrowserTab, css, open_blank_tab, open_tab }
+import test_tabs { BrowserTab, css, open_blank_tab, open_tab, wait }
 import ./reading { deliver, logged_on, monday, saved_in }
 import ./week
 
@@ -58,4 +58,23 @@ test "whatever the date and the van, no morning is logged before its day unless 
   }
 
   expect logged_on(before.date, tab) == before.split.totals()
+}
+
+// Finishes Monday and enters some willow, and then waits until a minute to midnight. The page's own
+// timer won't notice the new day for some minutes.
+fn open_before_midnight() -> BrowserTab {
+  wait(10m)
+  tab = open_on(made_up.zoo_on(monday))
+  tab.click("Finish the morning")
+  deliver(tab, "Willow", "6")
+  wait(14h + 49m)
+  tab
+}
+
+test "just after midnight, the new day's morning isn't early" {
+  set_time_limit(2m)
+  tab = open_before_midnight()
+  wait(2m)
+  tab.click("Finish the morning")
+  expect tab.is_visible("Wednesday, March 3, 2027")
 }
