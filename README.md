@@ -30,12 +30,14 @@ The brief left these open:
 - A morning is only logged with the counts that the keeper sees on the van. A refused count stays in its crate, with a line that says what's allowed, and nothing is logged until she corrects it. Escape, Undo and Redo put the saved count back, and so does Enter on a count that's below its pins. A blank count is 0.
 - A morning is only logged when the keeper says so, and a day that isn't logged counts as nobody going short.
 - A morning may be finished before its day, for trying the page out, but only after a question that names its date and today's. If the van is empty too, there's just one question: "Did nothing come?", with both dates.
+- While the morning is dated after today, a notice offers **This is today’s delivery**, even if the van is empty. After a question that names them, that takes today and any later days out of the log. It dates the morning today, keeps its delivery and pins, and reshares. The delivery that was logged for today isn't added to it, so enter the whole day's counts.
 - A made-up count is labeled so until the keeper changes that count, and a morning that's finished with one is logged as made up.
 
 ## Limits
 
 - A group wants 1 to 99 bundles, and the van holds up to 999 of each plant.
 - A missed bundle counts half, for seven days, and is then forgotten. Of two groups that want 12 and share 12, one that had nothing all week gets 10. If nine groups share one bundle a day, one of them may never get it.
+- Each finished morning moves the week on, even an early one. Days that have dropped out of the week stay gone when a morning is brought back to today, so its past week is then shorter.
 - There's no backup, so a zoo is only in this browser. A browser that's killed can lose its last minute of saves, and a save that can't be read can't be recovered from the page.
 
 ## What's proved

@@ -8,7 +8,7 @@ import ./about { About }
 import ./crates
 import ./enclosure { EmptyPlot, Enclosure }
 import ./hand
-import ./logbook { Logbook, OverdueNotice }
+import ./logbook { EarlyNotice, Logbook, OverdueNotice }
 import ./morning
 import ./replay
 import ./toolbar { Toolbar }
@@ -52,6 +52,7 @@ view Page() {
       <p class="alert danger">"Your saved zoo couldn’t be read, so this is the made-up one."</p>
     }
     <OverdueNotice/>
+    <EarlyNotice/>
     <div class="road">
       <Van yard={replay.shown}/>
       <Tally yard={replay.shown}/>

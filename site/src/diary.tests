@@ -1,5 +1,5 @@
-// Takes a zoo through drawn runs of mornings, beside a diary that never forgets a day. The diary
-// counts days from the start of the run, and uses none of the zoo's code for dates or sums.
+// Takes a zoo through drawn runs of mornings, beside a diary that keeps even the old days. The
+// diary counts days from the start of the run, and uses none of the zoo's code for dates or sums.
 import json
 import time { Date }
 import ./group { Group }
@@ -85,7 +85,12 @@ fn Diary.follow(edit self, edit real: Zoo, step: Step) {
     }
     :redate(gap) => {
       @today += gap
-      if @today <= @morning { return }
+      if @today == @morning { return }
+
+      // Days that have dropped out of the week don't come back with an early morning.
+      (first, today) = (@morning - 7, @today)
+      @finished.retain(day => first <= day < today)
+      @entries.retain(entry => first <= entry.day < today)
       @morning = @today
       real.redate(date_of(@today))
     }

@@ -100,3 +100,15 @@ pub view OverdueNotice() {
     </div>
   }
 }
+
+// This shows after every ordinary finish, so it doesn't look like a warning.
+pub view EarlyNotice() {
+  if morning.current.date > morning.today {
+    <div class="early">
+      <p class="muted">"This morning is dated after today."</p>
+      <button class="small" on.click={morning.bring_back_to_today()}>
+        "This is today’s delivery"
+      </button>
+    </div>
+  }
+}

@@ -10,6 +10,7 @@ import ./group { Group }
 import ./made_up
 import ./notes
 import ./plants { Plant }
+import ./wording { and_list }
 import ./yard { Place }
 import ./zoo { Delivered, Zoo }
 
@@ -162,6 +163,39 @@ pub fn skip_to_today() {
 }
 
 pub fn redate_to_today() { change(it => it.redate(@today)) }
+
+// Makes an early morning today's, which takes today and any later days out of the log.
+pub action bring_back_to_today() {
+  skip if running
+
+  _ = crates.settle()
+  @today = local_today()
+  (seen, asked_on) = (copy @current, copy @today)
+  if seen.date <= asked_on { return }
+
+  lost = seen.log.filter(day => day.date >= asked_on).map(day => day_name(day.date))
+  loss = if lost.is_empty() { "nothing" } else { and_list(lost) }
+  detail = "This takes {loss} out of the log. The morning is dated today and reshared, and keeps "
+    + "its delivery and pins."
+  if not await dialog.confirm(
+    "Make this today’s delivery?",
+    detail: detail,
+    accept: "Make it today’s",
+    is_destructive: not lost.is_empty(),
+  ) {
+    return
+  }
+
+  @today = local_today()
+  if @today != asked_on {
+    refuse("The date has changed, so that wasn’t done.")
+  } else if is_latest(seen) {
+    redate_to_today()
+  }
+}
+
+// As in "March 1".
+fn day_name(date: Date) -> Text { "{locale.date(date, style: :month)} {date.day}" }
 
 pub action erase_log() {
   skip if running

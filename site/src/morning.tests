@@ -1,7 +1,7 @@
 // Mornings that are dated after today.
 import json
 import test_tabs { BrowserTab, css, open_blank_tab, open_tab, wait }
-import ./reading { deliver, logged_on, monday, saved_in }
+import ./reading { deliver, logged_on, monday, pick, saved_in, scores }
 import ./week
 
 with test_tabs
@@ -63,8 +63,9 @@ test "whatever the date and the van, no morning is logged before its day unless 
 // Finishes Monday and enters some willow, and then waits until a minute to midnight. The page's own
 // timer won't notice the new day for some minutes.
 fn open_before_midnight() -> BrowserTab {
-  wait(10m)
   tab = open_on(made_up.zoo_on(monday))
+  wait(10m)
+  tab.reload()
   tab.click("Finish the morning")
   deliver(tab, "Willow", "6")
   wait(14h + 49m)
@@ -75,6 +76,72 @@ test "just after midnight, the new day's morning isn't early" {
   set_time_limit(2m)
   tab = open_before_midnight()
   wait(2m)
+  expect tab.count(css(".early")) == 1
   tab.click("Finish the morning")
   expect tab.is_visible("Wednesday, March 3, 2027")
+}
+
+test "Wednesday's delivery can be brought back to Monday, and Undo takes that back" {
+  set_time_limit(2m)
+  tab = open_on(made_up.zoo_on(monday))
+  notice = "This morning is dated after today."
+  expect not tab.is_visible(notice)
+  tab.click("Finish the morning")
+  expect tab.is_visible(notice)
+  deliver(tab, "Willow", "6")
+  tab.click("Finish the morning")
+  tab.click("Finish it early")
+  tab.reload()
+
+  deliver(tab, "Willow", "20")
+  deliver(tab, "Hazel", "9")
+  deliver(tab, "Bamboo", "5")
+  expect scores(tab) == ["9 of 12", "6 of 6", "5 of 5", "5 of 6", "6 of 8", "3 of 4"]
+  pick(tab, "Willow 1 for Beavers", "Pin this willow here")
+  wednesday = saved_in(tab)
+  for answer in ["Cancel", "Make it today’s"] {
+    tab.click("This is today’s delivery")
+    expect tab.has_text(css("dialog"), "This takes March 1 and March 2 out of the log.")
+    expect saved_in(tab) == wednesday
+    tab.click(answer)
+  }
+
+  expect tab.is_visible("Monday, March 1, 2027") and not tab.is_visible(notice)
+  expect tab.texts(css("thead th"))[1..]
+    == ["Wed 24*", "Thu 25*", "Fri 26*", "Sat 27*", "Sun 28*", "Went short"]
+  expect tab.texts(css(".missed")) == ["0", "6", "3", "1", "1", "1"]
+  expect scores(tab) == ["8 of 12", "6 of 6", "5 of 5", "5 of 6", "6 of 8", "4 of 4"]
+  expect tab.is_visible("Willow 1 for Beavers, pinned")
+
+  tab.click("Undo")
+  expect saved_in(tab) == wednesday and tab.is_visible("Mon 1*") and tab.is_visible("Tue 2")
+}
+
+test "however early a morning is, the question names just the days that leave the log" {
+  set_time_limit(2m)
+  (finished, named, kept) = each(
+    (0, "nothing", 5),
+    (1, "March 1", 6),
+    (9, "March 3, March 4, March 5, March 6, March 7, March 8 and March 9", 0),
+  )
+  var early = made_up.zoo_on(monday)
+  for _ in 0..finished { early.finish_morning(monday) }
+  if finished == 0 { early.begin_morning(week.days_after(monday, 2)) }  // The clock was wrong.
+
+  tab = open_on(early)
+  tab.click("This is today’s delivery")
+  expect tab.has_text(css("dialog"), "This takes {named} out of the log.")
+  tab.click("Make it today’s")
+  expect saved_in(tab).date == monday and saved_in(tab).log == early.log[..kept]
+}
+
+test "a morning isn't brought back to a day that has ended, even if the question was open" {
+  set_time_limit(2m)
+  tab = open_before_midnight()
+  was_asked = each(false, true)
+  if was_asked { tab.click("This is today’s delivery") }
+  wait(2m)
+  tab.click(if was_asked { "Make it today’s" } else { "This is today’s delivery" })
+  expect tab.is_visible("Tuesday, March 2, 2027") and logged_on(monday, tab) is not none
+  expect tab.count(css(".early, dialog")) == 0
 }

@@ -85,6 +85,17 @@ test "saying that nothing came doesn't finish a delivery that another tab has si
   expect tab.is_visible("Tuesday, March 2, 2027") and tally(tab) == ["20", "20", "0"]
 }
 
+test "bringing a morning back doesn't take out a day that another tab has since logged" {
+  tab = open_tab("/")
+  tab.click("Finish the morning")
+  tab.click("This is today’s delivery")
+  other = open_tab("/")
+  other.click("Finish the morning")
+  other.click("Nothing came")
+  tab.click("Make it today’s")
+  expect tab.is_visible("Wednesday, March 3, 2027") and tab.is_visible("Tue 2")
+}
+
 test "the press that gets a count refused for being out of date logs nothing" {
   tab = open_tab("/")
   tab.click("One more willow")

@@ -280,6 +280,11 @@ pub fn Zoo.redate(edit self, date: Date) {
   claim @date == date and @log == (old @log).filter(day => day.is_in_week_before(date))
   claim has_same_pins(old @split.yard.piles, @split.yard.piles)
 
+  // Bringing a morning back loses no day from before its new date, and keeps no other.
+  claim if date.day_number() <= old @date.day_number() {
+    every day in old @log { @log.has(day) == (day.date.day_number() < date.day_number()) }
+  }
+
   days = @log.filter(day => day.is_in_week_before(date))
   proof week.has_seven_days_at_most(days, date)
   piles = @split.yard.piles.map(
