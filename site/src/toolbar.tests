@@ -1,5 +1,6 @@
 // The toolbar stays at the top of the window, where it covers whatever has scrolled under it.
 import test_tabs { BrowserTab, css, open_blank_tab, wait }
+import ./reading { deliver, logged_on, monday }
 
 with test_tabs
 
@@ -48,4 +49,21 @@ test "at any width, each stop of the keyboard is in sight, and the toolbar's own
   before = tab.bounding_box("Add a group")
   tab.press_in("Watch the deal", "tab")
   expect tab.is_focused("Finish the morning") and tab.bounding_box("Add a group") == before
+}
+
+test "on a phone, one tap finishes the morning straight after a count is typed" {
+  set_time_limit(2m)
+  tab = open_blank_tab()
+  tab.add_touch_screen()
+  tab.resize(each(360, 390), 740)
+  tab.visit("/")
+  deliver(tab, "Willow", "20")
+  deliver(tab, "Hazel", "9")
+  tab.type("Bamboo delivered", "5")
+  tab.tap("Finish the morning")
+  expect logged_on(monday, tab) == [8, 6, 5, 5, 6, 4]
+
+  tab.type("Willow delivered", "20")
+  tab.tap("Finish the morning")
+  expect tab.is_visible("Finish this morning early?")
 }
