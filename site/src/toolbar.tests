@@ -1,6 +1,6 @@
 // The toolbar stays at the top of the window, where it covers whatever has scrolled under it.
 import test_tabs { BrowserTab, css, open_blank_tab, wait }
-import ./reading { deliver, logged_on, monday }
+import ./reading { deliver, logged_on, monday, pick }
 
 with test_tabs
 
@@ -66,4 +66,31 @@ test "on a phone, one tap finishes the morning straight after a count is typed" 
   tab.type("Willow delivered", "20")
   tab.tap("Finish the morning")
   expect tab.is_visible("Finish this morning early?")
+}
+
+// Where the van's and the toolbar's controls and the first enclosure are, however far it's
+// scrolled.
+fn places(tab: BrowserTab) -> List<(F64, F64)> {
+  top = tab.bounding_box(css("main")).y
+  tab.bounding_boxes(css(".stepper > *, .toolbar button, #pen-0")).map(box => (box.x, box.y - top))
+}
+
+test "at any width, no count moves the control that she's about to press" {
+  set_time_limit(5m)
+  tab = open_scrolled(each(320, 360, 390, 700, 880, 1060, 1280), 0.0)
+
+  // These go through each thing that the tally and the toolbar can say.
+  var before = places(tab)
+  for (plant, count) in [
+    ("Hazel", "2o"), ("Hazel", "0"), ("Willow", "0"), ("Bamboo", "0"),
+    ("Willow", "999"), ("Bamboo", "999"), ("Willow", "20"), ("Bamboo", "4"),
+  ] {
+    deliver(tab, plant, count)
+    expect places(tab) == before
+  }
+
+  pick(tab, "Bamboo 1 for Red pandas", "Pin to Gorillas")
+  before = places(tab)
+  deliver(tab, "Hazel", "9")
+  expect places(tab) == before
 }
