@@ -15,7 +15,7 @@
 /* Whatever the keyboard reaches below is scrolled clear of the toolbar, even at its tallest. */
 .toolbar ~ :global(* *) { scroll-margin-top: 9rem }
 
-p { flex: 1 1 300px; max-width: none; margin: 0 }
+.advice { flex: 1 1 300px }
 .row { --gap: 6px }
 input { flex: 1; width: 14rem; min-width: 0 }
 

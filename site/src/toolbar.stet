@@ -3,11 +3,20 @@ import icons { Icon }
 import ./morning
 import ./replay
 import ./split { Split }
+import ./steady { Steady }
 import ./wording { bundles }
 
 pub view Toolbar() {
+  live pins = morning.current.split.pin_count()
+
   <div class="toolbar" tabindex="-1">
-    <p role="status">{replay.scene?.caption else advice(morning.current.split)}</p>
+    <div class="advice">
+      <Steady
+        role="status"
+        text={replay.scene?.caption else advice(morning.current.split).words(@pins)}
+        room_for={Advice.all.map(it => it.words(@pins))}
+      />
+    </div>
     <div class="row">
       if replay.is_open {
         <ReplayControls/>
@@ -21,18 +30,26 @@ pub view Toolbar() {
 // Whether a reshare would change the size of any pile, and not just its mix of plants.
 fn is_uneven(shared: Split) -> Bool { shared.reshared().totals() != shared.totals() }
 
-fn advice(shared: Split) -> Text {
-  if shared.yard.piles.is_empty() { return "There’s nobody to feed. Add a group to begin." }
-  if shared.yard.delivery.total() == 0 { return "The van is empty. Enter the bundles that came." }
+type Advice = no_groups | empty_van | uneven | other_mix | pinned_fairly | dealt
 
-  pins = "{bundles(shared.pin_count())} pinned."
-  if is_uneven(shared) { return "{pins} A reshare would move some of the rest." }
-  if shared.reshared() != shared {
-    return "{pins} A reshare would only change the mix of plants."
+fn advice(shared: Split) -> Advice {
+  if shared.yard.piles.is_empty() { return :no_groups }
+  if shared.yard.delivery.total() == 0 { return :empty_van }
+  if is_uneven(shared) { return :uneven }
+  if shared.reshared() != shared { return :other_mix }
+  if shared.pin_count() > 0 { :pinned_fairly } else { :dealt }
+}
+
+fn Advice.words(self, pin_count: Int) -> Text {
+  pins = "{bundles(pin_count)} pinned."
+  match self {
+    :no_groups => "There’s nobody to feed. Add a group to begin."
+    :empty_van => "The van is empty. Enter the bundles that came."
+    :uneven => "{pins} A reshare would move some of the rest."
+    :other_mix => "{pins} A reshare would only change the mix of plants."
+    :pinned_fairly => "{pins} The rest are shared fairly."
+    :dealt => "The worst-served were fed first. Press or drag any bundle to pin it."
   }
-
-  if shared.pin_count() > 0 { return "{pins} The rest are shared fairly." }
-  "The worst-served were fed first. Press or drag any bundle to pin it."
 }
 
 view SplitControls(shared: Split) {

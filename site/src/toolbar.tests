@@ -90,6 +90,7 @@ test "at any width, no count moves the control that she's about to press" {
   }
 
   pick(tab, "Bamboo 1 for Red pandas", "Pin to Gorillas")
+  tab.click("Hazel delivered")  // This scrolls back up, which puts the toolbar in its place.
   before = places(tab)
   deliver(tab, "Hazel", "9")
   expect places(tab) == before

@@ -51,7 +51,7 @@
 
 h2 { display: flex; align-items: center; justify-content: center; gap: 4px; font-size: 1rem }
 h2 img { width: 28px }
-.left { font-size: 0.8rem }
+.left { font-size: 0.8rem; white-space: nowrap }
 
 .stepper { display: flex; gap: 3px }
 .stepper > * { background: #fffaf0; color: var(--ink) }
@@ -72,8 +72,7 @@ h2 img { width: 28px }
   text-align: center;
 }
 
-.tally { display: grid; gap: 4px; flex: 1 1 300px; padding-block: 12px 24px; text-align: center }
-.tally p { max-width: none; margin: 0 }
+.tally { display: grid; gap: 4px; flex: 1 1 300px; padding-block: 12px; text-align: center }
 dl { display: grid; grid-template-columns: repeat(3, minmax(0, 7.5rem)); justify-content: center; margin: 0 0 8px }
 dl div { position: relative; display: flex; flex-direction: column-reverse }
 dd { margin: 0; font: 700 2.6rem/1.1 var(--font-heading); font-variant-numeric: lining-nums }

@@ -5,9 +5,10 @@ import ./crates
 import ./morning
 import ./plants { Plant }
 import ./replay
+import ./steady { Steady }
 import ./wording { bundles, plant_list }
 import ./yard { Yard }
-import ./zoo { Delivered, Zoo }
+import ./zoo { Delivered }
 
 // A crate has room to show this many leftovers. Its label has the full count.
 const leftovers_shown = 5
@@ -86,6 +87,7 @@ view Crate(plant: Plant, delivered: Int, left: Int) {
 pub view Tally(yard: Yard) {
   wanted = yard.piles.sum(pile => pile.group.wants)
   shortfall = yard.piles.sum(pile => pile.shortfall())
+  invented = Plant.all.filter(plant => morning.current.is_count_made_up(plant))
 
   <section class="tally" aria-label="Tally">
     <dl>
@@ -93,17 +95,20 @@ pub view Tally(yard: Yard) {
       <div><dt>"given out"</dt><dd>{yard.piles.sum(pile => pile.total())}</dd></div>
       <div><dt>{@remainder}</dt><dd>{yard.left.total()}</dd></div>
     </dl>
-    <p class="demand">
-      "The animals want {bundles(wanted)}, and "
-      if shortfall == 0 { "nobody is short." } else { "are {shortfall} short." }
-    </p>
-    if made_up_label(morning.current) is some(label) { <p class="muted">{label}</p> }
+    <Steady text={demand(wanted, shortfall)} room_for={[demand(wanted, 0), demand(wanted, wanted)]}/>
+    <Steady class="muted" text={made_up_label(invented)} room_for={longest_labels}/>
   </section>
 }
 
-fn made_up_label(current: Zoo) -> Text? {
-  invented = Plant.all.filter(plant => current.is_count_made_up(plant))
-  if invented.is_empty() { return none }
+fn demand(wanted: Int, shortfall: Int) -> Text {
+  outcome = if shortfall == 0 { "nobody is short" } else { "are {shortfall} short" }
+  "The animals want {bundles(wanted)}, and {outcome}."
+}
+
+const longest_labels: List<Text> = [made_up_label(Plant.all), made_up_label([:willow, :bamboo])]
+
+fn made_up_label(invented: [Plant]) -> Text {
+  if invented.is_empty() { return "" }
   if invented == Plant.all { return "This delivery is made up. Enter yours on the van." }
   "The {plant_list(invented)} {if invented.size == 1 { "count is" } else { "counts are" }} still made up."
 }
