@@ -22,6 +22,11 @@
 html, body { background: var(--paper) }
 h2 { font-family: var(--font-heading) }
 
+/* At the foot of a phone's screen, a toast would cover Finish or be behind the keyboard. */
+@media (width < 640px) {
+  .toasts { --toasts-inset: 0 1rem auto auto }
+}
+
 .swatch { display: inline-block; flex: none; width: 1em; height: 1em; border-radius: 50%; background: var(--pen) }
 
 .animal-giraffe { --pen: #ffd84d }

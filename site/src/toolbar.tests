@@ -64,6 +64,8 @@ test "on a phone, one tap finishes the morning straight after a count is typed" 
   expect logged_on(monday, tab) == [8, 6, 5, 5, 6, 4]
 
   tab.type("Willow delivered", "20")
+  expect not tab.bounding_box(css("[data-kind=success]"))
+    .overlaps(tab.bounding_box(css(".toolbar")))
   tab.tap("Finish the morning")
   expect tab.is_visible("Finish this morning early?")
 }
