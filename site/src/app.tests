@@ -426,3 +426,18 @@ test "moving or unpinning one pin leaves the others where they are" {
   expect List.filled_by(6, i => tab.count(css("#pen-{i} .pin"))) == [6, 1, 0, 1, 0, 0]
   expect tab.is_visible("Willow 2 for Giraffes, pinned")
 }
+
+test "the red pandas' keeper is told why bamboo went to the gorillas" {
+  tab = open_tab("/")
+  expect tab.texts(css("#pen-2 .note")) == [
+    "You get 4 of your 5 bundles (4 bamboo), because the bamboo ran out. "
+      + "It was all saved for animals who can eat nothing else, like yours.",
+  ]
+
+  deliver(tab, "Willow", "8")
+  deliver(tab, "Hazel", "4")
+  deliver(tab, "Bamboo", "4")
+  expect scores(tab) == ["4 of 12", "3 of 6", "2 of 5", "2 of 6", "3 of 8", "2 of 4"]
+  reason = "2 bamboo went to Gorillas, as nothing else on their list was left."
+  expect tab.has_text(css("#pen-2 .note"), reason)
+}
