@@ -28,6 +28,21 @@ test "both sides are told of a plant that was saved" {
   expect not explain(Split(Bundles { bamboo: 2 }, piles)).join(" ").contains("saved")
 }
 
+test "a group with one plant is told of the unpinned bundles that went to longer lists" {
+  piles = [
+    wanting(4, [:bamboo]),
+    wanting(4, [:bamboo], name: "Pandas"),
+    wanting(4, [:hazel, :bamboo], pinned: Bundles { bamboo: 1 }, name: "Gorillas"),
+    wanting(4, [:willow, :bamboo], name: "Elephants"),
+  ]
+  var shared = Split(Bundles { bamboo: 8 }, piles)
+  reason = "3 bamboo went to Gorillas and Elephants, as nothing else on their lists was left."
+  expect explain(shared).map(note => note.ends_with(reason)) == [true, true, false, false]
+
+  shared.pin(:bamboo, :loose(1), 3)  // Now a reshare would change something.
+  expect not explain(shared).join(" ").contains("bamboo went to")
+}
+
 test "the past week is only mentioned when it changed a pile" {
   piles = [wanting(6, [:willow]), wanting(6, [:willow], missed: 6)]
   lean = explain(Split(Bundles { willow: 8 }, piles))
@@ -167,6 +182,22 @@ fn expected_saving(pile: Pile, dealt: Yard) -> Text? {
     + "{listed(takers.map(taker => taker.group.name))}, who can eat nothing else."
 }
 
+fn expected_loss(pile: Pile, dealt: Yard) -> Text? {
+  if pile.group.approved.size != 1 or pile.total() >= pile.group.wants { return none }
+  plant = pile.group.approved[0]
+  var lost = 0, names = List<Text>()
+  for other in dealt.piles {
+    if other.group.eats_only(plant) or other.loose.count(plant) == 0 { continue }
+    expect other.group.approved.all(it => dealt.left.count(it) == 0)
+    lost += other.loose.count(plant)
+    names.push(other.group.name)
+  }
+
+  if lost == 0 { return none }
+  "{lost} {plant.name} went to {listed(names)}, as nothing else on their "
+    + "list{if names.size > 1 { "s" } else { "" }} was left."
+}
+
 fn expect_true_notes(shared: Split) {
   dealt = shared.yard
   (fresh, pinless) = (modeled(dealt), modeled(dealt, has_pins: false))
@@ -222,6 +253,7 @@ fn expect_true_notes(shared: Split) {
       expect takers.all(rival => (rival.total() - 1) * pile.need() <= got * rival.need())
     }
 
+    if shared == shared.reshared() and expected_loss(pile, dealt) is some(loss) { due.push(loss) }
     expect written[i] == due.join(" ")
   }
 }
