@@ -28,6 +28,10 @@ pub fn explain(shared: Split) -> List<Text> {
       sentences.push(order_of_the_deal(pile, shared.yard))
     }
 
+    if shared == reshared and lost_to_longer_lists(pile, shared.yard) is some(loss) {
+      sentences.push(loss)
+    }
+
     sentences.insert(0, amount(pile, shared.yard))
     notes.push(sentences.join(" "))
   }
@@ -103,6 +107,19 @@ fn saved_plants(pile: Pile, dealt: Yard) -> Text? {
   takers = dealt.piles.filter(other => saved.any(plant => other.count(plant) > 0))
   names = and_list(takers.map(other => other.group.name))
   "All the {plant_list(saved)} was saved for {names}, who can eat nothing else."
+}
+
+// The reason only holds of a fresh deal, where a group would have swapped for any leftover.
+fn lost_to_longer_lists(pile: Pile, dealt: Yard) -> Text? {
+  [plant] = pile.group.approved else return none
+  takers =
+    dealt.piles.filter(other => other.group.approved.size > 1 and other.loose.count(plant) > 0)
+  if not pile.is_short() or takers.is_empty() { return none }
+
+  lost = takers.sum(taker => taker.loose.count(plant))
+  names = and_list(takers.map(taker => taker.group.name))
+  lists = if takers.size == 1 { "list" } else { "lists" }
+  "{lost} {plant.name} went to {names}, as nothing else on their {lists} was left."
 }
 
 fn pending_reshare(change: Int) -> Text {
