@@ -441,3 +441,12 @@ test "the red pandas' keeper is told why bamboo went to the gorillas" {
   reason = "2 bamboo went to Gorillas, as nothing else on their list was left."
   expect tab.has_text(css("#pen-2 .note"), reason)
 }
+
+test "until a delivery is entered, that's all that the notes say" {
+  tab = open_tab("/")
+  tab.click("Finish the morning")
+  expect tab.texts(css(".note")) == List<Text>.filled(6, "No delivery is entered yet.")
+  deliver(tab, "Willow", "6")
+  expect tab.texts(css("#pen-2 .note"))
+    == ["You get nothing, because the van has nothing on your list."]
+}
