@@ -204,6 +204,10 @@ fn expect_true_notes(shared: Split) {
   forgetful = modeled(dealt, has_past: false)
   written = explain(shared)
   expect written.size == dealt.piles.size
+  if dealt.delivery == Bundles {} {
+    expect written.all(note => note == "No delivery is entered yet.")
+    return
+  }
 
   for i, pile in dealt.piles {
     got = pile.total()
