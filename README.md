@@ -25,6 +25,7 @@ The brief left these open:
 - Raising the worst-served comes before saving a scarce plant. With 8 willow, 4 hazel and 4 bamboo, the gorillas get 2 bamboo, though the red pandas are short and can eat nothing else. Such a group's note says how many unpinned bundles went to which groups with longer lists, and why, unless a reshare would change anything.
 - A pin may take a group past what it wants, but a deal never does. Extra bundles don't cancel another day's shortfall.
 - A move by hand isn't followed by a reshare, but if it leaves the giver short, the leftovers are dealt. That may swap unpinned bundles, and feeds any short group that a swap can reach, worst-served first, so the giver may stay short. A pin that takes from nobody, or leaves the giver with all it wants, moves nothing else.
+- While the whole van is empty, each note says only that no delivery is entered yet.
 - A change to the delivery or to a group reshares by itself.
 - A delivery can't be lowered below its pins. Taking a plant off a group's list takes back its pins of that plant, after a warning.
 - A morning is only logged with the counts that the keeper sees on the van. A refused count stays in its crate, with a line that says what's allowed, and nothing is logged until she corrects it. Escape, Undo and Redo put the saved count back, and so does Enter on a count that's below its pins. A blank count is 0.

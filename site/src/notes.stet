@@ -8,6 +8,10 @@ import ./yard { Yard }
 
 // Returns a note for each pile, in order.
 pub fn explain(shared: Split) -> List<Text> {
+  if shared.yard.delivery.total() == 0 {
+    return List.filled(shared.yard.piles.size, "No delivery is entered yet.")
+  }
+
   reshared = shared.reshared()
   without_pins = totals_if(shared, pile => Pile(pile.group, pile.missed))
   without_past = totals_if(shared, pile => Pile(pile.group, pinned: pile.pinned))
