@@ -74,7 +74,7 @@ h2 img { width: 28px }
 
 .tally { display: grid; gap: 4px; flex: 1 1 300px; padding-block: 12px; text-align: center }
 dl { display: grid; grid-template-columns: repeat(3, minmax(0, 7.5rem)); justify-content: center; margin: 0 0 8px }
-dl div { position: relative; display: flex; flex-direction: column-reverse }
+dl div { position: relative; display: flex; flex-direction: column-reverse; align-items: center }
 dd { margin: 0; font: 700 2.6rem/1.1 var(--font-heading); font-variant-numeric: lining-nums }
 dt { color: var(--muted-foreground) }
 

@@ -95,7 +95,10 @@ pub view Tally(yard: Yard) {
       <div><dt>"given out"</dt><dd>{yard.piles.sum(pile => pile.total())}</dd></div>
       <div><dt>{@remainder}</dt><dd>{yard.left.total()}</dd></div>
     </dl>
-    <Steady text={demand(wanted, shortfall)} room_for={[demand(wanted, 0), demand(wanted, wanted)]}/>
+    <Steady
+      text={demand(wanted, shortfall)}
+      room_for={[demand(wanted, 0), demand(wanted, wanted)]}
+    />
     <Steady class="muted" text={made_up_label(invented)} room_for={longest_labels}/>
   </section>
 }
