@@ -135,3 +135,17 @@ test "a tally of four digits doesn't touch its signs" {
     expect is_tally_clear(tab)
   }
 }
+
+test "no tally touches its signs, whatever its size and the window's" {
+  set_time_limit(3m)
+  tab = open_blank_tab()
+  tab.set_reduced_motion(true)
+  tab.visit("/")
+  for count in ["3", "33", "333", "999"] {
+    for plant in Plant.all { deliver(tab, plant.title, count) }
+    for width in [320, 360, 390, 700, 1060, 1280] {
+      tab.resize(width, 740)
+      expect is_tally_clear(tab)
+    }
+  }
+}
