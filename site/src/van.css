@@ -74,9 +74,15 @@ h2 img { width: 28px }
 
 .tally { display: grid; gap: 4px; flex: 1 1 300px; padding-block: 12px; text-align: center }
 dl { display: grid; grid-template-columns: repeat(3, minmax(0, 7.5rem)); justify-content: center; margin: 0 0 8px }
-dl div { position: relative; display: flex; flex-direction: column-reverse; align-items: center }
-dd { margin: 0; font: 700 2.6rem/1.1 var(--font-heading); font-variant-numeric: lining-nums }
+dl div { position: relative; display: flex; flex-direction: column-reverse; align-items: center; container-type: inline-size }
 dt { color: var(--muted-foreground) }
+
+/* A digit is up to 0.7em wide. Long figures shrink to clear the signs, but their line doesn't. */
+dd {
+  margin: 0;
+  font: 700 min(2.6rem, (100cqi - 2rem) / (0.7 * var(--digits))) / 2.85rem var(--font-heading);
+  font-variant-numeric: lining-nums;
+}
 
 dl div + div::before {
   content: "=";

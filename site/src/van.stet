@@ -87,10 +87,11 @@ view Crate(plant: Plant, delivered: Int, left: Int) {
 pub view Tally(yard: Yard) {
   wanted = yard.piles.sum(pile => pile.group.wants)
   shortfall = yard.piles.sum(pile => pile.shortfall())
+  digits = "{yard.delivery.total()}".size
   invented = Plant.all.filter(plant => morning.current.is_count_made_up(plant))
 
   <section class="tally" aria-label="Tally">
-    <dl>
+    <dl style.--digits={digits}>
       <div><dt>"delivered"</dt><dd>{yard.delivery.total()}</dd></div>
       <div><dt>"given out"</dt><dd>{yard.piles.sum(pile => pile.total())}</dd></div>
       <div><dt>{@remainder}</dt><dd>{yard.left.total()}</dd></div>
