@@ -8,7 +8,7 @@ A page that divides a zoo's daily delivery of willow, hazel and bamboo fairly am
 
 1. Enter the bundles on the van. They're dealt at once, with a note for each pile's keeper. **Watch the deal** replays that a bundle at a time.
 2. To pin a bundle, drag it to an enclosure, or press it for a menu. Then **Reshare the rest**. A pin counts toward its group's share, so to keep a pile larger than its share, pin all of it.
-3. **Finish the morning** logs who went short, and begins the next day. After days away, log the waiting morning if it's within the week, skip it, or keep its bundles and pins with **This is today’s delivery**.
+3. **Finish the morning** logs who went short, and begins the next day. After days away, log the waiting morning if it's within the week, skip it, or keep its bundles and pins with **This is today’s delivery**. That button also brings back a morning that's dated after today.
 
 For a real zoo, **Edit** or add groups, and **Erase the log**. Undo takes back any change, until the page is reloaded or another tab changes it. A tab that has missed another's change refuses its own, and shows the latest. In an open form, the keeper's entries stand, and the other fields follow the other tab.
 
@@ -20,7 +20,7 @@ For a real zoo, **Edit** or add groups, and **Erase the log**. Undo takes back a
 
 Each bundle goes to the worst-served group that's short and can get one. That's the group with the smallest pile for its *need*, which is what it wants today plus half of what it missed in the past seven days. If the van has run out of a group's plants, other groups swap theirs for what's left, to free one. A tie goes to the group that missed more for its size, then to the one with fewer approved plants, then to the one that wants less, and then to the one listed first.
 
-The brief left these open:
+The brief left these open, and they're now decided:
 
 - Raising the worst-served comes before saving a scarce plant. With 8 willow, 4 hazel and 4 bamboo, the gorillas get 2 bamboo, though the red pandas are short and can eat nothing else. Such a group's note says how many unpinned bundles went to which groups with longer lists, and why, unless a reshare would change anything.
 - A pin may take a group past what it wants, but a deal never does. Extra bundles don't cancel another day's shortfall.
@@ -60,21 +60,25 @@ These hold after a reshare, and after every change to the delivery, the groups o
 
 Each change does just this (`by_hand.stet`, `zoo.stet`).
 
-- **A reshare** never moves a pinned bundle. Nor does changing the delivery, editing or removing a group, making a late morning today's, or erasing the log, except for the pins of a group or a plant that's taken away.
+- **A reshare** never moves a pinned bundle. Nor does changing the delivery, editing or removing a group, making a late or early morning today's, or erasing the log, except for the pins of a group or a plant that's taken away.
 - **Entering a count** changes that plant's delivery and clears its made-up label, and no other's. It's refused exactly when it's below the pins, and then nothing changes.
 - **Saving a group** puts that group, with its new list, in place of the old one, and alters no other. A group with a fresh id has no pins and no past week.
 - **Pinning a bundle** adds just that pin, and no pile shrinks except by the bundle that was picked up. Unless that leaves its group short, no other bundle moves. Topping up takes no group past what it wants.
 - **Pinning a pile, unpinning a bundle and unpinning all** leave every bundle where it is, and change no other pins.
 - **Finishing a morning** begins a later one with an empty van. If that's within a week, the log records what each group wanted and got, and whether any count was made up.
+- **Bringing a morning back to today** keeps every bundle delivered and every pin. Of the days in the log, it keeps just those before today.
 - The delivery, the groups and the log each stay as they are, unless the change is about them.
 
 Every deal ends. None of these changes panics, except in working out the next date (the calendar ends in 9999), or for a group with the largest possible id. Only one function writes to the browser's storage (`app.stet`).
+
+No control finishes a morning unless two checks have passed: one of the crates, and one of the date and the van (`app.stet`). The second only passes an early morning or an empty van if the keeper has said yes to a question (`morning.stet`).
 
 ### Where the proofs stop
 
 - Besides counting bundles, they share four definitions with the code, so those are only tested: how well served a group is for its need, which days are in the past week, whether a bundle is where it was picked up from, and which counts are made up.
 - They let any group have the first bundle. When there aren't enough for one each, that the leaner week wins is only tested.
 - Each change is proved of the zoo. That each control makes the right change and saves it is only tested.
+- That the check of the crates finds each count that differs from the delivery is only tested. So is what the questions say, and that they're about this morning and today's date.
 
 ## What's checked as it runs
 
@@ -83,16 +87,17 @@ A save is checked as it's read, against the four rules that always hold, the log
 ## What's only tested
 
 - That the piles are as large and as even as longer chains of swaps allow, and the tie-breaks, by comparing them with a model that uses Hall's theorem in place of swaps (`model.tests`).
-- Which days count, against a diary, over drawn runs of finished, skipped and erased mornings with changes to the groups (`diary.tests`).
+- Which days count, against a diary, over drawn runs of finished, skipped, redated and erased mornings with changes to the groups (`diary.tests`).
 - Every figure and reason in the keepers' notes, against that model, on drawn mornings with moves by hand (`notes.tests`).
 - The replay, on drawn deals, and that a broken save is refused.
 - That no control saves over another tab's work. A browser has no lock for that, so two saves within a few milliseconds could still lose one.
 - That a zoo of hundreds of groups is shared within a test's limit on work.
+- That entering a count doesn't move the van's or the toolbar's buttons, at seven widths from 320 to 1280 pixels. A note that grows can still move the enclosures below it.
 - All that the page draws, saves and does when it's pressed. The tests see where bundles land, but not their flights.
 - That the notes, the replay and the page don't panic.
 
 ## The code
 
-It's all in site/src. The rules build up from `plants`, `group` and `pile`, through `routes`, `yard` and `split`, to `week` and `zoo`. `notes`, `story`, `heap` and `arrivals` work out what to say and draw. `morning`, `hand`, `replay` and `flights` hold the page's state, and `app` puts the views together.
+It's all in site/src. The rules build up from `plants`, `group` and `pile`, through `routes`, `yard` and `split`, to `week` and `zoo`. `notes`, `story`, `heap` and `arrivals` work out what to say and draw. `morning`, `crates`, `hand`, `replay` and `flights` hold the page's state, and `app` puts the views together.
 
 The page uses Stet's look, data table, dialogs, menus, toasts, tooltips, shortcuts, icons and undo. From extra/sortable it uses just `dragging`, since a sortable board keeps rows in order, while a pile has no order and has to refuse some drops. Approved plants are checkboxes and not a MultiSelect, since there are only three, and all should be in sight.
