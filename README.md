@@ -1,16 +1,16 @@
 # Sharing the Morning's Branches
 
-A page that divides a zoo's daily delivery of willow, hazel and bamboo fairly among its animals. It has no server, and keeps what you enter in your browser. It's written in Stet, whose pages are experimental, and has only been tried in Chromium.
+A page that divides a zoo's daily delivery of willow, hazel and bamboo fairly among its animals, and keeps the leftovers in a cold store for lean days. It has no server, and keeps what you enter in your browser. It's written in Stet, whose pages are experimental, and has only been tried in Chromium.
 
-**The animals, diets, past week and first delivery are made up,** and the page labels them so. They aren't feeding advice.
+**The animals, diets, past week, first delivery and keeping times are made up,** and the page labels them so. They aren't feeding advice.
 
 ## Using it
 
-1. Enter the bundles on the van. They're dealt at once, with a note for each pile's keeper. **Watch the deal** replays that a bundle at a time.
+1. Enter the bundles on the van. They're dealt at once, along with the cold store's good bundles, with a note for each pile's keeper. The store says what to fetch and what to throw out. **Watch the deal** replays that a bundle at a time.
 2. To pin a bundle, drag it to an enclosure, or press it for a menu. Then **Reshare the rest**. A pin counts toward its group's share, so to keep a pile larger than its share, pin all of it.
-3. **Finish the morning** logs who went short, and begins the next day. After days away, log the waiting morning if it's within the week, skip it, or keep its bundles and pins with **This is today’s delivery**. That button also brings back a morning that's dated after today.
+3. **Finish the morning** logs who went short, stores the leftovers, and begins the next day. After days away, log the waiting morning if it's within the week, skip it, or keep its bundles and pins with **This is today’s delivery**. That button also brings back a morning that's dated after today.
 
-For a real zoo, **Edit** or add groups, and **Erase the log**. Undo takes back any change, until the page is reloaded or another tab changes it. A tab that has missed another's change refuses its own, and shows the latest. In an open form, the keeper's entries stand, and the other fields follow the other tab.
+For a real zoo, **Edit** or add groups, set or **Confirm** how long each plant keeps, and **Erase the log**. Undo takes back any change, until the page is reloaded or another tab changes it. A tab that has missed another's change refuses its own, and shows the latest. In an open form, the keeper's entries stand, and the other fields follow the other tab.
 
     stet run --watch                  # serves the page, and needs Node 22.15 or later
     stet prove --thorough
@@ -18,27 +18,49 @@ For a real zoo, **Edit** or add groups, and **Erase the log**. Undo takes back a
 
 ## How it shares
 
-Each bundle goes to the worst-served group that's short and can get one. That's the group with the smallest pile for its *need*, which is what it wants today plus half of what it missed in the past seven days. If the van has run out of a group's plants, other groups swap theirs for what's left, to free one. A tie goes to the group that missed more for its size, then to the one with fewer approved plants, then to the one that wants less, and then to the one listed first.
+Each bundle goes to the worst-served group that's short and can get one. That's the group with the smallest pile for its *need*, which is what it wants today plus half of what it missed in the past seven days. If a group's plants have run out, other groups swap theirs for what's left, to free one. A tie goes to the group that missed more for its size, then to the one with fewer approved plants, then to the one that wants less, and then to the one listed first.
 
 The brief left these open, and they're now decided:
 
 - Raising the worst-served comes before saving a scarce plant. With 8 willow, 4 hazel and 4 bamboo, the gorillas get 2 bamboo, though the red pandas are short and can eat nothing else. Such a group's note says how many unpinned bundles went to which groups with longer lists, and why, unless a reshare would change anything.
 - A pin may take a group past what it wants, but a deal never does. Extra bundles don't cancel another day's shortfall.
 - A move by hand isn't followed by a reshare, but if it leaves the giver short, the leftovers are dealt. That may swap unpinned bundles, and feeds any short group that a swap can reach, worst-served first, so the giver may stay short. A pin that takes from nobody, or leaves the giver with all it wants, moves nothing else.
-- While the whole van is empty, each note says only that no delivery is entered yet.
-- A change to the delivery or to a group reshares by itself.
-- A delivery can't be lowered below its pins. Taking a plant off a group's list takes back its pins of that plant, after a warning.
-- A morning is only logged with the counts that the keeper sees on the van. A refused count stays in its crate, with a line that says what's allowed, and nothing is logged until she corrects it. Escape, Undo and Redo put the saved count back, and so does Enter on a count that's below its pins. A blank count is 0.
+- While there's nothing to share, on the van or in the store, each note says only that no delivery is entered yet.
+- A change to the delivery, the store or a group reshares by itself.
+- Any change that would leave a plant fewer good bundles than pins is refused, even a change of the morning's date. Taking a plant off a group's list takes back its pins of that plant, after a warning.
+- A morning is only logged with the counts that the keeper sees on the van and in the store. A refused count or keeping time stays in its crate, with a line that says what's allowed, and nothing is logged until she corrects it. Escape, Undo and Redo put the saved count back, and so does Enter on a count that's below its pins. A blank count is 0, and a blank keeping time is refused.
+- A refusal that's repeated shows only once.
 - A morning is only logged when the keeper says so, and a day that isn't logged counts as nobody going short.
 - A morning may be finished before its day, for trying the page out, but only after a question that names its date and today's. If the van is empty too, there's just one question: "Did nothing come?", with both dates.
 - While the morning is dated after today, a notice offers **This is today’s delivery**, even if the van is empty. After a question that names them, that takes today and any later days out of the log. It dates the morning today, keeps its delivery and pins, and reshares. The delivery that was logged for today isn't added to it, so enter the whole day's counts.
 - A made-up count is labeled so until the keeper changes that count, and a morning that's finished with one is logged as made up.
 
+## The cold store
+
+- Finishing a morning stores its leftovers, except those of a made-up count, and each keeps the date it came. A skipped morning stores and uses nothing.
+- Each plant keeps for 0 to 14 days, so willow that keeps 2 and came on Monday is good through Wednesday. The times start as willow 2, hazel 3 and bamboo 5, each labeled as made up until it's confirmed or changed. A change applies to stored bundles too.
+- All of this goes by the morning's date. A bundle past its last day counts for nothing, and is listed to throw out until a morning is finished.
+- The keeper can correct a stored count, or add bundles from any day before the morning's.
+- The van and the store's good bundles are shared together, and the piles are as large as if all came by van. Within those sizes and the pins, a reshare feeds as many bundles as it can with the soonest last day, then the next, and so on, by swaps if need be. On a tie it feeds the older.
+- A pin is of a plant, with no date. Each plant's oldest good bundles go first, even by hand, whichever leftover is picked up.
+- Bringing an early morning back restores the store to just before the first removed day was finished, and drops anything dated today or later. If no day is removed, it only drops those. Erasing the log does likewise on an early morning, and otherwise keeps the store. Start over empties it.
+- A save from before there was a store opens with the same piles and an empty store.
+
+The ticket left these open, and they're now decided:
+
+- Between plants that came on the same day and keep as long, the deal's own choice stands.
+- Bundles that are added to a day join those that it has. A count that's corrected to 0 stays on its shelf until the morning is finished, so that nothing moves.
+- Bringing a morning back restores the bundles, and leaves the keeping times as they are. Start over makes those the made-up ones again.
+- On an early morning, erasing the log restores the store by the first day that's dated today or later, and not by the older days that it also erases.
+- A crate on the van counts only the van's leftovers, and the tally counts the store's too. The van's are warned of as well, if their plant keeps 0 days.
+- A note says which of a pile's plants are from the store. If a plant came from both, it doesn't say who has which.
+- The copied notes leave out the line for fetching or throwing out if there's nothing on it.
+
 ## Limits
 
-- A group wants 1 to 99 bundles, and the van holds up to 999 of each plant.
+- A group wants 1 to 99 bundles, the van holds up to 999 of each plant, and the store up to 999 of each plant and day.
 - A missed bundle counts half, for seven days, and is then forgotten. Of two groups that want 12 and share 12, one that had nothing all week gets 10. If nine groups share one bundle a day, one of them may never get it.
-- Each finished morning moves the week on, even an early one. Days that have dropped out of the week stay gone when a morning is brought back to today, so its past week is then shorter.
+- Each finished morning moves the week on, even an early one. Days that have dropped out of the week stay gone when a morning is brought back to today, so its past week is then shorter, and what they took from the store isn't put back.
 - There's no backup, so a zoo is only in this browser. A browser that's killed can lose its last minute of saves, and a save that can't be read can't be recovered from the page.
 
 ## What's proved
