@@ -226,7 +226,13 @@ pub action start_over() {
   }
 }
 
-fn refuse(reason: Str) { toasts.show(reason, kind: :warning) }
+// Giving a reason again takes down the toast that already has it. Only a toast with a button can be
+// taken down.
+action refuse(reason: Text) {
+  restart if running for reason
+
+  _ = await toasts.show_with_button(reason, "OK", kind: :warning, duration: 5s)
+}
 
 pub action copy_notes() {
   skip if running

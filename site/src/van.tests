@@ -35,6 +35,23 @@ test "the press that gets a count refused for its pins logs nothing" {
   expect saved_in(tab) == before and tab.is_visible("Monday, March 1, 2027")
 }
 
+test "finishing twice on a count that's below its pins shows each message once" {
+  tab = open_tab("/")
+  pick(tab, "Bamboo 1 for Red pandas", "Pin this bamboo here")
+  tab.type("Bamboo delivered", "0")
+
+  // The messages come back once they've gone, too.
+  for pause in [3s, 3s, 20s, 3s] {
+    tab.click("Finish the morning")
+    wait(1s)
+    expect tab.count(css(".toast")) == 2
+    expect tab.is_visible("You have pinned 1 bamboo. Unpin some before you enter fewer.")
+    expect tab.is_visible("Nothing was logged, because the bamboo count was refused.")
+    wait(pause)
+    expect tab.count(css(".toast")) == if pause < 5s { 2 } else { 0 }
+  }
+}
+
 // What she does between typing a count and finishing. Some browsers leave the focus in a field when
 // a button is pressed.
 type Leaving = at_once | by_enter | by_tab | for_another_count | never_leaving
