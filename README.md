@@ -114,7 +114,7 @@ A save is checked as it's read, against the four rules that always hold, the log
 - The replay, on drawn deals, and that a broken save is refused.
 - That no control saves over another tab's work. A browser has no lock for that, so two saves within a few milliseconds could still lose one.
 - That a zoo of hundreds of groups is shared within a test's limit on work.
-- That entering a count doesn't move the van's or the toolbar's buttons, at seven widths from 320 to 1280 pixels. A note that grows can still move the enclosures below it.
+- That entering a count doesn't move the van's or the toolbar's buttons, at seven widths from 320 to 1280 pixels. The notes wait for the end of a press that enters a count, for up to a second, so that they don't move its button either.
 - All that the page draws, saves and does when it's pressed. The tests see where bundles land, but not their flights.
 - That the notes, the replay and the page don't panic.
 

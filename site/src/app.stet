@@ -45,6 +45,8 @@ view Page() {
 
   <main
     on.keydown={if @listener.press(event, @commands) is some(shortcut) { run(shortcut) }}
+    on.mousedown={morning.hold_notes()}
+    on.mouseup={morning.release_notes()}
     on.touchmove={if hand.held is not none { event.prevent_default() }}
   >
     <Masthead/>

@@ -13,6 +13,8 @@ pub fn shown(plant: Plant) -> Text { @typed.get(plant)?.text else delivered(plan
 
 fn delivered(plant: Plant) -> Text { "{morning.current.split.yard.delivery.count(plant)}" }
 
+pub fn is_any_typed() -> Bool { @typed.size > 0 }
+
 pub fn is_refused(plant: Plant) -> Bool { @typed.get(plant)?.is_refused else false }
 
 // What to do about a refused count. It may have become allowed since, as by an unpin.

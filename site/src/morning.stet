@@ -23,9 +23,24 @@ pub live current: Zoo = @saved.value
 pub live is_save_unreadable = @saved.is_unreadable
 live explanations = notes.explain(@current.split)
 
+// The notes as they were when a press began, while it's still down.
+var held_notes: List<Text>? = none
+
 pub fn note_for(group_id: Int) -> Text? {
-  @explanations[try @current.split.yard.piles.find_where(pile => pile.group.id == group_id)]
+  position = try @current.split.yard.piles.find_where(pile => pile.group.id == group_id)
+  @held_notes?.get(position) else @explanations[position]
 }
+
+// A press enters the count that was being typed, and is lost if a new note then moves its button.
+pub action hold_notes() {
+  restart if running
+
+  if crates.is_any_typed() { @held_notes = @explanations }
+  await sleep(1s)  // The page doesn't hear every press end.
+  release_notes()
+}
+
+pub fn release_notes() { @held_notes = none }
 
 fn local_today() -> Date { locale.local_date(Clock.now()) else time.date(Clock.now()) }
 

@@ -70,6 +70,19 @@ test "on a phone, one tap finishes the morning straight after a count is typed" 
   expect tab.is_visible("Finish this morning early?")
 }
 
+test "a press below the notes isn't lost, though the count that it enters changes their length" {
+  set_time_limit(2m)
+  tab = open_blank_tab()
+  tab.set_reduced_motion(true)
+  tab.add_touch_screen()
+  tab.resize(360, 740)
+  tab.visit("/")
+  tab.type("Willow delivered", "0")
+  if each(true, false) { tab.tap("Add a group") } else { tab.click("Add a group") }
+  expect tab.is_visible("Save and reshare")
+  expect tab.has_text(css("#pen-5 .note"), "You get nothing")
+}
+
 // Where the van's and the toolbar's controls and the first enclosure are, however far it's
 // scrolled.
 fn places(tab: BrowserTab) -> List<(F64, F64)> {
