@@ -21,7 +21,7 @@ pub view Bundle(plant: Plant, place: Place, name: Str, is_first: Bool) {
         if place is :pinned(_) { <span class="pin"><Icon name={icons.pin}/></span> }
       }
       match place {
-        :van => {}
+        :leftovers => {}
         :loose(position) => {
           <MenuItem on.click={morning.pin(plant, place, position)}>
             <Icon name={icons.pin}/>"Pin this {plant.name} here"

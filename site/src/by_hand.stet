@@ -63,7 +63,7 @@ pub spec fn pins_a_pile(position: Size, before: Yard, after: Yard) -> Bool {
 
 // Every bundle is in the same pile as before, or still on the van, whether or not it's pinned.
 spec fn moves_nothing(before: Yard, after: Yard) -> Bool {
-  after.delivery == before.delivery
+  after.supply == before.supply
     and after.left == before.left
     and keeps_groups(before.piles, after.piles)
     and every i in 0..before.piles.size {

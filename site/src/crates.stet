@@ -11,7 +11,7 @@ var typed = Map<Plant, Typed>()
 
 pub fn shown(plant: Plant) -> Text { @typed.get(plant)?.text else delivered(plant) }
 
-fn delivered(plant: Plant) -> Text { "{morning.current.split.yard.delivery.count(plant)}" }
+fn delivered(plant: Plant) -> Text { "{morning.current.delivery().count(plant)}" }
 
 pub fn is_any_typed() -> Bool { @typed.size > 0 }
 

@@ -91,7 +91,7 @@ pub view OverdueNotice() {
         <button on.click={morning.finish()}>"Log it and start today"</button>
       }
       <button
-        disabled={morning.current.split.yard.delivery.total() == 0}
+        disabled={morning.current.delivery().total() == 0}
         on.click={morning.redate_to_today()}
       >
         "This is today’s delivery"

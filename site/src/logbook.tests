@@ -49,7 +49,7 @@ test "however late a morning is, it's said to be logged just when it is, and can
 
   tab.click("This is today’s delivery")
   moved = saved_in(tab)
-  expect moved.date == monday and moved.split.yard.delivery == entered.split.yard.delivery
+  expect moved.date == monday and moved.delivery() == entered.delivery()
   expect moved.split.pin_count() == 1 and moved.log.size == max(0, 7 - days)
 }
 

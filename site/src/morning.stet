@@ -153,7 +153,7 @@ pub action finish() {
 
 // Asks one question if the morning is early, its van is empty, or both.
 fn may_finish(seen: Zoo, date_today: Date) -> Bool {
-  claim if result and (seen.date > date_today or seen.split.yard.delivery.total() == 0) {
+  claim if result and (seen.date > date_today or seen.delivery().total() == 0) {
     dialog.confirm returned true
   }
 
@@ -162,7 +162,7 @@ fn may_finish(seen: Zoo, date_today: Date) -> Bool {
     + "but today is {locale.date(date_today, style: :full)}."
 
   // Without this question, a double click would log a day on which everyone went hungry.
-  if seen.split.yard.delivery.total() == 0 {
+  if seen.delivery().total() == 0 {
     hunger = "Every group will be logged as having gone without."
     detail = if is_early { "{dates} {hunger}" } else { hunger }
     return await dialog.confirm("Did nothing come?", detail: detail, accept: "Nothing came")

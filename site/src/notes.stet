@@ -8,7 +8,7 @@ import ./yard { Yard }
 
 // Returns a note for each pile, in order.
 pub fn explain(shared: Split) -> List<Text> {
-  if shared.yard.delivery.total() == 0 {
+  if shared.yard.supply.total() == 0 {
     return List.filled(shared.yard.piles.size, "No delivery is entered yet.")
   }
 
@@ -44,7 +44,7 @@ pub fn explain(shared: Split) -> List<Text> {
 }
 
 fn totals_if(shared: Split, alter: fn(Pile) -> Pile) -> List<Int> {
-  other = Split(shared.yard.delivery, shared.yard.piles.map(alter)) catch _ {
+  other = Split(shared.yard.supply, shared.yard.piles.map(alter)) catch _ {
     panic("no pins were added")
   }
 
@@ -64,7 +64,7 @@ fn amount(pile: Pile, dealt: Yard) -> Text {
 
 // A split wastes nothing, so each plant on a short group's list either ran out or never came.
 fn shortage(pile: Pile, dealt: Yard) -> Text {
-  came = pile.group.approved.filter(plant => dealt.delivery.count(plant) > 0)
+  came = pile.group.approved.filter(plant => dealt.supply.count(plant) > 0)
   if came.is_empty() {
     "the van has nothing on your list"
   } else {
@@ -98,8 +98,8 @@ fn own_pins(pile: Pile) -> Text? {
 fn was_saved(plant: Plant, dealt: Yard) -> Bool {
   dependents = dealt.piles.filter(pile => pile.group.eats_only(plant))
   dealt.piles.count(pile => pile.group.eats(plant)) > dependents.size
-    and dealt.delivery.count(plant) > 0
-    and dependents.sum(pile => pile.loose.count(plant)) == dealt.delivery.count(plant)
+    and dealt.supply.count(plant) > 0
+    and dependents.sum(pile => pile.loose.count(plant)) == dealt.supply.count(plant)
 }
 
 fn saved_plants(pile: Pile, dealt: Yard) -> Text? {

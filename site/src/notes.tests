@@ -97,7 +97,7 @@ fn Morning.split(self) -> Split {
   for move in @moves {
     match move {
       :give(plant, from, to) => {
-        place = if from is some(at) { Place.loose(at) } else { Place.van }
+        place = if from is some(at) { Place.loose(at) } else { Place.leftovers }
         if shared.yard.has_bundle(plant, place)
             and to < piles.size
             and piles[to].group.eats(plant) {
@@ -122,7 +122,7 @@ fn modeled(dealt: Yard, has_pins: Bool = true, has_past: Bool = true) -> List<In
     )
   )
 
-  var unpinned = copy dealt.delivery
+  var unpinned = copy dealt.supply
   for plant in piles.flat_map(pile => pile.pinned.list()) { unpinned.remove(plant) }
   fairest_totals(piles, unpinned)
 }
@@ -204,7 +204,7 @@ fn expect_true_notes(shared: Split) {
   forgetful = modeled(dealt, has_past: false)
   written = explain(shared)
   expect written.size == dealt.piles.size
-  if dealt.delivery == Bundles {} {
+  if dealt.supply == Bundles {} {
     expect written.all(note => note == "No delivery is entered yet.")
     return
   }

@@ -1,4 +1,4 @@
-// Finds a bundle for a group, even when the van has run out of everything that it eats.
+// Finds a bundle for a group, even when everything that it eats has run out.
 //
 // This is what saves scarce plants. If the pandas need bamboo and the last of it went to the
 // gorillas, the gorillas hand it back and take willow instead, and so lose nothing.
@@ -8,7 +8,7 @@ import ./pile { Pile }
 import ./plants { Bundles, Plant }
 
 // A way to get a bundle of `plant`. One group swaps it for `via`, which another swaps for `spare`,
-// which is on the van. Where two of those are the same plant, that swap isn't needed. There are
+// which is left over. Where two of those are the same plant, that swap isn't needed. There are
 // three plants, so no chain of swaps needs to be longer.
 pub data Route { plant: Plant, via: Plant, spare: Plant }
 
@@ -22,7 +22,7 @@ fn can_replace(plant: Plant, other: Plant, piles: [Pile]) -> Bool {
   plant == other or piles.any(pile => pile.can_swap(plant, other))
 }
 
-// The plants that are on the van, or that swaps could free.
+// The plants that are left over, or that swaps could free.
 pub fn obtainable(piles: [Pile], left: Bundles) -> List<Plant> {
   claim every plant: Plant { result.has(plant) == is_obtainable(plant, piles, left) }
 

@@ -1,4 +1,4 @@
-// A finished split of the morning's delivery. The page keeps one of these, so no handler can break
+// A finished split of the morning's supply. The page keeps one of these, so no handler can break
 // the rules that are claimed on it, on its Yard or on its Piles.
 import json { Json }
 import ./by_hand
@@ -22,20 +22,20 @@ pub spec fn Split.is_evenhanded(self) -> Bool {
     and fairness.saves_scarce_plants(@yard.piles, @yard.left)
 }
 
-// Shares a delivery out around the piles' pins. It fails if it's too small to cover them.
-pub fn Split.new(delivery: Bundles, piles: [Pile]) -> Split {
+// Shares a supply out around the piles' pins. It fails if it's too small to cover them.
+pub fn Split.new(supply: Bundles, piles: [Pile]) -> Split {
   claim never panics
   claim succeeds == every plant: Plant {
-    piles.sum(pile => pile.pinned.count(plant)) <= delivery.count(plant)
+    piles.sum(pile => pile.pinned.count(plant)) <= supply.count(plant)
   }
 
   claim if succeeds {
-    result.yard.delivery == delivery and keeps_pins(piles, result.yard.piles)
+    result.yard.supply == supply and keeps_pins(piles, result.yard.piles)
   }
 
   claim if succeeds { result.is_evenhanded() }
 
-  var dealt = Yard(delivery, piles)
+  var dealt = Yard(supply, piles)
   dealt.deal()
   Split { yard: dealt }
 }
@@ -46,10 +46,10 @@ pub fn Split.reshared(self) -> Split {
 
   // Resharing never moves a pinned bundle.
   claim keeps_pins(@yard.piles, result.yard.piles)
-  claim result.yard.delivery == @yard.delivery
+  claim result.yard.supply == @yard.supply
   claim result.is_evenhanded()
 
-  Split(@yard.delivery, @yard.piles) catch _ { panic("the pins are part of the delivery") }
+  Split(@yard.supply, @yard.piles) catch _ { panic("the pins are part of the supply") }
 }
 
 // Moves a bundle by hand to the pile at `to`, which may be the one that it's in, and pins it there.
@@ -60,7 +60,7 @@ pub fn Split.pin(edit self, plant: Plant, from: Place, to: Size) {
   claim succeeds
     == (old @yard.has_bundle(plant, from) and to < before.size and before[to].group.eats(plant))
   claim if fails { identical(self, old self) }
-  claim @yard.delivery == old @yard.delivery and keeps_groups(before, @yard.piles)
+  claim @yard.supply == old @yard.supply and keeps_groups(before, @yard.piles)
   claim if succeeds { by_hand.pins_one(plant, from, to, before, @yard.piles) }
   claim if succeeds { by_hand.moves_one(plant, from, to, before, @yard.piles) }
   claim if succeeds { by_hand.only_tops_up(from, to, before, @yard.piles) }

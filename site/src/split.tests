@@ -78,8 +78,8 @@ test "a pinned bundle can be moved on by hand, and its group is topped up" {
 
 test "a pin is refused for a plant that isn't approved, or a bundle that isn't there" {
   var shared = Split(Bundles { willow: 1, bamboo: 1 }, [wanting(4, [:willow])])
-  expect shared.pin(:bamboo, :van, 0) fails PinRefusal.not_approved
-  expect shared.pin(:willow, :van, 0) fails PinRefusal.not_there
+  expect shared.pin(:bamboo, :leftovers, 0) fails PinRefusal.not_approved
+  expect shared.pin(:willow, :leftovers, 0) fails PinRefusal.not_there
   expect shared.pin(:willow, :loose(0), 1) fails PinRefusal.not_there
 }
 
@@ -104,7 +104,7 @@ test "pinning a whole pile moves nothing, even if a reshare would" {
 
 test "a pin that leaves nobody short moves no other bundle, even if a reshare would" {
   var shared = awaiting_a_swap()
-  shared.pin(:hazel, each(Place.loose(2), Place.van), 2)
+  shared.pin(:hazel, each(Place.loose(2), Place.leftovers), 2)
   expect shared.yard.piles[..2] == awaiting_a_swap().yard.piles[..2]
   expect shared.reshared().totals()[1] == 2
 }

@@ -6,8 +6,8 @@ import ./yard { Turn, Yard }
 pub data Scene { yard: Yard, caption: Text, served: Size? = none }
 
 pub fn scenes_of(shared: Split) -> List<Scene> {
-  var dealt = Yard(shared.yard.delivery, shared.yard.piles) catch _ {
-    panic("the pins are part of the delivery")
+  var dealt = Yard(shared.yard.supply, shared.yard.piles) catch _ {
+    panic("the pins are part of the supply")
   }
 
   var scenes: List<Scene> = [

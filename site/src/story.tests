@@ -23,10 +23,10 @@ test "any story deals one bundle in each scene, as its caption says, and ends at
   bamboo: Several,
 ) {
   piles = sketches.map(sketch => sketch.pile())
-  var delivery = Bundles { willow, hazel, bamboo }
-  for plant in sketches.filter_map(sketch => sketch.pin) { delivery.add(plant) }
+  var supply = Bundles { willow, hazel, bamboo }
+  for plant in sketches.filter_map(sketch => sketch.pin) { supply.add(plant) }
 
-  shared = Split(delivery, piles)
+  shared = Split(supply, piles)
   scenes = scenes_of(shared)
   expect scenes.size == 1 + shared.totals().sum() - shared.pin_count()
   expect scenes.last()?.yard == shared.yard

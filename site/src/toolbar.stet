@@ -34,7 +34,7 @@ type Advice = no_groups | empty_van | uneven | other_mix | pinned_fairly | dealt
 
 fn advice(shared: Split) -> Advice {
   if shared.yard.piles.is_empty() { return :no_groups }
-  if shared.yard.delivery.total() == 0 { return :empty_van }
+  if shared.yard.supply.total() == 0 { return :empty_van }
   if is_uneven(shared) { return :uneven }
   if shared.reshared() != shared { return :other_mix }
   if shared.pin_count() > 0 { :pinned_fairly } else { :dealt }

@@ -20,7 +20,7 @@ pub view Van(yard: Yard) {
   <section class="van" aria-label="The van">
     <div class="bed">
       for plant in Plant.all {
-        <Crate plant={plant} delivered={yard.delivery.count(plant)} left={yard.left.count(plant)}/>
+        <Crate plant={plant} delivered={yard.supply.count(plant)} left={yard.left.count(plant)}/>
       }
     </div>
     <img class="cab" src="/cab.svg" alt=""/>
@@ -41,7 +41,7 @@ view Crate(plant: Plant, delivered: Int, left: Int) {
       for number in 1..=min(left, leftovers_shown) {
         <Bundle
           plant={plant}
-          place={:van}
+          place={:leftovers}
           name="Leftover {plant.name} {number}"
           is_first={number == 1}
         />
@@ -87,12 +87,12 @@ view Crate(plant: Plant, delivered: Int, left: Int) {
 pub view Tally(yard: Yard) {
   wanted = yard.piles.sum(pile => pile.group.wants)
   shortfall = yard.piles.sum(pile => pile.shortfall())
-  digits = "{yard.delivery.total()}".size
+  digits = "{yard.supply.total()}".size
   invented = Plant.all.filter(plant => morning.current.is_count_made_up(plant))
 
   <section class="tally" aria-label="Tally">
     <dl style.--digits={digits}>
-      <div><dt>"delivered"</dt><dd>{yard.delivery.total()}</dd></div>
+      <div><dt>"delivered"</dt><dd>{yard.supply.total()}</dd></div>
       <div><dt>"given out"</dt><dd>{yard.piles.sum(pile => pile.total())}</dd></div>
       <div><dt>{@remainder}</dt><dd>{yard.left.total()}</dd></div>
     </dl>

@@ -87,8 +87,7 @@ test "however a count is typed and left, a morning is logged with that count or 
     }
 
     // If she has been shown the old count again, that's the one that she's finishing with.
-    is_put_back =
-      tab.value("{plant.title} delivered") == "{before.split.yard.delivery.count(plant)}"
+    is_put_back = tab.value("{plant.title} delivered") == "{before.delivery().count(plant)}"
     if leaving == :never_leaving { tab.fire_event(button, "click") } else { tab.click(button) }
     if meant is some(count) { expected.set_delivery(plant, count) }
     if meant is not none or is_put_back { expected.finish_morning(monday) }

@@ -6,22 +6,22 @@ import ./plants { Bundles, Plant }
 import ./routes { Route }
 
 pub type Yard {
-  pub readonly delivery: Bundles,
+  pub readonly supply: Bundles,  // All that there is to share, wherever it comes from.
   pub readonly piles: List<Pile>,
-  pub readonly left: Bundles,  // These are still on the van.
+  pub readonly left: Bundles,  // These are in no pile.
 }
-  // Bundles given out plus bundles left over always equal the delivery.
-  claim @piles.sum(pile => pile.count(:willow)) + @left.willow == @delivery.willow
-  claim @piles.sum(pile => pile.count(:hazel)) + @left.hazel == @delivery.hazel
-  claim @piles.sum(pile => pile.count(:bamboo)) + @left.bamboo == @delivery.bamboo
+  // Bundles given out plus bundles left over always equal the supply.
+  claim @piles.sum(pile => pile.count(:willow)) + @left.willow == @supply.willow
+  claim @piles.sum(pile => pile.count(:hazel)) + @left.hazel == @supply.hazel
+  claim @piles.sum(pile => pile.count(:bamboo)) + @left.bamboo == @supply.bamboo
 
-pub Yard is Json
+pub Yard is Json { supply as "delivery" }
 
-// More bundles of a plant are pinned than were delivered.
+// More bundles of a plant are pinned than there are to share.
 pub data TooManyPins { plant: Plant, pins: i128 }
 
 // Where a bundle is. A pile is known by its position in the yard.
-pub type Place = van | loose(Size) | pinned(Size)
+pub type Place = leftovers | loose(Size) | pinned(Size)
 
 pub spec fn Place.is_in_pile(self, position: Size) -> Bool {
   self == :loose(position) or self == :pinned(position)
@@ -33,16 +33,14 @@ pub data Swap { position: Size, gave: Plant, took: Plant }
 // The pile at this position got one more bundle, after any swaps that were needed to free it.
 pub data Turn { position: Size, plant: Plant, swaps: List<Swap> }
 
-// A yard that's ready for a deal. The piles keep their pins, and all the rest is on the van.
-pub fn Yard.new(delivery: Bundles, piles: [Pile]) -> Yard {
+// A yard that's ready for a deal. The piles keep their pins, and all the rest is left over.
+pub fn Yard.new(supply: Bundles, piles: [Pile]) -> Yard {
   claim never panics
   claim succeeds == every plant: Plant {
-    piles.sum(pile => pile.pinned.count(plant)) <= delivery.count(plant)
+    piles.sum(pile => pile.pinned.count(plant)) <= supply.count(plant)
   }
 
-  claim if succeeds {
-    result.delivery == delivery and keeps_pins(piles, result.piles)
-  }
+  claim if succeeds { result.supply == supply and keeps_pins(piles, result.piles) }
 
   claim if succeeds {
     every pile in result.piles { pile.loose.total() == 0 }
@@ -50,23 +48,23 @@ pub fn Yard.new(delivery: Bundles, piles: [Pile]) -> Yard {
 
   cleared = piles.map(pile => pile.pins_only())
   left = Bundles {
-    willow: unpinned(:willow, delivery, cleared),
-    hazel: unpinned(:hazel, delivery, cleared),
-    bamboo: unpinned(:bamboo, delivery, cleared),
+    willow: unpinned(:willow, supply, cleared),
+    hazel: unpinned(:hazel, supply, cleared),
+    bamboo: unpinned(:bamboo, supply, cleared),
   }
 
-  Yard { delivery, piles: cleared, left }
+  Yard { supply, piles: cleared, left }
 }
 
-fn unpinned(plant: Plant, delivery: Bundles, cleared: [Pile]) -> Size {
+fn unpinned(plant: Plant, supply: Bundles, cleared: [Pile]) -> Size {
   pins = cleared.sum(pile => i128(pile.count(plant)))  // No list of piles can overflow this.
-  if pins > delivery.count(plant) { fail TooManyPins { plant, pins } }
-  delivery.count(plant) - Int(pins)
+  if pins > supply.count(plant) { fail TooManyPins { plant, pins } }
+  supply.count(plant) - Int(pins)
 }
 
 pub fn Yard.has_bundle(self, plant: Plant, place: Place) -> Bool {
   match place {
-    :van => @left.count(plant) > 0
+    :leftovers => @left.count(plant) > 0
     :loose(position) => position < @piles.size and @piles[position].loose.count(plant) > 0
     :pinned(position) => position < @piles.size and @piles[position].pinned.count(plant) > 0
   }
@@ -77,7 +75,7 @@ pub fn Yard.pin(edit self, plant: Plant, from: Place, to: Size) {
   claim never panics
 
   match from {
-    :van => @left.remove(plant)
+    :leftovers => @left.remove(plant)
     :loose(position) => @piles[position].remove_loose(plant)
     :pinned(position) => @piles[position].remove_pinned(plant)
   }
@@ -115,7 +113,7 @@ pub fn Yard.deal(edit self) {
   claim @wastes_nothing() and fairness.saves_scarce_plants(@piles, @left)
   claim if old is_fair_so_far(@piles, @left) { is_fair_so_far(@piles, @left) }
   claim if old overfeeds_nobody(@piles) { overfeeds_nobody(@piles) }
-  claim @delivery == old @delivery and keeps_pins(old @piles, @piles)
+  claim @supply == old @supply and keeps_pins(old @piles, @piles)
   claim every i in 0..@piles.size {
     had = (old @piles)[i].total()
     had <= @piles[i].total() <= max(had, @piles[i].group.wants)
@@ -137,7 +135,7 @@ pub fn Yard.take_turn(edit self) -> Turn? {
     @left.total() == old @left.total() - 1
   }
 
-  claim @delivery == old @delivery and keeps_pins(old @piles, @piles)
+  claim @supply == old @supply and keeps_pins(old @piles, @piles)
   claim every i in 0..@piles.size {
     @piles[i].total() == (old @piles)[i].total() + Int(result?.position == i)
   }
@@ -187,12 +185,12 @@ spec fn Yard.leads(self, leader: Size?, count: Int) -> Bool {
   }
 }
 
-// Makes the route's swaps, which leave a bundle of its plant on the van.
+// Makes the route's swaps, which leave a bundle of its plant over.
 fn Yard.free_up(edit self, route: Route) -> List<Swap> {
   proved require route.is_open(@piles, @left)
   claim never panics
   claim @left.count(route.plant) > 0 and @left.total() == old @left.total()
-  claim @delivery == old @delivery and keeps_pins(old @piles, @piles)
+  claim @supply == old @supply and keeps_pins(old @piles, @piles)
   claim every i in 0..@piles.size { @piles[i].total() == (old @piles)[i].total() }
   claim every plant: Plant {
     plant == route.plant

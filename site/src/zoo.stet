@@ -20,7 +20,7 @@ pub type Zoo {
   is_delivery_made_up: Bool = false,  // Whether this morning began with made-up counts.
   corrected: List<Plant> = [],        // The made-up counts that she has replaced with her own.
 }
-  claim fits_the_van(@split.yard.delivery)
+  claim fits_the_van(@split.yard.supply)
   // The log only has mornings from the past seven days, and none of them twice.
   claim every day in @log { day.is_in_week_before(@date) }
   claim week.is_in_order(@log)
@@ -39,7 +39,7 @@ pub type Zoo {
   }
   // The delivery, the groups and the log each stay as they are, unless a change is about them.
   claim every pub method except [set_delivery, finish_morning, begin_morning] {
-    @split.yard.delivery == old @split.yard.delivery
+    @split.yard.supply == old @split.yard.supply
       and every plant: Plant { @is_count_made_up(plant) == old @is_count_made_up(plant) }
   }
   claim every pub method except [save_group, remove_group] { @groups() == old @groups() }
@@ -75,6 +75,9 @@ fn empty_piles(groups: [Group], log: [Day]) -> List<Pile> {
 }
 
 pub fn Zoo.groups(self) -> List<Group> { @split.yard.piles.map(pile => pile.group) }
+
+// What came on the van.
+pub fn Zoo.delivery(self) -> Bundles { @split.yard.supply }
 
 pub fn Zoo.is_count_made_up(self, plant: Plant) -> Bool {
   @is_delivery_made_up and not @corrected.has(plant)
@@ -142,8 +145,8 @@ pub fn Zoo.set_delivery(edit self, plant: Plant, count: Delivered) {
   claim succeeds == ((old @split.yard.piles).sum(pile => pile.pinned.count(plant)) <= count)
   claim if succeeds {
     every kind: Plant {
-      @split.yard.delivery.count(kind)
-        == if kind == plant { count } else { old @split.yard.delivery.count(kind) }
+      @split.yard.supply.count(kind)
+        == if kind == plant { count } else { old @split.yard.supply.count(kind) }
     }
   } else {
     identical(self, old self)
@@ -156,7 +159,7 @@ pub fn Zoo.set_delivery(edit self, plant: Plant, count: Delivered) {
     }
   }
 
-  var delivery = copy @split.yard.delivery
+  var delivery = copy @split.yard.supply
   delivery.set(plant, count)
   @split = Split(delivery, @split.yard.piles)
   if @is_count_made_up(plant) { @corrected.push(plant) }
@@ -206,14 +209,14 @@ pub fn Zoo.save_group(edit self, saved: Group) {
   }
 
   @next_group_id = max(@next_group_id, saved.id + 1)
-  @split = share(@split.yard.delivery, piles)
+  @split = share(@split.yard.supply, piles)
 }
 
 pub fn Zoo.remove_group(edit self, id: Int) {
   claim never panics
   claim keeps_pins((old @split.yard.piles).filter(pile => pile.group.id != id), @split.yard.piles)
 
-  @split = share(@split.yard.delivery, @split.yard.piles.filter(pile => pile.group.id != id))
+  @split = share(@split.yard.supply, @split.yard.piles.filter(pile => pile.group.id != id))
 }
 
 // Writes this morning into the log, as it was handed out, and begins the next.
@@ -254,7 +257,7 @@ pub fn Zoo.begin_morning(edit self, date: Date) {
 }
 
 spec fn Zoo.is_waiting_for_the_van(self) -> Bool {
-  @split.yard.delivery.total() == 0
+  @split.yard.supply.total() == 0
     and not @has_made_up_count()
     and every pile in @split.yard.piles { pile.total() == 0 }
 }
@@ -291,7 +294,7 @@ pub fn Zoo.redate(edit self, date: Date) {
     pile => Pile(pile.group, week.missed_by(pile.group.id, days), pile.pinned)
   )
 
-  @split = share(@split.yard.delivery, piles)
+  @split = share(@split.yard.supply, piles)
   @date = date
   @log = days
 }
@@ -310,13 +313,13 @@ pub fn Zoo.erase_log(edit self, today: Date) {
   claim has_same_pins(old @split.yard.piles, @split.yard.piles)
 
   piles = @split.yard.piles.map(pile => Pile(pile.group, pinned: pile.pinned))
-  @split = share(@split.yard.delivery, piles)
+  @split = share(@split.yard.supply, piles)
   @date = today
   @log.clear()
 }
 
 fn share(delivery: Bundles, piles: [Pile]) -> Split {
-  claim result.yard.delivery == delivery and keeps_pins(piles, result.yard.piles)
+  claim result.yard.supply == delivery and keeps_pins(piles, result.yard.piles)
   claim result.is_evenhanded()
 
   Split(delivery, piles) catch _ { panic("no pins were added") }

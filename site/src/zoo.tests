@@ -23,7 +23,7 @@ test "finishing a morning adds its shortfalls, and forgets the oldest day's" {
   invented.finish_morning(friday)
   expect invented.date == Date { ..friday, day: 9 } and invented.log.size == 7
   expect invented.missed() == [4, 8, 4, 2, 4, 2]
-  expect invented.split.yard.delivery == Bundles {} and invented.split.pin_count() == 0
+  expect invented.delivery() == Bundles {} and invented.split.pin_count() == 0
 
   // Nothing came on Saturday.
   invented.finish_morning(friday)

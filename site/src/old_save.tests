@@ -1,0 +1,58 @@
+// A zoo that was saved before there was a cold store.
+import test_tabs { css, open_blank_tab }
+import ./reading { drawn, tally }
+
+with test_tabs
+
+// It has 30 willow, 14 hazel and 12 bamboo, and one of the beavers' willow is pinned.
+const old_save = [
+  `{"date":"2027-03-01","split":{"yard":{"delivery":{"willow":30,"hazel":14,"bamboo":12},`,
+  `"piles":[{"group":{"id":0,"name":"Giraffes","animal":"giraffe","wants":12,`,
+  `"approved":["willow","hazel"],"is_made_up":true},"missed":0,"pinned":{"willow":0,"hazel":0,`,
+  `"bamboo":0},"loose":{"willow":6,"hazel":6,"bamboo":0}},{"group":{"id":1,"name":"Okapis",`,
+  `"animal":"okapi","wants":6,"approved":["willow","hazel"],"is_made_up":true},"missed":8,`,
+  `"pinned":{"willow":0,"hazel":0,"bamboo":0},"loose":{"willow":6,"hazel":0,"bamboo":0}},`,
+  `{"group":{"id":2,"name":"Red pandas","animal":"red_panda","wants":5,"approved":["bamboo"],`,
+  `"is_made_up":true},"missed":3,"pinned":{"willow":0,"hazel":0,"bamboo":0},`,
+  `"loose":{"willow":0,"hazel":0,"bamboo":5}},{"group":{"id":3,"name":"Gorillas",`,
+  `"animal":"gorilla","wants":6,"approved":["willow","hazel","bamboo"],"is_made_up":true},`,
+  `"missed":1,"pinned":{"willow":0,"hazel":0,"bamboo":0},"loose":{"willow":3,"hazel":2,`,
+  `"bamboo":1}},{"group":{"id":4,"name":"Black rhinos","animal":"rhino","wants":8,`,
+  `"approved":["willow","hazel"],"is_made_up":true},"missed":2,"pinned":{"willow":0,"hazel":0,`,
+  `"bamboo":0},"loose":{"willow":7,"hazel":1,"bamboo":0}},{"group":{"id":5,"name":"Beavers",`,
+  `"animal":"beaver","wants":4,"approved":["willow"],"is_made_up":true},"missed":1,`,
+  `"pinned":{"willow":1,"hazel":0,"bamboo":0},"loose":{"willow":3,"hazel":0,"bamboo":0}}],`,
+  `"left":{"willow":4,"hazel":5,"bamboo":6}}},"log":[{"date":"2027-02-22",`,
+  `"servings":[{"group_id":0,"wanted":12,"got":12},{"group_id":1,"wanted":6,"got":6},`,
+  `{"group_id":2,"wanted":5,"got":5},{"group_id":3,"wanted":6,"got":6},{"group_id":4,`,
+  `"wanted":8,"got":8},{"group_id":5,"wanted":4,"got":4}],"is_made_up":true},`,
+  `{"date":"2027-02-23","servings":[{"group_id":0,"wanted":12,"got":12},{"group_id":1,`,
+  `"wanted":6,"got":4},{"group_id":2,"wanted":5,"got":5},{"group_id":3,"wanted":6,"got":6},`,
+  `{"group_id":4,"wanted":8,"got":7},{"group_id":5,"wanted":4,"got":4}],"is_made_up":true},`,
+  `{"date":"2027-02-24","servings":[{"group_id":0,"wanted":12,"got":12},{"group_id":1,`,
+  `"wanted":6,"got":5},{"group_id":2,"wanted":5,"got":4},{"group_id":3,"wanted":6,"got":6},`,
+  `{"group_id":4,"wanted":8,"got":8},{"group_id":5,"wanted":4,"got":4}],"is_made_up":true},`,
+  `{"date":"2027-02-25","servings":[{"group_id":0,"wanted":12,"got":12},{"group_id":1,`,
+  `"wanted":6,"got":6},{"group_id":2,"wanted":5,"got":5},{"group_id":3,"wanted":6,"got":6},`,
+  `{"group_id":4,"wanted":8,"got":8},{"group_id":5,"wanted":4,"got":4}],"is_made_up":true},`,
+  `{"date":"2027-02-26","servings":[{"group_id":0,"wanted":12,"got":12},{"group_id":1,`,
+  `"wanted":6,"got":3},{"group_id":2,"wanted":5,"got":5},{"group_id":3,"wanted":6,"got":5},`,
+  `{"group_id":4,"wanted":8,"got":7},{"group_id":5,"wanted":4,"got":3}],"is_made_up":true},`,
+  `{"date":"2027-02-27","servings":[{"group_id":0,"wanted":12,"got":12},{"group_id":1,`,
+  `"wanted":6,"got":6},{"group_id":2,"wanted":5,"got":3},{"group_id":3,"wanted":6,"got":6},`,
+  `{"group_id":4,"wanted":8,"got":8},{"group_id":5,"wanted":4,"got":4}],"is_made_up":true},`,
+  `{"date":"2027-02-28","servings":[{"group_id":0,"wanted":12,"got":12},{"group_id":1,`,
+  `"wanted":6,"got":4},{"group_id":2,"wanted":5,"got":5},{"group_id":3,"wanted":6,"got":6},`,
+  `{"group_id":4,"wanted":8,"got":8},{"group_id":5,"wanted":4,"got":4}],"is_made_up":true}],`,
+  `"next_group_id":6,"is_delivery_made_up":true,"corrected":["willow","hazel","bamboo"]}`,
+]
+
+test "a save from before the store opens with the same piles and pin" {
+  tab = open_blank_tab()
+  tab.store(:local, "zoo", old_save.join(""))
+  tab.visit("/")
+  expect List.filled_by(6, i => drawn(tab, "#heap-{i}"))
+    == [[6, 6, 0, 0], [6, 0, 0, 0], [0, 0, 5, 0], [3, 2, 1, 0], [7, 1, 0, 0], [4, 0, 0, 0]]
+  expect tab.is_visible("Willow 1 for Beavers, pinned") and tally(tab) == ["56", "41", "15"]
+  expect tab.texts(css(".left")) == ["4 left over", "5 left over", "6 left over"]
+}
