@@ -1,7 +1,12 @@
 // Short ways for the rules' tests to write their values.
+import time { Date }
 import ./group { Group, Wanted }
+import ./keeping { Keeping }
 import ./pile { Pile }
 import ./plants { Bundles, Plant }
+import ./stock { Stock }
+import ./store { Lot, Store, Stored }
+import ./week
 
 pub fn wanting(
   wants: Wanted,
@@ -11,4 +16,16 @@ pub fn wanting(
   name: Str = "Goats",
 ) -> Pile {
   Pile(Group { id: 0, name, animal: :okapi, wants, approved }, missed, pinned)
+}
+
+// Day 1 is Monday, March 1, 2027, so day 0 is February 28.
+pub fn march(day: Int) -> Date { week.days_after(Date { year: 2027, month: 3, day: 1 }, day - 1) }
+
+pub fn lot(count: Stored, plant: Plant, day: Int) -> Lot { Lot { plant, came: march(day), count } }
+
+// The store on March 10.
+pub fn stocked(lots: [Lot], keeping: Keeping = Keeping {}) -> Stock {
+  var filled = Store()
+  for added in lots { filled.set(added) }
+  Stock { date: march(10), store: filled, keeping }
 }
