@@ -19,7 +19,9 @@ pub fn wanting(
 }
 
 // Day 1 is Monday, March 1, 2027, so day 0 is February 28.
-pub fn march(day: Int) -> Date { week.days_after(Date { year: 2027, month: 3, day: 1 }, day - 1) }
+pub fn march(day: Int) -> Date {
+  week.days_after(Date { year: 2027, month: 3, day: 1 }, day - 1)
+}
 
 pub fn lot(count: Stored, plant: Plant, day: Int) -> Lot { Lot { plant, came: march(day), count } }
 
@@ -29,3 +31,6 @@ pub fn stocked(lots: [Lot], keeping: Keeping = Keeping {}) -> Stock {
   for added in lots { filled.set(added) }
   Stock { date: march(10), store: filled, keeping }
 }
+
+// An empty store, where every plant keeps as long.
+pub const no_stock = stocked([], keeping: Keeping { willow: 3, hazel: 3, bamboo: 3 })

@@ -1,7 +1,10 @@
-// A slow, plain model of how large each pile should be, and small groups to try it on.
-import ./fixtures { wanting }
+// A slow, plain model of how large each pile should be and which bundles are fed, and small groups
+// to try it on.
+import ./fixtures { lot, stocked, wanting }
+import ./keeping { Keeping }
 import ./pile { Pile }
 import ./plants { Bundles, Plant }
+import ./stock { Stock }
 
 pub type Few = Int where 0 <= it <= 4
 pub type Several = Int where 0 <= it <= 9
@@ -53,4 +56,55 @@ pub fn fairest_totals(piles: [Pile], unpinned: Bundles) -> List<Int> {
     next = line.min() else return sizes
     sizes[next.4] += 1
   }
+}
+
+// A store whose lots are 1 to 5 days old, and whose plants keep up to 4.
+pub data Shelves { lots: Lots, willow: Few, hazel: Few, bamboo: Few }
+pub type Lots = List<(Plant, Few, Few)> where it.size <= 6
+
+pub fn Shelves.stock(self) -> Stock {
+  lots = @lots.map(((plant, count, age)) => lot(count, plant, 9 - age))
+  stocked(lots, keeping: Keeping { willow: @willow, hazel: @hazel, bamboo: @bamboo })
+}
+
+// The last day of each good bundle of a plant and the day that it came, oldest first.
+pub fn dated(plant: Plant, delivery: Bundles, held: Stock) -> List<(Int, Int)> {
+  (today, keeps) = (Int(held.date.day_number()), held.keeping.days(plant))
+  var days = List.filled(delivery.count(plant), today)
+  for stored in held.store.lots {
+    if stored.plant == plant { days.grow_by(stored.count, Int(stored.came.day_number())) }
+  }
+
+  days.sorted().map(came => (came + keeps, came)).filter(((last, _)) => last >= today)
+}
+
+// The last days of the bundles that are fed, and then the days that they came, soonest first. Of
+// two ways to fill the same piles, the ticket asks for the one where this is less.
+pub fn fed_dates(given: Bundles, delivery: Bundles, held: Stock) -> (List<Int>, List<Int>) {
+  fed = Plant.all.flat_map(plant => dated(plant, delivery, held)[..given.count(plant)]).sorted()
+  (fed.map(((last, _)) => last), fed.map(((_, came)) => came))
+}
+
+// Tries every mix of plants that could fill piles of these sizes around their pins.
+pub fn soonest_dates(
+  sizes: [Int],
+  piles: [Pile],
+  delivery: Bundles,
+  held: Stock,
+) -> (List<Int>, List<Int>)? {
+  pins = Plant.all.map(plant => piles.sum(pile => pile.pinned.count(plant)))
+  good = Plant.all.map(plant => dated(plant, delivery, held).size)
+  var choices = List<(List<Int>, List<Int>)>()
+  for willow in pins[0]..=good[0] {
+    for hazel in pins[1]..=good[1] {
+      bamboo = sizes.sum() - willow - hazel
+      if not (pins[2] <= bamboo <= good[2]) { continue }
+      loose = Bundles { willow: willow - pins[0], hazel: hazel - pins[1], bamboo: bamboo - pins[2] }
+      if is_possible(sizes, piles, loose) {
+        choices.push(fed_dates(Bundles { willow, hazel, bamboo }, delivery, held))
+      }
+    }
+  }
+
+  choices.min()
 }

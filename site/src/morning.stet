@@ -21,7 +21,8 @@ live saved = storage.slot("zoo", made_up.zoo_on(@today), on.outside_change: @his
 
 pub live current: Zoo = @saved.value
 pub live is_save_unreadable = @saved.is_unreadable
-live explanations = notes.explain(@current.split)
+pub live stock = @current.stock()
+live explanations = notes.explain(@current.split, @stock)
 
 // The notes as they were when a press began, while it's still down.
 var held_notes: List<Text>? = none

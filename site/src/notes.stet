@@ -3,16 +3,17 @@
 import ./pile { Pile }
 import ./plants { Plant }
 import ./split { Split }
+import ./stock { Stock }
 import ./wording { and_list, bundles, contents, plant_list }
 import ./yard { Yard }
 
 // Returns a note for each pile, in order.
-pub fn explain(shared: Split) -> List<Text> {
+pub fn explain(shared: Split, held: Stock) -> List<Text> {
   if shared.yard.supply.total() == 0 {
     return List.filled(shared.yard.piles.size, "No delivery is entered yet.")
   }
 
-  reshared = shared.reshared()
+  reshared = shared.reshared(held)
   without_pins = totals_if(shared, pile => Pile(pile.group, pile.missed))
   without_past = totals_if(shared, pile => Pile(pile.group, pinned: pile.pinned))
 

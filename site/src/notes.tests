@@ -1,4 +1,4 @@
-import ./fixtures { wanting }
+import ./fixtures { no_stock, wanting }
 import ./group { Group }
 import ./model { Few, Several, Sketch, fairest_totals }
 import ./plants { Bundles }
@@ -10,7 +10,7 @@ test "a full pile, an overfull one and an empty one" {
     wanting(1, [:hazel], pinned: Bundles { hazel: 3 }),
     wanting(2, [:bamboo]),
   ]
-  expect explain(Split(Bundles { willow: 5, hazel: 3 }, piles)) == [
+  expect explain(Split(Bundles { willow: 5, hazel: 3 }, piles), no_stock) == [
     "You get the 1 bundle you want (1 willow).",
     "You get 3 bundles (3 hazel), 2 more than you want. 3 hazel are pinned by hand.",
     "You get nothing, because the van has nothing on your list.",
@@ -19,13 +19,13 @@ test "a full pile, an overfull one and an empty one" {
 
 test "both sides are told of a plant that was saved" {
   piles = [wanting(3, [:willow, :hazel, :bamboo]), wanting(2, [:bamboo], name: "Pandas")]
-  expect explain(Split(Bundles { willow: 2, bamboo: 2 }, piles)) == [
+  expect explain(Split(Bundles { willow: 2, bamboo: 2 }, piles), no_stock) == [
     "You get 2 of your 3 bundles (2 willow), because the willow and bamboo ran out. "
       + "All the bamboo was saved for Pandas, who can eat nothing else.",
     "You get the 2 bundles you want (2 bamboo). "
       + "It was all saved for animals who can eat nothing else, like yours.",
   ]
-  expect not explain(Split(Bundles { bamboo: 2 }, piles)).join(" ").contains("saved")
+  expect not explain(Split(Bundles { bamboo: 2 }, piles), no_stock).join(" ").contains("saved")
 }
 
 test "a group with one plant is told of the unpinned bundles that went to longer lists" {
@@ -37,19 +37,19 @@ test "a group with one plant is told of the unpinned bundles that went to longer
   ]
   var shared = Split(Bundles { bamboo: 8 }, piles)
   reason = "3 bamboo went to Gorillas and Elephants, as nothing else on their lists was left."
-  expect explain(shared).map(note => note.ends_with(reason)) == [true, true, false, false]
+  expect explain(shared, no_stock).map(note => note.ends_with(reason)) == [true, true, false, false]
 
   shared.pin(:bamboo, :loose(1), 3)  // Now a reshare would change something.
-  expect not explain(shared).join(" ").contains("bamboo went to")
+  expect not explain(shared, no_stock).join(" ").contains("bamboo went to")
 }
 
 test "the past week is only mentioned when it changed a pile" {
   piles = [wanting(6, [:willow]), wanting(6, [:willow], missed: 6)]
-  lean = explain(Split(Bundles { willow: 8 }, piles))
+  lean = explain(Split(Bundles { willow: 8 }, piles), no_stock)
   expect lean[0].ends_with("ran out. You gave up 1 for groups that had a leaner week.")
   expect lean[1].ends_with("ran out. You went 6 short in the past week, which won you 1 of these.")
 
-  for note in explain(Split(Bundles { willow: 2 }, piles)) {
+  for note in explain(Split(Bundles { willow: 2 }, piles), no_stock) {
     expect note.ends_with("ran out. What there was went to the worst-served groups first.")
   }
 }
@@ -57,11 +57,13 @@ test "the past week is only mentioned when it changed a pile" {
 test "a move by hand is told apart from the cost of a pin" {
   var shared = Split(Bundles { willow: 4 }, [wanting(4, [:willow]), wanting(4, [:willow])])
   shared.pin(:willow, :loose(0), 1)
-  expect explain(shared)[0].ends_with("ran out. A reshare would give you 1 more.")
-  expect explain(shared)[1].ends_with("1 willow is pinned by hand. A reshare would take 1 back.")
+  expect explain(shared, no_stock)[0].ends_with("ran out. A reshare would give you 1 more.")
+  expect explain(shared, no_stock)[1]
+    .ends_with("1 willow is pinned by hand. A reshare would take 1 back.")
 
   shared.pin_pile(1)
-  expect explain(shared)[0].ends_with("ran out. Without this morning’s pins, you’d get 1 more.")
+  expect explain(shared, no_stock)[0]
+    .ends_with("ran out. Without this morning’s pins, you’d get 1 more.")
 }
 
 test "a pinned bundle isn't said to have gone to the worst-served" {
@@ -70,7 +72,7 @@ test "a pinned bundle isn't said to have gone to the worst-served" {
     wanting(2, [:willow, :hazel], pinned: Bundles { hazel: 1 }),
     wanting(2, [:hazel], missed: 1),
   ]
-  expect explain(Split(Bundles { willow: 1, hazel: 3 }, piles))[2]
+  expect explain(Split(Bundles { willow: 1, hazel: 3 }, piles), no_stock)[2]
     == "You get 1 of your 2 bundles (1 hazel), because the hazel ran out. "
       + "What wasn’t pinned went to the worst-served groups first."
 }
@@ -202,7 +204,7 @@ fn expect_true_notes(shared: Split) {
   dealt = shared.yard
   (fresh, pinless) = (modeled(dealt), modeled(dealt, has_pins: false))
   forgetful = modeled(dealt, has_past: false)
-  written = explain(shared)
+  written = explain(shared, no_stock)
   expect written.size == dealt.piles.size
   if dealt.supply == Bundles {} {
     expect written.all(note => note == "No delivery is entered yet.")
@@ -245,7 +247,7 @@ fn expect_true_notes(shared: Split) {
     if due.size == 1
         and pile.is_short()
         and not dealt_to.is_empty()
-        and shared == shared.reshared() {
+        and shared == shared.reshared(no_stock) {
       was_any_pinned = rivals.any(rival => rival.pinned.list().any(plant => pile.group.eats(plant)))
       (what, takers) = if was_any_pinned {
         ("wasn’t pinned", dealt_to)
@@ -257,7 +259,10 @@ fn expect_true_notes(shared: Split) {
       expect takers.all(rival => (rival.total() - 1) * pile.need() <= got * rival.need())
     }
 
-    if shared == shared.reshared() and expected_loss(pile, dealt) is some(loss) { due.push(loss) }
+    if shared == shared.reshared(no_stock) and expected_loss(pile, dealt) is some(loss) {
+      due.push(loss)
+    }
+
     expect written[i] == due.join(" ")
   }
 }
@@ -281,7 +286,8 @@ test "a full van is shared and explained in good time" {
   piles =
     List.filled_by(222, i => wanting(99, if i % 2 == 0 { [:willow] } else { [:willow, :hazel] }))
   shared = Split(Bundles { willow: 999, hazel: 999, bamboo: 999 }, piles)
-  expect explain(shared).count(note => note.starts_with("You get 9 of your 99 bundles")) == 222
+  expect explain(shared, no_stock).count(note => note.starts_with("You get 9 of your 99 bundles"))
+    == 222
 }
 
 test "a large zoo is shared in good time, whichever plants run out and whoever can swap" {

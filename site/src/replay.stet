@@ -15,7 +15,7 @@ pub live is_open = @scene is not none
 pub live shown: Yard = @scene?.yard else morning.current.split.yard
 
 pub fn open() {
-  @scenes = story.scenes_of(morning.current.split)
+  @scenes = story.scenes_of(morning.current.split, morning.stock)
   @turn = 0
   @is_playing = true
 }

@@ -6,6 +6,7 @@ import ./fairness { is_obtainable }
 import ./group { Group }
 import ./pile { Pile }
 import ./plants { Bundles, Plant }
+import ./stock { Stock }
 
 // A way to get a bundle of `plant`. One group swaps it for `via`, which another swaps for `spare`,
 // which is left over. Where two of those are the same plant, that swap isn't needed. There are
@@ -36,6 +37,22 @@ pub fn best_for(group: Group, piles: [Pile], left: Bundles) -> Route? {
   all_routes
     .filter(route => group.eats(route.plant) and route.is_open(piles, left))
     .min_by(route => (route.swap_count(), -plenty(route.spare, piles, left)))
+}
+
+// Finds swaps that would feed a leftover in place of a bundle that can wait. It picks the most
+// pressing leftover, then the bundle that can wait longest, and then the fewest swaps.
+pub fn best_trade(piles: [Pile], left: Bundles, given: Bundles, held: Stock) -> Route? {
+  first_left = Plant.all.map(plant => held.rank(plant, given.count(plant)))
+  last_given = Plant.all.map(plant => held.rank(plant, given.count(plant) - 1))
+  all_routes
+    .filter(
+      route => route.plant != route.spare
+        and first_left[Int(route.spare)] < last_given[Int(route.plant)]
+        and route.is_open(piles, left)
+    )
+    .min_by(
+      route => (first_left[Int(route.spare)], -last_given[Int(route.plant)], route.swap_count())
+    )
 }
 
 const all_routes: List<Route> = Plant.all.flat_map(

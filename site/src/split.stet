@@ -1,10 +1,11 @@
-// A finished split of the morning's supply. The page keeps one of these, so no handler can break
+// A finished split of the morning's bundles. The page keeps one of these, so no handler can break
 // the rules that are claimed on it, on its Yard or on its Piles.
 import json { Json }
 import ./by_hand
 import ./fairness { keeps_groups, keeps_pins }
 import ./pile { Pile }
 import ./plants { Bundles, Plant }
+import ./stock { Stock }
 import ./yard { Place, Yard }
 
 pub type Split { pub readonly yard: Yard }
@@ -22,7 +23,8 @@ pub spec fn Split.is_evenhanded(self) -> Bool {
     and fairness.saves_scarce_plants(@yard.piles, @yard.left)
 }
 
-// Shares a supply out around the piles' pins. It fails if it's too small to cover them.
+// Shares a supply out around the piles' pins, as if all of it kept as long. It fails if it's too
+// small to cover them.
 pub fn Split.new(supply: Bundles, piles: [Pile]) -> Split {
   claim never panics
   claim succeeds == every plant: Plant {
@@ -40,8 +42,26 @@ pub fn Split.new(supply: Bundles, piles: [Pile]) -> Split {
   Split { yard: dealt }
 }
 
+// The piles are the same sizes as in that split, but are made of the bundles that spoil soonest.
+pub fn Split.soonest_first(supply: Bundles, piles: [Pile], held: Stock) -> Split {
+  claim never panics
+  claim succeeds == every plant: Plant {
+    piles.sum(pile => pile.pinned.count(plant)) <= supply.count(plant)
+  }
+
+  claim if succeeds {
+    result.yard.supply == supply and keeps_pins(piles, result.yard.piles)
+  }
+
+  claim if succeeds { result.is_evenhanded() }
+
+  var dealt = Split(supply, piles).yard
+  dealt.feed_soonest_first(held)
+  Split { yard: dealt }
+}
+
 // Takes back every bundle that isn't pinned, and deals again.
-pub fn Split.reshared(self) -> Split {
+pub fn Split.reshared(self, held: Stock) -> Split {
   claim never panics
 
   // Resharing never moves a pinned bundle.
@@ -49,7 +69,9 @@ pub fn Split.reshared(self) -> Split {
   claim result.yard.supply == @yard.supply
   claim result.is_evenhanded()
 
-  Split(@yard.supply, @yard.piles) catch _ { panic("the pins are part of the supply") }
+  Split.soonest_first(@yard.supply, @yard.piles, held) catch _ {
+    panic("the pins are part of the supply")
+  }
 }
 
 // Moves a bundle by hand to the pile at `to`, which may be the one that it's in, and pins it there.

@@ -1,6 +1,7 @@
-import ./fixtures { wanting }
+import ./fixtures { lot, no_stock, stocked, wanting }
 import ./group { Group }
-import ./model { Several, Sketch, fairest_totals }
+import ./keeping { Keeping }
+import ./model { Several, Shelves, Sketch, dated, fairest_totals, fed_dates, soonest_dates }
 
 fn totals(delivery: Bundles, piles: [Pile]) -> List<Int> { Split(delivery, piles).totals() }
 
@@ -49,14 +50,14 @@ test "a bundle that's moved by hand stays put, and a reshare evens out the rest"
   var shared = Split(Bundles { willow: 4 }, [wanting(4, [:willow]), wanting(4, [:willow])])
   shared.pin(:willow, :loose(0), 1)
   expect shared.totals() == [1, 3]
-  expect shared.reshared().totals() == [2, 2]
+  expect shared.reshared(no_stock).totals() == [2, 2]
 
   shared.pin_pile(1)
-  expect shared.pin_count() == 3 and shared.reshared().totals() == [1, 3]
+  expect shared.pin_count() == 3 and shared.reshared(no_stock).totals() == [1, 3]
 
   shared.unpin_all()
   expect shared.pin_count() == 0 and shared.totals() == [1, 3]
-  expect shared.reshared().totals() == [2, 2]
+  expect shared.reshared(no_stock).totals() == [2, 2]
 }
 
 test "a group that loses a bundle by hand is topped up from the leftovers" {
@@ -106,7 +107,7 @@ test "a pin that leaves nobody short moves no other bundle, even if a reshare wo
   var shared = awaiting_a_swap()
   shared.pin(:hazel, each(Place.loose(2), Place.leftovers), 2)
   expect shared.yard.piles[..2] == awaiting_a_swap().yard.piles[..2]
-  expect shared.reshared().totals()[1] == 2
+  expect shared.reshared(no_stock).totals()[1] == 2
 }
 
 // These are saved as a Split and its parts are, but have no rules, so they can hold any mistake.
@@ -166,5 +167,60 @@ test "the piles are as large as the model's" (
   }
 
   expect totals(delivery, piles) == fairest_totals(piles, unpinned)
-  expect Split(delivery, piles).reshared() == Split(delivery, piles)
+  expect Split(delivery, piles).reshared(no_stock) == Split(delivery, piles)
+}
+
+fn left_after(delivery: Bundles, piles: [Pile], held: Stock) -> Bundles {
+  Split.soonest_first(held.supply(delivery), piles, held).yard.left
+}
+
+test "the van's willow is fed before stored bamboo that keeps longer, but not before older bamboo" {
+  (day, willow, bamboo) = each((9, 0, 2), (8, 0, 2), (7, 2, 0), (5, 2, 0))  // The 7th is a tie.
+  held = stocked([lot(2, :bamboo, day)])
+  expect left_after(Bundles { willow: 2 }, [wanting(2, Plant.all)], held)
+    == Bundles { willow, bamboo }
+}
+
+test "two swaps feed a leftover that the holder of the freshest bundle can't eat" {
+  piles = [wanting(1, [:willow, :hazel]), wanting(1, [:hazel, :bamboo])]
+  delivery = Bundles { willow: 1, hazel: 1 }
+  held = stocked([lot(1, :bamboo, 5)], keeping: Keeping { willow: 9 })
+  expect Split(held.supply(delivery), piles).yard.left == Bundles { bamboo: 1 }
+  expect left_after(delivery, piles, held) == Bundles { willow: 1 }
+}
+
+test "a pinned bundle isn't traded for one that spoils sooner" {
+  piles = [wanting(2, Plant.all, pinned: Bundles { bamboo: 1 })]
+  expect left_after(Bundles { willow: 2, bamboo: 2 }, piles, stocked([]))
+    == Bundles { willow: 1, bamboo: 1 }
+}
+
+type Sketches = List<Sketch> where it.size <= 5
+
+data Trial {
+  sketches: Sketches,
+  shelves: Shelves,
+  willow: Several,
+  hazel: Several,
+  bamboo: Several,
+}
+
+test "the store changes no pile's size, and what's fed spoils as soon as in the model" (
+  trials: List<Trial>,
+) {
+  for trial in trials {
+    (piles, held) = (trial.sketches.map(sketch => sketch.pile()), trial.shelves.stock())
+    var delivery = Bundles { willow: trial.willow, hazel: trial.hazel, bamboo: trial.bamboo }
+    for plant in trial.sketches.filter_map(sketch => sketch.pin) { delivery.add(plant) }
+    var unpinned = Bundles {}
+    for plant in Plant.all {
+      unpinned.set(plant, dated(plant, delivery, held).size - piles.sum(pile => pile.count(plant)))
+    }
+
+    shared = Split.soonest_first(held.supply(delivery), piles, held)
+    expect shared.totals() == fairest_totals(piles, unpinned)
+    expect fed_dates(shared.yard.given(), delivery, held)
+      == soonest_dates(shared.totals(), piles, delivery, held)
+    expect shared.reshared(held) == shared
+  }
 }

@@ -52,6 +52,13 @@ pub fn Stock.age_of(self, plant: Plant, number: Int) -> Days {
   0
 }
 
+// Where that bundle stands among those of all the plants. The sooner its last day, the lower this
+// is, and on a tie the older bundle's is lower.
+pub fn Stock.rank(self, plant: Plant, number: Int) -> Int {
+  age = @age_of(plant, number)
+  15 * (@keeping.days(plant) - age) + (14 - age)
+}
+
 fn Stock.fate(self, position: Size, given: Bundles) -> Fate {
   lot = @store.lots[position]
   if not @is_good(lot) { return Fate { lot, spoiled: lot.count } }

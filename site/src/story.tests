@@ -1,4 +1,4 @@
-import ./fixtures { wanting }
+import ./fixtures { no_stock, stocked, wanting }
 import ./model { Several, Sketch }
 import ./plants { Bundles }
 
@@ -8,10 +8,27 @@ test "the story tells of each turn and swap, and ends at the split" {
     wanting(3, [:willow, :hazel], name: "Okapis"),
   ]
   shared = Split(Bundles { willow: 1, bamboo: 1 }, piles)
-  scenes = scenes_of(shared)
+  scenes = scenes_of(shared, no_stock)
   expect scenes[1..].map(scene => scene.caption) == [
     "One willow to Gorillas, who had 0 of 1 and went 2 short this week.",
     "One willow to Okapis, who had 0 of 3. Gorillas swap willow for bamboo to free it.",
+  ]
+  expect scenes.last()?.yard == shared.yard
+}
+
+test "the story ends with the trades that feed what spoils soonest" {
+  piles = [
+    wanting(1, [:willow, :hazel], name: "Okapis"),
+    wanting(1, [:hazel, :bamboo], name: "Gorillas"),
+  ]
+  held = stocked([])
+  shared = Split.soonest_first(Bundles { willow: 1, hazel: 2, bamboo: 3 }, piles, held)
+  scenes = scenes_of(shared, held)
+  expect scenes[3..].map(scene => (scene.caption, scene.served)) == [
+    (
+      "Okapis swap hazel for willow, and Gorillas swap bamboo for hazel, since the willow spoils sooner.",
+      0,
+    ),
   ]
   expect scenes.last()?.yard == shared.yard
 }
@@ -27,7 +44,7 @@ test "any story deals one bundle in each scene, as its caption says, and ends at
   for plant in sketches.filter_map(sketch => sketch.pin) { supply.add(plant) }
 
   shared = Split(supply, piles)
-  scenes = scenes_of(shared)
+  scenes = scenes_of(shared, no_stock)
   expect scenes.size == 1 + shared.totals().sum() - shared.pin_count()
   expect scenes.last()?.yard == shared.yard
   for i in 1..scenes.size {

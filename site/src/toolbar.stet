@@ -28,7 +28,7 @@ pub view Toolbar() {
 }
 
 // Whether a reshare would change the size of any pile, and not just its mix of plants.
-fn is_uneven(shared: Split) -> Bool { shared.reshared().totals() != shared.totals() }
+fn is_uneven(shared: Split) -> Bool { shared.reshared(morning.stock).totals() != shared.totals() }
 
 type Advice = no_groups | empty_van | uneven | other_mix | pinned_fairly | dealt
 
@@ -36,7 +36,7 @@ fn advice(shared: Split) -> Advice {
   if shared.yard.piles.is_empty() { return :no_groups }
   if shared.yard.supply.total() == 0 { return :empty_van }
   if is_uneven(shared) { return :uneven }
-  if shared.reshared() != shared { return :other_mix }
+  if shared.reshared(morning.stock) != shared { return :other_mix }
   if shared.pin_count() > 0 { :pinned_fairly } else { :dealt }
 }
 
@@ -53,7 +53,7 @@ fn Advice.words(self, pin_count: Int) -> Text {
 }
 
 view SplitControls(shared: Split) {
-  live can_reshare = shared.reshared() != shared
+  live can_reshare = shared.reshared(morning.stock) != shared
   live should_reshare = is_uneven(shared)
   live was_any_dealt = shared.yard.piles.any(pile => pile.loose.total() > 0)
 

@@ -4,6 +4,7 @@ import ./fairness { is_fair_so_far, is_in_line, keeps_pins, leaves_alone, overfe
 import ./pile { Pile }
 import ./plants { Bundles, Plant }
 import ./routes { Route }
+import ./stock { Stock }
 
 pub type Yard {
   pub readonly supply: Bundles,  // All that there is to share, wherever it comes from.
@@ -33,6 +34,9 @@ pub data Swap { position: Size, gave: Plant, took: Plant }
 // The pile at this position got one more bundle, after any swaps that were needed to free it.
 pub data Turn { position: Size, plant: Plant, swaps: List<Swap> }
 
+// Swaps that fed a leftover bundle of one plant, and left one of another over in its place.
+pub data Trade { fed: Plant, spared: Plant, swaps: List<Swap> }
+
 // A yard that's ready for a deal. The piles keep their pins, and all the rest is left over.
 pub fn Yard.new(supply: Bundles, piles: [Pile]) -> Yard {
   claim never panics
@@ -60,6 +64,14 @@ fn unpinned(plant: Plant, supply: Bundles, cleared: [Pile]) -> Size {
   pins = cleared.sum(pile => i128(pile.count(plant)))  // No list of piles can overflow this.
   if pins > supply.count(plant) { fail TooManyPins { plant, pins } }
   supply.count(plant) - Int(pins)
+}
+
+pub fn Yard.given(self) -> Bundles {
+  Bundles {
+    willow: @supply.willow - @left.willow,
+    hazel: @supply.hazel - @left.hazel,
+    bamboo: @supply.bamboo - @left.bamboo,
+  }
 }
 
 pub fn Yard.has_bundle(self, plant: Plant, place: Place) -> Bool {
@@ -183,6 +195,20 @@ spec fn Yard.leads(self, leader: Size?, count: Int) -> Bool {
       not (is_in_line(@piles[i], @piles, @left) and @piles[i].is_worse_served_than(@piles[at]))
     }
   }
+}
+
+// Trades until no leftover could be fed in place of a bundle that can wait.
+pub fn Yard.feed_soonest_first(edit self, held: Stock) {
+  loop {
+    if @trade(held) is none { return }
+  }
+}
+
+// Feeds one leftover in place of a bundle that can wait, which keeps each pile the same size.
+// Returns none if there's no such leftover.
+pub fn Yard.trade(edit self, held: Stock) -> Trade? {
+  route = try routes.best_trade(@piles, @left, @given(), held)
+  Trade { fed: route.spare, spared: route.plant, swaps: @free_up(route) }
 }
 
 // Makes the route's swaps, which leave a bundle of its plant over.

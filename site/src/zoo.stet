@@ -4,9 +4,12 @@ import time { Date }
 import ./by_hand
 import ./fairness { keeps_pins }
 import ./group { Group }
+import ./keeping { Keeping }
 import ./pile { Pile }
 import ./plants { Bundles, Plant }
 import ./split { Split }
+import ./stock { Stock }
+import ./store { Store }
 import ./week { Day, Serving }
 import ./yard { Place }
 
@@ -66,7 +69,7 @@ pub fn Zoo.invented(date: Date, groups: [Group], take log: List<Day>, delivery: 
   require week.is_in_order(log) and week.has_only_ids_below(groups.size, log)
   claim every plant: Plant { result.is_count_made_up(plant) }
 
-  shared = share(delivery, empty_piles(groups, log))
+  shared = share(delivery, empty_piles(groups, log), unstocked(date))
   Zoo { date, split: shared, log, next_group_id: groups.size, is_delivery_made_up: true }
 }
 
@@ -75,6 +78,10 @@ fn empty_piles(groups: [Group], log: [Day]) -> List<Pile> {
 }
 
 pub fn Zoo.groups(self) -> List<Group> { @split.yard.piles.map(pile => pile.group) }
+
+pub fn Zoo.stock(self) -> Stock { unstocked(@date) }
+
+fn unstocked(date: Date) -> Stock { Stock { date, store: Store(), keeping: Keeping {} } }
 
 // What came on the van.
 pub fn Zoo.delivery(self) -> Bundles { @split.yard.supply }
@@ -135,7 +142,7 @@ pub fn Zoo.reshare(edit self) {
   claim never panics
   claim keeps_pins(old @split.yard.piles, @split.yard.piles)
 
-  @split = @split.reshared()
+  @split = @split.reshared(@stock())
 }
 
 // Shares the new delivery afresh. It fails if that's too small to cover the pins.
@@ -161,7 +168,7 @@ pub fn Zoo.set_delivery(edit self, plant: Plant, count: Delivered) {
 
   var delivery = copy @split.yard.supply
   delivery.set(plant, count)
-  @split = Split(delivery, @split.yard.piles)
+  @split = Split.soonest_first(delivery, @split.yard.piles, @stock())
   if @is_count_made_up(plant) { @corrected.push(plant) }
 }
 
@@ -208,15 +215,16 @@ pub fn Zoo.save_group(edit self, saved: Group) {
     piles.push(Pile(saved, week.missed_by(saved.id, @log)))
   }
 
+  @split = share(@split.yard.supply, piles, @stock())
   @next_group_id = max(@next_group_id, saved.id + 1)
-  @split = share(@split.yard.supply, piles)
 }
 
 pub fn Zoo.remove_group(edit self, id: Int) {
   claim never panics
   claim keeps_pins((old @split.yard.piles).filter(pile => pile.group.id != id), @split.yard.piles)
 
-  @split = share(@split.yard.supply, @split.yard.piles.filter(pile => pile.group.id != id))
+  piles = @split.yard.piles.filter(pile => pile.group.id != id)
+  @split = share(@split.yard.supply, piles, @stock())
 }
 
 // Writes this morning into the log, as it was handed out, and begins the next.
@@ -269,7 +277,7 @@ fn Zoo.begin_after(edit self, take days: List<Day>, date: Date) {
 
   days.retain(day => day.is_in_week_before(date))
   proof week.has_seven_days_at_most(days, date)
-  @split = share(Bundles {}, empty_piles(@groups(), days))
+  @split = share(Bundles {}, empty_piles(@groups(), days), unstocked(date))
   @date = date
   @log = days
   @is_delivery_made_up = false
@@ -294,7 +302,7 @@ pub fn Zoo.redate(edit self, date: Date) {
     pile => Pile(pile.group, week.missed_by(pile.group.id, days), pile.pinned)
   )
 
-  @split = share(@split.yard.supply, piles)
+  @split = share(@split.yard.supply, piles, unstocked(date))
   @date = date
   @log = days
 }
@@ -313,14 +321,14 @@ pub fn Zoo.erase_log(edit self, today: Date) {
   claim has_same_pins(old @split.yard.piles, @split.yard.piles)
 
   piles = @split.yard.piles.map(pile => Pile(pile.group, pinned: pile.pinned))
-  @split = share(@split.yard.supply, piles)
+  @split = share(@split.yard.supply, piles, unstocked(today))
   @date = today
   @log.clear()
 }
 
-fn share(delivery: Bundles, piles: [Pile]) -> Split {
-  claim result.yard.supply == delivery and keeps_pins(piles, result.yard.piles)
+fn share(supply: Bundles, piles: [Pile], held: Stock) -> Split {
+  claim result.yard.supply == supply and keeps_pins(piles, result.yard.piles)
   claim result.is_evenhanded()
 
-  Split(delivery, piles) catch _ { panic("no pins were added") }
+  Split.soonest_first(supply, piles, held) catch _ { panic("no pins were added") }
 }
