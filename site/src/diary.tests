@@ -1,17 +1,20 @@
 // Takes a zoo through drawn runs of mornings, beside a diary that keeps even the old days. The
 // diary counts days from the start of the run, and uses none of the zoo's code for dates or sums.
+// It keeps each stored bundle by itself.
 import json
 import time { Date }
 import ./group { Group }
+import ./keeping { Days }
 import ./made_up
-import ./plants { Plant }
+import ./plants { Bundles, Plant }
+import ./store { Lot }
 import ./zoo { Zoo }
 
 // Most runs cross the new year.
 const first_day = Date { year: 2027, month: 12, day: 28 }
 
 type Pick = Int where 0 <= it <= 7
-type Count = Int where 0 <= it <= 20
+type Count = Int where 0 <= it <= 40
 type Wants = Int where 1 <= it <= 12
 type Gap = Int where -1 <= it <= 9  // A clock can be put back.
 
@@ -26,10 +29,16 @@ type Step =
   | change(Pick, Wants, Plant)
   | remove(Pick)
   | give(from: Pick, to: Pick)
+  | correct(Plant, Count, days_ago: Pick)
+  | keep(Plant, Days)
+  | pin_pile(Pick)
+  | pin_leftover(Plant, Pick)
   | unpin_all
   | reshare
 
 data Entry { day: Int, id: Int, short: Int }
+
+data Kept { plant: Plant, came: Int }
 
 data Diary {
   today: Int = 0,
@@ -37,6 +46,11 @@ data Diary {
   finished: List<Int>,
   entries: List<Entry>,
   groups: List<Group>,
+  van: Bundles = Bundles { willow: 17, hazel: 11, bamboo: 4 },
+  made_up: List<Plant> = [:willow, :hazel, :bamboo],
+  keeps: List<Int> = [2, 3, 5],
+  stored: List<Kept> = [],
+  stored_before: Map<Int, List<Kept>> = Map(),
 }
 
 fn date_of(day: Int) -> Date { first_day.plus_days(day) else panic("a run is short") }
@@ -61,6 +75,58 @@ fn Diary.missed(self, id: Int) -> Int {
   @entries.filter(entry => entry.id == id and @is_recent(entry.day)).sum(entry => entry.short)
 }
 
+fn Diary.last_day(self, bundle: Kept) -> Int { bundle.came + @keeps[Int(bundle.plant)] }
+
+// The good bundles of a plant, in the store and on the van, oldest first.
+fn Diary.good(self, plant: Plant) -> List<Kept> {
+  stored = @stored.filter(it => it.plant == plant and @last_day(it) >= @morning)
+  stored.sorted_by(it => it.came) + List.filled(@van.count(plant), Kept { plant, came: @morning })
+}
+
+fn given(plant: Plant, real: Zoo) -> Int { real.split.yard.piles.sum(pile => pile.count(plant)) }
+
+fn Diary.left(self, plant: Plant, real: Zoo) -> List<Kept> { @good(plant)[given(plant, real)..] }
+
+fn Diary.begin(edit self, morning: Int) {
+  @morning = morning
+  @van = Bundles {}
+  @made_up.clear()
+}
+
+// Dates the morning today, and takes back what the days that leave the log did to the store.
+fn Diary.move_to_today(edit self) {
+  today = @today
+  if @finished.first_where(day => day >= today and @is_recent(day)) is some(first) {
+    @stored = @stored_before.get(first) else []
+  }
+
+  @stored.retain(bundle => bundle.came < today)
+  @morning = today
+}
+
+// The zoo has to refuse a change just when the diary, so changed, couldn't cover the pins.
+fn Diary.attempt<E>(
+  edit self,
+  edit real: Zoo,
+  write: fn(edit Diary),
+  change: fn(edit Zoo) fails E,
+) {
+  var changed = copy self
+  write(edit changed)
+  is_covered = Plant.all.all(
+    plant => real.split.yard.piles.sum(pile => pile.pinned.count(plant)) <= changed.good(plant).size
+  )
+
+  before = copy real
+  change(edit real) catch _ {
+    expect not is_covered and real == before
+    return
+  }
+
+  expect is_covered
+  self = changed
+}
+
 fn Diary.finish(edit self, edit real: Zoo, gap: Int) {
   @today += gap
   for i, member in @groups {
@@ -69,7 +135,11 @@ fn Diary.finish(edit self, edit real: Zoo, gap: Int) {
   }
 
   @finished.push(@morning)
-  @morning = max(@today, @morning + 1)
+  @stored_before[@morning] = @stored
+  @stored = Plant.all
+    .flat_map(plant => @left(plant, real))
+    .filter(bundle => bundle.came < @morning or not @made_up.has(bundle.plant))
+  @begin(max(@today, @morning + 1))
   real.finish_morning(date_of(@today))
 }
 
@@ -80,7 +150,7 @@ fn Diary.follow(edit self, edit real: Zoo, step: Step) {
     :skip(gap) => {
       @today += gap
       if @today <= @morning { return }  // The page only offers to skip an overdue morning.
-      @morning = @today
+      @begin(copy @today)
       real.begin_morning(date_of(@today))
     }
     :redate(gap) => {
@@ -89,20 +159,59 @@ fn Diary.follow(edit self, edit real: Zoo, step: Step) {
 
       // Days that have dropped out of the week don't come back with an early morning.
       (first, today) = (@morning - 7, @today)
-      @finished.retain(day => first <= day < today)
-      @entries.retain(entry => first <= entry.day < today)
-      @morning = @today
-      real.redate(date_of(@today))
+      @attempt(
+        edit real,
+        it => {
+          it.move_to_today()
+          it.finished.retain(day => first <= day < today)
+          it.entries.retain(entry => first <= entry.day < today)
+        },
+        it => it.redate(date_of(today)),
+      )
     }
     :erase => {
-      @morning = @today
-      @finished.clear()
-      @entries.clear()
-      real.erase_log(date_of(@today))
+      today = date_of(@today)
+      @attempt(
+        edit real,
+        it => {
+          it.move_to_today()
+          it.finished.clear()
+          it.entries.clear()
+        },
+        it => it.erase_log(today),
+      )
     }
-    :deliver(plant, count) => {
-      pins = real.split.yard.piles.sum(pile => pile.pinned.count(plant))
-      real.set_delivery(plant, max(pins, count))
+    :deliver(plant, count) => @attempt(
+      edit real,
+      it => {
+        it.van.set(plant, count)
+        it.made_up.retain(other => other != plant)
+      },
+      it => it.set_delivery(plant, count),
+    )
+    :correct(plant, count, days_ago) => {
+      bundle = Kept { plant, came: @morning - 1 - days_ago }
+      @attempt(
+        edit real,
+        it => {
+          it.stored.retain(other => other != bundle)
+          it.stored.grow_by(count, bundle)
+        },
+        it => it.set_stored(Lot { plant, came: date_of(bundle.came), count }),
+      )
+    }
+    :keep(plant, days) => {
+      @attempt(edit real, it => it.keeps[Int(plant)] = days, it => it.set_keeping(plant, days))
+    }
+    :pin_pile(at) => if at < @groups.size { real.pin_pile(at) }
+    :pin_leftover(plant, to) => if to < @groups.size and @groups[to].eats(plant) {
+      is_left = not @left(plant, real).is_empty()
+      real.pin(plant, :leftovers, to) catch _ {
+        expect not is_left
+        return
+      }
+
+      expect is_left
     }
     :add(wants, plant) => {
       added = Group {
@@ -134,6 +243,32 @@ fn Diary.follow(edit self, edit real: Zoo, step: Step) {
   }
 }
 
+fn expect_same_store(diary: Diary, real: Zoo) {
+  expect real.delivery() == diary.van
+  expect real.store.lots.sum(lot => lot.count) == diary.stored.size
+  for fate in real.stock().fates(real.split.yard.given()) {
+    (plant, came) = (fate.lot.plant, Int(fate.lot.came.day_number()) - first_day.day_number())
+    bundle = Kept { plant, came }
+    count = diary.stored.count(it => it == bundle)
+    expect fate.lot.count == count
+    expect fate.fetched == diary.good(plant)[..given(plant, real)].count(it => it == bundle)
+    expect fate.staying == diary.left(plant, real).count(it => it == bundle)
+    expect fate.spoiled == if diary.last_day(bundle) < diary.morning { count } else { 0 }
+  }
+
+  // Whichever of a plant's bundles a group is handed, it doesn't outlast a leftover that it eats.
+  var reshared = copy real
+  reshared.reshare()
+  for plant in Plant.all {
+    expect real.split.yard.left.count(plant) == diary.left(plant, real).size
+    newest = diary.good(plant)[..given(plant, reshared)].last() else continue
+    for pile in reshared.split.yard.piles.filter(it => it.loose.count(plant) > 0) {
+      edible = pile.group.approved.flat_map(other => diary.left(other, reshared))
+      expect edible.all(bundle => diary.last_day(bundle) >= diary.last_day(newest))
+    }
+  }
+}
+
 fn expect_agreement(steps: [Step]) {
   var real = made_up.zoo_on(first_day), diary = opening_diary()
   for step in steps {
@@ -143,12 +278,15 @@ fn expect_agreement(steps: [Step]) {
       == diary.finished.filter(day => diary.is_recent(day)).map(date_of)
     expect real.split.yard.piles.map(pile => Int(pile.missed))
       == diary.groups.map(member => diary.missed(member.id))
+    expect_same_store(diary, real)
   }
 
   expect json.try_decode<Zoo>(json.encode(real)) == real
 }
 
-test "after each step, every group has missed what the diary says" (steps: List<Step>) {
+test "after each step, every group has missed what the diary says, and the store agrees with it" (
+  steps: List<Step>,
+) {
   expect_agreement(steps)
 }
 
@@ -159,4 +297,15 @@ test "the diary agrees over a year with no erasing, in which groups come and go"
   ]
 
   expect_agreement(List.filled(26, fortnight).flat_map(steps => steps))
+}
+
+test "the diary agrees over weeks of rich and lean days, with mornings finished early and brought back" {
+  week_of_trials: List<Step> = [
+    :deliver(:willow, 40), :deliver(:hazel, 30), :deliver(:bamboo, 20), :correct(:bamboo, 9, 3),
+    :finish(0), :deliver(:willow, 35), :pin_leftover(:hazel, 0), :finish(0), :correct(:hazel, 5, 2),
+    :pin_pile(2), :redate(0), :unpin_all, :keep(:willow, each(0, 1, 14)), :finish(1), :skip(3),
+    :deliver(:hazel, 40), :pin_pile(5), :redate(2), :finish(0), :finish(0), :erase, :finish(1),
+  ]
+
+  expect_agreement(List.filled(3, week_of_trials).flat_map(steps => steps))
 }

@@ -11,7 +11,7 @@ import ./made_up
 import ./notes
 import ./plants { Plant }
 import ./wording { and_list }
-import ./yard { Place }
+import ./yard { Place, TooManyPins }
 import ./zoo { Delivered, Zoo }
 
 pub var today = local_today()
@@ -178,7 +178,15 @@ pub fn skip_to_today() {
   change(it => it.begin_morning(@today))
 }
 
-pub fn redate_to_today() { change(it => it.redate(@today)) }
+pub fn redate_to_today() {
+  change(it => it.redate(@today)) catch refusal { refuse_for_pins(refusal) }
+}
+
+fn refuse_for_pins(refusal: TooManyPins) {
+  refuse(
+    "You have pinned {refusal.pins} {refusal.plant.name}, and that would leave too few good ones. Unpin some first."
+  )
+}
 
 // Makes an early morning today's, which takes today and any later days out of the log.
 pub action bring_back_to_today() {
@@ -223,7 +231,7 @@ pub action erase_log() {
     accept: "Erase",
     is_destructive: true,
   ) {
-    change(it => it.erase_log(@today))
+    change(it => it.erase_log(@today)) catch refusal { refuse_for_pins(refusal) }
   }
 }
 

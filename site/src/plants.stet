@@ -23,6 +23,22 @@ pub fn Bundles.count(self, plant: Plant) -> Size {
 
 pub fn Bundles.total(self) -> Int { @willow + @hazel + @bamboo }
 
+pub fn Bundles.plus(self, other: Bundles) -> Bundles {
+  Bundles {
+    willow: @willow + other.willow,
+    hazel: @hazel + other.hazel,
+    bamboo: @bamboo + other.bamboo,
+  }
+}
+
+pub fn Bundles.minus(self, other: Bundles) -> Bundles {
+  Bundles {
+    willow: @willow - other.willow,
+    hazel: @hazel - other.hazel,
+    bamboo: @bamboo - other.bamboo,
+  }
+}
+
 // The plant of each bundle in turn.
 pub fn Bundles.list(self) -> List<Plant> {
   Plant.all.flat_map(plant => List.filled(@count(plant), plant))

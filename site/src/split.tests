@@ -171,7 +171,7 @@ test "the piles are as large as the model's" (
 }
 
 fn left_after(delivery: Bundles, piles: [Pile], held: Stock) -> Bundles {
-  Split.soonest_first(held.supply(delivery), piles, held).yard.left
+  Split.soonest_first(delivery.plus(held.good()), piles, held).yard.left
 }
 
 test "the van's willow is fed before stored bamboo that keeps longer, but not before older bamboo" {
@@ -185,7 +185,7 @@ test "two swaps feed a leftover that the holder of the freshest bundle can't eat
   piles = [wanting(1, [:willow, :hazel]), wanting(1, [:hazel, :bamboo])]
   delivery = Bundles { willow: 1, hazel: 1 }
   held = stocked([lot(1, :bamboo, 5)], keeping: Keeping { willow: 9 })
-  expect Split(held.supply(delivery), piles).yard.left == Bundles { bamboo: 1 }
+  expect Split(delivery.plus(held.good()), piles).yard.left == Bundles { bamboo: 1 }
   expect left_after(delivery, piles, held) == Bundles { willow: 1 }
 }
 
@@ -217,7 +217,7 @@ test "the store changes no pile's size, and what's fed spoils as soon as in the 
       unpinned.set(plant, dated(plant, delivery, held).size - piles.sum(pile => pile.count(plant)))
     }
 
-    shared = Split.soonest_first(held.supply(delivery), piles, held)
+    shared = Split.soonest_first(delivery.plus(held.good()), piles, held)
     expect shared.totals() == fairest_totals(piles, unpinned)
     expect fed_dates(shared.yard.given(), delivery, held)
       == soonest_dates(shared.totals(), piles, delivery, held)

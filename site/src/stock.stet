@@ -28,16 +28,13 @@ fn Stock.ahead_of(self, position: Size, plant: Plant) -> Int {
   @store.lots[..position].sum(lot => @good_in(lot, plant))
 }
 
-pub fn Stock.good(self, plant: Plant) -> Int { @ahead_of(@store.lots.size, plant) }
-
-pub fn Stock.good_total(self) -> Int { @good(:willow) + @good(:hazel) + @good(:bamboo) }
-
-// All that there is to share, with this delivery.
-pub fn Stock.supply(self, delivery: Bundles) -> Bundles {
+// The bundles that can be shared.
+pub fn Stock.good(self) -> Bundles {
+  end = @store.lots.size
   Bundles {
-    willow: delivery.willow + @good(:willow),
-    hazel: delivery.hazel + @good(:hazel),
-    bamboo: delivery.bamboo + @good(:bamboo),
+    willow: @ahead_of(end, :willow),
+    hazel: @ahead_of(end, :hazel),
+    bamboo: @ahead_of(end, :bamboo),
   }
 }
 

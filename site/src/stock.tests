@@ -4,9 +4,9 @@ import ./fixtures { lot, march, stocked }
 test "Monday's willow is good through Wednesday, until it's set to keep longer" {
   (day, good) = each((2, 4), (3, 4), (4, 0), (4000, 0))
   var held = Stock { ..stocked([lot(4, :willow, 1)]), date: march(day) }
-  expect held.supply(Bundles { willow: 1, hazel: 2 }) == Bundles { willow: 1 + good, hazel: 2 }
+  expect held.good() == Bundles { willow: good }
   held.keeping.set(:willow, 3)
-  expect held.good(:willow) == if day <= 4 { 4 } else { 0 }
+  expect held.good().willow == if day <= 4 { 4 } else { 0 }
 }
 
 test "the oldest good bundles are fetched first, and spoiled ones never are" {

@@ -1,11 +1,18 @@
 // The log of earlier mornings, which says who went short.
 import json { Json }
 import time { Date }
+import ./store { Store }
 
 pub data Serving { group_id: Int, wanted: u16, got: u16 }
 pub Serving is Json
 
-pub data Day { date: Date, servings: List<Serving>, is_made_up: Bool = false }
+pub data Day {
+  date: Date,
+  servings: List<Serving>,
+  is_made_up: Bool = false,
+  store_before: Store = Store(),  // The cold store, just before this day was finished.
+}
+
 pub Day is Json
 
 // Extra bundles on one day don't make up for going short on another.

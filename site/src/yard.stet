@@ -66,13 +66,7 @@ fn unpinned(plant: Plant, supply: Bundles, cleared: [Pile]) -> Size {
   supply.count(plant) - Int(pins)
 }
 
-pub fn Yard.given(self) -> Bundles {
-  Bundles {
-    willow: @supply.willow - @left.willow,
-    hazel: @supply.hazel - @left.hazel,
-    bamboo: @supply.bamboo - @left.bamboo,
-  }
-}
+pub fn Yard.given(self) -> Bundles { @supply.minus(@left) }
 
 pub fn Yard.has_bundle(self, plant: Plant, place: Place) -> Bool {
   match place {

@@ -1,29 +1,39 @@
-// All that the page saves: the morning that's being shared, and the week before it.
+// All that the page saves: the morning that's being shared, the cold store and the week before.
 import json { Json }
 import time { Date }
 import ./by_hand
 import ./fairness { keeps_pins }
 import ./group { Group }
-import ./keeping { Keeping }
+import ./keeping { Days, Keeping }
 import ./pile { Pile }
 import ./plants { Bundles, Plant }
 import ./split { Split }
 import ./stock { Stock }
-import ./store { Store }
+import ./store { Lot, Store }
 import ./week { Day, Serving }
 import ./yard { Place }
 
 pub type Delivered = Int where 0 <= it <= 999, "Enter a whole number from 0 to 999."
+
+// The store only has bundles from before the morning's date. That day's are on the van.
+pub data TooRecent {}
 
 pub type Zoo {
   pub readonly date: Date,
   pub readonly split: Split,
   pub readonly log: List<Day>,
   pub readonly next_group_id: Int,
+  pub readonly store: Store = Store(),
+  pub readonly keeping: Keeping = Keeping {},
+  pub readonly from_store: Bundles = Bundles {},  // The part of the supply that didn't come by van.
   is_delivery_made_up: Bool = false,  // Whether this morning began with made-up counts.
-  corrected: List<Plant> = [],        // The made-up counts that she has replaced with her own.
+  corrected: List<Plant> = [],  // The made-up counts that she has replaced with her own.
 }
-  claim fits_the_van(@split.yard.supply)
+  // What's shared is the store's good bundles and a delivery, so never a bundle past its last day.
+  claim @from_store == Stock { date: @date, store: @store, keeping: @keeping }.good()
+  claim fits_the_van(@split.yard.supply, @from_store)
+  // allow(slow-guard): a store has a few dozen lots, and only its own keeper saves it.
+  claim every lot in @store.lots { lot.is_before(@date) }
   // The log only has mornings from the past seven days, and none of them twice.
   claim every day in @log { day.is_in_week_before(@date) }
   claim week.is_in_order(@log)
@@ -40,20 +50,25 @@ pub type Zoo {
   claim every pub method except [pin, pin_pile, unpin, unpin_all] {
     if succeeds { @split.is_evenhanded() }
   }
-  // The delivery, the groups and the log each stay as they are, unless a change is about them.
+  // The delivery, the groups, the log and the store each stay as they are, unless a change is about
+  // them.
   claim every pub method except [set_delivery, finish_morning, begin_morning] {
-    @split.yard.supply == old @split.yard.supply
+    @delivery() == old @delivery()
       and every plant: Plant { @is_count_made_up(plant) == old @is_count_made_up(plant) }
   }
   claim every pub method except [save_group, remove_group] { @groups() == old @groups() }
   claim every pub method except [finish_morning, begin_morning, redate, erase_log] {
     @date == old @date and @log == old @log
   }
+  claim every pub method except [set_stored, finish_morning, begin_morning, redate, erase_log] {
+    @store == old @store
+  }
+  claim every pub method except [set_keeping] { @keeping == old @keeping }
 
 pub Zoo is Json
 
-fn fits_the_van(delivery: Bundles) -> Bool {
-  Plant.all.all(plant => Delivered.of(delivery.count(plant)) is not none)
+fn fits_the_van(supply: Bundles, from_store: Bundles) -> Bool {
+  Plant.all.all(plant => Delivered.of(supply.count(plant) - from_store.count(plant)) is not none)
 }
 
 spec fn has_distinct_ids(piles: [Pile]) -> Bool {
@@ -64,12 +79,14 @@ spec fn has_distinct_ids(piles: [Pile]) -> Bool {
 
 // A zoo with a made-up delivery. Its groups are numbered from 0.
 pub fn Zoo.invented(date: Date, groups: [Group], take log: List<Day>, delivery: Bundles) -> Zoo {
-  require fits_the_van(delivery) and every i in 0..groups.size { groups[i].id == i }
+  require every plant in Plant.all { delivery.count(plant) <= 999 }
+  require every i in 0..groups.size { groups[i].id == i }
   require every day in log { day.is_in_week_before(date) }
   require week.is_in_order(log) and week.has_only_ids_below(groups.size, log)
   claim every plant: Plant { result.is_count_made_up(plant) }
 
-  shared = share(delivery, empty_piles(groups, log), unstocked(date))
+  held = Stock { date, store: Store(), keeping: Keeping {} }
+  shared = share(delivery, empty_piles(groups, log), held)
   Zoo { date, split: shared, log, next_group_id: groups.size, is_delivery_made_up: true }
 }
 
@@ -79,12 +96,15 @@ fn empty_piles(groups: [Group], log: [Day]) -> List<Pile> {
 
 pub fn Zoo.groups(self) -> List<Group> { @split.yard.piles.map(pile => pile.group) }
 
-pub fn Zoo.stock(self) -> Stock { unstocked(@date) }
-
-fn unstocked(date: Date) -> Stock { Stock { date, store: Store(), keeping: Keeping {} } }
+pub fn Zoo.stock(self) -> Stock { Stock { date: @date, store: @store, keeping: @keeping } }
 
 // What came on the van.
-pub fn Zoo.delivery(self) -> Bundles { @split.yard.supply }
+pub fn Zoo.delivery(self) -> Bundles { @split.yard.supply.minus(@from_store) }
+
+// The van's bundles are the newest, so they're the first to be left over.
+pub fn Zoo.left_on_the_van(self, plant: Plant) -> Delivered {
+  min(@split.yard.left.count(plant), @delivery().count(plant))
+}
 
 pub fn Zoo.is_count_made_up(self, plant: Plant) -> Bool {
   @is_delivery_made_up and not @corrected.has(plant)
@@ -94,6 +114,7 @@ fn Zoo.has_made_up_count(self) -> Bool { Plant.all.any(plant => @is_count_made_u
 
 pub fn Zoo.has_made_up_parts(self) -> Bool {
   @has_made_up_count()
+    or Plant.all.any(plant => @keeping.is_made_up(plant))
     or @log.any(day => day.is_made_up)
     or @groups().any(member => member.is_made_up)
 }
@@ -145,15 +166,16 @@ pub fn Zoo.reshare(edit self) {
   @split = @split.reshared(@stock())
 }
 
-// Shares the new delivery afresh. It fails if that's too small to cover the pins.
+// Shares the new delivery afresh. It fails if that and the store are too few to cover the pins.
 pub fn Zoo.set_delivery(edit self, plant: Plant, count: Delivered) {
   claim never panics
   claim keeps_pins(old @split.yard.piles, @split.yard.piles)
-  claim succeeds == ((old @split.yard.piles).sum(pile => pile.pinned.count(plant)) <= count)
+  claim succeeds
+    == ((old @split.yard.piles).sum(pile => pile.pinned.count(plant))
+      <= count + old @from_store.count(plant))
   claim if succeeds {
     every kind: Plant {
-      @split.yard.supply.count(kind)
-        == if kind == plant { count } else { old @split.yard.supply.count(kind) }
+      @delivery().count(kind) == if kind == plant { count } else { old @delivery().count(kind) }
     }
   } else {
     identical(self, old self)
@@ -166,10 +188,41 @@ pub fn Zoo.set_delivery(edit self, plant: Plant, count: Delivered) {
     }
   }
 
-  var delivery = copy @split.yard.supply
+  var delivery = @delivery()
   delivery.set(plant, count)
-  @split = Split.soonest_first(delivery, @split.yard.piles, @stock())
+  @split = Split.soonest_first(delivery.plus(@from_store), @split.yard.piles, @stock())
   if @is_count_made_up(plant) { @corrected.push(plant) }
+}
+
+// Makes this the store's count for its plant and day, and reshares.
+pub fn Zoo.set_stored(edit self, lot: Lot) {
+  if not lot.is_before(@date) { fail TooRecent {} }
+  var held = @stock()
+  held.store.set(lot)
+  @restock(held, @log)
+}
+
+// Sets how long a plant keeps, even if it's in the store already, and reshares.
+pub fn Zoo.set_keeping(edit self, plant: Plant, days: Days) {
+  var held = @stock()
+  held.keeping.set(plant, days)
+  @restock(held, @log)
+}
+
+// Shares the same delivery afresh, with another store, date or past week. It fails if that would
+// leave a plant fewer good bundles than pins.
+fn Zoo.restock(edit self, take held: Stock, take days: List<Day>) {
+  proof week.has_seven_days_at_most(days, held.date)
+  piles = @split.yard.piles.map(
+    pile => Pile(pile.group, week.missed_by(pile.group.id, days), pile.pinned)
+  )
+
+  @split = Split.soonest_first(@delivery().plus(held.good()), piles, held)
+  @from_store = held.good()
+  @date = held.date
+  @store = held.store
+  @keeping = held.keeping
+  @log = days
 }
 
 // Replaces the group that has this one's id, or else adds it, and reshares. Its pins stay, except
@@ -227,14 +280,26 @@ pub fn Zoo.remove_group(edit self, id: Int) {
   @split = share(@split.yard.supply, piles, @stock())
 }
 
-// Writes this morning into the log, as it was handed out, and begins the next.
+// Writes this morning into the log, as it was handed out, stores its leftovers and begins the next.
 pub fn Zoo.finish_morning(edit self, today: Date) {
   claim never panics except [week.days_after]  // The calendar ends in the year 9999.
   claim @is_waiting_for_the_van()
   claim Int(@date.day_number()) == max(Int(today.day_number()), Int(old @date.day_number()) + 1)
   claim @log == (old @log + [old @as_logged()]).filter(day => day.is_in_week_before(@date))
 
-  @begin_after(@log + [@as_logged()], if today > @date { today } else { week.days_after(@date, 1) })
+  next = if today > @date { today } else { week.days_after(@date, 1) }
+  @begin_after(@log + [@as_logged()], @leftovers(), next)
+}
+
+// What stays in the store, and what's left of each real count on the van.
+fn Zoo.leftovers(self) -> Store {
+  var kept = @stock().staying(@split.yard.given())
+  for plant in Plant.all {
+    if @is_count_made_up(plant) { continue }
+    kept.set(Lot { plant, came: @date, count: @left_on_the_van(plant) })
+  }
+
+  kept
 }
 
 fn Zoo.as_logged(self) -> Day {
@@ -252,59 +317,69 @@ fn Zoo.as_logged(self) -> Day {
     got: u16(pile.total()),
   })
 
-  Day { date: @date, servings, is_made_up: @has_made_up_count() }
+  Day { date: @date, servings, is_made_up: @has_made_up_count(), store_before: @store }
 }
 
-// A morning begins with an empty van and no pins, and forgets what's more than a week old.
+// A morning begins with an empty van and no pins, and forgets what's more than a week old. The
+// one that it replaces stores and uses nothing.
 pub fn Zoo.begin_morning(edit self, date: Date) {
   claim never panics
   claim @date == date and @is_waiting_for_the_van()
   claim @log == (old @log).filter(day => day.is_in_week_before(date))
 
-  @begin_after(@log, date)
+  @begin_after(@log, @store.before(date), date)
 }
 
 spec fn Zoo.is_waiting_for_the_van(self) -> Bool {
-  @split.yard.supply.total() == 0
+  @delivery().total() == 0
     and not @has_made_up_count()
-    and every pile in @split.yard.piles { pile.total() == 0 }
+    and every pile in @split.yard.piles { pile.pinned.total() == 0 }
 }
 
-fn Zoo.begin_after(edit self, take days: List<Day>, date: Date) {
+fn Zoo.begin_after(edit self, take days: List<Day>, take kept: Store, date: Date) {
   proved require week.is_in_order(days) and week.has_only_ids_below(@next_group_id, days)
   claim @date == date and @log == (old days).filter(day => day.is_in_week_before(date))
   claim @is_waiting_for_the_van()
 
   days.retain(day => day.is_in_week_before(date))
   proof week.has_seven_days_at_most(days, date)
-  @split = share(Bundles {}, empty_piles(@groups(), days), unstocked(date))
+  held = Stock { date, store: kept, keeping: @keeping }
+  @split = share(held.good(), empty_piles(@groups(), days), held)
+  @from_store = held.good()
   @date = date
+  @store = held.store
   @log = days
   @is_delivery_made_up = false
   @corrected.clear()
 }
 
 // Moves this morning to another date, and reshares it by the week before that. The delivery and
-// the pins stay.
+// the pins stay, so it fails if the store wouldn't then cover those.
 pub fn Zoo.redate(edit self, date: Date) {
   claim never panics
-  claim @date == date and @log == (old @log).filter(day => day.is_in_week_before(date))
+  claim if succeeds {
+    @date == date and @log == (old @log).filter(day => day.is_in_week_before(date))
+  }
+
   claim has_same_pins(old @split.yard.piles, @split.yard.piles)
 
   // Bringing a morning back loses no day from before its new date, and keeps no other.
-  claim if date.day_number() <= old @date.day_number() {
+  claim if succeeds and date.day_number() <= old @date.day_number() {
     every day in old @log { @log.has(day) == (day.date.day_number() < date.day_number()) }
   }
 
-  days = @log.filter(day => day.is_in_week_before(date))
-  proof week.has_seven_days_at_most(days, date)
-  piles = @split.yard.piles.map(
-    pile => Pile(pile.group, week.missed_by(pile.group.id, days), pile.pinned)
-  )
+  @restock(@stock_on(date), @log.filter(day => day.is_in_week_before(date)))
+}
 
-  @split = share(@split.yard.supply, piles, unstocked(date))
-  @date = date
-  @log = days
+// The store that this morning would have on another date. An earlier one takes back what the logged
+// days from then on did to it.
+fn Zoo.stock_on(self, date: Date) -> Stock {
+  restored = match @log.first_where(day => day.date.day_number() >= date.day_number()) {
+    some(first_removed) => first_removed.store_before.before(date)
+    none => @store.before(date)
+  }
+
+  Stock { date, store: restored, keeping: @keeping }
 }
 
 // The same groups have the same pins, though their past weeks may differ.
@@ -314,16 +389,13 @@ spec fn has_same_pins(before: [Pile], after: [Pile]) -> Bool {
   }
 }
 
-// Forgets the past week, and makes this morning today's. The delivery and the pins stay.
+// Forgets the past week, and makes this morning today's, as `redate` does.
 pub fn Zoo.erase_log(edit self, today: Date) {
   claim never panics
-  claim @date == today and @log.is_empty()
+  claim if succeeds { @date == today and @log.is_empty() }
   claim has_same_pins(old @split.yard.piles, @split.yard.piles)
 
-  piles = @split.yard.piles.map(pile => Pile(pile.group, pinned: pile.pinned))
-  @split = share(@split.yard.supply, piles, unstocked(today))
-  @date = today
-  @log.clear()
+  @restock(@stock_on(today), [])
 }
 
 fn share(supply: Bundles, piles: [Pile], held: Stock) -> Split {

@@ -1,3 +1,4 @@
+import ./fixtures { lot, march }
 import ./made_up
 import ./yard { TooManyPins }
 
@@ -105,4 +106,56 @@ test "an edited group keeps its past week, and a new one doesn't inherit another
   invented.remove_group(6)
   invented.save_group(Group { ..okapis, id: invented.next_group_id })
   expect invented.missed()[6] == 0
+}
+
+// Monday's delivery leaves 8 hazel and 7 bamboo, and is finished.
+fn tuesday() -> Zoo {
+  var real = made_up.zoo_on(march(1))
+  for (plant, count) in [(Plant.willow, 30), (Plant.hazel, 14), (Plant.bamboo, 12)] {
+    real.set_delivery(plant, count)
+  }
+
+  real.finish_morning(march(1))
+  real
+}
+
+test "a made-up count's leftovers aren't stored, but that plant's stored bundles stay" {
+  var invented = made_up.zoo_on(march(1))
+  invented.set_delivery(:willow, 999)
+  invented.set_keeping(:hazel, 4)  // Now all the hazel can wait for the willow.
+  invented.set_stored(lot(4, :hazel, 0))
+  invented.finish_morning(march(1))
+  expect invented.store.lots == [lot(4, :hazel, 0), lot(963, :willow, 1)]
+}
+
+test "a delivery can be lowered as far as the store covers its pins" {
+  var real = tuesday()
+  real.set_delivery(:bamboo, 2)
+  for position in [2, 3] { real.pin_pile(position) }
+  pins = real.split.yard.piles.sum(pile => pile.pinned.bamboo)
+  expect pins == 9
+  expect real.set_delivery(:bamboo, 1) fails TooManyPins { plant: :bamboo, pins: 9 }
+  real.unpin(:bamboo, 2)
+  expect real.set_delivery(:bamboo, 1) succeeds
+}
+
+test "a morning isn't brought back, or its log erased, if its pins are on what that takes away" {
+  var real = tuesday()
+  real.pin(:bamboo, :loose(2), 2)
+  before = copy real
+  expect real.redate(march(1)) fails TooManyPins { plant: :bamboo, pins: 1 }
+  expect real.erase_log(each(march(1), march(7))) fails TooManyPins { plant: :bamboo, pins: 1 }
+  expect real == before
+}
+
+test "a saved zoo isn't read if it gives out a spoiled bundle, or stores one that hasn't come" {
+  saved = json.encode(tuesday())
+  expect json.try_decode<Zoo>(saved) == tuesday()
+  hazel = `"plant":"hazel","came":"2027-03-01","count":8`
+  (right, wrong) = each(
+    (hazel, `"plant":"hazel","came":"2027-02-26","count":8`),
+    (hazel, `"plant":"hazel","came":"2027-03-01","count":9`),
+    (`"count":7}`, `"count":7},{"plant":"willow","came":"2027-03-02","count":1}`),
+  )
+  expect json.try_decode<Zoo>(saved.replace(right, wrong)) is none
 }
