@@ -1,7 +1,7 @@
 // Explains each pile to its keeper. A note only blames the pins or the past week for what they
 // really changed, which is found by sharing the morning again without them.
 import ./pile { Pile }
-import ./plants { Plant }
+import ./plants { Bundles, Plant }
 import ./split { Split }
 import ./stock { Stock }
 import ./wording { and_list, bundles, contents, plant_list }
@@ -13,6 +13,7 @@ pub fn explain(shared: Split, held: Stock) -> List<Text> {
     return List.filled(shared.yard.piles.size, "No delivery is entered yet.")
   }
 
+  stored = held.good()
   reshared = shared.reshared(held)
   without_pins = totals_if(shared, pile => Pile(pile.group, pile.missed))
   without_past = totals_if(shared, pile => Pile(pile.group, pinned: pile.pinned))
@@ -37,7 +38,8 @@ pub fn explain(shared: Split, held: Stock) -> List<Text> {
       sentences.push(loss)
     }
 
-    sentences.insert(0, amount(pile, shared.yard))
+    sentences.insert(0, amount(pile, shared.yard, stored))
+    sentences.append(sources(pile, shared.yard.given(), stored))
     notes.push(sentences.join(" "))
   }
 
@@ -52,25 +54,46 @@ fn totals_if(shared: Split, alter: fn(Pile) -> Pile) -> List<Int> {
   other.totals()
 }
 
-fn amount(pile: Pile, dealt: Yard) -> Text {
+fn amount(pile: Pile, dealt: Yard, stored: Bundles) -> Text {
   (got, wants, parts) = (pile.total(), pile.group.wants, contents(pile.bundles()))
   if got > wants {
     return "You get {bundles(got)} ({parts}), {got - wants} more than you want."
   }
 
   if got == wants { return "You get the {bundles(got)} you want ({parts})." }
-  if got == 0 { return "You get nothing, because {shortage(pile, dealt)}." }
-  "You get {got} of your {wants} bundles ({parts}), because {shortage(pile, dealt)}."
+  if got == 0 {
+    return "You get nothing, because {shortage(pile, dealt, stored)}."
+  }
+
+  "You get {got} of your {wants} bundles ({parts}), because {shortage(pile, dealt, stored)}."
 }
 
 // A split wastes nothing, so each plant on a short group's list either ran out or never came.
-fn shortage(pile: Pile, dealt: Yard) -> Text {
+fn shortage(pile: Pile, dealt: Yard, stored: Bundles) -> Text {
   came = pile.group.approved.filter(plant => dealt.supply.count(plant) > 0)
-  if came.is_empty() {
-    "the van has nothing on your list"
-  } else {
-    "the {plant_list(came)} ran out"
+  if not came.is_empty() { return "the {plant_list(came)} ran out" }
+  if stored.total() == 0 { return "the van has nothing on your list" }
+  "neither the van nor the store has anything on your list"
+}
+
+// Stored bundles go out before the van's, but nothing says which pile gets which.
+fn sources(pile: Pile, given: Bundles, stored: Bundles) -> List<Text> {
+  fetched = Plant.all.filter(plant => pile.count(plant) > 0 and stored.count(plant) > 0)
+  whole = fetched.filter(plant => given.count(plant) <= stored.count(plant))
+  mixed = fetched.filter(plant => not whole.has(plant))
+
+  var sentences = List<Text>()
+  if not whole.is_empty() {
+    sentences.push(
+      "Your {plant_list(whole)} {if whole.size == 1 { "is" } else { "are" }} from the store."
+    )
   }
+
+  if not mixed.is_empty() {
+    sentences.push("Your {plant_list(mixed)} may be from the store or the van.")
+  }
+
+  sentences
 }
 
 fn shares_a_shortage(pile: Pile, dealt: Yard) -> Bool {

@@ -1,6 +1,6 @@
-import ./fixtures { no_stock, wanting }
+import ./fixtures { lot, no_stock, stocked, wanting }
 import ./group { Group }
-import ./model { Few, Several, Sketch, fairest_totals }
+import ./model { Few, Several, Shelves, Sketch, dated, fairest_totals }
 import ./plants { Bundles }
 import ./yard { Place }
 
@@ -77,10 +77,31 @@ test "a pinned bundle isn't said to have gone to the worst-served" {
       + "What wasn’t pinned went to the worst-served groups first."
 }
 
+test "a note says which plants are from the store, and a spoiled bundle is nothing to share" {
+  piles = [wanting(5, Plant.all), wanting(1, [])]
+  held = stocked([lot(1, :willow, 9), lot(2, :hazel, 9)])
+  expect explain(Split(Bundles { willow: 2, hazel: 2, bamboo: 1 }, piles), held) == [
+    "You get the 5 bundles you want (2 willow, 2 hazel and 1 bamboo). "
+      + "Your hazel is from the store. Your willow may be from the store or the van.",
+    "You get nothing, because neither the van nor the store has anything on your list.",
+  ]
+
+  spoiled = stocked([lot(9, :willow, 7)])
+  expect explain(Split(spoiled.good(), piles), spoiled)[0] == "No delivery is entered yet."
+}
+
 type Move = give(Plant, from: Few?, to: Few) | pin_pile(Few) | unpin(Plant, Few)
 type Sketches = List<Sketch> where it.size <= 5
 type Moves = List<Move> where it.size <= 4
-data Morning { sketches: Sketches, willow: Several, hazel: Several, bamboo: Several, moves: Moves }
+
+data Morning {
+  sketches: Sketches,
+  willow: Several,
+  hazel: Several,
+  bamboo: Several,
+  moves: Moves,
+  shelves: Shelves,
+}
 
 // Gives each group its position as its id, and a name of its own.
 fn numbered(piles: [Pile]) -> List<Pile> {
@@ -90,12 +111,12 @@ fn numbered(piles: [Pile]) -> List<Pile> {
   })
 }
 
-fn Morning.split(self) -> Split {
+fn Morning.split(self, held: Stock) -> Split {
   var delivery = Bundles { willow: @willow, hazel: @hazel, bamboo: @bamboo }
   for plant in @sketches.filter_map(sketch => sketch.pin) { delivery.add(plant) }
 
   piles = numbered(@sketches.map(sketch => sketch.pile()))
-  var shared = Split(delivery, piles)
+  var shared = Split.soonest_first(delivery.plus(held.good()), piles, held)
   for move in @moves {
     match move {
       :give(plant, from, to) => {
@@ -146,7 +167,7 @@ fn counted(count_of: fn(Plant) -> Int) -> Text {
   listed(Plant.all.filter(it => count_of(it) > 0).map(it => "{count_of(it)} {it.name}"))
 }
 
-fn expected_opening(pile: Pile, dealt: Yard) -> Text {
+fn expected_opening(pile: Pile, dealt: Yard, held: Stock) -> Text {
   (got, wants) = (Plant.all.sum(plant => pile.count(plant)), pile.group.wants)
   parts = counted(plant => pile.count(plant))
   if got > wants {
@@ -160,7 +181,14 @@ fn expected_opening(pile: Pile, dealt: Yard) -> Text {
   expect pile.group.approved.all(plant => dealt.left.count(plant) == 0)
   gone = pile.group.approved.filter(plant => dealt.piles.any(other => other.count(plant) > 0))
   names = listed(gone.map(plant => "{plant.name}"))
-  reason = if gone.is_empty() { "the van has nothing on your list" } else { "the {names} ran out" }
+  reason = if not gone.is_empty() {
+    "the {names} ran out"
+  } else if Plant.all.all(plant => dated(plant, Bundles {}, held).is_empty()) {
+    "the van has nothing on your list"
+  } else {
+    "neither the van nor the store has anything on your list"
+  }
+
   if got == 0 { return "You get nothing, because {reason}." }
   "You get {got} of your {wants} bundles ({parts}), because {reason}."
 }
@@ -200,11 +228,29 @@ fn expected_loss(pile: Pile, dealt: Yard) -> Text? {
     + "list{if names.size > 1 { "s" } else { "" }} was left."
 }
 
-fn expect_true_notes(shared: Split) {
+fn expected_sources(pile: Pile, dealt: Yard, held: Stock) -> List<Text> {
+  var whole = List<Text>(), mixed = List<Text>()
+  for plant in Plant.all.filter(it => pile.count(it) > 0) {
+    fed = dated(plant, dealt.supply, held)[..dealt.piles.sum(other => other.count(plant))]
+    stored = fed.count(((_, came)) => came < held.date.day_number())
+    if stored == fed.size { whole.push(plant.name) } else if stored > 0 { mixed.push(plant.name) }
+  }
+
+  var due = List<Text>()
+  if whole.size == 1 { due.push("Your {whole[0]} is from the store.") }
+  if whole.size > 1 { due.push("Your {listed(whole)} are from the store.") }
+  if mixed.size > 0 {
+    due.push("Your {listed(mixed)} may be from the store or the van.")
+  }
+
+  due
+}
+
+fn expect_true_notes(shared: Split, held: Stock = no_stock) {
   dealt = shared.yard
   (fresh, pinless) = (modeled(dealt), modeled(dealt, has_pins: false))
   forgetful = modeled(dealt, has_past: false)
-  written = explain(shared, no_stock)
+  written = explain(shared, held)
   expect written.size == dealt.piles.size
   if dealt.supply == Bundles {} {
     expect written.all(note => note == "No delivery is entered yet.")
@@ -213,7 +259,7 @@ fn expect_true_notes(shared: Split) {
 
   for i, pile in dealt.piles {
     got = pile.total()
-    var due: List<Text> = [expected_opening(pile, dealt)]
+    var due: List<Text> = [expected_opening(pile, dealt, held)]
     pins = counted(plant => pile.pinned.count(plant))
     if pile.pinned.total() == 1 { due.push("{pins} is pinned by hand.") }
     if pile.pinned.total() > 1 { due.push("{pins} are pinned by hand.") }
@@ -247,7 +293,7 @@ fn expect_true_notes(shared: Split) {
     if due.size == 1
         and pile.is_short()
         and not dealt_to.is_empty()
-        and shared == shared.reshared(no_stock) {
+        and shared == shared.reshared(held) {
       was_any_pinned = rivals.any(rival => rival.pinned.list().any(plant => pile.group.eats(plant)))
       (what, takers) = if was_any_pinned {
         ("wasn’t pinned", dealt_to)
@@ -259,16 +305,20 @@ fn expect_true_notes(shared: Split) {
       expect takers.all(rival => (rival.total() - 1) * pile.need() <= got * rival.need())
     }
 
-    if shared == shared.reshared(no_stock) and expected_loss(pile, dealt) is some(loss) {
+    if shared == shared.reshared(held) and expected_loss(pile, dealt) is some(loss) {
       due.push(loss)
     }
 
-    expect written[i] == due.join(" ")
+    expect written[i] == (due + expected_sources(pile, dealt, held)).join(" ")
   }
 }
 
 test "each note has the model's figures, and gives only true reasons" (mornings: List<Morning>) {
-  for morning in mornings { expect_true_notes(morning.split()) }
+  for morning in mornings {
+    for held in [no_stock, morning.shelves.stock()] {
+      expect_true_notes(morning.split(held), held: held)
+    }
+  }
 }
 
 test "the notes are true of larger piles, where a lean week or a pin moves several bundles" {

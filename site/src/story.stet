@@ -2,6 +2,7 @@
 import ./split { Split }
 import ./stock { Stock }
 import ./yard { Swap, Trade, Turn, Yard }
+import ./plants { Plant }
 
 // The yard after one turn or trade. `served` is the position of the pile that grew, or that
 // traded for a leftover.
@@ -12,11 +13,12 @@ pub fn scenes_of(shared: Split, held: Stock) -> List<Scene> {
     panic("the pins are part of the supply")
   }
 
+  start = if held.good().total() == 0 { "on the van" } else { "on the van or in the store" }
   var scenes: List<Scene> = [
-    Scene { yard: dealt, caption: "Every bundle that isn’t pinned starts on the van." },
+    Scene { yard: dealt, caption: "Every bundle that isn’t pinned starts {start}." },
   ]
   while dealt.take_turn() is some(turn) {
-    scenes.push(Scene { yard: dealt, caption: describe(turn, dealt), served: turn.position })
+    scenes.push(Scene { yard: dealt, caption: describe(turn, dealt, held), served: turn.position })
   }
 
   while dealt.trade(held) is some(trade) {
@@ -27,12 +29,13 @@ pub fn scenes_of(shared: Split, held: Stock) -> List<Scene> {
   scenes
 }
 
-fn describe(turn: Turn, after: Yard) -> Text {
+fn describe(turn: Turn, after: Yard, held: Stock) -> Text {
   pile = after.piles[turn.position]
   past = if pile.missed > 0 { " and went {pile.missed} short this week" } else { "" }
-  var caption = "One {turn.plant.name} to {pile.group.name}, "
+  source = if turn.swaps.is_empty() { source_of(turn.plant, after, held) } else { "" }
+  var caption = "One {turn.plant.name}{source} to {pile.group.name}, "
   caption.add("who had {pile.total() - 1} of {pile.group.wants}{past}.")
-  for swap in turn.swaps { caption.add(" {describe_swap(swap, after)} to free it.") }
+  for swap in describe_swaps(turn.swaps, after, held) { caption.add(" {swap} to free it.") }
   caption
 }
 
@@ -40,10 +43,20 @@ fn describe_trade(trade: Trade, after: Yard, held: Stock) -> Text {
   (fed, spared, given) = (trade.fed, trade.spared, after.given())
   is_sooner = held.keeping.days(fed) - held.age_of(fed, given.count(fed) - 1)
     < held.keeping.days(spared) - held.age_of(spared, given.count(spared))
-  swaps = trade.swaps.map(swap => describe_swap(swap, after)).join(", and ")
+  swaps = describe_swaps(trade.swaps, after, held).join(", and ")
   "{swaps}, since the {fed.name} {if is_sooner { "spoils sooner" } else { "is older" }}."
 }
 
-fn describe_swap(swap: Swap, after: Yard) -> Text {
-  "{after.piles[swap.position].group.name} swap {swap.gave.name} for {swap.took.name}"
+// Only the first swap takes a leftover. The next takes what that one gave up.
+fn describe_swaps(swaps: [Swap], after: Yard, held: Stock) -> List<Text> {
+  List.filled_by(swaps.size, i => {
+    swap = swaps[i]
+    source = if i == 0 { source_of(swap.took, after, held) } else { "" }
+    "{after.piles[swap.position].group.name} swap {swap.gave.name} for {swap.took.name}{source}"
+  })
+}
+
+// Where the leftover that has just gone out was, unless that's the van.
+fn source_of(plant: Plant, after: Yard, held: Stock) -> Text {
+  if after.given().count(plant) <= held.good().count(plant) { " from the store" } else { "" }
 }

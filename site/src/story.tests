@@ -1,5 +1,5 @@
-import ./fixtures { no_stock, stocked, wanting }
-import ./model { Several, Sketch }
+import ./fixtures { lot, no_stock, stocked, wanting }
+import ./model { Several, Shelves, Sketch }
 import ./plants { Bundles }
 
 test "the story tells of each turn and swap, and ends at the split" {
@@ -31,6 +31,39 @@ test "the story ends with the trades that feed what spoils soonest" {
     ),
   ]
   expect scenes.last()?.yard == shared.yard
+}
+
+test "the story says which bundles come from the store, and when a trade is only for age" {
+  piles = [wanting(2, [:willow, :bamboo], name: "Gorillas")]
+  held = stocked([lot(1, :willow, 9), lot(1, :bamboo, 7)])
+  shared = Split.soonest_first(Bundles { willow: 4, bamboo: 1 }, piles, held)
+  expect scenes_of(shared, held).map(scene => scene.caption) == [
+    "Every bundle that isn’t pinned starts on the van or in the store.",
+    "One willow from the store to Gorillas, who had 0 of 2.",
+    "One willow to Gorillas, who had 1 of 2.",
+    "Gorillas swap willow for bamboo from the store, since the bamboo is older.",
+  ]
+}
+
+test "any story with a store ends at the split, and names the store just when it's drawn on" (
+  sketches: List<Sketch>,
+  shelves: Shelves,
+  willow: Several,
+  hazel: Several,
+  bamboo: Several,
+) {
+  (piles, held) = (sketches.map(sketch => sketch.pile()), shelves.stock())
+  var supply = Bundles { willow, hazel, bamboo }.plus(held.good())
+  for plant in sketches.filter_map(sketch => sketch.pin) { supply.add(plant) }
+
+  shared = Split.soonest_first(supply, piles, held)
+  scenes = scenes_of(shared, held)
+  expect scenes.last()?.yard == shared.yard
+  for i in 1..scenes.size {
+    (before, after) = (held.fates(scenes[i - 1].yard.given()), held.fates(scenes[i].yard.given()))
+    is_fetched = List.filled_by(after.size, at => after[at].fetched > before[at].fetched).has(true)
+    expect scenes[i].caption.contains("from the store") == is_fetched
+  }
 }
 
 test "any story deals one bundle in each scene, as its caption says, and ends at the split" (
