@@ -370,7 +370,9 @@ test "after any steps, the leaves that are drawn add up to the tally" {
   tab.run_random_steps(80)
   tab.reload()
   figures = tally(tab).filter_map(figure => figure.to_int())
-  expect figures[0] == figures[1] + figures[2] and drawn(tab, ".heap")[..3].sum() == figures[1]
+  (given, left) = (figures[figures.size - 2], figures[figures.size - 1])
+  expect figures[..figures.size - 2].sum() == given + left
+    and drawn(tab, ".heap")[..3].sum() == given
 }
 
 test "holding a bundle at the window's edge scrolls to the enclosures below" {

@@ -20,10 +20,11 @@ pub fn is_refused(plant: Plant) -> Bool { @typed.get(plant)?.is_refused else fal
 // What to do about a refused count. It may have become allowed since, as by an unpin.
 pub fn remedy(plant: Plant) -> Text {
   pins = morning.current.split.yard.piles.sum(pile => pile.pinned.count(plant))
-  if read_count(shown(plant)) is some(count) and count >= pins {
+  least = max(0, pins - morning.current.from_store.count(plant))
+  if read_count(shown(plant)) is some(count) and count >= least {
     "Enter the {plant.name} count again."
   } else {
-    "Enter a whole number from {pins} to 999 for {plant.name}."
+    "Enter a whole number from {least} to 999 for {plant.name}."
   }
 }
 

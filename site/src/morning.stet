@@ -10,6 +10,7 @@ import ./group { Group }
 import ./made_up
 import ./notes
 import ./plants { Plant }
+import ./stock { Fate }
 import ./wording { and_list }
 import ./yard { Place, TooManyPins }
 import ./zoo { Delivered, Zoo }
@@ -164,8 +165,13 @@ fn may_finish(seen: Zoo, date_today: Date) -> Bool {
 
   // Without this question, a double click would log a day on which everyone went hungry.
   if seen.delivery().total() == 0 {
-    hunger = "Every group will be logged as having gone without."
-    detail = if is_early { "{dates} {hunger}" } else { hunger }
+    outcome = match seen.split.yard.given().total() {
+      0 => "Every group will be logged as having gone without."
+      1 => "1 bundle comes from the store."
+      fetched => "{fetched} bundles come from the store."
+    }
+
+    detail = if is_early { "{dates} {outcome}" } else { outcome }
     return await dialog.confirm("Did nothing come?", detail: detail, accept: "Nothing came")
   }
 
@@ -200,7 +206,7 @@ pub action bring_back_to_today() {
   lost = seen.log.filter(day => day.date >= asked_on).map(day => day_name(day.date))
   loss = if lost.is_empty() { "nothing" } else { and_list(lost) }
   detail = "This takes {loss} out of the log. The morning is dated today and reshared, and keeps "
-    + "its delivery and pins."
+    + "its delivery and pins. {store_on_going_back(seen, asked_on)}"
   if not await dialog.confirm(
     "Make this today’s delivery?",
     detail: detail,
@@ -210,27 +216,44 @@ pub action bring_back_to_today() {
     return
   }
 
+  if is_still_as_asked(seen, asked_on) { redate_to_today() }
+}
+
+// Whether a question that she has answered is still about the saved zoo and today's date.
+fn is_still_as_asked(seen: Zoo, asked_on: Date) -> Bool {
   @today = local_today()
-  if @today != asked_on {
-    refuse("The date has changed, so that wasn’t done.")
-  } else if is_latest(seen) {
-    redate_to_today()
-  }
+  if @today == asked_on { return is_latest(seen) }
+  refuse("The date has changed, so that wasn’t done.")
+  false
+}
+
+fn store_on_going_back(early: Zoo, date: Date) -> Text {
+  loss = "loses any bundles dated today or later"
+  first = early.log.first_where(day => day.date >= date) else return "The store {loss}."
+  "The store goes back to how it was just before {day_name(first.date)} was finished, and {loss}."
 }
 
 // As in "March 1".
 fn day_name(date: Date) -> Text { "{locale.date(date, style: :month)} {date.day}" }
 
+// A bundle may be from any day, so this has the year too, unless that's the morning's.
+pub fn store_day_name(date: Date) -> Text {
+  if date.year == @current.date.year { day_name(date) } else { "{day_name(date)}, {date.year}" }
+}
+
 pub action erase_log() {
   skip if running
 
-  detail = "This morning is dated today, and reshared as if nobody had gone short."
+  @today = local_today()
+  (seen, asked_on) = (copy @current, copy @today)
+  detail = "This morning is dated today, and reshared as if nobody had gone short. "
+    + if seen.date > asked_on { store_on_going_back(seen, asked_on) } else { "The store is kept." }
   if await dialog.confirm(
     "Erase the past week?",
     detail: detail,
     accept: "Erase",
     is_destructive: true,
-  ) {
+  ) and is_still_as_asked(seen, asked_on) {
     change(it => it.erase_log(@today)) catch refusal { refuse_for_pins(refusal) }
   }
 }
@@ -238,7 +261,8 @@ pub action erase_log() {
 pub action start_over() {
   skip if running
 
-  detail = "Your groups, delivery and log are replaced by the made-up ones."
+  detail = "Your groups, delivery, log and keeping times are replaced by the made-up ones, and the "
+    + "store is emptied."
   if await dialog.confirm(
     "Start over?",
     detail: detail,
@@ -264,10 +288,25 @@ pub action copy_notes() {
   var lines: List<Text> = ["Branches for {locale.date(@current.date, style: :full)}"]
   if @current.has_made_up_parts() { lines.push("Some of the figures behind these are made up.") }
   for i, group in @current.groups() { lines.push("{group.name}: {@explanations[i]}") }
+  fates = @stock.fates(@current.split.yard.given())
+  if errand(fates, fate => fate.fetched) is some(lots) {
+    lines.push("Fetch from the store: {lots}.")
+  }
+
+  if errand(fates, fate => fate.spoiled) is some(lots) { lines.push("Throw out: {lots}.") }
 
   if await Clipboard.write(lines.join("\n\n")) {
     toasts.show("The keepers’ notes are copied.", kind: :success)
   } else {
     toasts.show("This browser wouldn’t copy the notes.", kind: :error)
   }
+}
+
+// As in "8 hazel of March 1 and 5 bamboo of March 1", or none if there are no such bundles.
+fn errand(fates: [Fate], count_of: fn(Fate) -> Int) -> Text? {
+  lots = fates.filter(fate => count_of(fate) > 0).sorted_by(fate => Int(fate.lot.plant))
+  if lots.is_empty() { return none }
+  and_list(
+    lots.map(fate => "{count_of(fate)} {fate.lot.plant.name} of {store_day_name(fate.lot.came)}")
+  )
 }

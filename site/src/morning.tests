@@ -1,7 +1,6 @@
 // Mornings that are dated after today.
-import json
-import test_tabs { BrowserTab, css, open_blank_tab, open_tab, wait }
-import ./reading { deliver, logged_on, monday, pick, saved_in, scores }
+import test_tabs { BrowserTab, css, open_tab, wait }
+import ./reading { deliver, logged_on, monday, open_on, pick, saved_in, scores }
 import ./week
 
 with test_tabs
@@ -23,14 +22,6 @@ test "finishing twice in a day asks before it logs tomorrow" {
   tab.click("Finish it early")
   expect logged_on(week.days_after(monday, 1), tab) == [2, 1, 0, 1, 1, 1]
   expect tab.is_visible("Wednesday, March 3, 2027")
-}
-
-fn open_on(saved: Zoo) -> BrowserTab {
-  tab = open_blank_tab()
-  tab.set_reduced_motion(true)
-  tab.store(:local, "zoo", json.encode(saved))
-  tab.visit("/")
-  tab
 }
 
 test "whatever the date and the van, no morning is logged before its day unless she agrees" {

@@ -1,6 +1,6 @@
 // Reads back what the page shows, for the page tests.
 import json
-import test_tabs { BrowserTab, css }
+import test_tabs { BrowserTab, css, open_blank_tab }
 import time { Date }
 import ./zoo { Zoo }
 
@@ -9,9 +9,19 @@ pub const monday = Date { year: 2027, month: 3, day: 1 }
 
 pub const opening_scores: List<Text> = ["8 of 12", "6 of 6", "4 of 5", "5 of 6", "6 of 8", "3 of 4"]
 
+pub fn open_on(saved: Zoo) -> BrowserTab {
+  tab = open_blank_tab()
+  tab.set_reduced_motion(true)
+  tab.store(:local, "zoo", json.encode(saved))
+  tab.visit("/")
+  tab
+}
+
+pub fn piles(tab: BrowserTab) -> List<Int> { tab.texts(css(".score b")).filter_map(it => it.to_int()) }
+
 pub fn scores(tab: BrowserTab) -> List<Text> { tab.texts(css(".score")) }
 
-// Delivered, given out and left over.
+// Delivered, from the store if it has any good bundles, given out and left over.
 pub fn tally(tab: BrowserTab) -> List<Text> { tab.texts(css(".tally dd")) }
 
 // How many pictures of willow, hazel, bamboo and a missing bundle are drawn inside an element.
@@ -22,6 +32,17 @@ pub fn drawn(tab: BrowserTab, inside: Str) -> List<Int> {
 pub fn deliver(tab: BrowserTab, plant: Str, count: Str) {
   tab.type("{plant} delivered", count)
   tab.press("enter")
+}
+
+pub fn deliver_all(tab: BrowserTab, willow: Int, hazel: Int, bamboo: Int) {
+  deliver(tab, "Willow", "{willow}")
+  deliver(tab, "Hazel", "{hazel}")
+  deliver(tab, "Bamboo", "{bamboo}")
+}
+
+pub fn copied_notes(tab: BrowserTab) -> List<Text> {
+  tab.click("Copy the notes")
+  (tab.copied() else "").lines().filter(line => not line.is_empty()).map(line => "{line}")
 }
 
 // Chooses from a bundle's menu, which it opens by the keyboard.
@@ -38,4 +59,10 @@ pub fn saved_in(tab: BrowserTab) -> Zoo {
 pub fn logged_on(date: Date, tab: BrowserTab) -> List<Int>? {
   day = try saved_in(tab).log.first_where(it => it.date == date)
   day.servings.map(serving => Int(serving.got))
+}
+
+// Each sign is centered on the edge between two columns, and is under 22 pixels wide.
+pub fn is_tally_clear(tab: BrowserTab) -> Bool {
+  column = tab.bounding_box(css(".tally dl div:first-child"))
+  tab.bounding_boxes(css(".tally dd")).all(figure => figure.width <= column.width - 22.0)
 }

@@ -34,10 +34,10 @@ type Advice = no_groups | empty_van | uneven | other_mix | pinned_fairly | dealt
 
 fn advice(shared: Split) -> Advice {
   if shared.yard.piles.is_empty() { return :no_groups }
-  if shared.yard.supply.total() == 0 { return :empty_van }
   if is_uneven(shared) { return :uneven }
   if shared.reshared(morning.stock) != shared { return :other_mix }
-  if shared.pin_count() > 0 { :pinned_fairly } else { :dealt }
+  if shared.pin_count() > 0 { return :pinned_fairly }
+  if morning.current.delivery().total() == 0 { :empty_van } else { :dealt }
 }
 
 fn Advice.words(self, pin_count: Int) -> Text {

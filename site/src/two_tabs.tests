@@ -96,6 +96,16 @@ test "bringing a morning back doesn't take out a day that another tab has since 
   expect tab.is_visible("Wednesday, March 3, 2027") and tab.is_visible("Tue 2")
 }
 
+test "erasing the log doesn't take back the store of a morning that another tab has since finished" {
+  tab = open_tab("/")
+  tab.click("Erase the log")
+  other = open_tab("/")
+  deliver(other, "Willow", "999")
+  other.click("Finish the morning")
+  tab.click("Erase")
+  expect tab.is_visible("Tuesday, March 2, 2027") and tally(tab) == ["0", "963", "36", "927"]
+}
+
 test "the press that gets a count refused for being out of date logs nothing" {
   tab = open_tab("/")
   tab.click("One more willow")

@@ -73,9 +73,12 @@ h2 img { width: 28px }
 }
 
 .tally { display: grid; gap: 4px; flex: 1 1 300px; padding-block: 12px; text-align: center }
-dl { display: grid; grid-template-columns: repeat(3, minmax(0, 7.5rem)); justify-content: center; margin: 0 0 8px }
+dl { display: grid; grid-auto-flow: column; grid-auto-columns: minmax(0, 7.5rem); justify-content: center; margin: 0 0 8px }
 dl div { position: relative; display: flex; flex-direction: column-reverse; align-items: center; container-type: inline-size }
-dt { color: var(--muted-foreground) }
+dt { color: var(--muted-foreground); line-height: 1.5rem; white-space: nowrap }
+
+/* "from the store" shrinks to fit, since a second line would move the toolbar. */
+.with-store dt { font-size: min(1em, 15cqi) }
 
 /* A digit is up to 0.7em wide. Long figures shrink to clear the signs, but their line doesn't. */
 dd {
@@ -85,7 +88,7 @@ dd {
 }
 
 dl div + div::before {
-  content: "=";
+  content: "+";
   position: absolute;
   top: 0.3rem;
   left: 0;
@@ -94,7 +97,7 @@ dl div + div::before {
   font-size: 1.6rem;
 }
 
-dl div:last-child::before { content: "+" }
+dl div.given::before { content: "=" }
 
 @media (width < 640px) {
   .van { --wheel: 36px; padding-bottom: 22px }

@@ -1,4 +1,4 @@
-// The van, where the delivery is entered and any leftovers stay.
+// The van, where the delivery is entered and its leftovers stay.
 import icons { Icon }
 import ./bundle { Bundle }
 import ./crates
@@ -13,6 +13,8 @@ import ./zoo { Delivered }
 // A crate has room to show this many leftovers. Its label has the full count.
 const leftovers_shown = 5
 
+live stored = morning.current.from_store.total()
+
 // In the middle of a replay, what's on the van may yet be dealt.
 live remainder: Text = if replay.is_open { "on the van" } else { "left over" }
 
@@ -20,7 +22,8 @@ pub view Van(yard: Yard) {
   <section class="van" aria-label="The van">
     <div class="bed">
       for plant in Plant.all {
-        <Crate plant={plant} delivered={yard.supply.count(plant)} left={yard.left.count(plant)}/>
+        delivered = morning.current.delivery().count(plant)
+        <Crate plant={plant} delivered={delivered} left={yard.left_of_newest(delivered, plant)}/>
       }
     </div>
     <img class="cab" src="/cab.svg" alt=""/>
@@ -91,10 +94,16 @@ pub view Tally(yard: Yard) {
   invented = Plant.all.filter(plant => morning.current.is_count_made_up(plant))
 
   <section class="tally" aria-label="Tally">
-    <dl style.--digits={digits}>
-      <div><dt>"delivered"</dt><dd>{yard.supply.total()}</dd></div>
-      <div><dt>"given out"</dt><dd>{yard.piles.sum(pile => pile.total())}</dd></div>
-      <div><dt>{@remainder}</dt><dd>{yard.left.total()}</dd></div>
+    <dl style.--digits={digits} class.with-store={@stored > 0}>
+      <div><dt>"delivered"</dt><dd>{morning.current.delivery().total()}</dd></div>
+      if @stored > 0 { <div><dt>"from the store"</dt><dd>{@stored}</dd></div> }
+      <div class="given"><dt>"given out"</dt><dd>{yard.piles.sum(pile => pile.total())}</dd></div>
+      <div>
+        <dt>
+          {if replay.is_open and @stored > 0 { "not dealt" } else { @remainder }}
+        </dt>
+        <dd>{yard.left.total()}</dd>
+      </div>
     </dl>
     <Steady
       text={demand(wanted, shortfall)}

@@ -1,8 +1,8 @@
 import json
-import test_tabs { BrowserTab, css, open_blank_tab, open_tab, wait }
+import test_tabs { css, open_blank_tab, open_tab, wait }
 import ./made_up
 import ./week
-import ./reading { deliver, logged_on, monday, pick, saved_in, tally }
+import ./reading { deliver, is_tally_clear, logged_on, monday, pick, saved_in, tally }
 
 with test_tabs
 
@@ -132,12 +132,6 @@ test "Escape, a step, Undo, Redo and starting over each take a refused count awa
     if control == "Start over" { tab.click("Replace them") }
     expect tab.value("Willow delivered") == "{count}" and tab.count(css(".remedy")) == 0
   }
-}
-
-// Each sign is centered on the edge between two columns, and is under 22 pixels wide.
-fn is_tally_clear(tab: BrowserTab) -> Bool {
-  column = tab.bounding_box(css(".tally dl div:first-child"))
-  tab.bounding_boxes(css(".tally dd")).all(figure => figure.width <= column.width - 22.0)
 }
 
 test "a tally of four digits doesn't touch its signs" {

@@ -68,6 +68,9 @@ fn unpinned(plant: Plant, supply: Bundles, cleared: [Pile]) -> Size {
 
 pub fn Yard.given(self) -> Bundles { @supply.minus(@left) }
 
+// How many are left of a plant's newest bundles, such as the van's. They're the last to go out.
+pub fn Yard.left_of_newest(self, count: Size, plant: Plant) -> Size { min(@left.count(plant), count) }
+
 pub fn Yard.has_bundle(self, plant: Plant, place: Place) -> Bool {
   match place {
     :leftovers => @left.count(plant) > 0

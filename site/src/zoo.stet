@@ -101,9 +101,8 @@ pub fn Zoo.stock(self) -> Stock { Stock { date: @date, store: @store, keeping: @
 // What came on the van.
 pub fn Zoo.delivery(self) -> Bundles { @split.yard.supply.minus(@from_store) }
 
-// The van's bundles are the newest, so they're the first to be left over.
 pub fn Zoo.left_on_the_van(self, plant: Plant) -> Delivered {
-  min(@split.yard.left.count(plant), @delivery().count(plant))
+  @split.yard.left_of_newest(@delivery().count(plant), plant)
 }
 
 pub fn Zoo.is_count_made_up(self, plant: Plant) -> Bool {
