@@ -5,6 +5,7 @@ import widgets/shortcuts { Command }
 import widgets/toasts
 import widgets/tooltips
 import ./about { About }
+import ./cold_store { ColdStore }
 import ./crates
 import ./enclosure { EmptyPlot, Enclosure }
 import ./hand
@@ -59,6 +60,7 @@ view Page() {
       <Van yard={replay.shown}/>
       <Tally yard={replay.shown}/>
     </div>
+    <ColdStore yard={replay.shown}/>
     <Toolbar/>
     <section class="pens" aria-label="Enclosures" tabindex="-1">
       for position, pile in replay.shown.piles key pile.group.id {

@@ -2,7 +2,8 @@
 import ./pile { Pile }
 import ./plants { Plant }
 
-// The pile at `to` has gained the bundle with this number, from another pile or else from the van.
+// The pile at `to` has gained the bundle with this number, from another pile or else from the
+// leftovers.
 pub data Arrival { plant: Plant, number: Int, to: Size, from: Size? }
 
 pub fn between(before: [Pile], after: [Pile]) -> List<Arrival> {

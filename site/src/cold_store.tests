@@ -1,16 +1,27 @@
 // Mornings with a cold store, as the keeper sees them.
+import json
 import test_tabs { BrowserTab, css, wait }
 import ./fixtures { lot, march }
 import ./made_up
 import ./plants { Plant }
 import ./reading {
-  copied_notes, deliver, deliver_all, is_tally_clear, monday, open_on, pick, piles, saved_in, tally,
+  copied_notes, deliver, deliver_all, drawn, enter, is_tally_clear, monday, open_on, pick, piles,
+  saved_in, tally,
 }
 import ./zoo { Zoo }
 
 with test_tabs
 
 fn left_on_the_van(tab: BrowserTab) -> List<Text> { tab.texts(css(".van .left")) }
+
+// Each of a plant's days in the store, with its count and what becomes of it.
+fn shelf(tab: BrowserTab, plant: Plant) -> List<Text> {
+  List.filled_by(tab.count(css("#shelf-{plant.name} .lot")), i => {
+    row = "#shelf-{plant.name} .lot:nth-of-type({i + 1})"
+    came = tab.texts(css("{row} .came")).join("")
+    "{tab.value(css("{row} input"))} of {came}: {tab.texts(css("{row} .fate p")).join("; ")}"
+  })
+}
 
 fn question(tab: BrowserTab) -> Text { tab.texts(css("dialog")).join("") }
 
@@ -22,6 +33,9 @@ test "Monday's leftovers feed Tuesday, and Tuesday's delivery is shared with the
   expect left_on_the_van(tab) == ["0 left over", "8 left over", "7 left over"]
   tab.click("Finish the morning")
   expect piles(tab) == [3, 3, 4, 3, 2, 0] and tally(tab) == ["0", "15", "15", "0"]
+  expect shelf(tab, :willow).is_empty()
+  expect shelf(tab, :hazel) == ["8 of March 1: Good through March 4; 8 to fetch, 0 stay"]
+  expect shelf(tab, :bamboo) == ["7 of March 1: Good through March 6; 7 to fetch, 0 stay"]
   expect tab.texts(css(".tally dt")) == ["delivered", "from the store", "given out", "left over"]
   expect tab.texts(css("#pen-5 .note"))
     == ["You get nothing, because neither the van nor the store has anything on your list."]
@@ -34,12 +48,76 @@ test "Monday's leftovers feed Tuesday, and Tuesday's delivery is shared with the
   deliver_all(tab, 40, 10, 3)
   expect tally(tab) == ["53", "15", "41", "27"]
   expect left_on_the_van(tab) == ["12 left over", "10 left over", "3 left over"]
+  expect shelf(tab, :hazel) == ["8 of March 1: Good through March 4; 8 to fetch, 0 stay"]
+  expect shelf(tab, :bamboo) == ["7 of March 1: Good through March 6; 5 to fetch, 2 stay"]
   expect copied_notes(tab).last()
     == "Fetch from the store: 8 hazel of March 1 and 5 bamboo of March 1."
   tab.click("Finish the morning")
   tab.click("Finish it early")
   expect saved_in(tab).store.lots
     == [lot(2, :bamboo, 1), lot(12, :willow, 2), lot(10, :hazel, 2), lot(3, :bamboo, 2)]
+}
+
+// Opens the page on Friday, March 5, when it still shows the Wednesday that the test above ends on.
+fn open_on_friday() -> BrowserTab {
+  var real = made_up.zoo_on(monday)
+  for counts in [[30, 14, 12], [40, 10, 3]] {
+    for plant in Plant.all { real.set_delivery(plant, counts[Int(plant)]) }
+    real.finish_morning(monday)
+  }
+
+  open_on(real).close()
+  wait(96h)
+  open_on(real)
+}
+
+test "willow that's past its last day is thrown out, unless it's set to keep longer" {
+  set_time_limit(2m)
+  tab = open_on_friday()
+  expect drawn(tab, ".bundle")[0] == 12
+  tab.click("Skip to today")
+  expect shelf(tab, :willow) == ["12 of March 2: Last day was March 4; 12 to throw out"]
+  expect piles(tab) == [4, 3, 2, 3, 3, 0] and drawn(tab, ".bundle")[0] == 0
+  notes = copied_notes(tab)
+  expect notes[notes.size - 2..] == [
+    "Fetch from the store: 10 hazel of March 2, 2 bamboo of March 1 and 3 bamboo of March 2.",
+    "Throw out: 12 willow of March 2.",
+  ]
+
+  enter(tab, "Days that willow keeps", "3")
+  expect shelf(tab, :willow) == ["12 of March 2: Good through March 5; 12 to fetch, 0 stay"]
+  expect piles(tab) == [6, 5, 4, 4, 5, 3]
+  tab.click("Undo")
+  expect piles(tab) == [4, 3, 2, 3, 3, 0]
+  tab.click("Finish the morning")
+  tab.click("Nothing came")
+  expect tab.is_visible("Saturday, March 6, 2027") and tab.is_visible("Nothing is stored yet.")
+  expect tab.count(css(".lot")) == 0
+}
+
+test "no count, keeping time or date may leave fewer good bundles than pins" {
+  set_time_limit(2m)
+  tab = open_on_friday()
+  deliver(tab, "Hazel", "2")
+  pick(tab, "Willow 1 for Beavers", "Pin this willow here")
+  before = saved_in(tab)
+
+  enter(tab, "Willow stored from March 2", "0")
+  expect tab.is_visible("You have pinned 1 willow. Unpin some before you enter fewer.")
+  expect saved_in(tab) == before and tab.value("Willow stored from March 2") == "12"
+  enter(tab, "Days that willow keeps", "0")
+  expect tab.is_visible(too_few_willow)
+  expect saved_in(tab) == before and tab.value("Days that willow keeps") == "2"
+  wait(10s)
+  expect not tab.is_visible(too_few_willow)
+  tab.click("This is today’s delivery")
+  expect tab.is_visible(too_few_willow) and saved_in(tab) == before
+
+  deliver(tab, "Willow", "1")
+  tab.click("This is today’s delivery")
+  expect tab.is_visible("Friday, March 5, 2027") and piles(tab) == [5, 3, 3, 3, 3, 1]
+  expect tab.is_visible("Willow 1 for Beavers, pinned")
+  expect shelf(tab, :willow) == ["12 of March 2: Last day was March 4; 12 to throw out"]
 }
 
 test "an empty van's question says that everyone went without, if the store feeds nobody" {
@@ -145,3 +223,89 @@ test "a morning isn't brought back, or its log erased, from under a pin on a sto
 
 const too_few_willow =
   "You have pinned 1 willow, and that would leave too few good ones. Unpin some first."
+
+test "a stored leftover can be pinned, and whichever is picked up, the oldest goes" {
+  set_time_limit(2m)
+  var real = stocked_monday()
+  real.set_stored(lot(13, :bamboo, -3))
+  real.set_stored(lot(4, :bamboo, 0))
+  tab = open_on(real)
+  tab.resize(1280, 1200)
+  pick(tab, "Stored bamboo 1 of February 28", "Pin to Red pandas")
+  tab.drag("Stored bamboo 3 of February 28", css("#pen-3 .note"))
+  expect piles(tab) == [12, 6, 6, 7, 8, 4]
+    and shelf(tab, :bamboo) == [
+      "13 of February 25: Good through March 2; 13 to fetch, 0 stay",
+      "4 of February 28: Good through March 5; 0 to fetch, 4 stay",
+    ]
+}
+
+test "a keeping time is labeled as made up until it's confirmed or changed" {
+  tab = open_on(made_up.zoo_on(monday))
+  remarks = css(".remark p")
+  expect tab.texts(remarks) == List<Text>.filled(3, "This time is made up.")
+  expect Plant.all.map(plant => tab.value("Days that {plant.name} keeps")) == ["2", "3", "5"]
+  tab.click("Confirm how long willow keeps")
+  enter(tab, "Days that bamboo keeps", "14")
+  tab.reload()
+  expect tab.texts(remarks) == [
+    "The van’s is good through March 3.",
+    "This time is made up.",
+    "The van’s is good through March 15.",
+  ]
+}
+
+test "the van's real leftovers are warned of if they keep 0 days, and are thrown out the next day" {
+  tab = open_on(made_up.zoo_on(monday))
+  deliver(tab, "Willow", "50")
+  enter(tab, "Days that willow keeps", "0")
+  expect tab.texts(css(".last-day")) == ["14 left on the van won’t be good tomorrow."]
+  tab.click("Finish the morning")
+  expect shelf(tab, :willow) == ["14 of March 1: Last day was March 1; 14 to throw out"]
+}
+
+test "a number that's refused in the store says what's allowed, and stops Finish" {
+  set_time_limit(3m)
+  var real = stocked_monday()
+  real.pin_pile(2)  // These are 5 of the 11 bamboo, which are 4 days old.
+  tab = open_on(real)
+  for (field, text, remedy) in [
+    ("Hazel stored from February 26", "1000", "Enter a whole number from 0 to 999 for hazel."),
+    ("Bamboo stored from February 25", "4", "Enter a whole number from 5 to 999 for bamboo."),
+    ("Days that hazel keeps", "15", "Enter a whole number of days from 0 to 14 for hazel."),
+    ("Days that willow keeps", "", "Enter a whole number of days from 0 to 14 for willow."),
+    ("Days that bamboo keeps", "3", "Enter a whole number of days from 4 to 14 for bamboo."),
+  ] {
+    tab.type(field, text)
+    tab.click("Finish the morning")
+    expect tab.texts(css(".remedy")) == [remedy] and tab.is_focused(field) and saved_in(tab) == real
+    tab.press("escape")
+    wait(10s)
+  }
+
+  tab.type("Hazel stored from February 26", "12")
+  tab.fire_event("Finish the morning", "click")             // This leaves the focus in the field.
+  expect saved_in(tab).store.lots == [lot(12, :willow, 1)]  // The 2 more hazel spare 2 more willow.
+}
+
+test "a refused count doesn't stop Finish once its day has gone from the store" {
+  tab = open_on(stocked_monday())
+  enter(tab, "Hazel stored from February 26", "lots")
+  tab.store(:local, "zoo", json.encode(made_up.zoo_on(monday)))
+  tab.click("Finish the morning")
+  expect tab.is_visible("Tuesday, March 2, 2027")
+}
+
+test "a replay draws on the store a bundle at a time" {
+  tab = open_on(stocked_monday())
+  tab.click("Watch the deal")
+  expect tally(tab) == ["30", "21", "0", "51"] and tab.is_visible("not dealt")
+  expect shelf(tab, :hazel) == ["10 of February 26: Good through March 1; 0 to fetch, 10 stay"]
+  wait(2300ms)
+  expect tab.is_visible(
+    "One bamboo from the store to Red pandas, who had 0 of 5 and went 3 short this week."
+  )
+  expect shelf(tab, :bamboo) == ["11 of February 25: Good through March 2; 1 to fetch, 10 stay"]
+  tab.type("Bundles dealt", tab.attribute("Bundles dealt", "max") else "")
+  expect shelf(tab, :hazel) == ["10 of February 26: Good through March 1; 10 to fetch, 0 stay"]
+}

@@ -1,69 +1,146 @@
-// What the van's crates show in place of the delivery: a count that's being typed, or one that was
-// refused. No morning is logged while there's either.
+// What the crates on the van and in the store show in place of a saved number: one that's being
+// typed, or one that was refused. No morning is logged while there's either.
+import time { Date }
 import unicode
+import ./keeping { Days }
 import ./morning
 import ./plants { Plant }
+import ./store { Lot }
 import ./zoo { Delivered }
+
+// A number on a crate: a plant's delivery, its stored count for a day, or how long it keeps.
+pub type Field = delivered(Plant) | stored(Plant, Date) | keeping(Plant)
 
 data Typed { text: Text, is_refused: Bool = false }
 
-var typed = Map<Plant, Typed>()
+var typed = Map<Field, Typed>()
 
-pub fn shown(plant: Plant) -> Text { @typed.get(plant)?.text else delivered(plant) }
+// A lot can go while its count is being typed, and that count then stops nothing.
+live on_the_page: List<Field> = Plant.all.map(plant => Field.delivered(plant))
+  + Plant.all.map(plant => Field.keeping(plant))
+  + morning.current.store.lots.map(lot => Field.stored(lot.plant, lot.came))
 
-fn delivered(plant: Plant) -> Text { "{morning.current.delivery().count(plant)}" }
+pub fn Field.id(self) -> HtmlName {
+  match self {
+    :delivered(plant) => "count-{plant.name}"
+    :stored(plant, came) => "stored-{plant.name}-{Int(came.day_number())}"
+    :keeping(plant) => "keeping-{plant.name}"
+  }
+}
+
+pub fn name(field: Field) -> Text {
+  match field {
+    :delivered(plant) => "the {plant.name} count"
+    :stored(plant, came) => "the {plant.name} count of {morning.store_day_name(came)}"
+    :keeping(plant) => "the {plant.name} keeping time"
+  }
+}
+
+fn shown(field: Field) -> Text { @typed.get(field)?.text else "{saved(field)}" }
+
+fn saved(field: Field) -> Int {
+  match field {
+    :delivered(plant) => morning.current.delivery().count(plant)
+    :stored(plant, came) => morning.current.store.count(plant, came)
+    :keeping(plant) => morning.current.keeping.days(plant)
+  }
+}
 
 pub fn is_any_typed() -> Bool { @typed.size > 0 }
 
-pub fn is_refused(plant: Plant) -> Bool { @typed.get(plant)?.is_refused else false }
+pub fn is_refused(field: Field) -> Bool { @typed.get(field)?.is_refused else false }
 
-// What to do about a refused count. It may have become allowed since, as by an unpin.
-pub fn remedy(plant: Plant) -> Text {
-  pins = morning.current.split.yard.piles.sum(pile => pile.pinned.count(plant))
-  least = max(0, pins - morning.current.from_store.count(plant))
-  if read_count(shown(plant)) is some(count) and count >= least {
-    "Enter the {plant.name} count again."
-  } else {
-    "Enter a whole number from {least} to 999 for {plant.name}."
+// What to do about a refused number. It may have become allowed since, as by an unpin.
+pub fn remedy(field: Field) -> Text {
+  least = least_for_the_pins(field)
+  if entered(field) is some(number) and number >= least { return "Enter {name(field)} again." }
+  match field {
+    :delivered(plant) | :stored(plant, _) =>
+      "Enter a whole number from {least} to 999 for {plant.name}."
+    :keeping(plant) => "Enter a whole number of days from {least} to 14 for {plant.name}."
   }
 }
 
-pub fn write(plant: Plant, text: Str) {
-  if text == delivered(plant) { put_back(plant) } else { @typed[plant] = Typed { text } }
+fn least_for_the_pins(field: Field) -> Int {
+  yard = morning.current.split.yard
+  match field {
+    :delivered(plant) => max(0, saved(field) - yard.movable(plant))
+    :stored(plant, came) => {
+      is_good = morning.stock.is_good(Lot { plant, came, count: 0 })
+      if is_good { max(0, saved(field) - yard.movable(plant)) } else { 0 }
+    }
+
+    // The pins need the newest bundles to be good, and none of the rest.
+    :keeping(plant) => morning.stock.age_of(plant, yard.movable(plant))
+  }
 }
 
-pub fn put_back(plant: Plant) { _ = @typed.swap_remove(plant) }
+fn write(field: Field, text: Str) {
+  if text == "{saved(field)}" { put_back(field) } else { @typed[field] = Typed { text } }
+}
+
+pub fn put_back(field: Field) { _ = @typed.swap_remove(field) }
 
 pub fn put_all_back() { @typed.clear() }
 
-// If the count is refused it stays in its crate, since she may be leaving that to press Finish.
-pub fn leave(plant: Plant) {
-  if not @typed.has(plant) { return }
-  if read_count(shown(plant)) is some(count) and morning.set_delivery(plant, count) {
-    put_back(plant)
+// If the number is refused it stays in its crate, since she may be leaving that to press Finish.
+fn leave(field: Field) {
+  if not @typed.has(field) { return }
+  if entered(field) is some(number) and save(field, number) {
+    put_back(field)
   } else {
-    @typed[plant] = Typed { text: shown(plant), is_refused: true }
+    @typed[field] = Typed { text: shown(field), is_refused: true }
   }
 }
 
-// At Enter she's still looking at the crate, so only text that isn't a count is left to correct.
-pub fn enter(plant: Plant) {
-  leave(plant)
-  if read_count(shown(plant)) is not none { put_back(plant) }
+// At Enter she's still looking at the crate, so only text that isn't in range is left to correct.
+fn enter(field: Field) {
+  leave(field)
+  if entered(field) is not none { put_back(field) }
 }
 
-// Enters a count that's still being typed, since some browsers don't leave a field for a button.
-// Returns a crate that doesn't then show the delivery, if there is one.
-pub fn settle() -> Plant? {
-  for plant in Plant.all {
-    if not is_refused(plant) { leave(plant) }
+// Enters a number that's still being typed, since some browsers don't leave a field for a button.
+// Returns a field that doesn't then show what's saved, if there is one.
+pub fn settle() -> Field? {
+  for field in copy @on_the_page {
+    if not is_refused(field) { leave(field) }
   }
 
-  Plant.all.first_where(plant => @typed.has(plant))
+  @on_the_page.first_where(field => @typed.has(field))
+}
+
+// A blank isn't taken for 0 days, which would have her throw out all of that plant.
+fn entered(field: Field) -> Delivered? {
+  count = try read_count(shown(field))
+  is_no_time = unicode.trim(shown(field)).is_empty() or Days.of(count) is none
+  if field is :keeping(_) and is_no_time { none } else { count }
+}
+
+// Returns false if the number is refused.
+fn save(field: Field, number: Delivered) -> Bool {
+  match field {
+    :delivered(plant) => morning.set_delivery(plant, number)
+    :stored(plant, came) => morning.set_stored(Lot { plant, came, count: number })
+    :keeping(plant) => Days.of(number) is some(days) and morning.set_keeping(plant, days)
+  }
+}
+
+pub view Entry(field: Field, label: Str) {
+  <input
+    id={field.id()}
+    inputmode="numeric"
+    aria-label={label}
+    aria-invalid={is_refused(field)}
+    value={shown(field)}
+    on.input={write(field, value)}
+    on.blur={leave(field)}
+    on.keydown.enter={enter(field)}
+    on.keydown.escape={put_back(field)}
+  />
 }
 
 // A blank means that none came. The digits may be of any script.
-fn read_count(text: Str) -> Delivered? {
+pub fn read_count(text: Str) -> Delivered? {
   var plain = ""
   for character in unicode.trim(text).chars {
     if unicode.digit_value(character) is some(digit) {

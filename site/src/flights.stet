@@ -3,6 +3,7 @@
 import browser
 import page
 import ./arrivals { Arrival }
+import ./morning
 import ./pile { Pile }
 import ./replay
 
@@ -27,6 +28,9 @@ task fly_new_bundles {
 fn fly(arrival: Arrival, delay_ms: Int) {
   source = if arrival.from is some(position) {
     "#heap-{position}"
+  } else if replay.shown.given().count(arrival.plant)
+      <= morning.current.from_store.count(arrival.plant) {
+    "#shelf-{arrival.plant.name}"
   } else {
     "#crate-{arrival.plant.name}"
   }

@@ -7,13 +7,15 @@ import widgets/dialog
 import widgets/toasts
 import ./crates
 import ./group { Group }
+import ./keeping { Days }
 import ./made_up
 import ./notes
 import ./plants { Plant }
 import ./stock { Fate }
+import ./store { Lot }
 import ./wording { and_list }
 import ./yard { Place, TooManyPins }
-import ./zoo { Delivered, Zoo }
+import ./zoo { Delivered, TooRecent, Zoo }
 
 pub var today = local_today()
 pub var history = undo.History<Zoo>.new()
@@ -99,9 +101,35 @@ pub fn go_forward() {
 // Returns false if the count is refused.
 pub fn set_delivery(plant: Plant, count: Delivered) -> ignorable Bool {
   change(it => it.set_delivery(plant, count)) catch refusal {
-    refuse("You have pinned {refusal.pins} {plant.name}. Unpin some before you enter fewer.")
+    refuse_fewer(refusal)
     false
   }
+}
+
+// Returns false if the count is refused.
+pub fn set_stored(lot: Lot) -> Bool {
+  change(it => it.set_stored(lot)) catch refusal {
+    match refusal {
+      TooManyPins(too_many) => refuse_fewer(too_many)
+      TooRecent(_) => refuse(days_that_can_be_stored())
+    }
+
+    false
+  }
+}
+
+pub fn days_that_can_be_stored() -> Text { "Choose a day before {store_day_name(@current.date)}." }
+
+// Returns false if the time is refused.
+pub fn set_keeping(plant: Plant, days: Days) -> ignorable Bool {
+  change(it => it.set_keeping(plant, days)) catch refusal {
+    refuse_for_pins(refusal)
+    false
+  }
+}
+
+fn refuse_fewer(refusal: TooManyPins) {
+  refuse("You have pinned {refusal.pins} {refusal.plant.name}. Unpin some before you enter fewer.")
 }
 
 pub fn pin(plant: Plant, from: Place, to: Size) {
@@ -134,9 +162,9 @@ pub fn remove_group(id: Int) {
 pub action finish() {
   skip if running
 
-  if crates.settle() is some(plant) {
-    refuse("Nothing was logged, because the {plant.name} count was refused.")
-    Window.focus("count-{plant.name}")
+  if crates.settle() is some(field) {
+    refuse("Nothing was logged, because {crates.name(field)} was refused.")
+    Window.focus(field.id())
     return
   }
 
@@ -234,7 +262,7 @@ fn store_on_going_back(early: Zoo, date: Date) -> Text {
 }
 
 // As in "March 1".
-fn day_name(date: Date) -> Text { "{locale.date(date, style: :month)} {date.day}" }
+pub fn day_name(date: Date) -> Text { "{locale.date(date, style: :month)} {date.day}" }
 
 // A bundle may be from any day, so this has the year too, unless that's the morning's.
 pub fn store_day_name(date: Date) -> Text {

@@ -17,7 +17,9 @@ pub fn open_on(saved: Zoo) -> BrowserTab {
   tab
 }
 
-pub fn piles(tab: BrowserTab) -> List<Int> { tab.texts(css(".score b")).filter_map(it => it.to_int()) }
+pub fn piles(tab: BrowserTab) -> List<Int> {
+  tab.texts(css(".score b")).filter_map(it => it.to_int())
+}
 
 pub fn scores(tab: BrowserTab) -> List<Text> { tab.texts(css(".score")) }
 
@@ -43,6 +45,11 @@ pub fn deliver_all(tab: BrowserTab, willow: Int, hazel: Int, bamboo: Int) {
 pub fn copied_notes(tab: BrowserTab) -> List<Text> {
   tab.click("Copy the notes")
   (tab.copied() else "").lines().filter(line => not line.is_empty()).map(line => "{line}")
+}
+
+pub fn enter(tab: BrowserTab, field: Str, text: Str) {
+  tab.type(field, text)
+  tab.press("enter")
 }
 
 // Chooses from a bundle's menu, which it opens by the keyboard.

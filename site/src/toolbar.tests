@@ -1,6 +1,8 @@
 // The toolbar stays at the top of the window, where it covers whatever has scrolled under it.
 import test_tabs { BrowserTab, css, open_blank_tab, wait }
-import ./reading { deliver, logged_on, monday, pick }
+import ./fixtures { lot }
+import ./made_up
+import ./reading { deliver, enter, is_tally_clear, logged_on, monday, open_on, pick }
 
 with test_tabs
 
@@ -19,7 +21,7 @@ fn is_under_the_toolbar(target: Str, tab: BrowserTab) -> Bool {
 }
 
 test "a bundle that's let go on the toolbar isn't pinned to the enclosure behind it" {
-  tab = open_scrolled(1280, 600.0)
+  tab = open_scrolled(1280, 755.0)
   tab.hover("Willow 1 for Beavers")
   tab.pointer_down()
   tab.point_at(css(".toolbar"), 100.0, 45.0)
@@ -29,7 +31,7 @@ test "a bundle that's let go on the toolbar isn't pinned to the enclosure behind
 }
 
 test "Shift+Tab brings a button out from behind the toolbar" {
-  tab = open_scrolled(1280, 640.0)
+  tab = open_scrolled(1280, 795.0)
   tab.focus("Willow 1 for Gorillas")
   expect is_under_the_toolbar("Edit Red pandas", tab)
   tab.press("shift+tab")
@@ -109,4 +111,36 @@ test "at any width, no count moves the control that she's about to press" {
   before = places(tab)
   deliver(tab, "Hazel", "9")
   expect places(tab) == before
+}
+
+test "at any width, the store fits, and no number that's entered in it moves a control" {
+  set_time_limit(5m)
+  var real = made_up.zoo_on(monday)
+  real.set_stored(lot(999, :hazel, -160))
+  real.set_stored(lot(5, :bamboo, -1))
+  tab = open_on(real)
+  tab.resize(each(320, 360, 700, 1020, 1280), 700)
+  controls = css(".store input, .toolbar button, #pen-0")
+
+  // These go through each thing that the store can say, and both forms of the tally.
+  var before: List<F64>? = none
+  for (field, text) in [
+    ("Bamboo stored from February 27", "2o"),
+    ("Bamboo stored from February 27", "0"),
+    ("Bamboo stored from February 27", "999"),
+    ("Days that bamboo keeps", "2"),
+    ("Bamboo delivered", "999"),
+    ("Days that bamboo keeps", "15"),
+    ("Days that bamboo keeps", "0"),
+    ("Days that bamboo keeps", "14"),
+  ] {
+    enter(tab, field, text)
+    tab.focus("Start over")  // This scrolls back up, which puts the toolbar in its place.
+    top = tab.bounding_box(css("main")).y
+    tops = tab.bounding_boxes(controls).map(box => box.y - top)
+    expect tops == (before else tops) and is_tally_clear(tab)
+    expect not tab.overflows_horizontally(css("html"))
+      and not tab.overflows_horizontally(css(".store"))
+    before = tops
+  }
 }

@@ -54,10 +54,7 @@ h2 img { width: 28px }
 .left { font-size: 0.8rem; white-space: nowrap }
 
 .stepper { display: flex; gap: 3px }
-.stepper > * { background: #fffaf0; color: var(--ink) }
-.stepper button { flex: none }
-.stepper input { width: 100%; min-width: 0; padding: 0; font-size: 1.25rem; font-weight: 700; text-align: center }
-.stepper input[aria-invalid="true"] { border-color: #b3261e; box-shadow: 0 0 0 1px #b3261e; color: #b3261e }
+.stepper button { flex: none; background: #fffaf0; color: var(--ink) }
 
 /* This lies over the wheels, so that nothing moves when it appears. */
 .remedy {
@@ -110,6 +107,6 @@ dl div.given::before { content: "=" }
   h2 img { width: 22px }
   .leftovers > :global(*) { margin-inline: -15px }
   .stepper { flex-wrap: wrap }
-  .stepper input { order: -1 }
+  .stepper :global(input) { order: -1 }
   .stepper button { flex: 1 }
 }

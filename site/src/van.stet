@@ -27,15 +27,15 @@ pub view Van(yard: Yard) {
       }
     </div>
     <img class="cab" src="/cab.svg" alt=""/>
-    if Plant.all.first_where(plant => crates.is_refused(plant)) is some(refused) {
-      <p class="alert danger remedy" role="alert">{crates.remedy(refused)}</p>
+    if Plant.all.first_where(plant => crates.is_refused(:delivered(plant))) is some(refused) {
+      <p class="alert danger remedy" role="alert">{crates.remedy(:delivered(refused))}</p>
     }
   </section>
 }
 
 view Crate(plant: Plant, delivered: Int, left: Int) {
   fn enter(count: Int) {
-    crates.put_back(plant)
+    crates.put_back(:delivered(plant))
     if Delivered.of(count) is some(valid) { morning.set_delivery(plant, valid) }
   }
 
@@ -61,17 +61,7 @@ view Crate(plant: Plant, delivered: Int, left: Int) {
         >
           <Icon name={icons.minus}/>
         </button>
-        <input
-          id="count-{plant.name}"
-          inputmode="numeric"
-          aria-label="{plant.title} delivered"
-          aria-invalid={crates.is_refused(plant)}
-          value={crates.shown(plant)}
-          on.input={crates.write(plant, value)}
-          on.blur={crates.leave(plant)}
-          on.keydown.enter={crates.enter(plant)}
-          on.keydown.escape={crates.put_back(plant)}
-        />
+        <crates.Entry field={:delivered(plant)} label="{plant.title} delivered"/>
         <button
           class="icon"
           aria-label="One more {plant.name}"

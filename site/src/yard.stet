@@ -68,8 +68,15 @@ fn unpinned(plant: Plant, supply: Bundles, cleared: [Pile]) -> Size {
 
 pub fn Yard.given(self) -> Bundles { @supply.minus(@left) }
 
+// How many bundles of a plant a reshare may move.
+pub fn Yard.movable(self, plant: Plant) -> Int {
+  @supply.count(plant) - @piles.sum(pile => pile.pinned.count(plant))
+}
+
 // How many are left of a plant's newest bundles, such as the van's. They're the last to go out.
-pub fn Yard.left_of_newest(self, count: Size, plant: Plant) -> Size { min(@left.count(plant), count) }
+pub fn Yard.left_of_newest(self, count: Size, plant: Plant) -> Size {
+  min(@left.count(plant), count)
+}
 
 pub fn Yard.has_bundle(self, plant: Plant, place: Place) -> Bool {
   match place {
