@@ -26,6 +26,13 @@ pub view About() {
         </dd>
       </div>
       <div>
+        <dt>"What spoils soonest is fed first"</dt>
+        <dd>
+          "Leftovers go in the cold store, and are shared with the next delivery until their last "
+          "day. Groups swap plants so that the bundles that can wait are the ones left over."
+        </dd>
+      </div>
+      <div>
         <dt>"Pins stay put"</dt>
         <dd>
           "A pinned bundle counts toward its group’s share, and a reshare works around it. To keep "
@@ -34,8 +41,8 @@ pub view About() {
       </div>
     </dl>
     <p>
-      "The animals, diets and past week that this page starts with are made up, and aren’t feeding "
-      "advice. What you enter stays in this browser."
+      "The animals, diets, past week and keeping times that this page starts with are made up, and "
+      "aren’t feeding advice. What you enter stays in this browser."
     </p>
   </footer>
 }

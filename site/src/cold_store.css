@@ -2,7 +2,9 @@
 
 /* The roof. */
 header { display: flex; align-items: center; gap: 4px 12px; min-height: 42px; padding: 4px 12px; border-radius: 16px 16px 0 0; background: #1f7a4d; color: white }
+.title { display: flex; flex-wrap: wrap; align-items: center; gap: 0 12px }
 h2 { display: flex; flex: none; align-items: center; gap: 6px; margin: 0; color: inherit; font-size: 1.1rem }
+.add { flex: none; margin-inline-start: auto }
 p { max-width: none; margin: 0; font-size: 0.8rem; line-height: 1.1rem }
 
 .shelves { outline: none; display: grid; grid-template-columns: repeat(3, minmax(0, 1fr)); gap: 8px; padding: 8px 8px 0 }

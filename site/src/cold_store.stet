@@ -7,6 +7,7 @@ import ./morning
 import ./plants { Plant }
 import ./replay
 import ./stock { Fate }
+import ./store_form { StoreForm }
 import ./week
 import ./yard { Yard }
 
@@ -14,12 +15,17 @@ import ./yard { Yard }
 const leftovers_shown = 3
 
 pub view ColdStore(yard: Yard) {
+  var is_adding = false
+
   live fates = morning.stock.fates(yard.given())
 
   <section class="store" aria-labelledby="store-title">
     <header>
-      <h2 id="store-title"><Icon name={icons.snowflake}/>"Cold store"</h2>
-      if @fates.is_empty() { <p>"Nothing is stored yet."</p> }
+      <div class="title">
+        <h2 id="store-title"><Icon name={icons.snowflake}/>"Cold store"</h2>
+        if @fates.is_empty() { <p>"Nothing is stored yet."</p> }
+      </div>
+      <button class="small add" on.click={@is_adding = true}><Icon name={icons.plus}/>"Add bundles"</button>
     </header>
     <div class="shelves" tabindex="-1">
       for plant in Plant.all {
@@ -34,6 +40,7 @@ pub view ColdStore(yard: Yard) {
       }
     </div>
   </section>
+  if @is_adding { <StoreForm on.close={@is_adding = false}/> }
 }
 
 view KeepingTime(plant: Plant) {

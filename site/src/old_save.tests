@@ -55,6 +55,7 @@ test "a save from before the store opens with the same piles and pin" {
     == [[6, 6, 0, 0], [6, 0, 0, 0], [0, 0, 5, 0], [3, 2, 1, 0], [7, 1, 0, 0], [4, 0, 0, 0]]
   expect tab.is_visible("Willow 1 for Beavers, pinned") and tally(tab) == ["56", "41", "15"]
   expect tab.texts(css(".left")) == ["4 left over", "5 left over", "6 left over"]
+  expect tab.is_visible("Nothing is stored yet.")
 
   tab.click("Reshare the rest")
   expect tab.texts(css(".left")) == ["0 left over", "8 left over", "7 left over"]

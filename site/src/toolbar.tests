@@ -96,6 +96,8 @@ test "at any width, no count moves the control that she's about to press" {
   set_time_limit(5m)
   tab = open_scrolled(each(320, 360, 390, 700, 880, 1060, 1280), 0.0)
 
+  expect not tab.overflows_horizontally(css(".store"))
+
   // These go through each thing that the tally and the toolbar can say.
   var before = places(tab)
   for (plant, count) in [

@@ -36,6 +36,8 @@ const changes: List<List<Text>> = [
   ["Reshare the rest"],
   ["Edit Okapis", "Bamboo", "Save and reshare"],
   ["Edit Okapis", "Remove"],
+  ["Confirm how long hazel keeps"],
+  ["Add bundles", "Add and reshare"],
   ["Finish the morning"],
   ["Erase the log", "Erase"],
   ["Start over", "Replace them"],
