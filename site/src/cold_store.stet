@@ -25,7 +25,9 @@ pub view ColdStore(yard: Yard) {
         <h2 id="store-title"><Icon name={icons.snowflake}/>"Cold store"</h2>
         if @fates.is_empty() { <p>"Nothing is stored yet."</p> }
       </div>
-      <button class="small add" on.click={@is_adding = true}><Icon name={icons.plus}/>"Add bundles"</button>
+      <button class="small add" on.click={@is_adding = true}>
+        <Icon name={icons.plus}/>"Add bundles"
+      </button>
     </header>
     <div class="shelves" tabindex="-1">
       for plant in Plant.all {

@@ -1,7 +1,7 @@
 // Mornings with a cold store, as the keeper sees them.
 import json
 import test_tabs { BrowserTab, css, wait }
-import ./fixtures { lot, march }
+import ./fixtures { full_shelves, lot, march }
 import ./made_up
 import ./plants { Plant }
 import ./reading {
@@ -308,4 +308,22 @@ test "a replay draws on the store a bundle at a time" {
   expect shelf(tab, :bamboo) == ["11 of February 25: Good through March 2; 1 to fetch, 10 stay"]
   tab.type("Bundles dealt", tab.attribute("Bundles dealt", "max") else "")
   expect shelf(tab, :hazel) == ["10 of February 26: Good through March 1; 10 to fetch, 0 stay"]
+}
+
+test "the fullest store and van are tallied, saved and logged" {
+  set_time_limit(2m)
+  var real = made_up.zoo_on(monday)
+  for plant in Plant.all {
+    real.set_keeping(plant, 14)
+    real.set_delivery(plant, 999)
+  }
+
+  for stored in full_shelves(1) { real.set_stored(stored) }
+  tab = open_on(real)
+  tab.resize(320, 740)
+  expect tally(tab) == ["2997", "41958", "41", "44914"] and is_tally_clear(tab)
+  expect not tab.overflows_horizontally(css("html"))
+  tab.click("Finish the morning")
+  tab.reload()
+  expect tally(tab) == ["0", "41958", "41", "41917"] and tab.count(css(".spoiled")) == 3
 }

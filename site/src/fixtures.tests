@@ -34,3 +34,8 @@ pub fn stocked(lots: [Lot], keeping: Keeping = Keeping {}) -> Stock {
 
 // An empty store, where every plant keeps as long.
 pub const no_stock = stocked([], keeping: Keeping { willow: 3, hazel: 3, bamboo: 3 })
+
+// Every plant has 999 bundles for each of the 14 days before `day`, and keeps for all of them.
+pub fn full_shelves(day: Int) -> List<Lot> {
+  Plant.all.flat_map(plant => List.filled_by(14, i => lot(999, plant, day - 1 - i)))
+}

@@ -1,5 +1,6 @@
-import ./fixtures { lot, no_stock, stocked, wanting }
+import ./fixtures { full_shelves, lot, no_stock, stocked, wanting }
 import ./group { Group }
+import ./keeping { Keeping }
 import ./model { Few, Several, Shelves, Sketch, dated, fairest_totals }
 import ./plants { Bundles }
 import ./yard { Place }
@@ -338,6 +339,14 @@ test "a full van is shared and explained in good time" {
   shared = Split(Bundles { willow: 999, hazel: 999, bamboo: 999 }, piles)
   expect explain(shared, no_stock).count(note => note.starts_with("You get 9 of your 99 bundles"))
     == 222
+}
+
+test "a full store is shared and explained in good time, though thousands of bundles are traded" {
+  held = stocked(full_shelves(10), keeping: Keeping { willow: 14, hazel: 14, bamboo: 3 })
+  piles = List.filled(60, wanting(99, Plant.all))
+  shared = Split.soonest_first(held.good(), piles, held)
+  expect shared.yard.given() == Bundles { willow: 1998, hazel: 1998, bamboo: 1944 }
+  expect explain(shared, held).all(note => note.starts_with("You get the 99 bundles"))
 }
 
 test "a large zoo is shared in good time, whichever plants run out and whoever can swap" {
