@@ -84,6 +84,11 @@ spec fn is_pair_fair(holder: Pile, other: Pile, piles: [Pile], left: Bundles) ->
   not compete(holder, other, piles, left) or had_its_turn_first(holder, other)
 }
 
+// A deal is over when no short group can get another bundle.
+pub spec fn is_settled(piles: [Pile], left: Bundles) -> Bool {
+  every i in 0..piles.size { not is_in_line(piles[i], piles, left) }
+}
+
 spec fn compete(holder: Pile, other: Pile, piles: [Pile], left: Bundles) -> Bool {
   (other.is_short() and holds_food_for(holder, other))
     or (holder.loose.total() > 0 and is_in_line(other, piles, left))
@@ -134,23 +139,7 @@ pub proof fn turn_is_fair(
 
   if not is_fair_so_far(before, left_before) { return }
 
-  // Two swaps are enough, since a third could only lead back to a plant that's already in the
-  // chain.
-  prove every i in 0..before.size {
-    every plant: Plant {
-      every other: Plant {
-        if before[i].can_swap(plant, other) and is_obtainable(other, before, left_before) {
-          is_obtainable(plant, before, left_before)
-        }
-      }
-    }
-  }
-
-  // So a plant that has run out for good never comes back, and nobody rejoins the line.
-  prove every plant: Plant {
-    if is_obtainable(plant, after, left_after) { is_obtainable(plant, before, left_before) }
-  }
-
+  nothing_comes_back(before, left_before, after, left_after)
   prove every i in 0..after.size {
     every j in 0..after.size { is_pair_fair(after[i], after[j], after, left_after) }
   } by {
@@ -164,6 +153,69 @@ pub proof fn turn_is_fair(
 
       prove (after[i].total() - 1) * before[j].need() <= before[j].total() * before[i].need()
       prove had_its_turn_first(after[i], after[j])
+    }
+  }
+}
+
+// Swaps that keep each pile's size, and only touch plants that were obtainable, don't reopen a deal
+// or make it unfair, since no short group eats those plants.
+pub proof fn trade_is_fair(
+  before: [Pile],
+  left_before: Bundles,
+  after: [Pile],
+  left_after: Bundles,
+) {
+  require keeps_pins(before, after)
+  require every i in 0..before.size { after[i].total() == before[i].total() }
+  require every plant: Plant {
+    is_obtainable(plant, before, left_before)
+      or (left_after.count(plant) == 0 and leaves_alone(plant, before, after))
+  }
+
+  claim if is_settled(before, left_before) and is_fair_so_far(before, left_before) {
+    is_settled(after, left_after) and is_fair_so_far(after, left_after)
+  }
+
+  if not (is_settled(before, left_before) and is_fair_so_far(before, left_before)) { return }
+  nothing_comes_back(before, left_before, after, left_after)
+  prove is_settled(after, left_after)
+  prove every i in 0..after.size {
+    every j in 0..after.size { is_pair_fair(after[i], after[j], after, left_after) }
+  } by {
+    prove is_pair_fair(before[i], before[j], before, left_before)
+    prove not is_in_line(before[j], before, left_before)
+    if compete(after[i], after[j], after, left_after) {
+      prove compete(before[i], before[j], before, left_before)
+    }
+  }
+}
+
+// A plant that has run out for good never comes back, so nobody rejoins the line.
+proof fn nothing_comes_back(
+  before: [Pile],
+  left_before: Bundles,
+  after: [Pile],
+  left_after: Bundles,
+) {
+  require keeps_pins(before, after)
+  require every plant: Plant {
+    is_obtainable(plant, before, left_before)
+      or (left_after.count(plant) == 0 and leaves_alone(plant, before, after))
+  }
+
+  claim every plant: Plant {
+    if is_obtainable(plant, after, left_after) { is_obtainable(plant, before, left_before) }
+  }
+
+  // Two swaps are enough, since a third could only lead back to a plant that's already in the
+  // chain.
+  prove every i in 0..before.size {
+    every plant: Plant {
+      every other: Plant {
+        if before[i].can_swap(plant, other) and is_obtainable(other, before, left_before) {
+          is_obtainable(plant, before, left_before)
+        }
+      }
     }
   }
 }

@@ -28,6 +28,9 @@ pub fn Keeping.days(self, plant: Plant) -> Days { @entered(plant) else made_up_d
 pub fn Keeping.is_made_up(self, plant: Plant) -> Bool { @entered(plant) is none }
 
 pub fn Keeping.set(edit self, plant: Plant, days: Days) {
+  claim @days(plant) == days and not @is_made_up(plant)
+  claim every other: Plant { other == plant or @entered(other) == old @entered(other) }
+
   match plant {
     :willow => @willow = days
     :hazel => @hazel = days

@@ -42,6 +42,12 @@ pub fn best_for(group: Group, piles: [Pile], left: Bundles) -> Route? {
 // Finds swaps that would feed a leftover in place of a bundle that can wait. It picks the most
 // pressing leftover, then the bundle that can wait longest, and then the fewest swaps.
 pub fn best_trade(piles: [Pile], left: Bundles, given: Bundles, held: Stock) -> Route? {
+  claim never panics
+  claim match result {
+    some(route) => route.is_a_trade(piles, left, given, held)
+    none => every route: Route { not route.is_a_trade(piles, left, given, held) }
+  }
+
   first_left = Plant.all.map(plant => held.rank(plant, given.count(plant)))
   last_given = Plant.all.map(plant => held.rank(plant, given.count(plant) - 1))
   all_routes
@@ -53,6 +59,18 @@ pub fn best_trade(piles: [Pile], left: Bundles, given: Bundles, held: Stock) -> 
     .min_by(
       route => (first_left[Int(route.spare)], -last_given[Int(route.plant)], route.swap_count())
     )
+}
+
+pub spec fn Route.is_a_trade(
+  self,
+  piles: [Pile],
+  left: Bundles,
+  given: Bundles,
+  held: Stock,
+) -> Bool {
+  @plant != @spare
+    and held.rank(@spare, given.count(@spare)) < held.rank(@plant, given.count(@plant) - 1)
+    and @is_open(piles, left)
 }
 
 const all_routes: List<Route> = Plant.all.flat_map(

@@ -35,7 +35,7 @@ pub fn Split.new(supply: Bundles, piles: [Pile]) -> Split {
     result.yard.supply == supply and keeps_pins(piles, result.yard.piles)
   }
 
-  claim if succeeds { result.is_evenhanded() }
+  claim if succeeds { result.is_evenhanded() and result.yard.is_fairly_settled() }
 
   var dealt = Yard(supply, piles)
   dealt.deal()
@@ -53,7 +53,11 @@ pub fn Split.soonest_first(supply: Bundles, piles: [Pile], held: Stock) -> Split
     result.yard.supply == supply and keeps_pins(piles, result.yard.piles)
   }
 
-  claim if succeeds { result.is_evenhanded() }
+  claim if succeeds {
+    result.is_evenhanded() and result.yard.feeds_soonest_first(held)
+  }
+
+  claim if succeeds { result.totals() == Split(supply, piles).totals() }
 
   var dealt = Split(supply, piles).yard
   dealt.feed_soonest_first(held)
@@ -67,7 +71,7 @@ pub fn Split.reshared(self, held: Stock) -> Split {
   // Resharing never moves a pinned bundle.
   claim keeps_pins(@yard.piles, result.yard.piles)
   claim result.yard.supply == @yard.supply
-  claim result.is_evenhanded()
+  claim result.is_evenhanded() and result.yard.feeds_soonest_first(held)
 
   Split.soonest_first(@yard.supply, @yard.piles, held) catch _ {
     panic("the pins are part of the supply")

@@ -43,11 +43,23 @@ pub fn Store.count(self, plant: Plant, came: Date) -> Stored {
 
 // A lot that's set to 0 keeps its place, but an empty one isn't added.
 pub fn Store.set(edit self, lot: Lot) {
+  claim never panics
+  claim @has_set(lot, old self)
+
   if @lots.find_where(it => it.is_of(lot.plant, lot.came)) is some(position) {
     @lots[position] = lot
   } else if lot.count > 0 {
     @lots.insert(@lots.find_where(it => lot.goes_before(it)) else @lots.size, lot)
   }
+}
+
+// This is the other store, with that lot in place of any that it had for the same plant and day.
+pub spec fn Store.has_set(self, lot: Lot, before: Store) -> Bool {
+  (lot.count == 0 or @lots.has(lot))
+    and every it in @lots {
+      if it.is_of(lot.plant, lot.came) { it == lot } else { before.lots.has(it) }
+    }
+    and every it in before.lots { it.is_of(lot.plant, lot.came) or @lots.has(it) }
 }
 
 // Drops whatever came on this date or later.

@@ -1,6 +1,8 @@
 // Where each of the morning's bundles is, and how the next one is dealt.
 import json { Json }
-import ./fairness { is_fair_so_far, is_in_line, keeps_pins, leaves_alone, overfeeds_nobody }
+import ./fairness {
+  is_fair_so_far, is_in_line, is_settled, keeps_pins, leaves_alone, overfeeds_nobody,
+}
 import ./pile { Pile }
 import ./plants { Bundles, Plant }
 import ./routes { Route }
@@ -127,6 +129,7 @@ pub fn Yard.deal(edit self) {
   claim terminates
   claim never panics
   claim @wastes_nothing() and fairness.saves_scarce_plants(@piles, @left)
+  claim is_settled(@piles, @left)
   claim if old is_fair_so_far(@piles, @left) { is_fair_so_far(@piles, @left) }
   claim if old overfeeds_nobody(@piles) { overfeeds_nobody(@piles) }
   claim @supply == old @supply and keeps_pins(old @piles, @piles)
@@ -160,7 +163,10 @@ pub fn Yard.take_turn(edit self) -> Turn? {
     turn.position < @piles.size and (old @piles)[turn.position].is_short()
   }
 
-  claim if result is none { fairness.saves_scarce_plants(@piles, @left) }
+  claim if result is none {
+    fairness.saves_scarce_plants(@piles, @left) and is_settled(@piles, @left)
+  }
+
   claim if old is_fair_so_far(@piles, @left) { is_fair_so_far(@piles, @left) }
   claim if old overfeeds_nobody(@piles) { overfeeds_nobody(@piles) }
 
@@ -201,9 +207,34 @@ spec fn Yard.leads(self, leader: Size?, count: Int) -> Bool {
   }
 }
 
+pub spec fn Yard.is_fairly_settled(self) -> Bool {
+  is_settled(@piles, @left) and is_fair_so_far(@piles, @left)
+}
+
+// No swap, nor any two, would feed a leftover that ranks before the bundle that it spares.
+pub spec fn Yard.feeds_soonest_first(self, held: Stock) -> Bool {
+  every route: Route { not route.is_a_trade(@piles, @left, @given(), held) }
+}
+
+// Each trade lowers this, which is why they end.
+spec fn Yard.given_rank(self, held: Stock) -> Int {
+  held.rank_of_first(@given().willow, :willow)
+    + held.rank_of_first(@given().hazel, :hazel)
+    + held.rank_of_first(@given().bamboo, :bamboo)
+}
+
 // Trades until no leftover could be fed in place of a bundle that can wait.
 pub fn Yard.feed_soonest_first(edit self, held: Stock) {
+  claim terminates
+  claim never panics
+  claim @feeds_soonest_first(held)
+  claim @supply == old @supply and keeps_pins(old @piles, @piles)
+  claim every i in 0..@piles.size { @piles[i].total() == (old @piles)[i].total() }
+  claim if old @is_fairly_settled() { @is_fairly_settled() }
+
   loop {
+    decreases @given_rank(held)
+
     if @trade(held) is none { return }
   }
 }
@@ -211,8 +242,21 @@ pub fn Yard.feed_soonest_first(edit self, held: Stock) {
 // Feeds one leftover in place of a bundle that can wait, which keeps each pile the same size.
 // Returns none if there's no such leftover.
 pub fn Yard.trade(edit self, held: Stock) -> Trade? {
+  claim never panics
+  claim if result is none {
+    identical(self, old self) and @feeds_soonest_first(held)
+  } else {
+    @given_rank(held) < old @given_rank(held)
+  }
+
+  claim @supply == old @supply and keeps_pins(old @piles, @piles)
+  claim every i in 0..@piles.size { @piles[i].total() == (old @piles)[i].total() }
+  claim if old @is_fairly_settled() { @is_fairly_settled() }
+
   route = try routes.best_trade(@piles, @left, @given(), held)
-  Trade { fed: route.spare, spared: route.plant, swaps: @free_up(route) }
+  swaps = @free_up(route)
+  proof fairness.trade_is_fair(old @piles, old @left, @piles, @left)
+  Trade { fed: route.spare, spared: route.plant, swaps }
 }
 
 // Makes the route's swaps, which leave a bundle of its plant over.
@@ -220,6 +264,11 @@ fn Yard.free_up(edit self, route: Route) -> List<Swap> {
   proved require route.is_open(@piles, @left)
   claim never panics
   claim @left.count(route.plant) > 0 and @left.total() == old @left.total()
+  claim every plant: Plant {
+    @left.count(plant)
+      == old @left.count(plant) + Int(plant == route.plant) - Int(plant == route.spare)
+  }
+
   claim @supply == old @supply and keeps_pins(old @piles, @piles)
   claim every i in 0..@piles.size { @piles[i].total() == (old @piles)[i].total() }
   claim every plant: Plant {

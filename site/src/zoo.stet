@@ -46,9 +46,11 @@ pub type Zoo {
   claim every pile in @split.yard.piles { pile.group.id < @next_group_id }
   claim week.has_only_ids_below(@next_group_id, @log)
   claim every pub method { @next_group_id >= old @next_group_id }
-  // Each change leaves a fair split, unless it's a pin or an unpin.
+  // Each change leaves a fair split that feeds what spoils soonest, unless it's a pin or an unpin.
   claim every pub method except [pin, pin_pile, unpin, unpin_all] {
-    if succeeds { @split.is_evenhanded() }
+    if succeeds {
+      @split.is_evenhanded() and @split.yard.feeds_soonest_first(@stock())
+    }
   }
   // The delivery, the groups, the log and the store each stay as they are, unless a change is about
   // them.
@@ -195,22 +197,55 @@ pub fn Zoo.set_delivery(edit self, plant: Plant, count: Delivered) {
 
 // Makes this the store's count for its plant and day, and reshares.
 pub fn Zoo.set_stored(edit self, lot: Lot) {
+  claim never panics
+  claim keeps_pins(old @split.yard.piles, @split.yard.piles)
+  claim if succeeds { @store.has_set(lot, old @store) } else { identical(self, old self) }
+  claim succeeds == (lot.is_before(old @date) and old @covers_pins(@stock().with_lot(lot)))
+
   if not lot.is_before(@date) { fail TooRecent {} }
-  var held = @stock()
-  held.store.set(lot)
-  @restock(held, @log)
+  @restock(@stock().with_lot(lot), @log)
 }
 
 // Sets how long a plant keeps, even if it's in the store already, and reshares.
 pub fn Zoo.set_keeping(edit self, plant: Plant, days: Days) {
-  var held = @stock()
-  held.keeping.set(plant, days)
-  @restock(held, @log)
+  claim never panics
+  claim keeps_pins(old @split.yard.piles, @split.yard.piles)
+  claim succeeds == old @covers_pins(@stock().with_keeping(plant, days))
+  claim if succeeds {
+    every kind: Plant {
+      @keeping.days(kind) == (if kind == plant { days } else { old @keeping.days(kind) })
+        and @keeping.is_made_up(kind) == (kind != plant and old @keeping.is_made_up(kind))
+    }
+  } else {
+    identical(self, old self)
+  }
+
+  @restock(@stock().with_keeping(plant, days), @log)
+}
+
+// With that store, every plant would have at least as many good bundles as pins.
+spec fn Zoo.covers_pins(self, held: Stock) -> Bool {
+  every plant: Plant {
+    @split.yard.piles.sum(pile => pile.pinned.count(plant))
+      <= @delivery().count(plant) + held.good().count(plant)
+  }
 }
 
 // Shares the same delivery afresh, with another store, date or past week. It fails if that would
 // leave a plant fewer good bundles than pins.
 fn Zoo.restock(edit self, take held: Stock, take days: List<Day>) {
+  proved require every lot in held.store.lots { lot.is_before(held.date) }
+  proved require week.is_in_order(days) and week.has_only_ids_below(@next_group_id, days)
+  proved require every day in days { day.is_in_week_before(held.date) }
+  claim never panics
+  claim succeeds == old @covers_pins(held)
+  claim if succeeds { @stock() == old held and @log == old days } else { identical(self, old self) }
+  claim if succeeds {
+    @split.is_evenhanded() and @split.yard.feeds_soonest_first(@stock())
+  }
+
+  claim has_same_pins(old @split.yard.piles, @split.yard.piles) and @delivery() == old @delivery()
+
   proof week.has_seven_days_at_most(days, held.date)
   piles = @split.yard.piles.map(
     pile => Pile(pile.group, week.missed_by(pile.group.id, days), pile.pinned)
@@ -285,6 +320,7 @@ pub fn Zoo.finish_morning(edit self, today: Date) {
   claim @is_waiting_for_the_van()
   claim Int(@date.day_number()) == max(Int(today.day_number()), Int(old @date.day_number()) + 1)
   claim @log == (old @log + [old @as_logged()]).filter(day => day.is_in_week_before(@date))
+  claim every lot: Lot { @store.lots.has(lot) == old @is_real_leftover(lot) }
 
   next = if today > @date { today } else { week.days_after(@date, 1) }
   @begin_after(@log + [@as_logged()], @leftovers(), next)
@@ -292,17 +328,30 @@ pub fn Zoo.finish_morning(edit self, today: Date) {
 
 // What stays in the store, and what's left of each real count on the van.
 fn Zoo.leftovers(self) -> Store {
-  var kept = @stock().staying(@split.yard.given())
-  for plant in Plant.all {
-    if @is_count_made_up(plant) { continue }
-    kept.set(Lot { plant, came: @date, count: @left_on_the_van(plant) })
+  claim never panics
+  claim every lot: Lot { result.lots.has(lot) == @is_real_leftover(lot) }
+  claim every lot in result.lots { lot.came.day_number() <= @date.day_number() }
+
+  on_the_van = Plant.all.map(plant => Lot { plant, came: @date, count: @left_on_the_van(plant) })
+  real = on_the_van.filter(lot => lot.count > 0 and not @is_count_made_up(lot.plant))
+  Store(@stock().staying(@split.yard.given()).lots + real)
+}
+
+// The lot is all that's left of a stored one, or of a count on the van that isn't made up.
+spec fn Zoo.is_real_leftover(self, lot: Lot) -> Bool {
+  is_from_the_van = lot.came == @date
+    and not @is_count_made_up(lot.plant)
+    and lot.count == @left_on_the_van(lot.plant)
+  is_from_the_store = any fate in @stock().fates(@split.yard.given()) {
+    lot.plant == fate.lot.plant and lot.came == fate.lot.came and lot.count == fate.staying
   }
 
-  kept
+  lot.count > 0 and (is_from_the_van or is_from_the_store)
 }
 
 fn Zoo.as_logged(self) -> Day {
   claim result.date == @date and result.servings.size == @split.yard.piles.size
+  claim result.store_before == @store
   claim result.is_made_up == any plant: Plant { @is_count_made_up(plant) }
   claim every pile in @split.yard.piles {
     result.serving(pile.group.id) is some(serving)
@@ -325,6 +374,7 @@ pub fn Zoo.begin_morning(edit self, date: Date) {
   claim never panics
   claim @date == date and @is_waiting_for_the_van()
   claim @log == (old @log).filter(day => day.is_in_week_before(date))
+  claim @store.lots == (old @store.lots).filter(lot => lot.is_before(date))
 
   @begin_after(@log, @store.before(date), date)
 }
@@ -337,8 +387,13 @@ spec fn Zoo.is_waiting_for_the_van(self) -> Bool {
 
 fn Zoo.begin_after(edit self, take days: List<Day>, take kept: Store, date: Date) {
   proved require week.is_in_order(days) and week.has_only_ids_below(@next_group_id, days)
+  proved require every lot in kept.lots { lot.is_before(date) }
   claim @date == date and @log == (old days).filter(day => day.is_in_week_before(date))
-  claim @is_waiting_for_the_van()
+  claim @is_waiting_for_the_van() and @store == old kept
+  claim @split.is_evenhanded() and @split.yard.feeds_soonest_first(@stock())
+  claim @groups() == old @groups()
+    and @keeping == old @keeping
+    and @next_group_id == old @next_group_id
 
   days.retain(day => day.is_in_week_before(date))
   proof week.has_seven_days_at_most(days, date)
@@ -361,6 +416,12 @@ pub fn Zoo.redate(edit self, date: Date) {
   }
 
   claim has_same_pins(old @split.yard.piles, @split.yard.piles)
+  claim succeeds == old @covers_pins(@stock_on(date))
+  claim if succeeds {
+    is_restored(@store, date, old @store, old @log)
+  } else {
+    identical(self, old self)
+  }
 
   // Bringing a morning back loses no day from before its new date, and keeps no other.
   claim if succeeds and date.day_number() <= old @date.day_number() {
@@ -373,12 +434,30 @@ pub fn Zoo.redate(edit self, date: Date) {
 // The store that this morning would have on another date. An earlier one takes back what the logged
 // days from then on did to it.
 fn Zoo.stock_on(self, date: Date) -> Stock {
+  claim is_restored(result.store, date, @store, @log)
+
   restored = match @log.first_where(day => day.date.day_number() >= date.day_number()) {
     some(first_removed) => first_removed.store_before.before(date)
     none => @store.before(date)
   }
 
   Stock { date, store: restored, keeping: @keeping }
+}
+
+// The store is as it was before the log's first day from this date on, or as it was just now if
+// there's none. Either way it has lost just what's dated from then on.
+spec fn is_restored(after: Store, date: Date, before: Store, log: [Day]) -> Bool {
+  if every day in log { day.date.day_number() < date.day_number() } {
+    return after.lots == before.lots.filter(lot => lot.is_before(date))
+  }
+
+  every i in 0..log.size {
+    is_first = log[i].date.day_number() >= date.day_number()
+      and (i == 0 or log[i - 1].date.day_number() < date.day_number())
+    if is_first {
+      after.lots == log[i].store_before.lots.filter(lot => lot.is_before(date))
+    }
+  }
 }
 
 // The same groups have the same pins, though their past weeks may differ.
@@ -393,13 +472,19 @@ pub fn Zoo.erase_log(edit self, today: Date) {
   claim never panics
   claim if succeeds { @date == today and @log.is_empty() }
   claim has_same_pins(old @split.yard.piles, @split.yard.piles)
+  claim succeeds == old @covers_pins(@stock_on(today))
+  claim if succeeds {
+    is_restored(@store, today, old @store, old @log)
+  } else {
+    identical(self, old self)
+  }
 
   @restock(@stock_on(today), [])
 }
 
 fn share(supply: Bundles, piles: [Pile], held: Stock) -> Split {
   claim result.yard.supply == supply and keeps_pins(piles, result.yard.piles)
-  claim result.is_evenhanded()
+  claim result.is_evenhanded() and result.yard.feeds_soonest_first(held)
 
   Split.soonest_first(supply, piles, held) catch _ { panic("no pins were added") }
 }
