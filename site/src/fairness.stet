@@ -150,9 +150,6 @@ pub proof fn turn_is_fair(
       } else {
         compete(before[i], before[j], before, left_before)
       }
-
-      prove (after[i].total() - 1) * before[j].need() <= before[j].total() * before[i].need()
-      prove had_its_turn_first(after[i], after[j])
     }
   }
 }
@@ -178,12 +175,9 @@ pub proof fn trade_is_fair(
 
   if not (is_settled(before, left_before) and is_fair_so_far(before, left_before)) { return }
   nothing_comes_back(before, left_before, after, left_after)
-  prove is_settled(after, left_after)
   prove every i in 0..after.size {
     every j in 0..after.size { is_pair_fair(after[i], after[j], after, left_after) }
   } by {
-    prove is_pair_fair(before[i], before[j], before, left_before)
-    prove not is_in_line(before[j], before, left_before)
     if compete(after[i], after[j], after, left_after) {
       prove compete(before[i], before[j], before, left_before)
     }
