@@ -6,7 +6,7 @@ A page that divides a zoo's daily delivery of willow, hazel and bamboo fairly am
 
 ## Using it
 
-1. Enter the bundles on the van. They're dealt at once, along with the cold store's good bundles, with a note for each pile's keeper. The store says what to fetch and what to throw out. **Watch the deal** replays that a bundle at a time.
+1. Enter the bundles on the van. They're dealt at once, along with the cold store's good bundles, with a note for each pile's keeper. The store says what to fetch and what to throw out. **Watch the deal** replays that a bundle at a time, and then any swaps for what spoils sooner.
 2. To pin a bundle, drag it to an enclosure, or press it for a menu. Then **Reshare the rest**. A pin counts toward its group's share, so to keep a pile larger than its share, pin all of it.
 3. **Finish the morning** logs who went short, stores the leftovers, and begins the next day. After days away, log the waiting morning if it's within the week, skip it, or keep its bundles and pins with **This is today’s delivery**. That button also brings back a morning that's dated after today.
 
@@ -29,7 +29,7 @@ The brief left these open, and they're now decided:
 - A change to the delivery, the store or a group reshares by itself.
 - Any change that would leave a plant fewer good bundles than pins is refused, even a change of the morning's date. Taking a plant off a group's list takes back its pins of that plant, after a warning.
 - A morning is only logged with the counts that the keeper sees on the van and in the store. A refused count or keeping time stays in its crate, with a line that says what's allowed, and nothing is logged until she corrects it. Escape, Undo and Redo put the saved count back, and so does Enter on a count that's below its pins. A blank count is 0, and a blank keeping time is refused.
-- A refusal that's repeated shows only once.
+- A refusal that's repeated while it's showing replaces itself, so it shows only once.
 - A morning is only logged when the keeper says so, and a day that isn't logged counts as nobody going short.
 - A morning may be finished before its day, for trying the page out, but only after a question that names its date and today's. If the van is empty too, there's just one question: "Did nothing come?", with both dates.
 - While the morning is dated after today, a notice offers **This is today’s delivery**, even if the van is empty. After a question that names them, that takes today and any later days out of the log. It dates the morning today, keeps its delivery and pins, and reshares. The delivery that was logged for today isn't added to it, so enter the whole day's counts.
@@ -51,10 +51,11 @@ The ticket left these open, and they're now decided:
 - Between plants that came on the same day and keep as long, the deal's own choice stands.
 - Bundles that are added to a day join those that it has. A count that's corrected to 0 stays on its shelf until the morning is finished, so that nothing moves.
 - Bringing a morning back restores the bundles, and leaves the keeping times as they are. Start over makes those the made-up ones again.
-- On an early morning, erasing the log restores the store by the first day that's dated today or later, and not by the older days that it also erases.
+- On an early morning, erasing the log restores the store by the first day that's dated today or later, and not by the older days that it also erases. Its question says what becomes of the store, so it's refused if the zoo or the date changes while that's open.
 - A crate on the van counts only the van's leftovers, and the tally counts the store's too. The van's are warned of as well, if their plant keeps 0 days.
 - A note says which of a pile's plants are from the store. If a plant came from both, it doesn't say who has which.
-- The copied notes leave out the line for fetching or throwing out if there's nothing on it.
+- The copied notes end with what to fetch and what to throw out, and leave out either line if there's nothing on it. They say that some figures are made up while any keeping time is.
+- An empty van still asks "Did nothing come?", and says how many bundles come from the store, if any do.
 
 ## Limits
 
@@ -68,58 +69,66 @@ The ticket left these open, and they're now decided:
 These always hold, whether the bundles were dealt or moved by hand.
 
 - No group has a plant that's missing from its approved list (`pile.stet`).
-- For each plant, the bundles given out plus those left over equal the delivery (`yard.stet`).
-- No bundle is left while a group that can eat it is short (`split.stet`). The middle of a replay isn't a split, and is never saved.
+- For each plant, the delivery plus the store equals what's given out, left over and to be thrown out (`yard.stet`, `freshness.stet`).
+- No bundle is given out after its last day. The piles have just what's fetched from the store and taken off the van. A stored bundle is to be thrown out exactly when it's past its last day, and none of those is fetched (`freshness.stet`).
+- None of a plant's good bundles is left while a newer one of that plant is given out (`freshness.stet`).
+- No good bundle is left while a group that can eat it is short (`split.stet`). The middle of a replay isn't a split, and is never saved.
 - What a group is said to have missed is the sum of its shortfalls in the log. No morning is in the log twice, and no two groups share an id (`zoo.stet`).
 
-These hold after a reshare, and after every change to the delivery, the groups or the log (`fairness.stet`, `zoo.stet`). A pin or an unpin may break them until the next reshare.
+These hold after a reshare, and after every change to the delivery, the store, the groups or the log (`fairness.stet`, `freshness.stet`, `zoo.stet`). A pin or an unpin may break them until the next reshare.
 
 - If a group holds an unpinned bundle that a short group can eat, then without that bundle it would be no better served than the short group is now.
 - Such a group also has no leftover that it could take instead.
 - Whatever the past week was like, no group gets nothing while another has two or more bundles, one of which is unpinned and could feed it.
 - Nor does it get less than such a group, if that one wants the same and missed less.
 - Only pins take a group past what it wants.
+- No group holds an unpinned bundle while one that it can eat is left over and spoils sooner, or has the same last day and is older.
+- Feeding what spoils soonest changes no pile's size (`split.stet`).
 
 Each change does just this (`by_hand.stet`, `zoo.stet`).
 
-- **A reshare** never moves a pinned bundle. Nor does changing the delivery, editing or removing a group, making a late or early morning today's, or erasing the log, except for the pins of a group or a plant that's taken away.
-- **Entering a count** changes that plant's delivery and clears its made-up label, and no other's. It's refused exactly when it's below the pins, and then nothing changes.
+- **A reshare** never moves a pinned bundle. Nor does changing the delivery, a stored count or a keeping time, editing or removing a group, making a late or early morning today's, or erasing the log, except for the pins of a group or a plant that's taken away.
+- **Entering a count** changes that plant's delivery and clears its made-up label, and no other's. It's refused exactly when it and the store's good bundles are fewer than the pins, and then nothing changes.
+- **Setting a stored count** changes that plant's count for that day, and no other. **Setting a keeping time** changes that plant's and clears its made-up label, and no other's.
+- Those two, changing the morning's date and erasing the log are refused exactly when they'd leave a plant fewer good bundles than pins, or the stored count's day isn't before the morning's. Then nothing changes.
 - **Saving a group** puts that group, with its new list, in place of the old one, and alters no other. A group with a fresh id has no pins and no past week.
 - **Pinning a bundle** adds just that pin, and no pile shrinks except by the bundle that was picked up. Unless that leaves its group short, no other bundle moves. Topping up takes no group past what it wants.
 - **Pinning a pile, unpinning a bundle and unpinning all** leave every bundle where it is, and change no other pins.
-- **Finishing a morning** begins a later one with an empty van. If that's within a week, the log records what each group wanted and got, and whether any count was made up.
-- **Bringing a morning back to today** keeps every bundle delivered and every pin. Of the days in the log, it keeps just those before today.
-- The delivery, the groups and the log each stay as they are, unless the change is about them.
+- **Finishing a morning** begins a later one with an empty van and no pins. The store then has exactly what stayed in it and what's left of each real count, with their dates. If that's within a week, the log records what each group wanted and got, whether any count was made up, and the store as it was. **Skipping** one takes nothing from before the new date out of the store, and puts nothing in.
+- **Bringing a morning back to today** keeps every bundle delivered and every pin. Of the days in the log, it keeps just those before today. Both that and erasing the log leave the store as the log has it for its first day from today on, or else as it was, less anything dated today or later.
+- The delivery, the store, the keeping times, the groups and the log each stay as they are, unless the change is about them.
 
-Every deal ends. None of these changes panics, except in working out the next date (the calendar ends in 9999), or for a group with the largest possible id. Only one function writes to the browser's storage (`app.stet`).
+Every deal ends, and so do its swaps. None of these changes panics, except in working out the next date (the calendar ends in 9999), or for a group with the largest possible id. Only one function writes to the browser's storage (`app.stet`).
 
 No control finishes a morning unless two checks have passed: one of the crates, and one of the date and the van (`app.stet`). The second only passes an early morning or an empty van if the keeper has said yes to a question (`morning.stet`).
 
 ### Where the proofs stop
 
 - Besides counting bundles, they share four definitions with the code, so those are only tested: how well served a group is for its need, which days are in the past week, whether a bundle is where it was picked up from, and which counts are made up.
+- The made-up keeping times are only tested.
 - They let any group have the first bundle. When there aren't enough for one each, that the leaner week wins is only tested.
 - Each change is proved of the zoo. That each control makes the right change and saves it is only tested.
-- That the check of the crates finds each count that differs from the delivery is only tested. So is what the questions say, and that they're about this morning and today's date.
+- That the check of the crates finds each number that differs from what's saved is only tested. So is what the questions say, and that they're about this morning and today's date.
 
 ## What's checked as it runs
 
-A save is checked as it's read, against the four rules that always hold, the log's seven days and the van's limit. One that fails is set aside, and the keeper is told. It isn't checked for fairness, since a move by hand may be unfair. The made-up zoo's ids and dates are checked as it's made.
+A save is checked as it's read, against the rules that always hold, the log's seven days, the store's dates and the limits on counts. One that fails is set aside, and the keeper is told. It isn't checked for fairness, since a move by hand may be unfair. The made-up zoo's ids and dates are checked as it's made.
 
 ## What's only tested
 
 - That the piles are as large and as even as longer chains of swaps allow, and the tie-breaks, by comparing them with a model that uses Hall's theorem in place of swaps (`model.tests`).
-- Which days count, against a diary, over drawn runs of finished, skipped, redated and erased mornings with changes to the groups (`diary.tests`).
+- That a reshare feeds as many of the soonest-spoiling bundles as any mix of plants could, against a model that tries every mix (`model.tests`).
+- Which days count and what's in the store, against a diary that keeps each bundle, over drawn runs of finished, skipped, redated and erased mornings with changes to the groups, the store and the pins (`diary.tests`).
 - Every figure and reason in the keepers' notes, against that model, on drawn mornings with moves by hand (`notes.tests`).
-- The replay, on drawn deals, and that a broken save is refused.
+- The replay, on drawn deals, that a broken save is refused, and that one from before the store opens.
 - That no control saves over another tab's work. A browser has no lock for that, so two saves within a few milliseconds could still lose one.
-- That a zoo of hundreds of groups is shared within a test's limit on work.
-- That entering a count doesn't move the van's or the toolbar's buttons, at seven widths from 320 to 1280 pixels. The notes wait for the end of a press that enters a count, for up to a second, so that they don't move its button either.
+- That a zoo of hundreds of groups, and one of 60 with a full store, is shared within a test's limit on work.
+- That entering a count doesn't move the van's or the toolbar's buttons, at seven widths from 320 to 1280 pixels, and that a number in the store doesn't, at five. Adding a new day to the store does make it taller. The notes wait for the end of a press that enters a count, for up to a second, so that they don't move its button either.
 - All that the page draws, saves and does when it's pressed. The tests see where bundles land, but not their flights.
 - That the notes, the replay and the page don't panic.
 
 ## The code
 
-It's all in site/src. The rules build up from `plants`, `group` and `pile`, through `routes`, `yard` and `split`, to `week` and `zoo`. `notes`, `story`, `heap` and `arrivals` work out what to say and draw. `morning`, `crates`, `hand`, `replay` and `flights` hold the page's state, and `app` puts the views together.
+It's all in site/src. The rules build up from `plants`, `group` and `pile`, and from `store`, `keeping` and `stock`, through `routes`, `yard` and `split`, to `week` and `zoo`. `notes`, `story`, `heap` and `arrivals` work out what to say and draw. `morning`, `crates`, `hand`, `replay` and `flights` hold the page's state, and `app` puts the views together.
 
-The page uses Stet's look, data table, dialogs, menus, toasts, tooltips, shortcuts, icons and undo. From extra/sortable it uses just `dragging`, since a sortable board keeps rows in order, while a pile has no order and has to refuse some drops. Approved plants are checkboxes and not a MultiSelect, since there are only three, and all should be in sight.
+The page uses Stet's look, data table, dialogs, menus, toasts, tooltips, shortcuts, icons and undo. From extra/sortable it uses just `dragging`, since a sortable board keeps rows in order, while a pile has no order and has to refuse some drops. Approved plants are checkboxes and not a MultiSelect, since there are only three, and all should be in sight. The store isn't a data table, since it's drawn as crates like the van's, with bundles to drag and rows that can't change height, and has nothing to sort or filter.
