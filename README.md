@@ -4,10 +4,14 @@ A page that divides a zoo's daily delivery of willow, hazel and bamboo fairly am
 
 **The animals, diets, past week, first delivery and keeping times are made up,** and the page labels them so. They aren't feeding advice.
 
+## Open question
+
+**Where should a bundle go that's handed back while another group is short and can eat it?** The ticket says that it joins the leftovers, but SPEC.md says that none is left while such a group is short. That rule stands, so the bundle goes to the worst-served of those groups. Storing it instead would need an exception in SPEC.md.
+
 ## Using it
 
 1. Enter the bundles on the van. They're dealt at once, along with the cold store's good bundles, with a note for each pile's keeper. The store says what to fetch and what to throw out. **Watch the deal** replays that a bundle at a time, and then any swaps for what spoils sooner.
-2. To pin a bundle, drag it to an enclosure, or press it for a menu. Then **Reshare the rest**. A pin counts toward its group's share, so to keep a pile larger than its share, pin all of it.
+2. To pin a bundle, drag it to an enclosure, or press it for a menu. Then **Reshare the rest**. A pin counts toward its group's share, so to keep a pile larger than its share, pin all of it. If a group is off its feed, choose **Hand this one back** from the same menu.
 3. **Finish the morning** logs who went short, stores the leftovers, and begins the next day. After days away, log the waiting morning if it's within the week, skip it, or keep its bundles and pins with **This is today’s delivery**. That button also brings back a morning that's dated after today.
 
 For a real zoo, **Edit** or add groups, set or **Confirm** how long each plant keeps, and **Erase the log**. Undo takes back any change, until the page is reloaded or another tab changes it. A tab that has missed another's change refuses its own, and shows the latest. In an open form, the keeper's entries stand, and the other fields follow the other tab.
@@ -25,7 +29,7 @@ The brief left these open, and they're now decided:
 - Raising the worst-served comes before saving a scarce plant. With 8 willow, 4 hazel and 4 bamboo, the gorillas get 2 bamboo, though the red pandas are short and can eat nothing else. Such a group's note says how many unpinned bundles went to which groups with longer lists, and why, unless a reshare would change anything.
 - A pin may take a group past what it wants, but a deal never does. Extra bundles don't cancel another day's shortfall.
 - A move by hand isn't followed by a reshare, but if it leaves the giver short, the leftovers are dealt. That may swap unpinned bundles, and feeds any short group that a swap can reach, worst-served first, so the giver may stay short. A pin that takes from nobody, or leaves the giver with all it wants, moves nothing else.
-- While there's nothing to share, on the van or in the store, each note says only that no delivery is entered yet.
+- While there's nothing to share, on the van or in the store, each note says only that no delivery is entered yet, and whether its group has a lower amount from handing back.
 - A change to the delivery, the store or a group reshares by itself.
 - Any change that would leave a plant fewer good bundles than pins is refused, even a change of the morning's date. Taking a plant off a group's list takes back its pins of that plant, after a warning.
 - A morning is only logged with the counts that the keeper sees on the van and in the store. A refused count or keeping time stays in its crate, with a line that says what's allowed, and nothing is logged until she corrects it. Escape, Undo and Redo put the saved count back, and so does Enter on a count that's below its pins. A blank count is 0, and a blank keeping time is refused.
@@ -56,6 +60,20 @@ The ticket left these open, and they're now decided:
 - A note says which of a pile's plants are from the store. If a plant came from both, it doesn't say who has which.
 - The copied notes end with what to fetch and what to throw out, and leave out either line if there's nothing on it. They say that some figures are made up while any keeping time is.
 - An empty van still asks "Did nothing come?", and says how many bundles come from the store, if any do.
+
+## Handing a bundle back
+
+- Any bundle in a pile can be handed back, except the pile's last. It loses any pin and joins the leftovers, and there's no reshare.
+- For this morning, the group then wants no more than it still holds. So 5 of 5 becomes 4 of 4, 3 of 5 becomes 2 of 2, and 6 of 4 becomes 5 of 4.
+- That lower amount is what it wants on its enclosure, in the tally, in any later deal or replay, and in the log. Its note says that it handed some back, and what it usually wants.
+- The lower amount lasts through a reload, a reshare, pins, new counts and a change of the morning's date. It ends when the morning is finished or skipped, or that group is saved. **Edit** shows the usual amount, and warns of that.
+- What a group hands back never counts as going short, and never changes what it wants on a later morning.
+
+The ticket left these open, and they're now decided:
+
+- If a short group can eat the bundle, it goes unpinned to the worst-served such group, with ties settled as in a deal, and a message says who got it. No other bundle moves, so a group that only a swap could feed waits for a reshare.
+- The lower amount also lasts through erasing the log, a change to the store or a keeping time, and saving or removing another group. Pinning a bundle back to the group doesn't raise it.
+- A group that later gets less than its lower amount is short by the difference.
 
 ## Limits
 
