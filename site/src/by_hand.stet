@@ -18,7 +18,7 @@ pub spec fn pins_one(plant: Plant, from: Place, to: Size, before: [Pile], after:
 // No other bundle moves at all, unless the group that gave this one up is left short.
 pub spec fn moves_one(plant: Plant, from: Place, to: Size, before: [Pile], after: [Pile]) -> Bool {
   leaves_one_short = any i in 0..before.size {
-    from.is_in_pile(i) and i != to and before[i].total() <= before[i].group.wants
+    from.is_in_pile(i) and i != to and before[i].total() <= before[i].wants()
   }
 
   after.size == before.size and every i in 0..before.size {
@@ -33,7 +33,7 @@ pub spec fn moves_one(plant: Plant, from: Place, to: Size, before: [Pile], after
 pub spec fn only_tops_up(from: Place, to: Size, before: [Pile], after: [Pile]) -> Bool {
   after.size == before.size and every i in 0..before.size {
     moved = before[i].total() + Int(i == to) - Int(from.is_in_pile(i))
-    moved <= after[i].total() <= max(moved, before[i].group.wants)
+    moved <= after[i].total() <= max(moved, before[i].wants())
   }
 }
 

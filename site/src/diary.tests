@@ -8,6 +8,7 @@ import ./keeping { Days }
 import ./made_up
 import ./plants { Bundles, Plant }
 import ./store { Lot }
+import ./yard { Place }
 import ./zoo { Zoo }
 
 // Most runs cross the new year.
@@ -33,6 +34,7 @@ type Step =
   | keep(Plant, Days)
   | pin_pile(Pick)
   | pin_leftover(Plant, Pick)
+  | hand_back(Pick, is_pinned: Bool)
   | unpin_all
   | reshare
 
@@ -51,6 +53,7 @@ data Diary {
   keeps: List<Int> = [2, 3, 5],
   stored: List<Kept> = [],
   stored_before: Map<Int, List<Kept>> = Map(),
+  enough: Map<Int, Int> = Map(),  // By id, the least that a group has held after handing back.
 }
 
 fn date_of(day: Int) -> Date { first_day.plus_days(day) else panic("a run is short") }
@@ -75,6 +78,10 @@ fn Diary.missed(self, id: Int) -> Int {
   @entries.filter(entry => entry.id == id and @is_recent(entry.day)).sum(entry => entry.short)
 }
 
+fn Diary.wants(self, member: Group) -> Int {
+  min(member.wants, @enough.get(member.id) else member.wants)
+}
+
 fn Diary.last_day(self, bundle: Kept) -> Int { bundle.came + @keeps[Int(bundle.plant)] }
 
 // The good bundles of a plant, in the store and on the van, oldest first.
@@ -91,6 +98,7 @@ fn Diary.begin(edit self, morning: Int) {
   @morning = morning
   @van = Bundles {}
   @made_up.clear()
+  @enough.clear()
 }
 
 // Dates the morning today, and takes back what the days that leave the log did to the store.
@@ -130,7 +138,7 @@ fn Diary.attempt<E>(
 fn Diary.finish(edit self, edit real: Zoo, gap: Int) {
   @today += gap
   for i, member in @groups {
-    short = member.wants - real.split.totals()[i]
+    short = @wants(member) - real.split.totals()[i]
     if short > 0 { @entries.push(Entry { day: @morning, id: member.id, short }) }
   }
 
@@ -141,6 +149,27 @@ fn Diary.finish(edit self, edit real: Zoo, gap: Int) {
     .filter(bundle => bundle.came < @morning or not @made_up.has(bundle.plant))
   @begin(max(@today, @morning + 1))
   real.finish_morning(date_of(@today))
+}
+
+// The bundle leaves its pile, and only a short group that can eat it keeps it from the leftovers.
+fn Diary.hand_back(edit self, edit real: Zoo, plant: Plant, at: Pick, is_pinned: Bool) {
+  before = copy real
+  pile = before.split.yard.piles[at]
+  count = if is_pinned { pile.pinned.count(plant) } else { pile.loose.count(plant) }
+  place = if is_pinned { Place.pinned(at) } else { Place.loose(at) }
+  taker = real.hand_back(plant, place) catch _ {
+    expect (count == 0 or pile.total() == 1) and real == before
+    return
+  }
+
+  expect count > 0 and pile.total() > 1
+  @enough[pile.group.id] = min(@wants(pile.group), pile.total() - 1)
+  for i, member in @groups {
+    (had, has) = (before.split.totals()[i], real.split.totals()[i])
+    expect has == had - Int(i == at) + Int(taker == i)
+    is_waiting = i != at and had < @wants(member) and member.eats(plant)
+    expect if is_waiting { taker is not none } else { taker != i }
+  }
 }
 
 fn Diary.follow(edit self, edit real: Zoo, step: Step) {
@@ -228,6 +257,7 @@ fn Diary.follow(edit self, edit real: Zoo, step: Step) {
     }
     :change(at, wants, plant) => if at < @groups.size {
       @groups[at] = Group { ..@groups[at], wants, approved: [plant] }
+      _ = @enough.swap_remove(@groups[at].id)
       real.save_group(@groups[at])
     }
     :remove(at) => if not @groups.is_empty() {
@@ -237,6 +267,9 @@ fn Diary.follow(edit self, edit real: Zoo, step: Step) {
       for plant in @groups[to].approved {
         if real.split.yard.has_bundle(plant, :loose(from)) { real.pin(plant, :loose(from), to) }
       }
+    }
+    :hand_back(at, is_pinned) => if at < @groups.size {
+      for plant in Plant.all { @hand_back(edit real, plant, at, is_pinned) }
     }
     :unpin_all => real.unpin_all()
     :reshare => real.reshare()
@@ -278,13 +311,15 @@ fn expect_agreement(steps: [Step]) {
       == diary.finished.filter(day => diary.is_recent(day)).map(date_of)
     expect real.split.yard.piles.map(pile => Int(pile.missed))
       == diary.groups.map(member => diary.missed(member.id))
+    expect real.split.yard.piles.map(pile => Int(pile.wants()))
+      == diary.groups.map(member => diary.wants(member))
     expect_same_store(diary, real)
   }
 
   expect json.try_decode<Zoo>(json.encode(real)) == real
 }
 
-test "after each step, every group has missed what the diary says, and the store agrees with it" (
+test "after each step, every group wants and has missed what the diary says, and the store agrees with it" (
   steps: List<Step>,
 ) {
   expect_agreement(steps)
@@ -308,4 +343,32 @@ test "the diary agrees over weeks of rich and lean days, with mornings finished 
   ]
 
   expect_agreement(List.filled(3, week_of_trials).flat_map(steps => steps))
+}
+
+test "the diary agrees about a lower amount through each kind of change, and the morning after" {
+  change: Step = each(
+    :reshare,
+    :pin_pile(2),
+    :unpin_all,
+    :pin_leftover(:bamboo, 2),
+    :give(2, 3),
+    :deliver(:bamboo, 1),
+    :correct(:bamboo, 9, 1),
+    :keep(:bamboo, 0),
+    :redate(1),
+    :redate(-1),
+    :erase,
+    :add(3, :bamboo),
+    :change(2, 5, :bamboo),
+    :change(3, 5, :bamboo),
+    :remove(0),
+    :remove(2),
+    :skip(1),
+    :finish(0),
+  )
+
+  expect_agreement([
+    :deliver(:bamboo, each(4, 20)), :pin_pile(0), :hand_back(0, true), :hand_back(2, false), change,
+    :hand_back(2, false), :finish(0), :deliver(:bamboo, 2), :finish(1),
+  ])
 }

@@ -25,7 +25,7 @@ pub view Enclosure(pile: Pile, position: Size) {
       <header>
         <h2>{group.name}</h2>
         <p class="score" class.full={not pile.is_short()}>
-          <b>{pile.total()}</b>" of {group.wants}"
+          <b>{pile.total()}</b>" of {pile.wants()}"
         </p>
       </header>
       <img class="animal" src="/animals/{group.animal.name}.svg" alt=""/>

@@ -26,7 +26,7 @@ pub spec fn saves_scarce_plants(piles: [Pile], left: Bundles) -> Bool {
 
 // Only pins can take a group past what it wants.
 pub spec fn overfeeds_nobody(piles: [Pile]) -> Bool {
-  every pile in piles { pile.loose.total() == 0 or pile.total() <= pile.group.wants }
+  every pile in piles { pile.loose.total() == 0 or pile.total() <= pile.wants() }
 }
 
 // The harm that must never happen, whatever the past week was like: one group gets nothing while
@@ -45,7 +45,7 @@ pub spec fn starves_nobody(piles: [Pile]) -> Bool {
 pub spec fn favors_the_leaner_week(piles: [Pile]) -> Bool {
   every holder in piles {
     every other in piles {
-      is_leaner = other.group.wants == holder.group.wants and other.missed > holder.missed
+      is_leaner = other.wants() == holder.wants() and other.missed > holder.missed
       if is_leaner and holds_food_for(holder, other) { holder.total() <= max(1, other.total()) }
     }
   }

@@ -23,7 +23,7 @@ pub data Group {
   key id: Int,
   name: Text,
   animal: Animal,
-  wants: Wanted,
+  wants: Wanted,  // This is the usual amount. Its pile has this morning's.
   approved: List<Plant>,
   is_made_up: Bool = false,
 }

@@ -11,7 +11,7 @@ pub data Stacked { plant: Plant, number: Int, is_pinned: Bool, spot: Spot }
 pub data Stack { bundles: List<Stacked>, gaps: List<Spot> }
 
 pub fn stack(pile: Pile) -> Stack {
-  spots = pyramid(max(pile.total(), pile.group.wants))
+  spots = pyramid(max(pile.total(), pile.wants()))
   var bundles = List<Stacked>()
   for plant in Plant.all {
     for number in 1..=pile.count(plant) {

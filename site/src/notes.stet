@@ -55,7 +55,7 @@ fn totals_if(shared: Split, alter: fn(Pile) -> Pile) -> List<Int> {
 }
 
 fn amount(pile: Pile, dealt: Yard, stored: Bundles) -> Text {
-  (got, wants, parts) = (pile.total(), pile.group.wants, contents(pile.bundles()))
+  (got, wants, parts) = (pile.total(), pile.wants(), contents(pile.bundles()))
   if got > wants {
     return "You get {bundles(got)} ({parts}), {got - wants} more than you want."
   }

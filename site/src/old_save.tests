@@ -1,6 +1,6 @@
-// A zoo that was saved before there was a cold store.
+// Zoos that were saved by earlier versions of the page.
 import test_tabs { css, open_blank_tab }
-import ./reading { drawn, tally }
+import ./reading { drawn, scores, tally }
 
 with test_tabs
 
@@ -60,4 +60,27 @@ test "a save from before the store opens with the same piles and pin" {
   tab.click("Reshare the rest")
   expect tab.texts(css(".left")) == ["0 left over", "8 left over", "7 left over"]
   expect tab.is_visible("Willow 1 for Beavers, pinned")
+}
+
+// It has 7 bamboo on the van and 2 willow in the store, one of which is pinned.
+const save_with_a_store = [
+  `{"date":"2027-03-01","split":{"yard":{"delivery":{"willow":2,"hazel":0,"bamboo":7},`,
+  `"piles":[{"group":{"id":2,"name":"Red pandas","animal":"red_panda","wants":5,`,
+  `"approved":["bamboo"],"is_made_up":true},"missed":2,"pinned":{"willow":0,"hazel":0,`,
+  `"bamboo":0},"loose":{"willow":0,"hazel":0,"bamboo":5}},{"group":{"id":5,"name":"Beavers",`,
+  `"animal":"beaver","wants":4,"approved":["willow"],"is_made_up":true},"missed":0,`,
+  `"pinned":{"willow":1,"hazel":0,"bamboo":0},"loose":{"willow":1,"hazel":0,"bamboo":0}}],`,
+  `"left":{"willow":0,"hazel":0,"bamboo":2}}},"log":[{"date":"2027-02-28",`,
+  `"servings":[{"group_id":2,"wanted":5,"got":3},{"group_id":5,"wanted":4,"got":4}],`,
+  `"is_made_up":false,"store_before":{"lots":[]}}],"next_group_id":6,`,
+  `"store":{"lots":[{"plant":"willow","came":"2027-02-28","count":2}]},"keeping":{},`,
+  `"from_store":{"willow":2,"hazel":0,"bamboo":0},"is_delivery_made_up":false,"corrected":[]}`,
+]
+
+test "a save from before bundles could be handed back opens with the usual amounts" {
+  tab = open_blank_tab()
+  tab.store(:local, "zoo", save_with_a_store.join(""))
+  tab.visit("/")
+  expect scores(tab) == ["5 of 5", "2 of 4"] and tally(tab) == ["7", "2", "7", "2"]
+  expect tab.is_visible("Willow 1 for Beavers, pinned") and tab.texts(css(".missed")) == ["2", "0"]
 }

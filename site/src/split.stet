@@ -14,6 +14,7 @@ pub type Split { pub readonly yard: Yard }
 pub Split is Json
 
 pub type PinRefusal = not_approved | not_there
+pub type HandBackRefusal = last_bundle | not_there
 
 pub spec fn Split.is_evenhanded(self) -> Bool {
   fairness.is_fair(@yard.piles)
@@ -99,6 +100,16 @@ pub fn Split.pin(edit self, plant: Plant, from: Place, to: Size) {
   if from is :loose(giver) | :pinned(giver) and giver != to and @yard.piles[giver].is_short() {
     @yard.deal()
   }
+}
+
+// Hands a bundle back, and moves no other. It can't be left over while a group that can eat it is
+// short, so then it's passed on, and this returns the position of the pile that got it.
+pub fn Split.hand_back(edit self, plant: Plant, from: Place) -> ignorable Size? {
+  giver = from.position() else fail HandBackRefusal.not_there
+  if not @yard.has_bundle(plant, from) { fail HandBackRefusal.not_there }
+  if not @yard.piles[giver].can_hand_back() { fail HandBackRefusal.last_bundle }
+  @yard.hand_back(plant, from)
+  @yard.pass_on(plant)
 }
 
 // The bundle stays in its pile, as do all the others. If there's no such pin, nothing changes.

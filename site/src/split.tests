@@ -110,6 +110,53 @@ test "a pin that leaves nobody short moves no other bundle, even if a reshare wo
   expect shared.reshared(no_stock).totals()[1] == 2
 }
 
+test "a group that hands a bundle back wants no more than it still holds" {
+  (had, usual, wants) = each((5, 5, 4), (3, 5, 2), (6, 4, 4), (5, 4, 4), (2, 99, 1))
+  piles = [wanting(usual, [:willow], pinned: Bundles { willow: had })]
+  var shared = Split(Bundles { willow: had }, piles)
+  shared.unpin(:willow, 0)
+  is_pinned = each(true, false)
+  expect shared.hand_back(:willow, if is_pinned { :pinned(0) } else { :loose(0) }) is none
+
+  pile = shared.yard.piles[0]
+  expect pile.total() == had - 1 and pile.wants() == wants and pile.group.wants == usual
+  expect pile.pinned.willow == had - 1 - Int(is_pinned) and shared.yard.left.willow == 1
+  expect (pile.lowered is none) == (wants == usual)
+}
+
+test "a pile's last bundle can't be handed back, nor one that isn't in a pile" {
+  var shared = Split(Bundles { willow: 1, hazel: 1 }, [wanting(4, [:willow])])
+  before = copy shared
+  expect shared.hand_back(:willow, :loose(0)) fails HandBackRefusal.last_bundle
+  expect shared.hand_back(
+    :willow,
+    each(Place.pinned(0), Place.loose(1)),
+  ) fails HandBackRefusal.not_there
+  expect shared.hand_back(:hazel, :leftovers) fails HandBackRefusal.not_there
+  expect shared == before
+}
+
+test "a bundle that's handed back goes to the worst-served short group that can eat it" {
+  piles = [
+    wanting(4, [:willow], pinned: Bundles { willow: 3 }),
+    wanting(4, [:hazel]),
+    wanting(4, [:willow], pinned: Bundles { willow: 2 }),
+    wanting(4, [:willow], pinned: Bundles { willow: 1 }),
+  ]
+  var shared = Split(Bundles { willow: 6 }, piles)
+  expect shared.hand_back(:willow, :pinned(0)) == 3 and shared.totals() == [2, 0, 2, 2]
+  expect shared.yard.piles[3].loose.willow == 1 and shared.yard.left == Bundles {}
+  expect shared.hand_back(:willow, :pinned(0)) == 2  // A tie goes to the one listed first.
+}
+
+test "a bundle that's handed back is left over if only a swap could feed a short group" {
+  piles = [wanting(2, [:willow]), wanting(1, [:willow, :bamboo]), wanting(2, [:bamboo])]
+  var shared = Split(Bundles { willow: 2, bamboo: 2 }, piles)
+  expect shared.yard.piles[1].loose.bamboo == 1
+  expect shared.hand_back(:willow, :loose(0)) is none and shared.totals() == [1, 1, 1]
+  expect shared.reshared(no_stock).totals() == [1, 1, 2]
+}
+
 // These are saved as a Split and its parts are, but have no rules, so they can hold any mistake.
 data RawPile {
   group: Group,

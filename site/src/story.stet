@@ -34,7 +34,7 @@ fn describe(turn: Turn, after: Yard, held: Stock) -> Text {
   past = if pile.missed > 0 { " and went {pile.missed} short this week" } else { "" }
   source = if turn.swaps.is_empty() { source_of(turn.plant, after, held) } else { "" }
   var caption = "One {turn.plant.name}{source} to {pile.group.name}, "
-  caption.add("who had {pile.total() - 1} of {pile.group.wants}{past}.")
+  caption.add("who had {pile.total() - 1} of {pile.wants()}{past}.")
   for swap in describe_swaps(turn.swaps, after, held) { caption.add(" {swap} to free it.") }
   caption
 }

@@ -78,7 +78,7 @@ view Crate(plant: Plant, delivered: Int, left: Int) {
 
 // The sum that always has to come out. Each figure is counted separately.
 pub view Tally(yard: Yard) {
-  wanted = yard.piles.sum(pile => pile.group.wants)
+  wanted = yard.piles.sum(pile => pile.wants())
   shortfall = yard.piles.sum(pile => pile.shortfall())
   digits = "{yard.supply.total()}".size
   invented = Plant.all.filter(plant => morning.current.is_count_made_up(plant))

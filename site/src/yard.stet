@@ -1,8 +1,6 @@
 // Where each of the morning's bundles is, and how the next one is dealt.
 import json { Json }
-import ./fairness {
-  is_fair_so_far, is_in_line, is_settled, keeps_pins, leaves_alone, overfeeds_nobody,
-}
+import ./fairness { is_fair_so_far, is_settled, keeps_pins, leaves_alone, overfeeds_nobody }
 import ./pile { Pile }
 import ./plants { Bundles, Plant }
 import ./routes { Route }
@@ -25,6 +23,11 @@ pub data TooManyPins { plant: Plant, pins: i128 }
 
 // Where a bundle is. A pile is known by its position in the yard.
 pub type Place = leftovers | loose(Size) | pinned(Size)
+
+// The position of the pile, or none for the leftovers.
+pub fn Place.position(self) -> Size? {
+  if self is :loose(position) | :pinned(position) { position } else { none }
+}
 
 pub spec fn Place.is_in_pile(self, position: Size) -> Bool {
   self == :loose(position) or self == :pinned(position)
@@ -101,6 +104,31 @@ pub fn Yard.pin(edit self, plant: Plant, from: Place, to: Size) {
   @piles[to].add_pinned(plant)
 }
 
+// Moves a bundle from a pile to the leftovers. Its group then wants no more than it still holds.
+pub fn Yard.hand_back(edit self, plant: Plant, from: Place) {
+  proved require @has_bundle(plant, from)
+  proved require from.position() is some(position) and @piles[position].can_hand_back()
+  claim never panics
+
+  giver = from.position() else panic("the bundle is in a pile")
+  edit pile = @piles[giver]
+  if from is :pinned(_) { pile.remove_pinned(plant) } else { pile.remove_loose(plant) }
+  pile.want_no_more()
+  @left.add(plant)
+}
+
+// Gives a leftover to the worst-served short group that can eat it, if there is one, with no swaps.
+// Returns the position of that group's pile.
+pub fn Yard.pass_on(edit self, plant: Plant) -> Size? {
+  proved require @left.count(plant) > 0
+  claim never panics
+
+  taker = try @next_in_line([plant])
+  @left.remove(plant)
+  @piles[taker].add_loose(plant)
+  taker
+}
+
 pub fn Yard.unpin(edit self, plant: Plant, position: Size) {
   proved require @has_bundle(plant, :pinned(position))
 
@@ -119,7 +147,7 @@ pub fn Yard.unpin_all(edit self) { @piles = @piles.map(pile => pile.all_loose())
 // No bundle is left while a group that can eat it is short.
 pub fn Yard.wastes_nothing(self) -> Bool {
   @piles.all(
-    pile => pile.total() >= pile.group.wants
+    pile => pile.total() >= pile.wants()
       or pile.group.approved.all(plant => @left.count(plant) == 0)
   )
 }
@@ -135,7 +163,7 @@ pub fn Yard.deal(edit self) {
   claim @supply == old @supply and keeps_pins(old @piles, @piles)
   claim every i in 0..@piles.size {
     had = (old @piles)[i].total()
-    had <= @piles[i].total() <= max(had, @piles[i].group.wants)
+    had <= @piles[i].total() <= max(had, @piles[i].wants())
   }
 
   loop {
@@ -170,7 +198,9 @@ pub fn Yard.take_turn(edit self) -> Turn? {
   claim if old is_fair_so_far(@piles, @left) { is_fair_so_far(@piles, @left) }
   claim if old overfeeds_nobody(@piles) { overfeeds_nobody(@piles) }
 
-  position = try @next_in_line()
+  // This is worked out once for all the groups, since it searches every pile for swaps.
+  obtainable = routes.obtainable(@piles, @left)
+  position = try @next_in_line(obtainable)
   route = routes.best_for(@piles[position].group, @piles, @left) else panic("it can be fed")
   swaps = @free_up(route)
   @left.remove(route.plant)
@@ -179,17 +209,16 @@ pub fn Yard.take_turn(edit self) -> Turn? {
   Turn { position, plant: route.plant, swaps }
 }
 
-// If two groups tie in every way, the one that's listed first is next.
-fn Yard.next_in_line(self) -> Size? {
-  claim @leads(result, @piles.size)
+// The short group whose turn it is for one of these plants. If two groups tie in every way, the one
+// that's listed first is next.
+fn Yard.next_in_line(self, offered: [Plant]) -> Size? {
+  claim @leads(result, @piles.size, offered)
 
-  // This is worked out once for all the groups, since it searches every pile for swaps.
-  obtainable = routes.obtainable(@piles, @left)
   var next: Size? = none
   for position, pile in @piles {
-    invariant @leads(next, position)
+    invariant @leads(next, position, offered)
 
-    if not pile.is_short() or not obtainable.any(plant => pile.group.eats(plant)) { continue }
+    if not pile.waits_for(offered) { continue }
     if next is some(leader) and not pile.goes_before(@piles[leader]) { continue }
     next = position
   }
@@ -197,12 +226,13 @@ fn Yard.next_in_line(self) -> Size? {
   next
 }
 
-// Of the first `count` piles, the leader is a worst-served one that's in line, if any is.
-spec fn Yard.leads(self, leader: Size?, count: Int) -> Bool {
+// Of the first `count` piles, the leader is a worst-served one that waits for what's offered, if
+// any does.
+spec fn Yard.leads(self, leader: Size?, count: Int, offered: [Plant]) -> Bool {
   match leader {
-    none => every i in 0..count { not is_in_line(@piles[i], @piles, @left) }
-    some(at) => at < count and is_in_line(@piles[at], @piles, @left) and every i in 0..count {
-      not (is_in_line(@piles[i], @piles, @left) and @piles[i].is_worse_served_than(@piles[at]))
+    none => every i in 0..count { not @piles[i].waits_for(offered) }
+    some(at) => at < count and @piles[at].waits_for(offered) and every i in 0..count {
+      not (@piles[i].waits_for(offered) and @piles[i].is_worse_served_than(@piles[at]))
     }
   }
 }

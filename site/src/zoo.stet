@@ -46,8 +46,8 @@ pub type Zoo {
   claim every pile in @split.yard.piles { pile.group.id < @next_group_id }
   claim week.has_only_ids_below(@next_group_id, @log)
   claim every pub method { @next_group_id >= old @next_group_id }
-  // Each change leaves a fair split that feeds what spoils soonest, unless it's a pin or an unpin.
-  claim every pub method except [pin, pin_pile, unpin, unpin_all] {
+  // Each change leaves a fair split that feeds what spoils soonest, unless it's a move by hand.
+  claim every pub method except [pin, pin_pile, unpin, unpin_all, hand_back] {
     if succeeds {
       @split.is_evenhanded() and @split.yard.feeds_soonest_first(@stock())
     }
@@ -160,6 +160,11 @@ pub fn Zoo.unpin_all(edit self) {
   @split.unpin_all()
 }
 
+// Returns the position of the short group that got the bundle, or none if it's left over.
+pub fn Zoo.hand_back(edit self, plant: Plant, from: Place) -> ignorable Size? {
+  @split.hand_back(plant, from)
+}
+
 pub fn Zoo.reshare(edit self) {
   claim never panics
   claim keeps_pins(old @split.yard.piles, @split.yard.piles)
@@ -247,10 +252,7 @@ fn Zoo.restock(edit self, take held: Stock, take days: List<Day>) {
   claim has_same_pins(old @split.yard.piles, @split.yard.piles) and @delivery() == old @delivery()
 
   proof week.has_seven_days_at_most(days, held.date)
-  piles = @split.yard.piles.map(
-    pile => Pile(pile.group, week.missed_by(pile.group.id, days), pile.pinned)
-  )
-
+  piles = @split.yard.piles.map(pile => pile.with_missed(week.missed_by(pile.group.id, days)))
   @split = Split.soonest_first(@delivery().plus(held.good()), piles, held)
   @from_store = held.good()
   @date = held.date
@@ -260,7 +262,7 @@ fn Zoo.restock(edit self, take held: Stock, take days: List<Day>) {
 }
 
 // Replaces the group that has this one's id, or else adds it, and reshares. Its pins stay, except
-// those of a plant that's no longer approved.
+// those of a plant that's no longer approved. Any lower amount that it had for this morning ends.
 pub fn Zoo.save_group(edit self, saved: Group) {
   require saved.id < Int.max_value()
   claim never panics
@@ -355,21 +357,21 @@ fn Zoo.as_logged(self) -> Day {
   claim result.is_made_up == any plant: Plant { @is_count_made_up(plant) }
   claim every pile in @split.yard.piles {
     result.serving(pile.group.id) is some(serving)
-      and serving.wanted == pile.group.wants
+      and serving.wanted == pile.wants()
       and serving.got == pile.total()
   }
 
   servings = @split.yard.piles.map(pile => Serving {
     group_id: pile.group.id,
-    wanted: u16(pile.group.wants),
+    wanted: u16(pile.wants()),
     got: u16(pile.total()),
   })
 
   Day { date: @date, servings, is_made_up: @has_made_up_count(), store_before: @store }
 }
 
-// A morning begins with an empty van and no pins, and forgets what's more than a week old. The
-// one that it replaces stores and uses nothing.
+// A morning begins with an empty van, no pins and the usual amounts, and forgets what's more than a
+// week old. The one that it replaces stores and uses nothing.
 pub fn Zoo.begin_morning(edit self, date: Date) {
   claim never panics
   claim @date == date and @is_waiting_for_the_van()

@@ -159,3 +159,15 @@ test "a saved zoo isn't read if it gives out a spoiled bundle, or stores one tha
   )
   expect json.try_decode<Zoo>(saved.replace(right, wrong)) is none
 }
+
+test "a saved zoo isn't read unless a lower amount is at least 1, and less than the usual one" {
+  var invented = made_up.zoo_on(friday)
+  invented.set_delivery(:bamboo, 5)
+  invented.hand_back(:bamboo, :loose(2))
+  saved = json.encode(invented)
+  expect invented.split.yard.piles[2].lowered == 4 and json.try_decode<Zoo>(saved) == invented
+
+  (amount, is_readable) = each((0, false), (1, true), (5, false))
+  altered = saved.replace(`"lowered":4`, `"lowered":` + "{amount}")
+  expect altered != saved and (json.try_decode<Zoo>(altered) is not none) == is_readable
+}
