@@ -10,13 +10,13 @@ import ./yard { Yard }
 // Returns a note for each pile, in order.
 pub fn explain(shared: Split, held: Stock) -> List<Text> {
   if shared.yard.supply.total() == 0 {
-    return List.filled(shared.yard.piles.size, "No delivery is entered yet.")
+    return shared.yard.piles.map(pile => "No delivery is entered yet.{handed_back(pile)}")
   }
 
   stored = held.good()
   reshared = shared.reshared(held)
-  without_pins = totals_if(shared, pile => Pile(pile.group, pile.missed))
-  without_past = totals_if(shared, pile => Pile(pile.group, pinned: pile.pinned))
+  without_pins = totals_if(shared, pile => pile.all_loose())
+  without_past = totals_if(shared, pile => pile.with_missed(0))
 
   var notes = List<Text>()
   for i, pile in shared.yard.piles {
@@ -38,7 +38,7 @@ pub fn explain(shared: Split, held: Stock) -> List<Text> {
       sentences.push(loss)
     }
 
-    sentences.insert(0, amount(pile, shared.yard, stored))
+    sentences.insert(0, amount(pile, shared.yard, stored) + handed_back(pile))
     sentences.append(sources(pile, shared.yard.given(), stored))
     notes.push(sentences.join(" "))
   }
@@ -66,6 +66,12 @@ fn amount(pile: Pile, dealt: Yard, stored: Bundles) -> Text {
   }
 
   "You get {got} of your {wants} bundles ({parts}), because {shortage(pile, dealt, stored)}."
+}
+
+// This follows a note's first sentence.
+fn handed_back(pile: Pile) -> Text {
+  if pile.lowered is none { return "" }
+  " You handed some back, and usually want {pile.group.wants}."
 }
 
 // A split wastes nothing, so each plant on a short group's list either ran out or never came.

@@ -91,7 +91,27 @@ test "a note says which plants are from the store, and a spoiled bundle is nothi
   expect explain(Split(spoiled.good(), piles), spoiled)[0] == "No delivery is entered yet."
 }
 
-type Move = give(Plant, from: Few?, to: Few) | pin_pile(Few) | unpin(Plant, Few)
+test "a note says what a group usually wants, and doesn't blame pins or the week for the rest" {
+  piles = [wanting(5, [:willow], missed: 3, pinned: Bundles { willow: 1 })]
+  var shared = Split(Bundles { willow: 9 }, piles)
+  shared.hand_back(:willow, :loose(0))
+  expect explain(shared, no_stock) == [
+    "You get the 4 bundles you want (4 willow). You handed some back, and usually want 5. "
+      + "1 willow is pinned by hand.",
+  ]
+
+  shared.unpin_all()
+  expect explain(Split(Bundles {}, shared.yard.piles), no_stock)
+    == ["No delivery is entered yet. You handed some back, and usually want 5."]
+}
+
+type Move =
+  | give(Plant, from: Few?, to: Few)
+  | pin_pile(Few)
+  | unpin(Plant, Few)
+  | hand_back(Few)
+  | reshare
+
 type Sketches = List<Sketch> where it.size <= 5
 type Moves = List<Move> where it.size <= 4
 
@@ -130,6 +150,11 @@ fn Morning.split(self, held: Stock) -> Split {
       }
       :pin_pile(at) => if at < piles.size { shared.pin_pile(at) }
       :unpin(plant, at) => shared.unpin(plant, at)
+      :hand_back(at) => if at < piles.size and shared.totals()[at] > 1 {
+        plant = shared.yard.piles[at].loose.list().first() else continue
+        shared.hand_back(plant, :loose(at))
+      }
+      :reshare => shared = shared.reshared(held)
     }
   }
 
@@ -137,10 +162,11 @@ fn Morning.split(self, held: Stock) -> Split {
 }
 
 // The sizes of the piles in a fresh deal, by the model and not by the code that the notes use.
+// The model takes a lower amount as if it were the group's usual one.
 fn modeled(dealt: Yard, has_pins: Bool = true, has_past: Bool = true) -> List<Int> {
   piles = dealt.piles.map(
     pile => Pile(
-      pile.group,
+      Group { ..pile.group, wants: pile.wants() },
       if has_past { pile.missed } else { 0 },
       if has_pins { pile.pinned } else { Bundles {} },
     )
@@ -169,7 +195,7 @@ fn counted(count_of: fn(Plant) -> Int) -> Text {
 }
 
 fn expected_opening(pile: Pile, dealt: Yard, held: Stock) -> Text {
-  (got, wants) = (Plant.all.sum(plant => pile.count(plant)), pile.group.wants)
+  (got, wants) = (Plant.all.sum(plant => pile.count(plant)), pile.wants())
   parts = counted(plant => pile.count(plant))
   if got > wants {
     return "You get {got} bundles ({parts}), {got - wants} more than you want."
@@ -214,7 +240,7 @@ fn expected_saving(pile: Pile, dealt: Yard) -> Text? {
 }
 
 fn expected_loss(pile: Pile, dealt: Yard) -> Text? {
-  if pile.group.approved.size != 1 or pile.total() >= pile.group.wants { return none }
+  if pile.group.approved.size != 1 or pile.total() >= pile.wants() { return none }
   plant = pile.group.approved[0]
   var lost = 0, names = List<Text>()
   for other in dealt.piles {
@@ -261,6 +287,10 @@ fn expect_true_notes(shared: Split, held: Stock = no_stock) {
   for i, pile in dealt.piles {
     got = pile.total()
     var due: List<Text> = [expected_opening(pile, dealt, held)]
+    if pile.wants() < pile.group.wants {
+      due[0].add(" You handed some back, and usually want {pile.group.wants}.")
+    }
+
     pins = counted(plant => pile.pinned.count(plant))
     if pile.pinned.total() == 1 { due.push("{pins} is pinned by hand.") }
     if pile.pinned.total() > 1 { due.push("{pins} are pinned by hand.") }
@@ -282,7 +312,7 @@ fn expect_true_notes(shared: Split, held: Stock = no_stock) {
     if won < 0 {
       due.push("You gave up {-won} for groups that had a leaner week.")
       leaner = dealt.piles.filter(
-        other => Int(other.missed) * pile.group.wants > Int(pile.missed) * other.group.wants
+        other => Int(other.missed) * pile.wants() > Int(pile.missed) * other.wants()
       )
       expect leaner.sum(it => max(0, fresh[it.group.id] - forgetful[it.group.id])) >= -won
     }
@@ -329,6 +359,18 @@ test "the notes are true of larger piles, where a lean week or a pin moves sever
     wanting(20, [:willow, :hazel], missed: 5),
   ]
   expect_true_notes(Split(Bundles { willow: each(14, 25, 39), hazel: 3 }, numbered(piles)))
+}
+
+test "the notes are true after bundles are handed back in a shortage, and after a reshare" {
+  piles = [
+    wanting(12, [:willow], missed: u32(each(0, 30))),
+    wanting(12, [:willow], pinned: Bundles { willow: each(0, 9) }),
+    wanting(6, [:willow, :hazel], missed: 5),
+  ]
+  var shared = Split(Bundles { willow: each(20, 40), hazel: 3 }, numbered(piles))
+  for _ in 0..each(1, 3) { shared.hand_back(:willow, :loose(0)) }
+  expect_true_notes(shared)
+  expect_true_notes(shared.reshared(no_stock))
 }
 
 // These have far more groups than a zoo would, so that they run out of time if each turn's
