@@ -1,4 +1,4 @@
-// One bundle, with its menu of places to pin it.
+// One bundle, with its menu for pinning it or handing it back.
 import icons { Icon }
 import widgets/menus { Menu, MenuItem }
 import ./hand { Held }
@@ -36,9 +36,20 @@ pub view Bundle(plant: Plant, place: Place, name: Str, is_first: Bool) {
           </MenuItem>
         }
       }
+      <HandBack plant={plant} place={place}/>
       <Destinations plant={plant} place={place}/>
     </Menu>
   </span>
+}
+
+view HandBack(plant: Plant, place: Place) {
+  position = place.position() else return
+  pile = morning.current.split.yard.piles.get(position) else return
+
+  <MenuItem disabled={not pile.can_hand_back()} on.click={morning.hand_back(plant, place)}>
+    <Icon name={icons.corner_up_left}/>
+    if pile.can_hand_back() { "Hand this one back" } else { "The last bundle can’t be handed back" }
+  </MenuItem>
 }
 
 view Destinations(plant: Plant, place: Place) {

@@ -141,6 +141,21 @@ pub fn pin(plant: Plant, from: Place, to: Size) {
   }
 }
 
+pub fn hand_back(plant: Plant, from: Place) {
+  var taker: Size? = none
+  change(it => taker = it.hand_back(plant, from)) catch refusal {
+    match refusal {
+      :last_bundle => refuse("A pile’s last bundle can’t be handed back.")
+      :not_there => refuse("That bundle has moved.")
+    }
+  }
+
+  // She would otherwise look for it among the leftovers.
+  if taker is some(position) {
+    toasts.show("That {plant.name} went to {@current.groups()[position].name}, who were short.")
+  }
+}
+
 pub fn pin_pile(position: Size) {
   change(it => it.pin_pile(position)) catch _ { refuse("That pile has gone.") }
 }

@@ -32,6 +32,7 @@ const changes: List<List<Text>> = [
   ["Willow 1 for Beavers", "Pin to Okapis"],
   ["Willow 1 for Beavers", "Pin the whole pile"],
   ["Bamboo 1 for Gorillas, pinned", "Unpin this bamboo"],
+  ["Willow 1 for Beavers", "Hand this one back"],
   ["Unpin all"],
   ["Reshare the rest"],
   ["Edit Okapis", "Bamboo", "Save and reshare"],
@@ -65,6 +66,7 @@ test "any change to a zoo that's out of date is refused, and the tab catches up"
     shown = tab.screen()
     expect shown.contains("Another tab had changed the zoo, so that wasn’t done.")
     expect not shown.contains("is logged") and not shown.contains("is removed")
+    expect not shown.contains("who were short")
   }
 }
 

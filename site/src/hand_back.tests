@@ -1,0 +1,123 @@
+// Mornings on which a group hands bundles back, as the keeper sees them.
+import test_tabs { BrowserTab, css, open_tab, wait }
+import ./fixtures { lot }
+import ./made_up
+import ./reading {
+  copied_notes, deliver_all, drawn, monday, open_on, opening_scores, pick, saved_in, scores, tally,
+}
+
+with test_tabs
+
+fn open_with(willow: Int, hazel: Int, bamboo: Int) -> BrowserTab {
+  tab = open_on(made_up.zoo_on(monday))
+  deliver_all(tab, willow, hazel, bamboo)
+  tab
+}
+
+fn hand_back(tab: BrowserTab, bundle: Str) { pick(tab, bundle, "Hand this one back") }
+
+// The willow, hazel and bamboo that are left on the van.
+fn left(tab: BrowserTab) -> List<Int> {
+  tab.texts(css(".van .left")).filter_map(label => label.strip_suffix(" left over")?.to_int())
+}
+
+fn note(tab: BrowserTab, position: Int) -> Text { tab.texts(css("#pen-{position} .note")).join("") }
+
+fn red_pandas_last_logged(tab: BrowserTab) -> Text? {
+  tab.texts(css("tbody tr:has(.animal-red_panda) .served")).last()
+}
+
+test "a bundle that's handed back is stored, and its group wants less until the next morning" {
+  set_time_limit(2m)
+  tab = open_with(30, 14, 12)
+  hand_back(tab, "Bamboo 1 for Red pandas")
+  expected = "You get the 4 bundles you want (4 bamboo). You handed some back, and usually want 5."
+  for _ in 0..2 {
+    expect scores(tab) == ["12 of 12", "6 of 6", "4 of 4", "6 of 6", "8 of 8", "4 of 4"]
+    expect note(tab, 2) == expected and copied_notes(tab).has("Red pandas: {expected}")
+    expect drawn(tab, "#heap-2") == [0, 0, 4, 0]
+    expect tally(tab) == ["56", "40", "16"] and left(tab) == [0, 8, 8]
+    expect tab.is_visible("The animals want 40 bundles, and nobody is short.")
+    expect not tab.screen().contains("who were short")
+    tab.reload()
+  }
+
+  tab.click("Finish the morning")
+  expect red_pandas_last_logged(tab) == "4 of 4"
+  expect saved_in(tab).store.lots == [lot(8, :hazel, 1), lot(8, :bamboo, 1)]
+  expect scores(tab)[2].ends_with(" of 5") and not note(tab, 2).contains("handed")
+}
+
+test "a lower amount outlasts a reshare and its replay, and the last bundle can't be handed back" {
+  set_time_limit(2m)
+  tab = open_with(30, 14, 12)
+  for _ in 0..2 { hand_back(tab, "Willow 1 for Beavers") }
+  expect scores(tab)[5] == "2 of 2" and left(tab) == [2, 8, 7]
+  tab.click("Reshare the rest")
+  expect scores(tab)[5] == "2 of 2" and left(tab) == [0, 10, 7]
+
+  tab.click("Watch the deal")
+  tab.click("Pause")
+  expect scores(tab)[5] == "0 of 2"
+  tab.type("Bundles dealt", "3")
+  expect tab.is_visible("One willow to Beavers, who had 0 of 2 and went 1 short this week.")
+  tab.click("Stop watching")
+
+  hand_back(tab, "Willow 2 for Beavers")
+  expect scores(tab)[5] == "1 of 1"
+  tab.press_in("Willow 1 for Beavers", "enter")
+  expect tab.is_disabled("The last bundle can’t be handed back")
+  expect not tab.is_visible("Hand this one back")
+}
+
+test "a short group that hands a bundle back isn't logged as going short" {
+  set_time_limit(2m)
+  tab = open_with(40, 0, 3)
+  expect scores(tab)[2] == "3 of 5" and tab.texts(css(".missed"))[2] == "3"
+  hand_back(tab, "Bamboo 3 for Red pandas")
+  expect scores(tab)[2] == "2 of 2" and left(tab) == [4, 0, 1]
+  tab.click("Finish the morning")
+  expect red_pandas_last_logged(tab) == "2 of 2" and tab.texts(css(".missed"))[2] == "3"
+}
+
+test "handing back a pinned extra lowers nothing, and Undo brings it back with its pin" {
+  set_time_limit(2m)
+  tab = open_with(40, 14, 12)
+  tab.press_in("Leftover willow 1", "enter")
+  expect not tab.is_visible("Hand this one back")
+  tab.click("Pin to Beavers")
+  expect scores(tab)[5] == "5 of 4"
+
+  hand_back(tab, "Willow 1 for Beavers, pinned")
+  expect scores(tab)[5] == "4 of 4" and note(tab, 5) == "You get the 4 bundles you want (4 willow)."
+  expect tab.count(css(".pin")) == 0 and tally(tab) == ["66", "41", "25"]
+  tab.click("Undo")
+  expect scores(tab)[5] == "5 of 4" and tab.is_visible("Willow 1 for Beavers, pinned")
+}
+
+test "a lower amount follows its morning to another date, and ends if that's skipped" {
+  set_time_limit(2m)
+  first = open_with(30, 14, 12)
+  hand_back(first, "Bamboo 1 for Red pandas")
+  first.close()
+  wait(24h)
+
+  tab = open_tab("/")
+  tab.click("This is today’s delivery")
+  expect tab.is_visible("Tuesday, March 2, 2027") and scores(tab)[2] == "4 of 4"
+  tab.click("Undo")
+  tab.click("Skip to today")
+  expect scores(tab)[2] == "0 of 5"
+}
+
+test "a bundle that a short group can eat isn't left over, and the keeper is told who got it" {
+  tab = open_on(made_up.zoo_on(monday))
+  hand_back(tab, "Hazel 1 for Giraffes")
+
+  // The beavers would be next in a deal, but can't eat hazel.
+  expect scores(tab) == ["7 of 7", "6 of 6", "4 of 5", "5 of 6", "7 of 8", "3 of 4"]
+  expect tab.is_visible("That hazel went to Black rhinos, who were short.")
+  expect tally(tab) == ["32", "32", "0"] and tab.count(css(".pin")) == 0
+  tab.click("Undo")
+  expect scores(tab) == opening_scores
+}
