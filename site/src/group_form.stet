@@ -65,7 +65,7 @@ pub view GroupForm(original: Group?, on.close) {
       <label>"Bundles wanted each day" <input inputmode="numeric" value={edit @wants}/></label>
       <PlantChoices approved={edit @approved}/>
       if original is some(known) {
-        <LostPins id={known.id} approved={@approved}/>
+        <Warnings id={known.id} approved={@approved}/>
         if known.is_made_up {
           <label>
             <input type="checkbox" checked={edit @is_made_up}/>"Label this diet as made up"
@@ -120,12 +120,16 @@ view PlantChoices(edit approved: List<Plant>) {
   </fieldset>
 }
 
-view LostPins(id: Int, approved: [Plant]) {
+// What saving would undo of this morning's work.
+view Warnings(id: Int, approved: [Plant]) {
   pile = morning.current.split.yard.piles.first_where(it => it.group.id == id) else return
   lost = Plant.all.filter(plant => pile.pinned.count(plant) > 0 and not approved.has(plant))
 
   if not lost.is_empty() {
     <p class="alert warning">"Saving takes back the {plant_list(lost)} that you pinned here."</p>
+  }
+  if pile.lowered is some(amount) {
+    <p class="alert warning">"Saving ends this morning’s lower amount of {amount}."</p>
   }
 }
 

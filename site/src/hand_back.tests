@@ -3,7 +3,8 @@ import test_tabs { BrowserTab, css, open_tab, wait }
 import ./fixtures { lot }
 import ./made_up
 import ./reading {
-  copied_notes, deliver_all, drawn, monday, open_on, opening_scores, pick, saved_in, scores, tally,
+  copied_notes, deliver_all, drawn, monday, open_on, opening_scores, pick, piles, saved_in, scores,
+  tally,
 }
 
 with test_tabs
@@ -93,6 +94,29 @@ test "handing back a pinned extra lowers nothing, and Undo brings it back with i
   expect tab.count(css(".pin")) == 0 and tally(tab) == ["66", "41", "25"]
   tab.click("Undo")
   expect scores(tab)[5] == "5 of 4" and tab.is_visible("Willow 1 for Beavers, pinned")
+}
+
+test "a lower amount outlasts new counts, and ends when its group is saved, as the form warns" {
+  set_time_limit(2m)
+  tab = open_with(30, 14, 12)
+  for _ in 0..2 { hand_back(tab, "Bamboo 1 for Red pandas") }
+  deliver_all(tab, 14, 6, 8)
+  expect piles(tab) == [6, 6, 3, 5, 5, 3]
+
+  warning = "Saving ends this morning’s lower amount of 3."
+  tab.click("Edit Gorillas")
+  expect not tab.is_visible(warning)
+  tab.click("Save and reshare")
+  for answer in ["Cancel", "Save and reshare"] {
+    expect scores(tab)[2] == "3 of 3"
+    tab.click("Edit Red pandas")
+    expect tab.value("Bundles wanted each day") == "5" and tab.is_visible(warning)
+    tab.click(answer)
+  }
+
+  expect piles(tab) == [6, 6, 4, 4, 5, 3] and scores(tab)[2] == "4 of 5"
+  tab.click("Edit Red pandas")
+  expect not tab.screen().contains("lower amount")
 }
 
 test "a lower amount follows its morning to another date, and ends if that's skipped" {
