@@ -37,6 +37,64 @@ pub spec fn only_tops_up(from: Place, to: Size, before: [Pile], after: [Pile]) -
   }
 }
 
+// The bundle is in a pile, and isn't its last.
+pub spec fn can_hand_back(plant: Plant, from: Place, before: Yard) -> Bool {
+  match from {
+    :leftovers => false
+    :loose(i) | :pinned(i) => before.has_bundle(plant, from) and before.piles[i].total() >= 2
+  }
+}
+
+// The bundle loses any pin, and goes to the taker or else the leftovers. No other bundle moves.
+pub spec fn hands_one_back(
+  plant: Plant,
+  from: Place,
+  taker: Size?,
+  before: Yard,
+  after: Yard,
+) -> Bool {
+  after.piles.size == before.piles.size and every kind: Plant {
+    moved = Int(kind == plant)
+    after.left.count(kind) == before.left.count(kind) + (if taker is none { moved } else { 0 })
+      and every i in 0..before.piles.size {
+        (was, now) = (before.piles[i], after.piles[i])
+        now.pinned.count(kind)
+            == was.pinned.count(kind) - (if from == :pinned(i) { moved } else { 0 })
+          and now.loose.count(kind)
+            == was.loose.count(kind)
+              - (if from == :loose(i) { moved } else { 0 })
+              + (if taker == i { moved } else { 0 })
+      }
+  }
+}
+
+// The giver wants no more than it still holds. No other amount changes, nor any usual one.
+pub spec fn lowers_the_giver(from: Place, before: [Pile], after: [Pile]) -> Bool {
+  after.size == before.size and every i in 0..before.size {
+    wanted = before[i].wants()
+    after[i].group == before[i].group
+      and after[i].missed == before[i].missed
+      and after[i].wants()
+        == if from.is_in_pile(i) { min(wanted, after[i].total()) } else { wanted }
+  }
+}
+
+// Of the other short groups that can eat the bundle, a worst-served one takes it, if there is one.
+pub spec fn is_right_taker(plant: Plant, from: Place, taker: Size?, before: [Pile]) -> Bool {
+  match taker {
+    none => every i in 0..before.size { not could_take(plant, from, i, before) }
+    some(at) => at < before.size
+      and could_take(plant, from, at, before)
+      and every i in 0..before.size {
+        not (could_take(plant, from, i, before) and before[i].is_worse_served_than(before[at]))
+      }
+  }
+}
+
+spec fn could_take(plant: Plant, from: Place, position: Size, piles: [Pile]) -> Bool {
+  not from.is_in_pile(position) and piles[position].is_short() and piles[position].group.eats(plant)
+}
+
 // If there's no such pin, nothing changes.
 pub spec fn unpins_one(plant: Plant, position: Size, before: Yard, after: Yard) -> Bool {
   moves_nothing(before, after) and every i in 0..before.piles.size {

@@ -94,10 +94,12 @@ spec fn compete(holder: Pile, other: Pile, piles: [Pile], left: Bundles) -> Bool
     or (holder.loose.total() > 0 and is_in_line(other, piles, left))
 }
 
-// The piles are for the same groups, with the same past weeks.
+// The piles are for the same groups, with the same past weeks and the same amounts this morning.
 pub spec fn keeps_groups(before: [Pile], after: [Pile]) -> Bool {
   after.size == before.size and every i in 0..before.size {
-    after[i].group == before[i].group and after[i].missed == before[i].missed
+    after[i].group == before[i].group
+      and after[i].missed == before[i].missed
+      and after[i].lowered == before[i].lowered
   }
 }
 
@@ -105,6 +107,7 @@ pub spec fn keeps_pins(before: [Pile], after: [Pile]) -> Bool {
   after.size == before.size and every i in 0..before.size {
     after[i].group == before[i].group
       and after[i].missed == before[i].missed
+      and after[i].lowered == before[i].lowered
       and after[i].pinned == before[i].pinned
   }
 }

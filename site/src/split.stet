@@ -105,6 +105,17 @@ pub fn Split.pin(edit self, plant: Plant, from: Place, to: Size) {
 // Hands a bundle back, and moves no other. It can't be left over while a group that can eat it is
 // short, so then it's passed on, and this returns the position of the pile that got it.
 pub fn Split.hand_back(edit self, plant: Plant, from: Place) -> ignorable Size? {
+  claim never panics
+  claim succeeds == by_hand.can_hand_back(plant, from, old @yard)
+  claim if fails { identical(self, old self) }
+  claim @yard.supply == old @yard.supply
+  claim if succeeds {
+    by_hand.hands_one_back(plant, from, result, old @yard, @yard)
+  }
+
+  claim if succeeds { by_hand.lowers_the_giver(from, old @yard.piles, @yard.piles) }
+  claim if succeeds { by_hand.is_right_taker(plant, from, result, old @yard.piles) }
+
   giver = from.position() else fail HandBackRefusal.not_there
   if not @yard.has_bundle(plant, from) { fail HandBackRefusal.not_there }
   if not @yard.piles[giver].can_hand_back() { fail HandBackRefusal.last_bundle }

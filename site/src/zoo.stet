@@ -66,6 +66,14 @@ pub type Zoo {
     @store == old @store
   }
   claim every pub method except [set_keeping] { @keeping == old @keeping }
+  // So does what each group wants this morning.
+  claim every pub method except [
+    hand_back,
+    save_group,
+    remove_group,
+    finish_morning,
+    begin_morning,
+  ] { @amounts() == old @amounts() }
 
 pub Zoo is Json
 
@@ -97,6 +105,8 @@ fn empty_piles(groups: [Group], log: [Day]) -> List<Pile> {
 }
 
 pub fn Zoo.groups(self) -> List<Group> { @split.yard.piles.map(pile => pile.group) }
+
+spec fn Zoo.amounts(self) -> [Int] { @split.yard.piles.map(pile => Int(pile.wants())) }
 
 pub fn Zoo.stock(self) -> Stock { Stock { date: @date, store: @store, keeping: @keeping } }
 
@@ -162,6 +172,27 @@ pub fn Zoo.unpin_all(edit self) {
 
 // Returns the position of the short group that got the bundle, or none if it's left over.
 pub fn Zoo.hand_back(edit self, plant: Plant, from: Place) -> ignorable Size? {
+  claim never panics
+  spec before = old @split.yard.piles
+  claim succeeds == by_hand.can_hand_back(plant, from, old @split.yard)
+  claim if fails { identical(self, old self) }
+  claim if succeeds {
+    by_hand.hands_one_back(plant, from, result, old @split.yard, @split.yard)
+  }
+
+  claim if succeeds { by_hand.lowers_the_giver(from, before, @split.yard.piles) }
+  claim if succeeds { by_hand.is_right_taker(plant, from, result, before) }
+
+  // If the morning were finished now, the log wouldn't have the giver as short.
+  claim every i in 0..before.size {
+    if succeeds and from.is_in_pile(i) {
+      @as_logged().serving(before[i].group.id) is some(serving) and serving.got >= serving.wanted
+    }
+  }
+
+  // Nor is anyone shorter than they were.
+  claim every i in 0..before.size { @split.yard.piles[i].shortfall() <= before[i].shortfall() }
+
   @split.hand_back(plant, from)
 }
 
@@ -286,6 +317,11 @@ pub fn Zoo.save_group(edit self, saved: Group) {
     }
   }
 
+  claim every i in 0..@split.yard.piles.size {
+    pile = @split.yard.piles[i]
+    pile.wants() == if pile.group.id == saved.id { saved.wants } else { before[i].wants() }
+  }
+
   // The group is never left holding a plant that the keeper has just taken off its list.
   claim every pile in @split.yard.piles {
     every plant: Plant {
@@ -382,9 +418,9 @@ pub fn Zoo.begin_morning(edit self, date: Date) {
 }
 
 spec fn Zoo.is_waiting_for_the_van(self) -> Bool {
-  @delivery().total() == 0
-    and not @has_made_up_count()
-    and every pile in @split.yard.piles { pile.pinned.total() == 0 }
+  @delivery().total() == 0 and not @has_made_up_count() and every pile in @split.yard.piles {
+    pile.pinned.total() == 0 and pile.wants() == pile.group.wants
+  }
 }
 
 fn Zoo.begin_after(edit self, take days: List<Day>, take kept: Store, date: Date) {
@@ -462,10 +498,12 @@ spec fn is_restored(after: Store, date: Date, before: Store, log: [Day]) -> Bool
   }
 }
 
-// The same groups have the same pins, though their past weeks may differ.
+// The same groups have the same pins and amounts, though their past weeks may differ.
 spec fn has_same_pins(before: [Pile], after: [Pile]) -> Bool {
   after.size == before.size and every i in 0..before.size {
-    after[i].group == before[i].group and after[i].pinned == before[i].pinned
+    after[i].group == before[i].group
+      and after[i].lowered == before[i].lowered
+      and after[i].pinned == before[i].pinned
   }
 }
 
