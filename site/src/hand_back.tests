@@ -1,7 +1,9 @@
 // Mornings on which a group hands bundles back, as the keeper sees them.
 import test_tabs { BrowserTab, css, open_tab, wait }
-import ./fixtures { lot }
+import ./fixtures { full_shelves, lot }
+import ./group { Group }
 import ./made_up
+import ./plants { Plant }
 import ./reading {
   copied_notes, deliver_all, drawn, monday, open_on, opening_scores, pick, piles, saved_in, scores,
   tally,
@@ -144,4 +146,19 @@ test "a bundle that a short group can eat isn't left over, and the keeper is tol
   expect tally(tab) == ["32", "32", "0"] and tab.count(css(".pin")) == 0
   tab.click("Undo")
   expect scores(tab) == opening_scores
+}
+
+test "a bundle is handed back from the largest pile, on a phone, with the van and the store full" {
+  set_time_limit(2m)
+  var full = made_up.zoo_on(monday)
+  for plant in Plant.all { full.set_keeping(plant, 14) }
+  for stored in full_shelves(1) { full.set_stored(stored) }
+  for plant in Plant.all { full.set_delivery(plant, 999) }
+  for member in full.groups() { full.save_group(Group { ..member, wants: 99 }) }
+
+  tab = open_on(full)
+  tab.resize(360, 740)
+  hand_back(tab, "Willow 1 for Beavers")
+  expect scores(tab)[5] == "98 of 98" and tally(tab) == ["2997", "41958", "593", "44362"]
+  expect not tab.overflows_horizontally(css("html"))
 }
