@@ -84,7 +84,7 @@ The ticket left these open, and they're now decided:
 
 ## What's proved
 
-These always hold, whether the bundles were dealt or moved by hand.
+These always hold, whether the bundles were dealt or moved by hand. What a group wants is this morning's amount, which is never more than its usual one.
 
 - No group has a plant that's missing from its approved list (`pile.stet`).
 - For each plant, the delivery plus the store equals what's given out, left over and to be thrown out (`yard.stet`, `freshness.stet`).
@@ -93,7 +93,7 @@ These always hold, whether the bundles were dealt or moved by hand.
 - No good bundle is left while a group that can eat it is short (`split.stet`). The middle of a replay isn't a split, and is never saved.
 - What a group is said to have missed is the sum of its shortfalls in the log. No morning is in the log twice, and no two groups share an id (`zoo.stet`).
 
-These hold after a reshare, and after every change to the delivery, the store, the groups or the log (`fairness.stet`, `freshness.stet`, `zoo.stet`). A pin or an unpin may break them until the next reshare.
+These hold after a reshare, and after every change to the delivery, the store, the groups or the log (`fairness.stet`, `freshness.stet`, `zoo.stet`). A pin, an unpin or handing back may break them until the next reshare.
 
 - If a group holds an unpinned bundle that a short group can eat, then without that bundle it would be no better served than the short group is now.
 - Such a group also has no leftover that it could take instead.
@@ -112,6 +112,9 @@ Each change does just this (`by_hand.stet`, `zoo.stet`).
 - **Saving a group** puts that group, with its new list, in place of the old one, and alters no other. A group with a fresh id has no pins and no past week.
 - **Pinning a bundle** adds just that pin, and no pile shrinks except by the bundle that was picked up. Unless that leaves its group short, no other bundle moves. Topping up takes no group past what it wants.
 - **Pinning a pile, unpinning a bundle and unpinning all** leave every bundle where it is, and change no other pins.
+- **Handing a bundle back** takes just that bundle from its pile, with any pin. It's left over, unless a short group can eat it, and then a worst-served such group gets it. No other bundle moves. It's refused exactly when the bundle is its pile's last, or isn't in a pile, and then nothing changes.
+- The giver then wants what it still holds, or what it wanted if that's less. Finishing the morning then wouldn't log it as short, and no group is shorter than it was. No other group's amount changes, nor any usual amount.
+- **A lower amount** stays through every other change, except that saving its group, finishing the morning and skipping it each put the usual amount back. So handing back never changes what a group wants on a later morning. Undo and Start over replace the whole zoo, and are only tested.
 - **Finishing a morning** begins a later one with an empty van and no pins. The store then has exactly what stayed in it and what's left of each real count, with their dates. If that's within a week, the log records what each group wanted and got, whether any count was made up, and the store as it was. **Skipping** one takes nothing from before the new date out of the store, and puts nothing in.
 - **Bringing a morning back to today** keeps every bundle delivered and every pin. Of the days in the log, it keeps just those before today. Both that and erasing the log leave the store as the log has it for its first day from today on, or else as it was, less anything dated today or later.
 - The delivery, the store, the keeping times, the groups and the log each stay as they are, unless the change is about them.
@@ -130,15 +133,15 @@ No control finishes a morning unless two checks have passed: one of the crates, 
 
 ## What's checked as it runs
 
-A save is checked as it's read, against the rules that always hold, the log's seven days, the store's dates and the limits on counts. One that fails is set aside, and the keeper is told. It isn't checked for fairness, since a move by hand may be unfair. The made-up zoo's ids and dates are checked as it's made.
+A save is checked as it's read, against the rules that always hold, the log's seven days, the store's dates, the limits on counts, and that a lower amount is below the usual one. One that fails is set aside, and the keeper is told. It isn't checked for fairness, since a move by hand may be unfair. The made-up zoo's ids and dates are checked as it's made.
 
 ## What's only tested
 
 - That the piles are as large and as even as longer chains of swaps allow, and the tie-breaks, by comparing them with a model that uses Hall's theorem in place of swaps (`model.tests`).
 - That a reshare feeds as many of the soonest-spoiling bundles as any mix of plants could, against a model that tries every mix (`model.tests`).
-- Which days count and what's in the store, against a diary that keeps each bundle, over drawn runs of finished, skipped, redated and erased mornings with changes to the groups, the store and the pins (`diary.tests`).
+- Which days count, what each group wants and what's in the store, against a diary that keeps each bundle, over drawn runs of finished, skipped, redated and erased mornings with changes to the groups, the store and the pins, and bundles handed back (`diary.tests`).
 - Every figure and reason in the keepers' notes, against that model, on drawn mornings with moves by hand (`notes.tests`).
-- The replay, on drawn deals, that a broken save is refused, and that one from before the store opens.
+- The replay, on drawn deals, that a broken save is refused, and that saves from before the store and before handing back open.
 - That no control saves over another tab's work. A browser has no lock for that, so two saves within a few milliseconds could still lose one.
 - That a zoo of hundreds of groups, and one of 60 with a full store, is shared within a test's limit on work.
 - That entering a count doesn't move the van's or the toolbar's buttons, at seven widths from 320 to 1280 pixels, and that a number in the store doesn't, at five. Adding a new day to the store does make it taller. The notes wait for the end of a press that enters a count, for up to a second, so that they don't move its button either.
