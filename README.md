@@ -93,12 +93,12 @@ These always hold, whether the bundles were dealt or moved by hand. What a group
 - No good bundle is left while a group that can eat it is short (`split.stet`). The middle of a replay isn't a split, and is never saved.
 - What a group is said to have missed is the sum of its shortfalls in the log. No morning is in the log twice, and no two groups share an id (`zoo.stet`).
 
-These hold after a reshare, and after every change to the delivery, the store, the groups or the log (`fairness.stet`, `freshness.stet`, `zoo.stet`). A pin, an unpin or handing back may break them until the next reshare.
+These hold after a reshare, and after every change to the delivery, the store, the groups or the log (`fairness.stet`, `freshness.stet`, `zoo.stet`). A pin, an unpin or handing back may break them until the next reshare, and a morning can be finished without one.
 
 - If a group holds an unpinned bundle that a short group can eat, then without that bundle it would be no better served than the short group is now.
-- Such a group also has no leftover that it could take instead.
+- No group holds such a bundle while it could take a leftover instead.
 - Whatever the past week was like, no group gets nothing while another has two or more bundles, one of which is unpinned and could feed it.
-- Nor does it get less than such a group, if that one wants the same and missed less.
+- If two groups want the same, the one that missed more doesn't get less, so long as the other has two or more bundles, one of which is unpinned and could feed it.
 - Only pins take a group past what it wants.
 - No group holds an unpinned bundle while one that it can eat is left over and spoils sooner, or has the same last day and is older.
 - Feeding what spoils soonest changes no pile's size (`split.stet`).
@@ -108,27 +108,32 @@ Each change does just this (`by_hand.stet`, `zoo.stet`).
 - **A reshare** never moves a pinned bundle. Nor does changing the delivery, a stored count or a keeping time, editing or removing a group, making a late or early morning today's, or erasing the log, except for the pins of a group or a plant that's taken away.
 - **Entering a count** changes that plant's delivery and clears its made-up label, and no other's. It's refused exactly when it and the store's good bundles are fewer than the pins, and then nothing changes.
 - **Setting a stored count** changes that plant's count for that day, and no other. **Setting a keeping time** changes that plant's and clears its made-up label, and no other's.
-- Those two, changing the morning's date and erasing the log are refused exactly when they'd leave a plant fewer good bundles than pins, or the stored count's day isn't before the morning's. Then nothing changes.
+- Setting a stored count or a keeping time, changing the morning's date and erasing the log are each refused if they'd leave a plant fewer good bundles than pins. A stored count is also refused if its day isn't before the morning's. No other rule refuses them, and a refusal changes nothing.
 - **Saving a group** puts that group, with its new list, in place of the old one, and alters no other. A group with a fresh id has no pins and no past week.
 - **Pinning a bundle** adds just that pin, and no pile shrinks except by the bundle that was picked up. Unless that leaves its group short, no other bundle moves. Topping up takes no group past what it wants.
 - **Pinning a pile, unpinning a bundle and unpinning all** leave every bundle where it is, and change no other pins.
 - **Handing a bundle back** takes just that bundle from its pile, with any pin. It's left over, unless a short group can eat it, and then a worst-served such group gets it. No other bundle moves. It's refused exactly when the bundle is its pile's last, or isn't in a pile, and then nothing changes.
-- The giver then wants what it still holds, or what it wanted if that's less. Finishing the morning then wouldn't log it as short, and no group is shorter than it was. No other group's amount changes, nor any usual amount.
-- **A lower amount** stays through every other change, except that saving its group, finishing the morning and skipping it each put the usual amount back. So handing back never changes what a group wants on a later morning. Undo and Start over replace the whole zoo, and are only tested.
-- **Finishing a morning** begins a later one with an empty van and no pins. The store then has exactly what stayed in it and what's left of each real count, with their dates. If that's within a week, the log records what each group wanted and got, whether any count was made up, and the store as it was. **Skipping** one takes nothing from before the new date out of the store, and puts nothing in.
-- **Bringing a morning back to today** keeps every bundle delivered and every pin. Of the days in the log, it keeps just those before today. Both that and erasing the log leave the store as the log has it for its first day from today on, or else as it was, less anything dated today or later.
+- **A group that hands one back** then wants what it still holds, or what it wanted if that's less. No other group's amount changes, nor any usual amount, and no group is shorter than it was. If the morning is finished straight away, the group isn't logged as short. A later change, even a reshare, can still leave it short of its lower amount.
+- **A lower amount** stays through every other change, except that saving its group, finishing the morning and skipping it each put the usual amount back. So handing back never changes what a group wants on the next morning. But **This is today’s delivery** and **Erase the log** give the same morning today's date, so its lower amounts come with it.
+- **Finishing a morning** begins a later one with an empty van and no pins. The store then has exactly what stayed in it and what's left of each real count, with their dates. If the new morning is at most seven days later, the log records what each group wanted and got, whether any count was made up, and the store as it was.
+- **Skipping a morning** adds nothing to the store, and keeps all that came before the new date.
+- **Bringing a morning back to today** keeps every bundle delivered and every pin. Of the days in the log, it keeps just those before today.
+- Bringing a morning back and erasing the log both put the store back to just before the first logged day that's today or later, if there is one. Either way, the store loses anything dated today or later, and nothing else changes in it.
 - The delivery, the store, the keeping times, the groups and the log each stay as they are, unless the change is about them.
 
 Every deal ends, and so do its swaps. None of these changes panics, except in working out the next date (the calendar ends in 9999), or for a group with the largest possible id. Only one function writes to the browser's storage (`app.stet`).
 
-No control finishes a morning unless two checks have passed: one of the crates, and one of the date and the van (`app.stet`). The second only passes an early morning or an empty van if the keeper has said yes to a question (`morning.stet`).
+No control finishes a morning until the numbers in the crates have passed a check. None finishes an early morning, or one with an empty van, unless the keeper has said yes to a question (`app.stet`, `morning.stet`).
 
 ### Where the proofs stop
 
-- Besides counting bundles, they share four definitions with the code, so those are only tested: how well served a group is for its need, which days are in the past week, whether a bundle is where it was picked up from, and which counts are made up.
+- Every rule about spoiling goes by the morning's date, and not today's. While the page shows an earlier morning, it can say to fetch bundles that have since spoiled, and finishing gives the van's leftovers that earlier date.
+- The page counts a pile's bundles by plant, and doesn't know how old each is. It takes a bundle that's handed back to be the newest of its plant that was given out, so an older one can be stored as fresher than it is.
+- Besides counting bundles, the proofs share four definitions with the code, so those are only tested: how well served a group is for its need, which days are in the past week, whether a bundle is where it was picked up from, and which counts are made up.
 - The made-up keeping times are only tested.
-- They let any group have the first bundle. When there aren't enough for one each, that the leaner week wins is only tested.
-- Each change is proved of the zoo. That each control makes the right change and saves it is only tested.
+- The proofs let any group have the first bundle. When there aren't enough for one each, that the leaner week wins is only tested.
+- What each change does is proved. That each control makes the right change and saves it is only tested, and so are Undo and Start over.
+- Typing the number that a crate already shows doesn't count as entering it, so a made-up one stays made up. For a count on the van that's a bug, since its leftovers then aren't stored (REVIEWS.md). Change the count, and change it back.
 - That the check of the crates finds each number that differs from what's saved is only tested. So is what the questions say, and that they're about this morning and today's date.
 
 ## What's checked as it runs
