@@ -6,24 +6,13 @@ import ./made_up
 import ./plants { Plant }
 import ./reading {
   copied_notes, deliver, deliver_all, drawn, enter, is_tally_clear, monday, open_on, pick, piles,
-  saved_in, tally,
+  question, saved_in, shelf, tally,
 }
 import ./zoo { Zoo }
 
 with test_tabs
 
 fn left_on_the_van(tab: BrowserTab) -> List<Text> { tab.texts(css(".van .left")) }
-
-// Each of a plant's days in the store, with its count and what becomes of it.
-fn shelf(tab: BrowserTab, plant: Plant) -> List<Text> {
-  List.filled_by(tab.count(css("#shelf-{plant.name} .lot")), i => {
-    row = "#shelf-{plant.name} .lot:nth-of-type({i + 1})"
-    came = tab.texts(css("{row} .came")).join("")
-    "{tab.value(css("{row} input"))} of {came}: {tab.texts(css("{row} .fate p")).join("; ")}"
-  })
-}
-
-fn question(tab: BrowserTab) -> Text { tab.texts(css("dialog")).join("") }
 
 test "Monday's leftovers feed Tuesday, and Tuesday's delivery is shared with them" {
   set_time_limit(2m)

@@ -2,6 +2,7 @@
 import json
 import test_tabs { BrowserTab, css, open_blank_tab }
 import time { Date }
+import ./plants { Plant }
 import ./zoo { Zoo }
 
 // The page's clock starts on this day.
@@ -30,6 +31,17 @@ pub fn tally(tab: BrowserTab) -> List<Text> { tab.texts(css(".tally dd")) }
 pub fn drawn(tab: BrowserTab, inside: Str) -> List<Int> {
   ["willow", "hazel", "bamboo", "missing"].map(name => tab.count(css("{inside} img[src*={name}]")))
 }
+
+// Each of a plant's days in the store, with its count and what becomes of it.
+pub fn shelf(tab: BrowserTab, plant: Plant) -> List<Text> {
+  List.filled_by(tab.count(css("#shelf-{plant.name} .lot")), i => {
+    row = "#shelf-{plant.name} .lot:nth-of-type({i + 1})"
+    came = tab.texts(css("{row} .came")).join("")
+    "{tab.value(css("{row} input"))} of {came}: {tab.texts(css("{row} .fate p")).join("; ")}"
+  })
+}
+
+pub fn question(tab: BrowserTab) -> Text { tab.texts(css("dialog")).join("") }
 
 pub fn deliver(tab: BrowserTab, plant: Str, count: Str) {
   tab.type("{plant} delivered", count)
