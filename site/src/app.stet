@@ -25,6 +25,12 @@ claim before Zoo.finish_morning { crates.settle returned none }
 // Nor without the keeper's answer, if it's early or the van is empty.
 claim before Zoo.finish_morning { morning.may_finish returned true }
 
+// No notes are copied unless their errands hold today, by the clock and not by a date that the page
+// remembers from last night.
+claim before Clipboard.write {
+  any Zoo.errands(_, date) returned some(_) { morning.local_today returned date }
+}
+
 type Shortcut = undo | redo | let_go
 
 live commands = [

@@ -1,8 +1,11 @@
 // Mornings that are dated before today.
 import test_tabs { BrowserTab, open_tab, wait }
-import ./fixtures { lot }
+import ./fixtures { lot, march }
 import ./made_up
-import ./reading { copied_notes, deliver_all, monday, open_on, question, saved_in, shelf }
+import ./plants { Plant }
+import ./reading {
+  copied_notes, deliver_all, leave_open, monday, open_on, question, saved_in, shelf,
+}
 
 with test_tabs
 
@@ -40,4 +43,27 @@ test "after days away, a row that has since spoiled says so, and keeps its figur
   expect shelf(tab, :willow)
     == ["24 of March 1: Good through March 3; 24 to fetch, 0 stay; Past its last day today"]
   expect shelf(tab, :bamboo) == ["7 of March 1: Good through March 6; 5 to fetch, 2 stay"]
+}
+
+test "however long the page is left open, its notes and rows go by the day that it is" {
+  set_time_limit(3m)
+  (days_ahead, nights) = each((-1, 0), (0, 0), (0, 1), (1, 0), (1, 1), (1, 2), (0, 3))
+
+  // Each plant has a bundle for each of four days, which have from -1 to 2 days left.
+  var real = made_up.zoo_on(march(1 + days_ahead))
+  for plant in Plant.all {
+    real.set_keeping(plant, 3)
+    for age in 1..=4 { real.set_stored(lot(1, plant, 1 + days_ahead - age)) }
+  }
+
+  tab = open_on(real)
+  leave_open(tab, nights)
+  days_late = nights - days_ahead
+  notes = copied_notes(tab)
+  expect notes.is_empty() == (days_late > 0) and tab.is_visible(notes_refusal) == (days_late > 0)
+  expect notes.any(line => line.starts_with("Fetch")) == (days_late <= 0)
+  for plant in Plant.all {
+    expect shelf(tab, plant).map(row => row.contains("Past its last day today"))
+      == [-1, 0, 1, 2].map(days_left => 0 <= days_left < days_late)
+  }
 }

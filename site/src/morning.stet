@@ -328,10 +328,10 @@ action refuse(reason: Text) {
 pub action copy_notes() {
   skip if running
 
+  fates = @current.errands(@today) else return
   var lines: List<Text> = ["Branches for {locale.date(@current.date, style: :full)}"]
   if @current.has_made_up_parts() { lines.push("Some of the figures behind these are made up.") }
   for i, group in @current.groups() { lines.push("{group.name}: {@explanations[i]}") }
-  fates = @stock.fates(@current.split.yard.given())
   if errand(fates, fate => fate.fetched) is some(lots) {
     lines.push("Fetch from the store: {lots}.")
   }

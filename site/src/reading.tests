@@ -1,6 +1,6 @@
 // Reads back what the page shows, for the page tests.
 import json
-import test_tabs { BrowserTab, css, open_blank_tab }
+import test_tabs { BrowserTab, css, open_blank_tab, wait }
 import time { Date }
 import ./plants { Plant }
 import ./zoo { Zoo }
@@ -16,6 +16,15 @@ pub fn open_on(saved: Zoo) -> BrowserTab {
   tab.store(:local, "zoo", json.encode(saved))
   tab.visit("/")
   tab
+}
+
+// Leaves a page that was opened on Monday at 9:00 until a minute past the last of some midnights.
+// Its own timer won't notice the new day for some minutes.
+pub fn leave_open(tab: BrowserTab, nights: Int) {
+  if nights == 0 { return }
+  wait(10m)
+  tab.reload()
+  wait(24h * (nights - 1) + 14h + 51m)
 }
 
 pub fn piles(tab: BrowserTab) -> List<Int> {

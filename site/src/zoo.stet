@@ -8,7 +8,7 @@ import ./keeping { Days, Keeping }
 import ./pile { Pile }
 import ./plants { Bundles, Plant }
 import ./split { Split }
-import ./stock { Stock }
+import ./stock { Fate, Stock }
 import ./store { Lot, Store }
 import ./week { Day, Serving }
 import ./yard { Place }
@@ -109,6 +109,21 @@ pub fn Zoo.groups(self) -> List<Group> { @split.yard.piles.map(pile => pile.grou
 spec fn Zoo.amounts(self) -> [Int] { @split.yard.piles.map(pile => Int(pile.wants())) }
 
 pub fn Zoo.stock(self) -> Stock { Stock { date: @date, store: @store, keeping: @keeping } }
+
+// What the keepers may be told today to fetch and to throw out, or none if the morning is over.
+pub fn Zoo.errands(self, today: Date) -> List<Fate>? {
+  claim (result is none) == (@date.day_number() < today.day_number())
+
+  // Nobody is sent for a bundle that's past its last day today.
+  claim if result is some(fates) {
+    every fate in fates {
+      last_day = fate.lot.came.day_number() + @keeping.days(fate.lot.plant)
+      fate.fetched == 0 or today.day_number() <= last_day
+    }
+  }
+
+  @stock().fates(@split.yard.given())
+}
 
 // What came on the van.
 pub fn Zoo.delivery(self) -> Bundles { @split.yard.supply.minus(@from_store) }
