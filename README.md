@@ -44,6 +44,7 @@ The brief left these open, and they're now decided:
 - Finishing a morning stores its leftovers, except those of a made-up count, and each keeps the date it came. A skipped morning stores and uses nothing.
 - Each plant keeps for 0 to 14 days, so willow that keeps 2 and came on Monday is good through Wednesday. The times start as willow 2, hazel 3 and bamboo 5, each labeled as made up until it's confirmed or changed. A change applies to stored bundles too.
 - All of this goes by the morning's date. A bundle past its last day counts for nothing, and is listed to throw out until a morning is finished.
+- While the morning is dated before today, **Copy the notes** copies nothing, and says to make it today's delivery or skip to today first. A row that was good that morning but is past its last day today says so, in place of any warning about tomorrow, and its figures stay.
 - The keeper can correct a stored count, or add bundles from any day before the morning's.
 - The van and the store's good bundles are shared together, and the piles are as large as if all came by van. Within those sizes and the pins, a reshare feeds as many bundles as it can with the soonest last day, then the next, and so on, by swaps if need be. On a tie it feeds the older.
 - A pin is of a plant, with no date. Each plant's oldest good bundles go first, even by hand, whichever leftover is picked up.

@@ -83,7 +83,7 @@ view KeepingTime(plant: Plant) {
 view Row(fate: Fate) {
   lot = fate.lot
   came = morning.store_day_name(lot.came)
-  last_day = morning.day_name(week.days_after(lot.came, morning.current.keeping.days(lot.plant)))
+  last_day = week.days_after(lot.came, morning.current.keeping.days(lot.plant))
   is_good = morning.stock.is_good(lot)
 
   <li class="lot">
@@ -92,15 +92,15 @@ view Row(fate: Fate) {
       <Entry field={:stored(lot.plant, lot.came)} label="{lot.plant.title} stored from {came}"/>
     </label>
     <div class="fate">
-      <p>
-        {if is_good { "Good through {last_day}" } else { "Last day was {last_day}" }}
-      </p>
+      <p>"{if is_good { "Good through" } else { "Last day was" }} {morning.day_name(last_day)}"</p>
       if is_good {
         <p><b>"{fate.fetched} to fetch"</b>", {fate.staying.with_noun("stays", "stay")}"</p>
       } else {
         <p><b class.spoiled={fate.spoiled > 0}>"{fate.spoiled} to throw out"</b></p>
       }
-      if fate.staying > 0 and morning.stock.days_left(lot) == 0 and not replay.is_open {
+      if is_good and last_day < morning.today {
+        <p class="last-day">"Past its last day today"</p>
+      } else if fate.staying > 0 and morning.stock.days_left(lot) == 0 and not replay.is_open {
         <p class="last-day">"{fate.staying} won’t be good tomorrow"</p>
       }
     </div>

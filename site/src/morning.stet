@@ -328,7 +328,12 @@ action refuse(reason: Text) {
 pub action copy_notes() {
   skip if running
 
-  fates = @current.errands(@today) else return
+  @today = local_today()
+  fates = @current.errands(@today) else {
+    refuse("Nothing was copied. Make this today’s delivery or skip to today first.")
+    return
+  }
+
   var lines: List<Text> = ["Branches for {locale.date(@current.date, style: :full)}"]
   if @current.has_made_up_parts() { lines.push("Some of the figures behind these are made up.") }
   for i, group in @current.groups() { lines.push("{group.name}: {@explanations[i]}") }

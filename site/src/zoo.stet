@@ -122,7 +122,7 @@ pub fn Zoo.errands(self, today: Date) -> List<Fate>? {
     }
   }
 
-  @stock().fates(@split.yard.given())
+  if @date.day_number() < today.day_number() { none } else { @stock().fates(@split.yard.given()) }
 }
 
 // What came on the van.
