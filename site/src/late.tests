@@ -4,7 +4,7 @@ import ./fixtures { lot, march }
 import ./made_up
 import ./plants { Plant }
 import ./reading {
-  copied_notes, deliver_all, leave_open, monday, open_on, question, saved_in, shelf,
+  copied_notes, deliver_all, leave_open, logged_on, monday, open_on, question, saved_in, shelf,
 }
 
 with test_tabs
@@ -66,4 +66,29 @@ test "however long the page is left open, its notes and rows go by the day that 
     expect shelf(tab, plant).map(row => row.contains("Past its last day today"))
       == [-1, 0, 1, 2].map(days_left => 0 <= days_left < days_late)
   }
+}
+
+test "after days away, finishing by either button asks one question, with both dates" {
+  set_time_limit(2m)
+  tab = return_on_friday()
+  dates = "This morning is dated Tuesday, March 2, 2027, but today is Friday, March 5, 2027."
+  tab.click("Finish the morning")
+  expect question(tab).starts_with("Did nothing come?") and question(tab).contains(dates)
+  tab.click("Cancel")
+
+  deliver_all(tab, 30, 14, 12)
+  before = saved_in(tab)
+  tab.click("Log it and start today")
+  expect question(tab).contains(dates)
+  expect question(tab).contains(
+    "The bundles will be logged under March 2. If they came today, cancel and press “This is "
+      + "today’s delivery”."
+  )
+  tab.click("Cancel")
+  expect saved_in(tab) == before and question(tab) == ""
+
+  tab.click("Finish the morning")
+  tab.click("Finish it late")
+  expect logged_on(march(2), tab) == [12, 6, 5, 6, 8, 4] and question(tab) == ""
+  expect tab.is_visible("Friday, March 5, 2027")
 }
