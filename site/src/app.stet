@@ -22,8 +22,13 @@ claim never uses Storage.set except [morning.save]
 // Nor does one log a morning without checking that each crate shows the count that's saved.
 claim before Zoo.finish_morning { crates.settle returned none }
 
-// Nor without the keeper's answer, if it's early or the van is empty.
-claim before Zoo.finish_morning { morning.may_finish returned true }
+// Nor without the keeper's yes, if it isn't today's or the van is empty. A yes is only good for the
+// zoo and the day that she was asked about.
+claim before Zoo.finish_morning {
+  any morning.may_finish(seen, asked_on) returned true {
+    morning.is_still_as_asked(seen, asked_on) returned true
+  }
+}
 
 // No notes are copied unless their errands hold today, by the clock and not by a date that the page
 // remembers from last night.

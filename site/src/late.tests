@@ -92,3 +92,24 @@ test "after days away, finishing by either button asks one question, with both d
   expect logged_on(march(2), tab) == [12, 6, 5, 6, 8, 4] and question(tab) == ""
   expect tab.is_visible("Friday, March 5, 2027")
 }
+
+test "a morning that turns late while the page or a question is open isn't logged unasked" {
+  set_time_limit(2m)
+  var waiting = made_up.zoo_on(monday)
+  waiting.begin_morning(monday)
+  tab = open_on(waiting)
+  if each(false, true) {
+    tab.click("Finish the morning")
+    expect not question(tab).contains("today is")
+    wait(24h)
+    tab.click("Nothing came")
+    expect tab.is_visible("The date has changed, so that wasn’t done.")
+  } else {
+    deliver_all(tab, 30, 14, 12)
+    leave_open(tab, 1)
+  }
+
+  tab.click("Finish the morning")
+  expect question(tab).contains("Monday, March 1, 2027, but today is Tuesday, March 2, 2027.")
+  expect logged_on(monday, tab) is none
+}

@@ -198,7 +198,7 @@ pub action finish() {
 
 // Asks one question if the morning is early, its van is empty, or both.
 fn may_finish(seen: Zoo, date_today: Date) -> Bool {
-  claim if result and (seen.date > date_today or seen.delivery().total() == 0) {
+  claim if result and (seen.date != date_today or seen.delivery().total() == 0) {
     dialog.confirm returned true
   }
 
@@ -264,6 +264,8 @@ pub action bring_back_to_today() {
 
 // Whether a question that she has answered is still about the saved zoo and today's date.
 fn is_still_as_asked(seen: Zoo, asked_on: Date) -> Bool {
+  claim if result { local_today returned asked_on }
+
   @today = local_today()
   if @today == asked_on { return is_latest(seen) }
   refuse("The date has changed, so that wasn’t done.")

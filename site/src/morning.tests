@@ -24,10 +24,11 @@ test "finishing twice in a day asks before it logs tomorrow" {
   expect tab.is_visible("Wednesday, March 3, 2027")
 }
 
-test "whatever the date and the van, no morning is logged before its day unless she agrees" {
+test "whatever the date and the van, no morning is logged under another day unless she agrees" {
   set_time_limit(3m)
   is_empty = each(false, true)
   (days_ahead, name) = each(
+    (-7, "Monday, February 22, 2027"),
     (-1, "Sunday, February 28, 2027"),
     (0, "Monday, March 1, 2027"),
     (1, "Tuesday, March 2, 2027"),
@@ -40,12 +41,13 @@ test "whatever the date and the van, no morning is logged before its day unless 
   tab.click("Finish the morning")
   question = tab.texts(css("dialog")).join("")
   names_both = question.contains(name) and question.contains("Monday, March 1, 2027")
-  expect names_both == (days_ahead > 0) and question.contains("Did nothing come?") == is_empty
-  if days_ahead > 0 or is_empty {
+  expect names_both == (days_ahead != 0) and question.contains("Did nothing come?") == is_empty
+  if days_ahead != 0 or is_empty {
     tab.press("escape")
     expect saved_in(tab) == before and tab.is_disabled("Undo")
     tab.click("Finish the morning")
-    tab.click(if is_empty { "Nothing came" } else { "Finish it early" })
+    timing = if days_ahead > 0 { "early" } else { "late" }
+    tab.click(if is_empty { "Nothing came" } else { "Finish it {timing}" })
   }
 
   expect logged_on(before.date, tab) == before.split.totals()
