@@ -238,6 +238,7 @@ test "a morning that was left open can be logged or skipped" {
   expect tab.is_visible("This is still the split for Mar 1.")
   (choice, giraffes_missed) = each(("Log it and start today", "4"), ("Skip to today", "0"))
   tab.click(choice)
+  if choice != "Skip to today" { tab.click("Finish it late") }
   expect tab.is_visible("Wednesday, March 3, 2027") and tally(tab) == ["0", "0", "0"]
   expect tab.texts(css(".missed"))[0] == giraffes_missed
 }

@@ -1,7 +1,7 @@
 import json
 import test_tabs { BrowserTab, css, open_blank_tab }
 import ./made_up
-import ./reading { deliver, monday, pick, saved_in, tally }
+import ./reading { deliver, monday, pick, question, saved_in, tally }
 
 with test_tabs
 
@@ -30,6 +30,7 @@ test "Monday's delivery can be logged as Monday's, though it was entered on Satu
 test "a morning that's too old for the log isn't said to be logged" {
   tab = return_after(10)
   tab.click("Finish the morning")
+  tab.click("Finish it late")
   expect tab.is_visible("Nothing is logged yet. Finish a morning, and it will show here.")
   expect not tab.screen().contains("Friday is logged")
 }
@@ -41,7 +42,11 @@ test "however late a morning is, it's said to be logged just when it is, and can
   entered = saved_in(tab)
 
   tab.click("Finish the morning")
+  asked = question(tab)
+  tab.click("Finish it late")
   is_logged = saved_in(tab).log.any(day => day.date == entered.date)
+  expect asked.contains("will be logged under") == is_logged
+  expect asked.contains("the log only holds a week") == not is_logged
   expect tab.screen().contains("day is logged") == is_logged
   expect tab.screen().contains("too long ago to log") == not is_logged
   tab.click("Undo")

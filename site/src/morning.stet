@@ -13,6 +13,7 @@ import ./notes
 import ./plants { Plant }
 import ./stock { Fate }
 import ./store { Lot }
+import ./week
 import ./wording { and_list }
 import ./yard { Place, TooManyPins }
 import ./zoo { Delivered, TooRecent, Zoo }
@@ -184,9 +185,9 @@ pub action finish() {
   }
 
   @today = local_today()
-  seen = copy @current
-  if not await may_finish(seen, copy @today) { return }
-  if not is_latest(seen) or not change(it => it.finish_morning(@today)) { return }
+  (seen, asked_on) = (copy @current, copy @today)
+  if not await may_finish(seen, asked_on) or not is_still_as_asked(seen, asked_on) { return }
+  if not change(it => it.finish_morning(asked_on)) { return }
   if @current.log.any(day => day.date == seen.date) {
     weekday = locale.date(seen.date, style: :weekday)
     toasts.show("{weekday} is logged. The van is ready for the next delivery.", kind: :success)
@@ -196,13 +197,12 @@ pub action finish() {
   }
 }
 
-// Asks one question if the morning is early, its van is empty, or both.
+// Asks one question if the morning isn't today's, its van is empty, or both.
 fn may_finish(seen: Zoo, date_today: Date) -> Bool {
   claim if result and (seen.date != date_today or seen.delivery().total() == 0) {
     dialog.confirm returned true
   }
 
-  is_early = seen.date > date_today
   dates = "This morning is dated {locale.date(seen.date, style: :full)}, "
     + "but today is {locale.date(date_today, style: :full)}."
 
@@ -214,12 +214,27 @@ fn may_finish(seen: Zoo, date_today: Date) -> Bool {
       fetched => "{fetched} bundles come from the store."
     }
 
-    detail = if is_early { "{dates} {outcome}" } else { outcome }
+    detail = if seen.date == date_today { outcome } else { "{dates} {outcome}" }
     return await dialog.confirm("Did nothing come?", detail: detail, accept: "Nothing came")
   }
 
-  if not is_early { return true }
-  await dialog.confirm("Finish this morning early?", detail: dates, accept: "Finish it early")
+  if seen.date == date_today { return true }
+  if seen.date > date_today {
+    return await dialog.confirm(
+      "Finish this morning early?",
+      detail: dates,
+      accept: "Finish it early",
+    )
+  }
+
+  logging = if seen.date >= week.days_after(date_today, -7) {
+    "The bundles will be logged under {day_name(seen.date)}."
+  } else {
+    "The bundles would be logged under {day_name(seen.date)}, but the log only holds a week."
+  }
+
+  detail = "{dates} {logging} If they came today, cancel and press “This is today’s delivery”."
+  await dialog.confirm("Finish this morning late?", detail: detail, accept: "Finish it late")
 }
 
 pub fn skip_to_today() {

@@ -2,7 +2,7 @@ import json
 import test_tabs { css, open_blank_tab, open_tab, wait }
 import ./made_up
 import ./week
-import ./reading { deliver, is_tally_clear, logged_on, monday, pick, saved_in, tally }
+import ./reading { deliver, is_tally_clear, logged_on, monday, pick, question, saved_in, tally }
 
 with test_tabs
 
@@ -90,7 +90,12 @@ test "however a count is typed and left, a morning is logged with that count or 
     is_put_back = tab.value("{plant.title} delivered") == "{before.delivery().count(plant)}"
     if leaving == :never_leaving { tab.fire_event(button, "click") } else { tab.click(button) }
     if meant is some(count) { expected.set_delivery(plant, count) }
-    if meant is not none or is_put_back { expected.finish_morning(monday) }
+    if meant is not none or is_put_back {
+      if days_late > 0 { tab.click("Finish it late") }
+      expected.finish_morning(monday)
+    }
+
+    expect question(tab) == ""
     expect saved_in(tab) == expected
   }
 }
