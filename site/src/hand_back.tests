@@ -5,8 +5,8 @@ import ./group { Group }
 import ./made_up
 import ./plants { Plant }
 import ./reading {
-  copied_notes, deliver_all, drawn, monday, open_on, opening_scores, pick, piles, saved_in, scores,
-  tally,
+  copied_notes, deliver_all, drawn, leave_open, monday, open_on, opening_scores, pick, piles,
+  question, saved_in, scores, tally,
 }
 
 with test_tabs
@@ -161,4 +161,37 @@ test "a bundle is handed back from the largest pile, on a phone, with the van an
   hand_back(tab, "Willow 1 for Beavers")
   expect scores(tab)[5] == "98 of 98" and tally(tab) == ["2997", "41958", "593", "44362"]
   expect not tab.overflows_horizontally(css("html"))
+}
+
+test "nothing is handed back from tomorrow's piles, until it's tomorrow" {
+  set_time_limit(2m)
+  tab = open_with(30, 14, 12)
+  tab.click("Finish the morning")
+  hand_back(tab, "Bamboo 1 for Red pandas")
+  expect scores(tab)[2] == "4 of 5" and question(tab) == "" and tab.is_visible(too_early)
+
+  leave_open(tab, 1)
+  deliver_all(tab, 30, 14, 12)
+  expect scores(tab)[2] == "5 of 5"
+  hand_back(tab, "Bamboo 1 for Red pandas")
+  expect scores(tab)[2] == "4 of 4" and question(tab) == ""
+}
+
+const too_early = "These piles are for March 2, so nothing can be handed back yet."
+
+test "handing back before the van comes asks first, with the new amount and the usual one" {
+  set_time_limit(2m)
+  tab = open_with(30, 14, 12)
+  tab.click("Finish the morning")
+  leave_open(tab, 1)
+  for answer in ["Cancel", "Hand it back"] {
+    expect scores(tab)[0] == "3 of 12"
+    hand_back(tab, "Hazel 1 for Giraffes")
+    expect question(tab).contains(
+      "Giraffes will want 2, and not 12 as usual. A later delivery won’t raise that this morning."
+    )
+    tab.click(answer)
+  }
+
+  expect scores(tab)[0] == "2 of 2"
 }
