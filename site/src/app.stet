@@ -30,11 +30,13 @@ claim before Zoo.finish_morning {
   }
 }
 
-// No notes are copied unless their errands hold today, by the clock and not by a date that the page
-// remembers from last night.
+// Copying the notes and handing back both go by the clock, and not by a date that the page remembers
+// from last night.
 claim before Clipboard.write {
   any Zoo.errands(_, date) returned some(_) { morning.local_today returned date }
 }
+
+claim before Zoo.hand_back(_, _, _, today) { morning.local_today returned today }
 
 type Shortcut = undo | redo | let_go
 

@@ -157,12 +157,12 @@ fn Diary.hand_back(edit self, edit real: Zoo, plant: Plant, at: Pick, is_pinned:
   pile = before.split.yard.piles[at]
   count = if is_pinned { pile.pinned.count(plant) } else { pile.loose.count(plant) }
   place = if is_pinned { Place.pinned(at) } else { Place.loose(at) }
-  taker = real.hand_back(plant, place) catch _ {
-    expect (count == 0 or pile.total() == 1) and real == before
+  taker = real.hand_back(plant, place, date_of(@today)) catch _ {
+    expect (@morning > @today or count == 0 or pile.total() == 1) and real == before
     return
   }
 
-  expect count > 0 and pile.total() > 1
+  expect @morning <= @today and count > 0 and pile.total() > 1
   @enough[pile.group.id] = min(@wants(pile.group), pile.total() - 1)
   for i, member in @groups {
     (had, has) = (before.split.totals()[i], real.split.totals()[i])

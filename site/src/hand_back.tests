@@ -1,6 +1,7 @@
 // Mornings on which a group hands bundles back, as the keeper sees them.
+import json
 import test_tabs { BrowserTab, css, open_tab, wait }
-import ./fixtures { full_shelves, lot }
+import ./fixtures { full_shelves, lot, march }
 import ./group { Group }
 import ./made_up
 import ./plants { Plant }
@@ -194,4 +195,37 @@ test "handing back before the van comes asks first, with the new amount and the 
   }
 
   expect scores(tab)[0] == "2 of 2"
+}
+
+// The red pandas' pile, which is 5 of 5, 6 of 5, or 4 of 4 after handing one back.
+type Holding = enough | extra | lowered
+
+test "whatever the date, the van and the pile, no amount is lowered before a delivery unasked" {
+  set_time_limit(3m)
+  (days_ahead, on_the_van) = (each(-1, 0, 1), each(0, 1))
+  tab = open_on(made_up.zoo_on(monday))
+  for (holding, amount) in [(Holding.enough, 4), (Holding.extra, 5), (Holding.lowered, 3)] {
+    var before = made_up.zoo_on(march(1 + days_ahead))
+    before.begin_morning(copy before.date)
+    before.set_stored(lot(20, :bamboo, -1))
+    before.set_delivery(:hazel, on_the_van)
+    if holding == :extra { before.pin(:bamboo, :leftovers, 2) }
+    if holding == :lowered { before.hand_back(:bamboo, :loose(2), copy before.date) }
+    tab.store(:local, "zoo", json.encode(before))
+    tab.reload()
+
+    hand_back(tab, "Bamboo 2 for Red pandas")
+    expect tab.is_visible(too_early) == (days_ahead > 0)
+    if days_ahead <= 0 and on_the_van == 0 and holding != :extra {
+      expect question(tab).contains("want {amount}, and not 5") and saved_in(tab) == before
+      tab.click("Hand it back")
+    }
+
+    expect question(tab) == ""
+    expect if days_ahead > 0 {
+      saved_in(tab) == before
+    } else {
+      scores(tab)[2] == "{amount} of {amount}"
+    }
+  }
 }

@@ -144,7 +144,7 @@ pub fn pin(plant: Plant, from: Place, to: Size) {
 
 pub fn hand_back(plant: Plant, from: Place) {
   var taker: Size? = none
-  change(it => taker = it.hand_back(plant, from)) catch refusal {
+  change(it => taker = it.hand_back(plant, from, @today)) catch refusal {
     match refusal {
       :last_bundle => refuse("A pile’s last bundle can’t be handed back.")
       :not_there => refuse("That bundle has moved.")

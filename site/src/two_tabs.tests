@@ -1,8 +1,10 @@
 // One tab never saves over what another has done, even if it was frozen and didn't hear of it.
 import json
 import test_tabs { BrowserTab, css, open_blank_tab, open_tab }
+import ./fixtures { lot }
 import ./group { Group }
-import ./reading { deliver, drawn, pick, tally }
+import ./made_up
+import ./reading { deliver, drawn, monday, open_on, pick, scores, tally }
 import ./zoo { Zoo }
 
 with test_tabs
@@ -132,4 +134,15 @@ test "changes that couldn't be stored aren't taken for another tab's" {
   tab.click("One more willow")
   tab.reload()
   expect tally(tab)[0] == "36"
+}
+
+test "agreeing to hand one back doesn't touch a delivery that another tab has since entered" {
+  var waiting = made_up.zoo_on(monday)
+  waiting.begin_morning(monday)
+  waiting.set_stored(lot(4, :bamboo, 0))
+  tab = open_on(waiting)
+  pick(tab, "Bamboo 1 for Red pandas", "Hand this one back")
+  deliver(open_tab("/"), "Bamboo", "20")
+  tab.click("Hand it back")
+  expect scores(tab)[2] == "5 of 5" and tally(tab) == ["20", "4", "11", "13"]
 }

@@ -186,10 +186,13 @@ pub fn Zoo.unpin_all(edit self) {
 }
 
 // Returns the position of the short group that got the bundle, or none if it's left over.
-pub fn Zoo.hand_back(edit self, plant: Plant, from: Place) -> ignorable Size? {
+pub fn Zoo.hand_back(edit self, plant: Plant, from: Place, today: Date) -> ignorable Size? {
   claim never panics
   spec before = old @split.yard.piles
-  claim succeeds == by_hand.can_hand_back(plant, from, old @split.yard)
+
+  // A morning that hasn't come yet has fed nobody, so it has nothing to hand back.
+  claim succeeds
+    == (old @date.day_number() <= today.day_number() and by_hand.can_hand_back(plant, from, old @split.yard))
   claim if fails { identical(self, old self) }
   claim if succeeds {
     by_hand.hands_one_back(plant, from, result, old @split.yard, @split.yard)

@@ -163,7 +163,7 @@ test "a saved zoo isn't read if it gives out a spoiled bundle, or stores one tha
 test "a saved zoo isn't read unless a lower amount is at least 1, and less than the usual one" {
   var invented = made_up.zoo_on(friday)
   invented.set_delivery(:bamboo, 5)
-  invented.hand_back(:bamboo, :loose(2))
+  invented.hand_back(:bamboo, :loose(2), friday)
   saved = json.encode(invented)
   expect invented.split.yard.piles[2].lowered == 4 and json.try_decode<Zoo>(saved) == invented
 
