@@ -4,10 +4,6 @@ A page that divides a zoo's daily delivery of willow, hazel and bamboo fairly am
 
 **The animals, diets, past week, first delivery and keeping times are made up,** and the page labels them so. They aren't feeding advice.
 
-## Open question
-
-**Where should a bundle go that's handed back while another group is short and can eat it?** The ticket says that it joins the leftovers, but SPEC.md says that none is left while such a group is short. That rule stands, so the bundle goes to the worst-served of those groups. Storing it instead would need an exception in SPEC.md.
-
 ## Using it
 
 1. Enter the bundles on the van. They're dealt at once, along with the cold store's good bundles, with a note for each pile's keeper. The store says what to fetch and what to throw out. **Watch the deal** replays that a bundle at a time, and then any swaps for what spoils sooner.
@@ -66,7 +62,10 @@ The ticket left these open, and they're now decided:
 
 ## Handing a bundle back
 
-- Any bundle in a pile can be handed back, except the pile's last. It loses any pin and joins the leftovers, and there's no reshare.
+- Any bundle in a pile can be handed back, except the pile's last. It loses any pin, and there's no reshare.
+- If a short group can eat the bundle, it goes to the worst-served such group, with ties settled as in a deal, and a message says who got it. Otherwise it joins the leftovers. No other bundle moves, so a group that only a swap could feed waits for a reshare.
+- On a morning that's dated after today, it's refused, and the page says which day the piles are for.
+- Otherwise, if the van is empty and it would lower the group's amount, a question first gives the new amount and the usual one, and says that a later delivery won't raise it. A yes doesn't count if the zoo or the date has changed since.
 - For this morning, the group then wants no more than it still holds. So 5 of 5 becomes 4 of 4, 3 of 5 becomes 2 of 2, and 6 of 4 becomes 5 of 4.
 - That lower amount is what it wants on its enclosure, in the tally, in any later deal or replay, and in the log. Its note says that it handed some back, and what it usually wants.
 - The lower amount lasts through a reload, a reshare, pins, new counts and a change of the morning's date. It ends when the morning is finished or skipped, or that group is saved. **Edit** shows the usual amount, and warns of that.
@@ -74,7 +73,6 @@ The ticket left these open, and they're now decided:
 
 The ticket left these open, and they're now decided:
 
-- If a short group can eat the bundle, it goes unpinned to the worst-served such group, with ties settled as in a deal, and a message says who got it. No other bundle moves, so a group that only a swap could feed waits for a reshare.
 - The lower amount also lasts through erasing the log, a change to the store or a keeping time, and saving or removing another group. Pinning a bundle back to the group doesn't raise it.
 - A group that later gets less than its lower amount is short by the difference.
 

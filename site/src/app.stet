@@ -30,8 +30,8 @@ claim before Zoo.finish_morning {
   }
 }
 
-// Copying the notes and handing back both go by the clock, and not by a date that the page remembers
-// from last night.
+// Copying the notes and handing back both go by the clock, and not by a date that the page
+// remembers from last night.
 claim before Clipboard.write {
   any Zoo.errands(_, date) returned some(_) { morning.local_today returned date }
 }
@@ -77,7 +77,7 @@ view Page() {
     <Toolbar/>
     <section class="pens" aria-label="Enclosures" tabindex="-1">
       for position, pile in replay.shown.piles key pile.group.id {
-        // allow(old-index): the only wait is for a menu to close, and each pin is checked again.
+        // allow(old-index): after a menu closes or a question is answered, each move is checked again.
         <Enclosure pile={pile} position={position}/>
       }
       <EmptyPlot/>

@@ -365,6 +365,7 @@ test "the diary agrees about a lower amount through each kind of change, and the
     :remove(2),
     :skip(1),
     :finish(0),
+    :finish(1),
   )
 
   expect_agreement([

@@ -11,12 +11,13 @@ import ./keeping { Days }
 import ./made_up
 import ./notes
 import ./plants { Plant }
+import ./split { HandBackRefusal }
 import ./stock { Fate }
 import ./store { Lot }
 import ./week
 import ./wording { and_list }
 import ./yard { Place, TooManyPins }
-import ./zoo { Delivered, TooRecent, Zoo }
+import ./zoo { Delivered, TooEarly, TooRecent, Zoo }
 
 pub var today = local_today()
 pub var history = undo.History<Zoo>.new()
@@ -142,19 +143,47 @@ pub fn pin(plant: Plant, from: Place, to: Size) {
   }
 }
 
-pub fn hand_back(plant: Plant, from: Place) {
-  var taker: Size? = none
-  change(it => taker = it.hand_back(plant, from, @today)) catch refusal {
+pub action hand_back(plant: Plant, from: Place) {
+  skip if running
+
+  @today = local_today()
+  (seen, asked_on) = (copy @current, copy @today)
+  var after = copy seen
+  taker = after.hand_back(plant, from, asked_on) catch refusal {
     match refusal {
-      :last_bundle => refuse("A pile’s last bundle can’t be handed back.")
-      :not_there => refuse("That bundle has moved.")
+      TooEarly(_) =>
+        refuse("These piles are for {day_name(seen.date)}, so nothing can be handed back yet.")
+      HandBackRefusal(:last_bundle) => refuse("A pile’s last bundle can’t be handed back.")
+      HandBackRefusal(:not_there) => refuse("That bundle has moved.")
     }
+
+    return
   }
+
+  if not await may_lower(seen, after) or not is_still_as_asked(seen, asked_on) { return }
+  if not change(it => it = copy after) { return }
 
   // She would otherwise look for it among the leftovers.
   if taker is some(position) {
     toasts.show("That {plant.name} went to {@current.groups()[position].name}, who were short.")
   }
+}
+
+// Until the van is entered a pile only has the store's bundles, so it may be far from enough.
+fn may_lower(seen: Zoo, after: Zoo) -> Bool {
+  if seen.delivery().total() > 0 { return true }
+  for position, pile in after.split.yard.piles {
+    if pile.wants() == seen.split.yard.piles[position].wants() { continue }
+    detail = "The van is empty. {pile.group.name} will want {pile.wants()}, and not {pile.group.wants} as usual. "
+      + "A later delivery won’t raise that this morning."
+    return await dialog.confirm(
+      "Hand it back before the van comes?",
+      detail: detail,
+      accept: "Hand it back",
+    )
+  }
+
+  true
 }
 
 pub fn pin_pile(position: Size) {

@@ -18,6 +18,9 @@ pub type Delivered = Int where 0 <= it <= 999, "Enter a whole number from 0 to 9
 // The store only has bundles from before the morning's date. That day's are on the van.
 pub data TooRecent {}
 
+// The morning is dated after today.
+pub data TooEarly {}
+
 pub type Zoo {
   pub readonly date: Date,
   pub readonly split: Split,
@@ -192,7 +195,8 @@ pub fn Zoo.hand_back(edit self, plant: Plant, from: Place, today: Date) -> ignor
 
   // A morning that hasn't come yet has fed nobody, so it has nothing to hand back.
   claim succeeds
-    == (old @date.day_number() <= today.day_number() and by_hand.can_hand_back(plant, from, old @split.yard))
+    == (old @date.day_number() <= today.day_number()
+      and by_hand.can_hand_back(plant, from, old @split.yard))
   claim if fails { identical(self, old self) }
   claim if succeeds {
     by_hand.hands_one_back(plant, from, result, old @split.yard, @split.yard)
@@ -211,6 +215,7 @@ pub fn Zoo.hand_back(edit self, plant: Plant, from: Place, today: Date) -> ignor
   // Nor is anyone shorter than they were.
   claim every i in 0..before.size { @split.yard.piles[i].shortfall() <= before[i].shortfall() }
 
+  if @date.day_number() > today.day_number() { fail TooEarly {} }
   @split.hand_back(plant, from)
 }
 
