@@ -1,5 +1,6 @@
 import icons { Icon }
 import locale
+import extra/undo
 import widgets/dialog
 import widgets/shortcuts { Command }
 import widgets/toasts
@@ -29,6 +30,9 @@ claim before Zoo.finish_morning {
     morning.is_still_as_asked(seen, asked_on) returned true
   }
 }
+
+// Undo takes back no change while a crate shows a number that isn't saved.
+claim before undo.History.undo { crates.settle returned none }
 
 // Copying the notes and handing back both go by the clock, and not by a date that the page
 // remembers from last night.

@@ -1,7 +1,8 @@
 // Undo, while a crate shows a number that isn't saved.
-import test_tabs { css, wait }
+import test_tabs { BrowserTab, css, wait }
+import ./fixtures { lot }
 import ./made_up
-import ./reading { deliver_all, logged_on, monday, open_on, tally }
+import ./reading { deliver_all, logged_on, monday, open_on, saved_in, tally }
 
 with test_tabs
 
@@ -22,4 +23,41 @@ test "undoing a typo leaves yesterday finished, and only the next Undo takes tha
   tab.click("Redo")
   deliver_all(tab, 20, 3, 1)
   expect tally(tab) == ["24", "15", "39", "0"]
+}
+
+// How she gets from the field to Undo. Some browsers leave the focus in a field when a button is
+// pressed.
+type Undoing = at_once | never_leaving | by_keyboard
+
+fn undo(tab: BrowserTab, how: Undoing) {
+  match how {
+    :at_once => tab.click("Undo")
+    :never_leaving => tab.fire_event("Undo", "click")
+    :by_keyboard => tab.press_in("Start over", "ctrl+z")
+  }
+}
+
+test "whatever is typed in any crate, one Undo takes back just that" {
+  set_time_limit(3m)
+  (how, has_history) = (each(Undoing.all), each(true, false))
+  var real = made_up.zoo_on(monday)
+  real.set_stored(lot(10, :hazel, -2))
+  real.pin_pile(2)
+  tab = open_on(real)
+  if has_history { tab.click("One more willow") }
+  before = saved_in(tab)
+
+  for (field, text) in [
+    ("Willow delivered", "2o"),
+    ("Bamboo delivered", "1"),  // This is below its pins.
+    ("Hazel stored from February 26", "1000"),
+    ("Days that hazel keeps", ""),
+    ("Hazel delivered", "20"),  // This one is allowed.
+  ] {
+    number = tab.value(field)
+    tab.type(field, text)
+    undo(tab, how)
+    expect saved_in(tab) == before and tab.value(field) == number
+    expect tab.count(css(".remedy")) == 0 and tab.is_enabled("Undo") == has_history
+  }
 }
