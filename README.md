@@ -28,7 +28,7 @@ The brief left these open, and they're now decided:
 - While there's nothing to share, on the van or in the store, each note says only that no delivery is entered yet, and whether its group has a lower amount from handing back.
 - A change to the delivery, the store or a group reshares by itself.
 - Any change that would leave a plant fewer good bundles than pins is refused, even a change of the morning's date. Taking a plant off a group's list takes back its pins of that plant, after a warning.
-- A morning is only logged with the counts that the keeper sees on the van and in the store. A refused count or keeping time stays in its crate, with a line that says what's allowed, and nothing is logged until she corrects it. Escape, Undo and Redo put the saved count back, and so does Enter on a count that's below its pins. A blank count is 0, and a blank keeping time is refused.
+- A morning is only logged with the counts that the keeper sees on the van and in the store. A refused count or keeping time stays in its crate, with a line that says what's allowed, and nothing is logged until she corrects it. Escape, Undo and Redo put the saved count back, and so does Enter on a count that's below its pins. While any crate shows a refused number, that's all that Undo does. A blank count is 0, and a blank keeping time is refused.
 - A refusal that's repeated while it's showing replaces itself, so it shows only once.
 - A morning is only logged when the keeper says so, and a day that isn't logged counts as nobody going short.
 - A morning may be finished before its day, for trying the page out, but only after a question that names its date and today's. If the van is empty too, there's just one question: "Did nothing come?", with both dates.

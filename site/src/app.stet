@@ -106,7 +106,7 @@ view Masthead() {
         class="ghost icon"
         aria-label="Undo"
         data-tip="Undo"
-        disabled={not morning.history.can_undo()}
+        disabled={not morning.history.can_undo() and not crates.is_any_typed()}
         on.click={morning.go_back()}
       >
         <Icon name={icons.undo_2}/>

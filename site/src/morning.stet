@@ -90,9 +90,11 @@ fn change<E>(make_change: fn(edit Zoo) fails E) -> ignorable Bool fails E {
   save(it => @history.change(edit it, make_change))
 }
 
+// A refused number was never saved, so putting it back is a step of its own.
 pub fn go_back() {
+  refused = crates.settle()
   crates.put_all_back()
-  save(it => @history.undo(edit it))
+  if refused is none { save(it => @history.undo(edit it)) }
 }
 
 pub fn go_forward() {

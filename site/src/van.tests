@@ -130,8 +130,9 @@ test "Escape, a step, Undo, Redo and starting over each take a refused count awa
   expect tab.value("Willow delivered") == "17"
 
   for (control, count) in [
-    ("One more willow", 18), ("Undo", 17), ("Redo", 18), ("Start over", 17),
+    ("One more willow", 18), ("Undo", 18), ("Redo", 18), ("Start over", 17),
   ] {
+    if control == "Redo" { tab.click("Undo") }
     deliver(tab, "Willow", "2o")
     tab.click(control)
     if control == "Start over" { tab.click("Replace them") }
