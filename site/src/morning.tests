@@ -1,6 +1,9 @@
 // Mornings that are dated after today.
 import test_tabs { BrowserTab, css, open_tab, wait }
-import ./reading { deliver, logged_on, monday, open_on, pick, saved_in, scores }
+import ./fixtures { lot }
+import ./reading {
+  deliver, deliver_all, logged_on, monday, open_on, pick, question, saved_in, scores,
+}
 import ./week
 
 with test_tabs
@@ -39,9 +42,9 @@ test "whatever the date and the van, no morning is logged under another day unle
   tab = open_on(before)
 
   tab.click("Finish the morning")
-  question = tab.texts(css("dialog")).join("")
-  names_both = question.contains(name) and question.contains("Monday, March 1, 2027")
-  expect names_both == (days_ahead != 0) and question.contains("Did nothing come?") == is_empty
+  asked = question(tab)
+  names_both = asked.contains(name) and asked.contains("Monday, March 1, 2027")
+  expect names_both == (days_ahead != 0) and asked.contains("Did nothing come?") == is_empty
   if days_ahead != 0 or is_empty {
     tab.press("escape")
     expect saved_in(tab) == before and tab.is_disabled("Undo")
@@ -137,4 +140,26 @@ test "a morning isn't brought back to a day that has ended, even if the question
   tab.click(if was_asked { "Make it today’s" } else { "This is today’s delivery" })
   expect tab.is_visible("Tuesday, March 2, 2027") and logged_on(monday, tab) is not none
   expect tab.count(css(".early, dialog")) == 0
+}
+
+test "a second van's question says that the first is dropped, and how to keep both" {
+  set_time_limit(2m)
+  tab = open_on(made_up.zoo_on(monday))
+  deliver_all(tab, 30, 14, 12)
+  tab.click("Finish the morning")
+  deliver(tab, "Willow", "5")
+  tab.click("This is today’s delivery")
+  expect question(tab).contains(
+    "Today’s earlier delivery and its leftovers are dropped, and 5 bundles will be the whole "
+      + "day’s. For a second van, cancel and enter the day’s totals."
+  )
+  tab.click("Cancel")
+
+  deliver_all(tab, 35, 14, 12)
+  for control in ["This is today’s delivery", "Make it today’s", "Finish the morning"] {
+    tab.click(control)
+  }
+
+  expect logged_on(monday, tab) == [12, 6, 5, 6, 8, 4]
+  expect saved_in(tab).store.lots == [lot(13, :hazel, 1), lot(7, :bamboo, 1)]
 }
