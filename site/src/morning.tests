@@ -163,3 +163,38 @@ test "a second van's question says that the first is dropped, and how to keep bo
   expect logged_on(monday, tab) == [12, 6, 5, 6, 8, 4]
   expect saved_in(tab).store.lots == [lot(13, :hazel, 1), lot(7, :bamboo, 1)]
 }
+
+test "however early a morning is, its question says just what becomes of today's bundles" {
+  set_time_limit(3m)
+  (finished, willow, whole_day) = each(
+    (0, 5, "5 bundles"),
+    (1, 0, "0 bundles"),
+    (1, 1, "1 bundle"),
+    (2, 999, "999 bundles"),
+    (7, 20, "20 bundles"),
+    (8, 20, "20 bundles"),  // Today has dropped out of the week.
+  )
+  var early = made_up.zoo_on(monday)
+  for _ in 0..finished {
+    early.set_delivery(:bamboo, 20)
+    early.finish_morning(monday)
+  }
+
+  if finished == 0 { early.begin_morning(week.days_after(monday, 2)) }  // The clock was wrong.
+  early.set_delivery(:willow, willow)
+  tab = open_on(early)
+  was_logged = logged_on(monday, tab) is not none
+
+  tab.click("This is today’s delivery")
+  asked = question(tab)
+  tab.click("Make it today’s")
+  expect saved_in(tab).split.yard.supply.total() == willow and logged_on(monday, tab) is none
+  expect asked.contains("keeps its delivery") == not was_logged
+  for warning in [
+    "leftovers are dropped",
+    "and {whole_day} will be the whole day’s",
+    "second van",
+  ] {
+    expect asked.contains(warning) == was_logged
+  }
+}
