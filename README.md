@@ -34,7 +34,7 @@ The brief left these open, and they're now decided:
 - A morning may be finished before its day, for trying the page out, but only after a question that names its date and today's. If the van is empty too, there's just one question: "Did nothing come?", with both dates.
 - A morning that's dated before today is asked about in the same way, by either button. If its van has bundles, the question also says which date they'll be logged under, or that the log doesn't go back that far, and points to **This is today’s delivery**.
 - If the date changes while a question about finishing is open, nothing is logged, and she's told. Redo brings back a finish that she has already made, and doesn't ask again.
-- While the morning is dated after today, a notice offers **This is today’s delivery**, even if the van is empty. After a question that names them, that takes today and any later days out of the log. It dates the morning today, keeps its delivery and pins, and reshares. The delivery that was logged for today isn't added to it, so enter the whole day's counts.
+- While the morning is dated after today, a notice offers **This is today’s delivery**, even if the van is empty. After a question that names them, that takes today and any later days out of the log. It dates the morning today, keeps its delivery and pins, and reshares. If today is in the log, the question says that its earlier delivery and leftovers are dropped, how many bundles will be the whole day's, and that for a second van she should cancel and enter the day's totals.
 - A made-up count is labeled so until the keeper changes that count, and a morning that's finished with one is logged as made up.
 
 ## The cold store

@@ -15,7 +15,7 @@ import ./split { HandBackRefusal }
 import ./stock { Fate }
 import ./store { Lot }
 import ./week
-import ./wording { and_list }
+import ./wording { and_list, bundles }
 import ./yard { Place, TooManyPins }
 import ./zoo { Delivered, TooEarly, TooRecent, Zoo }
 
@@ -294,8 +294,8 @@ pub action bring_back_to_today() {
 
   lost = seen.log.filter(day => day.date >= asked_on).map(day => day_name(day.date))
   loss = if lost.is_empty() { "nothing" } else { and_list(lost) }
-  detail = "This takes {loss} out of the log. The morning is dated today and reshared, and keeps "
-    + "its delivery and pins. {store_on_going_back(seen, asked_on)}"
+  detail = "This takes {loss} out of the log. {delivery_on_going_back(seen, asked_on)} "
+    + store_on_going_back(seen, asked_on)
   if not await dialog.confirm(
     "Make this today’s delivery?",
     detail: detail,
@@ -316,6 +316,13 @@ fn is_still_as_asked(seen: Zoo, asked_on: Date) -> Bool {
   if @today == asked_on { return is_latest(seen) }
   refuse("The date has changed, so that wasn’t done.")
   false
+}
+
+fn delivery_on_going_back(early: Zoo, date: Date) -> Text {
+  moved = "The morning is dated today and reshared, and keeps its"
+  if not early.log.any(day => day.date == date) { return "{moved} delivery and pins." }
+  "Today’s earlier delivery and its leftovers are dropped, and {bundles(early.delivery().total())} "
+    + "will be the whole day’s. For a second van, cancel and enter the day’s totals. {moved} pins."
 }
 
 fn store_on_going_back(early: Zoo, date: Date) -> Text {
