@@ -1,8 +1,10 @@
 // Which numbers on the crates are still labeled as made up.
+import json
 import test_tabs { css }
 import ./fixtures { lot }
 import ./made_up
-import ./reading { enter, monday, open_on, saved_in }
+import ./reading { enter, monday, open_on, pick, saved_in }
+import ./plants { Plant }
 
 with test_tabs
 
@@ -34,4 +36,56 @@ test "passing through the counts or pressing Escape leaves them made up, and typ
   expect tab.is_visible(all_made_up)
   expect tab.texts(css(".remark p"))
     == ["The van’s is good through March 3.", "This time is made up.", "This time is made up."]
+}
+
+// What she does in a field, before she finishes the morning.
+type Visit = enters | leaves | stays | passes_through | escapes | mistypes
+
+test "a made-up number becomes real just when it's typed and entered, and no other does" {
+  set_time_limit(3m)
+  (plant, is_time) = (each(Plant.all), each(false, true))
+  field = if is_time { "Days that {plant.name} keeps" } else { "{plant.title} delivered" }
+  invented = made_up.zoo_on(monday)
+  tab = open_on(invented)
+  number = tab.value(field)
+
+  for visit in Visit.all {
+    tab.store(:local, "zoo", json.encode(invented))
+    tab.reload()
+    if visit == :passes_through { tab.focus(field) } else { tab.type(field, number) }
+    match visit {
+      :enters => tab.press("enter")
+      :leaves | :passes_through => tab.press("tab")
+      :stays => tab.fire_event("Finish the morning", "click")  // This leaves the focus there.
+      :escapes => for key in ["escape", "enter", "tab"] { tab.press(key) }
+      :mistypes => enter(tab, field, "{number}o")
+    }
+
+    var expected = copy invented
+    if visit is :enters | :leaves | :stays {
+      if is_time {
+        expected.set_keeping(plant, invented.keeping.days(plant))
+      } else {
+        expected.set_delivery(plant, invented.delivery().count(plant))
+      }
+    }
+
+    if visit == :stays { expected.finish_morning(monday) }
+    expect saved_in(tab) == expected
+  }
+}
+
+test "typing a real number again doesn't reshare what was moved by hand" {
+  set_time_limit(2m)
+  var real = made_up.zoo_on(monday)
+  real.set_delivery(:willow, 17)
+  real.set_keeping(:willow, 2)
+  real.set_stored(lot(1, :hazel, 0))
+  tab = open_on(real)
+  pick(tab, "Bamboo 1 for Red pandas", "Pin to Gorillas")
+  moved = saved_in(tab)
+  for field in ["Willow delivered", "Days that willow keeps", "Hazel stored from February 28"] {
+    enter(tab, field, tab.value(field))
+    expect saved_in(tab) == moved and tab.is_enabled("Reshare the rest")
+  }
 }
