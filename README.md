@@ -35,12 +35,13 @@ The brief left these open, and they're now decided:
 - A morning that's dated before today is asked about in the same way, by either button. If its van has bundles, the question also says which date they'll be logged under, or that the log doesn't go back that far, and points to **This is today’s delivery**.
 - If the date changes while a question about finishing is open, nothing is logged, and she's told. Redo brings back a finish that she has already made, and doesn't ask again.
 - While the morning is dated after today, a notice offers **This is today’s delivery**, even if the van is empty. After a question that names them, that takes today and any later days out of the log. It dates the morning today, keeps its delivery and pins, and reshares. If today is in the log, the question says that its earlier delivery and leftovers are dropped, how many bundles will be the whole day's, and that for a second van she should cancel and enter the day's totals.
-- A made-up count is labeled so until the keeper changes that count, and a morning that's finished with one is logged as made up.
+- A made-up count is labeled so until the keeper enters that count, and a morning that's finished with one is logged as made up.
+- Typing a count or a keeping time, and then pressing Enter or leaving the field, makes it real and reshares, even if it's the made-up number. Passing through without typing, Escape and a refused number leave the label. Typing a real number again changes nothing.
 
 ## The cold store
 
 - Finishing a morning stores its leftovers, except those of a made-up count, and each keeps the date it came. A skipped morning stores and uses nothing.
-- Each plant keeps for 0 to 14 days, so willow that keeps 2 and came on Monday is good through Wednesday. The times start as willow 2, hazel 3 and bamboo 5, each labeled as made up until it's confirmed or changed. A change applies to stored bundles too.
+- Each plant keeps for 0 to 14 days, so willow that keeps 2 and came on Monday is good through Wednesday. The times start as willow 2, hazel 3 and bamboo 5, each labeled as made up until it's confirmed or entered. A change applies to stored bundles too.
 - All of this goes by the morning's date. A bundle past its last day counts for nothing, and is listed to throw out until a morning is finished.
 - While the morning is dated before today, **Copy the notes** copies nothing, and says to make it today's delivery or skip to today first. A row that was good that morning but is past its last day today says so, in place of any warning about tomorrow, and its figures stay.
 - The keeper can correct a stored count, or add bundles from any day before the morning's.
@@ -134,7 +135,6 @@ No control finishes a morning until the numbers in the crates have passed a chec
 - The made-up keeping times are only tested.
 - The proofs let any group have the first bundle. When there aren't enough for one each, that the leaner week wins is only tested.
 - What each change does is proved. That each control makes the right change and saves it is only tested, and so are Undo and Start over.
-- Typing the number that a crate already shows doesn't count as entering it, so a made-up one stays made up. For a count on the van that's a bug, since its leftovers then aren't stored (REVIEWS.md). Change the count, and change it back.
 - That the check of the crates finds each number that differs from what's saved is only tested. So is what the questions say, and that they're about this morning and today's date.
 
 ## What's checked as it runs

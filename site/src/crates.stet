@@ -75,8 +75,18 @@ fn least_for_the_pins(field: Field) -> Int {
   }
 }
 
+fn is_made_up(field: Field) -> Bool {
+  match field {
+    :delivered(plant) => morning.current.is_count_made_up(plant)
+    :stored(_, _) => false
+    :keeping(plant) => morning.current.keeping.is_made_up(plant)
+  }
+}
+
+// Typing a made-up number makes it hers. A real one isn't entered again, since that would reshare.
 fn write(field: Field, text: Str) {
-  if text == "{saved(field)}" { put_back(field) } else { @typed[field] = Typed { text } }
+  is_saved = text == "{saved(field)}" and not is_made_up(field)
+  if is_saved { put_back(field) } else { @typed[field] = Typed { text } }
 }
 
 pub fn put_back(field: Field) { _ = @typed.swap_remove(field) }
