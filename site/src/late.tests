@@ -1,10 +1,12 @@
 // Mornings that are dated before today.
-import test_tabs { BrowserTab, open_tab, wait }
-import ./fixtures { lot, march }
+import test_tabs { BrowserTab, css, open_tab, wait }
+import ./fixtures { full_shelves, lot, march }
+import ./group { Group }
 import ./made_up
 import ./plants { Plant }
 import ./reading {
-  copied_notes, deliver_all, leave_open, logged_on, monday, open_on, question, saved_in, shelf,
+  copied_notes, deliver_all, leave_open, logged_on, monday, open_on, pick, question, saved_in,
+  shelf,
 }
 
 with test_tabs
@@ -112,4 +114,26 @@ test "a morning that turns late while the page or a question is open isn't logge
   tab.click("Finish the morning")
   expect question(tab).contains("Monday, March 1, 2027, but today is Tuesday, March 2, 2027.")
   expect logged_on(monday, tab) is none
+}
+
+test "a late morning with the fullest store is marked, handed back from and logged, on a phone" {
+  set_time_limit(3m)
+  var full = made_up.zoo_on(march(0))
+  full.begin_morning(march(0))
+  for plant in Plant.all { full.set_keeping(plant, 14) }
+  for stored in full_shelves(0) { full.set_stored(stored) }
+  for member in full.groups() { full.save_group(Group { ..member, wants: 99 }) }
+
+  tab = open_on(full)
+  tab.resize(320, 740)
+  expect tab.texts(css(".last-day")) == List<Text>.filled(3, "Past its last day today")
+  expect not tab.overflows_horizontally(css("html, .store")) and copied_notes(tab).is_empty()
+  pick(tab, "Willow 1 for Beavers", "Hand this one back")
+  expect question(tab).contains("Beavers will want 98, and not 99")
+  tab.click("Hand it back")
+
+  deliver_all(tab, 999, 999, 999)
+  tab.click("Log it and start today")
+  tab.click("Finish it late")
+  expect logged_on(march(0), tab) == [99, 99, 99, 99, 99, 98]
 }
