@@ -10,7 +10,7 @@ A page that divides a zoo's daily delivery of willow, hazel and bamboo fairly am
 2. To pin a bundle, drag it to an enclosure, or press it for a menu. Then **Reshare the rest**. A pin counts toward its group's share, so to keep a pile larger than its share, pin all of it. If a group is off its feed, choose **Hand this one back** from the same menu.
 3. **Finish the morning** logs who went short, stores the leftovers, and begins the next day. After days away, log the waiting morning if it's within the week, skip it, or keep its bundles and pins with **This is today’s delivery**. That button also brings back a morning that's dated after today.
 
-For a real zoo, **Edit** or add groups, set or **Confirm** how long each plant keeps, and **Erase the log**. Undo takes back any change, until the page is reloaded or another tab changes it. A tab that has missed another's change refuses its own, and shows the latest. In an open form, the keeper's entries stand, and the other fields follow the other tab.
+For a real zoo, **Edit** or add groups, set or **Confirm** how long each plant keeps, and **Erase the log**. Undo takes back a refused number, or else any change, until the page is reloaded or another tab changes it. A tab that has missed another's change refuses its own, and shows the latest. In an open form, the keeper's entries stand, and the other fields follow the other tab.
 
     stet run --watch                  # serves the page, and needs Node 22.15 or later
     stet prove --thorough
@@ -82,6 +82,7 @@ The ticket left these open, and they're now decided:
 - A group wants 1 to 99 bundles, the van holds up to 999 of each plant, and the store up to 999 of each plant and day.
 - A missed bundle counts half, for seven days, and is then forgotten. Of two groups that want 12 and share 12, one that had nothing all week gets 10. If nine groups share one bundle a day, one of them may never get it.
 - Each finished morning moves the week on, even an early one. Days that have dropped out of the week stay gone when a morning is brought back to today, so its past week is then shorter, and what they took from the store isn't put back.
+- A page that's left in view may take 15 minutes to show that a new day has begun, in its notices and the store's rows. Finishing, copying the notes and handing back don't wait for that.
 - There's no backup, so a zoo is only in this browser. A browser that's killed can lose its last minute of saves, and a save that can't be read can't be recovered from the page.
 
 ## What's proved
@@ -114,7 +115,7 @@ Each change does just this (`by_hand.stet`, `zoo.stet`).
 - **Saving a group** puts that group, with its new list, in place of the old one, and alters no other. A group with a fresh id has no pins and no past week.
 - **Pinning a bundle** adds just that pin, and no pile shrinks except by the bundle that was picked up. Unless that leaves its group short, no other bundle moves. Topping up takes no group past what it wants.
 - **Pinning a pile, unpinning a bundle and unpinning all** leave every bundle where it is, and change no other pins.
-- **Handing a bundle back** takes just that bundle from its pile, with any pin. It's left over, unless a short group can eat it, and then a worst-served such group gets it. No other bundle moves. It's refused exactly when the bundle is its pile's last, or isn't in a pile, and then nothing changes.
+- **Handing a bundle back** takes just that bundle from its pile, with any pin. It's left over, unless a short group can eat it, and then a worst-served such group gets it. No other bundle moves. It's refused exactly when the morning is dated after today, or the bundle is its pile's last or isn't in a pile, and then nothing changes.
 - **A group that hands one back** then wants what it still holds, or what it wanted if that's less. No other group's amount changes, nor any usual amount, and no group is shorter than it was. If the morning is finished straight away, the group isn't logged as short. A later change, even a reshare, can still leave it short of its lower amount.
 - **A lower amount** stays through every other change, except that saving its group, finishing the morning and skipping it each put the usual amount back. So handing back never changes what a group wants on the next morning. But **This is today’s delivery** and **Erase the log** give the same morning today's date, so its lower amounts come with it.
 - **Finishing a morning** begins a later one with an empty van and no pins. The store then has exactly what stayed in it and what's left of each real count, with their dates. If the new morning is at most seven days later, the log records what each group wanted and got, whether any count was made up, and the store as it was.
@@ -125,17 +126,22 @@ Each change does just this (`by_hand.stet`, `zoo.stet`).
 
 Every deal ends, and so do its swaps. None of these changes panics, except in working out the next date (the calendar ends in 9999), or for a group with the largest possible id. Only one function writes to the browser's storage (`app.stet`).
 
-No control finishes a morning until the numbers in the crates have passed a check. None finishes an early morning, or one with an empty van, unless the keeper has said yes to a question (`app.stet`, `morning.stet`).
+These hold of every control (`app.stet`, `morning.stet`, `zoo.stet`). Today's date is read from the clock after the press, so they hold on a page that was left open overnight.
+
+- None finishes a morning, or undoes a change, until the numbers in the crates have passed a check.
+- None finishes a morning that isn't today's, or one with an empty van, unless the keeper has said yes to a question. Redo can bring back a finish that she made earlier.
+- None copies anything until it has a list of what to fetch today. A morning that's dated before today has no such list, every other has one, and no list fetches a bundle that's past its last day today.
+- None hands a bundle back from a morning that's dated after today.
 
 ### Where the proofs stop
 
-- Every rule about spoiling goes by the morning's date, and not today's. While the page shows an earlier morning, it can say to fetch bundles that have since spoiled, and finishing gives the van's leftovers that earlier date.
+- Apart from the copied notes, every rule about spoiling goes by the morning's date. An earlier morning's piles and rows still count bundles that have since spoiled, and finishing it gives the van's leftovers that earlier date. That such a row is marked is only tested, and so is that the copied text says what's on the list.
 - The page counts a pile's bundles by plant, and doesn't know how old each is. It takes a bundle that's handed back to be the newest of its plant that was given out, so an older one can be stored as fresher than it is.
 - Besides counting bundles, the proofs share four definitions with the code, so those are only tested: how well served a group is for its need, which days are in the past week, whether a bundle is where it was picked up from, and which counts are made up.
 - The made-up keeping times are only tested.
 - The proofs let any group have the first bundle. When there aren't enough for one each, that the leaner week wins is only tested.
 - What each change does is proved. That each control makes the right change and saves it is only tested, and so are Undo and Start over.
-- That the check of the crates finds each number that differs from what's saved is only tested. So is what the questions say, and that they're about this morning and today's date.
+- That the check of the crates finds each number that differs from what's saved is only tested. So are what the questions say, that they're about the morning that's saved, and that a yes doesn't count after midnight. So are the question before handing back with an empty van, and which keys enter a number.
 
 ## What's checked as it runs
 
