@@ -81,7 +81,7 @@ view Page() {
     <Toolbar/>
     <section class="pens" aria-label="Enclosures" tabindex="-1">
       for position, pile in replay.shown.piles key pile.group.id {
-        // allow(old-index): after a menu closes or a question is answered, each move is checked again.
+        // allow(old-index): each move is checked again after its menu or question closes.
         <Enclosure pile={pile} position={position}/>
       }
       <EmptyPlot/>

@@ -176,8 +176,8 @@ fn may_lower(seen: Zoo, after: Zoo) -> Bool {
   if seen.delivery().total() > 0 { return true }
   for position, pile in after.split.yard.piles {
     if pile.wants() == seen.split.yard.piles[position].wants() { continue }
-    detail = "The van is empty. {pile.group.name} will want {pile.wants()}, and not {pile.group.wants} as usual. "
-      + "A later delivery won’t raise that this morning."
+    detail = "The van is empty. {pile.group.name} will want {pile.wants()}, and not "
+      + "{pile.group.wants} as usual. A later delivery won’t raise that this morning."
     return await dialog.confirm(
       "Hand it back before the van comes?",
       detail: detail,
