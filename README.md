@@ -82,6 +82,8 @@ The ticket left these open, and they're now decided:
 - A group wants 1 to 99 bundles, the van holds up to 999 of each plant, and the store up to 999 of each plant and day.
 - A missed bundle counts half, for seven days, and is then forgotten. Of two groups that want 12 and share 12, one that had nothing all week gets 10. If nine groups share one bundle a day, one of them may never get it.
 - Each finished morning moves the week on, even an early one. Days that have dropped out of the week stay gone when a morning is brought back to today, so its past week is then shorter, and what they took from the store isn't put back.
+- A logged day can't be corrected once Undo is gone. Its shortfalls count for a week, unless the whole log is erased.
+- Notes that are copied while a count is refused use the saved count, and not the one that its crate shows.
 - A page that's left in view may take 15 minutes to show that a new day has begun, in its notices and the store's rows. Finishing, copying the notes and handing back don't wait for that.
 - There's no backup, so a zoo is only in this browser. A browser that's killed can lose its last minute of saves, and a save that can't be read can't be recovered from the page.
 
