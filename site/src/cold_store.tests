@@ -316,3 +316,21 @@ test "the fullest store and van are tallied, saved and logged" {
   tab.reload()
   expect tally(tab) == ["0", "41958", "41", "41917"] and tab.count(css(".spoiled")) == 3
 }
+
+test "of two refused numbers, Finish names the keeping time first, and then the stored count" {
+  set_time_limit(2m)
+  tab = open_on(made_up.zoo_on(monday))
+  deliver_all(tab, 30, 14, 12)
+  tab.click("Finish the morning")
+  wait(24h)
+  enter(tab, "Hazel stored from March 1", "x")
+  enter(tab, "Days that bamboo keeps", "15")
+
+  tab.click("Finish the morning")
+  expect tab.is_visible("Nothing was logged, because the bamboo keeping time was refused.")
+  expect tab.is_focused("Days that bamboo keeps")
+  tab.press("escape")
+  tab.click("Finish the morning")
+  expect tab.is_visible("Nothing was logged, because the hazel count of March 1 was refused.")
+  expect tab.is_focused("Hazel stored from March 1")
+}

@@ -1,5 +1,8 @@
 import json
 import test_tabs { BrowserTab, css, open_tab }
+import ./fixtures { lot }
+import ./made_up
+import ./reading { deliver_all, monday, open_on, question, saved_in, tally }
 import ./zoo { Zoo }
 
 with test_tabs
@@ -83,4 +86,20 @@ test "a form whose save is refused stays open, and her entry stands where both t
   expect tab.value("Bundles wanted each day") == "1" and not tab.is_checked("Hazel")
   tab.click("Save and reshare")
   expect tab.texts(css("#pen-0 .score, #pen-0 .diet")) == ["1 of 1", "Made-up diet: willow"]
+}
+
+test "with every group removed, the page says so, and finishing stores the whole delivery" {
+  set_time_limit(2m)
+  tab = open_on(made_up.zoo_on(monday))
+  for name in ["Giraffes", "Okapis", "Red pandas", "Gorillas", "Black rhinos", "Beavers"] {
+    tab.click("Edit {name}")
+    tab.click("Remove")
+  }
+
+  deliver_all(tab, 5, 0, 2)
+  expect tab.has_text(css(".toolbar"), "There’s nobody to feed. Add a group to begin.")
+  expect tab.is_visible("There are no groups.") and tally(tab) == ["7", "0", "7"]
+  tab.click("Finish the morning")
+  expect question(tab) == ""
+    and saved_in(tab).store.lots == [lot(5, :willow, 1), lot(2, :bamboo, 1)]
 }

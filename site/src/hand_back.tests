@@ -229,3 +229,15 @@ test "whatever the date, the van and the pile, no amount is lowered before a del
     }
   }
 }
+
+test "a yes to handing back doesn't count if the date changed while the question was open" {
+  set_time_limit(2m)
+  tab = open_with(30, 14, 12)
+  tab.click("Finish the morning")
+  wait(24h)
+  hand_back(tab, "Hazel 1 for Giraffes")
+  wait(24h)
+  tab.click("Hand it back")
+  expect tab.is_visible("The date has changed, so that wasn’t done.")
+    and scores(tab)[0] == "3 of 12"
+}

@@ -3,7 +3,7 @@ import json
 import test_tabs { css }
 import ./fixtures { lot }
 import ./made_up
-import ./reading { enter, monday, open_on, pick, saved_in }
+import ./reading { copied_notes, deliver_all, enter, monday, open_on, pick, saved_in }
 import ./plants { Plant }
 
 with test_tabs
@@ -88,4 +88,24 @@ test "typing a real number again doesn't reshare what was moved by hand" {
     enter(tab, field, tab.value(field))
     expect saved_in(tab) == moved and tab.is_enabled("Reshare the rest")
   }
+}
+
+test "the copied notes say that some figures are made up, until the last of them is confirmed" {
+  set_time_limit(2m)
+  tab = open_on(made_up.zoo_on(monday))
+  deliver_all(tab, 30, 14, 12)
+  tab.click("Erase the log")
+  tab.click("Erase")
+  for member in saved_in(tab).groups() {
+    tab.click("Edit {member.name}")
+    tab.click("Label this diet as made up")
+    tab.click("Save and reshare")
+  }
+
+  for plant in ["willow", "hazel"] { tab.click("Confirm how long {plant} keeps") }
+  heading = "Branches for Monday, March 1, 2027"
+  expect copied_notes(tab)[..2] == [heading, "Some of the figures behind these are made up."]
+  tab.click("Confirm how long bamboo keeps")
+  expect copied_notes(tab)[..2]
+    == [heading, "Giraffes: You get the 12 bundles you want (12 willow)."]
 }

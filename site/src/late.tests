@@ -5,8 +5,8 @@ import ./group { Group }
 import ./made_up
 import ./plants { Plant }
 import ./reading {
-  copied_notes, deliver_all, leave_open, logged_on, monday, open_on, pick, question, saved_in,
-  shelf,
+  copied_notes, deliver, deliver_all, leave_open, logged_on, monday, open_on, pick, question,
+  saved_in, shelf, tally,
 }
 
 with test_tabs
@@ -136,4 +136,23 @@ test "a late morning with the fullest store is marked, handed back from and logg
   tab.click("Log it and start today")
   tab.click("Finish it late")
   expect logged_on(march(0), tab) == [99, 99, 99, 99, 99, 98]
+}
+
+test "skipping to today takes a refused count away, and doesn't log the morning" {
+  set_time_limit(2m)
+  first = open_on(made_up.zoo_on(monday))
+  deliver_all(first, 30, 14, 12)
+  first.click("Finish the morning")
+  first.close()
+  wait(48h)
+
+  tab = open_tab("/")
+  expect tab.is_visible("This is still the split for Mar 2.")
+  expect tab.is_disabled("This is today’s delivery")
+  deliver(tab, "Willow", "2o")
+  expect tab.count(css(".remedy")) == 1
+  tab.click("Skip to today")
+  expect tab.is_visible("Wednesday, March 3, 2027") and tally(tab) == ["0", "15", "15", "0"]
+  expect tab.value("Willow delivered") == "0" and tab.count(css(".remedy")) == 0
+  expect logged_on(march(2), tab) is none
 }

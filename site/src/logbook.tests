@@ -1,7 +1,8 @@
 import json
-import test_tabs { BrowserTab, css, open_blank_tab }
+import test_tabs { BrowserTab, css, open_blank_tab, open_tab, wait }
+import ./fixtures { march }
 import ./made_up
-import ./reading { deliver, monday, pick, question, saved_in, tally }
+import ./reading { deliver, deliver_all, monday, open_on, pick, piles, question, saved_in, tally }
 
 with test_tabs
 
@@ -64,4 +65,49 @@ test "filling a late morning's van doesn't move it from under her finger" {
   filled = tab.bounding_box(css(".overdue")).height
   for _ in 0..2 { tab.click("Undo") }
   expect tally(tab)[0] == "0" and tab.bounding_box(css(".overdue")).height == filled
+}
+
+test "a yes to erasing the log doesn't count if the date changed while the question was open" {
+  set_time_limit(2m)
+  tab = open_tab("/")
+  tab.click("Erase the log")
+  wait(24h)
+  tab.click("Erase")
+  expect tab.is_visible("The date has changed, so that wasn’t done.")
+  expect tab.is_visible("7 days are made up (*)")
+}
+
+test "a yes to starting over counts on the next day too, and the made-up morning is that day's" {
+  set_time_limit(2m)
+  tab = open_on(made_up.zoo_on(monday))
+  deliver_all(tab, 30, 14, 12)
+  tab.click("Start over")
+  wait(24h)
+  tab.click("Replace them")
+  expect not tab.is_visible("The date has changed, so that wasn’t done.")
+  expect tab.is_visible("Tuesday, March 2, 2027") and tally(tab) == ["32", "32", "0"]
+  expect saved_in(tab) == made_up.zoo_on(march(2))
+}
+
+test "a new group has no past days in the log, and sorting that leaves the enclosures in order" {
+  set_time_limit(2m)
+  tab = open_on(made_up.zoo_on(monday))
+  tab.click("Add a group")
+  tab.type("Name", "Elephants")
+  tab.type("Bundles wanted each day", "10")
+  tab.click("Willow")
+  tab.click("Save and reshare")
+  deliver_all(tab, 20, 11, 4)
+  expect piles(tab) == [7, 6, 4, 4, 5, 3, 6]
+
+  tab.click("Finish the morning")
+  expect tab.texts(css("tbody tr:has(.animal-elephant) .served"))
+    == List<Text>.filled(6, "–") + ["6 of 10"]
+  expect tab.texts(css(".missed")) == ["5", "8", "4", "3", "5", "2", "4"]
+
+  tab.click("Went short")
+  rows = tab.texts(css("tbody .name"))
+  expect rows.first() == "Beavers" and rows.last() == "Okapis"
+  expect tab.texts(css(".pen h2"))
+    == ["Giraffes", "Okapis", "Red pandas", "Gorillas", "Black rhinos", "Beavers", "Elephants"]
 }
