@@ -6,6 +6,7 @@ import widgets/shortcuts { Command }
 import widgets/toasts
 import widgets/tooltips
 import ./about { About }
+import ./clock
 import ./cold_store { ColdStore }
 import ./crates
 import ./enclosure { EmptyPlot, Enclosure }
@@ -37,10 +38,10 @@ claim before undo.History.undo { crates.settle returned none }
 // Copying the notes and handing back both go by the clock, and not by a date that the page
 // remembers from last night.
 claim before Clipboard.write {
-  any Zoo.errands(_, date) returned some(_) { morning.local_today returned date }
+  any Zoo.errands(_, date) returned some(_) { clock.local_today returned date }
 }
 
-claim before Zoo.hand_back(_, _, _, today) { morning.local_today returned today }
+claim before Zoo.hand_back(_, _, _, today) { clock.local_today returned today }
 
 type Shortcut = undo | redo | let_go
 

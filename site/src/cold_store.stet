@@ -2,7 +2,9 @@
 // entered changes its height, since that would move the toolbar.
 import icons { Icon }
 import ./bundle { Bundle }
+import ./clock
 import ./crates { Entry, Field }
+import ./dates { day_name, store_day_name }
 import ./morning
 import ./plants { Plant }
 import ./replay
@@ -73,7 +75,7 @@ view KeepingTime(plant: Plant) {
       } else if days == 0 and to_be_stored > 0 and not replay.is_open {
         <p class="last-day">"{to_be_stored} left on the van won’t be good tomorrow."</p>
       } else {
-        <p>"The van’s is good through {morning.day_name(week.days_after(current.date, days))}."</p>
+        <p>"The van’s is good through {day_name(week.days_after(current.date, days))}."</p>
       }
     </div>
     <Remedy field={:keeping(plant)}/>
@@ -82,7 +84,7 @@ view KeepingTime(plant: Plant) {
 
 view Row(fate: Fate) {
   lot = fate.lot
-  came = morning.store_day_name(lot.came)
+  came = store_day_name(lot.came, morning.current.date)
   last_day = week.days_after(lot.came, morning.current.keeping.days(lot.plant))
   is_good = morning.stock.is_good(lot)
 
@@ -92,13 +94,13 @@ view Row(fate: Fate) {
       <Entry field={:stored(lot.plant, lot.came)} label="{lot.plant.title} stored from {came}"/>
     </label>
     <div class="fate">
-      <p>"{if is_good { "Good through" } else { "Last day was" }} {morning.day_name(last_day)}"</p>
+      <p>"{if is_good { "Good through" } else { "Last day was" }} {day_name(last_day)}"</p>
       if is_good {
         <p><b>"{fate.fetched} to fetch"</b>", {fate.staying.with_noun("stays", "stay")}"</p>
       } else {
         <p><b class.spoiled={fate.spoiled > 0}>"{fate.spoiled} to throw out"</b></p>
       }
-      if is_good and last_day < morning.today {
+      if is_good and last_day < clock.today {
         <p class="last-day">"Past its last day today"</p>
       } else if fate.staying > 0 and morning.stock.days_left(lot) == 0 and not replay.is_open {
         <p class="last-day">"{fate.staying} won’t be good tomorrow"</p>

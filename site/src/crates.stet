@@ -2,6 +2,7 @@
 // typed, or one that was refused. No morning is logged while there's either.
 import time { Date }
 import unicode
+import ./dates { store_day_name }
 import ./keeping { Days }
 import ./morning
 import ./plants { Plant }
@@ -31,7 +32,7 @@ pub fn Field.id(self) -> HtmlName {
 pub fn name(field: Field) -> Text {
   match field {
     :delivered(plant) => "the {plant.name} count"
-    :stored(plant, came) => "the {plant.name} count of {morning.store_day_name(came)}"
+    :stored(plant, came) => "the {plant.name} count of {store_day_name(came, morning.current.date)}"
     :keeping(plant) => "the {plant.name} keeping time"
   }
 }

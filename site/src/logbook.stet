@@ -3,6 +3,7 @@ import fields
 import icons { Icon }
 import locale
 import extra/data_table
+import ./clock
 import ./group { Animal }
 import ./morning
 import ./week { Day, Serving }
@@ -82,12 +83,12 @@ view Served(serving: Serving?) {
 
 // The page never logs a morning by itself, since it can't know that the split was really used.
 pub view OverdueNotice() {
-  if morning.current.date < morning.today {
+  if morning.current.date < clock.today {
     <div class="alert warning overdue">
       <p>
         "This is still the split for {locale.date(morning.current.date, style: :month_and_day)}."
       </p>
-      if morning.current.date >= week.days_after(morning.today, -7) {
+      if morning.current.date >= week.days_after(clock.today, -7) {
         <button on.click={morning.finish()}>"Log it and start today"</button>
       }
       <button
@@ -103,7 +104,7 @@ pub view OverdueNotice() {
 
 // This shows after every ordinary finish, so it doesn't look like a warning.
 pub view EarlyNotice() {
-  if morning.current.date > morning.today {
+  if morning.current.date > clock.today {
     <div class="early">
       <p class="muted">"This morning is dated after today."</p>
       <button class="small" on.click={morning.bring_back_to_today()}>

@@ -5,7 +5,9 @@ import time { Date }
 import extra/undo
 import widgets/dialog
 import widgets/toasts
+import ./clock
 import ./crates
+import ./dates { day_name, store_day_name }
 import ./group { Group }
 import ./keeping { Days }
 import ./made_up
@@ -19,10 +21,9 @@ import ./wording { and_list, bundles }
 import ./yard { Place, TooManyPins }
 import ./zoo { Delivered, TooEarly, TooRecent, Zoo }
 
-pub var today = local_today()
 pub var history = undo.History<Zoo>.new()
 
-live saved = storage.slot("zoo", made_up.zoo_on(@today), on.outside_change: @history.clear())
+live saved = storage.slot("zoo", made_up.zoo_on(clock.today), on.outside_change: @history.clear())
 
 pub live current: Zoo = @saved.value
 pub live is_save_unreadable = @saved.is_unreadable
@@ -48,21 +49,11 @@ pub action hold_notes() {
 
 pub fn release_notes() { @held_notes = none }
 
-fn local_today() -> Date { locale.local_date(Clock.now()) else time.date(Clock.now()) }
-
-// The page may be left open overnight.
-task follow_the_date {
-  loop {
-    await sleep(15m)
-    @today = local_today()
-  }
-}
-
 // A sleeping device runs no timers, and a frozen tab doesn't hear the others.
 task catch_up_on_return {
   loop {
     await Window.wait_for(["focus", "visibilitychange"])
-    @today = local_today()
+    clock.read()
     @saved.read_again()
   }
 }
@@ -122,7 +113,7 @@ pub fn set_stored(lot: Lot) -> Bool {
   }
 }
 
-pub fn days_that_can_be_stored() -> Text { "Choose a day before {store_day_name(@current.date)}." }
+pub fn days_that_can_be_stored() -> Text { "Choose a day before {day_name(@current.date)}." }
 
 // Returns false if the time is refused.
 pub fn set_keeping(plant: Plant, days: Days) -> ignorable Bool {
@@ -148,8 +139,8 @@ pub fn pin(plant: Plant, from: Place, to: Size) {
 pub action hand_back(plant: Plant, from: Place) {
   skip if running
 
-  @today = local_today()
-  (seen, asked_on) = (copy @current, copy @today)
+  asked_on = clock.read()
+  seen = copy @current
   var after = copy seen
   taker = after.hand_back(plant, from, asked_on) catch refusal {
     match refusal {
@@ -215,8 +206,8 @@ pub action finish() {
     return
   }
 
-  @today = local_today()
-  (seen, asked_on) = (copy @current, copy @today)
+  asked_on = clock.read()
+  seen = copy @current
   if not await may_finish(seen, asked_on) or not is_still_as_asked(seen, asked_on) { return }
   if not change(it => it.finish_morning(asked_on)) { return }
   if @current.log.any(day => day.date == seen.date) {
@@ -270,11 +261,11 @@ fn may_finish(seen: Zoo, date_today: Date) -> Bool {
 
 pub fn skip_to_today() {
   crates.put_all_back()
-  change(it => it.begin_morning(@today))
+  change(it => it.begin_morning(clock.today))
 }
 
 pub fn redate_to_today() {
-  change(it => it.redate(@today)) catch refusal { refuse_for_pins(refusal) }
+  change(it => it.redate(clock.today)) catch refusal { refuse_for_pins(refusal) }
 }
 
 fn refuse_for_pins(refusal: TooManyPins) {
@@ -288,8 +279,8 @@ pub action bring_back_to_today() {
   skip if running
 
   _ = crates.settle()
-  @today = local_today()
-  (seen, asked_on) = (copy @current, copy @today)
+  asked_on = clock.read()
+  seen = copy @current
   if seen.date <= asked_on { return }
 
   lost = seen.log.filter(day => day.date >= asked_on).map(day => day_name(day.date))
@@ -310,10 +301,9 @@ pub action bring_back_to_today() {
 
 // Whether a question that she has answered is still about the saved zoo and today's date.
 fn is_still_as_asked(seen: Zoo, asked_on: Date) -> Bool {
-  claim if result { local_today returned asked_on }
+  claim if result { clock.local_today returned asked_on }
 
-  @today = local_today()
-  if @today == asked_on { return is_latest(seen) }
+  if clock.read() == asked_on { return is_latest(seen) }
   refuse("The date has changed, so that wasn’t done.")
   false
 }
@@ -331,19 +321,11 @@ fn store_on_going_back(early: Zoo, date: Date) -> Text {
   "The store goes back to how it was just before {day_name(first.date)} was finished, and {loss}."
 }
 
-// As in "March 1".
-pub fn day_name(date: Date) -> Text { "{locale.date(date, style: :month)} {date.day}" }
-
-// A bundle may be from any day, so this has the year too, unless that's the morning's.
-pub fn store_day_name(date: Date) -> Text {
-  if date.year == @current.date.year { day_name(date) } else { "{day_name(date)}, {date.year}" }
-}
-
 pub action erase_log() {
   skip if running
 
-  @today = local_today()
-  (seen, asked_on) = (copy @current, copy @today)
+  asked_on = clock.read()
+  seen = copy @current
   detail = "This morning is dated today, and reshared as if nobody had gone short. "
     + if seen.date > asked_on { store_on_going_back(seen, asked_on) } else { "The store is kept." }
   if await dialog.confirm(
@@ -352,7 +334,7 @@ pub action erase_log() {
     accept: "Erase",
     is_destructive: true,
   ) and is_still_as_asked(seen, asked_on) {
-    change(it => it.erase_log(@today)) catch refusal { refuse_for_pins(refusal) }
+    change(it => it.erase_log(clock.today)) catch refusal { refuse_for_pins(refusal) }
   }
 }
 
@@ -368,7 +350,7 @@ pub action start_over() {
     is_destructive: true,
   ) {
     crates.put_all_back()
-    change(it => it = made_up.zoo_on(@today))
+    change(it => it = made_up.zoo_on(clock.today))
   }
 }
 
@@ -383,8 +365,7 @@ action refuse(reason: Text) {
 pub action copy_notes() {
   skip if running
 
-  @today = local_today()
-  fates = @current.errands(@today) else {
+  fates = @current.errands(clock.read()) else {
     refuse("Nothing was copied. Make this today’s delivery or skip to today first.")
     return
   }
@@ -410,6 +391,8 @@ fn errand(fates: [Fate], count_of: fn(Fate) -> Int) -> Text? {
   lots = fates.filter(fate => count_of(fate) > 0).sorted_by(fate => Int(fate.lot.plant))
   if lots.is_empty() { return none }
   and_list(
-    lots.map(fate => "{count_of(fate)} {fate.lot.plant.name} of {store_day_name(fate.lot.came)}")
+    lots.map(
+      fate => "{count_of(fate)} {fate.lot.plant.name} of {store_day_name(fate.lot.came, @current.date)}"
+    )
   )
 }
