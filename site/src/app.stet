@@ -8,12 +8,14 @@ import widgets/tooltips
 import ./about { About }
 import ./clock
 import ./cold_store { ColdStore }
+import ./copied_notes
 import ./crates
 import ./enclosure { EmptyPlot, Enclosure }
 import ./hand
 import ./logbook { EarlyNotice, Logbook, OverdueNotice }
 import ./morning
 import ./replay
+import ./shown_notes
 import ./toolbar { Toolbar }
 import ./van { Tally, Van }
 import ./zoo { Zoo }
@@ -64,8 +66,8 @@ view Page() {
 
   <main
     on.keydown={if @listener.press(event, @commands) is some(shortcut) { run(shortcut) }}
-    on.mousedown={morning.hold_notes()}
-    on.mouseup={morning.release_notes()}
+    on.mousedown={shown_notes.freeze()}
+    on.mouseup={shown_notes.unfreeze()}
     on.touchmove={if hand.held is not none { event.prevent_default() }}
   >
     <Masthead/>
@@ -121,7 +123,7 @@ view Masthead() {
       >
         <Icon name={icons.redo_2}/>
       </button>
-      <button class="ghost" on.click={morning.copy_notes()}>
+      <button class="ghost" on.click={copied_notes.copy_to_clipboard()}>
         <Icon name={icons.clipboard_copy}/>"Copy the notes"
       </button>
       <button class="ghost" on.click={morning.start_over()}>

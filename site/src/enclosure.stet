@@ -4,9 +4,9 @@ import ./bundle { Bundle }
 import ./group_form { GroupForm }
 import ./hand
 import ./heap { Spot }
-import ./morning
 import ./pile { Pile }
 import ./replay
+import ./shown_notes
 import ./yard { Place }
 
 pub view Enclosure(pile: Pile, position: Size) {
@@ -34,7 +34,7 @@ pub view Enclosure(pile: Pile, position: Size) {
         <p class="refusal">"{held.plant.title} isn’t approved"</p>
       }
     </div>
-    if not replay.is_open and morning.note_for(group.id) is some(note) {
+    if not replay.is_open and shown_notes.for_group(group.id) is some(note) {
       <p class="note">{note}</p>
     }
     <footer>

@@ -7,14 +7,13 @@ import widgets/dialog
 import widgets/toasts
 import ./clock
 import ./crates
-import ./dates { day_name, store_day_name }
+import ./dates { day_name }
 import ./group { Group }
 import ./keeping { Days }
 import ./made_up
-import ./notes
 import ./plants { Plant }
+import ./refuse
 import ./split { HandBackRefusal }
-import ./stock { Fate }
 import ./store { Lot }
 import ./week
 import ./wording { and_list, bundles }
@@ -28,26 +27,6 @@ live saved = storage.slot("zoo", made_up.zoo_on(clock.today), on.outside_change:
 pub live current: Zoo = @saved.value
 pub live is_save_unreadable = @saved.is_unreadable
 pub live stock = @current.stock()
-live explanations = notes.explain(@current.split, @stock)
-
-// The notes as they were when a press began, while it's still down.
-var held_notes: List<Text>? = none
-
-pub fn note_for(group_id: Int) -> Text? {
-  position = try @current.split.yard.piles.find_where(pile => pile.group.id == group_id)
-  @held_notes?.get(position) else @explanations[position]
-}
-
-// A press enters the count that was being typed, and is lost if a new note then moves its button.
-pub action hold_notes() {
-  restart if running
-
-  if crates.is_any_typed() { @held_notes = @explanations }
-  await sleep(1s)  // The page doesn't hear every press end.
-  release_notes()
-}
-
-pub fn release_notes() { @held_notes = none }
 
 // A sleeping device runs no timers, and a frozen tab doesn't hear the others.
 task catch_up_on_return {
@@ -63,7 +42,7 @@ task catch_up_on_return {
 fn is_latest(take seen: Zoo) -> Bool {
   @saved.read_again()
   if @current == seen { return true }
-  refuse("Another tab had changed the zoo, so that wasn’t done. This is the latest.")
+  refuse.because("Another tab had changed the zoo, so that wasn’t done. This is the latest.")
   false
 }
 
@@ -96,7 +75,7 @@ pub fn go_forward() {
 // Returns false if the count is refused.
 pub fn set_delivery(plant: Plant, count: Delivered) -> ignorable Bool {
   change(it => it.set_delivery(plant, count)) catch refusal {
-    refuse_fewer(refusal)
+    refuse.count_below_pins(refusal)
     false
   }
 }
@@ -105,8 +84,8 @@ pub fn set_delivery(plant: Plant, count: Delivered) -> ignorable Bool {
 pub fn set_stored(lot: Lot) -> Bool {
   change(it => it.set_stored(lot)) catch refusal {
     match refusal {
-      TooManyPins(too_many) => refuse_fewer(too_many)
-      TooRecent(_) => refuse(days_that_can_be_stored())
+      TooManyPins(too_many) => refuse.count_below_pins(too_many)
+      TooRecent(_) => refuse.because(days_that_can_be_stored())
     }
 
     false
@@ -118,20 +97,17 @@ pub fn days_that_can_be_stored() -> Text { "Choose a day before {day_name(@curre
 // Returns false if the time is refused.
 pub fn set_keeping(plant: Plant, days: Days) -> ignorable Bool {
   change(it => it.set_keeping(plant, days)) catch refusal {
-    refuse_for_pins(refusal)
+    refuse.too_few_good_ones(refusal)
     false
   }
-}
-
-fn refuse_fewer(refusal: TooManyPins) {
-  refuse("You have pinned {refusal.pins} {refusal.plant.name}. Unpin some before you enter fewer.")
 }
 
 pub fn pin(plant: Plant, from: Place, to: Size) {
   change(it => it.pin(plant, from, to)) catch refusal {
     match refusal {
-      :not_approved => refuse("{plant.title} isn’t approved for {@current.groups()[to].name}.")
-      :not_there => refuse("That bundle has moved.")
+      :not_approved =>
+        refuse.because("{plant.title} isn’t approved for {@current.groups()[to].name}.")
+      :not_there => refuse.because("That bundle has moved.")
     }
   }
 }
@@ -144,10 +120,11 @@ pub action hand_back(plant: Plant, from: Place) {
   var after = copy seen
   taker = after.hand_back(plant, from, asked_on) catch refusal {
     match refusal {
-      TooEarly(_) =>
-        refuse("These piles are for {day_name(seen.date)}, so nothing can be handed back yet.")
-      HandBackRefusal(:last_bundle) => refuse("A pile’s last bundle can’t be handed back.")
-      HandBackRefusal(:not_there) => refuse("That bundle has moved.")
+      TooEarly(_) => refuse.because(
+        "These piles are for {day_name(seen.date)}, so nothing can be handed back yet."
+      )
+      HandBackRefusal(:last_bundle) => refuse.because("A pile’s last bundle can’t be handed back.")
+      HandBackRefusal(:not_there) => refuse.because("That bundle has moved.")
     }
 
     return
@@ -180,7 +157,7 @@ fn may_lower(seen: Zoo, after: Zoo) -> Bool {
 }
 
 pub fn pin_pile(position: Size) {
-  change(it => it.pin_pile(position)) catch _ { refuse("That pile has gone.") }
+  change(it => it.pin_pile(position)) catch _ { refuse.because("That pile has gone.") }
 }
 
 pub fn unpin(plant: Plant, position: Size) { change(it => it.unpin(plant, position)) }
@@ -201,7 +178,7 @@ pub action finish() {
   skip if running
 
   if crates.settle() is some(field) {
-    refuse("Nothing was logged, because {crates.name(field)} was refused.")
+    refuse.because("Nothing was logged, because {crates.name(field)} was refused.")
     Window.focus(field.id())
     return
   }
@@ -215,7 +192,7 @@ pub action finish() {
     toasts.show("{weekday} is logged. The van is ready for the next delivery.", kind: :success)
   } else {
     date = locale.date(seen.date, style: :month_and_day)
-    refuse("{date} was too long ago to log. Undo brings its delivery back.")
+    refuse.because("{date} was too long ago to log. Undo brings its delivery back.")
   }
 }
 
@@ -265,13 +242,7 @@ pub fn skip_to_today() {
 }
 
 pub fn redate_to_today() {
-  change(it => it.redate(clock.today)) catch refusal { refuse_for_pins(refusal) }
-}
-
-fn refuse_for_pins(refusal: TooManyPins) {
-  refuse(
-    "You have pinned {refusal.pins} {refusal.plant.name}, and that would leave too few good ones. Unpin some first."
-  )
+  change(it => it.redate(clock.today)) catch refusal { refuse.too_few_good_ones(refusal) }
 }
 
 // Makes an early morning today's, which takes today and any later days out of the log.
@@ -304,7 +275,7 @@ fn is_still_as_asked(seen: Zoo, asked_on: Date) -> Bool {
   claim if result { clock.local_today returned asked_on }
 
   if clock.read() == asked_on { return is_latest(seen) }
-  refuse("The date has changed, so that wasn’t done.")
+  refuse.because("The date has changed, so that wasn’t done.")
   false
 }
 
@@ -334,7 +305,7 @@ pub action erase_log() {
     accept: "Erase",
     is_destructive: true,
   ) and is_still_as_asked(seen, asked_on) {
-    change(it => it.erase_log(clock.today)) catch refusal { refuse_for_pins(refusal) }
+    change(it => it.erase_log(clock.today)) catch refusal { refuse.too_few_good_ones(refusal) }
   }
 }
 
@@ -352,47 +323,4 @@ pub action start_over() {
     crates.put_all_back()
     change(it => it = made_up.zoo_on(clock.today))
   }
-}
-
-// Giving a reason again takes down the toast that already has it. Only a toast with a button can be
-// taken down.
-action refuse(reason: Text) {
-  restart if running for reason
-
-  _ = await toasts.show_with_button(reason, "OK", kind: :warning, duration: 5s)
-}
-
-pub action copy_notes() {
-  skip if running
-
-  fates = @current.errands(clock.read()) else {
-    refuse("Nothing was copied. Make this today’s delivery or skip to today first.")
-    return
-  }
-
-  var lines: List<Text> = ["Branches for {locale.date(@current.date, style: :full)}"]
-  if @current.has_made_up_parts() { lines.push("Some of the figures behind these are made up.") }
-  for i, group in @current.groups() { lines.push("{group.name}: {@explanations[i]}") }
-  if errand(fates, fate => fate.fetched) is some(lots) {
-    lines.push("Fetch from the store: {lots}.")
-  }
-
-  if errand(fates, fate => fate.spoiled) is some(lots) { lines.push("Throw out: {lots}.") }
-
-  if await Clipboard.write(lines.join("\n\n")) {
-    toasts.show("The keepers’ notes are copied.", kind: :success)
-  } else {
-    toasts.show("This browser wouldn’t copy the notes.", kind: :error)
-  }
-}
-
-// As in "8 hazel of March 1 and 5 bamboo of March 1", or none if there are no such bundles.
-fn errand(fates: [Fate], count_of: fn(Fate) -> Int) -> Text? {
-  lots = fates.filter(fate => count_of(fate) > 0).sorted_by(fate => Int(fate.lot.plant))
-  if lots.is_empty() { return none }
-  and_list(
-    lots.map(
-      fate => "{count_of(fate)} {fate.lot.plant.name} of {store_day_name(fate.lot.came, @current.date)}"
-    )
-  )
 }
