@@ -8,6 +8,7 @@ import widgets/tooltips
 import ./about { About }
 import ./clock
 import ./cold_store { ColdStore }
+import ./controls
 import ./copied_notes
 import ./crates
 import ./enclosure { EmptyPlot, Enclosure }
@@ -29,8 +30,8 @@ claim before Zoo.finish_morning { crates.settle returned none }
 // Nor without the keeper's yes, if it isn't today's or the van is empty. A yes is only good for the
 // zoo and the day that she was asked about.
 claim before Zoo.finish_morning {
-  any morning.may_finish(seen, asked_on) returned true {
-    morning.is_still_as_asked(seen, asked_on) returned true
+  any controls.may_finish(seen, asked_on) returned true {
+    controls.is_still_as_asked(seen, asked_on) returned true
   }
 }
 
@@ -55,8 +56,8 @@ live commands = [
 
 fn run(shortcut: Shortcut) {
   match shortcut {
-    :undo => morning.go_back()
-    :redo => morning.go_forward()
+    :undo => controls.go_back()
+    :redo => controls.go_forward()
     :let_go => hand.let_go()
   }
 }
@@ -110,7 +111,7 @@ view Masthead() {
         aria-label="Undo"
         data-tip="Undo"
         disabled={not morning.history.can_undo() and not crates.is_any_typed()}
-        on.click={morning.go_back()}
+        on.click={controls.go_back()}
       >
         <Icon name={icons.undo_2}/>
       </button>
@@ -119,14 +120,14 @@ view Masthead() {
         aria-label="Redo"
         data-tip="Redo"
         disabled={not morning.history.can_redo()}
-        on.click={morning.go_forward()}
+        on.click={controls.go_forward()}
       >
         <Icon name={icons.redo_2}/>
       </button>
       <button class="ghost" on.click={copied_notes.copy_to_clipboard()}>
         <Icon name={icons.clipboard_copy}/>"Copy the notes"
       </button>
-      <button class="ghost" on.click={morning.start_over()}>
+      <button class="ghost" on.click={controls.start_over()}>
         <Icon name={icons.rotate_ccw}/>"Start over"
       </button>
     </div>

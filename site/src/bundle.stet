@@ -1,6 +1,8 @@
 // One bundle, with its menu for pinning it or handing it back.
 import icons { Icon }
 import widgets/menus { Menu, MenuItem }
+import ./changes
+import ./controls
 import ./hand { Held }
 import ./morning
 import ./plants { Plant }
@@ -23,15 +25,15 @@ pub view Bundle(plant: Plant, place: Place, name: Str, is_first: Bool) {
       match place {
         :leftovers => {}
         :loose(position) => {
-          <MenuItem on.click={morning.pin(plant, place, position)}>
+          <MenuItem on.click={changes.pin(plant, place, position)}>
             <Icon name={icons.pin}/>"Pin this {plant.name} here"
           </MenuItem>
-          <MenuItem on.click={morning.pin_pile(position)}>
+          <MenuItem on.click={changes.pin_pile(position)}>
             <Icon name={icons.layers}/>"Pin the whole pile"
           </MenuItem>
         }
         :pinned(position) => {
-          <MenuItem on.click={morning.unpin(plant, position)}>
+          <MenuItem on.click={changes.unpin(plant, position)}>
             <Icon name={icons.pin_off}/>"Unpin this {plant.name}"
           </MenuItem>
         }
@@ -46,7 +48,7 @@ view HandBack(plant: Plant, place: Place) {
   position = place.position() else return
   pile = morning.current.split.yard.piles.get(position) else return
 
-  <MenuItem disabled={not pile.can_hand_back()} on.click={morning.hand_back(plant, place)}>
+  <MenuItem disabled={not pile.can_hand_back()} on.click={controls.hand_back(plant, place)}>
     <Icon name={icons.corner_up_left}/>
     if pile.can_hand_back() { "Hand this one back" } else { "The last bundle can’t be handed back" }
   </MenuItem>
@@ -55,7 +57,7 @@ view HandBack(plant: Plant, place: Place) {
 view Destinations(plant: Plant, place: Place) {
   for position, group in morning.current.groups() {
     if place == :loose(position) or place == :pinned(position) { continue }
-    <MenuItem disabled={not group.eats(plant)} on.click={morning.pin(plant, place, position)}>
+    <MenuItem disabled={not group.eats(plant)} on.click={changes.pin(plant, place, position)}>
       <span class="swatch animal-{group.animal.name}"></span>
       if group.eats(plant) { "Pin to {group.name}" } else { "Not approved for {group.name}" }
     </MenuItem>

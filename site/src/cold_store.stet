@@ -2,6 +2,7 @@
 // entered changes its height, since that would move the toolbar.
 import icons { Icon }
 import ./bundle { Bundle }
+import ./changes
 import ./clock
 import ./crates { Entry, Field }
 import ./dates { day_name, store_day_name }
@@ -50,7 +51,7 @@ pub view ColdStore(yard: Yard) {
 view KeepingTime(plant: Plant) {
   fn confirm() {
     crates.put_back(:keeping(plant))
-    morning.set_keeping(plant, morning.current.keeping.days(plant))
+    changes.set_keeping(plant, morning.current.keeping.days(plant))
   }
 
   current = morning.current

@@ -2,6 +2,7 @@
 // typed, or one that was refused. No morning is logged while there's either.
 import time { Date }
 import unicode
+import ./changes
 import ./dates { store_day_name }
 import ./keeping { Days }
 import ./morning
@@ -130,9 +131,9 @@ fn entered(field: Field) -> Delivered? {
 // Returns false if the number is refused.
 fn save(field: Field, number: Delivered) -> Bool {
   match field {
-    :delivered(plant) => morning.set_delivery(plant, number)
-    :stored(plant, came) => morning.set_stored(Lot { plant, came, count: number })
-    :keeping(plant) => Days.of(number) is some(days) and morning.set_keeping(plant, days)
+    :delivered(plant) => changes.set_delivery(plant, number)
+    :stored(plant, came) => changes.set_stored(Lot { plant, came, count: number })
+    :keeping(plant) => Days.of(number) is some(days) and changes.set_keeping(plant, days)
   }
 }
 

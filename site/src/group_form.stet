@@ -1,6 +1,7 @@
 // The dialog for adding a group, or changing its diet.
 import unicode
 import widgets/dialog { AlertDialog }
+import ./changes
 import ./group { Animal, Group, Wanted }
 import ./morning
 import ./plants { Plant }
@@ -40,7 +41,7 @@ pub view GroupForm(original: Group?, on.close) {
   fn submit() {
     @was_submitted = true
     if @problem is not none { return }
-    is_saved = morning.save_group(Group {
+    is_saved = changes.save_group(Group {
       id: original?.id else morning.current.next_group_id,
       name: unicode.trim(@name),
       animal: @animal,
@@ -54,7 +55,7 @@ pub view GroupForm(original: Group?, on.close) {
 
   fn remove(id: Int) {
     on.close()
-    morning.remove_group(id)
+    changes.remove_group(id)
   }
 
   // A plain Dialog would throw her entries away at a click beside it.

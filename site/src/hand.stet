@@ -1,6 +1,7 @@
 // The bundle that's being dragged to an enclosure.
 import browser
 import extra/sortable/dragging
+import ./changes
 import ./flights
 import ./morning
 import ./plants { Plant }
@@ -39,7 +40,7 @@ fn aim() {
 }
 
 fn put_down() {
-  if @held is some(held) and @target is some(target) { morning.pin(held.plant, held.from, target) }
+  if @held is some(held) and @target is some(target) { changes.pin(held.plant, held.from, target) }
   flights.skip()
   let_go()
 }

@@ -3,7 +3,9 @@ import fields
 import icons { Icon }
 import locale
 import extra/data_table
+import ./changes
 import ./clock
+import ./controls
 import ./group { Animal }
 import ./morning
 import ./week { Day, Serving }
@@ -23,7 +25,7 @@ pub view Logbook() {
           "{@made_up_days.with_noun("day is", "days are")} made up (*)"
         </span>
       }
-      <button class="ghost small end" disabled={@days.is_empty()} on.click={morning.erase_log()}>
+      <button class="ghost small end" disabled={@days.is_empty()} on.click={controls.erase_log()}>
         <Icon name={icons.eraser}/>"Erase the log"
       </button>
     </header>
@@ -89,15 +91,15 @@ pub view OverdueNotice() {
         "This is still the split for {locale.date(morning.current.date, style: :month_and_day)}."
       </p>
       if morning.current.date >= week.days_after(clock.today, -7) {
-        <button on.click={morning.finish()}>"Log it and start today"</button>
+        <button on.click={controls.finish()}>"Log it and start today"</button>
       }
       <button
         disabled={morning.current.delivery().total() == 0}
-        on.click={morning.redate_to_today()}
+        on.click={changes.redate_to_today()}
       >
         "This is today’s delivery"
       </button>
-      <button on.click={morning.skip_to_today()}>"Skip to today"</button>
+      <button on.click={controls.skip_to_today()}>"Skip to today"</button>
     </div>
   }
 }
@@ -107,7 +109,7 @@ pub view EarlyNotice() {
   if morning.current.date > clock.today {
     <div class="early">
       <p class="muted">"This morning is dated after today."</p>
-      <button class="small" on.click={morning.bring_back_to_today()}>
+      <button class="small" on.click={controls.bring_back_to_today()}>
         "This is today’s delivery"
       </button>
     </div>

@@ -1,24 +1,10 @@
-// The zoo that the page has saved, and the changes that the keeper can make to it.
-import locale
+// The zoo that the page has saved, how a change to it is saved, and Undo.
 import storage
-import time { Date }
 import extra/undo
-import widgets/dialog
-import widgets/toasts
 import ./clock
-import ./crates
-import ./dates { day_name }
-import ./group { Group }
-import ./keeping { Days }
 import ./made_up
-import ./plants { Plant }
 import ./refuse
-import ./split { HandBackRefusal }
-import ./store { Lot }
-import ./week
-import ./wording { and_list, bundles }
-import ./yard { Place, TooManyPins }
-import ./zoo { Delivered, TooEarly, TooRecent, Zoo }
+import ./zoo { Zoo }
 
 pub var history = undo.History<Zoo>.new()
 
@@ -39,7 +25,7 @@ task catch_up_on_return {
 
 // Whether the zoo that the keeper has seen is still the one that's saved. If it isn't, she's shown
 // the newer one, since what she asked for may mean something else there.
-fn is_latest(take seen: Zoo) -> Bool {
+pub fn is_latest(take seen: Zoo) -> Bool {
   @saved.read_again()
   if @current == seen { return true }
   refuse.because("Another tab had changed the zoo, so that wasn’t done. This is the latest.")
@@ -56,271 +42,10 @@ fn save<E>(make_change: fn(edit Zoo) fails E) -> ignorable Bool fails E {
 }
 
 // Saves a change that Undo can take back.
-fn change<E>(make_change: fn(edit Zoo) fails E) -> ignorable Bool fails E {
+pub fn change<E>(make_change: fn(edit Zoo) fails E) -> ignorable Bool fails E {
   save(it => @history.change(edit it, make_change))
 }
 
-// A refused number was never saved, so putting it back is a step of its own.
-pub fn go_back() {
-  refused = crates.settle()
-  crates.put_all_back()
-  if refused is none { save(it => @history.undo(edit it)) }
-}
+pub fn undo_change() { save(it => @history.undo(edit it)) }
 
-pub fn go_forward() {
-  crates.put_all_back()
-  save(it => @history.redo(edit it))
-}
-
-// Returns false if the count is refused.
-pub fn set_delivery(plant: Plant, count: Delivered) -> ignorable Bool {
-  change(it => it.set_delivery(plant, count)) catch refusal {
-    refuse.count_below_pins(refusal)
-    false
-  }
-}
-
-// Returns false if the count is refused.
-pub fn set_stored(lot: Lot) -> Bool {
-  change(it => it.set_stored(lot)) catch refusal {
-    match refusal {
-      TooManyPins(too_many) => refuse.count_below_pins(too_many)
-      TooRecent(_) => refuse.because(days_that_can_be_stored())
-    }
-
-    false
-  }
-}
-
-pub fn days_that_can_be_stored() -> Text { "Choose a day before {day_name(@current.date)}." }
-
-// Returns false if the time is refused.
-pub fn set_keeping(plant: Plant, days: Days) -> ignorable Bool {
-  change(it => it.set_keeping(plant, days)) catch refusal {
-    refuse.too_few_good_ones(refusal)
-    false
-  }
-}
-
-pub fn pin(plant: Plant, from: Place, to: Size) {
-  change(it => it.pin(plant, from, to)) catch refusal {
-    match refusal {
-      :not_approved =>
-        refuse.because("{plant.title} isn’t approved for {@current.groups()[to].name}.")
-      :not_there => refuse.because("That bundle has moved.")
-    }
-  }
-}
-
-pub action hand_back(plant: Plant, from: Place) {
-  skip if running
-
-  asked_on = clock.read()
-  seen = copy @current
-  var after = copy seen
-  taker = after.hand_back(plant, from, asked_on) catch refusal {
-    match refusal {
-      TooEarly(_) => refuse.because(
-        "These piles are for {day_name(seen.date)}, so nothing can be handed back yet."
-      )
-      HandBackRefusal(:last_bundle) => refuse.because("A pile’s last bundle can’t be handed back.")
-      HandBackRefusal(:not_there) => refuse.because("That bundle has moved.")
-    }
-
-    return
-  }
-
-  if not await may_lower(seen, after) or not is_still_as_asked(seen, asked_on) { return }
-  if not change(it => it = copy after) { return }
-
-  // She would otherwise look for it among the leftovers.
-  if taker is some(position) {
-    toasts.show("That {plant.name} went to {@current.groups()[position].name}, who were short.")
-  }
-}
-
-// Until the van is entered a pile only has the store's bundles, so it may be far from enough.
-fn may_lower(seen: Zoo, after: Zoo) -> Bool {
-  if seen.delivery().total() > 0 { return true }
-  for position, pile in after.split.yard.piles {
-    if pile.wants() == seen.split.yard.piles[position].wants() { continue }
-    detail = "The van is empty. {pile.group.name} will want {pile.wants()}, and not "
-      + "{pile.group.wants} as usual. A later delivery won’t raise that this morning."
-    return await dialog.confirm(
-      "Hand it back before the van comes?",
-      detail: detail,
-      accept: "Hand it back",
-    )
-  }
-
-  true
-}
-
-pub fn pin_pile(position: Size) {
-  change(it => it.pin_pile(position)) catch _ { refuse.because("That pile has gone.") }
-}
-
-pub fn unpin(plant: Plant, position: Size) { change(it => it.unpin(plant, position)) }
-
-pub fn unpin_all() { change(it => it.unpin_all()) }
-
-pub fn reshare() { change(it => it.reshare()) }
-
-// Returns false if another tab got there first.
-pub fn save_group(group: Group) -> Bool { change(it => it.save_group(group)) }
-
-pub fn remove_group(id: Int) {
-  if not change(it => it.remove_group(id)) { return }
-  toasts.show("The group is removed. Undo brings it back.")
-}
-
-pub action finish() {
-  skip if running
-
-  if crates.settle() is some(field) {
-    refuse.because("Nothing was logged, because {crates.name(field)} was refused.")
-    Window.focus(field.id())
-    return
-  }
-
-  asked_on = clock.read()
-  seen = copy @current
-  if not await may_finish(seen, asked_on) or not is_still_as_asked(seen, asked_on) { return }
-  if not change(it => it.finish_morning(asked_on)) { return }
-  if @current.log.any(day => day.date == seen.date) {
-    weekday = locale.date(seen.date, style: :weekday)
-    toasts.show("{weekday} is logged. The van is ready for the next delivery.", kind: :success)
-  } else {
-    date = locale.date(seen.date, style: :month_and_day)
-    refuse.because("{date} was too long ago to log. Undo brings its delivery back.")
-  }
-}
-
-// Asks one question if the morning isn't today's, its van is empty, or both.
-fn may_finish(seen: Zoo, date_today: Date) -> Bool {
-  claim if result and (seen.date != date_today or seen.delivery().total() == 0) {
-    dialog.confirm returned true
-  }
-
-  dates = "This morning is dated {locale.date(seen.date, style: :full)}, "
-    + "but today is {locale.date(date_today, style: :full)}."
-
-  // Without this question, a double click would log a day on which everyone went hungry.
-  if seen.delivery().total() == 0 {
-    outcome = match seen.split.yard.given().total() {
-      0 => "Every group will be logged as having gone without."
-      1 => "1 bundle comes from the store."
-      fetched => "{fetched} bundles come from the store."
-    }
-
-    detail = if seen.date == date_today { outcome } else { "{dates} {outcome}" }
-    return await dialog.confirm("Did nothing come?", detail: detail, accept: "Nothing came")
-  }
-
-  if seen.date == date_today { return true }
-  if seen.date > date_today {
-    return await dialog.confirm(
-      "Finish this morning early?",
-      detail: dates,
-      accept: "Finish it early",
-    )
-  }
-
-  logging = if seen.date >= week.days_after(date_today, -7) {
-    "The bundles will be logged under {day_name(seen.date)}."
-  } else {
-    "The bundles would be logged under {day_name(seen.date)}, but the log only holds a week."
-  }
-
-  detail = "{dates} {logging} If they came today, cancel and press “This is today’s delivery”."
-  await dialog.confirm("Finish this morning late?", detail: detail, accept: "Finish it late")
-}
-
-pub fn skip_to_today() {
-  crates.put_all_back()
-  change(it => it.begin_morning(clock.today))
-}
-
-pub fn redate_to_today() {
-  change(it => it.redate(clock.today)) catch refusal { refuse.too_few_good_ones(refusal) }
-}
-
-// Makes an early morning today's, which takes today and any later days out of the log.
-pub action bring_back_to_today() {
-  skip if running
-
-  _ = crates.settle()
-  asked_on = clock.read()
-  seen = copy @current
-  if seen.date <= asked_on { return }
-
-  lost = seen.log.filter(day => day.date >= asked_on).map(day => day_name(day.date))
-  loss = if lost.is_empty() { "nothing" } else { and_list(lost) }
-  detail = "This takes {loss} out of the log. {delivery_on_going_back(seen, asked_on)} "
-    + store_on_going_back(seen, asked_on)
-  if not await dialog.confirm(
-    "Make this today’s delivery?",
-    detail: detail,
-    accept: "Make it today’s",
-    is_destructive: not lost.is_empty(),
-  ) {
-    return
-  }
-
-  if is_still_as_asked(seen, asked_on) { redate_to_today() }
-}
-
-// Whether a question that she has answered is still about the saved zoo and today's date.
-fn is_still_as_asked(seen: Zoo, asked_on: Date) -> Bool {
-  claim if result { clock.local_today returned asked_on }
-
-  if clock.read() == asked_on { return is_latest(seen) }
-  refuse.because("The date has changed, so that wasn’t done.")
-  false
-}
-
-fn delivery_on_going_back(early: Zoo, date: Date) -> Text {
-  moved = "The morning is dated today and reshared, and keeps its"
-  if not early.log.any(day => day.date == date) { return "{moved} delivery and pins." }
-  "Today’s earlier delivery and its leftovers are dropped, and {bundles(early.delivery().total())} "
-    + "will be the whole day’s. For a second van, cancel and enter the day’s totals. {moved} pins."
-}
-
-fn store_on_going_back(early: Zoo, date: Date) -> Text {
-  loss = "loses any bundles dated today or later"
-  first = early.log.first_where(day => day.date >= date) else return "The store {loss}."
-  "The store goes back to how it was just before {day_name(first.date)} was finished, and {loss}."
-}
-
-pub action erase_log() {
-  skip if running
-
-  asked_on = clock.read()
-  seen = copy @current
-  detail = "This morning is dated today, and reshared as if nobody had gone short. "
-    + if seen.date > asked_on { store_on_going_back(seen, asked_on) } else { "The store is kept." }
-  if await dialog.confirm(
-    "Erase the past week?",
-    detail: detail,
-    accept: "Erase",
-    is_destructive: true,
-  ) and is_still_as_asked(seen, asked_on) {
-    change(it => it.erase_log(clock.today)) catch refusal { refuse.too_few_good_ones(refusal) }
-  }
-}
-
-pub action start_over() {
-  skip if running
-
-  detail = "Your groups, delivery, log and keeping times are replaced by the made-up ones, and the "
-    + "store is emptied."
-  if await dialog.confirm(
-    "Start over?",
-    detail: detail,
-    accept: "Replace them",
-    is_destructive: true,
-  ) {
-    crates.put_all_back()
-    change(it => it = made_up.zoo_on(clock.today))
-  }
-}
+pub fn redo_change() { save(it => @history.redo(edit it)) }

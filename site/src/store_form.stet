@@ -1,6 +1,7 @@
 // The dialog for adding bundles to the cold store.
 import time { Date }
 import widgets/dialog { AlertDialog }
+import ./changes
 import ./crates
 import ./morning
 import ./plants { Plant }
@@ -14,7 +15,7 @@ pub view StoreForm(on.close) {
 
   fn submit() {
     @was_submitted = true
-    if check(@plant, @came, @count) is :fine(lot) and morning.set_stored(lot) { on.close() }
+    if check(@plant, @came, @count) is :fine(lot) and changes.set_stored(lot) { on.close() }
   }
 
   <AlertDialog aria-labelledby="store-form-title" on.close={on.close()}>
@@ -45,8 +46,8 @@ pub view StoreForm(on.close) {
 type Checked = fine(Lot) | refused(Text)
 
 fn check(plant: Plant, chosen: Date?, typed: Str) -> Checked {
-  came = chosen else return :refused(morning.days_that_can_be_stored())
-  if came >= morning.current.date { return :refused(morning.days_that_can_be_stored()) }
+  came = chosen else return :refused(changes.days_that_can_be_stored())
+  if came >= morning.current.date { return :refused(changes.days_that_can_be_stored()) }
 
   had = morning.current.store.count(plant, came)
   if crates.read_count(typed) is some(added) and Stored.of(had + added) is some(count) {

@@ -1,5 +1,7 @@
 // What can be done to the whole split. It stays in view while the enclosures scroll.
 import icons { Icon }
+import ./changes
+import ./controls
 import ./morning
 import ./replay
 import ./split { Split }
@@ -58,7 +60,7 @@ view SplitControls(shared: Split) {
   live was_any_dealt = shared.yard.piles.any(pile => pile.loose.total() > 0)
 
   if shared.pin_count() > 0 {
-    <button class="ghost" on.click={morning.unpin_all()}>
+    <button class="ghost" on.click={changes.unpin_all()}>
       <Icon name={icons.pin_off}/>"Unpin all"
     </button>
   }
@@ -67,10 +69,10 @@ view SplitControls(shared: Split) {
   <button disabled={@can_reshare or not @was_any_dealt} on.click={replay.open()}>
     <Icon name={icons.play}/>"Watch the deal"
   </button>
-  <button class.primary={@should_reshare} disabled={not @can_reshare} on.click={morning.reshare()}>
+  <button class.primary={@should_reshare} disabled={not @can_reshare} on.click={changes.reshare()}>
     <Icon name={icons.shuffle}/>"Reshare the rest"
   </button>
-  <button class.primary={not @should_reshare} on.click={morning.finish()}>
+  <button class.primary={not @should_reshare} on.click={controls.finish()}>
     <Icon name={icons.check}/>"Finish the morning"
   </button>
 }

@@ -1,6 +1,7 @@
 // The van, where the delivery is entered and its leftovers stay.
 import icons { Icon }
 import ./bundle { Bundle }
+import ./changes
 import ./crates
 import ./morning
 import ./plants { Plant }
@@ -36,7 +37,7 @@ pub view Van(yard: Yard) {
 view Crate(plant: Plant, delivered: Int, left: Int) {
   fn enter(count: Int) {
     crates.put_back(:delivered(plant))
-    if Delivered.of(count) is some(valid) { morning.set_delivery(plant, valid) }
+    if Delivered.of(count) is some(valid) { changes.set_delivery(plant, valid) }
   }
 
   <div class="load" id="crate-{plant.name}">
