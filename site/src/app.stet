@@ -6,6 +6,7 @@ import widgets/shortcuts { Command }
 import widgets/toasts
 import widgets/tooltips
 import ./about { About }
+import ./asking
 import ./clock
 import ./cold_store { ColdStore }
 import ./controls
@@ -30,8 +31,8 @@ claim before Zoo.finish_morning { crates.settle returned none }
 // Nor without the keeper's yes, if it isn't today's or the van is empty. A yes is only good for the
 // zoo and the day that she was asked about.
 claim before Zoo.finish_morning {
-  any controls.may_finish(seen, asked_on) returned true {
-    controls.is_still_as_asked(seen, asked_on) returned true
+  any asking.may_go_ahead(seen, question) returned true {
+    question is not none or (seen.zoo.date == seen.today and seen.zoo.delivery().total() > 0)
   }
 }
 
