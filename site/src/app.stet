@@ -14,8 +14,9 @@ import ./copied_notes
 import ./crates
 import ./enclosure { EmptyPlot, Enclosure }
 import ./hand
-import ./logbook { EarlyNotice, Logbook, OverdueNotice }
+import ./logbook { Logbook }
 import ./morning
+import ./notices { EarlyNotice, LateNotice }
 import ./replay
 import ./shown_notes
 import ./toolbar { Toolbar }
@@ -76,7 +77,7 @@ view Page() {
     if morning.is_save_unreadable {
       <p class="alert danger">"Your saved zoo couldn’t be read, so this is the made-up one."</p>
     }
-    <OverdueNotice/>
+    <LateNotice/>
     <EarlyNotice/>
     <div class="road">
       <Van yard={replay.shown}/>

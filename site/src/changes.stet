@@ -69,6 +69,7 @@ pub fn remove_group(id: Int) {
   toasts.show("The group is removed. Undo brings it back.")
 }
 
-pub fn redate_to_today() {
+// Makes the morning today's. An early one has to go through `controls.ask_then_redate`.
+pub fn redate_without_asking() {
   morning.change(it => it.redate(clock.today)) catch refusal { refuse.too_few_good_ones(refusal) }
 }

@@ -90,11 +90,10 @@ pub action finish() {
 fn question_on_finishing(zoo: Zoo, today: Date) -> Question? {
   // Without this question, a double click would log a day on which everyone went hungry.
   if zoo.delivery().total() == 0 { return questions.nothing_came(zoo, today) }
-  if zoo.date == today { return none }
-  if zoo.date > today {
-    questions.finish_early(zoo, today)
-  } else {
-    questions.finish_late(zoo, today)
+  match zoo.timing(today) {
+    :early => questions.finish_early(zoo, today)
+    :on_time => none
+    :late => questions.finish_late(zoo, today)
   }
 }
 
@@ -103,15 +102,15 @@ pub fn skip_to_today() {
   morning.change(it => it.begin_morning(clock.today))
 }
 
-// Makes an early morning today's, which takes today and any later days out of the log.
-pub action bring_back_to_today() {
+// Making an early morning today's takes today and any later days out of the log.
+pub action ask_then_redate() {
   skip if running
 
   _ = crates.settle()
   seen = asking.look()
-  if seen.zoo.date <= seen.today { return }
+  if seen.zoo.timing(seen.today) != :early { return }
   if await asking.may_go_ahead(seen, questions.redate_to_today(seen.zoo, seen.today)) {
-    changes.redate_to_today()
+    changes.redate_without_asking()
   }
 }
 

@@ -178,7 +178,7 @@ fn Diary.follow(edit self, edit real: Zoo, step: Step) {
     :finish_daily(mornings) => for _ in 0..mornings { @finish(edit real, 1) }
     :skip(gap) => {
       @today += gap
-      if @today <= @morning { return }  // The page only offers to skip an overdue morning.
+      if @today <= @morning { return }  // The page only offers to skip a late morning.
       @begin(copy @today)
       real.begin_morning(date_of(@today))
     }

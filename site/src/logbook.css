@@ -9,10 +9,3 @@ section :global(th) { background: var(--note) }
 .name { display: inline-flex; align-items: center; gap: 8px; font-weight: 600 }
 .served { margin-inline: -10px; padding: 4px 10px; border-radius: 99px; color: var(--muted-foreground) }
 .served.short { background: #ffd9b8; color: #7a2a06; font-weight: 600 }
-
-.overdue { display: flex; flex-wrap: wrap; align-items: center; gap: 8px; margin-bottom: 16px }
-.overdue p { flex: 1 1 240px; max-width: none; margin: 0 }
-
-.early { display: flex; align-items: center; gap: 12px }
-.early p { margin: 0; font-size: 0.85rem }
-.early button { flex: none }

@@ -1,10 +1,8 @@
-// The past week's table, and the controls that end a morning or start over.
+// The past week's table, and the button that erases it.
 import fields
 import icons { Icon }
 import locale
 import extra/data_table
-import ./changes
-import ./clock
 import ./controls
 import ./group { Animal }
 import ./morning
@@ -80,38 +78,5 @@ view Served(serving: Serving?) {
       "{served.got} of {served.wanted}"
     </span>
     none => <span class="served">"–"</span>
-  }
-}
-
-// The page never logs a morning by itself, since it can't know that the split was really used.
-pub view OverdueNotice() {
-  if morning.current.date < clock.today {
-    <div class="alert warning overdue">
-      <p>
-        "This is still the split for {locale.date(morning.current.date, style: :month_and_day)}."
-      </p>
-      if morning.current.date >= week.days_after(clock.today, -7) {
-        <button on.click={controls.finish()}>"Log it and start today"</button>
-      }
-      <button
-        disabled={morning.current.delivery().total() == 0}
-        on.click={changes.redate_to_today()}
-      >
-        "This is today’s delivery"
-      </button>
-      <button on.click={controls.skip_to_today()}>"Skip to today"</button>
-    </div>
-  }
-}
-
-// This shows after every ordinary finish, so it doesn't look like a warning.
-pub view EarlyNotice() {
-  if morning.current.date > clock.today {
-    <div class="early">
-      <p class="muted">"This morning is dated after today."</p>
-      <button class="small" on.click={controls.bring_back_to_today()}>
-        "This is today’s delivery"
-      </button>
-    </div>
   }
 }

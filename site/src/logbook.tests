@@ -62,9 +62,9 @@ test "however late a morning is, it's said to be logged just when it is, and can
 test "filling a late morning's van doesn't move it from under her finger" {
   tab = return_after(2)
   tab.resize(360, 740)
-  filled = tab.bounding_box(css(".overdue")).height
+  filled = tab.bounding_box(css(".late")).height
   for _ in 0..2 { tab.click("Undo") }
-  expect tally(tab)[0] == "0" and tab.bounding_box(css(".overdue")).height == filled
+  expect tally(tab)[0] == "0" and tab.bounding_box(css(".late")).height == filled
 }
 
 test "a yes to erasing the log doesn't count if the date changed while the question was open" {

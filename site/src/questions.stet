@@ -3,7 +3,7 @@ import locale
 import time { Date }
 import ./dates { day_name }
 import ./pile { Pile }
-import ./week
+import ./timing
 import ./wording { and_list, bundles }
 import ./zoo { Zoo }
 
@@ -24,7 +24,8 @@ pub fn nothing_came(zoo: Zoo, today: Date) -> Question {
     fetched => "{fetched} bundles come from the store."
   }
 
-  detail = if zoo.date == today { outcome } else { "{both_dates(zoo, today)} {outcome}" }
+  is_on_time = zoo.timing(today) == :on_time
+  detail = if is_on_time { outcome } else { "{both_dates(zoo, today)} {outcome}" }
   Question { title: "Did nothing come?", detail, accept: "Nothing came" }
 }
 
@@ -34,10 +35,10 @@ pub fn finish_early(zoo: Zoo, today: Date) -> Question {
 }
 
 pub fn finish_late(zoo: Zoo, today: Date) -> Question {
-  logging = if zoo.date >= week.days_after(today, -7) {
-    "The bundles will be logged under {day_name(zoo.date)}."
-  } else {
+  logging = if timing.is_too_late_to_log(zoo.date, today) {
     "The bundles would be logged under {day_name(zoo.date)}, but the log only holds a week."
+  } else {
+    "The bundles will be logged under {day_name(zoo.date)}."
   }
 
   detail = "{both_dates(zoo, today)} {logging} "
@@ -77,8 +78,9 @@ fn store_on_going_back(early: Zoo, today: Date) -> Text {
 }
 
 pub fn erase_log(zoo: Zoo, today: Date) -> Question {
+  is_early = zoo.timing(today) == :early
   detail = "This morning is dated today, and reshared as if nobody had gone short. "
-    + if zoo.date > today { store_on_going_back(zoo, today) } else { "The store is kept." }
+    + if is_early { store_on_going_back(zoo, today) } else { "The store is kept." }
   Question { title: "Erase the past week?", detail, accept: "Erase", is_destructive: true }
 }
 

@@ -10,6 +10,7 @@ import ./plants { Bundles, Plant }
 import ./split { Split }
 import ./stock { Fate, Stock }
 import ./store { Lot, Store }
+import ./timing { Timing }
 import ./week { Day, Serving }
 import ./yard { Place }
 
@@ -113,9 +114,11 @@ spec fn Zoo.amounts(self) -> [Int] { @split.yard.piles.map(pile => Int(pile.want
 
 pub fn Zoo.stock(self) -> Stock { Stock { date: @date, store: @store, keeping: @keeping } }
 
-// What the keepers may be told today to fetch and to throw out, or none if the morning is over.
+pub fn Zoo.timing(self, today: Date) -> Timing { timing.of(@date, today) }
+
+// What the keepers may be told today to fetch and to throw out, or none if the morning is late.
 pub fn Zoo.errands(self, today: Date) -> List<Fate>? {
-  claim (result is none) == (@date.day_number() < today.day_number())
+  claim (result is none) == (@date < today)
 
   // Nobody is sent for a bundle that's past its last day today.
   claim if result is some(fates) {
@@ -125,7 +128,7 @@ pub fn Zoo.errands(self, today: Date) -> List<Fate>? {
     }
   }
 
-  if @date.day_number() < today.day_number() { none } else { @stock().fates(@split.yard.given()) }
+  if @timing(today) == :late { none } else { @stock().fates(@split.yard.given()) }
 }
 
 // What came on the van.
@@ -194,9 +197,7 @@ pub fn Zoo.hand_back(edit self, plant: Plant, from: Place, today: Date) -> ignor
   spec before = old @split.yard.piles
 
   // A morning that hasn't come yet has fed nobody, so it has nothing to hand back.
-  claim succeeds
-    == (old @date.day_number() <= today.day_number()
-      and by_hand.can_hand_back(plant, from, old @split.yard))
+  claim succeeds == (old @date <= today and by_hand.can_hand_back(plant, from, old @split.yard))
   claim if fails { identical(self, old self) }
   claim if succeeds {
     by_hand.hands_one_back(plant, from, result, old @split.yard, @split.yard)
@@ -215,7 +216,7 @@ pub fn Zoo.hand_back(edit self, plant: Plant, from: Place, today: Date) -> ignor
   // Nor is anyone shorter than they were.
   claim every i in 0..before.size { @split.yard.piles[i].shortfall() <= before[i].shortfall() }
 
-  if @date.day_number() > today.day_number() { fail TooEarly {} }
+  if @timing(today) == :early { fail TooEarly {} }
   @split.hand_back(plant, from)
 }
 
@@ -383,7 +384,7 @@ pub fn Zoo.finish_morning(edit self, today: Date) {
   claim @log == (old @log + [old @as_logged()]).filter(day => day.is_in_week_before(@date))
   claim every lot: Lot { @store.lots.has(lot) == old @is_real_leftover(lot) }
 
-  next = if today > @date { today } else { week.days_after(@date, 1) }
+  next = if @timing(today) == :late { today } else { week.days_after(@date, 1) }
   @begin_after(@log + [@as_logged()], @leftovers(), next)
 }
 
