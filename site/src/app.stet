@@ -27,7 +27,9 @@ import ./zoo { Zoo }
 claim never uses Storage.set except [morning.save]
 
 // Nor does one log a morning without checking that each crate shows the count that's saved.
-claim before Zoo.finish_morning { crates.settle returned none }
+claim before Zoo.finish_morning {
+  crates.leave_all called and crates.first_unsaved returned none
+}
 
 // Nor without the keeper's yes, if it isn't today's or the van is empty. A yes is only good for the
 // zoo and the day that she was asked about.
@@ -38,7 +40,9 @@ claim before Zoo.finish_morning {
 }
 
 // Undo takes back no change while a crate shows a number that isn't saved.
-claim before undo.History.undo { crates.settle returned none }
+claim before undo.History.undo {
+  crates.leave_all called and crates.first_unsaved returned none
+}
 
 // Copying the notes and handing back both go by the clock, and not by a date that the page
 // remembers from last night.

@@ -18,7 +18,8 @@ import ./zoo { TooEarly, Zoo }
 
 // A refused number was never saved, so putting it back is a step of its own.
 pub fn go_back() {
-  refused = crates.settle()
+  crates.leave_all()
+  refused = crates.first_unsaved()
   crates.put_all_back()
   if refused is none { morning.undo_change() }
 }
@@ -68,7 +69,8 @@ fn question_on_handing_back(before: Zoo, after: Zoo) -> Question? {
 pub action finish() {
   skip if running
 
-  if crates.settle() is some(field) {
+  crates.leave_all()
+  if crates.first_unsaved() is some(field) {
     refuse.because("Nothing was logged, because {crates.name(field)} was refused.")
     Window.focus(field.id())
     return
@@ -106,7 +108,7 @@ pub fn skip_to_today() {
 pub action ask_then_redate() {
   skip if running
 
-  _ = crates.settle()
+  crates.leave_all()
   seen = asking.look()
   if seen.zoo.timing(seen.today) != :early { return }
   if await asking.may_go_ahead(seen, questions.redate_to_today(seen.zoo, seen.today)) {

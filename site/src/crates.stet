@@ -7,11 +7,14 @@ import ./dates { store_day_name }
 import ./keeping { Days }
 import ./morning
 import ./plants { Plant }
-import ./store { Lot }
+import ./store { Lot, Stored }
 import ./zoo { Delivered }
 
 // A number on a crate: a plant's delivery, its stored count for a day, or how long it keeps.
 pub type Field = delivered(Plant) | stored(Plant, Date) | keeping(Plant)
+
+// A number that's in range for its field.
+type Entered = delivered(Plant, Delivered) | stored(Lot) | keeping(Plant, Days)
 
 data Typed { text: Text, is_refused: Bool = false }
 
@@ -55,7 +58,10 @@ pub fn is_refused(field: Field) -> Bool { @typed.get(field)?.is_refused else fal
 // What to do about a refused number. It may have become allowed since, as by an unpin.
 pub fn remedy(field: Field) -> Text {
   least = least_for_the_pins(field)
-  if entered(field) is some(number) and number >= least { return "Enter {name(field)} again." }
+  if entered(field) is some(entry) and entry.number() >= least {
+    return "Enter {name(field)} again."
+  }
+
   match field {
     :delivered(plant) | :stored(plant, _) =>
       "Enter a whole number from {least} to 999 for {plant.name}."
@@ -98,7 +104,7 @@ pub fn put_all_back() { @typed.clear() }
 // If the number is refused it stays in its crate, since she may be leaving that to press Finish.
 fn leave(field: Field) {
   if not @typed.has(field) { return }
-  if entered(field) is some(number) and save(field, number) {
+  if entered(field) is some(entry) and save(entry) {
     put_back(field)
   } else {
     @typed[field] = Typed { text: shown(field), is_refused: true }
@@ -111,29 +117,45 @@ fn enter(field: Field) {
   if entered(field) is not none { put_back(field) }
 }
 
-// Enters a number that's still being typed, since some browsers don't leave a field for a button.
-// Returns a field that doesn't then show what's saved, if there is one.
-pub fn settle() -> Field? {
+// Saves or refuses whatever is still being typed, since some browsers don't leave a field for a
+// button.
+pub fn leave_all() {
   for field in copy @on_the_page {
     if not is_refused(field) { leave(field) }
   }
-
-  @on_the_page.first_where(field => @typed.has(field))
 }
 
-// A blank isn't taken for 0 days, which would have her throw out all of that plant.
-fn entered(field: Field) -> Delivered? {
-  count = try read_count(shown(field))
-  is_no_time = unicode.trim(shown(field)).is_empty() or Days.of(count) is none
-  if field is :keeping(_) and is_no_time { none } else { count }
+// The first field that doesn't show what's saved, if there is one.
+pub fn first_unsaved() -> Field? { @on_the_page.first_where(field => @typed.has(field)) }
+
+fn entered(field: Field) -> Entered? { field.read(shown(field)) }
+
+fn Field.read(self, text: Str) -> Entered? {
+  number = try read_number(text)
+  match self {
+    :delivered(plant) => Entered.delivered(plant, try Delivered.of(number))
+    :stored(plant, came) => Entered.stored(Lot { plant, came, count: try Stored.of(number) })
+
+    // A blank isn't taken for 0 days, which would have her throw out all of that plant.
+    :keeping(_) if unicode.trim(text).is_empty() => none
+    :keeping(plant) => Entered.keeping(plant, try Days.of(number))
+  }
+}
+
+fn Entered.number(self) -> Int {
+  match self {
+    :delivered(_, count) => count
+    :stored(lot) => lot.count
+    :keeping(_, days) => days
+  }
 }
 
 // Returns false if the number is refused.
-fn save(field: Field, number: Delivered) -> Bool {
-  match field {
-    :delivered(plant) => changes.set_delivery(plant, number)
-    :stored(plant, came) => changes.set_stored(Lot { plant, came, count: number })
-    :keeping(plant) => Days.of(number) is some(days) and changes.set_keeping(plant, days)
+fn save(entry: Entered) -> Bool {
+  match entry {
+    :delivered(plant, count) => changes.set_delivery(plant, count)
+    :stored(lot) => changes.set_stored(lot)
+    :keeping(plant, days) => changes.set_keeping(plant, days)
   }
 }
 
@@ -151,8 +173,8 @@ pub view Entry(field: Field, label: Str) {
   />
 }
 
-// A blank means that none came. The digits may be of any script.
-pub fn read_count(text: Str) -> Delivered? {
+// A whole number that isn't negative, in digits of any script. A blank is 0.
+pub fn read_number(text: Str) -> Size? {
   var plain = ""
   for character in unicode.trim(text).chars {
     if unicode.digit_value(character) is some(digit) {
@@ -162,9 +184,10 @@ pub fn read_count(text: Str) -> Delivered? {
     }
   }
 
-  if plain.is_empty() { 0 } else { Delivered.of(try plain.to_int()) }
+  if plain.is_empty() { 0 } else { Size.of(try plain.to_int()) }
 }
 
-expect read_count(each("20", " 020 ", "+20", "２０", "٢٠")) == 20
-expect read_count(" ") == 0 and read_count("999") == 999
-expect read_count(each("2o", "2 0", "2.5", "-1", "1000", "1e2", "99999999999999999999")) is none
+expect read_number(each("20", " 020 ", "+20", "２０", "٢٠")) == 20
+expect read_number(" ") == 0 and read_number("999") == 999
+expect read_number(each("2o", "2 0", "2.5", "-1", "1e2", "99999999999999999999")) is none
+expect Field.delivered(:willow).read("1000") is none

@@ -50,7 +50,7 @@ fn check(plant: Plant, chosen: Date?, typed: Str) -> Checked {
   if came >= morning.current.date { return :refused(changes.days_that_can_be_stored()) }
 
   had = morning.current.store.count(plant, came)
-  if crates.read_count(typed) is some(added) and Stored.of(had + added) is some(count) {
+  if crates.read_number(typed) is some(added) and Stored.of(had + added) is some(count) {
     return :fine(Lot { plant, came, count })
   }
 

@@ -43,6 +43,11 @@ test "a bad day or count is refused, with what's allowed" {
     ("1000", "2027-02-28", "Enter a whole number from 0 to 999."),
     ("-1", "2027-02-28", "Enter a whole number from 0 to 999."),
     (
+      "-1",
+      "2027-02-26",
+      "Enter a whole number from 0 to 989, since the store has 10 hazel of that day.",
+    ),
+    (
       "990",
       "2027-02-26",
       "Enter a whole number from 0 to 989, since the store has 10 hazel of that day.",
