@@ -75,7 +75,7 @@ view Page() {
     on.keydown={if @listener.press(event, @commands) is some(shortcut) { run(shortcut) }}
     on.mousedown={shown_notes.freeze()}
     on.mouseup={shown_notes.unfreeze()}
-    on.touchmove={if hand.held is not none { event.prevent_default() }}
+    on.touchmove={if hand.dragged is not none { event.prevent_default() }}
   >
     <Masthead/>
     if morning.is_save_unreadable {
@@ -98,7 +98,7 @@ view Page() {
     </section>
     <Logbook/>
     <About/>
-    <hand.HeldBundle/>
+    <hand.DraggedBundle/>
     <dialog.ConfirmDialog/>
     <toasts.ToastList/>
     <tooltips.Tooltips/>

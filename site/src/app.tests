@@ -135,7 +135,7 @@ test "a drag changes nothing if it's canceled, ends nowhere or is overtaken by a
     tab.hover("Hazel 6 for Giraffes")
     tab.pointer_down()
     tab.point_at(css("#pen-4"), 40.0, 40.0)
-    expect tab.count(css(".held")) == 1
+    expect tab.count(css(".dragged")) == 1
       and tab.texts(css(".refuses h2")) == ["Red pandas", "Beavers"]
     match ending {
       "escape" => tab.press("escape")
@@ -144,7 +144,7 @@ test "a drag changes nothing if it's canceled, ends nowhere or is overtaken by a
     }
 
     tab.pointer_up()
-    expect tab.count(css(".held, .pin, .refuses")) == 0
+    expect tab.count(css(".dragged, .pin, .refuses")) == 0
   }
 }
 

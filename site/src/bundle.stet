@@ -3,7 +3,7 @@ import icons { Icon }
 import widgets/menus { Menu, MenuItem }
 import ./changes
 import ./controls
-import ./hand { Held }
+import ./hand { Dragged }
 import ./morning
 import ./plants { Plant }
 import ./replay
@@ -13,7 +13,7 @@ import ./yard { Place }
 pub view Bundle(plant: Plant, place: Place, name: Str, is_first: Bool) {
   <span class="bundle" inert={replay.is_open}>
     <Menu
-      on.pointerdown={hand.press(Held { plant, from: place }, event.handle)}
+      on.pointerdown={hand.press(Dragged { plant, from: place }, event.handle)}
       class="plain"
       aria-label={name}
       tabindex={if is_first { 0 } else { -1 }}

@@ -119,7 +119,7 @@ pub spec fn pins_a_pile(position: Size, before: Yard, after: Yard) -> Bool {
   }
 }
 
-// Every bundle is in the same pile as before, or still on the van, whether or not it's pinned.
+// Every bundle is in the same pile as before, or still left over, whether or not it's pinned.
 spec fn moves_nothing(before: Yard, after: Yard) -> Bool {
   after.supply == before.supply
     and after.left == before.left

@@ -49,15 +49,15 @@ test "Monday's leftovers feed Tuesday, and Tuesday's delivery is shared with the
 
 // Opens the page on Friday, March 5, when it still shows the Wednesday that the test above ends on.
 fn open_on_friday() -> BrowserTab {
-  var real = made_up.zoo_on(monday)
+  var zoo = made_up.zoo_on(monday)
   for counts in [[30, 14, 12], [40, 10, 3]] {
-    for plant in Plant.all { real.set_delivery(plant, counts[Int(plant)]) }
-    real.finish_morning(monday)
+    for plant in Plant.all { zoo.set_delivery(plant, counts[Int(plant)]) }
+    zoo.finish_morning(monday)
   }
 
-  open_on(real).close()
+  open_on(zoo).close()
   wait(96h)
-  open_on(real)
+  open_on(zoo)
 }
 
 test "willow that's past its last day is thrown out, unless it's set to keep longer" {
@@ -142,14 +142,14 @@ test "only a real count's leftovers are stored, and a tally of four figures clea
 
 // Monday has 30 willow on the van, and hazel and bamboo in the store.
 fn stocked_monday() -> Zoo {
-  var real = made_up.zoo_on(monday)
+  var zoo = made_up.zoo_on(monday)
   for plant in Plant.all {
-    real.set_delivery(plant, if plant == :willow { 30 } else { 0 })
+    zoo.set_delivery(plant, if plant == :willow { 30 } else { 0 })
   }
 
-  real.set_stored(lot(10, :hazel, -2))
-  real.set_stored(lot(11, :bamboo, -3))
-  real
+  zoo.set_stored(lot(10, :hazel, -2))
+  zoo.set_stored(lot(11, :bamboo, -3))
+  zoo
 }
 
 test "bringing a morning back, or erasing the log, restores the store, and Undo takes that back" {
@@ -215,10 +215,10 @@ const too_few_willow =
 
 test "a stored leftover can be pinned, and whichever is picked up, the oldest goes" {
   set_time_limit(2m)
-  var real = stocked_monday()
-  real.set_stored(lot(13, :bamboo, -3))
-  real.set_stored(lot(4, :bamboo, 0))
-  tab = open_on(real)
+  var zoo = stocked_monday()
+  zoo.set_stored(lot(13, :bamboo, -3))
+  zoo.set_stored(lot(4, :bamboo, 0))
+  tab = open_on(zoo)
   tab.resize(1280, 1200)
   pick(tab, "Stored bamboo 1 of February 28", "Pin to Red pandas")
   tab.drag("Stored bamboo 3 of February 28", css("#pen-3 .note"))
@@ -255,9 +255,9 @@ test "the van's real leftovers are warned of if they keep 0 days, and are thrown
 
 test "a number that's refused in the store says what's allowed, and stops Finish" {
   set_time_limit(3m)
-  var real = stocked_monday()
-  real.pin_pile(2)  // These are 5 of the 11 bamboo, which are 4 days old.
-  tab = open_on(real)
+  var zoo = stocked_monday()
+  zoo.pin_pile(2)  // These are 5 of the 11 bamboo, which are 4 days old.
+  tab = open_on(zoo)
   for (field, text, remedy) in [
     ("Hazel stored from February 26", "1000", "Enter a whole number from 0 to 999 for hazel."),
     ("Bamboo stored from February 25", "4", "Enter a whole number from 5 to 999 for bamboo."),
@@ -267,7 +267,7 @@ test "a number that's refused in the store says what's allowed, and stops Finish
   ] {
     tab.type(field, text)
     tab.click("Finish the morning")
-    expect tab.texts(css(".remedy")) == [remedy] and tab.is_focused(field) and saved_in(tab) == real
+    expect tab.texts(css(".remedy")) == [remedy] and tab.is_focused(field) and saved_in(tab) == zoo
     tab.press("escape")
     wait(10s)
   }
@@ -301,14 +301,14 @@ test "a replay draws on the store a bundle at a time" {
 
 test "the fullest store and van are tallied, saved and logged" {
   set_time_limit(2m)
-  var real = made_up.zoo_on(monday)
+  var zoo = made_up.zoo_on(monday)
   for plant in Plant.all {
-    real.set_keeping(plant, 14)
-    real.set_delivery(plant, 999)
+    zoo.set_keeping(plant, 14)
+    zoo.set_delivery(plant, 999)
   }
 
-  for stored in full_shelves(1) { real.set_stored(stored) }
-  tab = open_on(real)
+  for stored in full_shelves(1) { zoo.set_stored(stored) }
+  tab = open_on(zoo)
   tab.resize(320, 740)
   expect tally(tab) == ["2997", "41958", "41", "44914"] and is_tally_clear(tab)
   expect not tab.overflows_horizontally(css("html"))

@@ -90,9 +90,9 @@ fn Diary.good(self, plant: Plant) -> List<Kept> {
   stored.sorted_by(it => it.came) + List.filled(@van.count(plant), Kept { plant, came: @morning })
 }
 
-fn given(plant: Plant, real: Zoo) -> Int { real.split.yard.piles.sum(pile => pile.count(plant)) }
+fn given(plant: Plant, zoo: Zoo) -> Int { zoo.split.yard.piles.sum(pile => pile.count(plant)) }
 
-fn Diary.left(self, plant: Plant, real: Zoo) -> List<Kept> { @good(plant)[given(plant, real)..] }
+fn Diary.left(self, plant: Plant, zoo: Zoo) -> List<Kept> { @good(plant)[given(plant, zoo)..] }
 
 fn Diary.begin(edit self, morning: Int) {
   @morning = morning
@@ -113,21 +113,16 @@ fn Diary.move_to_today(edit self) {
 }
 
 // The zoo has to refuse a change just when the diary, so changed, couldn't cover the pins.
-fn Diary.attempt<E>(
-  edit self,
-  edit real: Zoo,
-  write: fn(edit Diary),
-  change: fn(edit Zoo) fails E,
-) {
+fn Diary.attempt<E>(edit self, edit zoo: Zoo, write: fn(edit Diary), change: fn(edit Zoo) fails E) {
   var changed = copy self
   write(edit changed)
   is_covered = Plant.all.all(
-    plant => real.split.yard.piles.sum(pile => pile.pinned.count(plant)) <= changed.good(plant).size
+    plant => zoo.split.yard.piles.sum(pile => pile.pinned.count(plant)) <= changed.good(plant).size
   )
 
-  before = copy real
-  change(edit real) catch _ {
-    expect not is_covered and real == before
+  before = copy zoo
+  change(edit zoo) catch _ {
+    expect not is_covered and zoo == before
     return
   }
 
@@ -135,52 +130,52 @@ fn Diary.attempt<E>(
   self = changed
 }
 
-fn Diary.finish(edit self, edit real: Zoo, gap: Int) {
+fn Diary.finish(edit self, edit zoo: Zoo, gap: Int) {
   @today += gap
   for i, member in @groups {
-    short = @wants(member) - real.split.totals()[i]
+    short = @wants(member) - zoo.split.totals()[i]
     if short > 0 { @entries.push(Entry { day: @morning, id: member.id, short }) }
   }
 
   @finished.push(@morning)
   @stored_before[@morning] = @stored
   @stored = Plant.all
-    .flat_map(plant => @left(plant, real))
+    .flat_map(plant => @left(plant, zoo))
     .filter(bundle => bundle.came < @morning or not @made_up.has(bundle.plant))
   @begin(max(@today, @morning + 1))
-  real.finish_morning(date_of(@today))
+  zoo.finish_morning(date_of(@today))
 }
 
 // The bundle leaves its pile, and only a short group that can eat it keeps it from the leftovers.
-fn Diary.hand_back(edit self, edit real: Zoo, plant: Plant, at: Pick, is_pinned: Bool) {
-  before = copy real
+fn Diary.hand_back(edit self, edit zoo: Zoo, plant: Plant, at: Pick, is_pinned: Bool) {
+  before = copy zoo
   pile = before.split.yard.piles[at]
   count = if is_pinned { pile.pinned.count(plant) } else { pile.loose.count(plant) }
   place = if is_pinned { Place.pinned(at) } else { Place.loose(at) }
-  taker = real.hand_back(plant, place, date_of(@today)) catch _ {
-    expect (@morning > @today or count == 0 or pile.total() == 1) and real == before
+  taker = zoo.hand_back(plant, place, date_of(@today)) catch _ {
+    expect (@morning > @today or count == 0 or pile.total() == 1) and zoo == before
     return
   }
 
   expect @morning <= @today and count > 0 and pile.total() > 1
   @enough[pile.group.id] = min(@wants(pile.group), pile.total() - 1)
   for i, member in @groups {
-    (had, has) = (before.split.totals()[i], real.split.totals()[i])
+    (had, has) = (before.split.totals()[i], zoo.split.totals()[i])
     expect has == had - Int(i == at) + Int(taker == i)
     is_waiting = i != at and had < @wants(member) and member.eats(plant)
     expect if is_waiting { taker is not none } else { taker != i }
   }
 }
 
-fn Diary.follow(edit self, edit real: Zoo, step: Step) {
+fn Diary.follow(edit self, edit zoo: Zoo, step: Step) {
   match step {
-    :finish(gap) => @finish(edit real, gap)
-    :finish_daily(mornings) => for _ in 0..mornings { @finish(edit real, 1) }
+    :finish(gap) => @finish(edit zoo, gap)
+    :finish_daily(mornings) => for _ in 0..mornings { @finish(edit zoo, 1) }
     :skip(gap) => {
       @today += gap
       if @today <= @morning { return }  // The page only offers to skip a late morning.
       @begin(copy @today)
-      real.begin_morning(date_of(@today))
+      zoo.begin_morning(date_of(@today))
     }
     :redate(gap) => {
       @today += gap
@@ -189,7 +184,7 @@ fn Diary.follow(edit self, edit real: Zoo, step: Step) {
       // Days that have dropped out of the week don't come back with an early morning.
       (first, today) = (@morning - 7, @today)
       @attempt(
-        edit real,
+        edit zoo,
         it => {
           it.move_to_today()
           it.finished.retain(day => first <= day < today)
@@ -201,7 +196,7 @@ fn Diary.follow(edit self, edit real: Zoo, step: Step) {
     :erase => {
       today = date_of(@today)
       @attempt(
-        edit real,
+        edit zoo,
         it => {
           it.move_to_today()
           it.finished.clear()
@@ -211,7 +206,7 @@ fn Diary.follow(edit self, edit real: Zoo, step: Step) {
       )
     }
     :deliver(plant, count) => @attempt(
-      edit real,
+      edit zoo,
       it => {
         it.van.set(plant, count)
         it.made_up.retain(other => other != plant)
@@ -221,7 +216,7 @@ fn Diary.follow(edit self, edit real: Zoo, step: Step) {
     :correct(plant, count, days_ago) => {
       bundle = Kept { plant, came: @morning - 1 - days_ago }
       @attempt(
-        edit real,
+        edit zoo,
         it => {
           it.stored.retain(other => other != bundle)
           it.stored.grow_by(count, bundle)
@@ -230,12 +225,12 @@ fn Diary.follow(edit self, edit real: Zoo, step: Step) {
       )
     }
     :keep(plant, days) => {
-      @attempt(edit real, it => it.keeps[Int(plant)] = days, it => it.set_keeping(plant, days))
+      @attempt(edit zoo, it => it.keeps[Int(plant)] = days, it => it.set_keeping(plant, days))
     }
-    :pin_pile(at) => if at < @groups.size { real.pin_pile(at) }
+    :pin_pile(at) => if at < @groups.size { zoo.pin_pile(at) }
     :pin_leftover(plant, to) => if to < @groups.size and @groups[to].eats(plant) {
-      is_left = not @left(plant, real).is_empty()
-      real.pin(plant, :leftovers, to) catch _ {
+      is_left = not @left(plant, zoo).is_empty()
+      zoo.pin(plant, :leftovers, to) catch _ {
         expect not is_left
         return
       }
@@ -244,7 +239,7 @@ fn Diary.follow(edit self, edit real: Zoo, step: Step) {
     }
     :add(wants, plant) => {
       added = Group {
-        id: real.next_group_id,
+        id: zoo.next_group_id,
         name: "Goats",
         animal: :okapi,
         wants,
@@ -253,47 +248,47 @@ fn Diary.follow(edit self, edit real: Zoo, step: Step) {
 
       @entries.retain(entry => entry.id != added.id)  // Whatever its id is, it has no past.
       @groups.push(added)
-      real.save_group(added)
+      zoo.save_group(added)
     }
     :change(at, wants, plant) => if at < @groups.size {
       @groups[at] = Group { ..@groups[at], wants, approved: [plant] }
       _ = @enough.swap_remove(@groups[at].id)
-      real.save_group(@groups[at])
+      zoo.save_group(@groups[at])
     }
     :remove(at) => if not @groups.is_empty() {
-      real.remove_group(@groups.remove(min(at, @groups.size - 1)).id)
+      zoo.remove_group(@groups.remove(min(at, @groups.size - 1)).id)
     }
     :give(from, to) => if max(from, to) < @groups.size {
       for plant in @groups[to].approved {
-        if real.split.yard.has_bundle(plant, :loose(from)) { real.pin(plant, :loose(from), to) }
+        if zoo.split.yard.has_bundle(plant, :loose(from)) { zoo.pin(plant, :loose(from), to) }
       }
     }
     :hand_back(at, is_pinned) => if at < @groups.size {
-      for plant in Plant.all { @hand_back(edit real, plant, at, is_pinned) }
+      for plant in Plant.all { @hand_back(edit zoo, plant, at, is_pinned) }
     }
-    :unpin_all => real.unpin_all()
-    :reshare => real.reshare()
+    :unpin_all => zoo.unpin_all()
+    :reshare => zoo.reshare()
   }
 }
 
-fn expect_same_store(diary: Diary, real: Zoo) {
-  expect real.delivery() == diary.van
-  expect real.store.lots.sum(lot => lot.count) == diary.stored.size
-  for fate in real.stock().fates(real.split.yard.given()) {
+fn expect_same_store(diary: Diary, zoo: Zoo) {
+  expect zoo.delivery() == diary.van
+  expect zoo.store.lots.sum(lot => lot.count) == diary.stored.size
+  for fate in zoo.stock().fates(zoo.split.yard.given()) {
     (plant, came) = (fate.lot.plant, Int(fate.lot.came.day_number()) - first_day.day_number())
     bundle = Kept { plant, came }
     count = diary.stored.count(it => it == bundle)
     expect fate.lot.count == count
-    expect fate.fetched == diary.good(plant)[..given(plant, real)].count(it => it == bundle)
-    expect fate.staying == diary.left(plant, real).count(it => it == bundle)
+    expect fate.fetched == diary.good(plant)[..given(plant, zoo)].count(it => it == bundle)
+    expect fate.staying == diary.left(plant, zoo).count(it => it == bundle)
     expect fate.spoiled == if diary.last_day(bundle) < diary.morning { count } else { 0 }
   }
 
   // Whichever of a plant's bundles a group is handed, it doesn't outlast a leftover that it eats.
-  var reshared = copy real
+  var reshared = copy zoo
   reshared.reshare()
   for plant in Plant.all {
-    expect real.split.yard.left.count(plant) == diary.left(plant, real).size
+    expect zoo.split.yard.left.count(plant) == diary.left(plant, zoo).size
     newest = diary.good(plant)[..given(plant, reshared)].last() else continue
     for pile in reshared.split.yard.piles.filter(it => it.loose.count(plant) > 0) {
       edible = pile.group.approved.flat_map(other => diary.left(other, reshared))
@@ -303,20 +298,20 @@ fn expect_same_store(diary: Diary, real: Zoo) {
 }
 
 fn expect_agreement(steps: [Step]) {
-  var real = made_up.zoo_on(first_day), diary = opening_diary()
+  var zoo = made_up.zoo_on(first_day), diary = opening_diary()
   for step in steps {
-    diary.follow(edit real, step)
-    expect real.date == date_of(diary.morning) and real.groups() == diary.groups
-    expect real.log.map(day => day.date)
+    diary.follow(edit zoo, step)
+    expect zoo.date == date_of(diary.morning) and zoo.groups() == diary.groups
+    expect zoo.log.map(day => day.date)
       == diary.finished.filter(day => diary.is_recent(day)).map(date_of)
-    expect real.split.yard.piles.map(pile => Int(pile.missed))
+    expect zoo.split.yard.piles.map(pile => Int(pile.missed))
       == diary.groups.map(member => diary.missed(member.id))
-    expect real.split.yard.piles.map(pile => Int(pile.wants()))
+    expect zoo.split.yard.piles.map(pile => Int(pile.wants()))
       == diary.groups.map(member => diary.wants(member))
-    expect_same_store(diary, real)
+    expect_same_store(diary, zoo)
   }
 
-  expect json.try_decode<Zoo>(json.encode(real)) == real
+  expect json.try_decode<Zoo>(json.encode(zoo)) == zoo
 }
 
 test "after each step, every group wants and has missed what the diary says, and the store agrees with it" (

@@ -17,7 +17,7 @@ pub view Enclosure(pile: Pile, position: Size) {
   <article
     id="pen-{position}"
     class="pen animal-{group.animal.name}"
-    class.refuses={hand.held is some(held) and not group.eats(held.plant)}
+    class.refuses={hand.dragged is some(dragged) and not group.eats(dragged.plant)}
     class.target={hand.target == position or replay.scene?.served == position}
     aria-label={group.name}
   >
@@ -30,8 +30,8 @@ pub view Enclosure(pile: Pile, position: Size) {
       </header>
       <img class="animal" src="/animals/{group.animal.name}.svg" alt=""/>
       <Leaves pile={pile} position={position}/>
-      if hand.held is some(held) and not group.eats(held.plant) {
-        <p class="refusal">"{held.plant.title} isn’t approved"</p>
+      if hand.dragged is some(dragged) and not group.eats(dragged.plant) {
+        <p class="refusal">"{dragged.plant.title} isn’t approved"</p>
       }
     </div>
     if not replay.is_open and shown_notes.for_group(group.id) is some(note) {

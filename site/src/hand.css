@@ -1,4 +1,4 @@
-.held {
+.dragged {
   position: fixed;
   z-index: 10;
   width: 68px;

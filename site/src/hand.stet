@@ -7,24 +7,24 @@ import ./morning
 import ./plants { Plant }
 import ./yard { Place }
 
-pub data Held { plant: Plant, from: Place }
+pub data Dragged { plant: Plant, from: Place }
 
-pub var held: Held? = none
+pub var dragged: Dragged? = none
 
 // The position of the enclosure that the bundle is over.
 pub var target: Size? = none
 
-live drag = dragging.drag<Held>(
+live drag = dragging.drag<Dragged>(
   on.lift: lift(value),
   on.follow: aim(),
   on.drop: put_down(),
   on.cancel: let_go(),
 )
 
-pub fn press(pressed: Held, handle: EventHandle) { @drag.begin(pressed, handle) }
+pub fn press(pressed: Dragged, handle: EventHandle) { @drag.begin(pressed, handle) }
 
-fn lift(lifted: Held) {
-  @held = lifted
+fn lift(lifted: Dragged) {
+  @dragged = lifted
   aim()
 
   // Otherwise letting go over the same bundle would be a click, and open its menu.
@@ -40,14 +40,17 @@ fn aim() {
 }
 
 fn put_down() {
-  if @held is some(held) and @target is some(target) { changes.pin(held.plant, held.from, target) }
+  if @dragged is some(dragged) and @target is some(target) {
+    changes.pin(dragged.plant, dragged.from, target)
+  }
+
   flights.skip()
   let_go()
 }
 
 pub fn let_go() {
   @drag.stop()
-  @held = none
+  @dragged = none
   @target = none
 }
 
@@ -55,11 +58,11 @@ pub fn let_go() {
 task let_go_at_a_change {
   restart on morning.current
 
-  if @held is not none { let_go() }
+  if @dragged is not none { let_go() }
 }
 
-task scroll_while_held {
-  run while @held is not none
+task scroll_while_dragged {
+  run while @dragged is not none
 
   var last_frame = await Window.next_frame()
   loop {
@@ -70,11 +73,11 @@ task scroll_while_held {
   }
 }
 
-pub view HeldBundle() {
-  if @held is some(held) {
+pub view DraggedBundle() {
+  if @dragged is some(dragged) {
     <img
-      class="held"
-      src="/plants/{held.plant.name}.svg"
+      class="dragged"
+      src="/plants/{dragged.plant.name}.svg"
       alt=""
       style.left="{@drag.pointer.x}px"
       style.top="{@drag.pointer.y}px"

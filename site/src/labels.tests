@@ -77,11 +77,11 @@ test "a made-up number becomes real just when it's typed and entered, and no oth
 
 test "typing a real number again doesn't reshare what was moved by hand" {
   set_time_limit(2m)
-  var real = made_up.zoo_on(monday)
-  real.set_delivery(:willow, 17)
-  real.set_keeping(:willow, 2)
-  real.set_stored(lot(1, :hazel, 0))
-  tab = open_on(real)
+  var zoo = made_up.zoo_on(monday)
+  zoo.set_delivery(:willow, 17)
+  zoo.set_keeping(:willow, 2)
+  zoo.set_stored(lot(1, :hazel, 0))
+  tab = open_on(zoo)
   pick(tab, "Bamboo 1 for Red pandas", "Pin to Gorillas")
   moved = saved_in(tab)
   for field in ["Willow delivered", "Days that willow keeps", "Hazel stored from February 28"] {

@@ -52,13 +52,13 @@ test "however long the page is left open, its notes and rows go by the day that 
   (days_ahead, nights) = each((-1, 0), (0, 0), (0, 1), (1, 0), (1, 1), (1, 2), (0, 3))
 
   // Each plant has a bundle for each of four days, which have from -1 to 2 days left.
-  var real = made_up.zoo_on(march(1 + days_ahead))
+  var zoo = made_up.zoo_on(march(1 + days_ahead))
   for plant in Plant.all {
-    real.set_keeping(plant, 3)
-    for age in 1..=4 { real.set_stored(lot(1, plant, 1 + days_ahead - age)) }
+    zoo.set_keeping(plant, 3)
+    for age in 1..=4 { zoo.set_stored(lot(1, plant, 1 + days_ahead - age)) }
   }
 
-  tab = open_on(real)
+  tab = open_on(zoo)
   leave_open(tab, nights)
   days_late = nights - days_ahead
   notes = copied_notes(tab)

@@ -68,10 +68,10 @@ pub fn Shelves.stock(self) -> Stock {
 }
 
 // The last day of each good bundle of a plant and the day that it came, oldest first.
-pub fn dated(plant: Plant, delivery: Bundles, held: Stock) -> List<(Int, Int)> {
-  (today, keeps) = (Int(held.date.day_number()), held.keeping.days(plant))
+pub fn dated(plant: Plant, delivery: Bundles, stock: Stock) -> List<(Int, Int)> {
+  (today, keeps) = (Int(stock.date.day_number()), stock.keeping.days(plant))
   var days = List.filled(delivery.count(plant), today)
-  for stored in held.store.lots {
+  for stored in stock.store.lots {
     if stored.plant == plant { days.grow_by(stored.count, Int(stored.came.day_number())) }
   }
 
@@ -80,8 +80,8 @@ pub fn dated(plant: Plant, delivery: Bundles, held: Stock) -> List<(Int, Int)> {
 
 // The last days of the bundles that are fed, and then the days that they came, soonest first. Of
 // two ways to fill the same piles, the ticket asks for the one where this is less.
-pub fn fed_dates(given: Bundles, delivery: Bundles, held: Stock) -> (List<Int>, List<Int>) {
-  fed = Plant.all.flat_map(plant => dated(plant, delivery, held)[..given.count(plant)]).sorted()
+pub fn fed_dates(given: Bundles, delivery: Bundles, stock: Stock) -> (List<Int>, List<Int>) {
+  fed = Plant.all.flat_map(plant => dated(plant, delivery, stock)[..given.count(plant)]).sorted()
   (fed.map(((last, _)) => last), fed.map(((_, came)) => came))
 }
 
@@ -90,10 +90,10 @@ pub fn soonest_dates(
   sizes: [Int],
   piles: [Pile],
   delivery: Bundles,
-  held: Stock,
+  stock: Stock,
 ) -> (List<Int>, List<Int>)? {
   pins = Plant.all.map(plant => piles.sum(pile => pile.pinned.count(plant)))
-  good = Plant.all.map(plant => dated(plant, delivery, held).size)
+  good = Plant.all.map(plant => dated(plant, delivery, stock).size)
   var choices = List<(List<Int>, List<Int>)>()
   for willow in pins[0]..=good[0] {
     for hazel in pins[1]..=good[1] {
@@ -101,7 +101,7 @@ pub fn soonest_dates(
       if not (pins[2] <= bamboo <= good[2]) { continue }
       loose = Bundles { willow: willow - pins[0], hazel: hazel - pins[1], bamboo: bamboo - pins[2] }
       if is_possible(sizes, piles, loose) {
-        choices.push(fed_dates(Bundles { willow, hazel, bamboo }, delivery, held))
+        choices.push(fed_dates(Bundles { willow, hazel, bamboo }, delivery, stock))
       }
     }
   }

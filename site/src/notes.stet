@@ -8,13 +8,13 @@ import ./wording { and_list, bundles, contents, plant_list }
 import ./yard { Yard }
 
 // Returns a note for each pile, in order.
-pub fn explain(shared: Split, held: Stock) -> List<Text> {
+pub fn explain(shared: Split, stock: Stock) -> List<Text> {
   if shared.yard.supply.total() == 0 {
     return shared.yard.piles.map(pile => "No delivery is entered yet.{handed_back(pile)}")
   }
 
-  stored = held.good()
-  reshared = shared.reshared(held)
+  stored = stock.good()
+  reshared = shared.reshared(stock)
   without_pins = totals_if(shared, pile => pile.all_loose())
   without_past = totals_if(shared, pile => pile.with_missed(0))
 

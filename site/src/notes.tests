@@ -80,8 +80,8 @@ test "a pinned bundle isn't said to have gone to the worst-served" {
 
 test "a note says which plants are from the store, and a spoiled bundle is nothing to share" {
   piles = [wanting(5, Plant.all), wanting(1, [])]
-  held = stocked([lot(1, :willow, 9), lot(2, :hazel, 9)])
-  expect explain(Split(Bundles { willow: 2, hazel: 2, bamboo: 1 }, piles), held) == [
+  stock = stocked([lot(1, :willow, 9), lot(2, :hazel, 9)])
+  expect explain(Split(Bundles { willow: 2, hazel: 2, bamboo: 1 }, piles), stock) == [
     "You get the 5 bundles you want (2 willow, 2 hazel and 1 bamboo). "
       + "Your hazel is from the store. Your willow may be from the store or the van.",
     "You get nothing, because neither the van nor the store has anything on your list.",
@@ -132,12 +132,12 @@ fn numbered(piles: [Pile]) -> List<Pile> {
   })
 }
 
-fn Morning.split(self, held: Stock) -> Split {
+fn Morning.split(self, stock: Stock) -> Split {
   var delivery = Bundles { willow: @willow, hazel: @hazel, bamboo: @bamboo }
   for plant in @sketches.filter_map(sketch => sketch.pin) { delivery.add(plant) }
 
   piles = numbered(@sketches.map(sketch => sketch.pile()))
-  var shared = Split.soonest_first(delivery.plus(held.good()), piles, held)
+  var shared = Split.soonest_first(delivery.plus(stock.good()), piles, stock)
   for move in @moves {
     match move {
       :give(plant, from, to) => {
@@ -154,7 +154,7 @@ fn Morning.split(self, held: Stock) -> Split {
         plant = shared.yard.piles[at].loose.list().first() else continue
         shared.hand_back(plant, :loose(at))
       }
-      :reshare => shared = shared.reshared(held)
+      :reshare => shared = shared.reshared(stock)
     }
   }
 
@@ -194,7 +194,7 @@ fn counted(count_of: fn(Plant) -> Int) -> Text {
   listed(Plant.all.filter(it => count_of(it) > 0).map(it => "{count_of(it)} {it.name}"))
 }
 
-fn expected_opening(pile: Pile, dealt: Yard, held: Stock) -> Text {
+fn expected_opening(pile: Pile, dealt: Yard, stock: Stock) -> Text {
   (got, wants) = (Plant.all.sum(plant => pile.count(plant)), pile.wants())
   parts = counted(plant => pile.count(plant))
   if got > wants {
@@ -210,7 +210,7 @@ fn expected_opening(pile: Pile, dealt: Yard, held: Stock) -> Text {
   names = listed(gone.map(plant => "{plant.name}"))
   reason = if not gone.is_empty() {
     "the {names} ran out"
-  } else if Plant.all.all(plant => dated(plant, Bundles {}, held).is_empty()) {
+  } else if Plant.all.all(plant => dated(plant, Bundles {}, stock).is_empty()) {
     "the van has nothing on your list"
   } else {
     "neither the van nor the store has anything on your list"
@@ -255,11 +255,11 @@ fn expected_loss(pile: Pile, dealt: Yard) -> Text? {
     + "list{if names.size > 1 { "s" } else { "" }} was left."
 }
 
-fn expected_sources(pile: Pile, dealt: Yard, held: Stock) -> List<Text> {
+fn expected_sources(pile: Pile, dealt: Yard, stock: Stock) -> List<Text> {
   var whole = List<Text>(), mixed = List<Text>()
   for plant in Plant.all.filter(it => pile.count(it) > 0) {
-    fed = dated(plant, dealt.supply, held)[..dealt.piles.sum(other => other.count(plant))]
-    stored = fed.count(((_, came)) => came < held.date.day_number())
+    fed = dated(plant, dealt.supply, stock)[..dealt.piles.sum(other => other.count(plant))]
+    stored = fed.count(((_, came)) => came < stock.date.day_number())
     if stored == fed.size { whole.push(plant.name) } else if stored > 0 { mixed.push(plant.name) }
   }
 
@@ -273,11 +273,11 @@ fn expected_sources(pile: Pile, dealt: Yard, held: Stock) -> List<Text> {
   due
 }
 
-fn expect_true_notes(shared: Split, held: Stock = no_stock) {
+fn expect_true_notes(shared: Split, stock: Stock = no_stock) {
   dealt = shared.yard
   (fresh, pinless) = (modeled(dealt), modeled(dealt, has_pins: false))
   forgetful = modeled(dealt, has_past: false)
-  written = explain(shared, held)
+  written = explain(shared, stock)
   expect written.size == dealt.piles.size
   if dealt.supply == Bundles {} {
     expect written.all(note => note == "No delivery is entered yet.")
@@ -286,7 +286,7 @@ fn expect_true_notes(shared: Split, held: Stock = no_stock) {
 
   for i, pile in dealt.piles {
     got = pile.total()
-    var due: List<Text> = [expected_opening(pile, dealt, held)]
+    var due: List<Text> = [expected_opening(pile, dealt, stock)]
     if pile.wants() < pile.group.wants {
       due[0].add(" You handed some back, and usually want {pile.group.wants}.")
     }
@@ -324,7 +324,7 @@ fn expect_true_notes(shared: Split, held: Stock = no_stock) {
     if due.size == 1
         and pile.is_short()
         and not dealt_to.is_empty()
-        and shared == shared.reshared(held) {
+        and shared == shared.reshared(stock) {
       was_any_pinned = rivals.any(rival => rival.pinned.list().any(plant => pile.group.eats(plant)))
       (what, takers) = if was_any_pinned {
         ("wasn’t pinned", dealt_to)
@@ -336,18 +336,18 @@ fn expect_true_notes(shared: Split, held: Stock = no_stock) {
       expect takers.all(rival => (rival.total() - 1) * pile.need() <= got * rival.need())
     }
 
-    if shared == shared.reshared(held) and expected_loss(pile, dealt) is some(loss) {
+    if shared == shared.reshared(stock) and expected_loss(pile, dealt) is some(loss) {
       due.push(loss)
     }
 
-    expect written[i] == (due + expected_sources(pile, dealt, held)).join(" ")
+    expect written[i] == (due + expected_sources(pile, dealt, stock)).join(" ")
   }
 }
 
 test "each note has the model's figures, and gives only true reasons" (mornings: List<Morning>) {
   for morning in mornings {
-    for held in [no_stock, morning.shelves.stock()] {
-      expect_true_notes(morning.split(held), held: held)
+    for stock in [no_stock, morning.shelves.stock()] {
+      expect_true_notes(morning.split(stock), stock: stock)
     }
   }
 }
@@ -384,11 +384,11 @@ test "a full van is shared and explained in good time" {
 }
 
 test "a full store is shared and explained in good time, though thousands of bundles are traded" {
-  held = stocked(full_shelves(10), keeping: Keeping { willow: 14, hazel: 14, bamboo: 3 })
+  stock = stocked(full_shelves(10), keeping: Keeping { willow: 14, hazel: 14, bamboo: 3 })
   piles = List.filled(60, wanting(99, Plant.all))
-  shared = Split.soonest_first(held.good(), piles, held)
+  shared = Split.soonest_first(stock.good(), piles, stock)
   expect shared.yard.given() == Bundles { willow: 1998, hazel: 1998, bamboo: 1944 }
-  expect explain(shared, held).all(note => note.starts_with("You get the 99 bundles"))
+  expect explain(shared, stock).all(note => note.starts_with("You get the 99 bundles"))
 }
 
 test "a large zoo is shared in good time, whichever plants run out and whoever can swap" {

@@ -41,15 +41,15 @@ pub fn best_for(group: Group, piles: [Pile], left: Bundles) -> Route? {
 
 // Finds swaps that would feed a leftover in place of a bundle that can wait. It picks the most
 // pressing leftover, then the bundle that can wait longest, and then the fewest swaps.
-pub fn best_trade(piles: [Pile], left: Bundles, given: Bundles, held: Stock) -> Route? {
+pub fn best_trade(piles: [Pile], left: Bundles, given: Bundles, stock: Stock) -> Route? {
   claim never panics
   claim match result {
-    some(route) => route.is_a_trade(piles, left, given, held)
-    none => every route: Route { not route.is_a_trade(piles, left, given, held) }
+    some(route) => route.is_a_trade(piles, left, given, stock)
+    none => every route: Route { not route.is_a_trade(piles, left, given, stock) }
   }
 
-  first_left = Plant.all.map(plant => held.rank(plant, given.count(plant)))
-  last_given = Plant.all.map(plant => held.rank(plant, given.count(plant) - 1))
+  first_left = Plant.all.map(plant => stock.rank(plant, given.count(plant)))
+  last_given = Plant.all.map(plant => stock.rank(plant, given.count(plant) - 1))
   all_routes
     .filter(
       route => route.plant != route.spare
@@ -66,10 +66,10 @@ pub spec fn Route.is_a_trade(
   piles: [Pile],
   left: Bundles,
   given: Bundles,
-  held: Stock,
+  stock: Stock,
 ) -> Bool {
   @plant != @spare
-    and held.rank(@spare, given.count(@spare)) < held.rank(@plant, given.count(@plant) - 1)
+    and stock.rank(@spare, given.count(@spare)) < stock.rank(@plant, given.count(@plant) - 1)
     and @is_open(piles, left)
 }
 

@@ -44,7 +44,7 @@ pub fn Split.new(supply: Bundles, piles: [Pile]) -> Split {
 }
 
 // The piles are the same sizes as in that split, but are made of the bundles that spoil soonest.
-pub fn Split.soonest_first(supply: Bundles, piles: [Pile], held: Stock) -> Split {
+pub fn Split.soonest_first(supply: Bundles, piles: [Pile], stock: Stock) -> Split {
   claim never panics
   claim succeeds == every plant: Plant {
     piles.sum(pile => pile.pinned.count(plant)) <= supply.count(plant)
@@ -55,26 +55,26 @@ pub fn Split.soonest_first(supply: Bundles, piles: [Pile], held: Stock) -> Split
   }
 
   claim if succeeds {
-    result.is_evenhanded() and result.yard.feeds_soonest_first(held)
+    result.is_evenhanded() and result.yard.feeds_soonest_first(stock)
   }
 
   claim if succeeds { result.totals() == Split(supply, piles).totals() }
 
   var dealt = Split(supply, piles).yard
-  dealt.feed_soonest_first(held)
+  dealt.feed_soonest_first(stock)
   Split { yard: dealt }
 }
 
 // Takes back every bundle that isn't pinned, and deals again.
-pub fn Split.reshared(self, held: Stock) -> Split {
+pub fn Split.reshared(self, stock: Stock) -> Split {
   claim never panics
 
   // Resharing never moves a pinned bundle.
   claim keeps_pins(@yard.piles, result.yard.piles)
   claim result.yard.supply == @yard.supply
-  claim result.is_evenhanded() and result.yard.feeds_soonest_first(held)
+  claim result.is_evenhanded() and result.yard.feeds_soonest_first(stock)
 
-  Split.soonest_first(@yard.supply, @yard.piles, held) catch _ {
+  Split.soonest_first(@yard.supply, @yard.piles, stock) catch _ {
     panic("the pins are part of the supply")
   }
 }

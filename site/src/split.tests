@@ -98,9 +98,9 @@ fn awaiting_a_swap() -> Split {
 
 test "pinning a whole pile moves nothing, even if a reshare would" {
   var shared = awaiting_a_swap()
-  (position, held) = each((0, Bundles { bamboo: 2 }), (2, Bundles { hazel: 1 }))
+  (position, pins) = each((0, Bundles { bamboo: 2 }), (2, Bundles { hazel: 1 }))
   expect shared.pin_pile(position) succeeds
-  expect shared.yard.piles[position].pinned == held and shared.totals() == [2, 0, 1]
+  expect shared.yard.piles[position].pinned == pins and shared.totals() == [2, 0, 1]
 }
 
 test "a pin that leaves nobody short moves no other bundle, even if a reshare would" {
@@ -217,23 +217,23 @@ test "the piles are as large as the model's" (
   expect Split(delivery, piles).reshared(no_stock) == Split(delivery, piles)
 }
 
-fn left_after(delivery: Bundles, piles: [Pile], held: Stock) -> Bundles {
-  Split.soonest_first(delivery.plus(held.good()), piles, held).yard.left
+fn left_after(delivery: Bundles, piles: [Pile], stock: Stock) -> Bundles {
+  Split.soonest_first(delivery.plus(stock.good()), piles, stock).yard.left
 }
 
 test "the van's willow is fed before stored bamboo that keeps longer, but not before older bamboo" {
   (day, willow, bamboo) = each((9, 0, 2), (8, 0, 2), (7, 2, 0), (5, 2, 0))  // The 7th is a tie.
-  held = stocked([lot(2, :bamboo, day)])
-  expect left_after(Bundles { willow: 2 }, [wanting(2, Plant.all)], held)
+  stock = stocked([lot(2, :bamboo, day)])
+  expect left_after(Bundles { willow: 2 }, [wanting(2, Plant.all)], stock)
     == Bundles { willow, bamboo }
 }
 
 test "two swaps feed a leftover that the holder of the freshest bundle can't eat" {
   piles = [wanting(1, [:willow, :hazel]), wanting(1, [:hazel, :bamboo])]
   delivery = Bundles { willow: 1, hazel: 1 }
-  held = stocked([lot(1, :bamboo, 5)], keeping: Keeping { willow: 9 })
-  expect Split(delivery.plus(held.good()), piles).yard.left == Bundles { bamboo: 1 }
-  expect left_after(delivery, piles, held) == Bundles { willow: 1 }
+  stock = stocked([lot(1, :bamboo, 5)], keeping: Keeping { willow: 9 })
+  expect Split(delivery.plus(stock.good()), piles).yard.left == Bundles { bamboo: 1 }
+  expect left_after(delivery, piles, stock) == Bundles { willow: 1 }
 }
 
 test "a pinned bundle isn't traded for one that spoils sooner" {
@@ -256,18 +256,18 @@ test "the store changes no pile's size, and what's fed spoils as soon as in the 
   trials: List<Trial>,
 ) {
   for trial in trials {
-    (piles, held) = (trial.sketches.map(sketch => sketch.pile()), trial.shelves.stock())
+    (piles, stock) = (trial.sketches.map(sketch => sketch.pile()), trial.shelves.stock())
     var delivery = Bundles { willow: trial.willow, hazel: trial.hazel, bamboo: trial.bamboo }
     for plant in trial.sketches.filter_map(sketch => sketch.pin) { delivery.add(plant) }
     var unpinned = Bundles {}
     for plant in Plant.all {
-      unpinned.set(plant, dated(plant, delivery, held).size - piles.sum(pile => pile.count(plant)))
+      unpinned.set(plant, dated(plant, delivery, stock).size - piles.sum(pile => pile.count(plant)))
     }
 
-    shared = Split.soonest_first(delivery.plus(held.good()), piles, held)
+    shared = Split.soonest_first(delivery.plus(stock.good()), piles, stock)
     expect shared.totals() == fairest_totals(piles, unpinned)
-    expect fed_dates(shared.yard.given(), delivery, held)
-      == soonest_dates(shared.totals(), piles, delivery, held)
-    expect shared.reshared(held) == shared
+    expect fed_dates(shared.yard.given(), delivery, stock)
+      == soonest_dates(shared.totals(), piles, delivery, stock)
+    expect shared.reshared(stock) == shared
   }
 }

@@ -34,9 +34,9 @@ test "added bundles are fed first, and one that a pin leaves behind is warned of
 
 test "a bad day or count is refused, with what's allowed" {
   set_time_limit(2m)
-  var real = made_up.zoo_on(monday)
-  real.set_stored(lot(10, :hazel, -2))
-  tab = open_on(real)
+  var zoo = made_up.zoo_on(monday)
+  zoo.set_stored(lot(10, :hazel, -2))
+  tab = open_on(zoo)
   for (count, came, problem) in [
     ("5", "2027-03-01", "Choose a day before March 1."),
     ("5", "", "Choose a day before March 1."),
@@ -54,7 +54,7 @@ test "a bad day or count is refused, with what's allowed" {
     ),
   ] {
     add(tab, count, "Hazel", came)
-    expect tab.texts(css("dialog .alert")) == [problem] and saved_in(tab) == real
+    expect tab.texts(css("dialog .alert")) == [problem] and saved_in(tab) == zoo
     tab.click("Cancel")
   }
 }

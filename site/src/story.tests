@@ -21,9 +21,9 @@ test "the story ends with the trades that feed what spoils soonest" {
     wanting(1, [:willow, :hazel], name: "Okapis"),
     wanting(1, [:hazel, :bamboo], name: "Gorillas"),
   ]
-  held = stocked([])
-  shared = Split.soonest_first(Bundles { willow: 1, hazel: 2, bamboo: 3 }, piles, held)
-  scenes = scenes_of(shared, held)
+  stock = stocked([])
+  shared = Split.soonest_first(Bundles { willow: 1, hazel: 2, bamboo: 3 }, piles, stock)
+  scenes = scenes_of(shared, stock)
   expect scenes[3..].map(scene => (scene.caption, scene.served)) == [
     (
       "Okapis swap hazel for willow, and Gorillas swap bamboo for hazel, since the willow spoils sooner.",
@@ -35,9 +35,9 @@ test "the story ends with the trades that feed what spoils soonest" {
 
 test "the story says which bundles come from the store, and when a trade is only for age" {
   piles = [wanting(2, [:willow, :bamboo], name: "Gorillas")]
-  held = stocked([lot(1, :willow, 9), lot(1, :bamboo, 7)])
-  shared = Split.soonest_first(Bundles { willow: 4, bamboo: 1 }, piles, held)
-  expect scenes_of(shared, held).map(scene => scene.caption) == [
+  stock = stocked([lot(1, :willow, 9), lot(1, :bamboo, 7)])
+  shared = Split.soonest_first(Bundles { willow: 4, bamboo: 1 }, piles, stock)
+  expect scenes_of(shared, stock).map(scene => scene.caption) == [
     "Every bundle that isn’t pinned starts on the van or in the store.",
     "One willow from the store to Gorillas, who had 0 of 2.",
     "One willow to Gorillas, who had 1 of 2.",
@@ -52,15 +52,15 @@ test "any story with a store ends at the split, and names the store just when it
   hazel: Several,
   bamboo: Several,
 ) {
-  (piles, held) = (sketches.map(sketch => sketch.pile()), shelves.stock())
-  var supply = Bundles { willow, hazel, bamboo }.plus(held.good())
+  (piles, stock) = (sketches.map(sketch => sketch.pile()), shelves.stock())
+  var supply = Bundles { willow, hazel, bamboo }.plus(stock.good())
   for plant in sketches.filter_map(sketch => sketch.pin) { supply.add(plant) }
 
-  shared = Split.soonest_first(supply, piles, held)
-  scenes = scenes_of(shared, held)
+  shared = Split.soonest_first(supply, piles, stock)
+  scenes = scenes_of(shared, stock)
   expect scenes.last()?.yard == shared.yard
   for i in 1..scenes.size {
-    (before, after) = (held.fates(scenes[i - 1].yard.given()), held.fates(scenes[i].yard.given()))
+    (before, after) = (stock.fates(scenes[i - 1].yard.given()), stock.fates(scenes[i].yard.given()))
     is_fetched = List.filled_by(after.size, at => after[at].fetched > before[at].fetched).has(true)
     expect scenes[i].caption.contains("from the store") == is_fetched
   }

@@ -25,9 +25,9 @@ test "a bundle that's let go on the toolbar isn't pinned to the enclosure behind
   tab.hover("Willow 1 for Beavers")
   tab.pointer_down()
   tab.point_at(css(".toolbar"), 100.0, 45.0)
-  expect tab.count(css(".held")) == 1 and is_under_the_toolbar(css("#pen-0"), tab)
+  expect tab.count(css(".dragged")) == 1 and is_under_the_toolbar(css("#pen-0"), tab)
   tab.pointer_up()
-  expect tab.count(css(".held, .pin")) == 0
+  expect tab.count(css(".dragged, .pin")) == 0
 }
 
 test "Shift+Tab brings a button out from behind the toolbar" {
@@ -117,10 +117,10 @@ test "at any width, no count moves the control that she's about to press" {
 
 test "at any width, the store fits, and no number that's entered in it moves a control" {
   set_time_limit(5m)
-  var real = made_up.zoo_on(monday)
-  real.set_stored(lot(999, :hazel, -160))
-  real.set_stored(lot(5, :bamboo, -1))
-  tab = open_on(real)
+  var zoo = made_up.zoo_on(monday)
+  zoo.set_stored(lot(999, :hazel, -160))
+  zoo.set_stored(lot(5, :bamboo, -1))
+  tab = open_on(zoo)
   tab.resize(each(320, 360, 700, 1020, 1280), 700)
   controls = css(".store input, .toolbar button, #pen-0")
 

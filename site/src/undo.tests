@@ -40,10 +40,10 @@ fn undo(tab: BrowserTab, how: Undoing) {
 test "whatever is typed in any crate, one Undo takes back just that" {
   set_time_limit(3m)
   (how, has_history) = (each(Undoing.all), each(true, false))
-  var real = made_up.zoo_on(monday)
-  real.set_stored(lot(10, :hazel, -2))
-  real.pin_pile(2)
-  tab = open_on(real)
+  var zoo = made_up.zoo_on(monday)
+  zoo.set_stored(lot(10, :hazel, -2))
+  zoo.pin_pile(2)
+  tab = open_on(zoo)
   if has_history { tab.click("One more willow") }
   before = saved_in(tab)
 

@@ -242,48 +242,48 @@ pub spec fn Yard.is_fairly_settled(self) -> Bool {
 }
 
 // No swap, nor any two, would feed a leftover that ranks before the bundle that it spares.
-pub spec fn Yard.feeds_soonest_first(self, held: Stock) -> Bool {
-  every route: Route { not route.is_a_trade(@piles, @left, @given(), held) }
+pub spec fn Yard.feeds_soonest_first(self, stock: Stock) -> Bool {
+  every route: Route { not route.is_a_trade(@piles, @left, @given(), stock) }
 }
 
 // Each trade lowers this, which is why they end.
-spec fn Yard.given_rank(self, held: Stock) -> Int {
-  held.rank_of_first(@given().willow, :willow)
-    + held.rank_of_first(@given().hazel, :hazel)
-    + held.rank_of_first(@given().bamboo, :bamboo)
+spec fn Yard.given_rank(self, stock: Stock) -> Int {
+  stock.rank_of_first(@given().willow, :willow)
+    + stock.rank_of_first(@given().hazel, :hazel)
+    + stock.rank_of_first(@given().bamboo, :bamboo)
 }
 
 // Trades until no leftover could be fed in place of a bundle that can wait.
-pub fn Yard.feed_soonest_first(edit self, held: Stock) {
+pub fn Yard.feed_soonest_first(edit self, stock: Stock) {
   claim terminates
   claim never panics
-  claim @feeds_soonest_first(held)
+  claim @feeds_soonest_first(stock)
   claim @supply == old @supply and keeps_pins(old @piles, @piles)
   claim every i in 0..@piles.size { @piles[i].total() == (old @piles)[i].total() }
   claim if old @is_fairly_settled() { @is_fairly_settled() }
 
   loop {
-    decreases @given_rank(held)
+    decreases @given_rank(stock)
 
-    if @trade(held) is none { return }
+    if @trade(stock) is none { return }
   }
 }
 
 // Feeds one leftover in place of a bundle that can wait, which keeps each pile the same size.
 // Returns none if there's no such leftover.
-pub fn Yard.trade(edit self, held: Stock) -> Trade? {
+pub fn Yard.trade(edit self, stock: Stock) -> Trade? {
   claim never panics
   claim if result is none {
-    identical(self, old self) and @feeds_soonest_first(held)
+    identical(self, old self) and @feeds_soonest_first(stock)
   } else {
-    @given_rank(held) < old @given_rank(held)
+    @given_rank(stock) < old @given_rank(stock)
   }
 
   claim @supply == old @supply and keeps_pins(old @piles, @piles)
   claim every i in 0..@piles.size { @piles[i].total() == (old @piles)[i].total() }
   claim if old @is_fairly_settled() { @is_fairly_settled() }
 
-  route = try routes.best_trade(@piles, @left, @given(), held)
+  route = try routes.best_trade(@piles, @left, @given(), stock)
   swaps = @free_up(route)
   proof fairness.trade_is_fair(old @piles, old @left, @piles, @left)
   Trade { fed: route.spare, spared: route.plant, swaps }

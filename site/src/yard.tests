@@ -1,6 +1,6 @@
 import ./fixtures { wanting }
 
-test "pinned bundles start in their piles, and the rest on the van" {
+test "pinned bundles start in their piles, and the rest are left over" {
   piles = [wanting(4, [:willow], pinned: Bundles { willow: 2 })]
   expect Yard(Bundles { willow: 5, hazel: 1 }, piles).left == Bundles { willow: 3, hazel: 1 }
   expect Yard(Bundles { willow: 1 }, piles) fails TooManyPins { plant: :willow, pins: 2 }

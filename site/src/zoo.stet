@@ -99,8 +99,8 @@ pub fn Zoo.invented(date: Date, groups: [Group], take log: List<Day>, delivery: 
   require week.is_in_order(log) and week.has_only_ids_below(groups.size, log)
   claim every plant: Plant { result.is_count_made_up(plant) }
 
-  held = Stock { date, store: Store(), keeping: Keeping {} }
-  shared = share(delivery, empty_piles(groups, log), held)
+  stock = Stock { date, store: Store(), keeping: Keeping {} }
+  shared = share(delivery, empty_piles(groups, log), stock)
   Zoo { date, split: shared, log, next_group_id: groups.size, is_delivery_made_up: true }
 }
 
@@ -284,35 +284,40 @@ pub fn Zoo.set_keeping(edit self, plant: Plant, days: Days) {
 }
 
 // With that store, every plant would have at least as many good bundles as pins.
-spec fn Zoo.covers_pins(self, held: Stock) -> Bool {
+spec fn Zoo.covers_pins(self, stock: Stock) -> Bool {
   every plant: Plant {
     @split.yard.piles.sum(pile => pile.pinned.count(plant))
-      <= @delivery().count(plant) + held.good().count(plant)
+      <= @delivery().count(plant) + stock.good().count(plant)
   }
 }
 
 // Shares the same delivery afresh, with another store, date or past week. It fails if that would
 // leave a plant fewer good bundles than pins.
-fn Zoo.restock(edit self, take held: Stock, take days: List<Day>) {
-  proved require every lot in held.store.lots { lot.is_before(held.date) }
+fn Zoo.restock(edit self, take stock: Stock, take days: List<Day>) {
+  proved require every lot in stock.store.lots { lot.is_before(stock.date) }
   proved require week.is_in_order(days) and week.has_only_ids_below(@next_group_id, days)
-  proved require every day in days { day.is_in_week_before(held.date) }
+  proved require every day in days { day.is_in_week_before(stock.date) }
   claim never panics
-  claim succeeds == old @covers_pins(held)
-  claim if succeeds { @stock() == old held and @log == old days } else { identical(self, old self) }
+  claim succeeds == old @covers_pins(stock)
+  claim if succeeds {
+    @stock() == old stock and @log == old days
+  } else {
+    identical(self, old self)
+  }
+
   claim if succeeds {
     @split.is_evenhanded() and @split.yard.feeds_soonest_first(@stock())
   }
 
   claim has_same_pins(old @split.yard.piles, @split.yard.piles) and @delivery() == old @delivery()
 
-  proof week.has_seven_days_at_most(days, held.date)
+  proof week.has_seven_days_at_most(days, stock.date)
   piles = @split.yard.piles.map(pile => pile.with_missed(week.missed_by(pile.group.id, days)))
-  @split = Split.soonest_first(@delivery().plus(held.good()), piles, held)
-  @from_store = held.good()
-  @date = held.date
-  @store = held.store
-  @keeping = held.keeping
+  @split = Split.soonest_first(@delivery().plus(stock.good()), piles, stock)
+  @from_store = stock.good()
+  @date = stock.date
+  @store = stock.store
+  @keeping = stock.keeping
   @log = days
 }
 
@@ -459,11 +464,11 @@ fn Zoo.begin_after(edit self, take days: List<Day>, take kept: Store, date: Date
 
   days.retain(day => day.is_in_week_before(date))
   proof week.has_seven_days_at_most(days, date)
-  held = Stock { date, store: kept, keeping: @keeping }
-  @split = share(held.good(), empty_piles(@groups(), days), held)
-  @from_store = held.good()
+  stock = Stock { date, store: kept, keeping: @keeping }
+  @split = share(stock.good(), empty_piles(@groups(), days), stock)
+  @from_store = stock.good()
   @date = date
-  @store = held.store
+  @store = stock.store
   @log = days
   @is_delivery_made_up = false
   @corrected.clear()
@@ -546,9 +551,9 @@ pub fn Zoo.erase_log(edit self, today: Date) {
   @restock(@stock_on(today), [])
 }
 
-fn share(supply: Bundles, piles: [Pile], held: Stock) -> Split {
+fn share(supply: Bundles, piles: [Pile], stock: Stock) -> Split {
   claim result.yard.supply == supply and keeps_pins(piles, result.yard.piles)
-  claim result.is_evenhanded() and result.yard.feeds_soonest_first(held)
+  claim result.is_evenhanded() and result.yard.feeds_soonest_first(stock)
 
-  Split.soonest_first(supply, piles, held) catch _ { panic("no pins were added") }
+  Split.soonest_first(supply, piles, stock) catch _ { panic("no pins were added") }
 }

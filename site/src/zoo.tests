@@ -110,13 +110,13 @@ test "an edited group keeps its past week, and a new one doesn't inherit another
 
 // Monday's delivery leaves 8 hazel and 7 bamboo, and is finished.
 fn tuesday() -> Zoo {
-  var real = made_up.zoo_on(march(1))
+  var zoo = made_up.zoo_on(march(1))
   for (plant, count) in [(Plant.willow, 30), (Plant.hazel, 14), (Plant.bamboo, 12)] {
-    real.set_delivery(plant, count)
+    zoo.set_delivery(plant, count)
   }
 
-  real.finish_morning(march(1))
-  real
+  zoo.finish_morning(march(1))
+  zoo
 }
 
 test "a made-up count's leftovers aren't stored, but that plant's stored bundles stay" {
@@ -129,23 +129,23 @@ test "a made-up count's leftovers aren't stored, but that plant's stored bundles
 }
 
 test "a delivery can be lowered as far as the store covers its pins" {
-  var real = tuesday()
-  real.set_delivery(:bamboo, 2)
-  for position in [2, 3] { real.pin_pile(position) }
-  pins = real.split.yard.piles.sum(pile => pile.pinned.bamboo)
+  var zoo = tuesday()
+  zoo.set_delivery(:bamboo, 2)
+  for position in [2, 3] { zoo.pin_pile(position) }
+  pins = zoo.split.yard.piles.sum(pile => pile.pinned.bamboo)
   expect pins == 9
-  expect real.set_delivery(:bamboo, 1) fails TooManyPins { plant: :bamboo, pins: 9 }
-  real.unpin(:bamboo, 2)
-  expect real.set_delivery(:bamboo, 1) succeeds
+  expect zoo.set_delivery(:bamboo, 1) fails TooManyPins { plant: :bamboo, pins: 9 }
+  zoo.unpin(:bamboo, 2)
+  expect zoo.set_delivery(:bamboo, 1) succeeds
 }
 
 test "a morning isn't brought back, or its log erased, if its pins are on what that takes away" {
-  var real = tuesday()
-  real.pin(:bamboo, :loose(2), 2)
-  before = copy real
-  expect real.redate(march(1)) fails TooManyPins { plant: :bamboo, pins: 1 }
-  expect real.erase_log(each(march(1), march(7))) fails TooManyPins { plant: :bamboo, pins: 1 }
-  expect real == before
+  var zoo = tuesday()
+  zoo.pin(:bamboo, :loose(2), 2)
+  before = copy zoo
+  expect zoo.redate(march(1)) fails TooManyPins { plant: :bamboo, pins: 1 }
+  expect zoo.erase_log(each(march(1), march(7))) fails TooManyPins { plant: :bamboo, pins: 1 }
+  expect zoo == before
 }
 
 test "a saved zoo isn't read if it gives out a spoiled bundle, or stores one that hasn't come" {
