@@ -47,7 +47,7 @@ pub fn explain(shared: Split, stock: Stock) -> List<Text> {
 }
 
 fn totals_if(shared: Split, alter: fn(Pile) -> Pile) -> List<Int> {
-  other = Split(shared.yard.supply, shared.yard.piles.map(alter)) catch _ {
+  other = Split.ignoring_spoiling(shared.yard.supply, shared.yard.piles.map(alter)) catch _ {
     panic("no pins were added")
   }
 

@@ -11,7 +11,7 @@ test "a full pile, an overfull one and an empty one" {
     wanting(1, [:hazel], pinned: Bundles { hazel: 3 }),
     wanting(2, [:bamboo]),
   ]
-  expect explain(Split(Bundles { willow: 5, hazel: 3 }, piles), no_stock) == [
+  expect explain(Split.ignoring_spoiling(Bundles { willow: 5, hazel: 3 }, piles), no_stock) == [
     "You get the 1 bundle you want (1 willow).",
     "You get 3 bundles (3 hazel), 2 more than you want. 3 hazel are pinned by hand.",
     "You get nothing, because the van has nothing on your list.",
@@ -20,13 +20,15 @@ test "a full pile, an overfull one and an empty one" {
 
 test "both sides are told of a plant that was saved" {
   piles = [wanting(3, [:willow, :hazel, :bamboo]), wanting(2, [:bamboo], name: "Pandas")]
-  expect explain(Split(Bundles { willow: 2, bamboo: 2 }, piles), no_stock) == [
+  expect explain(Split.ignoring_spoiling(Bundles { willow: 2, bamboo: 2 }, piles), no_stock) == [
     "You get 2 of your 3 bundles (2 willow), because the willow and bamboo ran out. "
       + "All the bamboo was saved for Pandas, who can eat nothing else.",
     "You get the 2 bundles you want (2 bamboo). "
       + "It was all saved for animals who can eat nothing else, like yours.",
   ]
-  expect not explain(Split(Bundles { bamboo: 2 }, piles), no_stock).join(" ").contains("saved")
+  expect not explain(Split.ignoring_spoiling(Bundles { bamboo: 2 }, piles), no_stock)
+    .join(" ")
+    .contains("saved")
 }
 
 test "a group with one plant is told of the unpinned bundles that went to longer lists" {
@@ -36,7 +38,7 @@ test "a group with one plant is told of the unpinned bundles that went to longer
     wanting(4, [:hazel, :bamboo], pinned: Bundles { bamboo: 1 }, name: "Gorillas"),
     wanting(4, [:willow, :bamboo], name: "Elephants"),
   ]
-  var shared = Split(Bundles { bamboo: 8 }, piles)
+  var shared = Split.ignoring_spoiling(Bundles { bamboo: 8 }, piles)
   reason = "3 bamboo went to Gorillas and Elephants, as nothing else on their lists was left."
   expect explain(shared, no_stock).map(note => note.ends_with(reason)) == [true, true, false, false]
 
@@ -46,17 +48,18 @@ test "a group with one plant is told of the unpinned bundles that went to longer
 
 test "the past week is only mentioned when it changed a pile" {
   piles = [wanting(6, [:willow]), wanting(6, [:willow], missed: 6)]
-  lean = explain(Split(Bundles { willow: 8 }, piles), no_stock)
+  lean = explain(Split.ignoring_spoiling(Bundles { willow: 8 }, piles), no_stock)
   expect lean[0].ends_with("ran out. You gave up 1 for groups that had a leaner week.")
   expect lean[1].ends_with("ran out. You went 6 short in the past week, which won you 1 of these.")
 
-  for note in explain(Split(Bundles { willow: 2 }, piles), no_stock) {
+  for note in explain(Split.ignoring_spoiling(Bundles { willow: 2 }, piles), no_stock) {
     expect note.ends_with("ran out. What there was went to the worst-served groups first.")
   }
 }
 
 test "a move by hand is told apart from the cost of a pin" {
-  var shared = Split(Bundles { willow: 4 }, [wanting(4, [:willow]), wanting(4, [:willow])])
+  var shared =
+    Split.ignoring_spoiling(Bundles { willow: 4 }, [wanting(4, [:willow]), wanting(4, [:willow])])
   shared.pin(:willow, :loose(0), 1)
   expect explain(shared, no_stock)[0].ends_with("ran out. A reshare would give you 1 more.")
   expect explain(shared, no_stock)[1]
@@ -73,7 +76,7 @@ test "a pinned bundle isn't said to have gone to the worst-served" {
     wanting(2, [:willow, :hazel], pinned: Bundles { hazel: 1 }),
     wanting(2, [:hazel], missed: 1),
   ]
-  expect explain(Split(Bundles { willow: 1, hazel: 3 }, piles), no_stock)[2]
+  expect explain(Split.ignoring_spoiling(Bundles { willow: 1, hazel: 3 }, piles), no_stock)[2]
     == "You get 1 of your 2 bundles (1 hazel), because the hazel ran out. "
       + "What wasn’t pinned went to the worst-served groups first."
 }
@@ -81,19 +84,21 @@ test "a pinned bundle isn't said to have gone to the worst-served" {
 test "a note says which plants are from the store, and a spoiled bundle is nothing to share" {
   piles = [wanting(5, Plant.all), wanting(1, [])]
   stock = stocked([lot(1, :willow, 9), lot(2, :hazel, 9)])
-  expect explain(Split(Bundles { willow: 2, hazel: 2, bamboo: 1 }, piles), stock) == [
-    "You get the 5 bundles you want (2 willow, 2 hazel and 1 bamboo). "
-      + "Your hazel is from the store. Your willow may be from the store or the van.",
-    "You get nothing, because neither the van nor the store has anything on your list.",
-  ]
+  expect explain(Split.ignoring_spoiling(Bundles { willow: 2, hazel: 2, bamboo: 1 }, piles), stock)
+    == [
+      "You get the 5 bundles you want (2 willow, 2 hazel and 1 bamboo). "
+        + "Your hazel is from the store. Your willow may be from the store or the van.",
+      "You get nothing, because neither the van nor the store has anything on your list.",
+    ]
 
   spoiled = stocked([lot(9, :willow, 7)])
-  expect explain(Split(spoiled.good(), piles), spoiled)[0] == "No delivery is entered yet."
+  expect explain(Split.ignoring_spoiling(spoiled.good(), piles), spoiled)[0]
+    == "No delivery is entered yet."
 }
 
 test "a note says what a group usually wants, and doesn't blame pins or the week for the rest" {
   piles = [wanting(5, [:willow], missed: 3, pinned: Bundles { willow: 1 })]
-  var shared = Split(Bundles { willow: 9 }, piles)
+  var shared = Split.ignoring_spoiling(Bundles { willow: 9 }, piles)
   shared.hand_back(:willow, :loose(0))
   expect explain(shared, no_stock) == [
     "You get the 4 bundles you want (4 willow). You handed some back, and usually want 5. "
@@ -101,7 +106,7 @@ test "a note says what a group usually wants, and doesn't blame pins or the week
   ]
 
   shared.unpin_all()
-  expect explain(Split(Bundles {}, shared.yard.piles), no_stock)
+  expect explain(Split.ignoring_spoiling(Bundles {}, shared.yard.piles), no_stock)
     == ["No delivery is entered yet. You handed some back, and usually want 5."]
 }
 
@@ -137,7 +142,7 @@ fn Morning.split(self, stock: Stock) -> Split {
   for plant in @sketches.filter_map(sketch => sketch.pin) { delivery.add(plant) }
 
   piles = numbered(@sketches.map(sketch => sketch.pile()))
-  var shared = Split.soonest_first(delivery.plus(stock.good()), piles, stock)
+  var shared = Split(delivery.plus(stock.good()), piles, stock)
   for move in @moves {
     match move {
       :give(plant, from, to) => {
@@ -358,7 +363,9 @@ test "the notes are true of larger piles, where a lean week or a pin moves sever
     wanting(12, [:willow], missed: u32(each(12, 84))),
     wanting(20, [:willow, :hazel], missed: 5),
   ]
-  expect_true_notes(Split(Bundles { willow: each(14, 25, 39), hazel: 3 }, numbered(piles)))
+  expect_true_notes(
+    Split.ignoring_spoiling(Bundles { willow: each(14, 25, 39), hazel: 3 }, numbered(piles))
+  )
 }
 
 test "the notes are true after bundles are handed back in a shortage, and after a reshare" {
@@ -367,7 +374,7 @@ test "the notes are true after bundles are handed back in a shortage, and after 
     wanting(12, [:willow], pinned: Bundles { willow: each(0, 9) }),
     wanting(6, [:willow, :hazel], missed: 5),
   ]
-  var shared = Split(Bundles { willow: each(20, 40), hazel: 3 }, numbered(piles))
+  var shared = Split.ignoring_spoiling(Bundles { willow: each(20, 40), hazel: 3 }, numbered(piles))
   for _ in 0..each(1, 3) { shared.hand_back(:willow, :loose(0)) }
   expect_true_notes(shared)
   expect_true_notes(shared.reshared(no_stock))
@@ -378,7 +385,7 @@ test "the notes are true after bundles are handed back in a shortage, and after 
 test "a full van is shared and explained in good time" {
   piles =
     List.filled_by(222, i => wanting(99, if i % 2 == 0 { [:willow] } else { [:willow, :hazel] }))
-  shared = Split(Bundles { willow: 999, hazel: 999, bamboo: 999 }, piles)
+  shared = Split.ignoring_spoiling(Bundles { willow: 999, hazel: 999, bamboo: 999 }, piles)
   expect explain(shared, no_stock).count(note => note.starts_with("You get 9 of your 99 bundles"))
     == 222
 }
@@ -386,7 +393,7 @@ test "a full van is shared and explained in good time" {
 test "a full store is shared and explained in good time, though thousands of bundles are traded" {
   stock = stocked(full_shelves(10), keeping: Keeping { willow: 14, hazel: 14, bamboo: 3 })
   piles = List.filled(60, wanting(99, Plant.all))
-  shared = Split.soonest_first(stock.good(), piles, stock)
+  shared = Split(stock.good(), piles, stock)
   expect shared.yard.given() == Bundles { willow: 1998, hazel: 1998, bamboo: 1944 }
   expect explain(shared, stock).all(note => note.starts_with("You get the 99 bundles"))
 }
@@ -399,6 +406,6 @@ test "a large zoo is shared in good time, whichever plants run out and whoever c
 
   // A search for a swap has to pass every other pile to reach this one.
   if each(true, false) { piles.push(wanting(99, Plant.all)) }
-  totals = Split(Bundles { willow: 999, hazel: 999, bamboo: 999 }, piles).totals()
+  totals = Split.ignoring_spoiling(Bundles { willow: 999, hazel: 999, bamboo: 999 }, piles).totals()
   expect totals[..333].all(total => total == 6) and totals[333..].all(total => total == 99)
 }

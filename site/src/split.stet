@@ -24,9 +24,34 @@ pub spec fn Split.is_evenhanded(self) -> Bool {
     and fairness.saves_scarce_plants(@yard.piles, @yard.left)
 }
 
-// Shares a supply out around the piles' pins, as if all of it kept as long. It fails if it's too
-// small to cover them.
-pub fn Split.new(supply: Bundles, piles: [Pile]) -> Split {
+// Shares a supply out around the piles' pins, and feeds the bundles that spoil soonest. This is the
+// split that the page saves. It fails if the supply is too small to cover the pins.
+pub fn Split.new(supply: Bundles, piles: [Pile], stock: Stock) -> Split {
+  claim never panics
+  claim succeeds == every plant: Plant {
+    piles.sum(pile => pile.pinned.count(plant)) <= supply.count(plant)
+  }
+
+  claim if succeeds {
+    result.yard.supply == supply and keeps_pins(piles, result.yard.piles)
+  }
+
+  claim if succeeds {
+    result.is_evenhanded() and result.yard.feeds_soonest_first(stock)
+  }
+
+  claim if succeeds {
+    result.totals() == Split.ignoring_spoiling(supply, piles).totals()
+  }
+
+  var dealt = Split.ignoring_spoiling(supply, piles).yard
+  dealt.feed_soonest_first(stock)
+  Split { yard: dealt }
+}
+
+// The first half of that, which deals as if every bundle kept as long. It's enough where only the
+// piles' sizes matter.
+pub fn Split.ignoring_spoiling(supply: Bundles, piles: [Pile]) -> Split {
   claim never panics
   claim succeeds == every plant: Plant {
     piles.sum(pile => pile.pinned.count(plant)) <= supply.count(plant)
@@ -43,28 +68,6 @@ pub fn Split.new(supply: Bundles, piles: [Pile]) -> Split {
   Split { yard: dealt }
 }
 
-// The piles are the same sizes as in that split, but are made of the bundles that spoil soonest.
-pub fn Split.soonest_first(supply: Bundles, piles: [Pile], stock: Stock) -> Split {
-  claim never panics
-  claim succeeds == every plant: Plant {
-    piles.sum(pile => pile.pinned.count(plant)) <= supply.count(plant)
-  }
-
-  claim if succeeds {
-    result.yard.supply == supply and keeps_pins(piles, result.yard.piles)
-  }
-
-  claim if succeeds {
-    result.is_evenhanded() and result.yard.feeds_soonest_first(stock)
-  }
-
-  claim if succeeds { result.totals() == Split(supply, piles).totals() }
-
-  var dealt = Split(supply, piles).yard
-  dealt.feed_soonest_first(stock)
-  Split { yard: dealt }
-}
-
 // Takes back every bundle that isn't pinned, and deals again.
 pub fn Split.reshared(self, stock: Stock) -> Split {
   claim never panics
@@ -74,9 +77,7 @@ pub fn Split.reshared(self, stock: Stock) -> Split {
   claim result.yard.supply == @yard.supply
   claim result.is_evenhanded() and result.yard.feeds_soonest_first(stock)
 
-  Split.soonest_first(@yard.supply, @yard.piles, stock) catch _ {
-    panic("the pins are part of the supply")
-  }
+  Split(@yard.supply, @yard.piles, stock) catch _ { panic("the pins are part of the supply") }
 }
 
 // Moves a bundle by hand to the pile at `to`, which may be the one that it's in, and pins it there.

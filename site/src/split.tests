@@ -3,21 +3,26 @@ import ./group { Group }
 import ./keeping { Keeping }
 import ./model { Several, Shelves, Sketch, dated, fairest_totals, fed_dates, soonest_dates }
 
-fn totals(delivery: Bundles, piles: [Pile]) -> List<Int> { Split(delivery, piles).totals() }
+fn totals(delivery: Bundles, piles: [Pile]) -> List<Int> {
+  Split.ignoring_spoiling(delivery, piles).totals()
+}
 
 test "a shortage is shared in proportion to what each group wants" {
   expect totals(Bundles { willow: 8 }, [wanting(12, [:willow]), wanting(4, [:willow])]) == [6, 2]
 }
 
 test "nobody is dealt more than they want, or a plant that they can't eat" {
-  shared = Split(Bundles { willow: 9, bamboo: 2 }, [wanting(4, [:willow]), wanting(3, [:hazel])])
+  shared = Split.ignoring_spoiling(Bundles { willow: 9, bamboo: 2 }, [
+    wanting(4, [:willow]),
+    wanting(3, [:hazel]),
+  ])
   expect shared.yard.piles.map(pile => pile.loose) == [Bundles { willow: 4 }, Bundles {}]
   expect shared.yard.left == Bundles { willow: 5, bamboo: 2 }
 }
 
 test "a scarce plant is saved for the group that can eat nothing else" {
   piles = [wanting(6, [:willow, :bamboo]), wanting(6, [:bamboo])]
-  shared = Split(Bundles { willow: 4, bamboo: 4 }, piles)
+  shared = Split.ignoring_spoiling(Bundles { willow: 4, bamboo: 4 }, piles)
   expect shared.yard.piles.map(pile => pile.loose) == [Bundles { willow: 4 }, Bundles { bamboo: 4 }]
 }
 
@@ -42,12 +47,13 @@ test "a full tie goes to the group that's listed first" {
 
 test "an empty van, an empty zoo and an empty list are all fine" {
   expect totals(Bundles {}, [wanting(4, [:willow])]) == [0]
-  expect Split(Bundles { hazel: 3 }, []).yard.left == Bundles { hazel: 3 }
+  expect Split.ignoring_spoiling(Bundles { hazel: 3 }, []).yard.left == Bundles { hazel: 3 }
   expect totals(Bundles { hazel: 3 }, [wanting(4, [])]) == [0]
 }
 
 test "a bundle that's moved by hand stays put, and a reshare evens out the rest" {
-  var shared = Split(Bundles { willow: 4 }, [wanting(4, [:willow]), wanting(4, [:willow])])
+  var shared =
+    Split.ignoring_spoiling(Bundles { willow: 4 }, [wanting(4, [:willow]), wanting(4, [:willow])])
   shared.pin(:willow, :loose(0), 1)
   expect shared.totals() == [1, 3]
   expect shared.reshared(no_stock).totals() == [2, 2]
@@ -62,14 +68,14 @@ test "a bundle that's moved by hand stays put, and a reshare evens out the rest"
 
 test "a group that loses a bundle by hand is topped up from the leftovers" {
   piles = [wanting(1, [:willow]), wanting(1, [:willow])]
-  var shared = Split(Bundles { willow: 3 }, piles)
+  var shared = Split.ignoring_spoiling(Bundles { willow: 3 }, piles)
   shared.pin(:willow, :loose(0), 1)
   expect shared.totals() == [1, 2] and shared.yard.left == Bundles {}
 }
 
 test "a pinned bundle can be moved on by hand, and its group is topped up" {
   piles = [wanting(1, [:willow, :hazel], pinned: Bundles { willow: 1 }), wanting(1, [:willow])]
-  var shared = Split(Bundles { willow: 1, hazel: 1 }, piles)
+  var shared = Split.ignoring_spoiling(Bundles { willow: 1, hazel: 1 }, piles)
   expect shared.pin(:willow, :loose(0), 1) fails PinRefusal.not_there
   shared.pin(:willow, :pinned(0), 1)
   expect shared.yard.piles.map(pile => (pile.pinned, pile.loose))
@@ -78,7 +84,7 @@ test "a pinned bundle can be moved on by hand, and its group is topped up" {
 }
 
 test "a pin is refused for a plant that isn't approved, or a bundle that isn't there" {
-  var shared = Split(Bundles { willow: 1, bamboo: 1 }, [wanting(4, [:willow])])
+  var shared = Split.ignoring_spoiling(Bundles { willow: 1, bamboo: 1 }, [wanting(4, [:willow])])
   expect shared.pin(:bamboo, :leftovers, 0) fails PinRefusal.not_approved
   expect shared.pin(:willow, :leftovers, 0) fails PinRefusal.not_there
   expect shared.pin(:willow, :loose(0), 1) fails PinRefusal.not_there
@@ -87,7 +93,7 @@ test "a pin is refused for a plant that isn't approved, or a bundle that isn't t
 // The first group holds bamboo that has just been unpinned. A deal would have it swap that for the
 // leftover willow, to feed the second.
 fn awaiting_a_swap() -> Split {
-  var shared = Split(Bundles { willow: 2, hazel: 2, bamboo: 2 }, [
+  var shared = Split.ignoring_spoiling(Bundles { willow: 2, hazel: 2, bamboo: 2 }, [
     wanting(2, [:willow, :bamboo], pinned: Bundles { bamboo: 2 }),
     wanting(2, [:bamboo]),
     wanting(1, [:hazel]),
@@ -113,7 +119,7 @@ test "a pin that leaves nobody short moves no other bundle, even if a reshare wo
 test "a group that hands a bundle back wants no more than it still holds" {
   (had, usual, wants) = each((5, 5, 4), (3, 5, 2), (6, 4, 4), (5, 4, 4), (2, 99, 1))
   piles = [wanting(usual, [:willow], pinned: Bundles { willow: had })]
-  var shared = Split(Bundles { willow: had }, piles)
+  var shared = Split.ignoring_spoiling(Bundles { willow: had }, piles)
   shared.unpin(:willow, 0)
   is_pinned = each(true, false)
   expect shared.hand_back(:willow, if is_pinned { :pinned(0) } else { :loose(0) }) is none
@@ -125,7 +131,7 @@ test "a group that hands a bundle back wants no more than it still holds" {
 }
 
 test "a pile's last bundle can't be handed back, nor one that isn't in a pile" {
-  var shared = Split(Bundles { willow: 1, hazel: 1 }, [wanting(4, [:willow])])
+  var shared = Split.ignoring_spoiling(Bundles { willow: 1, hazel: 1 }, [wanting(4, [:willow])])
   before = copy shared
   expect shared.hand_back(:willow, :loose(0)) fails HandBackRefusal.last_bundle
   expect shared.hand_back(
@@ -143,7 +149,7 @@ test "a bundle that's handed back goes to the worst-served short group that can 
     wanting(4, [:willow], pinned: Bundles { willow: 2 }),
     wanting(4, [:willow], pinned: Bundles { willow: 1 }),
   ]
-  var shared = Split(Bundles { willow: 6 }, piles)
+  var shared = Split.ignoring_spoiling(Bundles { willow: 6 }, piles)
   expect shared.hand_back(:willow, :pinned(0)) == 3 and shared.totals() == [2, 0, 2, 2]
   expect shared.yard.piles[3].loose.willow == 1 and shared.yard.left == Bundles {}
   expect shared.hand_back(:willow, :pinned(0)) == 2  // A tie goes to the one listed first.
@@ -151,7 +157,7 @@ test "a bundle that's handed back goes to the worst-served short group that can 
 
 test "a bundle that's handed back is left over if only a swap could feed a short group" {
   piles = [wanting(2, [:willow]), wanting(1, [:willow, :bamboo]), wanting(2, [:bamboo])]
-  var shared = Split(Bundles { willow: 2, bamboo: 2 }, piles)
+  var shared = Split.ignoring_spoiling(Bundles { willow: 2, bamboo: 2 }, piles)
   expect shared.yard.piles[1].loose.bamboo == 1
   expect shared.hand_back(:willow, :loose(0)) is none and shared.totals() == [1, 1, 1]
   expect shared.reshared(no_stock).totals() == [1, 1, 2]
@@ -214,11 +220,12 @@ test "the piles are as large as the model's" (
   }
 
   expect totals(delivery, piles) == fairest_totals(piles, unpinned)
-  expect Split(delivery, piles).reshared(no_stock) == Split(delivery, piles)
+  expect Split.ignoring_spoiling(delivery, piles).reshared(no_stock)
+    == Split.ignoring_spoiling(delivery, piles)
 }
 
 fn left_after(delivery: Bundles, piles: [Pile], stock: Stock) -> Bundles {
-  Split.soonest_first(delivery.plus(stock.good()), piles, stock).yard.left
+  Split(delivery.plus(stock.good()), piles, stock).yard.left
 }
 
 test "the van's willow is fed before stored bamboo that keeps longer, but not before older bamboo" {
@@ -232,7 +239,8 @@ test "two swaps feed a leftover that the holder of the freshest bundle can't eat
   piles = [wanting(1, [:willow, :hazel]), wanting(1, [:hazel, :bamboo])]
   delivery = Bundles { willow: 1, hazel: 1 }
   stock = stocked([lot(1, :bamboo, 5)], keeping: Keeping { willow: 9 })
-  expect Split(delivery.plus(stock.good()), piles).yard.left == Bundles { bamboo: 1 }
+  expect Split.ignoring_spoiling(delivery.plus(stock.good()), piles).yard.left
+    == Bundles { bamboo: 1 }
   expect left_after(delivery, piles, stock) == Bundles { willow: 1 }
 }
 
@@ -264,7 +272,7 @@ test "the store changes no pile's size, and what's fed spoils as soon as in the 
       unpinned.set(plant, dated(plant, delivery, stock).size - piles.sum(pile => pile.count(plant)))
     }
 
-    shared = Split.soonest_first(delivery.plus(stock.good()), piles, stock)
+    shared = Split(delivery.plus(stock.good()), piles, stock)
     expect shared.totals() == fairest_totals(piles, unpinned)
     expect fed_dates(shared.yard.given(), delivery, stock)
       == soonest_dates(shared.totals(), piles, delivery, stock)

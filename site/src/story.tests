@@ -7,7 +7,7 @@ test "the story tells of each turn and swap, and ends at the split" {
     wanting(1, [:willow, :bamboo], missed: 2, name: "Gorillas"),
     wanting(3, [:willow, :hazel], name: "Okapis"),
   ]
-  shared = Split(Bundles { willow: 1, bamboo: 1 }, piles)
+  shared = Split.ignoring_spoiling(Bundles { willow: 1, bamboo: 1 }, piles)
   scenes = scenes_of(shared, no_stock)
   expect scenes[1..].map(scene => scene.caption) == [
     "One willow to Gorillas, who had 0 of 1 and went 2 short this week.",
@@ -22,7 +22,7 @@ test "the story ends with the trades that feed what spoils soonest" {
     wanting(1, [:hazel, :bamboo], name: "Gorillas"),
   ]
   stock = stocked([])
-  shared = Split.soonest_first(Bundles { willow: 1, hazel: 2, bamboo: 3 }, piles, stock)
+  shared = Split(Bundles { willow: 1, hazel: 2, bamboo: 3 }, piles, stock)
   scenes = scenes_of(shared, stock)
   expect scenes[3..].map(scene => (scene.caption, scene.served)) == [
     (
@@ -36,7 +36,7 @@ test "the story ends with the trades that feed what spoils soonest" {
 test "the story says which bundles come from the store, and when a trade is only for age" {
   piles = [wanting(2, [:willow, :bamboo], name: "Gorillas")]
   stock = stocked([lot(1, :willow, 9), lot(1, :bamboo, 7)])
-  shared = Split.soonest_first(Bundles { willow: 4, bamboo: 1 }, piles, stock)
+  shared = Split(Bundles { willow: 4, bamboo: 1 }, piles, stock)
   expect scenes_of(shared, stock).map(scene => scene.caption) == [
     "Every bundle that isn’t pinned starts on the van or in the store.",
     "One willow from the store to Gorillas, who had 0 of 2.",
@@ -56,7 +56,7 @@ test "any story with a store ends at the split, and names the store just when it
   var supply = Bundles { willow, hazel, bamboo }.plus(stock.good())
   for plant in sketches.filter_map(sketch => sketch.pin) { supply.add(plant) }
 
-  shared = Split.soonest_first(supply, piles, stock)
+  shared = Split(supply, piles, stock)
   scenes = scenes_of(shared, stock)
   expect scenes.last()?.yard == shared.yard
   for i in 1..scenes.size {
@@ -76,7 +76,7 @@ test "any story deals one bundle in each scene, as its caption says, and ends at
   var supply = Bundles { willow, hazel, bamboo }
   for plant in sketches.filter_map(sketch => sketch.pin) { supply.add(plant) }
 
-  shared = Split(supply, piles)
+  shared = Split.ignoring_spoiling(supply, piles)
   scenes = scenes_of(shared, no_stock)
   expect scenes.size == 1 + shared.totals().sum() - shared.pin_count()
   expect scenes.last()?.yard == shared.yard

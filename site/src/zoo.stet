@@ -251,7 +251,7 @@ pub fn Zoo.set_delivery(edit self, plant: Plant, count: Delivered) {
 
   var delivery = @delivery()
   delivery.set(plant, count)
-  @split = Split.soonest_first(delivery.plus(@from_store), @split.yard.piles, @stock())
+  @split = Split(delivery.plus(@from_store), @split.yard.piles, @stock())
   if @is_count_made_up(plant) { @corrected.push(plant) }
 }
 
@@ -313,7 +313,7 @@ fn Zoo.restock(edit self, take stock: Stock, take days: List<Day>) {
 
   proof week.has_seven_days_at_most(days, stock.date)
   piles = @split.yard.piles.map(pile => pile.with_missed(week.missed_by(pile.group.id, days)))
-  @split = Split.soonest_first(@delivery().plus(stock.good()), piles, stock)
+  @split = Split(@delivery().plus(stock.good()), piles, stock)
   @from_store = stock.good()
   @date = stock.date
   @store = stock.store
@@ -555,5 +555,5 @@ fn share(supply: Bundles, piles: [Pile], stock: Stock) -> Split {
   claim result.yard.supply == supply and keeps_pins(piles, result.yard.piles)
   claim result.is_evenhanded() and result.yard.feeds_soonest_first(stock)
 
-  Split.soonest_first(supply, piles, stock) catch _ { panic("no pins were added") }
+  Split(supply, piles, stock) catch _ { panic("no pins were added") }
 }
