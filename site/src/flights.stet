@@ -28,8 +28,7 @@ task fly_new_bundles {
 fn fly(arrival: Arrival, delay_ms: Int) {
   source = if arrival.from is some(position) {
     "#heap-{position}"
-  } else if replay.shown.given().count(arrival.plant)
-      <= morning.current.from_store.count(arrival.plant) {
+  } else if replay.shown.is_all_from_store(arrival.plant, morning.good_in_store) {
     "#shelf-{arrival.plant.name}"
   } else {
     "#crate-{arrival.plant.name}"

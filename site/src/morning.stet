@@ -13,6 +13,7 @@ live saved = storage.slot("zoo", made_up.zoo_on(clock.today), on.outside_change:
 pub live current: Zoo = @saved.value
 pub live is_save_unreadable = @saved.is_unreadable
 pub live stock = @current.stock()
+pub live good_in_store = @stock.good()
 
 // A sleeping device runs no timers, and a frozen tab doesn't hear the others.
 task catch_up_on_return {

@@ -39,7 +39,7 @@ pub fn explain(shared: Split, stock: Stock) -> List<Text> {
     }
 
     sentences.insert(0, amount(pile, shared.yard, stored) + handed_back(pile))
-    sentences.append(sources(pile, shared.yard.given(), stored))
+    sentences.append(sources(pile, shared.yard, stored))
     notes.push(sentences.join(" "))
   }
 
@@ -83,9 +83,9 @@ fn shortage(pile: Pile, dealt: Yard, stored: Bundles) -> Text {
 }
 
 // Stored bundles go out before the van's, but nothing says which pile gets which.
-fn sources(pile: Pile, given: Bundles, stored: Bundles) -> List<Text> {
+fn sources(pile: Pile, dealt: Yard, stored: Bundles) -> List<Text> {
   fetched = Plant.all.filter(plant => pile.count(plant) > 0 and stored.count(plant) > 0)
-  whole = fetched.filter(plant => given.count(plant) <= stored.count(plant))
+  whole = fetched.filter(plant => dealt.is_all_from_store(plant, stored))
   mixed = fetched.filter(plant => not whole.has(plant))
 
   var sentences = List<Text>()

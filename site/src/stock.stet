@@ -94,6 +94,9 @@ pub fn Stock.age_of(self, plant: Plant, number: Int) -> Days {
 
 // Where that bundle stands among those of all the plants. The sooner its last day, the lower this
 // is, and on a tie the older bundle's is lower.
+//
+// No plant keeps over 14 days, so the tie-break, 14 - age, is from 0 to 14. A day left counts 15 so
+// as to outweigh that, and the highest rank is 15 * 14 + 14, which is 224.
 pub fn Stock.rank(self, plant: Plant, number: Int) -> Int {
   claim never panics
   claim 0 <= result <= 224

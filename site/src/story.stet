@@ -58,5 +58,5 @@ fn describe_swaps(swaps: [Swap], after: Yard, stock: Stock) -> List<Text> {
 
 // Where the leftover that has just gone out was, unless that's the van.
 fn source_of(plant: Plant, after: Yard, stock: Stock) -> Text {
-  if after.given().count(plant) <= stock.good().count(plant) { " from the store" } else { "" }
+  if after.is_all_from_store(plant, stock.good()) { " from the store" } else { "" }
 }

@@ -14,7 +14,7 @@ import ./zoo { Delivered }
 // A crate has room to show this many leftovers. Its label has the full count.
 const leftovers_shown = 5
 
-live stored = morning.current.from_store.total()
+live stored = morning.good_in_store.total()
 
 // In the middle of a replay, what's on the van may yet be dealt.
 live remainder: Text = if replay.is_open { "on the van" } else { "left over" }

@@ -16,6 +16,8 @@ pub type Yard {
   claim @piles.sum(pile => pile.count(:hazel)) + @left.hazel == @supply.hazel
   claim @piles.sum(pile => pile.count(:bamboo)) + @left.bamboo == @supply.bamboo
 
+// Saves call the supply "delivery", from before there was a store. It has the store's good bundles
+// too, unlike `Zoo.delivery`, which is only the van's.
 pub Yard is Json { supply as "delivery" }
 
 // More bundles of a plant are pinned than there are to share.
@@ -72,6 +74,11 @@ fn unpinned(plant: Plant, supply: Bundles, cleared: [Pile]) -> Size {
 }
 
 pub fn Yard.given(self) -> Bundles { @supply.minus(@left) }
+
+// Whether all of a plant that's given out came from the store, whose good bundles go out first.
+pub fn Yard.is_all_from_store(self, plant: Plant, good_in_store: Bundles) -> Bool {
+  @given().count(plant) <= good_in_store.count(plant)
+}
 
 // How many bundles of a plant a reshare may move.
 pub fn Yard.movable(self, plant: Plant) -> Int {

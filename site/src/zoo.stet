@@ -29,9 +29,14 @@ pub type Zoo {
   pub readonly next_group_id: Int,
   pub readonly store: Store = Store(),
   pub readonly keeping: Keeping = Keeping {},
-  pub readonly from_store: Bundles = Bundles {},  // The part of the supply that didn't come by van.
+
+  // This is `stock().good()` again, and other files use that instead. It's kept, as declared,
+  // because saves have it. It also spares `delivery` from adding up the store.
+  pub readonly from_store: Bundles = Bundles {},
+
+  // One list would do for these two, but saves have both. Only `is_count_made_up` reads them.
   is_delivery_made_up: Bool = false,  // Whether this morning began with made-up counts.
-  corrected: List<Plant> = [],  // The made-up counts that she has replaced with her own.
+  corrected: List<Plant> = [],        // The ones that she has replaced with her own.
 }
   // What's shared is the store's good bundles and a delivery, so never a bundle past its last day.
   claim @from_store == Stock { date: @date, store: @store, keeping: @keeping }.good()
