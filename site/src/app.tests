@@ -1,5 +1,6 @@
 import test_tabs { css, open_tab, wait }
-import ./reading { deliver, drawn, opening_scores, pick, scores, tally }
+import ./keeper { deliver, pick, return_after }
+import ./reading { drawn, left_on_the_van, opening_scores, scores, tally }
 
 with test_tabs
 
@@ -24,7 +25,7 @@ test "a delivery is shared as it's entered, and outlasts a reload" {
   expect scores(tab) == ["10 of 12", "6 of 6", "5 of 5", "6 of 6", "7 of 8", "4 of 4"]
   expect tally(tab) == ["42", "38", "4"]
   expect tab.is_visible("The animals want 41 bundles, and are 3 short.")
-  expect tab.texts(css(".left")) == ["0 left over", "0 left over", "4 left over"]
+  expect left_on_the_van(tab) == [0, 0, 4]
   expect drawn(tab, ".leftovers") == [0, 0, 4, 0]
   tab.click("One more willow")
   expect not tab.has_text(css(".tally"), "made up")
@@ -231,10 +232,8 @@ test "a morning that was left open can be logged or skipped" {
   first = open_tab("/")
   first.click("One more bamboo")
   expect not first.is_visible("Skip to today")
-  first.close()
-  wait(48h)
 
-  tab = open_tab("/")
+  tab = return_after(2, first)
   expect tab.is_visible("This is still the split for Mar 1.")
   (choice, giraffes_missed) = each(("Log it and start today", "4"), ("Skip to today", "0"))
   tab.click(choice)

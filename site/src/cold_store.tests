@@ -1,25 +1,22 @@
 // Mornings with a cold store, as the keeper sees them.
 import json
-import test_tabs { BrowserTab, css, wait }
-import ./fixtures { full_shelves, lot, march }
+import test_tabs { css, wait }
+import ./fixtures { fullest_zoo, lot, march, monday }
+import ./keeper {
+  copy_notes, deliver, deliver_all, enter, finish_monday, open_on, open_with, pick, return_after,
+}
 import ./made_up
 import ./plants { Plant }
-import ./reading {
-  copied_notes, deliver, deliver_all, drawn, enter, is_tally_clear, monday, open_on, pick, piles,
-  question, saved_in, shelf, tally,
-}
+import ./reading { drawn, is_tally_clear, left_on_the_van, piles, question, saved_in, shelf, tally }
 import ./zoo { Zoo }
 
 with test_tabs
 
-fn left_on_the_van(tab: BrowserTab) -> List<Text> { tab.texts(css(".van .left")) }
-
 test "Monday's leftovers feed Tuesday, and Tuesday's delivery is shared with them" {
   set_time_limit(2m)
-  tab = open_on(made_up.zoo_on(monday))
-  deliver_all(tab, 30, 14, 12)
+  tab = open_with(30, 14, 12)
   expect tab.is_visible("The animals want 41 bundles, and nobody is short.")
-  expect left_on_the_van(tab) == ["0 left over", "8 left over", "7 left over"]
+  expect left_on_the_van(tab) == [0, 8, 7]
   tab.click("Finish the morning")
   expect piles(tab) == [3, 3, 4, 3, 2, 0] and tally(tab) == ["0", "15", "15", "0"]
   expect shelf(tab, :willow).is_empty()
@@ -36,10 +33,10 @@ test "Monday's leftovers feed Tuesday, and Tuesday's delivery is shared with the
 
   deliver_all(tab, 40, 10, 3)
   expect tally(tab) == ["53", "15", "41", "27"]
-  expect left_on_the_van(tab) == ["12 left over", "10 left over", "3 left over"]
+  expect left_on_the_van(tab) == [12, 10, 3]
   expect shelf(tab, :hazel) == ["8 of March 1: Good through March 4; 8 to fetch, 0 stay"]
   expect shelf(tab, :bamboo) == ["7 of March 1: Good through March 6; 5 to fetch, 2 stay"]
-  expect copied_notes(tab).last()
+  expect copy_notes(tab).last()
     == "Fetch from the store: 8 hazel of March 1 and 5 bamboo of March 1."
   tab.click("Finish the morning")
   tab.click("Finish it early")
@@ -47,27 +44,25 @@ test "Monday's leftovers feed Tuesday, and Tuesday's delivery is shared with the
     == [lot(2, :bamboo, 1), lot(12, :willow, 2), lot(10, :hazel, 2), lot(3, :bamboo, 2)]
 }
 
-// Opens the page on Friday, March 5, when it still shows the Wednesday that the test above ends on.
-fn open_on_friday() -> BrowserTab {
+// The morning that the test above ends on.
+fn wednesday() -> Zoo {
   var zoo = made_up.zoo_on(monday)
   for counts in [[30, 14, 12], [40, 10, 3]] {
     for plant in Plant.all { zoo.set_delivery(plant, counts[Int(plant)]) }
     zoo.finish_morning(monday)
   }
 
-  open_on(zoo).close()
-  wait(96h)
-  open_on(zoo)
+  zoo
 }
 
 test "willow that's past its last day is thrown out, unless it's set to keep longer" {
   set_time_limit(2m)
-  tab = open_on_friday()
+  tab = return_after(4, open_on(wednesday()))
   expect drawn(tab, ".bundle")[0] == 12
   tab.click("Skip to today")
   expect shelf(tab, :willow) == ["12 of March 2: Last day was March 4; 12 to throw out"]
   expect piles(tab) == [4, 3, 2, 3, 3, 0] and drawn(tab, ".bundle")[0] == 0
-  notes = copied_notes(tab)
+  notes = copy_notes(tab)
   expect notes[notes.size - 2..] == [
     "Fetch from the store: 10 hazel of March 2, 2 bamboo of March 1 and 3 bamboo of March 2.",
     "Throw out: 12 willow of March 2.",
@@ -86,7 +81,7 @@ test "willow that's past its last day is thrown out, unless it's set to keep lon
 
 test "no count, keeping time or date may leave fewer good bundles than pins" {
   set_time_limit(2m)
-  tab = open_on_friday()
+  tab = return_after(4, open_on(wednesday()))
   deliver(tab, "Hazel", "2")
   pick(tab, "Willow 1 for Beavers", "Pin this willow here")
   before = saved_in(tab)
@@ -127,7 +122,7 @@ test "only a real count's leftovers are stored, and a tally of four figures clea
   set_time_limit(2m)
   tab = open_on(made_up.zoo_on(monday))
   deliver(tab, "Willow", "999")
-  expect left_on_the_van(tab) == ["963 left over", "11 left over", "0 left over"]
+  expect left_on_the_van(tab) == [963, 11, 0]
   tab.click("Finish the morning")
   expect saved_in(tab).store.lots == [lot(963, :willow, 1)]
   deliver(tab, "Willow", "999")
@@ -301,14 +296,7 @@ test "a replay draws on the store a bundle at a time" {
 
 test "the fullest store and van are tallied, saved and logged" {
   set_time_limit(2m)
-  var zoo = made_up.zoo_on(monday)
-  for plant in Plant.all {
-    zoo.set_keeping(plant, 14)
-    zoo.set_delivery(plant, 999)
-  }
-
-  for stored in full_shelves(1) { zoo.set_stored(stored) }
-  tab = open_on(zoo)
+  tab = open_on(fullest_zoo(wants: none))
   tab.resize(320, 740)
   expect tally(tab) == ["2997", "41958", "41", "44914"] and is_tally_clear(tab)
   expect not tab.overflows_horizontally(css("html"))
@@ -319,9 +307,7 @@ test "the fullest store and van are tallied, saved and logged" {
 
 test "of two refused numbers, Finish names the keeping time first, and then the stored count" {
   set_time_limit(2m)
-  tab = open_on(made_up.zoo_on(monday))
-  deliver_all(tab, 30, 14, 12)
-  tab.click("Finish the morning")
+  tab = finish_monday(30, 14, 12)
   wait(24h)
   enter(tab, "Hazel stored from March 1", "x")
   enter(tab, "Days that bamboo keeps", "15")

@@ -1,9 +1,9 @@
-import json
 import test_tabs { BrowserTab, css, open_tab }
-import ./fixtures { lot }
+import ./fixtures { lot, monday }
+import ./group { Group }
+import ./keeper { deliver_all, open_on }
 import ./made_up
-import ./reading { deliver_all, monday, open_on, question, saved_in, tally }
-import ./zoo { Zoo }
+import ./reading { question, saved_in, tally }
 
 with test_tabs
 
@@ -59,8 +59,7 @@ test "whichever field she changes, it's saved along with another tab's changes t
     other.click("Save and reshare")
     tab.click("Save and reshare")
 
-    saved = json.decode<Zoo>(tab.stored(:local, "zoo") else panic("the tab has saved"))
-    expect saved.groups()[0] == Group {
+    expect saved_in(tab).groups()[0] == Group {
       id: 0,
       name: "Elephants",
       animal: :elephant,

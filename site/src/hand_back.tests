@@ -1,29 +1,18 @@
 // Mornings on which a group hands bundles back, as the keeper sees them.
 import json
-import test_tabs { BrowserTab, css, open_tab, wait }
-import ./fixtures { full_shelves, lot, march }
-import ./group { Group }
+import test_tabs { BrowserTab, css, wait }
+import ./fixtures { fullest_zoo, lot, march, monday }
+import ./keeper {
+  copy_notes, deliver_all, finish_monday, leave_open, open_on, open_with, pick, return_after,
+}
 import ./made_up
-import ./plants { Plant }
 import ./reading {
-  copied_notes, deliver_all, drawn, leave_open, monday, open_on, opening_scores, pick, piles,
-  question, saved_in, scores, tally,
+  drawn, left_on_the_van, opening_scores, piles, question, saved_in, scores, tally,
 }
 
 with test_tabs
 
-fn open_with(willow: Int, hazel: Int, bamboo: Int) -> BrowserTab {
-  tab = open_on(made_up.zoo_on(monday))
-  deliver_all(tab, willow, hazel, bamboo)
-  tab
-}
-
 fn hand_back(tab: BrowserTab, bundle: Str) { pick(tab, bundle, "Hand this one back") }
-
-// The willow, hazel and bamboo that are left on the van.
-fn left(tab: BrowserTab) -> List<Int> {
-  tab.texts(css(".van .left")).filter_map(label => label.strip_suffix(" left over")?.to_int())
-}
 
 fn note(tab: BrowserTab, position: Int) -> Text { tab.texts(css("#pen-{position} .note")).join("") }
 
@@ -38,9 +27,9 @@ test "a bundle that's handed back is stored, and its group wants less until the 
   expected = "You get the 4 bundles you want (4 bamboo). You handed some back, and usually want 5."
   for _ in 0..2 {
     expect scores(tab) == ["12 of 12", "6 of 6", "4 of 4", "6 of 6", "8 of 8", "4 of 4"]
-    expect note(tab, 2) == expected and copied_notes(tab).has("Red pandas: {expected}")
+    expect note(tab, 2) == expected and copy_notes(tab).has("Red pandas: {expected}")
     expect drawn(tab, "#heap-2") == [0, 0, 4, 0]
-    expect tally(tab) == ["56", "40", "16"] and left(tab) == [0, 8, 8]
+    expect tally(tab) == ["56", "40", "16"] and left_on_the_van(tab) == [0, 8, 8]
     expect tab.is_visible("The animals want 40 bundles, and nobody is short.")
     expect not tab.screen().contains("who were short")
     tab.reload()
@@ -56,9 +45,9 @@ test "a lower amount outlasts a reshare and its replay, and the last bundle can'
   set_time_limit(2m)
   tab = open_with(30, 14, 12)
   for _ in 0..2 { hand_back(tab, "Willow 1 for Beavers") }
-  expect scores(tab)[5] == "2 of 2" and left(tab) == [2, 8, 7]
+  expect scores(tab)[5] == "2 of 2" and left_on_the_van(tab) == [2, 8, 7]
   tab.click("Reshare the rest")
-  expect scores(tab)[5] == "2 of 2" and left(tab) == [0, 10, 7]
+  expect scores(tab)[5] == "2 of 2" and left_on_the_van(tab) == [0, 10, 7]
 
   tab.click("Watch the deal")
   tab.click("Pause")
@@ -79,7 +68,7 @@ test "a short group that hands a bundle back isn't logged as going short" {
   tab = open_with(40, 0, 3)
   expect scores(tab)[2] == "3 of 5" and tab.texts(css(".missed"))[2] == "3"
   hand_back(tab, "Bamboo 3 for Red pandas")
-  expect scores(tab)[2] == "2 of 2" and left(tab) == [4, 0, 1]
+  expect scores(tab)[2] == "2 of 2" and left_on_the_van(tab) == [4, 0, 1]
   tab.click("Finish the morning")
   expect red_pandas_last_logged(tab) == "2 of 2" and tab.texts(css(".missed"))[2] == "3"
 }
@@ -126,10 +115,8 @@ test "a lower amount follows its morning to another date, and ends if that's ski
   set_time_limit(2m)
   first = open_with(30, 14, 12)
   hand_back(first, "Bamboo 1 for Red pandas")
-  first.close()
-  wait(24h)
 
-  tab = open_tab("/")
+  tab = return_after(1, first)
   tab.click("This is today’s delivery")
   expect tab.is_visible("Tuesday, March 2, 2027") and scores(tab)[2] == "4 of 4"
   tab.click("Undo")
@@ -151,13 +138,7 @@ test "a bundle that a short group can eat isn't left over, and the keeper is tol
 
 test "a bundle is handed back from the largest pile, on a phone, with the van and the store full" {
   set_time_limit(2m)
-  var full = made_up.zoo_on(monday)
-  for plant in Plant.all { full.set_keeping(plant, 14) }
-  for stored in full_shelves(1) { full.set_stored(stored) }
-  for plant in Plant.all { full.set_delivery(plant, 999) }
-  for member in full.groups() { full.save_group(Group { ..member, wants: 99 }) }
-
-  tab = open_on(full)
+  tab = open_on(fullest_zoo())
   tab.resize(360, 740)
   hand_back(tab, "Willow 1 for Beavers")
   expect scores(tab)[5] == "98 of 98" and tally(tab) == ["2997", "41958", "593", "44362"]
@@ -166,8 +147,7 @@ test "a bundle is handed back from the largest pile, on a phone, with the van an
 
 test "nothing is handed back from tomorrow's piles, until it's tomorrow" {
   set_time_limit(2m)
-  tab = open_with(30, 14, 12)
-  tab.click("Finish the morning")
+  tab = finish_monday(30, 14, 12)
   hand_back(tab, "Bamboo 1 for Red pandas")
   expect scores(tab)[2] == "4 of 5" and question(tab) == "" and tab.is_visible(too_early)
 
@@ -182,8 +162,7 @@ const too_early = "These piles are for March 2, so nothing can be handed back ye
 
 test "handing back before the van comes asks first, with the new amount and the usual one" {
   set_time_limit(2m)
-  tab = open_with(30, 14, 12)
-  tab.click("Finish the morning")
+  tab = finish_monday(30, 14, 12)
   leave_open(tab, 1)
   for answer in ["Cancel", "Hand it back"] {
     expect scores(tab)[0] == "3 of 12"
@@ -232,8 +211,7 @@ test "whatever the date, the van and the pile, no amount is lowered before a del
 
 test "a yes to handing back doesn't count if the date changed while the question was open" {
   set_time_limit(2m)
-  tab = open_with(30, 14, 12)
-  tab.click("Finish the morning")
+  tab = finish_monday(30, 14, 12)
   wait(24h)
   hand_back(tab, "Hazel 1 for Giraffes")
   wait(24h)

@@ -1,10 +1,11 @@
 // Which numbers on the crates are still labeled as made up.
 import json
 import test_tabs { css }
-import ./fixtures { lot }
+import ./fixtures { lot, monday }
+import ./keeper { copy_notes, enter, open_on, open_with, pick }
 import ./made_up
-import ./reading { copied_notes, deliver_all, enter, monday, open_on, pick, saved_in }
 import ./plants { Plant }
+import ./reading { saved_in }
 
 with test_tabs
 
@@ -92,8 +93,7 @@ test "typing a real number again doesn't reshare what was moved by hand" {
 
 test "the copied notes say that some figures are made up, until the last of them is confirmed" {
   set_time_limit(2m)
-  tab = open_on(made_up.zoo_on(monday))
-  deliver_all(tab, 30, 14, 12)
+  tab = open_with(30, 14, 12)
   tab.click("Erase the log")
   tab.click("Erase")
   for member in saved_in(tab).groups() {
@@ -104,8 +104,7 @@ test "the copied notes say that some figures are made up, until the last of them
 
   for plant in ["willow", "hazel"] { tab.click("Confirm how long {plant} keeps") }
   heading = "Branches for Monday, March 1, 2027"
-  expect copied_notes(tab)[..2] == [heading, "Some of the figures behind these are made up."]
+  expect copy_notes(tab)[..2] == [heading, "Some of the figures behind these are made up."]
   tab.click("Confirm how long bamboo keeps")
-  expect copied_notes(tab)[..2]
-    == [heading, "Giraffes: You get the 12 bundles you want (12 willow)."]
+  expect copy_notes(tab)[..2] == [heading, "Giraffes: You get the 12 bundles you want (12 willow)."]
 }

@@ -1,36 +1,25 @@
 // Mornings that are dated before today.
-import test_tabs { BrowserTab, css, open_tab, wait }
-import ./fixtures { full_shelves, lot, march }
-import ./group { Group }
+import test_tabs { css, wait }
+import ./fixtures { fullest_zoo, lot, march, monday }
+import ./keeper {
+  copy_notes, deliver, deliver_all, finish_monday, leave_open, open_on, pick, return_after,
+}
 import ./made_up
 import ./plants { Plant }
-import ./reading {
-  copied_notes, deliver, deliver_all, leave_open, logged_on, monday, open_on, pick, question,
-  saved_in, shelf, tally,
-}
+import ./reading { logged_on, question, saved_in, shelf, tally }
 
 with test_tabs
 
 const notes_refusal = "Nothing was copied. Make this today’s delivery or skip to today first."
 
-// Finishes Monday with 24 willow and 7 bamboo left over, and comes back to Tuesday's empty van.
-fn return_on_friday() -> BrowserTab {
-  first = open_on(made_up.zoo_on(monday))
-  deliver_all(first, 60, 0, 12)
-  first.click("Finish the morning")
-  first.close()
-  wait(96h)
-  open_tab("/")
-}
-
 test "after days away, the notes aren't copied until the morning is today's" {
   set_time_limit(2m)
-  tab = return_on_friday()
+  tab = return_after(4, finish_monday(60, 0, 12))
   deliver_all(tab, 30, 14, 12)
-  expect copied_notes(tab).is_empty() and tab.is_visible(notes_refusal)
+  expect copy_notes(tab).is_empty() and tab.is_visible(notes_refusal)
 
   tab.click("This is today’s delivery")
-  notes = copied_notes(tab)
+  notes = copy_notes(tab)
   expect notes[notes.size - 2..]
     == ["Fetch from the store: 7 bamboo of March 1.", "Throw out: 24 willow of March 1."]
   tab.click("Finish the morning")
@@ -40,7 +29,7 @@ test "after days away, the notes aren't copied until the morning is today's" {
 
 test "after days away, a row that has since spoiled says so, and keeps its figures" {
   set_time_limit(2m)
-  tab = return_on_friday()
+  tab = return_after(4, finish_monday(60, 0, 12))
   deliver_all(tab, 30, 14, 12)
   expect shelf(tab, :willow)
     == ["24 of March 1: Good through March 3; 24 to fetch, 0 stay; Past its last day today"]
@@ -61,7 +50,7 @@ test "however long the page is left open, its notes and rows go by the day that 
   tab = open_on(zoo)
   leave_open(tab, nights)
   days_late = nights - days_ahead
-  notes = copied_notes(tab)
+  notes = copy_notes(tab)
   expect notes.is_empty() == (days_late > 0) and tab.is_visible(notes_refusal) == (days_late > 0)
   expect notes.any(line => line.starts_with("Fetch")) == (days_late <= 0)
   for plant in Plant.all {
@@ -72,7 +61,7 @@ test "however long the page is left open, its notes and rows go by the day that 
 
 test "after days away, finishing by either button asks one question, with both dates" {
   set_time_limit(2m)
-  tab = return_on_friday()
+  tab = return_after(4, finish_monday(60, 0, 12))
   dates = "This morning is dated Tuesday, March 2, 2027, but today is Friday, March 5, 2027."
   tab.click("Finish the morning")
   expect question(tab).starts_with("Did nothing come?") and question(tab).contains(dates)
@@ -118,16 +107,10 @@ test "a morning that turns late while the page or a question is open isn't logge
 
 test "a late morning with the fullest store is marked, handed back from and logged, on a phone" {
   set_time_limit(3m)
-  var full = made_up.zoo_on(march(0))
-  full.begin_morning(march(0))
-  for plant in Plant.all { full.set_keeping(plant, 14) }
-  for stored in full_shelves(0) { full.set_stored(stored) }
-  for member in full.groups() { full.save_group(Group { ..member, wants: 99 }) }
-
-  tab = open_on(full)
+  tab = open_on(fullest_zoo(day: 0, on_the_van: 0))
   tab.resize(320, 740)
   expect tab.texts(css(".last-day")) == List<Text>.filled(3, "Past its last day today")
-  expect not tab.overflows_horizontally(css("html, .store")) and copied_notes(tab).is_empty()
+  expect not tab.overflows_horizontally(css("html, .store")) and copy_notes(tab).is_empty()
   pick(tab, "Willow 1 for Beavers", "Hand this one back")
   expect question(tab).contains("Beavers will want 98, and not 99")
   tab.click("Hand it back")
@@ -140,13 +123,7 @@ test "a late morning with the fullest store is marked, handed back from and logg
 
 test "skipping to today takes a refused count away, and doesn't log the morning" {
   set_time_limit(2m)
-  first = open_on(made_up.zoo_on(monday))
-  deliver_all(first, 30, 14, 12)
-  first.click("Finish the morning")
-  first.close()
-  wait(48h)
-
-  tab = open_tab("/")
+  tab = return_after(2, finish_monday(30, 14, 12))
   expect tab.is_visible("This is still the split for Mar 2.")
   expect tab.is_disabled("This is today’s delivery")
   deliver(tab, "Willow", "2o")

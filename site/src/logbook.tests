@@ -1,27 +1,26 @@
-import json
-import test_tabs { BrowserTab, css, open_blank_tab, open_tab, wait }
-import ./fixtures { march }
+import test_tabs { BrowserTab, css, open_tab, wait }
+import ./fixtures { march, monday }
+import ./keeper { deliver, deliver_all, open_on, open_with, pick }
 import ./made_up
-import ./reading { deliver, deliver_all, monday, open_on, pick, piles, question, saved_in, tally }
+import ./reading { piles, question, saved_in, tally }
+import ./week
 
 with test_tabs
 
-// The keeper comes back to an empty van that has waited for some days, and fills it in.
-fn return_after(days: Int) -> BrowserTab {
+// It's Monday, and the keeper fills in an empty van that has waited for some days.
+fn fill_a_late_van(days: Int) -> BrowserTab {
   last_visit = week.days_after(monday, -days - 1)
   var left_behind = made_up.zoo_on(last_visit)
   left_behind.finish_morning(last_visit)
 
-  tab = open_blank_tab()
-  tab.store(:local, "zoo", json.encode(left_behind))
-  tab.visit("/")
+  tab = open_on(left_behind)
   deliver(tab, "Willow", "20")
   pick(tab, "Willow 1 for Beavers", "Pin this willow here")
   tab
 }
 
 test "Monday's delivery can be logged as Monday's, though it was entered on Saturday's van" {
-  tab = return_after(2)
+  tab = fill_a_late_van(2)
   tab.click("This is today’s delivery")
   expect tally(tab) == ["20", "20", "0"] and tab.count(css("#pen-5 .pin")) == 1
   tab.click("Finish the morning")
@@ -29,7 +28,7 @@ test "Monday's delivery can be logged as Monday's, though it was entered on Satu
 }
 
 test "a morning that's too old for the log isn't said to be logged" {
-  tab = return_after(10)
+  tab = fill_a_late_van(10)
   tab.click("Finish the morning")
   tab.click("Finish it late")
   expect tab.is_visible("Nothing is logged yet. Finish a morning, and it will show here.")
@@ -39,7 +38,7 @@ test "a morning that's too old for the log isn't said to be logged" {
 test "however late a morning is, it's said to be logged just when it is, and can be made today's" {
   set_time_limit(3m)
   days = each(1, 7, 8, 400)
-  tab = return_after(days)
+  tab = fill_a_late_van(days)
   entered = saved_in(tab)
 
   tab.click("Finish the morning")
@@ -60,7 +59,7 @@ test "however late a morning is, it's said to be logged just when it is, and can
 }
 
 test "filling a late morning's van doesn't move it from under her finger" {
-  tab = return_after(2)
+  tab = fill_a_late_van(2)
   tab.resize(360, 740)
   filled = tab.bounding_box(css(".late")).height
   for _ in 0..2 { tab.click("Undo") }
@@ -79,8 +78,7 @@ test "a yes to erasing the log doesn't count if the date changed while the quest
 
 test "a yes to starting over counts on the next day too, and the made-up morning is that day's" {
   set_time_limit(2m)
-  tab = open_on(made_up.zoo_on(monday))
-  deliver_all(tab, 30, 14, 12)
+  tab = open_with(30, 14, 12)
   tab.click("Start over")
   wait(24h)
   tab.click("Replace them")

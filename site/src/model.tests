@@ -79,7 +79,8 @@ pub fn dated(plant: Plant, delivery: Bundles, stock: Stock) -> List<(Int, Int)> 
 }
 
 // The last days of the bundles that are fed, and then the days that they came, soonest first. Of
-// two ways to fill the same piles, the ticket asks for the one where this is less.
+// two ways to fill the same piles, a reshare picks the one where this is less, so as to feed what
+// spoils soonest.
 pub fn fed_dates(given: Bundles, delivery: Bundles, stock: Stock) -> (List<Int>, List<Int>) {
   fed = Plant.all.flat_map(plant => dated(plant, delivery, stock)[..given.count(plant)]).sorted()
   (fed.map(((last, _)) => last), fed.map(((_, came)) => came))

@@ -1,9 +1,9 @@
 // Mornings that are dated after today.
-import test_tabs { BrowserTab, css, open_tab, wait }
-import ./fixtures { lot }
-import ./reading {
-  deliver, deliver_all, logged_on, monday, open_on, pick, question, saved_in, scores,
-}
+import test_tabs { css, open_tab, wait }
+import ./fixtures { lot, monday }
+import ./keeper { deliver, deliver_all, finish_monday, leave_open, open_on, pick }
+import ./made_up
+import ./reading { logged_on, question, saved_in, scores }
 import ./week
 
 with test_tabs
@@ -56,21 +56,12 @@ test "whatever the date and the van, no morning is logged under another day unle
   expect logged_on(before.date, tab) == before.split.totals()
 }
 
-// Finishes Monday and enters some willow, and then waits until a minute to midnight. The page's own
-// timer won't notice the new day for some minutes.
-fn open_before_midnight() -> BrowserTab {
-  tab = open_on(made_up.zoo_on(monday))
-  wait(10m)
-  tab.reload()
-  tab.click("Finish the morning")
-  deliver(tab, "Willow", "6")
-  wait(14h + 49m)
-  tab
-}
-
 test "just after midnight, the new day's morning isn't early" {
   set_time_limit(2m)
-  tab = open_before_midnight()
+  tab = open_on(made_up.zoo_on(monday))
+  tab.click("Finish the morning")
+  deliver(tab, "Willow", "6")
+  leave_open(tab, 1, minutes_past_midnight: -1)
   wait(2m)
   expect tab.count(css(".early")) == 1
   tab.click("Finish the morning")
@@ -133,7 +124,10 @@ test "however early a morning is, the question names just the days that leave th
 
 test "a morning isn't brought back to a day that has ended, even if the question was open" {
   set_time_limit(2m)
-  tab = open_before_midnight()
+  tab = open_on(made_up.zoo_on(monday))
+  tab.click("Finish the morning")
+  deliver(tab, "Willow", "6")
+  leave_open(tab, 1, minutes_past_midnight: -1)
   was_asked = each(false, true)
   if was_asked { tab.click("This is today’s delivery") }
   wait(2m)
@@ -144,9 +138,7 @@ test "a morning isn't brought back to a day that has ended, even if the question
 
 test "a second van's question says that the first is dropped, and how to keep both" {
   set_time_limit(2m)
-  tab = open_on(made_up.zoo_on(monday))
-  deliver_all(tab, 30, 14, 12)
-  tab.click("Finish the morning")
+  tab = finish_monday(30, 14, 12)
   deliver(tab, "Willow", "5")
   tab.click("This is today’s delivery")
   expect question(tab).contains(

@@ -1,6 +1,6 @@
 // Zoos that were saved by earlier versions of the page.
 import test_tabs { css, open_blank_tab }
-import ./reading { drawn, scores, tally }
+import ./reading { drawn, left_on_the_van, scores, tally }
 
 with test_tabs
 
@@ -54,11 +54,11 @@ test "a save from before the store opens with the same piles and pin" {
   expect List.filled_by(6, i => drawn(tab, "#heap-{i}"))
     == [[6, 6, 0, 0], [6, 0, 0, 0], [0, 0, 5, 0], [3, 2, 1, 0], [7, 1, 0, 0], [4, 0, 0, 0]]
   expect tab.is_visible("Willow 1 for Beavers, pinned") and tally(tab) == ["56", "41", "15"]
-  expect tab.texts(css(".left")) == ["4 left over", "5 left over", "6 left over"]
+  expect left_on_the_van(tab) == [4, 5, 6]
   expect tab.is_visible("Nothing is stored yet.")
 
   tab.click("Reshare the rest")
-  expect tab.texts(css(".left")) == ["0 left over", "8 left over", "7 left over"]
+  expect left_on_the_van(tab) == [0, 8, 7]
   expect tab.is_visible("Willow 1 for Beavers, pinned")
 }
 

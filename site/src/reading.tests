@@ -1,31 +1,11 @@
-// Reads back what the page shows, for the page tests.
+// Reads back what the page shows and saves, for the page tests. Nothing here changes it.
 import json
-import test_tabs { BrowserTab, css, open_blank_tab, wait }
+import test_tabs { BrowserTab, css }
 import time { Date }
 import ./plants { Plant }
 import ./zoo { Zoo }
 
-// The page's clock starts on this day.
-pub const monday = Date { year: 2027, month: 3, day: 1 }
-
 pub const opening_scores: List<Text> = ["8 of 12", "6 of 6", "4 of 5", "5 of 6", "6 of 8", "3 of 4"]
-
-pub fn open_on(saved: Zoo) -> BrowserTab {
-  tab = open_blank_tab()
-  tab.set_reduced_motion(true)
-  tab.store(:local, "zoo", json.encode(saved))
-  tab.visit("/")
-  tab
-}
-
-// Leaves a page that was opened on Monday at 9:00 until a minute past the last of some midnights.
-// Its own timer won't notice the new day for some minutes.
-pub fn leave_open(tab: BrowserTab, nights: Int) {
-  if nights == 0 { return }
-  wait(10m)
-  tab.reload()
-  wait(24h * (nights - 1) + 14h + 51m)
-}
 
 pub fn piles(tab: BrowserTab) -> List<Int> {
   tab.texts(css(".score b")).filter_map(it => it.to_int())
@@ -35,6 +15,11 @@ pub fn scores(tab: BrowserTab) -> List<Text> { tab.texts(css(".score")) }
 
 // Delivered, from the store if it has any good bundles, given out and left over.
 pub fn tally(tab: BrowserTab) -> List<Text> { tab.texts(css(".tally dd")) }
+
+// The willow, hazel and bamboo that are left on the van.
+pub fn left_on_the_van(tab: BrowserTab) -> List<Int> {
+  tab.texts(css(".van .left")).filter_map(label => label.strip_suffix(" left over")?.to_int())
+}
 
 // How many pictures of willow, hazel, bamboo and a missing bundle are drawn inside an element.
 pub fn drawn(tab: BrowserTab, inside: Str) -> List<Int> {
@@ -51,33 +36,6 @@ pub fn shelf(tab: BrowserTab, plant: Plant) -> List<Text> {
 }
 
 pub fn question(tab: BrowserTab) -> Text { tab.texts(css("dialog")).join("") }
-
-pub fn deliver(tab: BrowserTab, plant: Str, count: Str) {
-  tab.type("{plant} delivered", count)
-  tab.press("enter")
-}
-
-pub fn deliver_all(tab: BrowserTab, willow: Int, hazel: Int, bamboo: Int) {
-  deliver(tab, "Willow", "{willow}")
-  deliver(tab, "Hazel", "{hazel}")
-  deliver(tab, "Bamboo", "{bamboo}")
-}
-
-pub fn copied_notes(tab: BrowserTab) -> List<Text> {
-  tab.click("Copy the notes")
-  (tab.copied() else "").lines().filter(line => not line.is_empty()).map(line => "{line}")
-}
-
-pub fn enter(tab: BrowserTab, field: Str, text: Str) {
-  tab.type(field, text)
-  tab.press("enter")
-}
-
-// Chooses from a bundle's menu, which it opens by the keyboard.
-pub fn pick(tab: BrowserTab, bundle: Str, choice: Str) {
-  tab.press_in(bundle, "enter")
-  tab.click(choice)
-}
 
 pub fn saved_in(tab: BrowserTab) -> Zoo {
   json.decode<Zoo>(tab.stored(:local, "zoo") else panic("the tab has saved"))

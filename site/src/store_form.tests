@@ -1,7 +1,8 @@
 import test_tabs { BrowserTab, css }
-import ./fixtures { lot }
+import ./fixtures { lot, monday }
+import ./keeper { enter, open_on, open_with, pick }
 import ./made_up
-import ./reading { deliver_all, drawn, enter, monday, open_on, pick, saved_in, tally }
+import ./reading { drawn, left_on_the_van, saved_in, tally }
 
 with test_tabs
 
@@ -15,18 +16,17 @@ fn add(tab: BrowserTab, count: Str, plant: Str, came: Str) {
 
 test "added bundles are fed first, and one that a pin leaves behind is warned of on its last day" {
   set_time_limit(2m)
-  tab = open_on(made_up.zoo_on(monday))
-  deliver_all(tab, 30, 0, 0)
+  tab = open_with(30, 0, 0)
   add(tab, "10", "Hazel", "2027-02-26")
   add(tab, "11", "Bamboo", "2027-02-25")
   expect tab.is_visible("The animals want 41 bundles, and nobody is short.")
   expect tab.texts(css(".fate b")) == ["10 to fetch", "11 to fetch"]
   expect drawn(tab, "#heap-3") == [0, 0, 6, 0] and tally(tab) == ["30", "21", "41", "10"]
-  expect tab.texts(css(".left"))[0] == "10 left over"
+  expect left_on_the_van(tab) == [10, 0, 0]
 
   pick(tab, "Leftover willow 1", "Pin to Gorillas")
   tab.click("Reshare the rest")
-  expect tab.texts(css(".left")) == ["9 left over", "0 left over", "0 left over"]
+  expect left_on_the_van(tab) == [9, 0, 0]
   expect tab.is_visible("10 to fetch, 1 stays") and tab.count(css(".last-day")) == 0
   enter(tab, "Days that bamboo keeps", "4")
   expect tab.texts(css("#shelf-bamboo .last-day")) == ["1 won’t be good tomorrow"]

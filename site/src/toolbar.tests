@@ -1,8 +1,9 @@
 // The toolbar stays at the top of the window, where it covers whatever has scrolled under it.
 import test_tabs { BrowserTab, css, open_blank_tab, wait }
-import ./fixtures { lot }
+import ./fixtures { lot, monday }
+import ./keeper { deliver, enter, open_on, pick }
 import ./made_up
-import ./reading { deliver, enter, is_tally_clear, logged_on, monday, open_on, pick }
+import ./reading { is_tally_clear, logged_on }
 
 with test_tabs
 

@@ -1,17 +1,17 @@
 // One tab never saves over what another has done, even if it was frozen and didn't hear of it.
 import json
 import test_tabs { BrowserTab, css, open_blank_tab, open_tab }
-import ./fixtures { lot }
+import ./fixtures { lot, monday }
 import ./group { Group }
+import ./keeper { deliver, open_on, pick }
 import ./made_up
-import ./reading { deliver, drawn, monday, open_on, pick, scores, tally }
-import ./zoo { Zoo }
+import ./reading { drawn, saved_in, scores, tally }
 
 with test_tabs
 
 // Another tab takes hazel off the giraffes' list, and this one doesn't hear. Returns the new save.
 fn withdraw_hazel_unheard(tab: BrowserTab) -> Text {
-  var theirs = json.decode<Zoo>(tab.stored(:local, "zoo") else panic("the tab has saved"))
+  var theirs = saved_in(tab)
   giraffes = Group { ..theirs.groups()[0], approved: [:willow] }
   theirs.save_group(giraffes)
   tab.store(:local, "zoo", json.encode(theirs), is_heard: false)

@@ -1,16 +1,15 @@
 // Undo, while a crate shows a number that isn't saved.
 import test_tabs { BrowserTab, css, wait }
-import ./fixtures { lot }
+import ./fixtures { lot, monday }
+import ./keeper { deliver_all, finish_monday, open_on }
 import ./made_up
-import ./reading { deliver_all, logged_on, monday, open_on, saved_in, tally }
+import ./reading { logged_on, saved_in, tally }
 
 with test_tabs
 
 test "undoing a typo leaves yesterday finished, and only the next Undo takes that back" {
   set_time_limit(2m)
-  tab = open_on(made_up.zoo_on(monday))
-  deliver_all(tab, 30, 14, 12)
-  tab.click("Finish the morning")
+  tab = finish_monday(30, 14, 12)
   wait(24h)
 
   tab.type("Willow delivered", "2o")

@@ -1,8 +1,12 @@
 import json
 import test_tabs { css, open_blank_tab, open_tab, wait }
+import ./fixtures { monday }
+import ./keeper { deliver, pick }
 import ./made_up
+import ./plants { Plant }
+import ./reading { is_tally_clear, logged_on, question, saved_in, tally }
 import ./week
-import ./reading { deliver, is_tally_clear, logged_on, monday, pick, question, saved_in, tally }
+import ./zoo { Delivered }
 
 with test_tabs
 
