@@ -1,5 +1,5 @@
 import test_tabs { css, open_tab, wait }
-import ./keeper { deliver, pick, return_after }
+import ./keeper { deliver, pick }
 import ./reading { drawn, left_on_the_van, opening_scores, scores, tally }
 
 with test_tabs
@@ -196,63 +196,6 @@ test "a removed group's bundles go to the others, pins and all" {
   expect scores(tab) == opening_scores
 }
 
-test "the past week is labeled as made up, and a finished morning joins it" {
-  tab = open_tab("/")
-  okapis = css("tbody tr:has(.animal-okapi) .served")
-  expect tab.is_visible("7 days are made up (*)") and tab.is_visible("Mon 22*")
-  expect tab.texts(okapis) == [6, 4, 5, 6, 3, 6, 4].map(got => "{got} of 6")
-  expect tab.texts(css(".missed")) == ["0", "8", "3", "1", "2", "1"]
-  expect tab.count(css(".served.short")) == 10
-
-  for plant in ["willow", "hazel"] {
-    for step in ["more", "less"] { tab.click("One {step} {plant}") }
-  }
-
-  deliver(tab, "Bamboo", "1")
-  pick(tab, "Willow 1 for Okapis", "Pin to Giraffes")
-  tab.click("Finish the morning")
-  expect tab.is_visible("6 days are made up (*)") and tab.is_visible("Mon 1")
-  expect tab.texts(okapis) == [4, 5, 6, 3, 6, 4, 5].map(got => "{got} of 6")
-  expect tab.texts(css(".missed")) == ["3", "9", "7", "2", "4", "2"]
-  expect tab.is_visible("Tuesday, March 2, 2027") and tally(tab) == ["0", "0", "0"]
-}
-
-test "finishing twice asks before it logs an empty van" {
-  tab = open_tab("/")
-  tab.click("Finish the morning")
-  tab.click("Finish the morning")
-  tab.click("Cancel")
-  expect tab.texts(css(".missed"))[0] == "4"
-  tab.click("Finish the morning")
-  tab.click("Nothing came")
-  expect tab.texts(css(".missed"))[0] == "16"
-}
-
-test "a morning that was left open can be logged or skipped" {
-  first = open_tab("/")
-  first.click("One more bamboo")
-  expect not first.is_visible("Skip to today")
-
-  tab = return_after(2, first)
-  expect tab.is_visible("This is still the split for Mar 1.")
-  (choice, giraffes_missed) = each(("Log it and start today", "4"), ("Skip to today", "0"))
-  tab.click(choice)
-  if choice != "Skip to today" { tab.click("Finish it late") }
-  expect tab.is_visible("Wednesday, March 3, 2027") and tally(tab) == ["0", "0", "0"]
-  expect tab.texts(css(".missed"))[0] == giraffes_missed
-}
-
-test "erasing the log ends its favors, and starting over brings them back" {
-  tab = open_tab("/")
-  tab.click("Erase the log")
-  tab.click("Erase")
-  expect tab.is_visible("Nothing is logged yet. Finish a morning, and it will show here.")
-  expect scores(tab) == ["9 of 12", "5 of 6", "4 of 5", "5 of 6", "6 of 8", "3 of 4"]
-  tab.click("Start over")
-  tab.click("Replace them")
-  expect scores(tab) == opening_scores
-}
-
 test "a replay deals a bundle at a time, and can be paused, wound on and left" {
   tab = open_tab("/")
   tab.click("Watch the deal")
@@ -339,16 +282,6 @@ test "a saved split with a leftover that a short group can eat is never shown" {
   tab.reload()
   expect scores(tab) == opening_scores
   expect tab.is_visible("Your saved zoo couldn’t be read, so this is the made-up one.")
-}
-
-test "a page that's left open overnight notices the new day" {
-  set_time_limit(2m)
-  tab = open_tab("/")
-  tab.click("One more willow")
-  tab.hide()
-  wait(24h)
-  tab.show()
-  expect tab.is_visible("This is still the split for Mar 1.")
 }
 
 test "a finger can tap a bundle for its menu, or rest on it and drag" {

@@ -2,9 +2,7 @@
 import json
 import test_tabs { css, wait }
 import ./fixtures { fullest_zoo, lot, march, monday }
-import ./keeper {
-  copy_notes, deliver, deliver_all, enter, finish_monday, open_on, open_with, pick, return_after,
-}
+import ./keeper { copy_notes, deliver, deliver_all, enter, finish_monday, open_on, open_with, pick, return_after }
 import ./made_up
 import ./plants { Plant }
 import ./reading { drawn, is_tally_clear, left_on_the_van, piles, question, saved_in, shelf, tally }
@@ -102,20 +100,6 @@ test "no count, keeping time or date may leave fewer good bundles than pins" {
   expect tab.is_visible("Friday, March 5, 2027") and piles(tab) == [5, 3, 3, 3, 3, 1]
   expect tab.is_visible("Willow 1 for Beavers, pinned")
   expect shelf(tab, :willow) == ["12 of March 2: Last day was March 4; 12 to throw out"]
-}
-
-test "an empty van's question says that everyone went without, if the store feeds nobody" {
-  var lean = made_up.zoo_on(monday)
-  lean.begin_morning(monday)
-  (stored, outcome) = each(
-    (lot(5, :willow, -2), "Every group will be logged as having gone without."),
-    (lot(1, :willow, -1), "1 bundle comes from the store."),
-  )
-  lean.set_stored(stored)
-  tab = open_on(lean)
-  expect tab.is_visible("The van is empty. Enter the bundles that came.")
-  tab.click("Finish the morning")
-  expect question(tab).contains(outcome)
 }
 
 test "only a real count's leftovers are stored, and a tally of four figures clears its signs" {

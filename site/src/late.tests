@@ -1,5 +1,5 @@
 // Mornings that are dated before today.
-import test_tabs { css, wait }
+import test_tabs { BrowserTab, css, open_tab, wait }
 import ./fixtures { fullest_zoo, lot, march, monday }
 import ./keeper {
   copy_notes, deliver, deliver_all, finish_monday, leave_open, open_on, pick, return_after,
@@ -7,8 +7,33 @@ import ./keeper {
 import ./made_up
 import ./plants { Plant }
 import ./reading { logged_on, question, saved_in, shelf, tally }
+import ./week
 
 with test_tabs
+
+test "a page that's left open overnight notices the new day" {
+  set_time_limit(2m)
+  tab = open_tab("/")
+  tab.click("One more willow")
+  tab.hide()
+  wait(24h)
+  tab.show()
+  expect tab.is_visible("This is still the split for Mar 1.")
+}
+
+test "a morning that was left open can be logged or skipped" {
+  first = open_tab("/")
+  first.click("One more bamboo")
+  expect not first.is_visible("Skip to today")
+
+  tab = return_after(2, first)
+  expect tab.is_visible("This is still the split for Mar 1.")
+  (choice, giraffes_missed) = each(("Log it and start today", "4"), ("Skip to today", "0"))
+  tab.click(choice)
+  if choice != "Skip to today" { tab.click("Finish it late") }
+  expect tab.is_visible("Wednesday, March 3, 2027") and tally(tab) == ["0", "0", "0"]
+  expect tab.texts(css(".missed"))[0] == giraffes_missed
+}
 
 const notes_refusal = "Nothing was copied. Make this today’s delivery or skip to today first."
 
@@ -132,4 +157,63 @@ test "skipping to today takes a refused count away, and doesn't log the morning"
   expect tab.is_visible("Wednesday, March 3, 2027") and tally(tab) == ["0", "15", "15", "0"]
   expect tab.value("Willow delivered") == "0" and tab.count(css(".remedy")) == 0
   expect logged_on(march(2), tab) is none
+}
+
+// It's Monday, and the keeper fills in an empty van that has waited for some days.
+fn fill_a_late_van(days: Int) -> BrowserTab {
+  last_visit = week.days_after(monday, -days - 1)
+  var left_behind = made_up.zoo_on(last_visit)
+  left_behind.finish_morning(last_visit)
+
+  tab = open_on(left_behind)
+  deliver(tab, "Willow", "20")
+  pick(tab, "Willow 1 for Beavers", "Pin this willow here")
+  tab
+}
+
+test "Monday's delivery can be logged as Monday's, though it was entered on Saturday's van" {
+  tab = fill_a_late_van(2)
+  tab.click("This is today’s delivery")
+  expect tally(tab) == ["20", "20", "0"] and tab.count(css("#pen-5 .pin")) == 1
+  tab.click("Finish the morning")
+  expect tab.texts(css("thead th"))[5..] == ["Mon 1", "Went short"]
+}
+
+test "a morning that's too old for the log isn't said to be logged" {
+  tab = fill_a_late_van(10)
+  tab.click("Finish the morning")
+  tab.click("Finish it late")
+  expect tab.is_visible("Nothing is logged yet. Finish a morning, and it will show here.")
+  expect not tab.screen().contains("Friday is logged")
+}
+
+test "however late a morning is, it's said to be logged just when it is, and can be made today's" {
+  set_time_limit(3m)
+  days = each(1, 7, 8, 400)
+  tab = fill_a_late_van(days)
+  entered = saved_in(tab)
+
+  tab.click("Finish the morning")
+  asked = question(tab)
+  tab.click("Finish it late")
+  is_logged = saved_in(tab).log.any(day => day.date == entered.date)
+  expect asked.contains("will be logged under") == is_logged
+  expect asked.contains("the log only holds a week") == not is_logged
+  expect tab.screen().contains("day is logged") == is_logged
+  expect tab.screen().contains("too long ago to log") == not is_logged
+  tab.click("Undo")
+  expect tab.is_visible("Log it and start today") == is_logged
+
+  tab.click("This is today’s delivery")
+  moved = saved_in(tab)
+  expect moved.date == monday and moved.delivery() == entered.delivery()
+  expect moved.split.pin_count() == 1 and moved.log.size == max(0, 7 - days)
+}
+
+test "filling a late morning's van doesn't move it from under her finger" {
+  tab = fill_a_late_van(2)
+  tab.resize(360, 740)
+  filled = tab.bounding_box(css(".late")).height
+  for _ in 0..2 { tab.click("Undo") }
+  expect tally(tab)[0] == "0" and tab.bounding_box(css(".late")).height == filled
 }

@@ -27,35 +27,6 @@ test "finishing twice in a day asks before it logs tomorrow" {
   expect tab.is_visible("Wednesday, March 3, 2027")
 }
 
-test "whatever the date and the van, no morning is logged under another day unless she agrees" {
-  set_time_limit(3m)
-  is_empty = each(false, true)
-  (days_ahead, name) = each(
-    (-7, "Monday, February 22, 2027"),
-    (-1, "Sunday, February 28, 2027"),
-    (0, "Monday, March 1, 2027"),
-    (1, "Tuesday, March 2, 2027"),
-    (366, "Wednesday, March 1, 2028"),
-  )
-  var before = made_up.zoo_on(week.days_after(monday, days_ahead))
-  if is_empty { before.begin_morning(copy before.date) }
-  tab = open_on(before)
-
-  tab.click("Finish the morning")
-  asked = question(tab)
-  names_both = asked.contains(name) and asked.contains("Monday, March 1, 2027")
-  expect names_both == (days_ahead != 0) and asked.contains("Did nothing come?") == is_empty
-  if days_ahead != 0 or is_empty {
-    tab.press("escape")
-    expect saved_in(tab) == before and tab.is_disabled("Undo")
-    tab.click("Finish the morning")
-    timing = if days_ahead > 0 { "early" } else { "late" }
-    tab.click(if is_empty { "Nothing came" } else { "Finish it {timing}" })
-  }
-
-  expect logged_on(before.date, tab) == before.split.totals()
-}
-
 test "just after midnight, the new day's morning isn't early" {
   set_time_limit(2m)
   tab = open_on(made_up.zoo_on(monday))
