@@ -2,7 +2,9 @@
 import json
 import test_tabs { css, wait }
 import ./fixtures { fullest_zoo, lot, march, monday }
-import ./keeper { copy_notes, deliver, deliver_all, enter, finish_monday, open_on, open_with, pick, return_after }
+import ./keeper {
+  copy_notes, deliver, deliver_all, enter, finish_monday, open_on, open_with, pick, return_after,
+}
 import ./made_up
 import ./plants { Plant }
 import ./reading { drawn, is_tally_clear, left_on_the_van, piles, question, saved_in, shelf, tally }
@@ -206,21 +208,6 @@ test "a stored leftover can be pinned, and whichever is picked up, the oldest go
       "13 of February 25: Good through March 2; 13 to fetch, 0 stay",
       "4 of February 28: Good through March 5; 0 to fetch, 4 stay",
     ]
-}
-
-test "a keeping time is labeled as made up until it's confirmed or changed" {
-  tab = open_on(made_up.zoo_on(monday))
-  remarks = css(".remark p")
-  expect tab.texts(remarks) == List<Text>.filled(3, "This time is made up.")
-  expect Plant.all.map(plant => tab.value("Days that {plant.name} keeps")) == ["2", "3", "5"]
-  tab.click("Confirm how long willow keeps")
-  enter(tab, "Days that bamboo keeps", "14")
-  tab.reload()
-  expect tab.texts(remarks) == [
-    "The van’s is good through March 3.",
-    "This time is made up.",
-    "The van’s is good through March 15.",
-  ]
 }
 
 test "the van's real leftovers are warned of if they keep 0 days, and are thrown out the next day" {

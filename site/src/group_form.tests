@@ -1,11 +1,59 @@
+// Adding, editing and removing a group.
 import test_tabs { BrowserTab, css, open_tab }
 import ./fixtures { lot, monday }
 import ./group { Group }
-import ./keeper { deliver_all, open_on }
+import ./keeper { deliver_all, open_on, pick }
 import ./made_up
-import ./reading { question, saved_in, tally }
+import ./reading { drawn, opening_scores, question, saved_in, scores, tally }
 
 with test_tabs
+
+test "a half-filled form says what's missing, and a finished one adds a group" {
+  tab = open_tab("/")
+  tab.click("Add a group")
+  tab.click("Save and reshare")
+  expect tab.is_visible("Give the group a name.")
+  tab.type("Name", " okapis ")
+  expect tab.is_visible("Another group has that name.")
+  tab.type("Name", "Giant pandas")
+  expect tab.is_visible("Say how many bundles it wants, from 1 to 99.")
+  tab.type("Bundles wanted each day", "6")
+  tab.click("Save and reshare")
+  expect tab.is_visible("Approve at least one plant.")
+
+  tab.click("Bamboo")
+  tab.click("Giant panda")
+  tab.click("Save and reshare")
+  expect scores(tab)[2] == "2 of 5" and scores(tab)[6] == "2 of 6"
+  expect tab.texts(css(".animal-panda .diet")) == ["Approved: bamboo"]
+}
+
+test "taking a plant off a list warns of its pins, takes them back and keeps the others" {
+  tab = open_tab("/")
+  pick(tab, "Willow 1 for Giraffes", "Pin the whole pile")
+  for answer in ["Cancel", "Save and reshare"] {
+    expect tab.count(css(".pin")) == 8
+    tab.click("Edit Giraffes")
+    tab.click("Hazel")
+    expect tab.is_visible("Saving takes back the hazel that you pinned here.")
+    tab.click("Label this diet as made up")
+    tab.click(answer)
+  }
+
+  expect tab.count(css(".pin")) == 2 and drawn(tab, "#heap-0") == [8, 0, 0, 4]
+  expect tab.texts(css("#pen-0 .diet")) == ["Approved: willow"]
+}
+
+test "a removed group's bundles go to the others, pins and all" {
+  tab = open_tab("/")
+  pick(tab, "Willow 1 for Giraffes", "Pin the whole pile")
+  tab.click("Edit Giraffes")
+  tab.click("Remove")
+  expect scores(tab) == ["6 of 6", "4 of 5", "6 of 6", "8 of 8", "4 of 4"]
+  expect tally(tab) == ["32", "28", "4"]
+  tab.click("Undo")
+  expect scores(tab) == opening_scores
+}
 
 test "a plant that's unticked stays so when another tab changes what the group wants" {
   tab = open_tab("/")

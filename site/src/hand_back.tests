@@ -2,9 +2,13 @@
 import json
 import test_tabs { BrowserTab, css, wait }
 import ./fixtures { fullest_zoo, lot, march, monday }
-import ./keeper { copy_notes, deliver_all, finish_monday, leave_open, open_on, open_with, pick, return_after }
+import ./keeper {
+  copy_notes, deliver_all, finish_monday, leave_open, open_on, open_with, pick, return_after,
+}
 import ./made_up
-import ./reading { drawn, left_on_the_van, opening_scores, piles, question, saved_in, scores, tally }
+import ./reading {
+  drawn, left_on_the_van, opening_scores, piles, question, saved_in, scores, tally,
+}
 
 with test_tabs
 

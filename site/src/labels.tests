@@ -1,8 +1,8 @@
-// Which numbers on the crates are still labeled as made up.
+// What is still labeled as made up.
 import json
-import test_tabs { css }
+import test_tabs { css, open_tab }
 import ./fixtures { lot, monday }
-import ./keeper { copy_notes, enter, open_on, open_with, pick }
+import ./keeper { copy_notes, deliver, enter, open_on, open_with, pick }
 import ./made_up
 import ./plants { Plant }
 import ./reading { saved_in }
@@ -107,4 +107,30 @@ test "the copied notes say that some figures are made up, until the last of them
   expect copy_notes(tab)[..2] == [heading, "Some of the figures behind these are made up."]
   tab.click("Confirm how long bamboo keeps")
   expect copy_notes(tab)[..2] == [heading, "Giraffes: You get the 12 bundles you want (12 willow)."]
+}
+
+test "a delivery that's still partly made up is labeled so, on the van and in the log" {
+  tab = open_tab("/")
+  tab.click("One more bamboo")
+  expect tab.is_visible("The willow and hazel counts are still made up.")
+  deliver(tab, "Willow", "9")
+  tab.reload()
+  expect tab.is_visible("The hazel count is still made up.")
+  tab.click("Finish the morning")
+  expect tab.is_visible("Mon 1*") and not tab.has_text(css(".tally"), "made up")
+}
+
+test "a keeping time is labeled as made up until it's confirmed or changed" {
+  tab = open_on(made_up.zoo_on(monday))
+  remarks = css(".remark p")
+  expect tab.texts(remarks) == List<Text>.filled(3, "This time is made up.")
+  expect Plant.all.map(plant => tab.value("Days that {plant.name} keeps")) == ["2", "3", "5"]
+  tab.click("Confirm how long willow keeps")
+  enter(tab, "Days that bamboo keeps", "14")
+  tab.reload()
+  expect tab.texts(remarks) == [
+    "The van’s is good through March 3.",
+    "This time is made up.",
+    "The van’s is good through March 15.",
+  ]
 }

@@ -1,11 +1,22 @@
-// The toolbar stays at the top of the window, where it covers whatever has scrolled under it.
-import test_tabs { BrowserTab, css, open_blank_tab, wait }
+// What the toolbar says, and that no control moves from under a press. The toolbar stays at the top
+// of the window, where it covers whatever has scrolled under it.
+import test_tabs { BrowserTab, css, open_blank_tab, open_tab, wait }
 import ./fixtures { lot, monday }
 import ./keeper { deliver, enter, open_on, pick }
 import ./made_up
-import ./reading { is_tally_clear, logged_on }
+import ./reading { is_tally_clear, logged_on, scores }
 
 with test_tabs
+
+test "the toolbar says when a reshare would leave each pile the same size" {
+  tab = open_tab("/")
+  deliver(tab, "Bamboo", "34")
+  pick(tab, "Willow 1 for Giraffes", "Pin the whole pile")
+  expect tab.is_visible("10 bundles pinned. A reshare would only change the mix of plants.")
+  before = scores(tab)
+  tab.click("Reshare the rest")
+  expect scores(tab) == before
+}
 
 fn open_scrolled(width: Int, distance: F64) -> BrowserTab {
   tab = open_blank_tab()

@@ -1,11 +1,28 @@
-// Undo, while a crate shows a number that isn't saved.
-import test_tabs { BrowserTab, css, wait }
+// Undo and Redo, and what they do while a crate shows a number that isn't saved.
+import test_tabs { BrowserTab, css, open_tab, wait }
 import ./fixtures { lot, monday }
-import ./keeper { deliver_all, finish_monday, open_on }
+import ./keeper { deliver_all, finish_monday, open_on, pick }
 import ./made_up
 import ./reading { logged_on, saved_in, tally }
 
 with test_tabs
+
+test "Undo and Redo go a step at a time, but never over another tab's work" {
+  tab = open_tab("/")
+  pick(tab, "Hazel 1 for Okapis", "Pin this hazel here")
+  tab.click("One more willow")
+  tab.click("Undo")
+  expect tally(tab)[0] == "32" and tab.count(css("#pen-1 .pin")) == 1
+  tab.click("Redo")
+  expect tally(tab)[0] == "33"
+  tab.press("ctrl+z")
+  expect tally(tab)[0] == "32"
+  tab.press("ctrl+shift+z")
+  expect tally(tab)[0] == "33"
+
+  open_tab("/").click("One more hazel")
+  expect tally(tab)[0] == "34" and tab.is_disabled("Undo")
+}
 
 test "undoing a typo leaves yesterday finished, and only the next Undo takes that back" {
   set_time_limit(2m)

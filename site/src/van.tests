@@ -1,14 +1,61 @@
+// Entering the delivery on the van, counts that are refused, and the tally.
 import json
 import test_tabs { css, open_blank_tab, open_tab, wait }
 import ./fixtures { monday }
 import ./keeper { deliver, pick }
 import ./made_up
 import ./plants { Plant }
-import ./reading { is_tally_clear, logged_on, question, saved_in, tally }
+import ./reading {
+  drawn, is_tally_clear, left_on_the_van, logged_on, opening_scores, question, saved_in, scores,
+  tally,
+}
 import ./week
 import ./zoo { Delivered }
 
 with test_tabs
+
+test "a delivery is shared as it's entered, and outlasts a reload" {
+  tab = open_tab("/")
+  expect tab.has_text(css(".tally"), "made up")
+  deliver(tab, "Bamboo", "14")
+  tab.click("One more bamboo")
+  tab.click("One less hazel")
+  tab.reload()
+
+  // Only the red pandas and gorillas eat bamboo, so four are left while others are short.
+  expect scores(tab) == ["10 of 12", "6 of 6", "5 of 5", "6 of 6", "7 of 8", "4 of 4"]
+  expect tally(tab) == ["42", "38", "4"]
+  expect tab.is_visible("The animals want 41 bundles, and are 3 short.")
+  expect left_on_the_van(tab) == [0, 0, 4]
+  expect drawn(tab, ".leftovers") == [0, 0, 4, 0]
+  tab.click("One more willow")
+  expect not tab.has_text(css(".tally"), "made up")
+}
+
+test "a count that isn't a whole number from 0 to 999 changes nothing" {
+  set_time_limit(2m)
+  tab = open_tab("/")
+  deliver(tab, "Willow", each("-1", "2.5", "lots", "1000"))
+  expect tally(tab) == ["32", "32", "0"]
+}
+
+test "a blank count means that none came" {
+  tab = open_tab("/")
+  deliver(tab, "Willow", "")
+  expect tally(tab) == ["15", "15", "0"] and tab.is_disabled("One less willow")
+}
+
+test "a delivery that's too small for its pins is refused until they're taken out" {
+  tab = open_tab("/")
+  pick(tab, "Willow 1 for Beavers", "Pin the whole pile")
+  deliver(tab, "Willow", "2")
+  expect tab.is_visible("You have pinned 3 willow. Unpin some before you enter fewer.")
+  expect tab.value("Willow delivered") == "17" and scores(tab) == opening_scores
+
+  tab.click("Unpin all")
+  deliver(tab, "Willow", "2")
+  expect tally(tab) == ["17", "17", "0"]
+}
 
 test "a mistyped count stops the morning from being logged, until it's put right" {
   set_time_limit(2m)

@@ -1,6 +1,7 @@
-// Zoos that were saved by earlier versions of the page.
-import test_tabs { css, open_blank_tab }
-import ./reading { drawn, left_on_the_van, scores, tally }
+// Saves that were written by earlier versions of the page, or that break a rule.
+import test_tabs { css, open_blank_tab, open_tab }
+import ./keeper { deliver }
+import ./reading { drawn, left_on_the_van, opening_scores, scores, tally }
 
 with test_tabs
 
@@ -83,4 +84,24 @@ test "a save from before bundles could be handed back opens with the usual amoun
   tab.visit("/")
   expect scores(tab) == ["5 of 5", "2 of 4"] and tally(tab) == ["7", "2", "7", "2"]
   expect tab.is_visible("Willow 1 for Beavers, pinned") and tab.texts(css(".missed")) == ["2", "0"]
+}
+
+test "a saved split that breaks a rule is never shown, and the keeper is told" {
+  tab = open_tab("/")
+  tab.click("One more willow")
+  saved = tab.stored(:local, "zoo") else ""
+  tab.store(:local, "zoo", saved.replace(`"approved":["bamboo"]`, `"approved":["hazel"]`))
+  tab.reload()
+  expect scores(tab) == opening_scores
+  expect tab.is_visible("Your saved zoo couldn’t be read, so this is the made-up one.")
+}
+
+test "a saved split with a leftover that a short group can eat is never shown" {
+  tab = open_tab("/")
+  deliver(tab, "Bamboo", "15")
+  saved = tab.stored(:local, "zoo") else ""
+  tab.store(:local, "zoo", saved.replace(`"wants":5`, `"wants":6`))
+  tab.reload()
+  expect scores(tab) == opening_scores
+  expect tab.is_visible("Your saved zoo couldn’t be read, so this is the made-up one.")
 }
