@@ -1,3 +1,4 @@
+// Puts the page together, and claims what has to hold of every control.
 import icons { Icon }
 import locale
 import extra/undo

@@ -1,7 +1,7 @@
 // The page as a whole. Each of its parts has its own tests.
 import test_tabs { css, open_tab, wait }
-import ./keeper { deliver, pick }
-import ./reading { drawn, opening_scores, scores, tally }
+import ./keeper { deliver, open_with, pick }
+import ./reading { drawn, left_on_the_van, opening_scores, piles, scores, shelf, tally }
 
 with test_tabs
 
@@ -12,6 +12,27 @@ test "the page opens on a made-up morning that's already shared" {
   expect drawn(tab, ".heap") == [17, 11, 4, 9]
   expect drawn(tab, "#heap-2") == [0, 0, 4, 1]
   expect tab.texts(css("#pen-1 .diet")) == ["Made-up diet: willow, hazel"]
+}
+
+test "the morning that README.md walks through goes as it says" {
+  set_time_limit(2m)
+  tab = open_with(20, 6, 14)
+  dealt: List<Text> = ["9 of 12", "6 of 6", "5 of 5", "6 of 6", "7 of 8", "4 of 4"]
+  expect scores(tab) == dealt and tally(tab) == ["40", "37", "3"]
+  expect left_on_the_van(tab) == [0, 0, 3]
+  expect tab.texts(css("#pen-1 .note")) == [
+    "You get the 6 bundles you want (5 willow and 1 hazel). "
+      + "You went 8 short in the past week, which won you 1 of these.",
+  ]
+
+  pick(tab, "Willow 1 for Black rhinos", "Pin to Giraffes")
+  expect piles(tab) == [10, 6, 5, 6, 6, 4]
+  tab.click("Reshare the rest")
+  expect scores(tab) == dealt and tab.is_visible("Willow 1 for Giraffes, pinned")
+
+  tab.click("Finish the morning")
+  expect tab.texts(css(".missed"))[0] == "3" and piles(tab) == [0, 0, 2, 1, 0, 0]
+  expect shelf(tab, :bamboo) == ["3 of March 1: Good through March 6; 3 to fetch, 0 stay"]
 }
 
 test "the page fits a phone, with a long name and the largest pile" {
