@@ -14,7 +14,7 @@ The page is written in Stet, whose pages are experimental, and has only been tri
 
 ## Sharing a morning
 
-The page opens on a made-up zoo of six groups, who want 41 bundles. If you've used it before, press **Start over** to follow along.
+The page opens on a made-up zoo of six groups, who want 41 bundles. **Start over** brings that zoo back.
 
 1. **Enter the delivery.** Type 20 willow, 6 hazel and 14 bamboo on the van, and press Enter after each. They're dealt at once. The giraffes get 9 of the 12 that they want, the black rhinos get 7 of 8, and the other groups get enough. The tally is 40 delivered = 37 given out + 3 left over. Those 3 are bamboo, which neither short group can eat.
 2. **Read the notes.** Each pile has one for its keeper. The okapis' says, "You get the 6 bundles you want (5 willow and 1 hazel). You went 8 short in the past week, which won you 1 of these." **Copy the notes** copies them all, and **Watch the deal** replays the deal a bundle at a time, and then any swaps for what spoils sooner.
@@ -22,7 +22,7 @@ The page opens on a made-up zoo of six groups, who want 41 bundles. If you've us
 4. **Reshare the rest.** The pinned willow stays, but it counts toward the giraffes' share, so the piles go back to 9 and 7. To keep a pile larger than its share, pin all of it.
 5. **Finish the morning.** The log has the giraffes 3 short for the week, and the 3 bamboo go in the cold store. The page moves on to tomorrow, when the store says to fetch all 3. Until a van comes, the red pandas have 2 of them and the gorillas have 1.
 
-For a real zoo, **Edit** or add groups, set or **Confirm** how long each plant keeps, and **Erase the log**.
+For a real zoo, **Edit** or add groups, set how long each plant keeps, and **Erase the log**.
 
 ## What's proved
 
@@ -31,12 +31,12 @@ Stet proves these for every zoo, whether its bundles were dealt or moved by hand
 - No group has a plant that's missing from its approved list.
 - For each plant, the delivery plus the store equals what's given out, left over and to be thrown out. The piles have just what's fetched from the store and taken off the van.
 - No good bundle is left while a group that can eat it is short. The middle of a replay doesn't count, and is never saved.
-- No bundle is given out after its last day, going by the morning's date.
+- No bundle is given out after its last day, going by the morning's date, and exactly those past it are to be thrown out.
 - No pinned bundle is moved by a reshare, or by a change to the delivery, the store, the groups, the log or the morning's date. The exceptions are the pins of a group or an approved plant that's taken away, and of a morning that has ended.
 - The delivery, the store, the keeping times, the groups and the log each stay as they are, unless a change is about them.
 - Every deal ends, and so do its swaps. No change to the zoo panics, except when the calendar ends in 9999, or for a group with the largest possible id.
 
-In the rules below, **a line that begins with ✓ is proved too, and the rest is only tested.** A proof about a change says what that change does to the zoo. That each control makes the right change and saves it is only tested, and so is all that the page draws and says. "How far the checks go" has the rest.
+In the rules below, **a line that begins with ✓ is proved too, and the rest is only tested.** The proofs say what a change does to the zoo. That each control makes the right change and saves it is only tested, as is all that the page shows.
 
 ## The rules
 
@@ -83,13 +83,12 @@ If a group is off its feed, press one of its bundles and choose **Hand this one 
 - ✓ Entering a count, a stored count or a keeping time sets that number and clears its made-up label. No other number or label changes.
 - A number is entered by typing it, and then pressing Enter or leaving the field. That makes it real and reshares, even if it's the made-up number. Passing through without typing, Escape and a refused number leave the label. Typing a real number again changes nothing.
 - A blank count is 0, and a blank keeping time is refused.
-- A refused number stays in its crate, with a line that says what's allowed. Escape, Undo and Redo put the saved number back, and so does Enter on one that's too low for its pins.
-- A refusal that's repeated while it's showing replaces itself, so it shows only once.
+- A refused number stays in its crate, with a line that says what's allowed. Escape, Undo and Redo put the saved number back, and so does Enter on one that's too low for its pins. That's then all that Undo does.
+- A refusal that's repeated shows only once at a time.
 
 ### The cold store
 
-- Each plant keeps for 0 to 14 days, so willow that keeps 2 and came on Monday is good through Wednesday. The times start as willow 2, hazel 3 and bamboo 5, and each is labeled as made up until it's confirmed or entered. A change applies to stored bundles too.
-- ✓ A stored bundle is to be thrown out exactly when it's past its last day on the morning's date, and it's then never fetched.
+- Each plant keeps for 0 to 14 days, so willow that keeps 2 and came on Monday is good through Wednesday. The made-up times are willow 2, hazel 3 and bamboo 5, and **Confirm** makes one real. A change applies to stored bundles too.
 - The store says what to fetch and what to throw out, and lists a spoiled bundle until a morning is finished.
 - The keeper can correct a stored count, or add bundles from any day before the morning's, which join those that the day has. A count that's corrected to 0 stays on its shelf until the morning is finished, so that nothing moves.
 - A row warns of bundles that stay and won't be good tomorrow. The van's leftovers are warned of as well, if their plant keeps 0 days. On a late morning, a row that has since spoiled says so in place of that warning, and its figures stay.
@@ -106,8 +105,8 @@ If a group is off its feed, press one of its bundles and choose **Hand this one 
 ### Finishing a morning
 
 - A morning is only logged when the keeper says so, and a day that isn't logged counts as nobody going short.
-- ✓ No control finishes a morning until the numbers in the crates have passed a check.
-- That check enters whatever is being typed, and fails while any number is refused. So a morning is only logged with the counts that she sees.
+- ✓ No control finishes a morning, or undoes a change, until the numbers in the crates have passed a check.
+- Whatever is being typed is entered first, and the check fails while any number is refused. So a morning is only logged with the counts that she sees.
 - ✓ No control finishes a morning with an empty van, or one that isn't today's by the clock, unless she has said yes to a question. Redo can bring back a finish that she has already made, and doesn't ask again.
 - There's only ever one question, and it names both dates if the morning isn't today's. An empty van's is "Did nothing come?", and says how many bundles come from the store, if any do. Otherwise a late morning's says which date the bundles will be logged under, or that the log doesn't go back that far, and points to **This is today’s delivery**.
 - ✓ Finishing begins the next day, or today if that's later, with an empty van and no pins. The store then has exactly what stayed in it and what's left of each real count, with the dates that they came. A made-up count's leftovers aren't stored.
@@ -118,21 +117,21 @@ If a group is off its feed, press one of its bundles and choose **Hand this one 
 
 A morning is *late* if it's dated before today, as it is after days away. It's *early* if it's dated after today, as it is once today's has been finished. An early one can be finished too, for trying the page out.
 
-- A late morning's notice offers to log it if it's within the week, to skip to today, or to make it today's delivery if its van has bundles. Until it's today's or skipped, **Copy the notes** says to do one of those first.
+- A late morning's notice offers to log it if it's within the week, to skip to today, or to make it today's delivery if its van has bundles. **Copy the notes** copies nothing, and says to make it today's or skip it first.
 - ✓ Skipping a morning stores and uses nothing. The store keeps all that came before the new date.
 - ✓ **This is today’s delivery** dates the morning today, keeps its delivery and pins, and reshares. Today and any later days leave the log, and an early morning loses no other. The store goes back to just before the first of those days was finished, if there is one, and loses anything dated today or later. The keeping times stay as they are.
 - An early morning's notice offers that even if the van is empty, and first asks a question that names the days that will leave the log. If today is one, it says that today's earlier delivery and leftovers are dropped, how many bundles will be the whole day's, and that for a second van she should cancel and enter the day's totals.
 - ✓ **Erase the log** dates the morning today in the same way, and forgets every logged day. The store is only taken back by those dated today or later, so it's kept unless the morning is early.
-- Erasing asks first, and its question says what becomes of the store.
+- Erasing asks first, and says what becomes of the store.
 
 ### Groups, Undo and other tabs
 
 - ✓ Saving a group puts it in place of the old one, and alters no other. A group with a fresh id has no pins and no past week, and no two groups share an id.
 - Taking a plant off a group's list takes back its pins of that plant, after a warning.
-- **Start over** asks first. It then brings back the made-up zoo and keeping times, and empties the store.
+- **Start over** asks first, and then restores the made-up zoo and keeping times, with an empty store.
 - A yes to any other question doesn't count if the date or the zoo changed while it was open, and the keeper is told.
-- Undo takes back any change, until the page is reloaded or another tab changes it. While a crate shows a refused number, Undo only puts the saved one back.
-- ✓ No control undoes a change until the crates have passed their check, and only one function writes to the browser's storage.
+- Undo takes back any change, until the page is reloaded or another tab changes it.
+- ✓ Only one function writes to the browser's storage.
 - A tab that has missed another's change refuses its own, and shows the latest. In an open form, the keeper's entries stand, and the other fields follow the other tab.
 - Older saves still open. One from before there was a store has the same piles and an empty store.
 
@@ -151,11 +150,11 @@ A morning is *late* if it's dated before today, as it is after days away. It's *
 
 ## How far the checks go
 
-Besides counting bundles, the proofs share four definitions with the code, so those are only tested. They are how well served a group is for its need, which days are in the past week, whether a bundle is where it was picked up from, and which counts are made up. The proofs also let any group have the first bundle, so when there aren't enough for one each, it's only tested that the leaner week wins. Nor is it proved that a question is about the morning that's then saved, that the copied text matches its list, or that the notes, the replay and the page never panic.
+Besides counting bundles, the proofs share four definitions with the code, so those are only tested. They are how well served a group is, which days are in the past week, whether a bundle is where it was picked up from, and which counts are made up. The proofs also let any group have the first bundle, so when there aren't enough for one each, it's only tested that the leaner week wins. Nor is it proved that a question is about the morning that's then saved, that the copied text matches its list, or that the notes, the replay and the page never panic.
 
 A save is checked each time that it's read. It has to keep the approved lists, add up, waste nothing and give out nothing spoiled. Its log, ids, dates, counts and lower amounts have to keep their rules too. One that fails is set aside, and the keeper is told. It isn't checked for fairness, since a move by hand may be unfair. The made-up zoo's ids and dates are checked as it's made.
 
-Most tests press the page's controls and read it back. They see where bundles land, but not their flights. These go further.
+The page's tests press its controls and read it back. They see where bundles land, but not their flights. Other tests go further.
 
 - The piles' sizes and tie-breaks are compared with a model that uses Hall's theorem in place of swaps, and what's fed first with one that tries every mix of plants (`model.tests`).
 - Every figure and reason in the notes is compared with that model, on drawn mornings with moves by hand (`notes.tests`). The replay is checked on drawn deals (`story.tests`).
@@ -165,7 +164,7 @@ Most tests press the page's controls and read it back. They see where bundles la
 
 ## The code
 
-It's all in site/src, and each .stet file begins by saying what it's for. A claim sits beside the type or function that it's about, and most are in `yard`, `split` and `zoo`.
+It's all in site/src, and each .stet file begins by saying what it's for. Most claims are in `yard`, `split` and `zoo`.
 
 | Part | Files |
 |-|-|
@@ -176,7 +175,7 @@ It's all in site/src, and each .stet file begins by saying what it's for. A clai
 | What the controls do | `changes`, `controls`, `asking`, `copied_notes`, `refuse` |
 | The views | `van`, `cold_store`, `store_form`, `toolbar`, `enclosure`, `bundle`, `group_form`, `notices`, `logbook`, `about`, `steady` |
 
-`app` puts the views together, and has the claims about every control. `morning` holds the saved zoo, and every change is saved through it. A change that's made at once is in `changes`. One that first sees to the crates or asks a question is in `controls`, which asks through `asking`.
+`app` puts the views together, and has the claims about every control. Every change is saved through `morning`. One that's made at once is in `changes`, and one that first sees to the crates or asks a question is in `controls`.
 
 Tests are filed by subject. They build their values with `fixtures.tests`, act on the page with `keeper.tests`, and read it with `reading.tests`. `app.tests` follows "Sharing a morning" step by step.
 
